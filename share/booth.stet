@@ -1,0 +1,13 @@
+// What the organizers say about the booth. A form shows the message that follows each `where`.
+
+pub type JobName = Text
+  where not it.is_blank() and it.char_count() <= 24, "Name the job, in up to 24 characters."
+
+pub type Note = Text where it.char_count() <= 200, "Keep this to 200 characters."
+
+pub data JobDetails { name: JobName, duties: Note }
+
+// Which of the look's six colors a job is drawn in.
+pub type Hue = Int where 1 <= it <= 6
+
+pub data Job { key id: Text, name: JobName, duties: Note, hue: Hue }
