@@ -1,0 +1,69 @@
+// What a volunteer offers, and which shifts fit inside it.
+import ./booth { Note }
+import ./hours { Span }
+
+pub type HourCount = Int where 1 <= it <= 24, "Choose from 1 to 24 hours."
+
+// For example, any three hours between 8 and 2, but never at the grill. `ruled_out` has jobs' ids.
+pub data Terms { window: Span, most_hours: HourCount, ruled_out: List<Text> = [], note: Note = "" }
+
+pub data Shift { job_id: Text, span: Span }
+
+// How many hours are on offer.
+pub fn Terms.hours(self) -> Int { min(@most_hours, @window.length()) }
+
+pub fn Terms.permits(self, shift: Shift) -> Bool {
+  @window.contains(shift.span) and not @ruled_out.has(shift.job_id)
+}
+
+// Whether one person could work all of these shifts, and has offered to.
+pub fn Terms.allows(self, shifts: [Shift]) -> Bool {
+  shifts.all(shift => @permits(shift)) and total_hours(shifts) <= @most_hours and are_apart(shifts)
+}
+
+// Returns the terms, loosened just enough for `extra` to be worked as well as `shifts`.
+pub fn Terms.extended_for(self, shifts: [Shift], extra: Shift) -> Terms {
+  claim result.ruled_out == @ruled_out
+
+  Terms {
+    ..self,
+    window: @window.stretched_over(extra.span),
+    most_hours: max(@hours(), total_hours(shifts) + extra.span.length()),
+  }
+}
+
+pub fn Shift.covers(self, other: Shift) -> Bool {
+  @job_id == other.job_id and @span.contains(other.span)
+}
+
+pub fn total_hours(shifts: [Shift]) -> Int { shifts.sum(shift => shift.span.length()) }
+
+pub fn are_apart(shifts: [Shift]) -> Bool {
+  claim result == every i in 0..shifts.size {
+    every j in 0..i { not shifts[i].span.overlaps(shifts[j].span) }
+  }
+
+  for i, shift in shifts {
+    if shifts[..i].any(earlier => shift.span.overlaps(earlier.span)) { return false }
+  }
+
+  true
+}
+
+// Adds a shift to one person's. If it continues another at the same job, the two become one.
+pub fn with_shift(shifts: [Shift], added: Shift) -> List<Shift> {
+  claim every shift in shifts { result.any(kept => kept.covers(shift)) }
+  claim result.any(kept => kept.covers(added))
+
+  var joined = copy added, others = List<Shift>()
+  for shift in shifts {
+    if shift.job_id == joined.job_id and shift.span.touches(joined.span) {
+      joined.span = joined.span.stretched_over(shift.span)
+    } else {
+      others.push(shift)
+    }
+  }
+
+  others.push(joined)
+  others
+}
