@@ -1,4 +1,5 @@
 // What the organizers say about the booth. A form shows the message that follows each `where`.
+import json { Json }
 
 pub type JobName = Text
   where not it.is_blank() and it.char_count() <= 24, "Name the job, in up to 24 characters."
@@ -11,3 +12,11 @@ pub data JobDetails { name: JobName, duties: Note }
 pub type Hue = Int where 1 <= it <= 6
 
 pub data Job { key id: Text, name: JobName, duties: Note, hue: Hue }
+
+pub type BoothName = Text
+  where not it.is_blank() and it.char_count() <= 80, "Name the booth, in up to 80 characters."
+
+pub data Booth { name: BoothName, directions: Note, time_zone: Text }
+
+// This is saved just as it's sent, since every member may see all of it.
+pub Booth is Json

@@ -31,6 +31,9 @@ pub fn Span.stretched_over(self, other: Span) -> Span {
 
 // The rules are written with `contains` and `overlaps`, so this says what they mean hour by hour.
 pub proof fn spans_compare_by_their_hours(a: Span, b: Span) {
-  claim a.contains(b) == every hour in 0..24 { if b.has(hour) { a.has(hour) } }
+  claim a.contains(b) == every hour in 0..24 {
+    if b.has(hour) { a.has(hour) }
+  }
+
   claim a.overlaps(b) == any hour in 0..24 { a.has(hour) and b.has(hour) }
 }

@@ -1,0 +1,57 @@
+// A number of people for each job and hour of one day: needed, confirmed or missing.
+import ./terms { Shift }
+
+pub type Headcount = Int where 0 <= it <= 99, "Enter a number of people from 0 to 99."
+
+pub data Headcounts { by_job: Map<Text, [Int; 24]> = Map() }
+
+// Returns how many of the shifts cover each job and hour.
+pub fn count(shifts: [Shift]) -> Headcounts {
+  var counts = Headcounts {}
+  for shift in shifts { counts.add(shift, 1) }
+  counts
+}
+
+pub fn Headcounts.at(self, job_id: Str, hour: Int) -> Int {
+  if @by_job.get(job_id) is some(hourly) { hourly[hour] } else { 0 }
+}
+
+pub fn Headcounts.set(edit self, shift: Shift, people: Int) {
+  edit hourly = @by_job.get_or_insert(shift.job_id, [0; 24])
+  for hour in shift.span.from..shift.span.to { hourly[hour] = people }
+}
+
+pub fn Headcounts.add(edit self, shift: Shift, people: Int) {
+  edit hourly = @by_job.get_or_insert(shift.job_id, [0; 24])
+  for hour in shift.span.from..shift.span.to { hourly[hour] += people }
+}
+
+// The sum over every job and hour, which is a number of hours of work.
+pub fn Headcounts.total(self) -> Int { @by_job.values().sum(hourly => hourly.sum()) }
+
+// Whether there's a place in every hour of the shift.
+pub fn Headcounts.has_room_for(self, shift: Shift) -> Bool {
+  shift.span.hours().all(hour => @at(shift.job_id, hour) > 0)
+}
+
+// Returns the places that are left once `shifts` are worked. A spare person leaves none.
+pub fn Headcounts.left_after(self, shifts: [Shift]) -> Headcounts {
+  working = count(shifts)
+  @map((job_id, hour, people) => max(0, people - working.at(job_id, hour)))
+}
+
+// Returns the counts for the hours in `from..to`, with 0 for the rest.
+pub fn Headcounts.between(self, from: Int, to: Int) -> Headcounts {
+  @map((_, hour, people) => if from <= hour < to { people } else { 0 })
+}
+
+fn Headcounts.map(self, change: fn(Str, Int, Int) -> Int) -> Headcounts {
+  var changed = Headcounts {}
+  for job_id, hourly in @by_job {
+    var row = [0; 24]
+    for hour, people in hourly { row[hour] = change(job_id, hour, people) }
+    changed.by_job[job_id] = row
+  }
+
+  changed
+}

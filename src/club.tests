@@ -1,0 +1,41 @@
+// What the scenes share. A scene starts on Monday, March 1, 2027, at 3 am in Chicago.
+import calls { Edit }
+import time
+import server/scenarios { TestClient, move_clock }
+import ../share/booth { Booth, JobDetails }
+import ../share/hours { Span }
+import ./account { signed_in }
+import ./days { Day }
+import ./fair
+import ./jobs
+
+pub const saturday = time.Date { year: 2027, month: 3, day: 6 }
+pub const sunday = time.Date { year: 2027, month: 3, day: 7 }
+
+// `grill` and `till` are the ids of the two jobs.
+pub data TestBooth { organizer: TestClient, grill: Text, till: Text }
+
+// Sets up a booth in Chicago that's open on Saturday from 8 am to 2 pm, and needs nobody yet.
+pub fn open_booth() -> TestBooth {
+  organizer = signed_in("admin")
+  details = Booth {
+    name: "Lions Pancakes",
+    directions: "By the barn",
+    time_zone: "America/Chicago",
+  }
+
+  _ = organizer.send(Server.fair.describe(Edit.of(none, some(details))))
+  grill = organizer.send(Server.jobs.add(JobDetails { name: "Grill", duties: "Flip pancakes" }))
+  till = organizer.send(Server.jobs.add(JobDetails { name: "Till", duties: "" }))
+  organizer.send(Server.days.add(saturday, Span { from: 8, to: 14 }, none))
+  TestBooth { organizer, grill, till }
+}
+
+pub fn TestBooth.need(self, job_id: Str, from: Int, to: Int, people: Int) {
+  @organizer.send(Server.days.set_need(saturday, job_id, Span { from, to }, people))
+}
+
+pub fn TestBooth.day(self) -> Day { @organizer.send(Server.days.list())[0] }
+
+// Moves a scene that has just started to a moment after this hour on Saturday.
+pub fn skip_to_saturday(hour: Int) { move_clock(1h * (5 * 24 + hour - 3)) }

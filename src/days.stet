@@ -1,0 +1,90 @@
+// The days of the fair, and how many people each job needs in each of their hours.
+import calls { Edit }
+import time
+import server/backend { Now, Staff, User }
+import ../share/headcounts { Headcount, Headcounts }
+import ../share/hours { Hour, Span }
+import ../share/terms { Shift }
+import ../share/wording
+import ./fair
+import ./jobs
+import ./state { SavedDay, State }
+
+// The hours before `first_open_hour` are over.
+pub data Day { key date: time.Date, open: Span, needs: Headcounts, first_open_hour: Hour }
+
+pub fn find(db: State, date: time.Date) -> SavedDay {
+  db.days.get(date) else fail calls.not_found("The booth isn't open on {wording.day(date)}.")
+}
+
+pub fn describe(db: State, date: time.Date, now: Moment) -> Day {
+  saved = find(db, date)
+  Day {
+    date,
+    open: saved.open,
+    needs: saved.needs,
+    first_open_hour: fair.first_open_hour(db, date, now),
+  }
+}
+
+pub fn check_open(day: SavedDay, span: Span) {
+  if not day.open.contains(span) {
+    fail calls.invalid("The booth is only open from {wording.span(day.open)} that day.")
+  }
+}
+
+export query list(_: User, db: State, now: Now) -> List<Day> {
+  db.days.all().keys().map(date => describe(db, date, now))
+}
+
+// The new day starts with the needs of the day that it's `like`.
+export mutation add(
+  _: Staff,
+  edit db: State,
+  now: Now,
+  date: time.Date,
+  open: Span,
+  like: time.Date?,
+) {
+  if db.booth is none {
+    fail calls.invalid("Save the booth's name and time zone first.")
+  }
+
+  if db.days.has(date) {
+    fail calls.invalid("That day has already been added.", field: "date")
+  }
+
+  if fair.first_open_hour(db, date, now) >= open.to {
+    fail calls.invalid("That day is already over.", field: "date")
+  }
+
+  needs = if like is some(other) { find(db, other).needs } else { Headcounts {} }
+  db.days.insert(date, SavedDay { open, needs: needs.between(open.from, open.to) })
+}
+
+export mutation change_hours(
+  _: Staff,
+  edit db: State,
+  date: time.Date,
+  change: Edit<Span>,
+) -> Span {
+  day = find(db, date)
+  open = change.over(day.open)
+  db.days.put(date, SavedDay { open, needs: day.needs.between(open.from, open.to) })
+  open
+}
+
+export mutation set_need(
+  _: Staff,
+  edit db: State,
+  date: time.Date,
+  job_id: Text,
+  span: Span,
+  people: Headcount,
+) {
+  var day = find(db, date)
+  jobs.check_exists(db, job_id)
+  check_open(day, span)
+  day.needs.set(Shift { job_id, span }, people)
+  db.days.put(date, day)
+}

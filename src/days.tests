@@ -1,0 +1,59 @@
+import server/scenarios
+import ../share/booth { Booth }
+import ./account { signed_in }
+import ./club { open_booth, saturday, skip_to_saturday, sunday }
+import ./main { play }
+
+with scenarios
+
+test "a day can start with another's needs, cut to its own hours" {
+  play(() => {
+    booth = open_booth()
+    booth.need(booth.grill, 8, 12, 2)
+    booth.organizer.send(Server.days.add(sunday, Span { from: 11, to: 16 }, saturday))
+    expect booth.organizer.send(Server.days.list()).map(day => day.needs.total()) == [8, 2]
+  })
+}
+
+test "nobody is needed while the booth is closed" {
+  play(() => {
+    booth = open_booth()
+    booth.need(booth.grill, 8, 12, 2)
+    later = Edit.of(booth.day().open, Span { from: 9, to: 14 })
+    _ = booth.organizer.send(Server.days.change_hours(saturday, later))
+    expect booth.day().needs.total() == 6
+    expect booth.need(booth.grill, 8, 10, 1) fails e
+      and e.message == "The booth is only open from 9 am to 2 pm that day."
+  })
+}
+
+test "a day can't be added twice, or once it's over" {
+  play(() => {
+    (organizer, open) = (open_booth().organizer, Span { from: 8, to: 14 })
+    expect organizer.send(Server.days.add(saturday, open, none)) fails e
+      and e.message == "That day has already been added."
+    yesterday = time.Date { year: 2027, month: 2, day: 28 }
+    expect organizer.send(Server.days.add(yesterday, open, none)) fails e
+      and e.message == "That day is already over."
+  })
+}
+
+test "there are no days until the fair has a real time zone" {
+  play(() => {
+    organizer = signed_in("admin")
+    nowhere = Booth { name: "Pancakes", directions: "", time_zone: "Mars/Olympus" }
+    expect organizer.send(Server.fair.describe(Edit.of(none, some(nowhere)))) fails e
+      and e.message == "Choose a time zone from the list."
+    expect organizer.send(Server.days.add(saturday, Span { from: 8, to: 14 }, none)) fails e
+      and e.message == "Save the booth's name and time zone first."
+  })
+}
+
+test "hours pass by the clock at the fair" {
+  play(() => {
+    booth = open_booth()
+    (hour, first_open) = each((-1, 0), (10, 10), (23, 23), (24, 24))
+    skip_to_saturday(hour)
+    expect booth.day().first_open_hour == first_open
+  })
+}
