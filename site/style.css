@@ -38,3 +38,7 @@
 .sign-in-again > .row { order: -1 }
 .sign-in-again::backdrop { background: var(--background) }
 fieldset[name=code] { display: contents }
+
+.columns { align-items: start }
+.list:empty { display: none }
+.booth-form { max-width: 32rem }

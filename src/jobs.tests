@@ -1,7 +1,9 @@
+import test_tabs { css }
 import server/scenarios { anonymous }
-import ./account { joined }
+import ./account { joined, signed_in }
 import ./club { open_booth, saturday }
 import ./main { play }
+import ./fair
 
 test "a new booth has no jobs, and only members can ask" with scenarios {
   play(() => {
@@ -29,5 +31,30 @@ test "a removed job takes its needs with it, and frees its color" with scenarios
 
     _ = booth.organizer.send(Server.jobs.add(JobDetails { name: "Batter", duties: "" }))
     expect booth.organizer.send(Server.jobs.list()).map(job => Int(job.hue)) == [2, 1]
+  })
+}
+
+test "an organizer describes a new booth, and adds, edits and removes jobs"
+    with scenarios, test_tabs {
+  play(() => {
+    organizer = signed_in("admin")
+    tab = organizer.open_tab("/setup")
+    tab.type("Time zone at the fair", "new york")
+    tab.click("America/New_York")
+    tab.click("Save details")
+    expect organizer.send(Server.fair.details())?.time_zone == "America/New_York"
+
+    tab.click("Add Grill")
+    tab.click("Add a job")
+    tab.type("Job", "Sirup")
+    tab.click("Add")
+    tab.click("Edit Sirup")
+    tab.type("Job", "Syrup")
+    tab.click("Save")
+    expect tab.texts(css(".jobs .badge")) == ["Grill", "Syrup"]
+
+    tab.click("Remove Grill")
+    tab.click("Remove")
+    expect tab.texts(css(".jobs .badge")) == ["Syrup"]
   })
 }
