@@ -1,4 +1,5 @@
 // What the organizers say about the booth. A form shows the message that follows each `where`.
+import fields
 import json { Json }
 
 pub type JobName = Text
@@ -12,6 +13,8 @@ pub data JobDetails { name: JobName, duties: Note }
 pub type Hue = Int where 1 <= it <= 6
 
 pub data Job { key id: Text, name: JobName, duties: Note, hue: Hue }
+
+pub Job is fields.Fields
 
 pub type BoothName = Text
   where not it.is_blank() and it.char_count() <= 80, "Name the booth, in up to 80 characters."

@@ -42,3 +42,18 @@ fieldset[name=code] { display: contents }
 .columns { align-items: start }
 .list:empty { display: none }
 .booth-form { max-width: 32rem }
+
+.field-row { display: flex; flex-flow: row wrap; align-items: end; gap: 0.75rem }
+.field-row > :is(label, div) { flex: 1 1 6.5rem }
+.field-row > .form-error { flex-basis: 100% }
+
+/* Each job has one of the look's six colors. */
+.hue-1 { --tint: var(--tint-1); --ink: var(--ink-1) }
+.hue-2 { --tint: var(--tint-2); --ink: var(--ink-2) }
+.hue-3 { --tint: var(--tint-3); --ink: var(--ink-3) }
+.hue-4 { --tint: var(--tint-4); --ink: var(--ink-4) }
+.hue-5 { --tint: var(--tint-5); --ink: var(--ink-5) }
+.hue-6 { --tint: var(--tint-6); --ink: var(--ink-6) }
+
+.need { width: 3rem; padding-inline: 0; text-align: center; color: var(--muted-foreground) }
+.need:not(.none) { background: var(--tint); color: var(--ink); font-weight: 600 }

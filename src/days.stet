@@ -37,6 +37,8 @@ export query list(_: User, db: State, now: Now) -> List<Day> {
   db.days.all().keys().map(date => describe(db, date, now))
 }
 
+export query one(_: Staff, db: State, now: Now, date: time.Date) -> Day { describe(db, date, now) }
+
 // The new day starts with the needs of the day that it's `like`.
 export mutation add(
   _: Staff,

@@ -1,3 +1,4 @@
+import test_tabs { css }
 import server/scenarios
 import ../share/booth { Booth }
 import ./account { signed_in }
@@ -55,5 +56,36 @@ test "hours pass by the clock at the fair" {
     (hour, first_open) = each((-1, 0), (10, 10), (23, 23), (24, 24))
     skip_to_saturday(hour)
     expect booth.day().first_open_hour == first_open
+  })
+}
+
+test "an organizer adds a day, and fills in its needs by the stretch and by the hour"
+    with test_tabs {
+  play(() => {
+    tab = open_booth().organizer.open_tab("/setup")
+    tab.click("Add a day")
+    tab.type("Date", "2027-03-07")
+    tab.type("Work ends", "6 am")
+    tab.click("Add")
+    expect tab.has_text(css("dialog"), "The end has to be after the start.")
+    tab.type("Work ends", "11 am")
+    tab.click("Add")
+
+    tab.type("From", "8 am")
+    tab.click("Fill in these hours")
+    for (cell, people) in [("Grill at 9 am", "3"), ("Grill at 10 am", ""), ("Till at 7 am", "1")] {
+      tab.type(cell, people)
+      tab.press("tab")
+    }
+
+    tab.reload()
+    expect [7, 8, 9, 10].map(hour => tab.value("Grill at {hour} am")) == ["0", "2", "3", "0"]
+    expect tab.is_visible("6 hours of help, from 7 am to 11 am")
+
+    tab.type("Till at 8 am", "100")
+    tab.press("tab")
+    expect tab.has_text(css("body"), "Enter a number of people from 0 to 99.")
+    tab.visit("/setup")
+    expect tab.texts(css(".days .muted")) == ["0 hours of help needed", "6 hours of help needed"]
   })
 }

@@ -1,5 +1,6 @@
 // Small views that several screens use.
 import ../../share/booth { Job }
+import ../../share/wording
 
 pub view JobBadge(job: Job) { <span class="badge hue-{job.hue}">{job.name}</span> }
 
@@ -8,4 +9,22 @@ pub view DialogButtons(accept: Str, on.cancel) {
     <button type="button" on.click={on.cancel()}>"Cancel"</button>
     <button class="primary">{accept}</button>
   </footer>
+}
+
+pub view HourSelect(label: Str, first: Int, last: Int, ...select) {
+  <label>
+    {label}
+    <select ...>
+      for hour in first..=last { <option value="{hour}">{wording.hour(hour)}</option> }
+    </select>
+  </label>
+}
+
+pub view JobSelect(choices: [Job], ...select) {
+  <label>
+    "Job"
+    <select ...>
+      for job in choices { <option value={job.id}>{job.name}</option> }
+    </select>
+  </label>
 }

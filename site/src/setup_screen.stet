@@ -5,14 +5,17 @@ import text_search
 import widgets/combobox
 import widgets/toasts
 import ../../share/booth { Booth }
+import ../../src/days
 import ../../src/fair
 import ../../src/jobs
+import ./day_list { DayList }
 import ./job_list { JobList }
 import ./layout { Field, Shell }
 
 view SetupScreen() at "/setup" in Shell {
   live zones = await Server.fair.time_zones()
   live details = await Server.fair.details()
+  live all_days = await Server.days.list()
   live all_jobs = await Server.jobs.list()
 
   <title>"Set up the booth"</title>
@@ -20,7 +23,7 @@ view SetupScreen() at "/setup" in Shell {
   <div class="columns">
     <BoothForm details={@details} zones={@zones}/>
     if @details is not none {
-      <div class="wide stack"><JobList all_jobs={@all_jobs}/></div>
+      <div class="wide stack"><JobList all_jobs={@all_jobs}/><DayList all_days={@all_days}/></div>
     }
   </div>
 }
