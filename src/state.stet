@@ -1,13 +1,17 @@
 // What the server saves, and the rules that it follows. Rows are held in memory, and each change is
 // synced to a log on disk before the reply is sent.
+part offer_rules
+
 import time
 import server/members
+import server/private_rows { Private }
 import server/saved_state
 import server/store
 import ../share/booth { Booth, Hue, JobName, Note }
 import ../share/headcounts { Headcounts }
 import ../share/hours { Span }
 import ./roles { Role }
+import ./saved_offer { SavedOffer }
 
 // A form shows the message that follows each `where`.
 pub type UserName = Text
@@ -17,11 +21,23 @@ pub data SavedJob { name: JobName, duties: Note = "", hue: Hue = 1 }
 
 pub data SavedDay { open: Span, needs: Headcounts }
 
+pub data OfferIndexes { volunteer: store.Index<Text>, date: store.Index<time.Date> }
+
+pub OfferIndexes is store.Indexes<Text, Private<SavedOffer>> {
+  fn add_keys(edit self, _id: Text, stored: Private<SavedOffer>) {
+    @volunteer.add(stored.owner)
+    @date.add(stored.read_for_index(@date).date)
+  }
+}
+
 pub type State {
   pub booth: Booth? = none,
   pub names: store.Table<Text, UserName> = store.Table(),  // by user id
   pub days: store.Table<time.Date, SavedDay> = store.Table(),
   pub jobs: store.Table<Text, SavedJob> = store.Table(),  // by id
+
+  // By id. Each is owned by its volunteer.
+  pub offers: store.Table<Text, Private<SavedOffer>, store.InMemory, OfferIndexes> = store.Table(),
 }
 
 pub State is store.Tables
@@ -47,7 +63,7 @@ pub State is saved_state.Stored {
   // This runs after every change, whichever mutation, job or sign-up made it. If a rule is broken,
   // nothing is saved.
   fn rules(before: State, after: State, edit tx: saved_state.Tx) {
-    State { booth, names, days, jobs } = after
+    State { booth, names, days, jobs, offers } = after
     is_organizer = tx.role >= Role.organizer.rank()
 
     only_own_name = names.all_changes(before.names, (member_id, _, _) => member_id == tx.user_id)
@@ -57,5 +73,45 @@ pub State is saved_state.Stored {
       and days.all_changes(before.days, (_, _, _) => false)
       and jobs.all_changes(before.jobs, (_, _, _) => false)
     tx.guard_rule("only an organizer can set up the booth", same_setup or is_organizer)
+
+    own_terms = offers.all_changes(before.offers, (_, was, now) => {
+      not has_new_terms(was, now) or (belongs_to(tx.user_id, was) and belongs_to(tx.user_id, now))
+    })
+
+    tx.guard_rule("only the volunteer can make, change or extend an offer", own_terms)
+
+    no_new_terms = offers.all_changes(before.offers, (_, was, now) => not has_new_terms(was, now))
+    shifts_stay = offers.all_changes(before.offers, (_, was, now) => has_shifts_of(now, was))
+    tx.guard_rule(
+      "a new or changed offer never moves a confirmed shift",
+      no_new_terms or shifts_stay,
+    )
+
+    only_withdraws = offers.all_changes(before.offers, (_, was, now) => {
+      belongs_to(tx.user_id, was) and (has_shifts_of(now, was) or is_withdrawn(now))
+    })
+
+    tx.guard_rule(
+      "a member can only cancel a shift by withdrawing their own offer",
+      only_withdraws or is_organizer,
+    )
+
+    no_new_hours = offers.all_changes(before.offers, (_, was, now) => has_shifts_of(was, now))
+    tx.guard_rule("only an organizer can confirm a shift", no_new_hours or is_organizer)
+
+    stays_withdrawn = offers.all_changes(before.offers, (_, was, now) => {
+      not is_withdrawn(was) or now is none or (is_withdrawn(now) and has_shifts_of(was, now))
+    })
+
+    tx.guard_rule("a withdrawn offer can't be confirmed or brought back", stays_withdrawn)
+
+    is_needed = offers.all_changes(before.offers, (_, was, now) => after.needs_new_hours(was, now))
+    tx.guard_rule("nobody is confirmed for a job that's full", is_needed)
+  }
+
+  fn invariants(before: State, after: State, edit checks: saved_state.Checks) {
+    // This compares one person's offers. Within an offer, its type keeps the shifts apart.
+    no_clash = after.offers.all_changes(before.offers, (id, _, now) => after.has_no_clash(id, now))
+    checks.guard_rule("nobody has two jobs at once", no_clash)
   }
 }

@@ -1,32 +1,102 @@
 // These tests break each rule in `State.rules` on purpose. The mutations never do, so nothing else
 // would notice if a rule were weakened or removed.
+import ../share/terms { Shift, any_hours, shift }
 import ./club { saturday }
 
-// Returns whether the rules let `user_id` make this edit.
-fn is_allowed(user_id: Str, role: Int = 0, make_edit: fn(edit State)) -> Bool {
-  before = State {}
-  var after = copy before, tx = saved_state.fake_tx(user_id, Moment.epoch(), role)
+// The grill needs one person all day, and so does the till. Ann is confirmed at the grill from 8 to
+// 10, Bo has an unused offer, and Cy has withdrawn. Each offer's id is its volunteer's.
+fn sample_state() -> State {
+  var sample = State {}, needs = headcounts.count([shift("grill", 8, 14), shift("till", 8, 14)])
+  sample.days.put(saturday, SavedDay { open: Span { from: 8, to: 14 }, needs })
+  put(edit sample, "ann", offer_with([shift("grill", 8, 10)]))
+  put(edit sample, "bo", offer_with([]))
+  put(edit sample, "cy", offer_with([]).withdrawn(0))
+  sample
+}
+
+fn offer_with(shifts: List<Shift>, most_hours: Int = 3) -> SavedOffer {
+  SavedOffer { date: saturday, terms: any_hours(most_hours, 8, 14), shifts }
+}
+
+fn put(edit db: State, volunteer: Str, offer: SavedOffer) {
+  db.offers.put(volunteer, Private(volunteer, offer))
+}
+
+// Returns the rule that `user_id` would break by making this edit. Olga is the organizer.
+fn broken_by(user_id: Str, before: State = sample_state(), make_edit: fn(edit State)) -> Text? {
+  role = if user_id == "olga" { Role.organizer } else { Role.member }
+  var after = copy before, tx = saved_state.fake_tx(user_id, Moment.epoch(), role.rank())
   make_edit(edit after)
   saved_state.run_rules(before, after, edit tx)
-  tx.broken_rule is none
+  tx.broken_rule.map(rule => "{rule.text()}")
 }
 
 test "only an organizer can set someone else's name" {
-  expect is_allowed("ann", current => current.names.put("ann", "Ann"))
-  expect not is_allowed("bo", current => current.names.put("ann", "Ann"))
-  expect is_allowed("bo", Role.organizer.rank(), current => current.names.put("ann", "Ann"))
+  expect broken_by(each("ann", "olga"), db => db.names.put("ann", "Ann")) is none
+  expect broken_by("bo", db => db.names.put("ann", "Ann")) is not none
 }
 
 test "only an organizer can set up the booth" {
   grill = SavedJob { name: "Grill" }
-  expect is_allowed("olga", Role.organizer.rank(), current => current.jobs.put("grill", grill))
-  expect not is_allowed("ann", current => current.jobs.put("grill", grill))
-  expect not is_allowed("ann", current => current.days.put(saturday, SavedDay {
-    open: Span { from: 8, to: 9 },
-    needs: Headcounts {},
-  }))
+  booth = Booth { name: "Ann's", directions: "", time_zone: "UTC" }
+  expect broken_by("olga", db => db.jobs.put("grill", grill)) is none
+  expect broken_by("ann", db => db.jobs.put("grill", grill)) is not none
+  expect broken_by("ann", db => db.days.remove(saturday)) is not none
+  expect broken_by("ann", db => { db.booth = booth }) is not none
+}
 
-  expect not is_allowed("ann", current => {
-    current.booth = Booth { name: "Ann's", directions: "", time_zone: "UTC" }
+test "only the volunteer can make, change or extend an offer" {
+  rule = "only the volunteer can make, change or extend an offer"
+  longer = offer_with([], most_hours: 4)
+  expect broken_by("bo", db => put(edit db, "bo", longer)) is none
+  expect broken_by(each("ann", "olga"), db => put(edit db, each("bo", "di"), longer)) == rule
+  expect broken_by("olga", db => db.offers.put("bo", Private("olga", offer_with([])))) == rule
+}
+
+test "a new offer never moves a confirmed shift, even if it's an organizer's" {
+  moved = offer_with(each([], [shift("grill", 9, 11)], [shift("till", 8, 10)]))
+  expect broken_by("olga", db => put(edit db, "ann", moved)) is none
+  broken = broken_by("olga", db => {
+    put(edit db, "olga", offer_with([]))
+    put(edit db, "ann", moved)
   })
+
+  expect broken == "a new or changed offer never moves a confirmed shift"
+}
+
+test "a member can only cancel a shift by withdrawing their own offer" {
+  rule = "a member can only cancel a shift by withdrawing their own offer"
+  withdrawn = offer_with([]).withdrawn(0)
+  expect broken_by("ann", db => put(edit db, "ann", withdrawn)) is none
+  expect broken_by("bo", db => put(edit db, "ann", withdrawn)) == rule
+  expect broken_by("ann", db => put(edit db, "ann", offer_with([]))) == rule
+  expect broken_by("ann", db => db.offers.remove("ann")) == rule
+}
+
+test "only an organizer can confirm a shift" {
+  confirmed = offer_with([shift("till", 8, 10)])
+  expect broken_by("olga", db => put(edit db, "bo", confirmed)) is none
+  who = each("bo", "di")
+  expect broken_by(who, db => put(edit db, who, confirmed))
+    == "only an organizer can confirm a shift"
+}
+
+test "a withdrawn offer can't be confirmed or brought back" {
+  confirmed = SavedOffer { ..offer_with([shift("till", 8, 10)]), is_withdrawn: true }
+  expect broken_by("olga", db => put(edit db, "cy", each(confirmed, offer_with([]))))
+    == "a withdrawn offer can't be confirmed or brought back"
+}
+
+test "nobody is confirmed for a job that's full" {
+  expect broken_by("olga", db => put(edit db, "bo", offer_with([shift("grill", 10, 12)]))) is none
+  expect broken_by("olga", db => put(edit db, "bo", offer_with([shift("grill", 9, 12)])))
+    == "nobody is confirmed for a job that's full"
+}
+
+test "nobody has two jobs at once, even from two offers" {
+  (from, rule) = each((9, some("nobody has two jobs at once")), (10, none))
+  second = Private("ann", offer_with([shift("till", from, 11)]))
+  var before = sample_state()
+  before.offers.put("second", Private("ann", offer_with([])))
+  expect broken_by("olga", before: before, db => db.offers.put("second", second)) == rule
 }

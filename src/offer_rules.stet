@@ -1,0 +1,60 @@
+// What each of `State.rules` about offers means. These can read everyone's offers, so they're
+// private to the State.
+part of state
+
+fn opened(stored: Private<SavedOffer>) -> read SavedOffer {
+  from stored
+
+  stored.read(private_rows.read_as(stored.owner)) else never
+}
+
+// Whether a change made this offer, or altered whose it is or what it says.
+fn has_new_terms(old_row: Private<SavedOffer>?, new_row: Private<SavedOffer>?) -> Bool {
+  now = new_row else return false
+  was = old_row else return true
+  was.owner != now.owner
+    or opened(was).date != opened(now).date
+    or opened(was).terms != opened(now).terms
+}
+
+fn belongs_to(user_id: Str, row: Private<SavedOffer>?) -> Bool {
+  if row is some(stored) { stored.owner == user_id } else { true }
+}
+
+fn is_withdrawn(row: Private<SavedOffer>?) -> Bool {
+  row is some(stored) and opened(stored).is_withdrawn
+}
+
+// Whether `row` has every confirmed hour that `other` has. A missing row has none.
+fn has_shifts_of(row: Private<SavedOffer>?, other: Private<SavedOffer>?) -> Bool {
+  theirs = other else return true
+  own = row else return opened(theirs).shifts.is_empty()
+  opened(own).has_shifts_of(opened(theirs))
+}
+
+fn State.has_no_clash(self, id: Str, row: Private<SavedOffer>?) -> Bool {
+  stored = row else return true
+  @offers.all_with_key(it => it.volunteer, stored.owner).keys().all(other_id => {
+    other = @offers.get(other_id) else return true
+    other_id == id or not opened(stored).clashes_with(opened(other))
+  })
+}
+
+// A need may be lowered after its shifts are confirmed, so this only looks at an offer's new hours.
+fn State.needs_new_hours(
+  self,
+  old_row: Private<SavedOffer>?,
+  new_row: Private<SavedOffer>?,
+) -> Bool {
+  if has_shifts_of(old_row, new_row) { return true }
+  (some(was), some(now)) = (old_row, new_row) else return false
+  date = opened(now).date
+  day = @days.get(date) else return false
+  that_day = @offers.all_with_key(it => it.date, date).values()
+  working = headcounts.count(that_day.flat_map(stored => copy opened(stored).shifts))
+  had = headcounts.count(opened(was).shifts)
+  opened(now).shifts.all(shift => shift.span.hours().all(hour => {
+    had.at(shift.job_id, hour) > 0
+      or working.at(shift.job_id, hour) <= day.needs.at(shift.job_id, hour)
+  }))
+}

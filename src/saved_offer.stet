@@ -1,0 +1,36 @@
+// An offer as it's saved, with the shifts that have been confirmed from it.
+import time
+import ../share/hours { span_between }
+import ../share/terms { Shift, Terms }
+
+// The `where` is what keeps every shift within its offer. A row that breaks it can't be built.
+pub data SavedOffer {
+  date: time.Date,
+  terms: Terms,
+  shifts: List<Shift> = [],
+  is_withdrawn: Bool = false,
+} where terms.allows(shifts)
+
+// Whether this has every hour that `other` has, at the same job.
+pub fn SavedOffer.has_shifts_of(self, other: SavedOffer) -> Bool {
+  other.shifts.all(shift => @shifts.any(own => own.covers(shift)))
+}
+
+// Whether someone who worked both would have two jobs at once.
+pub fn SavedOffer.clashes_with(self, other: SavedOffer) -> Bool {
+  @date == other.date
+    and @shifts.any(shift => other.shifts.any(theirs => shift.span.overlaps(theirs.span)))
+}
+
+// The hours that have been worked stay on record, and the rest are given up.
+pub fn SavedOffer.withdrawn(self, first_open_hour: Int) -> SavedOffer {
+  claim result.is_withdrawn and @has_shifts_of(result)
+  claim every shift in result.shifts { shift.span.to <= first_open_hour }
+
+  worked = @shifts.filter_map(shift => {
+    span = try span_between(shift.span.from, min(shift.span.to, first_open_hour))
+    some(Shift { ..shift, span })
+  })
+
+  SavedOffer { date: @date, terms: @terms, shifts: worked, is_withdrawn: true }
+}
