@@ -1,13 +1,15 @@
 // What the scenes share. A scene starts on Monday, March 1, 2027, at 3 am in Chicago.
-import calls { Edit }
+import calls { Edit, Seen }
 import time
 import server/scenarios { TestClient, move_clock }
 import ../share/booth { Booth, JobDetails }
 import ../share/hours { Span }
+import ../share/terms { Terms }
 import ./account { signed_in }
 import ./days { Day }
 import ./fair
 import ./jobs
+import ./offers { OwnOffer }
 
 pub const saturday = time.Date { year: 2027, month: 3, day: 6 }
 pub const sunday = time.Date { year: 2027, month: 3, day: 7 }
@@ -36,6 +38,21 @@ pub fn TestBooth.need(self, job_id: Str, from: Int, to: Int, people: Int) {
 }
 
 pub fn TestBooth.day(self) -> Day { @organizer.send(Server.days.list())[0] }
+
+pub fn offer(member: TestClient, offered: Terms) {
+  _ = member.send(Server.offers.make(saturday, offered))
+}
+
+pub fn first_offer(member: TestClient) -> OwnOffer { member.send(Server.offers.mine())[0] }
+
+pub fn change_offer(member: TestClient, offered: Terms) {
+  was = first_offer(member)
+  _ = member.send(Server.offers.change(was.id, Edit.of(was.terms, offered)))
+}
+
+pub fn withdraw_offer(member: TestClient) {
+  member.send(Server.offers.withdraw(Seen.of(first_offer(member))))
+}
 
 // Moves a scene that has just started to a moment after this hour on Saturday.
 pub fn skip_to_saturday(hour: Int) { move_clock(1h * (5 * 24 + hour - 3)) }

@@ -6,6 +6,7 @@ import ./account_mail
 import ./days
 import ./fair
 import ./jobs
+import ./offers
 import ./people
 import ./reset
 import ./state { database }
@@ -23,6 +24,7 @@ pub fn add(edit router: backend.Router) {
   days.add_routes(edit router)
   fair.add_routes(edit router)
   jobs.add_routes(edit router)
+  offers.add_routes(edit router)
   people.add_routes(edit router)
   reset.add_routes(edit router)
   backend.add_sign_out(edit router, database)

@@ -1,6 +1,6 @@
 // An offer as it's saved, with the shifts that have been confirmed from it.
 import time
-import ../share/hours { span_between }
+import ../share/hours { Span, span_between }
 import ../share/terms { Shift, Terms }
 
 // The `where` is what keeps every shift within its offer. A row that breaks it can't be built.
@@ -20,6 +20,11 @@ pub fn SavedOffer.has_shifts_of(self, other: SavedOffer) -> Bool {
 pub fn SavedOffer.clashes_with(self, other: SavedOffer) -> Bool {
   @date == other.date
     and @shifts.any(shift => other.shifts.any(theirs => shift.span.overlaps(theirs.span)))
+}
+
+// Whether any of these hours are still on offer.
+pub fn SavedOffer.is_open_during(self, date: time.Date, span: Span) -> Bool {
+  not @is_withdrawn and @date == date and @terms.window.overlaps(span)
 }
 
 // The hours that have been worked stay on record, and the rest are given up.

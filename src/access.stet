@@ -1,0 +1,70 @@
+// Who may see which offers. Queries and mutations get them from here, and can't read them any other
+// way. Only an organizer's request has a `Staff` to pass.
+import calls
+import time
+import server/backend { Staff, User }
+import server/private_rows { Private }
+import ../share/terms { Shift }
+import ./saved_offer { SavedOffer }
+import ./state { State }
+
+pub data OfferRow { id: Text, volunteer_id: Text, offer: SavedOffer }
+
+pub fn OfferRow.save(self, edit db: State, changed: SavedOffer) {
+  db.offers.put(@id, Private(@volunteer_id, changed))
+}
+
+// ## Members
+
+// Returns none if the row is someone else's.
+pub fn own<T>(user: User, stored: Private<T>) -> read T? {
+  from stored
+  claim if result is not none { stored.owner == user.id }
+
+  stored.read(private_rows.read_as(user.id))
+}
+
+pub fn own_offer(db: State, user: User, id: Str) -> OfferRow {
+  if db.offers.get(id) is some(stored) and own(user, stored) is some(offer) {
+    return OfferRow { id, volunteer_id: user.id, offer }
+  }
+
+  fail calls.not_found(no_such_offer)
+}
+
+pub fn own_offers(db: State, user: User) -> List<OfferRow> {
+  db.offers.all_with_key(it => it.volunteer, user.id).keys().map(id => own_offer(db, user, id))
+}
+
+// Any member may know which hours are covered, but not by whom.
+pub fn confirmed_shifts(db: State, date: time.Date) -> List<Shift> {
+  that_day = db.offers.all_with_key(it => it.date, date).values()
+  that_day.flat_map(
+    stored => copy (stored.read(private_rows.read_as(stored.owner)) else never).shifts
+  )
+}
+
+// ## Organizers
+
+pub fn for_organizer(_: Staff, stored: Private<SavedOffer>) -> SavedOffer {
+  stored.read(private_rows.read_as(stored.owner)) else never
+}
+
+pub fn any_offer(db: State, organizer: Staff, id: Str) -> OfferRow {
+  stored = db.offers.get(id) else fail calls.not_found(no_such_offer)
+  OfferRow { id, volunteer_id: stored.owner, offer: for_organizer(organizer, stored) }
+}
+
+// Returns the oldest first.
+pub fn offers_on(db: State, organizer: Staff, date: time.Date) -> List<OfferRow> {
+  db.offers.all_with_key(it => it.date, date).keys().map(id => any_offer(db, organizer, id))
+}
+
+pub fn offers_by(db: State, organizer: Staff, volunteer_id: Str) -> List<OfferRow> {
+  db.offers
+    .all_with_key(it => it.volunteer, volunteer_id)
+    .keys()
+    .map(id => any_offer(db, organizer, id))
+}
+
+const no_such_offer = "That offer is no longer there."

@@ -1,0 +1,107 @@
+// A member's own offers, and the shifts that have been confirmed from them.
+import calls { Edit, Seen }
+import time
+import server/backend { Now, Tx, User }
+import server/private_rows { Private }
+import ../share/terms { Shift, Terms }
+import ../share/wording
+import ./access { OfferRow }
+import ./days
+import ./fair
+import ./saved_offer { SavedOffer }
+import ./state { State }
+
+pub data OwnOffer {
+  key id: Text,
+  date: time.Date,
+  terms: Terms,
+  shifts: List<Shift>,
+  is_withdrawn: Bool,
+}
+
+fn shown(row: OfferRow) -> OwnOffer {
+  SavedOffer { date, terms, shifts, is_withdrawn, .. } = row.offer
+  OwnOffer {
+    id: row.id,
+    date,
+    terms,
+    shifts: shifts.sorted_by(shift => shift.span.from),
+    is_withdrawn,
+  }
+}
+
+// A withdrawn offer is only listed if some of it had been worked.
+export query mine(user: User, db: State) -> List<OwnOffer> {
+  access.own_offers(db, user)
+    .map(row => shown(row))
+    .filter(offer => not offer.is_withdrawn or not offer.shifts.is_empty())
+    .sorted_by(offer => (offer.date, offer.terms.window.from))
+}
+
+export mutation make(
+  user: User,
+  edit db: State,
+  edit tx: Tx,
+  date: time.Date,
+  terms: Terms,
+) -> Text {
+  id = tx.new_id()
+  offer = SavedOffer { date, terms: with_known_jobs(db, terms) }
+  check_times(db, user, id, offer, tx.now)
+  db.offers.insert(id, Private(user.id, offer))
+  id
+}
+
+export mutation change(
+  user: User,
+  edit db: State,
+  now: Now,
+  id: Text,
+  change: Edit<Terms>,
+) -> Terms {
+  row = access.own_offer(db, user, id)
+  if row.offer.is_withdrawn {
+    fail calls.invalid("That offer has been withdrawn. Make a new one instead.")
+  }
+
+  terms = with_known_jobs(db, change.over(row.offer.terms))
+  if not terms.allows(row.offer.shifts) {
+    fail calls.invalid(
+      "Your confirmed shifts wouldn't fit in that. If you can't work them, withdraw this offer and make a new one."
+    )
+  }
+
+  changed = SavedOffer { ..row.offer, terms }
+  check_times(db, user, id, changed, now)
+  row.save(edit db, changed)
+  terms
+}
+
+// `seen` has the shifts, so that nobody gives one up without knowing that it was confirmed.
+export mutation withdraw(user: User, edit db: State, edit tx: Tx, seen: Seen<OwnOffer>) {
+  row = access.own_offer(db, user, seen.value.id)
+  if row.offer.is_withdrawn { return }
+  seen.check_unchanged(shown(row))
+  row.save(edit db, row.offer.withdrawn(fair.first_open_hour(db, row.offer.date, tx.now)))
+}
+
+// A job may have been removed while the form was open.
+fn with_known_jobs(db: State, terms: Terms) -> Terms {
+  Terms { ..terms, ruled_out: db.jobs.all().keys().filter(id => terms.ruled_out.has(id)) }
+}
+
+fn check_times(db: State, user: User, id: Str, offer: SavedOffer, now: Moment) {
+  window = offer.terms.window
+  days.check_open(days.find(db, offer.date), window)
+  if window.to <= fair.first_open_hour(db, offer.date, now) {
+    fail calls.invalid("Those hours are already over.")
+  }
+
+  for other in access.own_offers(db, user) {
+    if other.id != id and other.offer.is_open_during(offer.date, window) {
+      fail calls.invalid(
+        "You've already offered {wording.span(other.offer.terms.window)} that day. Change that offer instead."
+      )
+    }
+  }
+}
