@@ -1,0 +1,119 @@
+import ../share/headcounts
+import ../share/terms { Terms, any_hours, shift }
+
+fn offered(terms: Terms, confirmed: List<Shift> = [], proposed: List<Shift> = []) -> Assignment {
+  Assignment { offer_id: "", terms, confirmed, proposed }
+}
+
+fn proposals(places: [Shift], offers: [Assignment]) -> List<List<Shift>> {
+  propose(headcounts.count(places), offers).map(it => it.proposed.sorted_by(one => one.span.from))
+}
+
+test "a loose offer is trimmed to the hours that are needed" {
+  expect proposals(
+    [shift("till", 10, 12), shift("grill", 8, 14)],
+    [offered(any_hours(3, 8, 14, ["grill"]))],
+  ) == [[shift("till", 10, 12)]]
+  expect proposals([], [offered(any_hours(3, 8, 14))]) == [[]]
+  expect proposals([shift("till", 10, 12)], []).is_empty()
+}
+
+test "someone who'll do anything leaves the till to someone who won't grill" {
+  expect proposals(
+    [shift("till", 8, 11), shift("grill", 8, 11)],
+    [offered(any_hours(3, 8, 11)), offered(any_hours(3, 8, 14, ["grill"]))],
+  ) == [[shift("grill", 8, 11)], [shift("till", 8, 11)]]
+}
+
+test "spare hours are proposed next to a confirmed shift, and never as a second trip" {
+  expect proposals(
+    [shift("sink", 10, 11), shift("till", 12, 14)],
+    [offered(any_hours(4, 8, 14), confirmed: [shift("grill", 8, 10)])],
+  ) == [[shift("sink", 10, 11)]]
+}
+
+test "an earlier proposal stays, until moving it covers more" {
+  from = each(8, 9, 10)
+  ann = offered(any_hours(2, 8, 12), proposed: [shift("till", from, from + 2)])
+  expect proposals([shift("till", 8, 12)], [copy ann]) == [copy ann.proposed]
+  expect proposals([shift("till", 8, 12)], [ann, offered(any_hours(2, 8, 10))])
+    == [[shift("till", 10, 12)], [shift("till", 8, 10)]]
+}
+
+// ## Any day at all
+
+type TestJob = grill | till | sink
+type Small = Int where 0 <= it <= 5
+
+pub data Stretch { job: TestJob, start: Small, more: Small }
+
+pub data Wish {
+  stretch: Stretch,
+  more_hours: Small,
+  is_picky: Bool,
+  confirmed: Stretch,
+  proposed: Stretch,
+}
+
+pub fn Stretch.as_shift(self) -> Shift { shift(@job.name, 8 + @start, 9 + @start + @more) }
+
+// The earlier proposal needn't fit, since the offer or the needs may have changed.
+pub fn Wish.as_assignment(self) -> Assignment {
+  Shift { job_id, span } = @stretch.as_shift()
+  terms = any_hours(1 + @more_hours, span.from, span.to, if @is_picky { [job_id] } else { [] })
+  confirmed: List<Shift> = [@confirmed.as_shift()]
+  offered(terms, if terms.allows(confirmed) { confirmed } else { [] }, [@proposed.as_shift()])
+}
+
+fn jobs_at(shifts: [Shift], hour: Int) -> List<Text> {
+  shifts.filter(it => it.span.from <= hour and hour < it.span.to).map(it => copy it.job_id)
+}
+
+test "every plan keeps the rules, hour by hour, and wastes nobody" (
+  places: List<Stretch>,
+  wishes: [Wish; 5],
+) {
+  (open, offers) = (places.map(it => it.as_shift()), wishes.map(it => it.as_assignment()))
+  plan = propose(headcounts.count(open), offers)
+  expect plan.map(it => copy it.confirmed) == offers.map(it => copy it.confirmed)
+
+  all_proposed = plan.flat_map(it => copy it.proposed)
+  for planned in plan {
+    Terms { window, most_hours, ruled_out, .. } = planned.terms
+    worked = List.filled_by(24, hour => jobs_at(planned.shifts(), hour).size)
+    expect worked.all(count => count <= 1) and worked.sum() <= most_hours
+    expect List.filled_by(23, hour => worked[hour] < worked[hour + 1]).count(arrives => arrives)
+      <= 1
+
+    for job in TestJob.all {
+      for hour in 1..23 {
+        is_offered = window.from <= hour < window.to and not ruled_out.has(job.name)
+        expect is_offered or not jobs_at(planned.shifts(), hour).has(job.name)
+
+        left = jobs_at(open, hour).count(it => it == job.name)
+          - jobs_at(all_proposed, hour).count(it => it == job.name)
+        is_at_hand =
+          worked[hour] == 0 and (worked.sum() == 0 or worked[hour - 1] + worked[hour + 1] > 0)
+        expect left >= 0
+        expect not (left > 0 and is_offered and is_at_hand and worked.sum() < most_hours)
+      }
+    }
+  }
+}
+
+// Each offer is made by loosening one of the shifts, so a plan with no gaps exists, but only just.
+test "a busy day with no hour to spare is at least 97% covered" {
+  set_time_limit(120s)
+  var dice = random.new(each(1, 2, 3)), shifts = List<Shift>(), offers = List<Assignment>()
+  for _ in 0..each(15, 60) {
+    (job, length, from) = (dice.below(5), 2 + dice.below(3), 6 + dice.below(10))
+    shifts.push(shift("{job}", from, from + length))
+    disliked = (job + 1 + dice.below(4)) % 5
+    offers.push(offered(any_hours(length, from - dice.below(5), from + length + dice.below(5), [
+      "{disliked}",
+    ])))
+  }
+
+  covered = proposals(shifts, offers).sum(it => total_hours(it))
+  expect covered * 100 >= total_hours(shifts) * 97
+}
