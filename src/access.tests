@@ -48,6 +48,8 @@ fn set_up_users(name: Str) -> Customer {
     staff: [copy admin, copy clerk],  // They may see every user's data.
     staff_only: [
       "/_calls/people/*",
+      "/_calls/plan/*",
+      "/_calls/shifts/*",
       "/_calls/fair/* except /_calls/fair/details",
       "/_calls/jobs/* except /_calls/jobs/list",
       "/_calls/days/* except /_calls/days/list",

@@ -2,17 +2,25 @@
 import ../share/hours { Span }
 import ../share/terms { Shift, Terms, total_hours }
 
-pub data Assignment { offer_id: Text, terms: Terms, confirmed: List<Shift> = [], proposed: List<Shift> = [] }
+pub data Assignment {
+  offer_id: Text,
+  terms: Terms,
+  confirmed: List<Shift> = [],
+  proposed: List<Shift> = [],
+}
 
 pub fn Assignment.shifts(self) -> List<Shift> { @confirmed + @proposed }
 
-pub fn Assignment.spare_hours(self) -> Int { @terms.hours() - total_hours(@confirmed) - total_hours(@proposed) }
+pub fn Assignment.spare_hours(self) -> Int {
+  @terms.hours() - total_hours(@confirmed) - total_hours(@proposed)
+}
 
 // Whether the volunteer is free for these hours, and could work them without another trip to the
 // fair.
 pub fn Assignment.could_add(self, span: Span) -> Bool {
   if @confirmed.is_empty() and @proposed.is_empty() { return true }
-  @any_shift(shift => shift.span.touches(span)) and not @any_shift(shift => shift.span.overlaps(span))
+  @any_shift(shift => shift.span.touches(span))
+    and not @any_shift(shift => shift.span.overlaps(span))
 }
 
 fn Assignment.any_shift(self, matches: fn(Shift) -> Bool) -> Bool {

@@ -4,12 +4,14 @@ import time
 import server/scenarios { TestClient, move_clock }
 import ../share/booth { Booth, JobDetails }
 import ../share/hours { Span }
-import ../share/terms { Terms }
+import ../share/terms { Shift, Terms }
 import ./account { signed_in }
 import ./days { Day }
 import ./fair
 import ./jobs
 import ./offers { OwnOffer }
+import ./plan { DayPlan }
+import ./shifts { Proposal }
 
 pub const saturday = time.Date { year: 2027, month: 3, day: 6 }
 pub const sunday = time.Date { year: 2027, month: 3, day: 7 }
@@ -38,6 +40,24 @@ pub fn TestBooth.need(self, job_id: Str, from: Int, to: Int, people: Int) {
 }
 
 pub fn TestBooth.day(self) -> Day { @organizer.send(Server.days.list())[0] }
+
+pub fn TestBooth.day_plan(self) -> DayPlan { @organizer.send(Server.plan.for_day(saturday)) }
+
+pub fn TestBooth.proposals(self) -> List<Proposal> {
+  @day_plan().offers
+    .flat_map(it => it.proposed.map(shift => Proposal { offer_id: it.id, terms: it.terms, shift }))
+}
+
+pub fn TestBooth.confirm(self, proposals: List<Proposal>) {
+  @organizer.send(Server.shifts.confirm(saturday, Seen.of(proposals)))
+}
+
+pub fn TestBooth.confirm_all(self) { @confirm(@proposals()) }
+
+pub fn TestBooth.assign(self, member: TestClient, shift: Shift) {
+  offered = first_offer(member)
+  @confirm([Proposal { offer_id: offered.id, terms: offered.terms, shift }])
+}
 
 pub fn offer(member: TestClient, offered: Terms) {
   _ = member.send(Server.offers.make(saturday, offered))

@@ -6,25 +6,28 @@ import ../share/headcounts { Headcount, Headcounts }
 import ../share/hours { Hour, Span }
 import ../share/terms { Shift }
 import ../share/wording
+import ./access
 import ./fair
 import ./jobs
 import ./state { SavedDay, State }
 
-// The hours before `first_open_hour` are over.
-pub data Day { key date: time.Date, open: Span, needs: Headcounts, first_open_hour: Hour }
+pub data Day {
+  key date: time.Date,
+  open: Span,
+  needs: Headcounts,
+  first_open_hour: Hour,    // The hours before this are over.
+  open_places: Headcounts,  // Those in the hours to come that nobody is confirmed for.
+}
 
 pub fn find(db: State, date: time.Date) -> SavedDay {
   db.days.get(date) else fail calls.not_found("The booth isn't open on {wording.day(date)}.")
 }
 
 pub fn describe(db: State, date: time.Date, now: Moment) -> Day {
-  saved = find(db, date)
-  Day {
-    date,
-    open: saved.open,
-    needs: saved.needs,
-    first_open_hour: fair.first_open_hour(db, date, now),
-  }
+  SavedDay { open, needs } = find(db, date)
+  first_open_hour = fair.first_open_hour(db, date, now)
+  open_places = needs.left_after(access.confirmed_shifts(db, date)).between(first_open_hour, 24)
+  Day { date, open, needs, first_open_hour, open_places }
 }
 
 pub fn check_open(day: SavedDay, span: Span) {

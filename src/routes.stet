@@ -8,7 +8,9 @@ import ./fair
 import ./jobs
 import ./offers
 import ./people
+import ./plan
 import ./reset
+import ./shifts
 import ./state { database }
 
 // To keep one user from filling the server, add `calls_per_tenant` (`stet doc OVERLOAD`).
@@ -26,7 +28,9 @@ pub fn add(edit router: backend.Router) {
   jobs.add_routes(edit router)
   offers.add_routes(edit router)
   people.add_routes(edit router)
+  plan.add_routes(edit router)
   reset.add_routes(edit router)
+  shifts.add_routes(edit router)
   backend.add_sign_out(edit router, database)
   router.background(() => account_mail.send_codes(database))
   router.background(() => account_mail.send_links(database))

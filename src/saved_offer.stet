@@ -22,6 +22,10 @@ pub fn SavedOffer.clashes_with(self, other: SavedOffer) -> Bool {
     and @shifts.any(shift => other.shifts.any(theirs => shift.span.overlaps(theirs.span)))
 }
 
+pub fn SavedOffer.is_working_during(self, date: time.Date, span: Span) -> Bool {
+  @date == date and @shifts.any(shift => shift.span.overlaps(span))
+}
+
 // Whether any of these hours are still on offer.
 pub fn SavedOffer.is_open_during(self, date: time.Date, span: Span) -> Bool {
   not @is_withdrawn and @date == date and @terms.window.overlaps(span)

@@ -10,6 +10,7 @@ import server/store
 import ../share/booth { Booth, Hue, JobName, Note }
 import ../share/headcounts { Headcounts }
 import ../share/hours { Span }
+import ../share/terms { Shift }
 import ./roles { Role }
 import ./saved_offer { SavedOffer }
 
@@ -20,6 +21,9 @@ pub type UserName = Text
 pub data SavedJob { name: JobName, duties: Note = "", hue: Hue = 1 }
 
 pub data SavedDay { open: Span, needs: Headcounts }
+
+// What the planner was proposing when an organizer last confirmed something, by offer id.
+pub data SavedDraft { proposed: Map<Text, List<Shift>> = Map() }
 
 pub data OfferIndexes { volunteer: store.Index<Text>, date: store.Index<time.Date> }
 
@@ -34,6 +38,7 @@ pub type State {
   pub booth: Booth? = none,
   pub names: store.Table<Text, UserName> = store.Table(),  // by user id
   pub days: store.Table<time.Date, SavedDay> = store.Table(),
+  pub drafts: store.Table<time.Date, SavedDraft> = store.Table(),
   pub jobs: store.Table<Text, SavedJob> = store.Table(),  // by id
 
   // By id. Each is owned by its volunteer.
@@ -63,7 +68,7 @@ pub State is saved_state.Stored {
   // This runs after every change, whichever mutation, job or sign-up made it. If a rule is broken,
   // nothing is saved.
   fn rules(before: State, after: State, edit tx: saved_state.Tx) {
-    State { booth, names, days, jobs, offers } = after
+    State { booth, names, days, jobs, offers, drafts: _ } = after
     is_organizer = tx.role >= Role.organizer.rank()
 
     only_own_name = names.all_changes(before.names, (member_id, _, _) => member_id == tx.user_id)

@@ -1,6 +1,6 @@
 // These tests break each rule in `State.rules` on purpose. The mutations never do, so nothing else
 // would notice if a rule were weakened or removed.
-import ../share/terms { Shift, any_hours, shift }
+import ../share/terms { any_hours, shift }
 import ./club { saturday }
 
 // The grill needs one person all day, and so does the till. Ann is confirmed at the grill from 8 to

@@ -1,0 +1,60 @@
+// One day's plan, as an organizer sees it. Proposals are worked out afresh each time it's read.
+import time
+import server/backend { Now, Staff }
+import ../share/booth { Job }
+import ../share/terms { Shift, Terms }
+import ./access
+import ./account
+import ./assignment { Assignment }
+import ./days { Day }
+import ./jobs
+import ./planner
+import ./state { SavedDraft, State }
+
+pub data PlannedOffer {
+  key id: Text,
+  name: Text,
+  terms: Terms,
+  confirmed: List<Shift>,
+  proposed: List<Shift>,
+  is_withdrawn: Bool,
+}
+
+pub data DayPlan { day: Day, jobs: List<Job>, offers: List<PlannedOffer> }
+
+export query for_day(organizer: Staff, db: State, now: Now, date: time.Date) -> DayPlan {
+  day = days.describe(db, date, now)
+  planned = assignments(db, organizer, day)
+  var offers = List<PlannedOffer>()
+  for row in access.offers_on(db, organizer, date) {
+    if row.offer.is_withdrawn and row.offer.shifts.is_empty() { continue }
+    offers.push(PlannedOffer {
+      id: row.id,
+      name: account.name_of(db, row.volunteer_id),
+      terms: row.offer.terms,
+      confirmed: row.offer.shifts,
+      proposed: planned.first_where(it => it.offer_id == row.id)?.proposed else [],
+      is_withdrawn: row.offer.is_withdrawn,
+    })
+  }
+
+  DayPlan { day, jobs: jobs.all(db), offers }
+}
+
+// The planner starts from what this saves, so that confirming one proposal doesn't shuffle the
+// rest.
+pub fn save_draft(edit db: State, organizer: Staff, day: Day) {
+  proposed = Map.of(assignments(db, organizer, day), it => (copy it.offer_id, copy it.proposed))
+  db.drafts.put(day.date, SavedDraft { proposed })
+}
+
+fn assignments(db: State, organizer: Staff, day: Day) -> List<Assignment> {
+  draft = db.drafts.get(day.date) else SavedDraft {}
+  standing = access.offers_on(db, organizer, day.date).filter(row => not row.offer.is_withdrawn)
+  planner.propose(day.open_places, standing.map(row => Assignment {
+    offer_id: row.id,
+    terms: row.offer.terms,
+    confirmed: row.offer.shifts,
+    proposed: draft.proposed.get(row.id) else [],
+  }))
+}

@@ -1,0 +1,81 @@
+// Confirming and canceling shifts, which only an organizer may do.
+import calls { Seen }
+import time
+import server/backend { Staff, Tx }
+import ../share/terms { Shift, Terms, with_shift }
+import ../share/wording
+import ./access { OfferRow }
+import ./account
+import ./days { Day }
+import ./jobs
+import ./plan
+import ./saved_offer { SavedOffer }
+import ./state { State }
+
+// A shift that the app or an organizer proposes, with the terms that it was cut from.
+pub data Proposal { offer_id: Text, terms: Terms, shift: Shift }
+
+// If any of the proposals can't be confirmed, none of them is.
+export mutation confirm(
+  organizer: Staff,
+  edit db: State,
+  edit tx: Tx,
+  date: time.Date,
+  seen: Seen<List<Proposal>>,
+) {
+  plan.save_draft(edit db, organizer, days.describe(db, date, tx.now))
+  for proposal in seen.value { confirm_one(organizer, edit db, edit tx, proposal) }
+}
+
+fn confirm_one(organizer: Staff, edit db: State, edit tx: Tx, proposal: Proposal) {
+  row = offer_as_seen(db, organizer, proposal.offer_id, proposal.terms)
+  (name, shift) = (account.name_of(db, row.volunteer_id), copy proposal.shift)
+  their_offers = access.offers_by(db, organizer, row.volunteer_id)
+  if their_offers.any(it => it.offer.is_working_during(row.offer.date, shift.span)) {
+    fail calls.invalid("{name} already has a shift then.")
+  }
+
+  shifts = with_shift(row.offer.shifts, shift)
+  if not row.offer.terms.allows(shifts) {
+    fail calls.invalid("That goes beyond what {name} offered. Only they can extend their offer.")
+  }
+
+  check_needed(db, days.describe(db, row.offer.date, tx.now), shift)
+  row.save(edit db, SavedOffer { ..row.offer, shifts })
+}
+
+// Returns an offer, unless it has been withdrawn or changed since the organizer's screen showed it.
+fn offer_as_seen(db: State, organizer: Staff, id: Str, seen_terms: Terms) -> OfferRow {
+  row = access.any_offer(db, organizer, id)
+  name = account.name_of(db, row.volunteer_id)
+  if row.offer.is_withdrawn {
+    fail calls.invalid("{name}'s offer has been withdrawn, so nothing was saved.")
+  }
+
+  if row.offer.terms != seen_terms {
+    fail calls.invalid("{name} has just changed their offer. Have another look, and try again.")
+  }
+
+  row
+}
+
+fn check_needed(db: State, day: Day, shift: Shift) {
+  job = jobs.find(db, shift.job_id)
+  if shift.span.from < day.first_open_hour {
+    fail calls.invalid("Some of those hours are already over.")
+  }
+
+  if not day.open_places.has_room_for(shift) {
+    fail calls.invalid("{job.name} doesn't need anyone else for all of {wording.span(shift.span)}.")
+  }
+}
+
+// The offer stands, so its hours may be proposed again.
+export mutation cancel(organizer: Staff, edit db: State, offer_id: Text, shift: Shift) {
+  row = access.any_offer(db, organizer, offer_id)
+  if not row.offer.shifts.has(shift) {
+    fail calls.invalid("That shift has already been changed or canceled.")
+  }
+
+  row.save(edit db, SavedOffer { ..row.offer, shifts: row.offer.shifts.filter(it => it != shift) })
+}

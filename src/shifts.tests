@@ -1,0 +1,135 @@
+import tasks
+import server/scenarios
+import ../share/terms { any_hours, shift }
+import ./account { joined }
+import ./club {
+  change_offer, first_offer, offer, open_booth, saturday, skip_to_saturday, withdraw_offer,
+}
+import ./main { play }
+import ./offers
+import ./people { invited }
+
+with scenarios
+
+test "a member only sees a shift once it's confirmed, and a better offer doesn't move it" {
+  play(() => {
+    (booth, ann, bo) = (open_booth(), joined("Ann"), joined("Bo"))
+    booth.need(booth.till, 8, 11, 1)
+    booth.need(booth.grill, 8, 10, 1)
+    offer(ann, any_hours(3, 8, 14))
+    expect first_offer(ann).shifts.is_empty()
+    booth.confirm_all()
+
+    // Every hour would be covered if Ann moved to the grill.
+    offer(bo, any_hours(3, 8, 11, [booth.grill]))
+    expect first_offer(ann).shifts == [shift(booth.till, 8, 11)]
+    expect booth.proposals().is_empty()
+
+    canceling = Server.shifts.cancel(first_offer(ann).id, shift(booth.till, 8, 11))
+    expect ann.send(canceling) fails e and e.kind is :forbidden
+    booth.organizer.send(canceling)
+    expect booth.proposals().sum(it => it.shift.span.length()) == 5
+    expect booth.organizer.send(canceling) fails e
+      and e.message == "That shift has already been changed or canceled."
+  })
+}
+
+test "an old screen can't confirm an offer that has been changed or withdrawn" {
+  play(() => {
+    (booth, ann, bo) = (open_booth(), joined("Ann"), joined("Bo"))
+    booth.need(booth.till, 8, 10, 2)
+    offer(ann, any_hours(2, 8, 14))
+    offer(bo, any_hours(2, 8, 14))
+    old_screen = booth.proposals()
+
+    change_offer(bo, Terms { ..any_hours(2, 8, 14), note: "Only if you're desperate" })
+    expect booth.confirm(old_screen) fails e and e.message.starts_with("Bo has just changed")
+    withdraw_offer(bo)
+    offer(bo, any_hours(2, 8, 14))
+    expect booth.confirm(old_screen) fails e
+      and e.message.starts_with("Bo's offer has been withdrawn")
+    expect first_offer(ann).shifts.is_empty()
+  })
+}
+
+test "a shift that's chosen by hand has to keep the rules too" {
+  play(() => {
+    (booth, ann) = (open_booth(), joined("Ann"))
+    booth.need(booth.till, 8, 12, 2)
+    booth.need(booth.grill, 8, 14, 1)
+    offer(ann, any_hours(2, 9, 14, [booth.grill]))
+    for beyond in [shift(booth.till, 8, 10), shift(booth.till, 9, 12), shift(booth.grill, 9, 10)] {
+      expect booth.assign(ann, beyond) fails e
+        and e.message.starts_with("That goes beyond what Ann offered.")
+    }
+
+    expect booth.assign(ann, shift(booth.till, 11, 13)) fails e
+      and e.message == "Till doesn't need anyone else for all of 11 am to 1 pm."
+    booth.assign(ann, shift(booth.till, 10, 11))
+    expect booth.assign(ann, shift(booth.till, 10, 11)) fails e
+      and e.message == "Ann already has a shift then."
+    expect change_offer(ann, any_hours(2, 11, 14)) fails e
+      and e.message.starts_with("Your confirmed shifts wouldn't fit")
+
+    skip_to_saturday(10)
+    expect booth.assign(ann, shift(booth.till, 9, 10)) fails e
+      and e.message == "Some of those hours are already over."
+    expect booth.proposals().map(it => copy it.shift) == [shift(booth.till, 11, 12)]
+  })
+}
+
+test "withdrawing gives up the hours to come, and never a shift that wasn't seen" {
+  play(() => {
+    (booth, ann) = (open_booth(), joined("Ann"))
+    booth.need(booth.till, 8, 11, 1)
+    offer(ann, any_hours(3, 8, 14))
+    old_screen = first_offer(ann)
+    booth.confirm_all()
+    expect ann.send(Server.offers.withdraw(Seen.of(old_screen))) fails e
+      and e.code == "changed_elsewhere"
+
+    skip_to_saturday(9)
+    withdraw_offer(ann)
+    expect first_offer(ann).shifts == [shift(booth.till, 8, 9)]
+    expect booth.day().open_places.total() == 2 and booth.proposals().is_empty()
+  })
+}
+
+test "two organizers race to fill the last place, and only one of them does" {
+  play(() => {
+    (booth, (olga, _), ann, bo) =
+      (open_booth(), invited("olga", :organizer), joined("Ann"), joined("Bo"))
+    booth.need(booth.till, 8, 10, 1)
+    offer(ann, any_hours(2, 8, 14))
+    offer(bo, any_hours(2, 8, 14))
+    racing = [(copy booth.organizer, first_offer(ann)), (olga, first_offer(bo))].map(
+      ((organizer, offered)) => {
+        proposal = Proposal {
+          offer_id: offered.id,
+          terms: offered.terms,
+          shift: shift(booth.till, 8, 10),
+        }
+
+        organizer.new_call(Server.shifts.confirm(saturday, Seen.of([proposal])))
+      }
+    )
+
+    replies = simulate(only: [], () => tasks.map_index(2, index => racing[index].send()))
+    expect replies.map(reply => Int(reply.status())).sorted() == [200, 400]
+    expect first_offer(ann).shifts.size + first_offer(bo).shifts.size == 1
+  })
+}
+
+test "a confirmation is saved once, even if the server crashes or its disk fails" {
+  set_time_limit(120s)
+  play(() => {
+    (booth, ann) = (open_booth(), joined("Ann"))
+    booth.need(booth.till, 8, 10, 2)
+    offer(ann, any_hours(4, 8, 14))
+    same_call = booth.organizer.with_header("idempotency-key", "confirm-all")
+    confirming = Server.shifts.confirm(saturday, Seen.of(booth.proposals()))
+    _ = simulate(() => same_call.post_call(confirming))
+    same_call.send(confirming)
+    expect first_offer(ann).shifts == [shift(booth.till, 8, 10)]
+  })
+}
