@@ -17,6 +17,11 @@ pub fn hour(of_day: Int) -> Text {
   }
 }
 
+// For the axis of a chart, where there's little room.
+pub fn short_hour(of_day: Int) -> Text {
+  "{(of_day + 11) % 12 + 1}{if of_day < 12 { "a" } else { "p" }}"
+}
+
 pub fn span(hours: Span) -> Text { "{hour(hours.from)} to {hour(hours.to)}" }
 
 pub fn hour_count(count: Int) -> Text { count.with_noun("hour", "hours") }

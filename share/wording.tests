@@ -3,6 +3,8 @@ import ./terms { any_hours }
 expect [0, 1, 11, 12, 13, 23, 24].map(it => hour(it))
   == ["midnight", "1 am", "11 am", "noon", "1 pm", "11 pm", "midnight"]
 
+expect [0, 11, 12, 13].map(it => short_hour(it)) == ["12a", "11a", "12p", "1p"]
+
 expect day(time.Date { year: 2027, month: 3, day: 6 }) == "Saturday, March 6"
 expect day(time.Date { year: 2027, month: 12, day: 26 }) == "Sunday, December 26"
 

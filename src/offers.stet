@@ -46,7 +46,7 @@ export mutation make(
   terms: Terms,
 ) -> Text {
   id = tx.new_id()
-  offer = SavedOffer { date, terms: with_known_jobs(db, terms) }
+  offer = SavedOffer { date, terms: tidied(db, terms) }
   check_times(db, user, id, offer, tx.now)
   db.offers.insert(id, Private(user.id, offer))
   id
@@ -64,7 +64,7 @@ export mutation change(
     fail calls.invalid("That offer has been withdrawn. Make a new one instead.")
   }
 
-  terms = with_known_jobs(db, change.over(row.offer.terms))
+  terms = tidied(db, change.over(row.offer.terms))
   if not terms.allows(row.offer.shifts) {
     fail calls.invalid(
       "Your confirmed shifts wouldn't fit in that. If you can't work them, withdraw this offer and make a new one."
@@ -85,9 +85,14 @@ export mutation withdraw(user: User, edit db: State, edit tx: Tx, seen: Seen<Own
   row.save(edit db, row.offer.withdrawn(fair.first_open_hour(db, row.offer.date, tx.now)))
 }
 
-// A job may have been removed while the form was open.
-fn with_known_jobs(db: State, terms: Terms) -> Terms {
-  Terms { ..terms, ruled_out: db.jobs.all().keys().filter(id => terms.ruled_out.has(id)) }
+// Drops the hours that the window has no room for, and any job that has been removed since the form
+// was opened.
+fn tidied(db: State, terms: Terms) -> Terms {
+  Terms {
+    ..terms,
+    most_hours: terms.hours(),
+    ruled_out: db.jobs.all().keys().filter(id => terms.ruled_out.has(id)),
+  }
 }
 
 fn check_times(db: State, user: User, id: Str, offer: SavedOffer, now: Moment) {

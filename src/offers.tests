@@ -1,5 +1,6 @@
-import server/scenarios { kill, start }
-import ../share/terms { any_hours }
+import test_tabs { css }
+import server/scenarios { becomes_true, kill, start, wait }
+import ../share/terms { any_hours, shift }
 import ./account { joined }
 import ./club {
   change_offer, first_offer, offer, open_booth, saturday, skip_to_saturday, sunday, withdraw_offer,
@@ -73,5 +74,61 @@ test "an offer is saved once, even if it's sent again after the server is killed
     start([])
     offer(same_call, any_hours(3, 8, 14))
     expect ann.send(Server.offers.mine()).map(it => it.date) == [saturday]
+  })
+}
+
+// ## Through the page
+
+test "a member offers any three hours but never the grill, whatever the network does"
+    with test_tabs {
+  play(() => {
+    (_, tab) = (open_booth(), joined("Ann").open_tab("/"))
+    tab.click("Offer hours on Saturday, March 6")
+    tab.click("Grill")
+    expect tab.texts(css("output")) == ["Any 3 hours between 8 am and 2 pm, but never Grill"]
+    tab.set_network(each(:ok, :lost_request(1), :lost_reply(1), :repeat(5s)))
+    tab.click("Send offer")
+    wait(45s)
+    expect tab.texts(css(".offers p")) == ["Any 3 hours between 8 am and 2 pm, but never Grill"]
+  })
+}
+
+test "a member corrects a mistake in their offer, and later withdraws it" with test_tabs {
+  play(() => {
+    (_, ann) = (open_booth(), joined("Ann"))
+    offer(ann, any_hours(3, 8, 12))
+    tab = ann.open_tab("/")
+    tab.click("Change Saturday, 8 am to noon")
+    tab.type("I'm free from", "noon")
+    tab.click("Save")
+    expect tab.has_text(css("dialog"), "The end has to be after the start.")
+    tab.type("Until", "2 pm")
+    tab.click("Save")
+    expect tab.texts(css(".offers p")) == ["From noon to 2 pm"]
+
+    tab.click("Withdraw Saturday, noon to 2 pm")
+    tab.click("Withdraw it")
+    expect tab.count(css(".offers li")) == 0
+  })
+}
+
+test "a member sees their own shifts as they're confirmed, and what's left to fill" with test_tabs {
+  play(() => {
+    (booth, ann, bo) = (open_booth(), joined("Ann"), joined("Bo"))
+    booth.need(booth.grill, 8, 12, 2)
+    booth.need(booth.till, 10, 13, 1)
+    offer(ann, any_hours(3, 8, 14))
+    offer(bo, any_hours(1, 8, 14))
+    tab = ann.open_tab("/")
+    expect tab.count(css(".ticket")) == 0 and tab.is_visible("11 hours still to fill")
+
+    booth.assign(bo, shift(booth.till, 12, 13))
+    booth.assign(ann, shift(booth.grill, 9, 11))
+    expect becomes_true(15s, () => tab.is_visible("2 hours in all. Thank you!"))
+    expect tab.texts(css(".ticket p > *"))
+      == ["Saturday, March 6", "9 am to 11 am", "Grill", "Flip pancakes"]
+    expect tab.is_visible("Saturday, March 6 · 2 of 3 hours confirmed")
+    expect tab.texts(css(".help-wanted b")) == ["2", "1", "2", "3", "✓", "✓"]
+    expect tab.count(css(".pancake")) == 8 and tab.is_visible("8 hours still to fill")
   })
 }
