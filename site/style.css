@@ -57,3 +57,18 @@ fieldset[name=code] { display: contents }
 
 .need { width: 3rem; padding-inline: 0; text-align: center; color: var(--muted-foreground) }
 .need:not(.none) { background: var(--tint); color: var(--ink); font-weight: 600 }
+
+.plan { gap: 1.75rem }
+
+/* The plan's charts. timeline.stet says how they're put together. */
+.timeline { display: grid; gap: 5px; print-color-adjust: exact }
+.lane { display: grid; grid-template-columns: 11rem minmax(0, 1fr) 6rem; align-items: center; gap: 0.25rem 1rem }
+.track { display: grid; grid-template-columns: repeat(var(--hours), minmax(0, 1fr)); gap: 3px }
+.axis small { padding-inline-start: 3px; border-inline-start: 1px solid var(--input); color: var(--muted-foreground) }
+
+@media screen and (width < 48rem) {
+  .timeline { gap: 0.75rem }
+  .lane { grid-template-columns: 1fr auto }
+  .lane > .track { grid-area: 2 / 1 / auto / -1 }
+  .axis small { padding-inline-start: 1px; font-size: 0.65rem }
+}

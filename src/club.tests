@@ -41,7 +41,9 @@ pub fn TestBooth.need(self, job_id: Str, from: Int, to: Int, people: Int) {
 
 pub fn TestBooth.day(self) -> Day { @organizer.send(Server.days.list())[0] }
 
-pub fn TestBooth.day_plan(self) -> DayPlan { @organizer.send(Server.plan.for_day(saturday)) }
+pub fn TestBooth.day_plan(self) -> DayPlan {
+  @organizer.send(Server.plan.for_day(saturday)) else never
+}
 
 pub fn TestBooth.proposals(self) -> List<Proposal> {
   @day_plan().offers

@@ -7,6 +7,7 @@ import ./access
 import ./account
 import ./assignment { Assignment }
 import ./days { Day }
+import ./fair
 import ./jobs
 import ./planner
 import ./state { SavedDraft, State }
@@ -22,7 +23,12 @@ pub data PlannedOffer {
 
 pub data DayPlan { day: Day, jobs: List<Job>, offers: List<PlannedOffer> }
 
-export query for_day(organizer: Staff, db: State, now: Now, date: time.Date) -> DayPlan {
+// With no date, this is for the next day that isn't over, or else the last. It's none if there are
+// no days.
+export query for_day(organizer: Staff, db: State, now: Now, chosen: time.Date?) -> DayPlan? {
+  dates = db.days.all().keys()
+  next = dates.first_where(it => fair.first_open_hour(db, it, now) < 24)
+  date = chosen else next else try dates.last()
   day = days.describe(db, date, now)
   planned = assignments(db, organizer, day)
   var offers = List<PlannedOffer>()

@@ -7,6 +7,7 @@ import ./account_screen
 import ./home_screen
 import ./needs_screen
 import ./people_screen
+import ./plan_screen
 import ./reset_screens
 import ./setup_screen
 import ./sign_in { Welcome }

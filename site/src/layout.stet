@@ -39,6 +39,7 @@ pub view Shell(children: view()) in Layout {
       <nav>
         <NavLink section="" href="/"><Icon name={icons.hand_heart}/>"My shifts"</NavLink>
         if @is_organizer {
+          <NavLink section="plan" href="/plan"><Icon name={icons.chart_gantt}/>"Plan"</NavLink>
           <NavLink section="setup" href="/setup"><Icon name={icons.tent}/>"Setup"</NavLink>
           <NavLink section="people" href="/people"><Icon name={icons.users}/>"People"</NavLink>
         }
