@@ -13,7 +13,8 @@
 @media screen {
   .shell > header, .welcome {
     border-top: 6px solid;
-    border-image: repeating-linear-gradient(90deg, #c8402f 0 28px, #fbeedb 28px 56px) 6;
+    border-image: repeating-linear-gradient(90deg, #c8402f 0 28px, #fbeedb 28px 56px) 6 0 0;
+    box-shadow: 0 1px var(--border);
   }
 }
 
@@ -40,11 +41,14 @@
 fieldset[name=code] { display: contents }
 
 .columns { align-items: start }
+.list small { white-space: normal }
 .list:empty { display: none }
 .booth-form { max-width: 32rem }
 
 .field-row { display: flex; flex-flow: row wrap; align-items: end; gap: 0.75rem }
 .field-row > :is(label, div) { flex: 1 1 6.5rem }
+form.field-row { max-width: 52rem }
+fieldset > .row { --gap: 0.5rem 1.5rem }
 .field-row > .form-error { flex-basis: 100% }
 
 /* Each job has one of the look's six colors. */
@@ -55,8 +59,9 @@ fieldset[name=code] { display: contents }
 .hue-5 { --tint: var(--tint-5); --ink: var(--ink-5) }
 .hue-6 { --tint: var(--tint-6); --ink: var(--ink-6) }
 
-.need { width: 3rem; padding-inline: 0; text-align: center; color: var(--muted-foreground) }
-.need:not(.none) { background: var(--tint); color: var(--ink); font-weight: 600 }
+.need { width: 2.75rem; padding-inline: 0; text-align: center; font-weight: 600 }
+.need.none { background: none; color: var(--muted-foreground); font-weight: 400 }
+table .badge { margin-inline: 0 }
 
 .plan { gap: 1.75rem }
 

@@ -1,3 +1,5 @@
+.track { background: none }
+
 .cell {
   display: flex;
   flex-wrap: wrap;
@@ -7,7 +9,7 @@
   min-height: 2.25rem;
   padding: 4px 1px;
   border-radius: 6px;
-  background: var(--muted);
+  background: var(--tint);
 }
 .cell:not(:has(*)) { background: none }
 .cell.short { background: var(--destructive-soft); box-shadow: inset 0 0 0 1.5px var(--destructive) }
