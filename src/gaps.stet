@@ -1,0 +1,74 @@
+// Finds the gaps that a plan leaves, and who could help with each by working a little longer.
+import ../share/headcounts { Headcounts }
+import ../share/hours { Span }
+import ../share/terms { Shift, total_hours }
+import ./assignment { Assignment }
+
+const most_extra_hours = 2
+const most_suggestions = 3
+
+pub data Suggestion { offer_id: Text, extra: Shift }
+
+// A stretch in which one job is short of the same number of people.
+pub data Gap { job_id: Text, span: Span, people: Int, suggestions: List<Suggestion> }
+
+// `off_limits` has the hours that they've said no to, and those of their other offers.
+pub data Candidate { offer: Assignment, off_limits: List<Span> = [] }
+
+// Whether it's reasonable to ask them for these hours.
+pub fn Candidate.could_take(self, extra: Shift) -> Bool {
+  (window, span) = (@offer.terms.window, extra.span)
+  span.length() <= most_extra_hours
+    and not @offer.terms.ruled_out.has(extra.job_id)
+    and @offer.could_add(span)
+    and (window.touches(span) or window.overlaps(span))
+    and not @off_limits.any(other => other.overlaps(span))
+}
+
+// Returns the earliest gap first.
+pub fn find(missing: Headcounts, candidates: [Candidate]) -> List<Gap> {
+  var gaps = List<Gap>()
+  for job_id, hourly in missing.by_job {
+    var from = 0
+    for to in 1..=24 {
+      if to < 24 and hourly[to] == hourly[from] { continue }
+      if hourly[from] > 0 {
+        span = Span { from, to }
+        gaps.push(Gap {
+          job_id,
+          span,
+          people: hourly[from],
+          suggestions: suggest(job_id, span, candidates),
+        })
+      }
+
+      from = to
+    }
+  }
+
+  gaps.sorted_by(gap => gap.span.from)
+}
+
+// Whoever could cover the most comes first, and then whoever is working the least.
+fn suggest(job_id: Str, gap: Span, candidates: [Candidate]) -> List<Suggestion> {
+  var found = List<Suggestion>()
+  for candidate in candidates.sorted_by(it => total_hours(it.offer.shifts())) {
+    extra = longest_extra(job_id, gap, candidate) else continue
+    found.push(Suggestion { offer_id: candidate.offer.offer_id, extra })
+  }
+
+  found.sort_by(it => -it.extra.span.length())
+  if found.size > most_suggestions { found.truncate(most_suggestions) }
+  found
+}
+
+fn longest_extra(job_id: Str, gap: Span, candidate: Candidate) -> Shift? {
+  for length in reverse 1..most_extra_hours + 1 {
+    for from in gap.hours().filter(hour => hour + length <= gap.to) {
+      extra = Shift { job_id, span: Span { from, to: from + length } }
+      if candidate.could_take(extra) { return extra }
+    }
+  }
+
+  none
+}
