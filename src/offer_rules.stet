@@ -32,6 +32,15 @@ fn has_shifts_of(row: Private<SavedOffer>?, other: Private<SavedOffer>?) -> Bool
   opened(own).has_shifts_of(opened(theirs))
 }
 
+// Whether the only new hours are those that an organizer had asked for.
+fn follows_request(old_row: Private<SavedOffer>?, new_row: Private<SavedOffer>?) -> Bool {
+  was = old_row else return false
+  now = new_row else return false
+  opened(was).request is some(extra) and opened(now).shifts == with_shift(opened(was).shifts, extra)
+}
+
+fn request_in(row: Private<SavedOffer>?) -> Shift? { opened(try row).request }
+
 fn State.has_no_clash(self, id: Str, row: Private<SavedOffer>?) -> Bool {
   stored = row else return true
   @offers.all_with_key(it => it.volunteer, stored.owner).keys().all(other_id => {

@@ -8,8 +8,10 @@ import ./account
 import ./assignment { Assignment }
 import ./days { Day }
 import ./fair
+import ./gaps { Candidate, Gap }
 import ./jobs
 import ./planner
+import ./requests
 import ./state { SavedDraft, State }
 
 pub data PlannedOffer {
@@ -18,10 +20,11 @@ pub data PlannedOffer {
   terms: Terms,
   confirmed: List<Shift>,
   proposed: List<Shift>,
+  request: Shift?,
   is_withdrawn: Bool,
 }
 
-pub data DayPlan { day: Day, jobs: List<Job>, offers: List<PlannedOffer> }
+pub data DayPlan { day: Day, jobs: List<Job>, offers: List<PlannedOffer>, gaps: List<Gap> }
 
 // With no date, this is for the next day that isn't over, or else the last. It's none if there are
 // no days.
@@ -29,22 +32,33 @@ export query for_day(organizer: Staff, db: State, now: Now, chosen: time.Date?) 
   dates = db.days.all().keys()
   next = dates.first_where(it => fair.first_open_hour(db, it, now) < 24)
   date = chosen else next else try dates.last()
-  day = days.describe(db, date, now)
-  planned = assignments(db, organizer, day)
-  var offers = List<PlannedOffer>()
-  for row in access.offers_on(db, organizer, date) {
+  describe(db, organizer, days.describe(db, date, now))
+}
+
+fn describe(db: State, organizer: Staff, day: Day) -> DayPlan {
+  (rows, planned) = (access.offers_on(db, organizer, day.date), assignments(db, organizer, day))
+  var offers = List<PlannedOffer>(), candidates = List<Candidate>()
+  for row in rows {
     if row.offer.is_withdrawn and row.offer.shifts.is_empty() { continue }
-    offers.push(PlannedOffer {
+    offer = PlannedOffer {
       id: row.id,
       name: account.name_of(db, row.volunteer_id),
       terms: row.offer.terms,
       confirmed: row.offer.shifts,
       proposed: planned.first_where(it => it.offer_id == row.id)?.proposed else [],
+      request: requests.open_request(row, rows, day),
       is_withdrawn: row.offer.is_withdrawn,
-    })
+    }
+
+    if offer.request is none and not offer.is_withdrawn {
+      candidates.push(requests.candidate(row, rows, offer.proposed))
+    }
+
+    offers.push(offer)
   }
 
-  DayPlan { day, jobs: jobs.all(db), offers }
+  missing = day.open_places.left_after(planned.flat_map(it => copy it.proposed))
+  DayPlan { day, jobs: jobs.all(db), offers, gaps: gaps.find(missing, candidates) }
 }
 
 // The planner starts from what this saves, so that confirming one proposal doesn't shuffle the

@@ -9,6 +9,7 @@ import ./jobs
 import ./offers
 import ./people
 import ./plan
+import ./requests
 import ./reset
 import ./shifts
 import ./state { database }
@@ -29,6 +30,7 @@ pub fn add(edit router: backend.Router) {
   offers.add_routes(edit router)
   people.add_routes(edit router)
   plan.add_routes(edit router)
+  requests.add_routes(edit router)
   reset.add_routes(edit router)
   shifts.add_routes(edit router)
   backend.add_sign_out(edit router, database)

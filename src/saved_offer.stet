@@ -1,13 +1,15 @@
 // An offer as it's saved, with the shifts that have been confirmed from it.
 import time
 import ../share/hours { Span, span_between }
-import ../share/terms { Shift, Terms }
+import ../share/terms { Shift, Terms, with_shift }
 
 // The `where` is what keeps every shift within its offer. A row that breaks it can't be built.
 pub data SavedOffer {
   date: time.Date,
   terms: Terms,
   shifts: List<Shift> = [],
+  request: Shift? = none,     // The extra hours that an organizer has asked for.
+  declined: List<Span> = [],  // The extra hours that the volunteer has said no to.
   is_withdrawn: Bool = false,
 } where terms.allows(shifts)
 
@@ -42,4 +44,20 @@ pub fn SavedOffer.withdrawn(self, first_open_hour: Int) -> SavedOffer {
   })
 
   SavedOffer { date: @date, terms: @terms, shifts: worked, is_withdrawn: true }
+}
+
+// A yes to the request extends the offer, and confirms the extra hours.
+pub fn SavedOffer.accepted(self) -> SavedOffer {
+  extra = @request else return self
+  SavedOffer {
+    ..self,
+    terms: @terms.extended_for(@shifts, extra),
+    shifts: with_shift(@shifts, extra),
+    request: none,
+  }
+}
+
+pub fn SavedOffer.turned_down(self) -> SavedOffer {
+  extra = @request else return self
+  SavedOffer { ..self, declined: @declined + [extra.span], request: none }
 }

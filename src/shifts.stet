@@ -27,7 +27,7 @@ export mutation confirm(
   for proposal in seen.value { confirm_one(organizer, edit db, edit tx, proposal) }
 }
 
-fn confirm_one(organizer: Staff, edit db: State, edit tx: Tx, proposal: Proposal) {
+pub fn confirm_one(organizer: Staff, edit db: State, edit tx: Tx, proposal: Proposal) {
   row = offer_as_seen(db, organizer, proposal.offer_id, proposal.terms)
   (name, shift) = (account.name_of(db, row.volunteer_id), copy proposal.shift)
   their_offers = access.offers_by(db, organizer, row.volunteer_id)
@@ -45,7 +45,7 @@ fn confirm_one(organizer: Staff, edit db: State, edit tx: Tx, proposal: Proposal
 }
 
 // Returns an offer, unless it has been withdrawn or changed since the organizer's screen showed it.
-fn offer_as_seen(db: State, organizer: Staff, id: Str, seen_terms: Terms) -> OfferRow {
+pub fn offer_as_seen(db: State, organizer: Staff, id: Str, seen_terms: Terms) -> OfferRow {
   row = access.any_offer(db, organizer, id)
   name = account.name_of(db, row.volunteer_id)
   if row.offer.is_withdrawn {
@@ -59,7 +59,7 @@ fn offer_as_seen(db: State, organizer: Staff, id: Str, seen_terms: Terms) -> Off
   row
 }
 
-fn check_needed(db: State, day: Day, shift: Shift) {
+pub fn check_needed(db: State, day: Day, shift: Shift) {
   job = jobs.find(db, shift.job_id)
   if shift.span.from < day.first_open_hour {
     fail calls.invalid("Some of those hours are already over.")

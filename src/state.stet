@@ -10,7 +10,7 @@ import server/store
 import ../share/booth { Booth, Hue, JobName, Note }
 import ../share/headcounts { Headcounts }
 import ../share/hours { Span }
-import ../share/terms { Shift }
+import ../share/terms { Shift, with_shift }
 import ./roles { Role }
 import ./saved_offer { SavedOffer }
 
@@ -101,8 +101,17 @@ pub State is saved_state.Stored {
       only_withdraws or is_organizer,
     )
 
-    no_new_hours = offers.all_changes(before.offers, (_, was, now) => has_shifts_of(was, now))
+    no_new_hours = offers.all_changes(
+      before.offers,
+      (_, was, now) => has_shifts_of(was, now) or follows_request(was, now),
+    )
     tx.guard_rule("only an organizer can confirm a shift", no_new_hours or is_organizer)
+
+    no_new_request = offers.all_changes(
+      before.offers,
+      (_, was, now) => request_in(now) is none or request_in(now) == request_in(was),
+    )
+    tx.guard_rule("only an organizer can ask for extra hours", no_new_request or is_organizer)
 
     stays_withdrawn = offers.all_changes(before.offers, (_, was, now) => {
       not is_withdrawn(was) or now is none or (is_withdrawn(now) and has_shifts_of(was, now))

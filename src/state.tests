@@ -100,3 +100,16 @@ test "nobody has two jobs at once, even from two offers" {
   before.offers.put("second", Private("ann", offer_with([])))
   expect broken_by("olga", before: before, db => db.offers.put("second", second)) == rule
 }
+
+test "a member can't ask themselves for extra hours, or take more than they were asked for" {
+  asked = SavedOffer { ..offer_with([]), request: shift("till", 8, 9) }
+  expect broken_by("bo", db => put(edit db, "bo", asked))
+    == "only an organizer can ask for extra hours"
+
+  var before = sample_state()
+  put(edit before, "bo", asked)
+  expect broken_by("bo", before: before, db => put(edit db, "bo", asked.accepted())) is none
+  expect broken_by("bo", before: before, db => put(edit db, "bo", offer_with([
+    shift("till", 8, 10),
+  ]))) == "only an organizer can confirm a shift"
+}

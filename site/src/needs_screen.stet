@@ -63,8 +63,8 @@ view FillForm(day: Day, all_jobs: [Job]) {
 }
 
 view NeedsTable(day: Day, all_jobs: List<Job>) {
-  live columns = [data_table.column("name", "Job", sortable: false)]
-    + day.open.hours().map(hour => data_table.column("{hour}", wording.hour(hour), has_data: false, width: 72))
+  live columns = [data_table.column("name", "Job", sortable: false)] + day.open.hours()
+    .map(hour => data_table.column("{hour}", wording.hour(hour), width: 72, has_data: false))
   live table = data_table.table(all_jobs, job => job.id, @columns, is_paged: false)
 
   <data_table.Table table={@table} label="People needed" cards={false} class="pin-first">

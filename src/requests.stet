@@ -1,0 +1,96 @@
+// An organizer asks someone to work a little longer, and only that person can say yes.
+import calls { Seen }
+import server/backend { Now, Staff, Tx, User }
+import ../share/terms { Shift, Terms }
+import ./access { OfferRow }
+import ./account
+import ./assignment { Assignment }
+import ./days { Day }
+import ./gaps { Candidate }
+import ./plan
+import ./saved_offer { SavedOffer }
+import ./shifts { Proposal }
+import ./state { State }
+
+// The extra hours build on the `proposed` shifts, so asking for them confirms those.
+pub data Ask { offer_id: Text, terms: Terms, proposed: List<Shift>, extra: Shift }
+
+pub data Question { key offer_id: Text, extra: Shift }
+
+// `others` has to include the rest of this volunteer's offers for that day.
+pub fn candidate(row: OfferRow, others: [OfferRow], proposed: List<Shift> = []) -> Candidate {
+  their_other_windows = others
+    .filter(it => it.volunteer_id == row.volunteer_id and it.id != row.id)
+    .filter(it => it.offer.date == row.offer.date and not it.offer.is_withdrawn)
+    .map(it => it.offer.terms.window)
+
+  Candidate {
+    offer: Assignment {
+      offer_id: row.id,
+      terms: row.offer.terms,
+      confirmed: row.offer.shifts,
+      proposed,
+    },
+    off_limits: row.offer.declined + their_other_windows,
+  }
+}
+
+// Returns what the volunteer has been asked for, as long as it's still needed and still fits.
+pub fn open_request(row: OfferRow, others: [OfferRow], day: Day) -> Shift? {
+  extra = try row.offer.request
+  if day.open_places.has_room_for(extra) and candidate(row, others).could_take(extra) {
+    extra
+  } else {
+    none
+  }
+}
+
+export mutation ask(organizer: Staff, edit db: State, edit tx: Tx, seen: Seen<Ask>) {
+  Ask { offer_id, terms, proposed, extra } = seen.value
+  date = shifts.offer_as_seen(db, organizer, offer_id, terms).offer.date
+  plan.save_draft(edit db, organizer, days.describe(db, date, tx.now))
+  for shift in proposed {
+    shifts.confirm_one(organizer, edit db, edit tx, Proposal { offer_id, terms, shift })
+  }
+
+  (row, day) = (access.any_offer(db, organizer, offer_id), days.describe(db, date, tx.now))
+  (name, others) = (account.name_of(db, row.volunteer_id), access.offers_on(db, organizer, date))
+  shifts.check_needed(db, day, extra)
+  if open_request(row, others, day) is not none {
+    fail calls.invalid("{name} hasn't answered the last request yet.")
+  }
+
+  if not candidate(row, others).could_take(extra) {
+    fail calls.invalid("Those hours don't suit {name}.")
+  }
+
+  row.save(edit db, SavedOffer { ..row.offer, request: extra })
+}
+
+export mutation take_back(organizer: Staff, edit db: State, question: Question) {
+  row = access.any_offer(db, organizer, question.offer_id)
+  if row.offer.request != question.extra {
+    fail calls.invalid("That request has already been answered or taken back.")
+  }
+
+  row.save(edit db, SavedOffer { ..row.offer, request: none })
+}
+
+export query mine(user: User, db: State, now: Now) -> List<Question> {
+  own = access.own_offers(db, user)
+  own.filter(row => row.offer.request is not none).filter_map(row => {
+    extra = try open_request(row, own, days.describe(db, row.offer.date, now))
+    some(Question { offer_id: row.id, extra })
+  })
+}
+
+// The question comes back with the answer, so that a yes never counts for different hours.
+export mutation answer(user: User, edit db: State, now: Now, question: Question, is_yes: Bool) {
+  row = access.own_offer(db, user, question.offer_id)
+  day = days.describe(db, row.offer.date, now)
+  if open_request(row, access.own_offers(db, user), day) != question.extra {
+    fail calls.invalid("Thank you, but you're no longer being asked for those hours.")
+  }
+
+  row.save(edit db, if is_yes { row.offer.accepted() } else { row.offer.turned_down() })
+}

@@ -1,0 +1,87 @@
+import tasks
+import server/scenarios { TestClient }
+import ../share/terms { any_hours, shift }
+import ./account { joined }
+import ./club { TestBooth, first_offer, offer, open_booth, skip_to_saturday, withdraw_offer }
+import ./main { play }
+
+with scenarios
+
+// The grill is needed until noon, and Ann has offered until 11.
+fn one_hour_short() -> (TestBooth, TestClient) {
+  (booth, ann) = (open_booth(), joined("Ann"))
+  booth.need(booth.grill, 8, 12, 1)
+  offer(ann, any_hours(3, 8, 11))
+  (booth, ann)
+}
+
+fn ask_for(booth: TestBooth, member: TestClient, extra: Shift) -> Question {
+  offer_id = copy first_offer(member).id
+  planned = copy (booth.day_plan().offers.first_where(it => it.id == offer_id) else never)
+  booth.organizer.send(Server.requests.ask(Seen.of(Ask {
+    offer_id,
+    terms: planned.terms,
+    proposed: planned.proposed,
+    extra,
+  })))
+
+  Question { offer_id, extra }
+}
+
+test "asking extends nothing, and only the volunteer's yes does" {
+  play(() => {
+    (booth, ann) = one_hour_short()
+    question = ask_for(booth, ann, shift(booth.grill, 11, 12))
+    expect ann.send(Server.requests.mine()) == [copy question]
+    for other in [joined("Bo"), copy booth.organizer] {
+      expect other.send(Server.requests.answer(question, true)) fails e and e.kind is :not_found
+    }
+
+    expect first_offer(ann).terms == any_hours(3, 8, 11)
+    ann.send(Server.requests.answer(question, true))
+    expect first_offer(ann).terms == any_hours(4, 8, 12)
+    expect first_offer(ann).shifts == [shift(booth.grill, 8, 12)]
+      and booth.day_plan().gaps.is_empty()
+  })
+}
+
+test "someone who says no keeps their shift, and isn't asked for those hours again" {
+  play(() => {
+    (booth, ann) = one_hour_short()
+    ann.send(Server.requests.answer(ask_for(booth, ann, shift(booth.grill, 11, 12)), false))
+    expect first_offer(ann).shifts == [shift(booth.grill, 8, 11)]
+    expect booth.day_plan().gaps[0].suggestions.is_empty()
+    expect ask_for(booth, ann, shift(booth.grill, 11, 12)) fails e
+      and e.message == "Those hours don't suit Ann."
+  })
+}
+
+test "a late yes changes nothing" {
+  play(() => {
+    (booth, ann) = one_hour_short()
+    question = ask_for(booth, ann, shift(booth.grill, 11, 12))
+    match each(1, 2, 3) {
+      1 => booth.organizer.send(Server.requests.take_back(question))
+      2 => withdraw_offer(ann)
+      else => skip_to_saturday(12)
+    }
+
+    expect ann.send(Server.requests.mine()).is_empty()
+    expect ann.send(Server.requests.answer(question, true)) fails e
+      and e.message.contains("no longer being asked")
+  })
+}
+
+test "of two people who say yes to the same hour at once, one gets it" {
+  play(() => {
+    ((booth, ann), bo) = (one_hour_short(), joined("Bo"))
+    offer(bo, any_hours(2, 12, 14))
+    answers = [ann, bo].map(
+      member => member.new_call(
+        Server.requests.answer(ask_for(booth, member, shift(booth.grill, 11, 12)), true)
+      )
+    )
+    replies = simulate(only: [], () => tasks.map_index(2, index => answers[index].send()))
+    expect replies.map(reply => Int(reply.status())).sorted() == [200, 400]
+  })
+}
