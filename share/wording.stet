@@ -2,7 +2,7 @@
 import time
 import ./booth { Job }
 import ./hours { Span }
-import ./terms { Terms }
+import ./terms { Shift, Terms }
 
 const weekdays: [Str] = [
   "Monday", "Tuesday", "Wednesday", "Thursday", "Friday", "Saturday", "Sunday",
@@ -42,4 +42,11 @@ pub fn offer(offered: Terms, jobs: [Job]) -> Text {
 
   ruled_out = jobs.filter(job => offered.ruled_out.has(job.id)).map(job => Text(job.name))
   if ruled_out.is_empty() { times } else { "{times}, but never {ruled_out.join(" or ")}" }
+}
+
+// Says what working the `extra` hours would mean for someone who has these shifts.
+pub fn extension(shifts: [Shift], extra: Span) -> Text {
+  if shifts.any(shift => shift.span.to == extra.from) { return "stay until {hour(extra.to)}" }
+  if shifts.any(shift => shift.span.from == extra.to) { return "start at {hour(extra.from)}" }
+  "come from {span(extra)}"
 }

@@ -50,7 +50,7 @@ export mutation ask(organizer: Staff, edit db: State, edit tx: Tx, seen: Seen<As
   date = shifts.offer_as_seen(db, organizer, offer_id, terms).offer.date
   plan.save_draft(edit db, organizer, days.describe(db, date, tx.now))
   for shift in proposed {
-    shifts.confirm_one(organizer, edit db, edit tx, Proposal { offer_id, terms, shift })
+    shifts.confirm_one(organizer, edit db, edit tx, Proposal { offer_id, terms: copy terms, shift })
   }
 
   (row, day) = (access.any_offer(db, organizer, offer_id), days.describe(db, date, tx.now))

@@ -1,5 +1,6 @@
 import tasks
-import server/scenarios { TestClient }
+import test_tabs { css }
+import server/scenarios { TestClient, becomes_true }
 import ../share/terms { any_hours, shift }
 import ./account { joined }
 import ./club { TestBooth, first_offer, offer, open_booth, skip_to_saturday, withdraw_offer }
@@ -83,5 +84,31 @@ test "of two people who say yes to the same hour at once, one gets it" {
     )
     replies = simulate(only: [], () => tasks.map_index(2, index => answers[index].send()))
     expect replies.map(reply => Int(reply.status())).sorted() == [200, 400]
+  })
+}
+
+test "an organizer asks from a gap's card, and the member answers on their own screen"
+    with test_tabs {
+  play(() => {
+    (booth, ann) = one_hour_short()
+    (office, phone) = (booth.organizer.open_tab("/plan"), ann.open_tab("/"))
+    expect office.texts(css(".gap .row > *")) == ["Grill", "11 am to noon", "1 short"]
+    expect office.texts(css(".gap li div > *")) == ["Ann could stay until noon", "4 hours in all"]
+    office.click("Confirm and ask Ann: Grill, 11 am to noon")
+    office.click("Take back the request to Ann")
+    office.click("Ask Ann: Grill, 11 am to noon")
+    expect office.texts(css(".waiting p")) == ["Ann was asked to stay until noon"]
+
+    expect becomes_true(
+      15s,
+      () => phone.is_visible("Could you stay until noon on Saturday, March 6?"),
+    )
+    expect phone.is_visible("Grill is short from 11 am to noon. That would make it 4 hours.")
+    (button, hours, gaps_left) =
+      each(("Yes, I can", "8 am to noon", 0), ("Sorry, I can't", "8 am to 11 am", 1))
+    phone.click(button)
+    expect phone.texts(css(".ticket strong"))[0] == hours and phone.count(css(".question")) == 0
+    expect becomes_true(15s, () => office.count(css(".waiting")) == 0)
+    expect office.count(css(".gap")) == gaps_left
   })
 }

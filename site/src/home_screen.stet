@@ -9,15 +9,18 @@ import ../../src/days { Day }
 import ../../src/fair
 import ../../src/jobs
 import ../../src/offers { OwnOffer }
+import ../../src/requests
 import ./help_wanted { HelpWanted }
 import ./layout { Shell }
 import ./offer_forms { OfferEditor }
+import ./question_card { QuestionCard }
 
 view HomeScreen() at "/" in Shell {
   live details = await Server.fair.details()
   live all_jobs = await Server.jobs.list()
   live all_days = await Server.days.list()
   live mine = await Server.offers.mine()
+  live questions = await Server.requests.mine()
   live is_organizer = await Server.account.is_organizer()
   live days_to_come = @all_days.filter(day => day.first_open_hour < day.open.to)
 
@@ -28,6 +31,11 @@ view HomeScreen() at "/" in Shell {
       <p>{@details?.directions else ""}</p>
     </hgroup>
   </header>
+  for question in @questions {
+    offer = @mine.first_where(it => it.id == question.offer_id) else continue
+    job = @all_jobs.first_where(it => it.id == question.extra.job_id) else continue
+    <QuestionCard question={question} offer={offer} job={job}/>
+  }
   <div class="columns">
     if not @mine.is_empty() {
       <div class="own">

@@ -41,6 +41,7 @@ view NeedsScreen(date: time.Date) at "/setup/{date}" in Shell {
 view FillForm(day: Day, all_jobs: [Job]) {
   live open = day.open
 
+  // allow(unchecked-edit): the day's hours are only suggested, and this form doesn't change them.
   <form class="card field-row" on.submit={await Server.days.set_need(day.date, form)}>
     <JobSelect choices={all_jobs} name="job_id"/>
     <HourSelect

@@ -9,6 +9,7 @@ import ../../src/days
 import ../../src/plan { DayPlan }
 import ../../src/shifts
 import ./coverage { Coverage, CoverageChart, Totals }
+import ./gap_list { GapList, OpenRequests }
 import ./layout { Shell }
 import ./volunteer_chart { VolunteerChart, proposals_of }
 
@@ -61,5 +62,9 @@ view OneDay(day_plan: DayPlan) {
   </header>
   <Totals covered={@covered}/>
   <CoverageChart day_plan={day_plan} covered={@covered}/>
+  if day_plan.offers.any(offer => offer.request is not none) { <OpenRequests day_plan={day_plan}/> }
+  if not day_plan.gaps.is_empty() and not day_plan.offers.is_empty() {
+    <GapList day_plan={day_plan}/>
+  }
   <VolunteerChart day_plan={day_plan}/>
 }

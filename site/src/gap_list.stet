@@ -1,0 +1,98 @@
+// The gaps that are left once every proposal is counted, and who could close each.
+import calls
+import widgets/toasts
+import ../../share/booth { Job }
+import ../../share/terms { Shift, total_hours }
+import ../../share/wording
+import ../../src/gaps { Gap }
+import ../../src/plan { DayPlan, PlannedOffer }
+import ../../src/requests { Ask, Question }
+import ./parts { JobBadge }
+
+pub view GapList(day_plan: DayPlan) {
+  <section class="stack">
+    <hgroup>
+      <h2>"Gaps to close"</h2>
+      <p>
+        "These people could help by working a little longer. They decide, and a yes confirms the hours."
+      </p>
+    </hgroup>
+    <div class="gaps">
+      for gap in day_plan.gaps key "{gap.job_id} {gap.span.from}" {
+        job = day_plan.jobs.first_where(it => it.id == gap.job_id) else continue
+        <GapCard gap={gap} job={job} offers={day_plan.offers}/>
+      }
+    </div>
+  </section>
+}
+
+view GapCard(gap: Gap, job: Job, offers: [PlannedOffer]) {
+  <div class="card gap">
+    <div class="row">
+      <JobBadge job={job}/>
+      <h3>{wording.span(gap.span)}</h3>
+      <span class="danger end">"{gap.people} short"</span>
+    </div>
+    <ul class="list">
+      for suggestion in gap.suggestions key suggestion.offer_id {
+        offer = offers.first_where(it => it.id == suggestion.offer_id) else continue
+        <SuggestionRow offer={offer} extra={suggestion.extra} job={job}/>
+      }
+      if gap.suggestions.is_empty() {
+        <li class="muted">"There's nobody else to ask. A new offer could fill it."</li>
+      }
+    </ul>
+  </div>
+}
+
+view SuggestionRow(offer: PlannedOffer, extra: Shift, job: Job) {
+  live planned = offer.confirmed + offer.proposed
+  live decision = calls.deciding_on(Ask {
+    offer_id: offer.id,
+    terms: offer.terms,
+    proposed: offer.proposed,
+    extra,
+  })
+
+  live verb = if offer.proposed.is_empty() { "Ask" } else { "Confirm and ask" }
+
+  <li>
+    <div>
+      <p><b>{offer.name}</b>" could {wording.extension(@planned, extra.span)}"</p>
+      <small>"{wording.hour_count(total_hours(@planned) + extra.span.length())} in all"</small>
+    </div>
+    <button
+      class="small"
+      aria-label="{@verb} {offer.name}: {job.name}, {wording.span(extra.span)}"
+      on.click={
+        await Server.requests.ask(@decision.seen)
+        toasts.show("{offer.name} has been asked.", kind: :success)
+      }
+    >
+      {@verb}
+    </button>
+  </li>
+}
+
+pub view OpenRequests(day_plan: DayPlan) {
+  <section class="stack">
+    <h2>"Waiting for an answer"</h2>
+    <ul class="list waiting">
+      for offer in day_plan.offers {
+        extra = offer.request else continue
+        job = day_plan.jobs.first_where(it => it.id == extra.job_id) else continue
+        <li>
+          <JobBadge job={job}/>
+          <p><b>{offer.name}</b>" was asked to {wording.extension(offer.confirmed, extra.span)}"</p>
+          <button
+            class="ghost small"
+            aria-label="Take back the request to {offer.name}"
+            on.click={await Server.requests.take_back(Question { offer_id: offer.id, extra })}
+          >
+            "Take back"
+          </button>
+        </li>
+      }
+    </ul>
+  </section>
+}

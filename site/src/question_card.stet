@@ -1,0 +1,37 @@
+// An organizer's request to work a little longer, as the volunteer sees it.
+import widgets/toasts
+import ../../share/booth { Job }
+import ../../share/terms { total_hours }
+import ../../share/wording
+import ../../src/offers { OwnOffer }
+import ../../src/requests { Question }
+
+pub view QuestionCard(question: Question, offer: OwnOffer, job: Job) {
+  live span = question.extra.span
+
+  action answer(is_yes: Bool) {
+    skip if running
+
+    await Server.requests.answer(question, is_yes)
+    toasts.show(
+      if is_yes {
+        "Thank you! Those hours are confirmed."
+      } else {
+        "That's fine. Your shifts stay as they are."
+      }
+    )
+  }
+
+  <div class="question">
+    <hgroup>
+      <h2>"Could you {wording.extension(offer.shifts, @span)} on {wording.day(offer.date)}?"</h2>
+      <p>
+        "{job.name} is short from {wording.span(@span)}. That would make it {wording.hour_count(total_hours(offer.shifts) + @span.length())}."
+      </p>
+    </hgroup>
+    <div class="row">
+      <button class="primary" on.click={answer(true)}>"Yes, I can"</button>
+      <button on.click={answer(false)}>"Sorry, I can't"</button>
+    </div>
+  </div>
+}
