@@ -28,3 +28,9 @@ The rules:
 - Everything is planned in whole hours, by the clock at the fair. No shift runs past midnight.
 - An hour that's over can't be offered, proposed, confirmed or asked for.
 - One person's offers can't overlap.
+- A member sees a shift only once it's confirmed. They can't narrow an offer so that it no longer fits.
+- Confirming one proposal leaves the others alone, unless changing them covers more hours. Confirming several saves all of them or none.
+- A suggestion adds at most two hours, next to the person's shifts, or next to their offer if they have none. It's never for a job that they ruled out or for hours that they said no to.
+- Asking someone for extra hours also confirms their proposed shifts. An offer has one open request at a time, which is hidden while its hours are covered or over.
+- Lowering a need cancels nobody. The plan shows them as spare.
+- Members get an email when a shift is confirmed or canceled, and when they're asked to stay. Organizers get one when confirmed hours are withdrawn.

@@ -1,7 +1,7 @@
 // What the scenes share. A scene starts on Monday, March 1, 2027, at 3 am in Chicago.
 import calls { Edit, Seen }
 import time
-import server/scenarios { TestClient, move_clock }
+import server/scenarios { Checkpoint, TestClient, becomes_true, move_clock }
 import ../share/booth { Booth, JobDetails }
 import ../share/hours { Span }
 import ../share/terms { Shift, Terms }
@@ -78,3 +78,8 @@ pub fn withdraw_offer(member: TestClient) {
 
 // Moves a scene that has just started to a moment after this hour on Saturday.
 pub fn skip_to_saturday(hour: Int) { move_clock(1h * (5 * 24 + hour - 3)) }
+
+pub fn was_told(name: Str, since: Checkpoint, words: Str) -> Bool {
+  to_them: Text = "MAIL {name}@example.com"
+  becomes_true(20s, () => since.outgoing_calls(to_them).any(mail => mail.body.contains(words)))
+}

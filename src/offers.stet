@@ -6,8 +6,10 @@ import server/private_rows { Private }
 import ../share/terms { Shift, Terms }
 import ../share/wording
 import ./access { OfferRow }
+import ./account
 import ./days
 import ./fair
+import ./letters
 import ./saved_offer { SavedOffer }
 import ./state { State }
 
@@ -82,7 +84,20 @@ export mutation withdraw(user: User, edit db: State, edit tx: Tx, seen: Seen<Own
   row = access.own_offer(db, user, seen.value.id)
   if row.offer.is_withdrawn { return }
   seen.check_unchanged(shown(row))
-  row.save(edit db, row.offer.withdrawn(fair.first_open_hour(db, row.offer.date, tx.now)))
+  withdraw_row(edit db, edit tx, row)
+}
+
+pub fn withdraw_row(edit db: State, edit tx: Tx, row: OfferRow) {
+  first_open_hour = fair.first_open_hour(db, row.offer.date, tx.now)
+  given_up = row.offer.shifts
+    .filter(shift => shift.span.to > first_open_hour)
+    .map(shift => letters.describe(db, row.offer.date, shift))
+  if not given_up.is_empty() {
+    name = account.name_of(db, row.volunteer_id)
+    letters.tell_organizers(edit tx, "{name} has withdrawn from {given_up.join(" and ")}.")
+  }
+
+  row.save(edit db, row.offer.withdrawn(first_open_hour))
 }
 
 // Drops the hours that the window has no room for, and any job that has been removed since the form

@@ -7,6 +7,7 @@ import ./account
 import ./assignment { Assignment }
 import ./days { Day }
 import ./gaps { Candidate }
+import ./letters
 import ./plan
 import ./saved_offer { SavedOffer }
 import ./shifts { Proposal }
@@ -65,6 +66,12 @@ export mutation ask(organizer: Staff, edit db: State, edit tx: Tx, seen: Seen<As
   }
 
   row.save(edit db, SavedOffer { ..row.offer, request: extra })
+  what = letters.describe(db, date, extra)
+  letters.tell(
+    edit tx,
+    row.volunteer_id,
+    "Could you help with {what}? Please sign in to say yes or no.",
+  )
 }
 
 export mutation take_back(organizer: Staff, edit db: State, question: Question) {

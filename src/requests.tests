@@ -1,9 +1,11 @@
 import tasks
 import test_tabs { css }
-import server/scenarios { TestClient, becomes_true }
+import server/scenarios { TestClient, becomes_true, checkpoint }
 import ../share/terms { any_hours, shift }
 import ./account { joined }
-import ./club { TestBooth, first_offer, offer, open_booth, skip_to_saturday, withdraw_offer }
+import ./club {
+  TestBooth, first_offer, offer, open_booth, skip_to_saturday, was_told, withdraw_offer,
+}
 import ./main { play }
 
 with scenarios
@@ -32,7 +34,9 @@ fn ask_for(booth: TestBooth, member: TestClient, extra: Shift) -> Question {
 test "asking extends nothing, and only the volunteer's yes does" {
   play(() => {
     (booth, ann) = one_hour_short()
+    since = checkpoint()
     question = ask_for(booth, ann, shift(booth.grill, 11, 12))
+    expect was_told("Ann", since, "Could you help with Grill from 11 am to noon")
     expect ann.send(Server.requests.mine()) == [copy question]
     for other in [joined("Bo"), copy booth.organizer] {
       expect other.send(Server.requests.answer(question, true)) fails e and e.kind is :not_found

@@ -6,6 +6,7 @@ import ./account_mail
 import ./days
 import ./fair
 import ./jobs
+import ./letters
 import ./offers
 import ./people
 import ./plan
@@ -36,6 +37,7 @@ pub fn add(edit router: backend.Router) {
   backend.add_sign_out(edit router, database)
   router.background(() => account_mail.send_codes(database))
   router.background(() => account_mail.send_links(database))
+  router.background(() => letters.send_all())
 }
 
 // Says who sent each request.

@@ -8,6 +8,7 @@ import ./access { OfferRow }
 import ./account
 import ./days { Day }
 import ./jobs
+import ./letters
 import ./plan
 import ./saved_offer { SavedOffer }
 import ./state { State }
@@ -42,6 +43,8 @@ pub fn confirm_one(organizer: Staff, edit db: State, edit tx: Tx, proposal: Prop
 
   check_needed(db, days.describe(db, row.offer.date, tx.now), shift)
   row.save(edit db, SavedOffer { ..row.offer, shifts })
+  what = letters.describe(db, row.offer.date, shift)
+  letters.tell(edit tx, row.volunteer_id, "You're confirmed for {what}. Thank you!")
 }
 
 // Returns an offer, unless it has been withdrawn or changed since the organizer's screen showed it.
@@ -71,11 +74,19 @@ pub fn check_needed(db: State, day: Day, shift: Shift) {
 }
 
 // The offer stands, so its hours may be proposed again.
-export mutation cancel(organizer: Staff, edit db: State, offer_id: Text, shift: Shift) {
+export mutation cancel(
+  organizer: Staff,
+  edit db: State,
+  edit tx: Tx,
+  offer_id: Text,
+  shift: Shift,
+) {
   row = access.any_offer(db, organizer, offer_id)
   if not row.offer.shifts.has(shift) {
     fail calls.invalid("That shift has already been changed or canceled.")
   }
 
   row.save(edit db, SavedOffer { ..row.offer, shifts: row.offer.shifts.filter(it => it != shift) })
+  what = letters.describe(db, row.offer.date, shift)
+  letters.tell(edit tx, row.volunteer_id, "You're no longer down for {what}.")
 }

@@ -1,0 +1,61 @@
+// Tells people by email about changes that they'd want to hear of. A letter is queued in the change
+// that it's about, so it's sent only if that change is saved.
+import error
+import json { Json }
+import smtp
+import time
+import server/backend { Tx }
+import server/jobs
+import server/mail
+import ../share/terms { Shift }
+import ../share/wording
+import ./mail_settings { Mailer }
+import ./roles { Role }
+import ./state { database, State }
+
+data Letter { user_id: Text, text: Text }
+
+Letter is Json { is_saved = true }
+
+data Letters {}
+
+Letters is jobs.Queue {
+  name = "letters"
+  Value = Letter
+}
+
+pub fn tell(edit tx: Tx, user_id: Str, text: Str) {
+  Letters {}.add(edit tx, user_id, Letter { user_id, text })
+}
+
+pub fn tell_organizers(edit tx: Tx, text: Str) {
+  organizers = tx.members.list().items.filter(member => member.role >= Role.organizer.rank())
+  for organizer in organizers { tell(edit tx, organizer.id, text) }
+}
+
+pub fn describe(db: State, date: time.Date, shift: Shift) -> Text {
+  job = db.jobs.get(shift.job_id) else panic("a job isn't removed while it has shifts")
+  "{job.name} from {wording.span(shift.span)} on {wording.day(date)}"
+}
+
+// Sends the letters until the server stops. account_mail.stet logs what's wrong with the settings.
+pub fn send_all() {
+  mailer = mail_settings.mailer() catch _ { return }
+  site_url = mail_settings.site_url() catch _ { return }
+  Letters {}.run_calls(database, :one_peer, letter => send(mailer, site_url, letter))
+}
+
+fn send(mailer: Mailer, site_url: Href, letter: jobs.Job<Letter>) {
+  member = database.members().get(letter.value.user_id) else return
+  if member.disabled { return }
+  address =
+    smtp.Address.parse_international(member.name) else fail jobs.give_up(error.other("bad address"))
+  message = smtp.Mail {
+    sender: smtp.Mailbox { name: "", address: mailer.sender },
+    to: [smtp.Mailbox { name: "", address }],
+    subject: "News from the pancake booth",
+    text: "{letter.value.text}\n\nThe latest is always at {site_url}\n",
+  }
+
+  jobs.require_sent(mail.try_send_smtp(mailer.relay, letter.idempotency_key, message))
+}

@@ -1,0 +1,28 @@
+import server/scenarios { checkpoint }
+import ../share/terms { any_hours, shift }
+import ./account { joined }
+import ./club { first_offer, offer, open_booth, was_told, withdraw_offer }
+import ./main { play }
+import ./shifts
+
+test "a member hears of a confirmed or canceled shift, and organizers of a dropped one"
+    with scenarios {
+  play(() => {
+    (booth, ann, since) = (open_booth(), joined("Ann"), checkpoint())
+    booth.need(booth.till, 8, 11, 1)
+    offer(ann, any_hours(3, 8, 14))
+    booth.confirm_all()
+    expect was_told(
+      "Ann",
+      since,
+      "You're confirmed for Till from 8 am to 11 am on Saturday, March 6.",
+    )
+
+    booth.organizer.send(Server.shifts.cancel(first_offer(ann).id, shift(booth.till, 8, 11)))
+    expect was_told("Ann", since, "You're no longer down for Till from 8 am to 11 am")
+
+    booth.confirm_all()
+    withdraw_offer(ann)
+    expect was_told("admin", since, "Ann has withdrawn from Till from 8 am to 11 am")
+  })
+}
