@@ -34,3 +34,6 @@ The rules:
 - Asking someone for extra hours also confirms their proposed shifts. An offer has one open request at a time, which is hidden while its hours are covered or over.
 - Lowering a need cancels nobody. The plan shows them as spare.
 - Members get an email when a shift is confirmed or canceled, and when they're asked to stay. Organizers get one when confirmed hours are withdrawn.
+- A job can't be removed, nor a day shortened, from under a confirmed shift. Removing a day deletes its offers and shifts, and emails whoever still expected to come.
+- An offer allows any job that it doesn't rule out, including one that's added later.
+- Disabling an account withdraws its offers that aren't over.

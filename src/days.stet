@@ -1,7 +1,7 @@
 // The days of the fair, and how many people each job needs in each of their hours.
-import calls { Edit }
+import calls { Edit, Seen }
 import time
-import server/backend { Now, Staff, User }
+import server/backend { Now, Staff, Tx, User }
 import ../share/headcounts { Headcount, Headcounts }
 import ../share/hours { Hour, Span }
 import ../share/terms { Shift }
@@ -9,6 +9,7 @@ import ../share/wording
 import ./access
 import ./fair
 import ./jobs
+import ./letters
 import ./state { SavedDay, State }
 
 pub data Day {
@@ -75,6 +76,10 @@ export mutation change_hours(
 ) -> Span {
   day = find(db, date)
   open = change.over(day.open)
+  if not access.confirmed_shifts(db, date).all(shift => open.contains(shift.span)) {
+    fail calls.invalid("Someone is confirmed outside those hours. Cancel their shift first.")
+  }
+
   db.days.put(date, SavedDay { open, needs: day.needs.between(open.from, open.to) })
   open
 }
@@ -92,4 +97,29 @@ export mutation set_need(
   check_open(day, span)
   day.needs.set(Shift { job_id, span }, people)
   db.days.put(date, day)
+}
+
+// Calls off a day, or clears away one that's over. Its offers and shifts go with it.
+export mutation remove(organizer: Staff, edit db: State, edit tx: Tx, seen: Seen<Day>) {
+  day = describe(db, seen.value.date, tx.now)
+  seen.check_unchanged(day)
+  var expecting_to_come = Set<Text>()
+  for row in access.offers_on(db, organizer, day.date) {
+    if not row.offer.is_withdrawn and row.offer.terms.window.to > day.first_open_hour {
+      expecting_to_come.add(row.volunteer_id)
+    }
+
+    db.offers.remove(row.id)
+  }
+
+  for volunteer_id in expecting_to_come {
+    letters.tell(
+      edit tx,
+      volunteer_id,
+      "The booth won't open on {wording.day(day.date)} after all.",
+    )
+  }
+
+  db.drafts.remove(day.date)
+  db.days.remove(day.date)
 }

@@ -1,9 +1,11 @@
 import test_tabs { css }
 import server/scenarios
 import ../share/booth { Booth }
-import ./account { signed_in }
-import ./club { open_booth, saturday, skip_to_saturday, sunday }
+import ../share/terms { any_hours }
+import ./account { joined, signed_in }
+import ./club { offer, open_booth, saturday, skip_to_saturday, sunday, was_told }
 import ./main { play }
+import ./offers
 
 with scenarios
 
@@ -87,5 +89,29 @@ test "an organizer adds a day, and fills in its needs by the stretch and by the 
     expect tab.has_text(css("body"), "Enter a number of people from 0 to 99.")
     tab.visit("/setup")
     expect tab.texts(css(".days .muted")) == ["0 hours of help needed", "6 hours of help needed"]
+  })
+}
+
+test "no change to the setup drops a confirmed shift without a word" with test_tabs {
+  play(() => {
+    (booth, ann, since) = (open_booth(), joined("Ann"), scenarios.checkpoint())
+    booth.need(booth.grill, 8, 11, 1)
+    offer(ann, any_hours(3, 8, 14))
+    old_screen = booth.day()
+    booth.confirm_all()
+
+    later = Edit.of(booth.day().open, Span { from: 9, to: 14 })
+    expect booth.organizer.send(Server.days.change_hours(saturday, later)) fails e
+      and e.message.starts_with("Someone is confirmed outside those hours.")
+    expect booth.organizer.send(Server.jobs.remove(Seen.of(booth.day_plan().jobs[0]))) fails e
+      and e.message.starts_with("That job has confirmed shifts.")
+    expect booth.organizer.send(Server.days.remove(Seen.of(old_screen))) fails e
+      and e.code == "changed_elsewhere"
+
+    tab = booth.organizer.open_tab("/setup")
+    tab.click("Remove Saturday, March 6")
+    tab.click("Remove")
+    expect was_told("Ann", since, "The booth won't open on Saturday, March 6 after all.")
+    expect ann.send(Server.offers.mine()).is_empty()
   })
 }

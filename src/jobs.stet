@@ -3,6 +3,7 @@ import calls { Edit, Seen }
 import unicode
 import server/backend { Staff, Tx, User }
 import ../share/booth { Hue, Job, JobDetails }
+import ./access
 import ./state { SavedJob, State }
 
 // Returns the jobs in the order that they were added.
@@ -37,6 +38,10 @@ export mutation remove(_: Staff, edit db: State, seen: Seen<Job>) {
   id = seen.value.id
   seen.check_unchanged(find(db, id))
   for date in db.days.all().keys() {
+    if access.confirmed_shifts(db, date).any(shift => shift.job_id == id) {
+      fail calls.invalid("That job has confirmed shifts. Cancel those first.")
+    }
+
     _ = db.days.update(date, day => day.needs.by_job.retain((job_id, _) => job_id != id))
   }
 

@@ -1,7 +1,7 @@
 // A member's own offers, and the shifts that have been confirmed from them.
 import calls { Edit, Seen }
 import time
-import server/backend { Now, Tx, User }
+import server/backend { Now, Staff, Tx, User }
 import server/private_rows { Private }
 import ../share/terms { Shift, Terms }
 import ../share/wording
@@ -85,6 +85,14 @@ export mutation withdraw(user: User, edit db: State, edit tx: Tx, seen: Seen<Own
   if row.offer.is_withdrawn { return }
   seen.check_unchanged(shown(row))
   withdraw_row(edit db, edit tx, row)
+}
+
+// For someone who has left the club. The offers that are already over stay as they were.
+pub fn withdraw_all(organizer: Staff, edit db: State, edit tx: Tx, volunteer_id: Str) {
+  for row in access.offers_by(db, organizer, volunteer_id) {
+    is_over = row.offer.terms.window.to <= fair.first_open_hour(db, row.offer.date, tx.now)
+    if not is_over and not row.offer.is_withdrawn { withdraw_row(edit db, edit tx, row) }
+  }
 }
 
 pub fn withdraw_row(edit db: State, edit tx: Tx, row: OfferRow) {

@@ -1,6 +1,8 @@
 import test_tabs { open_tab }
 import server/scenarios { TestClient, anonymous, checkpoint }
+import ../share/terms { any_hours }
 import ./account { mailed_code, signed_in }
+import ./club { offer, open_booth }
 import ./main { play }
 import ./people
 import ./reset
@@ -55,5 +57,16 @@ test "an admin can disable another, even the first, but not themselves" with sce
     ann.send(Server.people.set_disabled(id_of(ann, "admin"), true))
     expect first.send(Server.people.list()) fails e and e.kind is :signed_out
     expect ann.send(Server.people.set_disabled(ann_id, true)) fails e and e.kind is :forbidden
+  })
+}
+
+test "someone who is disabled gives up their shifts, and isn't proposed again" with scenarios {
+  play(() => {
+    (booth, (ann, ann_id)) = (open_booth(), invited("ann"))
+    booth.need(booth.grill, 8, 11, 1)
+    offer(ann, any_hours(3, 8, 14))
+    booth.confirm_all()
+    booth.organizer.send(Server.people.set_disabled(ann_id, true))
+    expect booth.day().open_places.total() == 3 and booth.proposals().is_empty()
   })
 }

@@ -1,4 +1,5 @@
 // The days of the fair, on the setup screen.
+import calls
 import icons { Icon }
 import router
 import time
@@ -19,20 +20,39 @@ pub view DayList(all_days: [Day]) {
     </header>
     if all_days.is_empty() { <p class="empty">"When is the booth open?"</p> }
     <ul class="list days">
-      for day in all_days {
-        <li>
-          <div>
-            <a href="/setup/{day.date}">{wording.day(day.date)}</a>
-            <small>{wording.span(day.open)}</small>
-          </div>
-          <span class="muted">"{wording.hour_count(day.needs.total())} of help needed"</span>
-        </li>
-      }
+      for day in all_days { <DayRow day={day}/> }
     </ul>
   </section>
   if @is_adding {
     <NewDayDialog all_days={all_days} on.close={@is_adding = false}/>
   }
+}
+
+view DayRow(day: Day) {
+  live decision = calls.deciding_on(day)
+  live name = wording.day(day.date)
+
+  <li>
+    <div><a href="/setup/{day.date}">{@name}</a><small>{wording.span(day.open)}</small></div>
+    <span class="muted">"{wording.hour_count(day.needs.total())} of help needed"</span>
+    <button
+      class="ghost small"
+      aria-label="Remove {@name}"
+      on.click={
+        detail = "Its offers and shifts will be deleted. Anyone who still expects to come will get an email."
+        if await dialog.confirm(
+          "Remove {@name}?",
+          detail: detail,
+          accept: "Remove",
+          is_destructive: true,
+        ) {
+          await Server.days.remove(@decision.seen)
+        }
+      }
+    >
+      "Remove"
+    </button>
+  </li>
 }
 
 view NewDayDialog(all_days: [Day], on.close) {
