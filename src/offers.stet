@@ -87,6 +87,16 @@ export mutation withdraw(user: User, edit db: State, edit tx: Tx, seen: Seen<Own
   withdraw_row(edit db, edit tx, row)
 }
 
+// For someone who has told an organizer that they can't come.
+export mutation withdraw_for(organizer: Staff, edit db: State, edit tx: Tx, seen: Seen<OwnOffer>) {
+  row = access.any_offer(db, organizer, seen.value.id)
+  if row.offer.is_withdrawn { return }
+  seen.check_unchanged(shown(row))
+  withdraw_row(edit db, edit tx, row)
+  day = wording.day(row.offer.date)
+  letters.tell(edit tx, row.volunteer_id, "An organizer has withdrawn your offer for {day}.")
+}
+
 // For someone who has left the club. The offers that are already over stay as they were.
 pub fn withdraw_all(organizer: Staff, edit db: State, edit tx: Tx, volunteer_id: Str) {
   for row in access.offers_by(db, organizer, volunteer_id) {
@@ -95,7 +105,7 @@ pub fn withdraw_all(organizer: Staff, edit db: State, edit tx: Tx, volunteer_id:
   }
 }
 
-pub fn withdraw_row(edit db: State, edit tx: Tx, row: OfferRow) {
+fn withdraw_row(edit db: State, edit tx: Tx, row: OfferRow) {
   first_open_hour = fair.first_open_hour(db, row.offer.date, tx.now)
   given_up = row.offer.shifts
     .filter(shift => shift.span.to > first_open_hour)

@@ -44,7 +44,7 @@ fn describe(db: State, organizer: Staff, day: Day) -> DayPlan {
       id: row.id,
       name: account.name_of(db, row.volunteer_id),
       terms: row.offer.terms,
-      confirmed: row.offer.shifts,
+      confirmed: row.offer.shifts.sorted_by(shift => shift.span.from),
       proposed: planned.first_where(it => it.offer_id == row.id)?.proposed else [],
       request: requests.open_request(row, rows, day),
       is_withdrawn: row.offer.is_withdrawn,

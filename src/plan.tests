@@ -73,3 +73,27 @@ test "confirming one proposal leaves the others as they were" {
     }
   })
 }
+
+test "an organizer chooses a shift by hand, cancels it, and withdraws the offer" with test_tabs {
+  play(() => {
+    (booth, ann) = (open_booth(), joined("Ann"))
+    booth.need(booth.grill, 9, 12, 1)
+    booth.need(booth.till, 12, 14, 1)
+    offer(ann, any_hours(3, 8, 14))
+    tab = booth.organizer.open_tab("/plan")
+    tab.click("Ann")
+    tab.type("Job", "Till")
+    tab.type("Until", "2 pm")
+    tab.click("Confirm this shift")
+    expect tab.has_text(css("dialog"), "That goes beyond what Ann offered.")
+    tab.type("From", "noon")
+    tab.click("Confirm this shift")
+    expect first_offer(ann).shifts == [shift(booth.till, 12, 14)]
+
+    tab.click("Cancel shift, noon to 2 pm")
+    expect first_offer(ann).shifts.is_empty()
+    tab.click("Withdraw offer")
+    tab.click("Withdraw it")
+    expect booth.day_plan().offers.is_empty()
+  })
+}

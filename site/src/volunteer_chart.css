@@ -18,3 +18,5 @@
   white-space: nowrap;
 }
 .shift.confirmed { border-style: solid; background: var(--ink); color: var(--background) }
+
+.who button { font-weight: 600; text-align: start; white-space: normal }

@@ -6,6 +6,7 @@ import ../../share/terms { Shift, total_hours }
 import ../../share/wording
 import ../../src/plan { DayPlan, PlannedOffer }
 import ../../src/shifts { Proposal }
+import ./offer_dialog { OfferDialog }
 import ./timeline { Timeline }
 
 pub fn proposals_of(offer: PlannedOffer) -> List<Proposal> {
@@ -17,7 +18,7 @@ pub view VolunteerChart(day_plan: DayPlan) {
     <hgroup>
       <h2>"Volunteers"</h2>
       <p>
-        "The pale band is when they're free. Dashed shifts are proposed, and solid ones are confirmed."
+        "The pale band is when they're free. Dashed shifts are proposed, and solid ones are confirmed. Choose a name to make changes."
       </p>
     </hgroup>
     if day_plan.offers.is_empty() {
@@ -36,10 +37,14 @@ pub view VolunteerChart(day_plan: DayPlan) {
 
 view OfferLane(day_plan: DayPlan, offer: PlannedOffer) {
   live decision = calls.deciding_on(proposals_of(offer))
+  var is_open = false
 
+  if @is_open {
+    <OfferDialog day_plan={day_plan} offer={offer} on.close={@is_open = false}/>
+  }
   <div class="lane">
     <div class="who">
-      <b>{offer.name}</b>
+      <button class="link" on.click={@is_open = true}>{offer.name}</button>
       <small>
         "{total_hours(offer.confirmed + offer.proposed)} of {wording.hour_count(offer.terms.hours())}"
         if not offer.terms.note.is_blank() { " · “{offer.terms.note}”" }

@@ -1,0 +1,103 @@
+// One offer, where an organizer can choose its shifts by hand, cancel them or withdraw it.
+import calls { Seen }
+import widgets/dialog
+import ../../share/terms { Shift, total_hours }
+import ../../share/wording
+import ../../src/offers { OwnOffer }
+import ../../src/plan { DayPlan, PlannedOffer }
+import ../../src/shifts { Proposal }
+import ./parts { HourSelect, JobBadge, JobSelect }
+
+pub view OfferDialog(day_plan: DayPlan, offer: PlannedOffer, on.close) {
+  live decision = calls.deciding_on(OwnOffer {
+    id: offer.id,
+    date: day_plan.day.date,
+    terms: offer.terms,
+    shifts: offer.confirmed,
+    is_withdrawn: offer.is_withdrawn,
+  })
+
+  action withdraw() {
+    skip if running
+
+    detail = "Do this if they've told you that they can't come. Only they can offer again."
+    if await dialog.confirm(
+      "Withdraw {offer.name}'s offer?",
+      detail: detail,
+      accept: "Withdraw it",
+      is_destructive: true,
+    ) {
+      await Server.offers.withdraw_for(@decision.seen)
+    }
+  }
+
+  <dialog.Dialog aria-label="{offer.name}'s offer" on.close={on.close()}>
+    <div class="stack">
+      <hgroup><h2>{offer.name}</h2><p>{wording.offer(offer.terms, day_plan.jobs)}</p></hgroup>
+      if not offer.terms.note.is_blank() { <p>"“{offer.terms.note}”"</p> }
+      <ul class="list">
+        for shift in offer.confirmed key shift.span.from {
+          <ConfirmedShift day_plan={day_plan} offer={offer} shift={shift}/>
+        }
+      </ul>
+      if not offer.is_withdrawn and total_hours(offer.confirmed) < offer.terms.hours() {
+        <ShiftForm day_plan={day_plan} offer={offer}/>
+      }
+      <div class="row">
+        if not offer.is_withdrawn {
+          <button class="ghost danger" on.click={withdraw()}>"Withdraw offer"</button>
+        }
+        <button class="end" autofocus on.click={on.close()}>"Done"</button>
+      </div>
+    </div>
+  </dialog.Dialog>
+}
+
+view ConfirmedShift(day_plan: DayPlan, offer: PlannedOffer, shift: Shift) {
+  job = day_plan.jobs.first_where(it => it.id == shift.job_id) else return
+
+  <li>
+    <JobBadge job={job}/>
+    <p>{wording.span(shift.span)}</p>
+    <button
+      class="small"
+      aria-label="Cancel shift, {wording.span(shift.span)}"
+      on.click={await Server.shifts.cancel(offer.id, shift)}
+    >
+      "Cancel shift"
+    </button>
+  </li>
+}
+
+view ShiftForm(day_plan: DayPlan, offer: PlannedOffer) {
+  live window = offer.terms.window
+  live choices = day_plan.jobs.filter(job => not offer.terms.ruled_out.has(job.id))
+  live usual = offer.proposed.first()
+    else Shift { job_id: @choices.first()?.id else "", span: @window }
+
+  action confirm(shift: Shift) {
+    skip if running
+
+    proposal = Proposal { offer_id: offer.id, terms: offer.terms, shift }
+    await Server.shifts.confirm(day_plan.day.date, Seen.of([proposal]))
+  }
+
+  <form class="field-row" on.submit={confirm(form)}>
+    <JobSelect choices={@choices} name="job_id" value={@usual.job_id}/>
+    <HourSelect
+      label="From"
+      first={@window.from}
+      last={@window.to - 1}
+      name="span.from"
+      value="{@usual.span.from}"
+    />
+    <HourSelect
+      label="Until"
+      first={@window.from + 1}
+      last={@window.to}
+      name="span.to"
+      value="{@usual.span.to}"
+    />
+    <button class="primary">"Confirm this shift"</button>
+  </form>
+}
