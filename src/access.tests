@@ -49,6 +49,7 @@ fn set_up_users(name: Str) -> Customer {
     staff_only: [
       "/_calls/people/*",
       "/_calls/plan/*",
+      "/_calls/roster/*",
       "/_calls/offers/withdraw_for",
       "/_calls/requests/* except /_calls/requests/mine /_calls/requests/answer",
       "/_calls/shifts/*",

@@ -12,6 +12,7 @@ import ./people
 import ./plan
 import ./requests
 import ./reset
+import ./roster
 import ./shifts
 import ./state { database }
 
@@ -33,6 +34,7 @@ pub fn add(edit router: backend.Router) {
   plan.add_routes(edit router)
   requests.add_routes(edit router)
   reset.add_routes(edit router)
+  roster.add_routes(edit router)
   shifts.add_routes(edit router)
   backend.add_sign_out(edit router, database)
   router.background(() => account_mail.send_codes(database))

@@ -9,6 +9,7 @@ import ./needs_screen
 import ./people_screen
 import ./plan_screen
 import ./reset_screens
+import ./roster_screen
 import ./setup_screen
 import ./sign_in { Welcome }
 

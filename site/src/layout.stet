@@ -40,6 +40,9 @@ pub view Shell(children: view()) in Layout {
         <NavLink section="" href="/"><Icon name={icons.hand_heart}/>"My shifts"</NavLink>
         if @is_organizer {
           <NavLink section="plan" href="/plan"><Icon name={icons.chart_gantt}/>"Plan"</NavLink>
+          <NavLink section="roster" href="/roster">
+            <Icon name={icons.clipboard_list}/>"Roster"
+          </NavLink>
           <NavLink section="setup" href="/setup"><Icon name={icons.tent}/>"Setup"</NavLink>
           <NavLink section="people" href="/people"><Icon name={icons.users}/>"People"</NavLink>
         }
