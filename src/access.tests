@@ -1,17 +1,26 @@
+import calls { Seen }
 import server/access_test { Customer }
-import server/scenarios { anonymous }
+import server/scenarios { TestClient, anonymous }
 import server/two_worlds
+import ../share/terms { Terms, any_hours, shift }
 import ./account { joined, signed_in }
+import ./club { change_offer, first_offer, offer, open_booth, saturday, withdraw_offer }
+import ./jobs
 import ./main { play }
+import ./offers
 import ./people { invited }
+import ./requests { Ask, Question }
 
 // This fails if a user can see or change what's another's, or use what's only for staff. It finds
 // each export by itself. What the app is meant to share is listed here.
 test "each route keeps users apart" with scenarios {
   set_time_limit(5m)
-  access_test.run(play, set_up_users, [
+  access_test.run(play_at_booth, set_up_users, [
     :shared("/_calls/account/join"),
     :shared("/_calls/reset/*"),
+    :shared("/_calls/fair/details"),
+    :shared("/_calls/jobs/list"),
+    :shared("/_calls/days/list"),
   ])
 }
 
@@ -30,6 +39,26 @@ test "only an organizer can tell what a member's email address is" with scenario
   })
 }
 
+test "a member can't tell what another has offered" with scenarios {
+  set_time_limit(5m)
+  two_worlds.run(play, worlds => {
+    (booth, ann, bo) = (open_booth(), joined("ann"), joined("bo"))
+    booth.need(booth.grill, 8, 14, 1)
+    _ = worlds.secretly_either(
+      owner: ann,
+      outsiders: [bo, anonymous()],
+      () => ann.post_call(Server.offers.make(saturday, Terms {
+        ..any_hours(2, 8, 10),
+        note: "Bad knee",
+      })),
+      () => ann.post_call(Server.offers.make(saturday, any_hours(3, 9, 14, [booth.grill]))),
+    )
+    offer(bo, any_hours(2, 8, 10))
+    change_offer(bo, any_hours(2, 8, 14))
+    withdraw_offer(bo)
+  })
+}
+
 // List what a lower role may use after `except`, so that a route that's added later is refused too.
 const only_for_admins = """
   /_calls/people/* except /_calls/people/list /_calls/people/invite /_calls/people/withdraw
@@ -43,6 +72,7 @@ fn set_up_users(name: Str) -> Customer {
   expect signed_out.post("/_calls/sign_out", "").status() == 204
   ((clerk, _), (leaver, leaver_id)) =
     (invited("clerk-{name}", :organizer), invited("left-{name}", :organizer))
+  volunteer(user, name, admin)
   Customer {
     people: [user],
     staff: [copy admin, copy clerk],  // They may see every user's data.
@@ -60,4 +90,33 @@ fn set_up_users(name: Str) -> Customer {
     refused: [(signed_out, "/_calls/account/my_name"), (clerk, only_for_admins)],
     leavers: [(leaver, admin.new_call(Server.people.set_disabled(leaver_id, true)))],
   }
+}
+
+// Has the member make each call that the test couldn't make up, and leaves them a request to
+// answer.
+fn volunteer(member: TestClient, name: Str, admin: TestClient) {
+  offer(member, any_hours(1, 8, 9))
+  withdraw_offer(member)
+  offer(member, any_hours(1, 10, 11))
+  terms = Terms { ..any_hours(1, 10, 12), note: "{name} has a bad knee" }
+  change_offer(member, terms)
+
+  (offer_id, grill) = (copy first_offer(member).id, copy admin.send(Server.jobs.list())[0].id)
+  earlier = Ask { offer_id, terms, proposed: [], extra: shift(grill, 9, 10) }
+  admin.send(Server.requests.ask(Seen.of(earlier)))
+  member.send(Server.requests.answer(Question { offer_id, extra: earlier.extra }, false))
+  admin.send(Server.requests.ask(Seen.of(Ask { ..earlier, extra: shift(grill, 12, 13) })))
+}
+
+fn play_at_booth(scene: fn()) {
+  play(() => {
+    {
+      booth = open_booth()
+      booth.need(booth.grill, 8, 14, 9)
+    } catch _ {
+      panic("the booth couldn't be set up")
+    }
+
+    scene()
+  })
 }
