@@ -21,6 +21,26 @@ pub fn Terms.allows(self, shifts: [Shift]) -> Bool {
   shifts.all(shift => @permits(shift)) and total_hours(shifts) <= @most_hours and are_apart(shifts)
 }
 
+// What a volunteer must never find on their ticket, in plain hours and without the helpers above.
+pub proof fn allowed_shifts_do_no_harm(offered: Terms, shifts: [Shift], hour: Int) {
+  require offered.allows(shifts)
+  claim every shift in shifts {
+    if shift.span.from <= hour < shift.span.to { offered.window.from <= hour < offered.window.to }
+  }
+
+  claim every shift in shifts {
+    every job_id in offered.ruled_out { shift.job_id != job_id }
+  }
+
+  claim shifts.sum(shift => shift.span.to - shift.span.from) <= offered.most_hours
+  claim every i in 0..shifts.size {
+    every j in 0..i {
+      not (shifts[i].span.from <= hour < shifts[i].span.to
+        and shifts[j].span.from <= hour < shifts[j].span.to)
+    }
+  }
+}
+
 // Returns the terms, loosened just enough for `extra` to be worked as well as `shifts`.
 pub fn Terms.extended_for(self, shifts: [Shift], extra: Shift) -> Terms {
   claim result.ruled_out == @ruled_out

@@ -38,6 +38,7 @@ pub fn candidate(row: OfferRow, others: [OfferRow], proposed: List<Shift> = []) 
 
 // Returns what the volunteer has been asked for, as long as it's still needed and still fits.
 pub fn open_request(row: OfferRow, others: [OfferRow], day: Day) -> Shift? {
+  if row.offer.is_withdrawn { return none }
   extra = try row.offer.request
   if day.open_places.has_room_for(extra) and candidate(row, others).could_take(extra) {
     extra

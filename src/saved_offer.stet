@@ -48,6 +48,8 @@ pub fn SavedOffer.withdrawn(self, first_open_hour: Int) -> SavedOffer {
 
 // A yes to the request extends the offer, and confirms the extra hours.
 pub fn SavedOffer.accepted(self) -> SavedOffer {
+  claim result.has_shifts_of(self) and result.terms.ruled_out == @terms.ruled_out
+
   extra = @request else return self
   SavedOffer {
     ..self,

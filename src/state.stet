@@ -66,18 +66,21 @@ pub State is saved_state.Stored {
   staff_role = Role.organizer.rank()  // The lowest rank for an export that takes `Staff`.
 
   // This runs after every change, whichever mutation, job or sign-up made it. If a rule is broken,
-  // nothing is saved.
+  // nothing is saved. Those with a `proved require` are also proved of every mutation.
   fn rules(before: State, after: State, edit tx: saved_state.Tx) {
     State { booth, names, days, jobs, offers, drafts: _ } = after
     is_organizer = tx.role >= Role.organizer.rank()
 
     only_own_name = names.all_changes(before.names, (member_id, _, _) => member_id == tx.user_id)
-    tx.guard_rule("only an organizer can set someone else's name", only_own_name or is_organizer)
+    kept_names =
+      tx.keeps_rule("only an organizer can set someone else's name", only_own_name or is_organizer)
+    proved require kept_names
 
     same_setup = booth == before.booth
       and days.all_changes(before.days, (_, _, _) => false)
       and jobs.all_changes(before.jobs, (_, _, _) => false)
-    tx.guard_rule("only an organizer can set up the booth", same_setup or is_organizer)
+    kept_setup = tx.keeps_rule("only an organizer can set up the booth", same_setup or is_organizer)
+    proved require kept_setup
 
     own_terms = offers.all_changes(before.offers, (_, was, now) => {
       not has_new_terms(was, now) or (belongs_to(tx.user_id, was) and belongs_to(tx.user_id, now))
@@ -96,28 +99,35 @@ pub State is saved_state.Stored {
       belongs_to(tx.user_id, was) and (has_shifts_of(now, was) or is_withdrawn(now))
     })
 
-    tx.guard_rule(
+    kept_canceling = tx.keeps_rule(
       "a member can only cancel a shift by withdrawing their own offer",
       only_withdraws or is_organizer,
     )
+    proved require kept_canceling
 
     no_new_hours = offers.all_changes(
       before.offers,
       (_, was, now) => has_shifts_of(was, now) or follows_request(was, now),
     )
-    tx.guard_rule("only an organizer can confirm a shift", no_new_hours or is_organizer)
+    kept_confirming =
+      tx.keeps_rule("only an organizer can confirm a shift", no_new_hours or is_organizer)
+    proved require kept_confirming
 
     no_new_request = offers.all_changes(
       before.offers,
       (_, was, now) => request_in(now) is none or request_in(now) == request_in(was),
     )
-    tx.guard_rule("only an organizer can ask for extra hours", no_new_request or is_organizer)
+    kept_asking =
+      tx.keeps_rule("only an organizer can ask for extra hours", no_new_request or is_organizer)
+    proved require kept_asking
 
     stays_withdrawn = offers.all_changes(before.offers, (_, was, now) => {
       not is_withdrawn(was) or now is none or (is_withdrawn(now) and has_shifts_of(was, now))
     })
 
-    tx.guard_rule("a withdrawn offer can't be confirmed or brought back", stays_withdrawn)
+    kept_withdrawals =
+      tx.keeps_rule("a withdrawn offer can't be confirmed or brought back", stays_withdrawn)
+    proved require kept_withdrawals
 
     is_needed = offers.all_changes(before.offers, (_, was, now) => after.needs_new_hours(was, now))
     tx.guard_rule("nobody is confirmed for a job that's full", is_needed)
