@@ -58,7 +58,7 @@ pub fn TestBooth.confirm_all(self) { @confirm(@proposals()) }
 
 pub fn TestBooth.assign(self, member: TestClient, shift: Shift) {
   offered = first_offer(member)
-  @confirm([Proposal { offer_id: offered.id, terms: offered.terms, shift }])
+  @organizer.send(Server.shifts.assign(offered.id, Seen.of(offered.terms), shift))
 }
 
 pub fn offer(member: TestClient, offered: Terms) {

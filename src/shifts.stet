@@ -28,6 +28,20 @@ export mutation confirm(
   for proposal in seen.value { confirm_one(organizer, edit db, edit tx, proposal) }
 }
 
+// Confirms a shift that the organizer has chosen by hand.
+export mutation assign(
+  organizer: Staff,
+  edit db: State,
+  edit tx: Tx,
+  offer_id: Text,
+  seen: Seen<Terms>,
+  shift: Shift,
+) {
+  date = access.any_offer(db, organizer, offer_id).offer.date
+  plan.save_draft(edit db, organizer, days.describe(db, date, tx.now))
+  confirm_one(organizer, edit db, edit tx, Proposal { offer_id, terms: seen.value, shift })
+}
+
 pub fn confirm_one(organizer: Staff, edit db: State, edit tx: Tx, proposal: Proposal) {
   row = offer_as_seen(db, organizer, proposal.offer_id, proposal.terms)
   (name, shift) = (account.name_of(db, row.volunteer_id), copy proposal.shift)

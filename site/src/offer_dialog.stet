@@ -1,11 +1,11 @@
 // One offer, where an organizer can choose its shifts by hand, cancel them or withdraw it.
-import calls { Seen }
+import calls
 import widgets/dialog
 import ../../share/terms { Shift, total_hours }
 import ../../share/wording
 import ../../src/offers { OwnOffer }
 import ../../src/plan { DayPlan, PlannedOffer }
-import ../../src/shifts { Proposal }
+import ../../src/shifts
 import ./parts { HourSelect, JobBadge, JobSelect }
 
 pub view OfferDialog(day_plan: DayPlan, offer: PlannedOffer, on.close) {
@@ -75,14 +75,9 @@ view ShiftForm(day_plan: DayPlan, offer: PlannedOffer) {
   live usual = offer.proposed.first()
     else Shift { job_id: @choices.first()?.id else "", span: @window }
 
-  action confirm(shift: Shift) {
-    skip if running
+  live decision = calls.deciding_on(offer.terms)
 
-    proposal = Proposal { offer_id: offer.id, terms: offer.terms, shift }
-    await Server.shifts.confirm(day_plan.day.date, Seen.of([proposal]))
-  }
-
-  <form class="field-row" on.submit={confirm(form)}>
+  <form class="field-row" on.submit={await Server.shifts.assign(offer.id, @decision.seen, form)}>
     <JobSelect choices={@choices} name="job_id" value={@usual.job_id}/>
     <HourSelect
       label="From"
