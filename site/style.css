@@ -47,6 +47,7 @@ fieldset[name=code] { display: contents }
 
 .field-row { display: flex; flex-flow: row wrap; align-items: end; gap: 0.75rem }
 .field-row > :is(label, div) { flex: 1 1 6.5rem }
+.field-row > button { align-self: end }
 form.field-row { max-width: 52rem }
 fieldset > .row { --gap: 0.5rem 1.5rem }
 .field-row > .form-error { flex-basis: 100% }

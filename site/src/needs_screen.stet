@@ -25,6 +25,7 @@ view NeedsScreen(date: time.Date) at "/setup/{date}" in Shell {
       <p>"{wording.hour_count(@day.needs.total())} of help, from {wording.span(@day.open)}"</p>
     </hgroup>
     <button class="ghost" on.click={@is_changing_hours = true}>"Change hours"</button>
+    <a class="button" href="/plan?date={date}">"See the plan"</a>
   </header>
   if @all_jobs.is_empty() {
     <p class="empty"><a href="/setup">"Add the booth's jobs first."</a></p>
@@ -64,8 +65,9 @@ view FillForm(day: Day, all_jobs: [Job]) {
 }
 
 view NeedsTable(day: Day, all_jobs: List<Job>) {
-  live columns = [data_table.column("name", "Job", sortable: false)] + day.open.hours()
-    .map(hour => data_table.column("{hour}", wording.hour(hour), width: 72, has_data: false))
+  live columns = [data_table.column("name", "Job", sortable: false, width: 130)]
+    + day.open.hours()
+      .map(hour => data_table.column("{hour}", wording.hour(hour), width: 72, has_data: false))
   live table = data_table.table(all_jobs, job => job.id, @columns, is_paged: false)
 
   <data_table.Table table={@table} label="People needed" cards={false} class="pin-first">

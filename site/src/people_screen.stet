@@ -1,4 +1,6 @@
-// The staff's list of accounts. For anyone else the query is refused, and they get the error page.
+// The organizers' list of accounts. For anyone else the query is refused, and they get the error
+// page.
+import widgets/dialog
 import ../../src/account
 import ../../src/people { Person }
 import ../../src/roles { Role }
@@ -39,6 +41,23 @@ view PeopleScreen() at "/people" in Shell {
 }
 
 view PersonRow(person: Person, is_admin: Bool) {
+  action set_disabled(is_disabled: Bool) {
+    skip if running
+
+    detail = "Their offers will be withdrawn, along with their shifts to come."
+    if is_disabled
+        and not await dialog.confirm(
+          "Disable {person.name}?",
+          detail: detail,
+          accept: "Disable them",
+          is_destructive: true,
+        ) {
+      return
+    }
+
+    await Server.people.set_disabled(person.id, is_disabled)
+  }
+
   <li tabindex="-1">
     <div>
       "{person.name} ({person.email})"
@@ -50,6 +69,7 @@ view PersonRow(person: Person, is_admin: Bool) {
     if person.may_change {
       for role in Role.all.filter(it => is_admin and it != person.role) key role {
         <button
+          class="ghost small"
           aria-label="Make {person.email} {role.name}"
           on.click={await Server.people.set_role(person.id, role)}
         >
@@ -58,13 +78,15 @@ view PersonRow(person: Person, is_admin: Bool) {
       }
       verb = if person.is_disabled { "Enable" } else { "Disable" }
       <button
+        class="ghost small"
         aria-label="{verb} {person.email}"
-        on.click={await Server.people.set_disabled(person.id, not person.is_disabled)}
+        on.click={set_disabled(not person.is_disabled)}
       >
         {verb}
       </button>
       if person.is_invited {
         <button
+          class="ghost small"
           aria-label="Delete {person.email}"
           on.click={await Server.people.withdraw(person.id)}
         >

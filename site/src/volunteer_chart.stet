@@ -70,7 +70,7 @@ view OfferLane(day_plan: DayPlan, offer: PlannedOffer) {
         "Confirm"
       </button>
     } else if offer.is_withdrawn {
-      <span class="status warning">"Left early"</span>
+      <span class="status warning">"Withdrawn"</span>
     } else if offer.confirmed.is_empty() {
       <span class="status">"Backup"</span>
     } else {
