@@ -9,9 +9,24 @@ Open http://127.0.0.1:8081, sign in with those, and go to Setup. Members create 
 NOTES.md has the rules. To read the code, start with share/terms.stet, src/state.stet and src/planner.stet. The screens are in site/src/.
 
 ## How sure we are
-- **Proved:** joining a shift to its neighbor loses none of anyone's hours, and a withdrawal keeps no hour after the one that it's given.
-- **Checked on every save,** so that a change that breaks one is refused: every rule under "The rules" in NOTES.md.
-- **Only tested:** the rest.
+**Proved for every mutation,** and checked again on every save:
+- Only an organizer can change the setup, ask for extra hours or confirm a shift. A member's yes adds just the hours that were asked for.
+- A member can't touch anyone else's offer, and can only drop a shift by withdrawing their own.
+- A withdrawn offer never gains an hour or comes back.
+
+**Checked on every save,** which is refused if it would break one, but not proved:
+- Every confirmed shift is within the times, the jobs and the number of hours that were offered. What's proved is that this check lets no other shift through.
+- Nobody has two jobs at once, and nobody is confirmed for a job that's full.
+- A new or changed offer never moves a confirmed shift, and only the volunteer can make, change or extend one.
+
+**Only tested:** that allowed calls succeed, the proposals, the gaps and suggestions, the fair's clock, the mail, every screen, and that members can't see each other's offers. The compiler does check that only src/access.stet and the rules can look inside one. The planner is a search, and may miss the best plan. In the tests it covers at least 97% of days that can only just be covered, with up to 60 offers.
+
+Run `stet prove --thorough` and `stet test --thorough --scripts` to check all of that.
+
+## Stet's parts that we left out
+- The plan's charts are drawn by hand, since there's no part for charts, and a data table's cells can't hold a bar that spans several hours.
+- The needs table is a data table, but not its `grid`, which edits a row type's fields. Here each day has its own hours.
+- Offers use selects and checkboxes, and not `range_slider` or `MultiSelect`, so that the times are in words and all of the few jobs are in view.
 
 ## Putting it online
 Stet's pages are experimental, and `stet doc KNOWN.pages` lists their known bugs.
