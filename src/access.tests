@@ -10,6 +10,8 @@ import ./main { play }
 import ./offers
 import ./people { invited }
 import ./requests { Ask, Question }
+import ./shifts
+import ./plan
 
 // This fails if a user can see or change what's another's, or use what's only for staff. It finds
 // each export by itself. What the app is meant to share is listed here.
@@ -102,10 +104,12 @@ fn volunteer(member: TestClient, name: Str, admin: TestClient) {
   change_offer(member, terms)
 
   (offer_id, grill) = (copy first_offer(member).id, copy admin.send(Server.jobs.list())[0].id)
+  admin.send(Server.shifts.assign(offer_id, Seen.of(terms), shift(grill, 10, 11)))
+  _ = admin.send(Server.plan.for_day(saturday))
   earlier = Ask { offer_id, terms, proposed: [], extra: shift(grill, 9, 10) }
   admin.send(Server.requests.ask(Seen.of(earlier)))
   member.send(Server.requests.answer(Question { offer_id, extra: earlier.extra }, false))
-  admin.send(Server.requests.ask(Seen.of(Ask { ..earlier, extra: shift(grill, 12, 13) })))
+  admin.send(Server.requests.ask(Seen.of(Ask { ..earlier, extra: shift(grill, 11, 12) })))
 }
 
 fn play_at_booth(scene: fn()) {
