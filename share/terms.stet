@@ -74,9 +74,12 @@ pub fn are_apart(shifts: [Shift]) -> Bool {
 pub fn with_shift(shifts: [Shift], added: Shift) -> List<Shift> {
   claim every shift in shifts { result.any(kept => kept.covers(shift)) }
   claim result.any(kept => kept.covers(added))
+  claim every kept in result { is_made_from(kept, shifts, added) }
 
   var joined = copy added, others = List<Shift>()
   for shift in shifts {
+    invariant is_made_from(joined, shifts, added)
+
     if shift.job_id == joined.job_id and shift.span.touches(joined.span) {
       joined.span = joined.span.stretched_over(shift.span)
     } else {
@@ -86,4 +89,12 @@ pub fn with_shift(shifts: [Shift], added: Shift) -> List<Shift> {
 
   others.push(joined)
   others
+}
+
+// Whether each of a shift's hours is in `added` or in one of the `shifts`, at the same job.
+spec fn is_made_from(kept: Shift, shifts: [Shift], added: Shift) -> Bool {
+  every hour in kept.span.from..kept.span.to {
+    (added.job_id == kept.job_id and added.span.has(hour))
+      or any shift in shifts { shift.job_id == kept.job_id and shift.span.has(hour) }
+  }
 }
