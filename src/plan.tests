@@ -2,7 +2,7 @@ import test_tabs { css }
 import server/scenarios { becomes_true }
 import ../share/terms { any_hours, shift }
 import ./account { joined, signed_in }
-import ./club { first_offer, offer, open_booth, withdraw_offer }
+import ./club { first_offer, offer, open_booth, saturday, skip_to_saturday, sunday, withdraw_offer }
 import ./main { play }
 
 with scenarios
@@ -95,5 +95,15 @@ test "an organizer chooses a shift by hand, cancels it, and withdraws the offer"
     tab.click("Withdraw offer")
     tab.click("Withdraw it")
     expect booth.day_plan().offers.is_empty()
+  })
+}
+
+test "the plan opens on the next day that isn't over, or else the last" {
+  play(() => {
+    booth = open_booth()
+    booth.organizer.send(Server.days.add(sunday, booth.day().open, none))
+    (hour, expected) = each((9, saturday), (25, sunday), (49, sunday))
+    skip_to_saturday(hour)
+    expect booth.organizer.send(Server.plan.for_day(none))?.day.date == expected
   })
 }

@@ -116,3 +116,11 @@ test "an organizer asks from a gap's card, and the member answers on their own s
     expect office.count(css(".gap")) == gaps_left
   })
 }
+
+test "one offer isn't stretched over the same person's next" {
+  play(() => {
+    (booth, ann) = one_hour_short()
+    offer(ann, any_hours(1, 11, 12, [booth.grill]))
+    expect booth.day_plan().gaps[0].suggestions.is_empty()
+  })
+}
