@@ -36,10 +36,16 @@ fn has_shifts_of(row: Private<SavedOffer>?, other: Private<SavedOffer>?) -> Bool
 fn follows_request(old_row: Private<SavedOffer>?, new_row: Private<SavedOffer>?) -> Bool {
   was = old_row else return false
   now = new_row else return false
-  opened(was).request is some(extra) and opened(now).shifts == with_shift(opened(was).shifts, extra)
+  extra = opened(was).request else return false
+  opened(now).date == opened(was).date
+    and opened(now).shifts == with_shift(opened(was).shifts, extra)
 }
 
-fn request_in(row: Private<SavedOffer>?) -> Shift? { opened(try row).request }
+// The same hours on another day are a different request.
+fn request_in(row: Private<SavedOffer>?) -> (time.Date, Shift)? {
+  offer = opened(try row)
+  (offer.date, try offer.request)
+}
 
 fn State.has_no_clash(self, id: Str, row: Private<SavedOffer>?) -> Bool {
   stored = row else return true
@@ -63,7 +69,7 @@ fn State.needs_new_hours(
   working = headcounts.count(that_day.flat_map(stored => copy opened(stored).shifts))
   had = headcounts.count(opened(was).shifts)
   opened(now).shifts.all(shift => shift.span.hours().all(hour => {
-    had.at(shift.job_id, hour) > 0
+    (opened(was).date == date and had.at(shift.job_id, hour) > 0)
       or working.at(shift.job_id, hour) <= day.needs.at(shift.job_id, hour)
   }))
 }

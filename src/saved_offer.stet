@@ -13,9 +13,9 @@ pub data SavedOffer {
   is_withdrawn: Bool = false,
 } where terms.allows(shifts)
 
-// Whether this has every hour that `other` has, at the same job.
+// Whether this has every hour that `other` has, on the same day and at the same job.
 pub fn SavedOffer.has_shifts_of(self, other: SavedOffer) -> Bool {
-  other.shifts.all(shift => @shifts.any(own => own.covers(shift)))
+  other.shifts.all(shift => @date == other.date and @shifts.any(own => own.covers(shift)))
 }
 
 // Whether someone who worked both would have two jobs at once.

@@ -1,7 +1,7 @@
 // These tests break each rule in `State.rules` on purpose. The mutations never do, so nothing else
 // would notice if a rule were weakened or removed.
 import ../share/terms { any_hours, shift }
-import ./club { saturday }
+import ./club { saturday, sunday }
 
 // The grill needs one person all day, and so does the till. Ann is confirmed at the grill from 8 to
 // 10, Bo has an unused offer, and Cy has withdrawn. Each offer's id is its volunteer's.
@@ -62,6 +62,33 @@ test "a new offer never moves a confirmed shift, even if it's an organizer's" {
   })
 
   expect broken == "a new or changed offer never moves a confirmed shift"
+}
+
+test "an offer can't take its confirmed shifts to another day, though an unused one may move" {
+  var before = sample_state()
+  before.days.put(sunday, before.days.get(saturday) else never)
+  on_sunday = SavedOffer { ..offer_with([shift("grill", 8, 10)]), date: sunday }
+  expect broken_by(
+    "ann",
+    before: each(sample_state(), copy before),
+    db => put(edit db, "ann", on_sunday),
+  ) == "a new or changed offer never moves a confirmed shift"
+
+  unused = SavedOffer { ..on_sunday, shifts: [] }
+  expect broken_by("bo", before: before, db => put(edit db, "bo", unused)) is none
+}
+
+test "a member can't move a request to another day, or say yes to it there" {
+  asked = SavedOffer { ..offer_with([]), request: shift("till", 8, 9) }
+  var before = sample_state()
+  before.days.put(sunday, before.days.get(saturday) else never)
+  put(edit before, "bo", asked)
+
+  moved = SavedOffer { ..asked, date: sunday }
+  expect broken_by("bo", before: before, db => put(edit db, "bo", moved))
+    == "only an organizer can ask for extra hours"
+  expect broken_by("bo", before: before, db => put(edit db, "bo", moved.accepted()))
+    == "only an organizer can confirm a shift"
 }
 
 test "a member can only cancel a shift by withdrawing their own offer" {
