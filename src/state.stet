@@ -122,7 +122,7 @@ pub State is saved_state.Stored {
     proved require kept_asking
 
     stays_withdrawn = offers.all_changes(before.offers, (_, was, now) => {
-      not is_withdrawn(was) or now is none or (is_withdrawn(now) and has_shifts_of(was, now))
+      if is_withdrawn(now) { has_shifts_of(was, now) } else { now is none or not is_withdrawn(was) }
     })
 
     kept_withdrawals =

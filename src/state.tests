@@ -114,6 +114,17 @@ test "a withdrawn offer can't be confirmed or brought back" {
     == "a withdrawn offer can't be confirmed or brought back"
 }
 
+test "an offer can't gain a shift in the change that withdraws it" {
+  rule = "a withdrawn offer can't be confirmed or brought back"
+  confirmed = SavedOffer { ..offer_with([shift("till", 8, 10)]), is_withdrawn: true }
+  expect broken_by("olga", db => put(edit db, each("ann", "bo"), confirmed)) == rule
+
+  asked = SavedOffer { ..offer_with([]), request: shift("till", 8, 10) }
+  var before = sample_state()
+  put(edit before, "bo", asked)
+  expect broken_by("bo", before: before, db => put(edit db, "bo", confirmed)) == rule
+}
+
 test "nobody is confirmed for a job that's full" {
   expect broken_by("olga", db => put(edit db, "bo", offer_with([shift("grill", 10, 12)]))) is none
   expect broken_by("olga", db => put(edit db, "bo", offer_with([shift("grill", 9, 12)])))
