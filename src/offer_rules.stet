@@ -47,12 +47,37 @@ fn request_in(row: Private<SavedOffer>?) -> (time.Date, Shift)? {
   (offer.date, try offer.request)
 }
 
-fn State.has_no_clash(self, id: Str, row: Private<SavedOffer>?) -> Bool {
-  stored = row else return true
-  @offers.all_with_key(it => it.volunteer, stored.owner).keys().all(other_id => {
-    other = @offers.get(other_id) else return true
-    other_id == id or not opened(stored).clashes_with(opened(other))
+// Whether this offer is in conflict with another that the same volunteer has made.
+fn State.conflicts_with_their_others(
+  self,
+  id: Str,
+  row: Private<SavedOffer>?,
+  in_conflict: fn(SavedOffer, SavedOffer) -> Bool,
+) -> Bool {
+  stored = row else return false
+  @offers.all_with_key(it => it.volunteer, stored.owner).keys().any(other_id => {
+    other = @offers.get(other_id) else return false
+    other_id != id and in_conflict(opened(stored), opened(other))
   })
+}
+
+fn State.is_open_for(self, row: Private<SavedOffer>?) -> Bool {
+  stored = row else return true
+  day = @days.get(opened(stored).date) else return false
+  opened(stored).shifts.all(shift => day.open.contains(shift.span))
+}
+
+fn State.is_open_for_all_on(self, date: time.Date) -> Bool {
+  @offers.all_with_key(it => it.date, date).keys().all(id => @is_open_for(@offers.get(id)))
+}
+
+fn State.has_jobs_for(self, row: Private<SavedOffer>?) -> Bool {
+  stored = row else return true
+  opened(stored).shifts.all(shift => @jobs.has(shift.job_id))
+}
+
+fn State.has_jobs_for_all(self) -> Bool {
+  @offers.all().keys().all(id => @has_jobs_for(@offers.get(id)))
 }
 
 // A need may be lowered after its shifts are confirmed, so this only looks at an offer's new hours.

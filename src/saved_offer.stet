@@ -24,6 +24,13 @@ pub fn SavedOffer.clashes_with(self, other: SavedOffer) -> Bool {
     and @shifts.any(shift => other.shifts.any(theirs => shift.span.overlaps(theirs.span)))
 }
 
+// Whether some hour is on offer in both.
+pub fn SavedOffer.overlaps(self, other: SavedOffer) -> Bool {
+  not (@is_withdrawn or other.is_withdrawn)
+    and @date == other.date
+    and @terms.window.overlaps(other.terms.window)
+}
+
 pub fn SavedOffer.is_working_during(self, date: time.Date, span: Span) -> Bool {
   @date == date and @shifts.any(shift => shift.span.overlaps(span))
 }

@@ -135,7 +135,29 @@ pub State is saved_state.Stored {
 
   fn invariants(before: State, after: State, edit checks: saved_state.Checks) {
     // This compares one person's offers. Within an offer, its type keeps the shifts apart.
-    no_clash = after.offers.all_changes(before.offers, (id, _, now) => after.has_no_clash(id, now))
+    no_clash = after.offers.all_changes(before.offers, (id, _, now) => {
+      not after.conflicts_with_their_others(id, now, (offer, other) => offer.clashes_with(other))
+    })
+
     checks.guard_rule("nobody has two jobs at once", no_clash)
+
+    // The planner fills each offer by itself, so this is what keeps its proposals apart.
+    no_overlap = after.offers.all_changes(before.offers, (id, _, now) => {
+      not after.conflicts_with_their_others(id, now, (offer, other) => offer.overlaps(other))
+    })
+
+    checks.guard_rule("one person's offers can't overlap", no_overlap)
+
+    // Each of these can be broken from either end: by saving an offer, or by changing the setup.
+    in_open_hours = after.offers.all_changes(before.offers, (_, _, now) => after.is_open_for(now))
+      and after.days.all_changes(before.days, (date, _, _) => after.is_open_for_all_on(date))
+    checks.guard_rule("the booth is open on an offer's day, and during its shifts", in_open_hours)
+
+    jobs_exist = after.offers.all_changes(before.offers, (_, _, now) => after.has_jobs_for(now))
+      and after.jobs.all_changes(before.jobs, (_, _, job) => {
+        job is not none or after.has_jobs_for_all()
+      })
+
+    checks.guard_rule("every confirmed shift is at one of the booth's jobs", jobs_exist)
   }
 }

@@ -8,6 +8,8 @@ import ./club { saturday, sunday }
 fn sample_state() -> State {
   var sample = State {}, needs = headcounts.count([shift("grill", 8, 14), shift("till", 8, 14)])
   sample.days.put(saturday, SavedDay { open: Span { from: 8, to: 14 }, needs })
+  sample.jobs.put("grill", SavedJob { name: "Grill" })
+  sample.jobs.put("till", SavedJob { name: "Till" })
   put(edit sample, "ann", offer_with([shift("grill", 8, 10)]))
   put(edit sample, "bo", offer_with([]))
   put(edit sample, "cy", offer_with([]).withdrawn(0))
@@ -37,7 +39,7 @@ test "only an organizer can set someone else's name" {
 }
 
 test "only an organizer can set up the booth" {
-  grill = SavedJob { name: "Grill" }
+  grill = SavedJob { name: "Griddle" }
   booth = Booth { name: "Ann's", directions: "", time_zone: "UTC" }
   expect broken_by("olga", db => db.jobs.put("grill", grill)) is none
   expect broken_by("ann", db => db.jobs.put("grill", grill)) is not none
@@ -135,8 +137,37 @@ test "nobody has two jobs at once, even from two offers" {
   (from, rule) = each((9, some("nobody has two jobs at once")), (10, none))
   second = Private("ann", offer_with([shift("till", from, 11)]))
   var before = sample_state()
+  put(edit before, "ann", offer_with([shift("grill", 8, 10)]).withdrawn(10))
   before.offers.put("second", Private("ann", offer_with([])))
   expect broken_by("olga", before: before, db => db.offers.put("second", second)) == rule
+}
+
+test "one person's offers can't overlap, unless one is withdrawn or for another day" {
+  rule = "one person's offers can't overlap"
+  var before = sample_state()
+  before.days.put(sunday, before.days.get(saturday) else never)
+  put(edit before, "bo", SavedOffer { date: saturday, terms: any_hours(2, 8, 10) })
+  (who, date, from, broken) = each<(Str, time.Date, Int, Str?)>(
+    ("bo", saturday, 9, some(rule)),
+    ("bo", saturday, 10, none),
+    ("bo", sunday, 9, none),
+    ("cy", saturday, 9, none),
+  )
+
+  second = Private(who, SavedOffer { date, terms: any_hours(2, from, 12) })
+  expect broken_by(who, before: before, db => db.offers.put("second", second)) == broken
+}
+
+test "an offer can't be stretched over the same person's next" {
+  var before = sample_state()
+  put(edit before, "bo", SavedOffer { date: saturday, terms: any_hours(2, 8, 10) })
+  before.offers.put("next", Private("bo", SavedOffer {
+    date: saturday,
+    terms: any_hours(1, 13, 14),
+  }))
+
+  expect broken_by("bo", before: before, db => put(edit db, "bo", offer_with([])))
+    == "one person's offers can't overlap"
 }
 
 test "a member can't ask themselves for extra hours, or take more than they were asked for" {
@@ -150,4 +181,49 @@ test "a member can't ask themselves for extra hours, or take more than they were
   expect broken_by("bo", before: before, db => put(edit db, "bo", offer_with([
     shift("till", 8, 10),
   ]))) == "only an organizer can confirm a shift"
+}
+
+fn set_hours(edit db: State, from: Int, to: Int) {
+  _ = db.days.update(saturday, day => { day.open = Span { from, to } })
+}
+
+const only_while_open = "the booth is open on an offer's day, and during its shifts"
+
+test "a day can't be shortened from under a confirmed shift" {
+  expect broken_by("olga", db => set_hours(edit db, 8, 10)) is none
+  (from, to) = each((9, 14), (8, 9))
+  expect broken_by("olga", db => set_hours(edit db, from, to)) == only_while_open
+}
+
+test "a day can only be removed along with all of its offers" {
+  (kept, rule) = each(("ann", some(only_while_open)), ("bo", some(only_while_open)), ("", none))
+  broken = broken_by("olga", db => {
+    db.days.remove(saturday)
+    for id in ["ann", "bo", "cy"] {
+      if id != kept { db.offers.remove(id) }
+    }
+  })
+
+  expect broken == rule
+}
+
+test "nobody can offer a day, or be confirmed for an hour, when the booth is closed" {
+  on_sunday = SavedOffer { ..offer_with([]), date: sunday }
+  expect broken_by("di", db => put(edit db, "di", on_sunday)) == only_while_open
+
+  var before = sample_state()
+  set_hours(edit before, 8, 11)
+  confirmed = offer_with([shift("till", 10, 12)])
+  expect broken_by("olga", before: before, db => put(edit db, "bo", confirmed)) == only_while_open
+}
+
+test "a job can't be removed from under a confirmed shift, or confirmed once it's gone" {
+  rule = "every confirmed shift is at one of the booth's jobs"
+  expect broken_by("olga", db => db.jobs.remove("grill")) == rule
+  expect broken_by("olga", db => db.jobs.remove("till")) is none
+
+  var before = sample_state()
+  before.jobs.remove("till")
+  confirmed = offer_with([shift("till", 8, 10)])
+  expect broken_by("olga", before: before, db => put(edit db, "bo", confirmed)) == rule
 }
