@@ -7,6 +7,10 @@ pub data Assignment {
   terms: Terms,
   confirmed: List<Shift> = [],
   proposed: List<Shift> = [],
+
+  // When they're confirmed from their other offers. A withdrawn one keeps the hours that were
+  // worked, and those come round again if the fair's time zone is corrected.
+  busy: List<Span> = [],
 }
 
 pub fn Assignment.shifts(self) -> List<Shift> { @confirmed + @proposed }
@@ -15,9 +19,14 @@ pub fn Assignment.spare_hours(self) -> Int {
   @terms.hours() - total_hours(@confirmed) - total_hours(@proposed)
 }
 
+pub fn Assignment.is_busy_during(self, span: Span) -> Bool {
+  @busy.any(other => other.overlaps(span))
+}
+
 // Whether the volunteer is free for these hours, and could work them without another trip to the
 // fair.
 pub fn Assignment.could_add(self, span: Span) -> Bool {
+  if @is_busy_during(span) { return false }
   if @confirmed.is_empty() and @proposed.is_empty() { return true }
   @any_shift(shift => shift.span.touches(span))
     and not @any_shift(shift => shift.span.overlaps(span))

@@ -35,6 +35,11 @@ pub fn open_booth() -> TestBooth {
   TestBooth { organizer, grill, till }
 }
 
+pub fn TestBooth.set_time_zone(self, time_zone: Str) {
+  was = @organizer.send(Server.fair.details()) else never
+  _ = @organizer.send(Server.fair.describe(Edit.of(some(was), some(Booth { ..was, time_zone }))))
+}
+
 pub fn TestBooth.need(self, job_id: Str, from: Int, to: Int, people: Int) {
   @organizer.send(Server.days.set_need(saturday, job_id, Span { from, to }, people))
 }

@@ -70,11 +70,9 @@ pub fn save_draft(edit db: State, organizer: Staff, day: Day) {
 
 fn assignments(db: State, organizer: Staff, day: Day) -> List<Assignment> {
   draft = db.drafts.get(day.date) else SavedDraft {}
-  standing = access.offers_on(db, organizer, day.date).filter(row => not row.offer.is_withdrawn)
-  planner.propose(day.open_places, standing.map(row => Assignment {
-    offer_id: row.id,
-    terms: row.offer.terms,
-    confirmed: row.offer.shifts,
-    proposed: draft.proposed.get(row.id) else [],
-  }))
+  rows = access.offers_on(db, organizer, day.date)
+  standing = rows
+    .filter(row => not row.offer.is_withdrawn)
+    .map(row => requests.candidate(row, rows, draft.proposed.get(row.id) else []).offer)
+  planner.propose(day.open_places, standing)
 }

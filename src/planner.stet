@@ -40,7 +40,7 @@ fn Search.keep_if_fitting(edit self, index: Int) {
   left = offer.proposed.filter(shift => not offer.confirmed.any(it => it.covers(shift)))
   still_fits = offer.terms.allows(offer.confirmed + left)
     and trips(offer.confirmed + left) <= max(1, trips(offer.confirmed))
-    and left.all(shift => @places.has_room_for(shift))
+    and left.all(shift => @places.has_room_for(shift) and not offer.is_busy_during(shift.span))
 
   @offers[index].proposed.clear()
   if still_fits { @give(index, left) }

@@ -40,6 +40,12 @@ test "an earlier proposal stays, until moving it covers more" {
     == [[shift("till", 10, 12)], [shift("till", 8, 10)]]
 }
 
+test "hours that are taken by another offer aren't proposed, even if they were before" {
+  ann = offered(any_hours(3, 8, 12), proposed: each([], [shift("till", 8, 11)]))
+  busy_ann = Assignment { ..ann, busy: [Span { from: 8, to: 10 }] }
+  expect proposals([shift("till", 8, 12)], [busy_ann]) == [[shift("till", 10, 12)]]
+}
+
 // ## Any day at all
 
 type TestJob = grill | till | sink

@@ -20,10 +20,12 @@ pub data Question { key offer_id: Text, extra: Shift }
 
 // `others` has to include the rest of this volunteer's offers for that day.
 pub fn candidate(row: OfferRow, others: [OfferRow], proposed: List<Shift> = []) -> Candidate {
-  their_other_windows = others
-    .filter(it => it.volunteer_id == row.volunteer_id and it.id != row.id)
-    .filter(it => it.offer.date == row.offer.date and not it.offer.is_withdrawn)
-    .map(it => it.offer.terms.window)
+  theirs = others.filter(it => {
+    it.volunteer_id == row.volunteer_id and it.id != row.id and it.offer.date == row.offer.date
+  })
+
+  their_other_windows =
+    theirs.filter(it => not it.offer.is_withdrawn).map(it => it.offer.terms.window)
 
   Candidate {
     offer: Assignment {
@@ -31,6 +33,7 @@ pub fn candidate(row: OfferRow, others: [OfferRow], proposed: List<Shift> = []) 
       terms: row.offer.terms,
       confirmed: row.offer.shifts,
       proposed,
+      busy: theirs.flat_map(it => it.offer.shifts.map(shift => shift.span)),
     },
     off_limits: row.offer.declined + their_other_windows,
   }

@@ -4,9 +4,10 @@ import server/scenarios { TestClient, becomes_true, checkpoint }
 import ../share/terms { any_hours, shift }
 import ./account { joined }
 import ./club {
-  TestBooth, first_offer, offer, open_booth, skip_to_saturday, was_told, withdraw_offer,
+  TestBooth, first_offer, offer, open_booth, saturday, skip_to_saturday, was_told, withdraw_offer,
 }
 import ./main { play }
+import ./offers
 
 with scenarios
 
@@ -121,6 +122,41 @@ test "one offer isn't stretched over the same person's next" {
   play(() => {
     (booth, ann) = one_hour_short()
     offer(ann, any_hours(1, 11, 12, [booth.grill]))
+    expect booth.day_plan().gaps[0].suggestions.is_empty()
+  })
+}
+
+// Ann withdraws at 10, which leaves 8 to 10 on record as worked. The organizer then corrects the
+// time zone, so it's 8 again and the grill has another place open.
+fn hours_worked_twice() -> (TestBooth, TestClient) {
+  (booth, ann) = (open_booth(), joined("Ann"))
+  booth.need(booth.grill, 8, 10, 2)
+  offer(ann, any_hours(2, 8, 10))
+  booth.confirm_all()
+  skip_to_saturday(10)
+  withdraw_offer(ann)
+  booth.set_time_zone("America/Los_Angeles")
+  (booth, ann)
+}
+
+test "nobody is proposed for hours that a withdrawn offer of theirs still has" {
+  play(() => {
+    (booth, ann) = hours_worked_twice()
+    booth.need(booth.grill, 10, 11, 1)
+    offer(ann, any_hours(3, 8, 11))
+    expect booth.proposals().map(it => copy it.shift) == [shift(booth.grill, 10, 11)]
+    booth.confirm_all()
+  })
+}
+
+test "nobody is asked for hours that a withdrawn offer of theirs still has" {
+  play(() => {
+    (booth, ann) = hours_worked_twice()
+    terms = any_hours(2, 10, 12)
+    offer_id = ann.send(Server.offers.make(saturday, terms))
+    asking = Ask { offer_id, terms, proposed: [], extra: shift(booth.grill, 9, 10) }
+    expect booth.organizer.send(Server.requests.ask(Seen.of(asking))) fails e
+      and e.message == "Those hours don't suit Ann."
     expect booth.day_plan().gaps[0].suggestions.is_empty()
   })
 }
