@@ -24,6 +24,7 @@ pub fn candidate(row: OfferRow, others: [OfferRow], proposed: List<Shift> = []) 
     it.volunteer_id == row.volunteer_id and it.id != row.id and it.offer.date == row.offer.date
   })
 
+  declined = row.offer.declined + theirs.flat_map(it => copy it.offer.declined)
   their_other_windows =
     theirs.filter(it => not it.offer.is_withdrawn).map(it => it.offer.terms.window)
 
@@ -35,7 +36,7 @@ pub fn candidate(row: OfferRow, others: [OfferRow], proposed: List<Shift> = []) 
       proposed,
       busy: theirs.flat_map(it => it.offer.shifts.map(shift => shift.span)),
     },
-    off_limits: row.offer.declined + their_other_windows,
+    off_limits: declined + their_other_windows,
   }
 }
 

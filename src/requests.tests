@@ -126,6 +126,20 @@ test "one offer isn't stretched over the same person's next" {
   })
 }
 
+test "a no holds for the same person's other offer too" {
+  play(() => {
+    (booth, ann) = one_hour_short()
+    (terms, extra) = (any_hours(2, 12, 14), shift(booth.grill, 11, 12))
+    offer_id = ann.send(Server.offers.make(saturday, terms))
+    ann.send(Server.requests.answer(ask_for(booth, ann, extra), false))
+    expect booth.day_plan().gaps[0].suggestions.is_empty()
+
+    asking = Ask { offer_id, terms, proposed: [], extra }
+    expect booth.organizer.send(Server.requests.ask(Seen.of(asking))) fails e
+      and e.message == "Those hours don't suit Ann."
+  })
+}
+
 // Ann withdraws at 10, which leaves 8 to 10 on record as worked. The organizer then corrects the
 // time zone, so it's 8 again and the grill has another place open.
 fn hours_worked_twice() -> (TestBooth, TestClient) {
