@@ -11,7 +11,16 @@ import ./state { State }
 pub data OfferRow { id: Text, volunteer_id: Text, offer: SavedOffer }
 
 pub fn OfferRow.save(self, edit db: State, changed: SavedOffer) {
+  claim db.volunteer(@id) == @volunteer_id and identical(db.offer(@id), some(changed))
+  claim db.offers.differs_only_at(old db.offers, @id)
+  claim identical(db, State { ..old db, offers: db.offers })
+
   db.offers.put(@id, Private(@volunteer_id, changed))
+}
+
+// Whether this is just what the table holds.
+pub spec fn OfferRow.is_in(self, db: State) -> Bool {
+  db.volunteer(@id) == @volunteer_id and identical(db.offer(@id), some(@offer))
 }
 
 // ## Members
@@ -25,6 +34,10 @@ pub fn own<T>(user: User, stored: Private<T>) -> read T? {
 }
 
 pub fn own_offer(db: State, user: User, id: Str) -> OfferRow {
+  claim if succeeds {
+    result.is_in(db) and result.id == id and result.volunteer_id == user.id
+  }
+
   if db.offers.get(id) is some(stored) and own(user, stored) is some(offer) {
     return OfferRow { id, volunteer_id: user.id, offer }
   }
@@ -51,6 +64,8 @@ pub fn for_organizer(_: Staff, stored: Private<SavedOffer>) -> SavedOffer {
 }
 
 pub fn any_offer(db: State, organizer: Staff, id: Str) -> OfferRow {
+  claim if succeeds { result.is_in(db) and result.id == id }
+
   stored = db.offers.get(id) else fail calls.not_found(no_such_offer)
   OfferRow { id, volunteer_id: stored.owner, offer: for_organizer(organizer, stored) }
 }
@@ -61,6 +76,10 @@ pub fn offers_on(db: State, organizer: Staff, date: time.Date) -> List<OfferRow>
 }
 
 pub fn offers_by(db: State, organizer: Staff, volunteer_id: Str) -> List<OfferRow> {
+  claim if succeeds {
+    every row in result { row.is_in(db) }
+  }
+
   db.offers
     .all_with_key(it => it.volunteer, volunteer_id)
     .keys()

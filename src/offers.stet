@@ -99,13 +99,22 @@ export mutation withdraw_for(organizer: Staff, edit db: State, edit tx: Tx, seen
 
 // For someone who has left the club. The offers that are already over stay as they were.
 pub fn withdraw_all(organizer: Staff, edit db: State, edit tx: Tx, volunteer_id: Str) {
+  claim if succeeds { db.is_planned_from(old db) }
+
   for row in access.offers_by(db, organizer, volunteer_id) {
+    invariant db.is_planned_from(old db)
+
     is_over = row.offer.terms.window.to <= fair.first_open_hour(db, row.offer.date, tx.now)
     if not is_over and not row.offer.is_withdrawn { withdraw_row(edit db, edit tx, row) }
   }
 }
 
 fn withdraw_row(edit db: State, edit tx: Tx, row: OfferRow) {
+  claim db.offers.differs_only_at(old db.offers, row.id)
+    and db.volunteer(row.id) == row.volunteer_id
+  claim db.offer(row.id) is some(now) and now.is_withdrawn and now.is_planned_from(row.offer)
+  claim identical(db, State { ..old db, offers: db.offers })
+
   first_open_hour = fair.first_open_hour(db, row.offer.date, tx.now)
   given_up = row.offer.shifts
     .filter(shift => shift.span.to > first_open_hour)

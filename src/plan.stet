@@ -64,6 +64,8 @@ fn describe(db: State, organizer: Staff, day: Day) -> DayPlan {
 // The planner starts from what this saves, so that confirming one proposal doesn't shuffle the
 // rest.
 pub fn save_draft(edit db: State, organizer: Staff, day: Day) {
+  claim identical(db, State { ..old db, drafts: db.drafts })
+
   proposed = Map.of(assignments(db, organizer, day), it => (copy it.offer_id, copy it.proposed))
   db.drafts.put(day.date, SavedDraft { proposed })
 }

@@ -52,10 +52,14 @@ pub fn open_request(row: OfferRow, others: [OfferRow], day: Day) -> Shift? {
 }
 
 export mutation ask(organizer: Staff, edit db: State, edit tx: Tx, seen: Seen<Ask>) {
+  claim if succeeds { db.is_planned_from(old db) }
+
   Ask { offer_id, terms, proposed, extra } = seen.value
   date = shifts.offer_as_seen(db, organizer, offer_id, terms).offer.date
   plan.save_draft(edit db, organizer, days.describe(db, date, tx.now))
   for shift in proposed {
+    invariant db.is_planned_from(old db)
+
     shifts.confirm_one(organizer, edit db, edit tx, Proposal { offer_id, terms: copy terms, shift })
   }
 

@@ -18,6 +18,14 @@ pub fn SavedOffer.has_shifts_of(self, other: SavedOffer) -> Bool {
   other.shifts.all(shift => @date == other.date and @shifts.any(own => own.covers(shift)))
 }
 
+// Whether an organizer could have made this out of `was`: by changing its shifts or its request, or
+// by withdrawing it.
+pub spec fn SavedOffer.is_planned_from(self, was: SavedOffer) -> Bool {
+  @date == was.date
+    and identical(@terms, was.terms)
+    and if @is_withdrawn { was.has_shifts_of(self) } else { not was.is_withdrawn }
+}
+
 // Whether someone who worked both would have two jobs at once.
 pub fn SavedOffer.clashes_with(self, other: SavedOffer) -> Bool {
   @date == other.date
@@ -43,6 +51,7 @@ pub fn SavedOffer.is_open_during(self, date: time.Date, span: Span) -> Bool {
 // The hours that have been worked stay on record, and the rest are given up.
 pub fn SavedOffer.withdrawn(self, first_open_hour: Int) -> SavedOffer {
   claim result.is_withdrawn and @has_shifts_of(result)
+  claim result.date == @date and identical(result.terms, @terms)
   claim every shift in result.shifts { shift.span.to <= first_open_hour }
 
   worked = @shifts.filter_map(shift => {
@@ -56,6 +65,8 @@ pub fn SavedOffer.withdrawn(self, first_open_hour: Int) -> SavedOffer {
 // A yes to the request extends the offer, and confirms the extra hours.
 pub fn SavedOffer.accepted(self) -> SavedOffer {
   claim result.has_shifts_of(self) and result.terms.ruled_out == @terms.ruled_out
+  claim result.date == @date and result.is_withdrawn == @is_withdrawn and result.request is none
+  claim if @request is some(extra) { result.shifts == with_shift(@shifts, extra) }
 
   extra = @request else return self
   SavedOffer {

@@ -24,8 +24,14 @@ export mutation confirm(
   date: time.Date,
   seen: Seen<List<Proposal>>,
 ) {
+  claim if succeeds { db.is_planned_from(old db) }
+
   plan.save_draft(edit db, organizer, days.describe(db, date, tx.now))
-  for proposal in seen.value { confirm_one(organizer, edit db, edit tx, proposal) }
+  for proposal in seen.value {
+    invariant db.is_planned_from(old db)
+
+    confirm_one(organizer, edit db, edit tx, proposal)
+  }
 }
 
 // Confirms a shift that the organizer has chosen by hand.
@@ -37,12 +43,18 @@ export mutation assign(
   seen: Seen<Terms>,
   shift: Shift,
 ) {
+  claim if succeeds { db.is_planned_from(old db) }
+
   date = access.any_offer(db, organizer, offer_id).offer.date
   plan.save_draft(edit db, organizer, days.describe(db, date, tx.now))
   confirm_one(organizer, edit db, edit tx, Proposal { offer_id, terms: seen.value, shift })
 }
 
 pub fn confirm_one(organizer: Staff, edit db: State, edit tx: Tx, proposal: Proposal) {
+  claim if succeeds { db.offers.differs_only_at(old db.offers, proposal.offer_id) }
+  claim if succeeds { db.is_planned_from(old db) }
+  claim if succeeds { db.offer(proposal.offer_id)?.is_withdrawn == false }
+
   row = offer_as_seen(db, organizer, proposal.offer_id, proposal.terms)
   (name, shift) = (account.name_of(db, row.volunteer_id), copy proposal.shift)
   their_offers = access.offers_by(db, organizer, row.volunteer_id)
@@ -95,6 +107,8 @@ export mutation cancel(
   offer_id: Text,
   shift: Shift,
 ) {
+  claim if succeeds { db.is_planned_from(old db) }
+
   row = access.any_offer(db, organizer, offer_id)
   if not row.offer.shifts.has(shift) {
     fail calls.invalid("That shift has already been changed or canceled.")

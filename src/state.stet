@@ -1,6 +1,7 @@
 // What the server saves, and the rules that it follows. Rows are held in memory, and each change is
 // synced to a log on disk before the reply is sent.
 part offer_rules
+part offer_specs
 
 import time
 import server/members
@@ -86,14 +87,16 @@ pub State is saved_state.Stored {
       not has_new_terms(was, now) or (belongs_to(tx.user_id, was) and belongs_to(tx.user_id, now))
     })
 
-    tx.guard_rule("only the volunteer can make, change or extend an offer", own_terms)
+    kept_terms = tx.keeps_rule("only the volunteer can make, change or extend an offer", own_terms)
+    proved require kept_terms
 
     no_new_terms = offers.all_changes(before.offers, (_, was, now) => not has_new_terms(was, now))
     shifts_stay = offers.all_changes(before.offers, (_, was, now) => has_shifts_of(now, was))
-    tx.guard_rule(
+    kept_shifts = tx.keeps_rule(
       "a new or changed offer never moves a confirmed shift",
       no_new_terms or shifts_stay,
     )
+    proved require kept_shifts
 
     only_withdraws = offers.all_changes(before.offers, (_, was, now) => {
       belongs_to(tx.user_id, was) and (has_shifts_of(now, was) or is_withdrawn(now))
