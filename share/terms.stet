@@ -75,10 +75,16 @@ pub fn with_shift(shifts: [Shift], added: Shift) -> List<Shift> {
   claim every shift in shifts { result.any(kept => kept.covers(shift)) }
   claim result.any(kept => kept.covers(added))
   claim every kept in result { is_made_from(kept, shifts, added) }
+  claim every span: Span {
+    if avoids(shifts, span) and not added.span.overlaps(span) { avoids(result, span) }
+  }
 
   var joined = copy added, others = List<Shift>()
   for shift in shifts {
     invariant is_made_from(joined, shifts, added)
+    invariant every span: Span {
+      if avoids(shifts, span) and not added.span.overlaps(span) { not joined.span.overlaps(span) }
+    }
 
     if shift.job_id == joined.job_id and shift.span.touches(joined.span) {
       joined.span = joined.span.stretched_over(shift.span)
@@ -97,4 +103,8 @@ spec fn is_made_from(kept: Shift, shifts: [Shift], added: Shift) -> Bool {
     (added.job_id == kept.job_id and added.span.has(hour))
       or any shift in shifts { shift.job_id == kept.job_id and shift.span.has(hour) }
   }
+}
+
+pub spec fn avoids(shifts: [Shift], span: Span) -> Bool {
+  every shift in shifts { not shift.span.overlaps(span) }
 }

@@ -14,6 +14,9 @@ pub fn OfferRow.save(self, edit db: State, changed: SavedOffer) {
   claim db.volunteer(@id) == @volunteer_id and identical(db.offer(@id), some(changed))
   claim db.offers.differs_only_at(old db.offers, @id)
   claim identical(db, State { ..old db, offers: db.offers })
+  claim if (old db).is_valid() and (old db).could_hold(@id, @volunteer_id, changed) {
+    db.is_valid()
+  }
 
   db.offers.put(@id, Private(@volunteer_id, changed))
 }
@@ -46,6 +49,18 @@ pub fn own_offer(db: State, user: User, id: Str) -> OfferRow {
 }
 
 pub fn own_offers(db: State, user: User) -> List<OfferRow> {
+  claim if succeeds {
+    every row in result { row.is_in(db) and row.volunteer_id == user.id }
+  }
+
+  claim if succeeds {
+    every id: Text {
+      if db.volunteer(id) == user.id {
+        any row in result { row.id == id }
+      }
+    }
+  }
+
   db.offers.all_with_key(it => it.volunteer, user.id).keys().map(id => own_offer(db, user, id))
 }
 
@@ -78,6 +93,20 @@ pub fn offers_on(db: State, organizer: Staff, date: time.Date) -> List<OfferRow>
 pub fn offers_by(db: State, organizer: Staff, volunteer_id: Str) -> List<OfferRow> {
   claim if succeeds {
     every row in result { row.is_in(db) }
+  }
+
+  claim if succeeds {
+    every id: Text {
+      if db.volunteer(id) == volunteer_id {
+        any row in result { row.id == id }
+      }
+    }
+  }
+
+  claim if succeeds {
+    every i in 0..result.size {
+      every j in 0..i { result[i].id != result[j].id }
+    }
   }
 
   db.offers

@@ -47,18 +47,29 @@ fn request_in(row: Private<SavedOffer>?) -> (time.Date, Shift)? {
   (offer.date, try offer.request)
 }
 
-// Whether this offer is in conflict with another that the same volunteer has made.
-fn State.conflicts_with_their_others(
-  self,
-  id: Str,
-  row: Private<SavedOffer>?,
-  in_conflict: fn(SavedOffer, SavedOffer) -> Bool,
-) -> Bool {
-  stored = row else return false
-  @offers.all_with_key(it => it.volunteer, stored.owner).keys().any(other_id => {
-    other = @offers.get(other_id) else return false
-    other_id != id and in_conflict(opened(stored), opened(other))
-  })
+fn State.has_no_clash(self, id: Str, row: Private<SavedOffer>?) -> Bool {
+  stored = row else return true
+  not @other_offers(id, stored.owner).any(other => opened(stored).clashes_with(other))
+}
+
+fn State.has_no_overlap(self, id: Str, row: Private<SavedOffer>?) -> Bool {
+  stored = row else return true
+  not @other_offers(id, stored.owner).any(other => opened(stored).overlaps(other))
+}
+
+// Returns a volunteer's offers, apart from the one with this id.
+fn State.other_offers(self, id: Str, volunteer_id: Str) -> List<SavedOffer> {
+  claim every other_id: Text {
+    if other_id != id and @volunteer(other_id) == volunteer_id and @offer(other_id) is some(other) {
+      any found in result { identical(found, other) }
+    }
+  }
+
+  @offers
+    .all_with_key(it => it.volunteer, volunteer_id)
+    .keys()
+    .filter(other_id => other_id != id)
+    .map(other_id => copy opened(@offers.get(other_id) else never))
 }
 
 fn State.is_open_for(self, row: Private<SavedOffer>?) -> Bool {
@@ -78,6 +89,21 @@ fn State.has_jobs_for(self, row: Private<SavedOffer>?) -> Bool {
 
 fn State.has_jobs_for_all(self) -> Bool {
   @offers.all().keys().all(id => @has_jobs_for(@offers.get(id)))
+}
+
+fn State.has_valid_offers(self) -> Bool {
+  claim if result { @is_valid() }
+
+  @offers.all().keys().all(id => @is_valid_offer(id))
+}
+
+fn State.is_valid_offer(self, id: Str) -> Bool {
+  claim if result and @offer(id) is some(offer) and @volunteer(id) is some(volunteer_id) {
+    @could_hold(id, volunteer_id, offer)
+  }
+
+  row = @offers.get(id)
+  @has_no_clash(id, row) and @has_no_overlap(id, row) and @is_open_for(row) and @has_jobs_for(row)
 }
 
 // A need may be lowered after its shifts are confirmed, so this only looks at an offer's new hours.

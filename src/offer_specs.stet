@@ -15,3 +15,23 @@ pub spec fn State.is_planned_from(self, before: State) -> Bool {
     }
   }
 }
+
+// What `State.invariants` add up to, said of all the rows at once.
+pub spec fn State.is_valid(self) -> Bool {
+  every id: Text {
+    if @offer(id) is some(offer) and @volunteer(id) is some(volunteer_id) {
+      @could_hold(id, volunteer_id, offer)
+    }
+  }
+}
+
+pub proof fn new_state_is_valid() { claim State {}.is_valid() }
+
+// Whether this offer would agree with the rest of the rows, if it were saved under `id`.
+pub spec fn State.could_hold(self, id: Str, volunteer_id: Str, offer: SavedOffer) -> Bool {
+  every other_id: Text {
+    if other_id != id and @volunteer(other_id) == volunteer_id and @offer(other_id) is some(other) {
+      not offer.clashes_with(other) and not offer.overlaps(other)
+    }
+  }
+}

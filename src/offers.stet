@@ -47,6 +47,8 @@ export mutation make(
   date: time.Date,
   terms: Terms,
 ) -> Text {
+  claim if succeeds and (old db).is_valid() { db.is_valid() }
+
   id = tx.new_id()
   offer = SavedOffer { date, terms: tidied(db, terms) }
   check_times(db, user, id, offer, tx.now)
@@ -61,6 +63,8 @@ export mutation change(
   id: Text,
   change: Edit<Terms>,
 ) -> Terms {
+  claim if succeeds and (old db).is_valid() { db.is_valid() }
+
   row = access.own_offer(db, user, id)
   if row.offer.is_withdrawn {
     fail calls.invalid("That offer has been withdrawn. Make a new one instead.")
@@ -100,9 +104,13 @@ export mutation withdraw_for(organizer: Staff, edit db: State, edit tx: Tx, seen
 // For someone who has left the club. The offers that are already over stay as they were.
 pub fn withdraw_all(organizer: Staff, edit db: State, edit tx: Tx, volunteer_id: Str) {
   claim if succeeds { db.is_planned_from(old db) }
+  claim if succeeds and (old db).is_valid() { db.is_valid() }
 
-  for row in access.offers_by(db, organizer, volunteer_id) {
+  rows = access.offers_by(db, organizer, volunteer_id)
+  for done, row in rows {
+    invariant every later in done..rows.size { rows[later].is_in(db) }
     invariant db.is_planned_from(old db)
+    invariant if (old db).is_valid() { db.is_valid() }
 
     is_over = row.offer.terms.window.to <= fair.first_open_hour(db, row.offer.date, tx.now)
     if not is_over and not row.offer.is_withdrawn { withdraw_row(edit db, edit tx, row) }
@@ -114,6 +122,7 @@ fn withdraw_row(edit db: State, edit tx: Tx, row: OfferRow) {
     and db.volunteer(row.id) == row.volunteer_id
   claim db.offer(row.id) is some(now) and now.is_withdrawn and now.is_planned_from(row.offer)
   claim identical(db, State { ..old db, offers: db.offers })
+  claim if (old db).is_valid() and row.is_in(old db) { db.is_valid() }
 
   first_open_hour = fair.first_open_hour(db, row.offer.date, tx.now)
   given_up = row.offer.shifts
@@ -138,6 +147,16 @@ fn tidied(db: State, terms: Terms) -> Terms {
 }
 
 fn check_times(db: State, user: User, id: Str, offer: SavedOffer, now: Moment) {
+  claim if succeeds {
+    every other_id: Text {
+      if other_id != id
+          and db.volunteer(other_id) == user.id
+          and db.offer(other_id) is some(other) {
+        not offer.overlaps(other)
+      }
+    }
+  }
+
   window = offer.terms.window
   days.check_open(days.find(db, offer.date), window)
   if window.to <= fair.first_open_hour(db, offer.date, now) {

@@ -20,6 +20,16 @@ pub data Question { key offer_id: Text, extra: Shift }
 
 // `others` has to include the rest of this volunteer's offers for that day.
 pub fn candidate(row: OfferRow, others: [OfferRow], proposed: List<Shift> = []) -> Candidate {
+  claim identical(result.offer.terms, row.offer.terms)
+  claim every other in others {
+    if other.volunteer_id == row.volunteer_id
+        and other.id != row.id
+        and other.offer.date == row.offer.date {
+      (other.offer.is_withdrawn or result.off_limits.has(other.offer.terms.window))
+        and every shift in other.offer.shifts { result.offer.busy.has(shift.span) }
+    }
+  }
+
   theirs = others.filter(it => {
     it.volunteer_id == row.volunteer_id and it.id != row.id and it.offer.date == row.offer.date
   })
@@ -42,6 +52,20 @@ pub fn candidate(row: OfferRow, others: [OfferRow], proposed: List<Shift> = []) 
 
 // Returns what the volunteer has been asked for, as long as it's still needed and still fits.
 pub fn open_request(row: OfferRow, others: [OfferRow], day: Day) -> Shift? {
+  claim if result is some(extra) { not row.offer.is_withdrawn and row.offer.request == extra }
+  claim if result is some(extra) {
+    row.offer.terms.window.touches(extra.span) or row.offer.terms.window.overlaps(extra.span)
+  }
+
+  claim if result is some(extra) {
+    every other in others {
+      if other.volunteer_id == row.volunteer_id and other.id != row.id {
+        not other.offer.is_working_during(row.offer.date, extra.span)
+          and not other.offer.is_open_during(row.offer.date, extra.span)
+      }
+    }
+  }
+
   if row.offer.is_withdrawn { return none }
   extra = try row.offer.request
   if day.open_places.has_room_for(extra) and candidate(row, others).could_take(extra) {
@@ -53,12 +77,14 @@ pub fn open_request(row: OfferRow, others: [OfferRow], day: Day) -> Shift? {
 
 export mutation ask(organizer: Staff, edit db: State, edit tx: Tx, seen: Seen<Ask>) {
   claim if succeeds { db.is_planned_from(old db) }
+  claim if succeeds and (old db).is_valid() { db.is_valid() }
 
   Ask { offer_id, terms, proposed, extra } = seen.value
   date = shifts.offer_as_seen(db, organizer, offer_id, terms).offer.date
   plan.save_draft(edit db, organizer, days.describe(db, date, tx.now))
   for shift in proposed {
     invariant db.is_planned_from(old db)
+    invariant if (old db).is_valid() { db.is_valid() }
 
     shifts.confirm_one(organizer, edit db, edit tx, Proposal { offer_id, terms: copy terms, shift })
   }
@@ -102,6 +128,8 @@ export query mine(user: User, db: State, now: Now) -> List<Question> {
 
 // The question comes back with the answer, so that a yes never counts for different hours.
 export mutation answer(user: User, edit db: State, now: Now, question: Question, is_yes: Bool) {
+  claim if succeeds and (old db).is_valid() { db.is_valid() }
+
   row = access.own_offer(db, user, question.offer_id)
   day = days.describe(db, row.offer.date, now)
   if open_request(row, access.own_offers(db, user), day) != question.extra {

@@ -48,6 +48,23 @@ pub fn SavedOffer.is_open_during(self, date: time.Date, span: Span) -> Bool {
   not @is_withdrawn and @date == date and @terms.window.overlaps(span)
 }
 
+pub fn SavedOffer.confirmed_for(self, shift: Shift) -> SavedOffer? {
+  claim if result is some(now) { identical(now, SavedOffer { ..self, shifts: now.shifts }) }
+  claim if result is some(now) { now.adds_only(self, shift) }
+
+  shifts = with_shift(@shifts, shift)
+  if @terms.allows(shifts) { SavedOffer { ..self, shifts } } else { none }
+}
+
+// Whether this can only clash with what `was` did, or with the added shift.
+pub spec fn SavedOffer.adds_only(self, was: SavedOffer, added: Shift) -> Bool {
+  every other: SavedOffer {
+    if @clashes_with(other) {
+      was.clashes_with(other) or other.is_working_during(was.date, added.span)
+    }
+  }
+}
+
 // The hours that have been worked stay on record, and the rest are given up.
 pub fn SavedOffer.withdrawn(self, first_open_hour: Int) -> SavedOffer {
   claim result.is_withdrawn and @has_shifts_of(result)
@@ -67,6 +84,10 @@ pub fn SavedOffer.accepted(self) -> SavedOffer {
   claim result.has_shifts_of(self) and result.terms.ruled_out == @terms.ruled_out
   claim result.date == @date and result.is_withdrawn == @is_withdrawn and result.request is none
   claim if @request is some(extra) { result.shifts == with_shift(@shifts, extra) }
+  claim if @request is some(extra) { result.adds_only(self, extra) }
+  claim if @request is some(extra) {
+    result.terms.window == @terms.window.stretched_over(extra.span)
+  }
 
   extra = @request else return self
   SavedOffer {

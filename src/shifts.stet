@@ -2,7 +2,7 @@
 import calls { Seen }
 import time
 import server/backend { Staff, Tx }
-import ../share/terms { Shift, Terms, with_shift }
+import ../share/terms { Shift, Terms }
 import ../share/wording
 import ./access { OfferRow }
 import ./account
@@ -25,10 +25,12 @@ export mutation confirm(
   seen: Seen<List<Proposal>>,
 ) {
   claim if succeeds { db.is_planned_from(old db) }
+  claim if succeeds and (old db).is_valid() { db.is_valid() }
 
   plan.save_draft(edit db, organizer, days.describe(db, date, tx.now))
   for proposal in seen.value {
     invariant db.is_planned_from(old db)
+    invariant if (old db).is_valid() { db.is_valid() }
 
     confirm_one(organizer, edit db, edit tx, proposal)
   }
@@ -44,6 +46,7 @@ export mutation assign(
   shift: Shift,
 ) {
   claim if succeeds { db.is_planned_from(old db) }
+  claim if succeeds and (old db).is_valid() { db.is_valid() }
 
   date = access.any_offer(db, organizer, offer_id).offer.date
   plan.save_draft(edit db, organizer, days.describe(db, date, tx.now))
@@ -53,6 +56,7 @@ export mutation assign(
 pub fn confirm_one(organizer: Staff, edit db: State, edit tx: Tx, proposal: Proposal) {
   claim if succeeds { db.offers.differs_only_at(old db.offers, proposal.offer_id) }
   claim if succeeds { db.is_planned_from(old db) }
+  claim if succeeds and (old db).is_valid() { db.is_valid() }
   claim if succeeds { db.offer(proposal.offer_id)?.is_withdrawn == false }
 
   row = offer_as_seen(db, organizer, proposal.offer_id, proposal.terms)
@@ -62,13 +66,12 @@ pub fn confirm_one(organizer: Staff, edit db: State, edit tx: Tx, proposal: Prop
     fail calls.invalid("{name} already has a shift then.")
   }
 
-  shifts = with_shift(row.offer.shifts, shift)
-  if not row.offer.terms.allows(shifts) {
-    fail calls.invalid("That goes beyond what {name} offered. Only they can extend their offer.")
-  }
+  confirmed = row.offer.confirmed_for(shift) else fail calls.invalid(
+    "That goes beyond what {name} offered. Only they can extend their offer."
+  )
 
   check_needed(db, days.describe(db, row.offer.date, tx.now), shift)
-  row.save(edit db, SavedOffer { ..row.offer, shifts })
+  row.save(edit db, confirmed)
   what = letters.describe(db, row.offer.date, shift)
   letters.tell(edit tx, row.volunteer_id, "You're confirmed for {what}. Thank you!")
 }
@@ -108,6 +111,7 @@ export mutation cancel(
   shift: Shift,
 ) {
   claim if succeeds { db.is_planned_from(old db) }
+  claim if succeeds and (old db).is_valid() { db.is_valid() }
 
   row = access.any_offer(db, organizer, offer_id)
   if not row.offer.shifts.has(shift) {

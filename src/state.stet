@@ -134,21 +134,21 @@ pub State is saved_state.Stored {
 
     is_needed = offers.all_changes(before.offers, (_, was, now) => after.needs_new_hours(was, now))
     tx.guard_rule("nobody is confirmed for a job that's full", is_needed)
+
+    // No change ever needs the invariants to refuse it.
+    if not tx.skips_proof {
+      proved require if before.is_valid() { after.is_valid() }
+    }
   }
 
   fn invariants(before: State, after: State, edit checks: saved_state.Checks) {
     // This compares one person's offers. Within an offer, its type keeps the shifts apart.
-    no_clash = after.offers.all_changes(before.offers, (id, _, now) => {
-      not after.conflicts_with_their_others(id, now, (offer, other) => offer.clashes_with(other))
-    })
-
+    no_clash = after.offers.all_changes(before.offers, (id, _, now) => after.has_no_clash(id, now))
     checks.guard_rule("nobody has two jobs at once", no_clash)
 
     // The planner fills each offer by itself, so this is what keeps its proposals apart.
-    no_overlap = after.offers.all_changes(before.offers, (id, _, now) => {
-      not after.conflicts_with_their_others(id, now, (offer, other) => offer.overlaps(other))
-    })
-
+    no_overlap =
+      after.offers.all_changes(before.offers, (id, _, now) => after.has_no_overlap(id, now))
     checks.guard_rule("one person's offers can't overlap", no_overlap)
 
     // Each of these can be broken from either end: by saving an offer, or by changing the setup.
@@ -162,5 +162,11 @@ pub State is saved_state.Stored {
       })
 
     checks.guard_rule("every confirmed shift is at one of the booth's jobs", jobs_exist)
+
+    // The proofs take it that a server starts on valid rows. This tests them again, in a way that
+    // a proof can follow.
+    is_starting = before.offers.size() == 0
+    checks.guard_rule("the saved offers are valid", not is_starting or after.has_valid_offers())
+    proved require if before.is_valid() and checks.have_passed() { after.is_valid() }
   }
 }
