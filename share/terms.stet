@@ -75,6 +75,11 @@ pub fn with_shift(shifts: [Shift], added: Shift) -> List<Shift> {
   claim every shift in shifts { result.any(kept => kept.covers(shift)) }
   claim result.any(kept => kept.covers(added))
   claim every kept in result { is_made_from(kept, shifts, added) }
+  claim every kept in result { kept.job_id == added.job_id or shifts.has(kept) }
+  claim every span: Span {
+    if are_within(shifts, span) and span.contains(added.span) { are_within(result, span) }
+  }
+
   claim every span: Span {
     if avoids(shifts, span) and not added.span.overlaps(span) { avoids(result, span) }
   }
@@ -82,6 +87,10 @@ pub fn with_shift(shifts: [Shift], added: Shift) -> List<Shift> {
   var joined = copy added, others = List<Shift>()
   for shift in shifts {
     invariant is_made_from(joined, shifts, added)
+    invariant every span: Span {
+      if are_within(shifts, span) and span.contains(added.span) { span.contains(joined.span) }
+    }
+
     invariant every span: Span {
       if avoids(shifts, span) and not added.span.overlaps(span) { not joined.span.overlaps(span) }
     }
@@ -107,4 +116,8 @@ spec fn is_made_from(kept: Shift, shifts: [Shift], added: Shift) -> Bool {
 
 pub spec fn avoids(shifts: [Shift], span: Span) -> Bool {
   every shift in shifts { not shift.span.overlaps(span) }
+}
+
+pub spec fn are_within(shifts: [Shift], span: Span) -> Bool {
+  every shift in shifts { span.contains(shift.span) }
 }

@@ -66,6 +66,12 @@ pub fn own_offers(db: State, user: User) -> List<OfferRow> {
 
 // Any member may know which hours are covered, but not by whom.
 pub fn confirmed_shifts(db: State, date: time.Date) -> List<Shift> {
+  claim every id: Text {
+    if db.offer(id) is some(offer) and offer.date == date {
+      every shift in offer.shifts { result.has(shift) }
+    }
+  }
+
   that_day = db.offers.all_with_key(it => it.date, date).values()
   that_day.flat_map(
     stored => copy (stored.read(private_rows.read_as(stored.owner)) else never).shifts
@@ -87,6 +93,14 @@ pub fn any_offer(db: State, organizer: Staff, id: Str) -> OfferRow {
 
 // Returns the oldest first.
 pub fn offers_on(db: State, organizer: Staff, date: time.Date) -> List<OfferRow> {
+  claim if succeeds {
+    every id: Text {
+      if db.offer(id)?.date == date {
+        any row in result { row.id == id }
+      }
+    }
+  }
+
   db.offers.all_with_key(it => it.date, date).keys().map(id => any_offer(db, organizer, id))
 }
 

@@ -20,11 +20,20 @@ pub data Day {
   open_places: Headcounts,  // Those in the hours to come that nobody is confirmed for.
 }
 
+// Whether the booth is open for the whole shift, and has a place for it that's still to come.
+pub fn Day.has_place_for(self, shift: Shift) -> Bool {
+  @open.contains(shift.span) and @open_places.has_room_for(shift)
+}
+
 pub fn find(db: State, date: time.Date) -> SavedDay {
   db.days.get(date) else fail calls.not_found("The booth isn't open on {wording.day(date)}.")
 }
 
 pub fn describe(db: State, date: time.Date, now: Moment) -> Day {
+  claim if succeeds {
+    result.date == date and db.days.row(date)?.open == result.open
+  }
+
   SavedDay { open, needs } = find(db, date)
   first_open_hour = fair.first_open_hour(db, date, now)
   open_places = needs.left_after(access.confirmed_shifts(db, date)).between(first_open_hour, 24)
@@ -74,6 +83,8 @@ export mutation change_hours(
   date: time.Date,
   change: Edit<Span>,
 ) -> Span {
+  claim if succeeds and (old db).is_valid() { db.is_valid() }
+
   day = find(db, date)
   open = change.over(day.open)
   if not access.confirmed_shifts(db, date).all(shift => open.contains(shift.span)) {
@@ -101,10 +112,20 @@ export mutation set_need(
 
 // Calls off a day, or clears away one that's over. Its offers and shifts go with it.
 export mutation remove(organizer: Staff, edit db: State, edit tx: Tx, seen: Seen<Day>) {
+  claim if succeeds and (old db).is_valid() { db.is_valid() }
+
   day = describe(db, seen.value.date, tx.now)
   seen.check_unchanged(day)
   var expecting_to_come = Set<Text>()
-  for row in access.offers_on(db, organizer, day.date) {
+  rows = access.offers_on(db, organizer, day.date)
+  for done, row in rows {
+    invariant if (old db).is_valid() { db.is_valid() }
+    invariant every id: Text {
+      db.offers.row(id) is none or identical(db.offers.row(id), (old db).offers.row(id))
+    }
+
+    invariant every earlier in 0..done { db.offers.row(rows[earlier].id) is none }
+
     if not row.offer.is_withdrawn and row.offer.terms.window.to > day.first_open_hour {
       expecting_to_come.add(row.volunteer_id)
     }

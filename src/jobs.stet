@@ -1,5 +1,6 @@
 // The jobs at the booth, such as the grill and the till.
 import calls { Edit, Seen }
+import time
 import unicode
 import server/backend { Staff, Tx, User }
 import ../share/booth { Hue, Job, JobDetails }
@@ -35,9 +36,19 @@ export mutation change(_: Staff, edit db: State, id: Text, change: Edit<JobDetai
 }
 
 export mutation remove(_: Staff, edit db: State, seen: Seen<Job>) {
+  claim if succeeds and (old db).is_valid() { db.is_valid() }
+
   id = seen.value.id
   seen.check_unchanged(find(db, id))
-  for date in db.days.all().keys() {
+  dates = db.days.all().keys()
+  for done, date in dates {
+    invariant every day: time.Date { db.days.row(day)?.open == (old db).days.row(day)?.open }
+    invariant every offer_id: Text {
+      if db.offer(offer_id) is some(offer) and dates[..done].has(offer.date) {
+        every shift in offer.shifts { shift.job_id != id }
+      }
+    }
+
     if access.confirmed_shifts(db, date).any(shift => shift.job_id == id) {
       fail calls.invalid("That job has confirmed shifts. Cancel those first.")
     }

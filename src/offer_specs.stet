@@ -29,6 +29,16 @@ pub proof fn new_state_is_valid() { claim State {}.is_valid() }
 
 // Whether this offer would agree with the rest of the rows, if it were saved under `id`.
 pub spec fn State.could_hold(self, id: Str, volunteer_id: Str, offer: SavedOffer) -> Bool {
+  @is_set_up_for(offer) and @keeps_apart(id, volunteer_id, offer)
+}
+
+pub spec fn State.is_set_up_for(self, offer: SavedOffer) -> Bool {
+  @days.row(offer.date) is some(day) and every shift in offer.shifts {
+    day.open.contains(shift.span) and @jobs.row(shift.job_id) is not none
+  }
+}
+
+pub spec fn State.keeps_apart(self, id: Str, volunteer_id: Str, offer: SavedOffer) -> Bool {
   every other_id: Text {
     if other_id != id and @volunteer(other_id) == volunteer_id and @offer(other_id) is some(other) {
       not offer.clashes_with(other) and not offer.overlaps(other)

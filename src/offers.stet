@@ -147,6 +147,7 @@ fn tidied(db: State, terms: Terms) -> Terms {
 }
 
 fn check_times(db: State, user: User, id: Str, offer: SavedOffer, now: Moment) {
+  claim if succeeds { db.days.row(offer.date) is not none }
   claim if succeeds {
     every other_id: Text {
       if other_id != id

@@ -7,6 +7,7 @@ import ./account
 import ./assignment { Assignment }
 import ./days { Day }
 import ./gaps { Candidate }
+import ./jobs
 import ./letters
 import ./plan
 import ./saved_offer { SavedOffer }
@@ -53,6 +54,7 @@ pub fn candidate(row: OfferRow, others: [OfferRow], proposed: List<Shift> = []) 
 // Returns what the volunteer has been asked for, as long as it's still needed and still fits.
 pub fn open_request(row: OfferRow, others: [OfferRow], day: Day) -> Shift? {
   claim if result is some(extra) { not row.offer.is_withdrawn and row.offer.request == extra }
+  claim if result is some(extra) { day.has_place_for(extra) }
   claim if result is some(extra) {
     row.offer.terms.window.touches(extra.span) or row.offer.terms.window.overlaps(extra.span)
   }
@@ -68,11 +70,7 @@ pub fn open_request(row: OfferRow, others: [OfferRow], day: Day) -> Shift? {
 
   if row.offer.is_withdrawn { return none }
   extra = try row.offer.request
-  if day.open_places.has_room_for(extra) and candidate(row, others).could_take(extra) {
-    extra
-  } else {
-    none
-  }
+  if day.has_place_for(extra) and candidate(row, others).could_take(extra) { extra } else { none }
 }
 
 export mutation ask(organizer: Staff, edit db: State, edit tx: Tx, seen: Seen<Ask>) {
@@ -136,5 +134,6 @@ export mutation answer(user: User, edit db: State, now: Now, question: Question,
     fail calls.invalid("Thank you, but you're no longer being asked for those hours.")
   }
 
+  jobs.check_exists(db, question.extra.job_id)
   row.save(edit db, if is_yes { row.offer.accepted() } else { row.offer.turned_down() })
 }

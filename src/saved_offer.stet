@@ -1,7 +1,7 @@
 // An offer as it's saved, with the shifts that have been confirmed from it.
 import time
 import ../share/hours { Span, span_between }
-import ../share/terms { Shift, Terms, with_shift }
+import ../share/terms { Shift, Terms, are_within, with_shift }
 
 // The `where` is what keeps every shift within its offer. A row that breaks it can't be built.
 pub data SavedOffer {
@@ -56,13 +56,17 @@ pub fn SavedOffer.confirmed_for(self, shift: Shift) -> SavedOffer? {
   if @terms.allows(shifts) { SavedOffer { ..self, shifts } } else { none }
 }
 
-// Whether this can only clash with what `was` did, or with the added shift.
+// Whether this has no job, reaches no hour and clashes with nothing that `was` and `added` don't.
 pub spec fn SavedOffer.adds_only(self, was: SavedOffer, added: Shift) -> Bool {
-  every other: SavedOffer {
-    if @clashes_with(other) {
-      was.clashes_with(other) or other.is_working_during(was.date, added.span)
+  every shift in @shifts { shift.job_id == added.job_id or was.shifts.has(shift) }
+    and every span: Span {
+      if are_within(was.shifts, span) and span.contains(added.span) { are_within(@shifts, span) }
     }
-  }
+    and every other: SavedOffer {
+      if @clashes_with(other) {
+        was.clashes_with(other) or other.is_working_during(was.date, added.span)
+      }
+    }
 }
 
 // The hours that have been worked stay on record, and the rest are given up.

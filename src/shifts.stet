@@ -92,12 +92,16 @@ pub fn offer_as_seen(db: State, organizer: Staff, id: Str, seen_terms: Terms) ->
 }
 
 pub fn check_needed(db: State, day: Day, shift: Shift) {
+  claim if succeeds {
+    db.jobs.row(shift.job_id) is not none and day.has_place_for(shift)
+  }
+
   job = jobs.find(db, shift.job_id)
   if shift.span.from < day.first_open_hour {
     fail calls.invalid("Some of those hours are already over.")
   }
 
-  if not day.open_places.has_room_for(shift) {
+  if not day.has_place_for(shift) {
     fail calls.invalid("{job.name} doesn't need anyone else for all of {wording.span(shift.span)}.")
   }
 }
