@@ -7,12 +7,30 @@ pub data Headcounts { by_job: Map<Text, [Int; 24]> = Map() }
 
 // Returns how many of the shifts cover each job and hour.
 pub fn count(shifts: [Shift]) -> Headcounts {
+  claim every job_id: Text {
+    every hour in 0..24 {
+      result.at(job_id, hour) == shifts.count(shift => shift.fills(job_id, hour))
+    }
+  }
+
   var counts = Headcounts {}
-  for shift in shifts { counts.add(shift, 1) }
+  for done, shift in shifts {
+    invariant every job_id: Text {
+      every hour in 0..24 {
+        counts.at(job_id, hour) == shifts[..done].count(it => it.fills(job_id, hour))
+      }
+    }
+
+    counts.add(shift, 1)
+  }
+
   counts
 }
 
 pub fn Headcounts.at(self, job_id: Str, hour: Int) -> Int {
+  require 0 <= hour < 24
+  claim never panics
+
   if @by_job.get(job_id) is some(hourly) { hourly[hour] } else { 0 }
 }
 
@@ -22,6 +40,13 @@ pub fn Headcounts.set(edit self, shift: Shift, people: Int) {
 }
 
 pub fn Headcounts.add(edit self, shift: Shift, people: Int) {
+  claim every job_id: Text {
+    every hour in 0..24 {
+      @at(job_id, hour)
+        == (old self).at(job_id, hour) + if shift.fills(job_id, hour) { people } else { 0 }
+    }
+  }
+
   edit hourly = @by_job.get_or_insert(shift.job_id, [0; 24])
   for hour in shift.span.from..shift.span.to { hourly[hour] += people }
 }
@@ -31,21 +56,43 @@ pub fn Headcounts.total(self) -> Int { @by_job.values().sum(hourly => hourly.sum
 
 // Whether there's a place in every hour of the shift.
 pub fn Headcounts.has_room_for(self, shift: Shift) -> Bool {
+  claim result == every hour in shift.span.from..shift.span.to { @at(shift.job_id, hour) > 0 }
+
   shift.span.hours().all(hour => @at(shift.job_id, hour) > 0)
 }
 
 // Returns the places that are left once `shifts` are worked. A spare person leaves none.
 pub fn Headcounts.left_after(self, shifts: [Shift]) -> Headcounts {
+  claim every job_id: Text {
+    every hour in 0..24 {
+      result.at(job_id, hour)
+        == max(0, @at(job_id, hour) - shifts.count(shift => shift.fills(job_id, hour)))
+    }
+  }
+
   working = count(shifts)
   @map((job_id, hour, people) => max(0, people - working.at(job_id, hour)))
 }
 
 // Returns the counts for the hours in `from..to`, with 0 for the rest.
 pub fn Headcounts.between(self, from: Int, to: Int) -> Headcounts {
+  claim every job_id: Text {
+    every hour in 0..24 {
+      result.at(job_id, hour) == if from <= hour < to { @at(job_id, hour) } else { 0 }
+    }
+  }
+
   @map((_, hour, people) => if from <= hour < to { people } else { 0 })
 }
 
 fn Headcounts.map(self, change: fn(Str, Int, Int) -> Int) -> Headcounts {
+  claim every job_id: Text {
+    every hour in 0..24 {
+      result.at(job_id, hour)
+        == if @by_job.has(job_id) { change(job_id, hour, @at(job_id, hour)) } else { 0 }
+    }
+  }
+
   var changed = Headcounts {}
   for job_id, hourly in @by_job {
     var row = [0; 24]

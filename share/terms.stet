@@ -56,6 +56,10 @@ pub fn Shift.covers(self, other: Shift) -> Bool {
   @job_id == other.job_id and @span.contains(other.span)
 }
 
+pub spec fn Shift.fills(self, job_id: Str, hour: Int) -> Bool {
+  @job_id == job_id and @span.has(hour)
+}
+
 pub fn total_hours(shifts: [Shift]) -> Int { shifts.sum(shift => shift.span.length()) }
 
 pub fn are_apart(shifts: [Shift]) -> Bool {
@@ -75,6 +79,14 @@ pub fn with_shift(shifts: [Shift], added: Shift) -> List<Shift> {
   claim every shift in shifts { result.any(kept => kept.covers(shift)) }
   claim result.any(kept => kept.covers(added))
   claim every kept in result { is_made_from(kept, shifts, added) }
+  claim every job_id: Text {
+    every hour in 0..24 {
+      if any_fills(result, job_id, hour) {
+        any_fills(shifts, job_id, hour) or added.fills(job_id, hour)
+      }
+    }
+  }
+
   claim every kept in result { kept.job_id == added.job_id or shifts.has(kept) }
   claim every span: Span {
     if are_within(shifts, span) and span.contains(added.span) { are_within(result, span) }
@@ -120,4 +132,8 @@ pub spec fn avoids(shifts: [Shift], span: Span) -> Bool {
 
 pub spec fn are_within(shifts: [Shift], span: Span) -> Bool {
   every shift in shifts { span.contains(shift.span) }
+}
+
+pub spec fn any_fills(shifts: [Shift], job_id: Str, hour: Int) -> Bool {
+  any shift in shifts { shift.fills(job_id, hour) }
 }

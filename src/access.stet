@@ -5,7 +5,7 @@ import time
 import server/backend { Staff, User }
 import server/private_rows { Private }
 import ../share/terms { Shift }
-import ./saved_offer { SavedOffer }
+import ./saved_offer { SavedOffer, Slot }
 import ./state { State }
 
 pub data OfferRow { id: Text, volunteer_id: Text, offer: SavedOffer }
@@ -14,11 +14,13 @@ pub fn OfferRow.save(self, edit db: State, changed: SavedOffer) {
   claim db.volunteer(@id) == @volunteer_id and identical(db.offer(@id), some(changed))
   claim db.offers.differs_only_at(old db.offers, @id)
   claim identical(db, State { ..old db, offers: db.offers })
+  claim if (old db).has_places_for(@id, changed) { db.overfills_nothing(old db) }
   claim if (old db).is_valid() and (old db).could_hold(@id, @volunteer_id, changed) {
     db.is_valid()
   }
 
   db.offers.put(@id, Private(@volunteer_id, changed))
+  proof state.crews_gain_only(@id, old db, db)
 }
 
 // Whether this is just what the table holds.
@@ -72,10 +74,35 @@ pub fn confirmed_shifts(db: State, date: time.Date) -> List<Shift> {
     }
   }
 
-  that_day = db.offers.all_with_key(it => it.date, date).values()
-  that_day.flat_map(
-    stored => copy (stored.read(private_rows.read_as(stored.owner)) else never).shifts
-  )
+  claim every slot: Slot {
+    if slot.date == date {
+      result.count(shift => shift.fills(slot.job_id, slot.hour)) >= db.crew(slot).size
+    }
+  }
+
+  ids = ids_on(db, date)
+  var shifts = List<Shift>()
+  for done, id in ids {
+    invariant every earlier in ids[..done] {
+      db.offer(earlier) is some(offer) and every shift in offer.shifts { shifts.has(shift) }
+    }
+
+    invariant every slot: Slot {
+      shifts.count(shift => shift.fills(slot.job_id, slot.hour))
+        >= ids[..done].count(it => db.fills(it, slot))
+    }
+
+    stored = db.offers.get(id) else never
+    shifts.extend((stored.read(private_rows.read_as(stored.owner)) else never).shifts)
+  }
+
+  prove every slot: Slot {
+    if slot.date == date { db.crew(slot).size <= ids.count(it => db.fills(it, slot)) }
+  } by {
+    state.crew_is_no_larger(db, slot, ids.filter(it => db.fills(it, slot)))
+  }
+
+  shifts
 }
 
 // ## Organizers
@@ -101,7 +128,7 @@ pub fn offers_on(db: State, organizer: Staff, date: time.Date) -> List<OfferRow>
     }
   }
 
-  db.offers.all_with_key(it => it.date, date).keys().map(id => any_offer(db, organizer, id))
+  ids_on(db, date).map(id => any_offer(db, organizer, id))
 }
 
 pub fn offers_by(db: State, organizer: Staff, volunteer_id: Str) -> List<OfferRow> {
@@ -127,6 +154,14 @@ pub fn offers_by(db: State, organizer: Staff, volunteer_id: Str) -> List<OfferRo
     .all_with_key(it => it.volunteer, volunteer_id)
     .keys()
     .map(id => any_offer(db, organizer, id))
+}
+
+fn ids_on(db: State, date: time.Date) -> List<Text> {
+  claim every id: Text {
+    if db.offer(id) is some(offer) and offer.date == date { result.has(id) }
+  }
+
+  db.offers.all_with_key(it => it.date, date).keys()
 }
 
 const no_such_offer = "That offer is no longer there."

@@ -10,6 +10,7 @@ import ./access
 import ./fair
 import ./jobs
 import ./letters
+import ./saved_offer { Slot }
 import ./state { SavedDay, State }
 
 pub data Day {
@@ -22,6 +23,10 @@ pub data Day {
 
 // Whether the booth is open for the whole shift, and has a place for it that's still to come.
 pub fn Day.has_place_for(self, shift: Shift) -> Bool {
+  claim if result {
+    every hour in shift.span.from..shift.span.to { @open_places.at(shift.job_id, hour) > 0 }
+  }
+
   @open.contains(shift.span) and @open_places.has_room_for(shift)
 }
 
@@ -32,6 +37,14 @@ pub fn find(db: State, date: time.Date) -> SavedDay {
 pub fn describe(db: State, date: time.Date, now: Moment) -> Day {
   claim if succeeds {
     result.date == date and db.days.row(date)?.open == result.open
+  }
+
+  claim if succeeds {
+    every slot: Slot {
+      if slot.date == date and result.open_places.at(slot.job_id, slot.hour) > 0 {
+        db.crew(slot).size < db.need(slot)
+      }
+    }
   }
 
   SavedDay { open, needs } = find(db, date)
@@ -83,7 +96,7 @@ export mutation change_hours(
   date: time.Date,
   change: Edit<Span>,
 ) -> Span {
-  claim if succeeds and (old db).is_valid() { db.is_valid() }
+  claim if succeeds { db.is_safe_after(old db) }
 
   day = find(db, date)
   open = change.over(day.open)
@@ -112,7 +125,7 @@ export mutation set_need(
 
 // Calls off a day, or clears away one that's over. Its offers and shifts go with it.
 export mutation remove(organizer: Staff, edit db: State, edit tx: Tx, seen: Seen<Day>) {
-  claim if succeeds and (old db).is_valid() { db.is_valid() }
+  claim if succeeds { db.is_safe_after(old db) }
 
   day = describe(db, seen.value.date, tx.now)
   seen.check_unchanged(day)
@@ -143,4 +156,5 @@ export mutation remove(organizer: Staff, edit db: State, edit tx: Tx, seen: Seen
 
   db.drafts.remove(day.date)
   db.days.remove(day.date)
+  proof state.crews_gain_nobody(old db, db)
 }

@@ -36,7 +36,7 @@ export mutation change(_: Staff, edit db: State, id: Text, change: Edit<JobDetai
 }
 
 export mutation remove(_: Staff, edit db: State, seen: Seen<Job>) {
-  claim if succeeds and (old db).is_valid() { db.is_valid() }
+  claim if succeeds { db.is_safe_after(old db) }
 
   id = seen.value.id
   seen.check_unchanged(find(db, id))

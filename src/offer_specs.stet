@@ -16,6 +16,11 @@ pub spec fn State.is_planned_from(self, before: State) -> Bool {
   }
 }
 
+// Whether a change from `before` has kept the rows valid, and has overfilled no job.
+pub spec fn State.is_safe_after(self, before: State) -> Bool {
+  @overfills_nothing(before) and if before.is_valid() { @is_valid() }
+}
+
 // What `State.invariants` add up to, said of all the rows at once.
 pub spec fn State.is_valid(self) -> Bool {
   every id: Text {

@@ -47,12 +47,13 @@ export mutation make(
   date: time.Date,
   terms: Terms,
 ) -> Text {
-  claim if succeeds and (old db).is_valid() { db.is_valid() }
+  claim if succeeds { db.is_safe_after(old db) }
 
   id = tx.new_id()
   offer = SavedOffer { date, terms: tidied(db, terms) }
   check_times(db, user, id, offer, tx.now)
   db.offers.insert(id, Private(user.id, offer))
+  proof state.crews_gain_nobody(old db, db)
   id
 }
 
@@ -63,7 +64,7 @@ export mutation change(
   id: Text,
   change: Edit<Terms>,
 ) -> Terms {
-  claim if succeeds and (old db).is_valid() { db.is_valid() }
+  claim if succeeds { db.is_safe_after(old db) }
 
   row = access.own_offer(db, user, id)
   if row.offer.is_withdrawn {
@@ -103,14 +104,12 @@ export mutation withdraw_for(organizer: Staff, edit db: State, edit tx: Tx, seen
 
 // For someone who has left the club. The offers that are already over stay as they were.
 pub fn withdraw_all(organizer: Staff, edit db: State, edit tx: Tx, volunteer_id: Str) {
-  claim if succeeds { db.is_planned_from(old db) }
-  claim if succeeds and (old db).is_valid() { db.is_valid() }
+  claim if succeeds { db.is_planned_from(old db) and db.is_safe_after(old db) }
 
   rows = access.offers_by(db, organizer, volunteer_id)
   for done, row in rows {
     invariant every later in done..rows.size { rows[later].is_in(db) }
-    invariant db.is_planned_from(old db)
-    invariant if (old db).is_valid() { db.is_valid() }
+    invariant db.is_planned_from(old db) and db.is_safe_after(old db)
 
     is_over = row.offer.terms.window.to <= fair.first_open_hour(db, row.offer.date, tx.now)
     if not is_over and not row.offer.is_withdrawn { withdraw_row(edit db, edit tx, row) }
@@ -122,7 +121,7 @@ fn withdraw_row(edit db: State, edit tx: Tx, row: OfferRow) {
     and db.volunteer(row.id) == row.volunteer_id
   claim db.offer(row.id) is some(now) and now.is_withdrawn and now.is_planned_from(row.offer)
   claim identical(db, State { ..old db, offers: db.offers })
-  claim if (old db).is_valid() and row.is_in(old db) { db.is_valid() }
+  claim if row.is_in(old db) { db.is_safe_after(old db) }
 
   first_open_hour = fair.first_open_hour(db, row.offer.date, tx.now)
   given_up = row.offer.shifts

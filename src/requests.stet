@@ -74,15 +74,13 @@ pub fn open_request(row: OfferRow, others: [OfferRow], day: Day) -> Shift? {
 }
 
 export mutation ask(organizer: Staff, edit db: State, edit tx: Tx, seen: Seen<Ask>) {
-  claim if succeeds { db.is_planned_from(old db) }
-  claim if succeeds and (old db).is_valid() { db.is_valid() }
+  claim if succeeds { db.is_planned_from(old db) and db.is_safe_after(old db) }
 
   Ask { offer_id, terms, proposed, extra } = seen.value
   date = shifts.offer_as_seen(db, organizer, offer_id, terms).offer.date
   plan.save_draft(edit db, organizer, days.describe(db, date, tx.now))
   for shift in proposed {
-    invariant db.is_planned_from(old db)
-    invariant if (old db).is_valid() { db.is_valid() }
+    invariant db.is_planned_from(old db) and db.is_safe_after(old db)
 
     shifts.confirm_one(organizer, edit db, edit tx, Proposal { offer_id, terms: copy terms, shift })
   }
@@ -126,7 +124,7 @@ export query mine(user: User, db: State, now: Now) -> List<Question> {
 
 // The question comes back with the answer, so that a yes never counts for different hours.
 export mutation answer(user: User, edit db: State, now: Now, question: Question, is_yes: Bool) {
-  claim if succeeds and (old db).is_valid() { db.is_valid() }
+  claim if succeeds { db.is_safe_after(old db) }
 
   row = access.own_offer(db, user, question.offer_id)
   day = days.describe(db, row.offer.date, now)
@@ -135,5 +133,9 @@ export mutation answer(user: User, edit db: State, now: Now, question: Question,
   }
 
   jobs.check_exists(db, question.extra.job_id)
-  row.save(edit db, if is_yes { row.offer.accepted() } else { row.offer.turned_down() })
+  answered = if is_yes { row.offer.accepted() } else { row.offer.turned_down() }
+  prove db.has_places_for(row.id, answered)
+  prove if db.is_valid() { db.is_set_up_for(answered) }
+  prove if db.is_valid() { db.keeps_apart(row.id, row.volunteer_id, answered) }
+  row.save(edit db, answered)
 }

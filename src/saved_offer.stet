@@ -1,7 +1,7 @@
 // An offer as it's saved, with the shifts that have been confirmed from it.
 import time
 import ../share/hours { Span, span_between }
-import ../share/terms { Shift, Terms, are_within, with_shift }
+import ../share/terms { Shift, Terms, any_fills, are_within, with_shift }
 
 // The `where` is what keeps every shift within its offer. A row that breaks it can't be built.
 pub data SavedOffer {
@@ -12,6 +12,13 @@ pub data SavedOffer {
   declined: List<Span> = [],  // The extra hours that the volunteer has said no to.
   is_withdrawn: Bool = false,
 } where terms.allows(shifts)
+
+// One job, in one hour of one day.
+pub data Slot { date: time.Date, job_id: Text, hour: Int } where 0 <= hour < 24
+
+pub spec fn SavedOffer.fills(self, slot: Slot) -> Bool {
+  @date == slot.date and any_fills(@shifts, slot.job_id, slot.hour)
+}
 
 // Whether this has every hour that `other` has, on the same day and at the same job.
 pub fn SavedOffer.has_shifts_of(self, other: SavedOffer) -> Bool {
@@ -58,7 +65,10 @@ pub fn SavedOffer.confirmed_for(self, shift: Shift) -> SavedOffer? {
 
 // Whether this has no job, reaches no hour and clashes with nothing that `was` and `added` don't.
 pub spec fn SavedOffer.adds_only(self, was: SavedOffer, added: Shift) -> Bool {
-  every shift in @shifts { shift.job_id == added.job_id or was.shifts.has(shift) }
+  every slot: Slot {
+    if @fills(slot) { was.fills(slot) or added.fills(slot.job_id, slot.hour) }
+  }
+    and every shift in @shifts { shift.job_id == added.job_id or was.shifts.has(shift) }
     and every span: Span {
       if are_within(was.shifts, span) and span.contains(added.span) { are_within(@shifts, span) }
     }

@@ -24,13 +24,11 @@ export mutation confirm(
   date: time.Date,
   seen: Seen<List<Proposal>>,
 ) {
-  claim if succeeds { db.is_planned_from(old db) }
-  claim if succeeds and (old db).is_valid() { db.is_valid() }
+  claim if succeeds { db.is_planned_from(old db) and db.is_safe_after(old db) }
 
   plan.save_draft(edit db, organizer, days.describe(db, date, tx.now))
   for proposal in seen.value {
-    invariant db.is_planned_from(old db)
-    invariant if (old db).is_valid() { db.is_valid() }
+    invariant db.is_planned_from(old db) and db.is_safe_after(old db)
 
     confirm_one(organizer, edit db, edit tx, proposal)
   }
@@ -45,8 +43,7 @@ export mutation assign(
   seen: Seen<Terms>,
   shift: Shift,
 ) {
-  claim if succeeds { db.is_planned_from(old db) }
-  claim if succeeds and (old db).is_valid() { db.is_valid() }
+  claim if succeeds { db.is_planned_from(old db) and db.is_safe_after(old db) }
 
   date = access.any_offer(db, organizer, offer_id).offer.date
   plan.save_draft(edit db, organizer, days.describe(db, date, tx.now))
@@ -55,8 +52,7 @@ export mutation assign(
 
 pub fn confirm_one(organizer: Staff, edit db: State, edit tx: Tx, proposal: Proposal) {
   claim if succeeds { db.offers.differs_only_at(old db.offers, proposal.offer_id) }
-  claim if succeeds { db.is_planned_from(old db) }
-  claim if succeeds and (old db).is_valid() { db.is_valid() }
+  claim if succeeds { db.is_planned_from(old db) and db.is_safe_after(old db) }
   claim if succeeds { db.offer(proposal.offer_id)?.is_withdrawn == false }
 
   row = offer_as_seen(db, organizer, proposal.offer_id, proposal.terms)
@@ -71,6 +67,9 @@ pub fn confirm_one(organizer: Staff, edit db: State, edit tx: Tx, proposal: Prop
   )
 
   check_needed(db, days.describe(db, row.offer.date, tx.now), shift)
+  prove db.has_places_for(row.id, confirmed)
+  prove if db.is_valid() { db.is_set_up_for(confirmed) }
+  prove if db.is_valid() { db.keeps_apart(row.id, row.volunteer_id, confirmed) }
   row.save(edit db, confirmed)
   what = letters.describe(db, row.offer.date, shift)
   letters.tell(edit tx, row.volunteer_id, "You're confirmed for {what}. Thank you!")
@@ -114,8 +113,7 @@ export mutation cancel(
   offer_id: Text,
   shift: Shift,
 ) {
-  claim if succeeds { db.is_planned_from(old db) }
-  claim if succeeds and (old db).is_valid() { db.is_valid() }
+  claim if succeeds { db.is_planned_from(old db) and db.is_safe_after(old db) }
 
   row = access.any_offer(db, organizer, offer_id)
   if not row.offer.shifts.has(shift) {

@@ -2,6 +2,7 @@
 // synced to a log on disk before the reply is sent.
 part offer_rules
 part offer_specs
+part crew_specs
 
 import time
 import server/members
@@ -13,7 +14,7 @@ import ../share/headcounts { Headcounts }
 import ../share/hours { Span }
 import ../share/terms { Shift, with_shift }
 import ./roles { Role }
-import ./saved_offer { SavedOffer }
+import ./saved_offer { SavedOffer, Slot }
 
 // A form shows the message that follows each `where`.
 pub type UserName = Text
@@ -135,9 +136,9 @@ pub State is saved_state.Stored {
     is_needed = offers.all_changes(before.offers, (_, was, now) => after.needs_new_hours(was, now))
     tx.guard_rule("nobody is confirmed for a job that's full", is_needed)
 
-    // No change ever needs the invariants to refuse it.
+    // This proves that no mutation overfills a job, or breaks one of the invariants below.
     if not tx.skips_proof {
-      proved require if before.is_valid() { after.is_valid() }
+      proved require after.is_safe_after(before)
     }
   }
 
