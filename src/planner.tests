@@ -1,5 +1,9 @@
 import ../share/headcounts
 import ../share/terms { Terms, any_hours, shift }
+import ./access { OfferRow }
+import ./club { saturday }
+import ./requests
+import ./saved_offer { SavedOffer }
 
 fn offered(terms: Terms, confirmed: List<Shift> = [], proposed: List<Shift> = []) -> Assignment {
   Assignment { offer_id: "", terms, confirmed, proposed }
@@ -71,7 +75,7 @@ pub fn Wish.as_assignment(self) -> Assignment {
   offered(terms, if terms.allows(confirmed) { confirmed } else { [] }, [@proposed.as_shift()])
 }
 
-fn jobs_at(shifts: [Shift], hour: Int) -> List<Text> {
+pub fn jobs_at(shifts: [Shift], hour: Int) -> List<Text> {
   shifts.filter(it => it.span.from <= hour and hour < it.span.to).map(it => copy it.job_id)
 }
 
@@ -104,6 +108,51 @@ test "every plan keeps the rules, hour by hour, and wastes nobody" (
         expect not (left > 0 and is_offered and is_at_hand and worked.sum() < most_hours)
       }
     }
+  }
+}
+
+// One person's two offers, which meet at `noon` or leave an hour between them. They have also
+// withdrawn a third, which may have left some hours on record.
+data SplitDay { noon: Small, has_break: Bool, early: Wish, late: Wish, worked: Stretch? }
+
+fn SplitDay.as_rows(self, name: Str) -> List<OfferRow> {
+  var offers = List<SavedOffer>()
+  worked: List<Shift> = if @worked is some(stretch) { [stretch.as_shift()] } else { [] }
+  halves = [(@early, 8, 9 + @noon), (@late, 9 + @noon + if @has_break { 1 } else { 0 }, 19)]
+  for (wish, from, to) in halves {
+    terms = any_hours(1 + wish.more_hours, from, to)
+    confirmed = wish.confirmed.as_shift()
+    fits = terms.allows([copy confirmed]) and not worked.any(it => it.span.overlaps(confirmed.span))
+    offers.push(SavedOffer { date: saturday, terms, shifts: if fits { [confirmed] } else { [] } })
+  }
+
+  offers.push(SavedOffer {
+    date: saturday,
+    terms: any_hours(6, 8, 19),
+    shifts: worked,
+    is_withdrawn: true,
+  })
+
+  List.filled_by(3, it => OfferRow { id: "{name} {it}", volunteer_id: name, offer: offers[it] })
+}
+
+test "nobody with several offers is proposed two jobs at once" (
+  ann: SplitDay,
+  bo: SplitDay,
+  places: List<Stretch>,
+) {
+  rows = ann.as_rows("ann") + bo.as_rows("bo")
+  earlier = [ann.early, ann.late, bo.early, bo.late].map(wish => wish.proposed.as_shift())
+  standing = rows.filter(row => not row.offer.is_withdrawn)
+  offers = List.filled_by(4, it => requests.candidate(standing[it], rows, [earlier[it]]).offer)
+
+  // The grill is always short, so that every offer is wanted.
+  open = places.map(it => it.as_shift()) + [shift("grill", 8, 19), shift("grill", 8, 19)]
+  plan = propose(headcounts.count(open), offers)
+  for name in ["ann", "bo"] {
+    theirs = rows.filter(row => row.volunteer_id == name).flat_map(row => copy row.offer.shifts)
+      + plan.filter(it => it.offer_id.starts_with(name)).flat_map(it => copy it.proposed)
+    for hour in 0..24 { expect jobs_at(theirs, hour).size <= 1 }
   }
 }
 
