@@ -1,5 +1,6 @@
 import ../share/headcounts
 import ../share/terms { any_hours, shift }
+import ./planner { Stretch, Wish, jobs_at }
 
 fn at_till(name: Str, from: Int, to: Int, ruled_out: List<Text> = []) -> Candidate {
   terms = any_hours(to - from, from, to, ruled_out)
@@ -37,4 +38,91 @@ test "a backup is suggested for the hours next to their offer" {
   backup = Candidate { offer: Assignment { offer_id: "ann", terms: any_hours(2, 8, 10) } }
   expect suggested(shift("grill", 10, 11), [copy backup]) == ["ann 10-11"]
   expect suggested(shift("grill", 11, 12), [backup]).is_empty()
+}
+
+// ## Any day at all
+
+// Stretches lie between 8 and 19, so this lets them reach both ends of the day.
+type HoursLater = Int where -8 <= it <= 5
+
+// `other_hours` are those that they've said no to, or else are working from another offer.
+data Helper { wish: Wish, has_proposal: Bool, other_hours: Stretch?, said_no: Bool }
+
+fn Helper.as_candidate(self, name: Str) -> Candidate {
+  var offer = Assignment { ..@wish.as_assignment(), offer_id: name }
+  if not (@has_proposal and offer.terms.allows(offer.shifts())) { offer.proposed.clear() }
+  spans: List<Span> = if @other_hours is some(stretch) { [stretch.as_shift().span] } else { [] }
+  if @said_no { return Candidate { offer, off_limits: spans } }
+  Candidate { offer: Assignment { ..offer, busy: spans } }
+}
+
+// NOTES.md's rule for a suggestion, an hour at a time.
+fn may_be_asked(candidate: Candidate, job_id: Str, from: Int, to: Int) -> Bool {
+  Assignment { terms, confirmed, proposed, busy, .. } = candidate.offer
+  shifts = confirmed + proposed
+  for hour in from..to {
+    is_taken = (busy + candidate.off_limits).any(span => span.from <= hour < span.to)
+    if is_taken or not jobs_at(shifts, hour).is_empty() { return false }
+  }
+
+  is_at_the_booth = not (jobs_at(shifts, from - 1) + jobs_at(shifts, to)).is_empty()
+  is_by_their_offer = terms.window.from <= to and from <= terms.window.to
+  not terms.ruled_out.has(job_id)
+    and if shifts.is_empty() { is_by_their_offer } else { is_at_the_booth }
+}
+
+// Lists everything that anyone could be asked for, best first, and keeps the first for each of
+// three people.
+fn best_suggestions(gap: Gap, candidates: [Candidate]) -> List<Suggestion> {
+  var ranked = List<((Int, Int), Suggestion)>()
+  for candidate in candidates {
+    hours_worked = candidate.offer.shifts().sum(it => it.span.to - it.span.from)
+    for from in gap.span.from..gap.span.to {
+      for to in from + 1..=min(from + 2, gap.span.to) {
+        if not may_be_asked(candidate, gap.job_id, from, to) { continue }
+        extra = shift(gap.job_id, from, to)
+        ranked.push(
+          ((from - to, hours_worked), Suggestion { offer_id: candidate.offer.offer_id, extra })
+        )
+      }
+    }
+  }
+
+  var best = List<Suggestion>()
+  for (_, next) in ranked.sorted_by(it => it.0) {
+    if best.size < 3 and not best.any(it => it.offer_id == next.offer_id) { best.push(next) }
+  }
+
+  best
+}
+
+test "the gaps are exactly the missing places, in order, and each is as long as it can be" (
+  stretches: List<Stretch>,
+  hours_later: HoursLater,
+) {
+  missing = stretches
+    .map(it => it.as_shift())
+    .map(it => shift(it.job_id, it.span.from + hours_later, it.span.to + hours_later))
+  found = find(headcounts.count(missing), [])
+  expect found.map(gap => gap.span.from) == found.map(gap => gap.span.from).sorted()
+  for job_id in ["grill", "till", "sink"] {
+    for hour in 0..24 {
+      people = jobs_at(missing, hour).count(it => it == job_id)
+      here = found.filter(gap => gap.job_id == job_id and gap.span.from <= hour < gap.span.to)
+      expect here.map(gap => gap.people) == if people == 0 { [] } else { [people] }
+      if here.first() is some(gap) and gap.span.from == hour {
+        expect jobs_at(missing, hour - 1).count(it => it == job_id) != people
+      }
+    }
+  }
+}
+
+test "each gap has the best three suggestions that the rules allow" (
+  stretches: [Stretch; 3],
+  helpers: [Helper; 6],
+) {
+  candidates = List.filled_by(6, it => helpers[it].as_candidate("{it}"))
+  for gap in find(headcounts.count(stretches.map(it => it.as_shift())), candidates) {
+    expect gap.suggestions == best_suggestions(gap, candidates)
+  }
 }
