@@ -25,8 +25,34 @@ pub fn Candidate.could_take(self, extra: Shift) -> Bool {
     and not @off_limits.any(other => other.overlaps(span))
 }
 
+// What nobody must be asked for, in plain hours and without the helpers that `could_take` calls.
+pub proof fn requests_do_no_harm(candidate: Candidate, extra: Shift, hour: Int) {
+  require candidate.could_take(extra)
+  require extra.span.from <= hour < extra.span.to
+  claim extra.span.to - extra.span.from <= 2
+  claim every job_id in candidate.offer.terms.ruled_out { extra.job_id != job_id }
+  claim every shift in candidate.offer.confirmed + candidate.offer.proposed {
+    not (shift.span.from <= hour < shift.span.to)
+  }
+
+  claim every span in candidate.off_limits + candidate.offer.busy {
+    not (span.from <= hour < span.to)
+  }
+}
+
+// Whether it's for some of the gap's hours, and goes to someone who could take it.
+spec fn Suggestion.suits(self, job_id: Str, gap: Span, candidates: [Candidate]) -> Bool {
+  @extra.job_id == job_id and gap.contains(@extra.span) and any candidate in candidates {
+    candidate.offer.offer_id == @offer_id and candidate.could_take(@extra)
+  }
+}
+
 // Returns the earliest gap first.
 pub fn find(missing: Headcounts, candidates: [Candidate]) -> List<Gap> {
+  claim every gap in result {
+    every it in gap.suggestions { it.suits(gap.job_id, gap.span, candidates) }
+  }
+
   var gaps = List<Gap>()
   for job_id, hourly in missing.by_job {
     var from = 0
@@ -51,6 +77,8 @@ pub fn find(missing: Headcounts, candidates: [Candidate]) -> List<Gap> {
 
 // Whoever could cover the most comes first, and then whoever is working the least.
 fn suggest(job_id: Str, gap: Span, candidates: [Candidate]) -> List<Suggestion> {
+  claim every it in result { it.suits(job_id, gap, candidates) }
+
   var found = List<Suggestion>()
   for candidate in candidates.sorted_by(it => total_hours(it.offer.shifts())) {
     extra = longest_extra(job_id, gap, candidate) else continue
@@ -63,6 +91,10 @@ fn suggest(job_id: Str, gap: Span, candidates: [Candidate]) -> List<Suggestion> 
 }
 
 fn longest_extra(job_id: Str, gap: Span, candidate: Candidate) -> Shift? {
+  claim if result is some(extra) {
+    extra.job_id == job_id and gap.contains(extra.span) and candidate.could_take(extra)
+  }
+
   for length in reverse 1..most_extra_hours + 1 {
     for from in gap.hours().filter(hour => hour + length <= gap.to) {
       extra = Shift { job_id, span: Span { from, to: from + length } }

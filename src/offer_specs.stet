@@ -50,3 +50,21 @@ pub spec fn State.keeps_apart(self, id: Str, volunteer_id: Str, offer: SavedOffe
     }
   }
 }
+
+// What a volunteer must never find among their offers, in plain hours and without the helpers that
+// the rules call.
+pub proof fn valid_rows_do_no_harm(db: State, id: Text, other_id: Text, hour: Int) {
+  require db.is_valid() and id != other_id and db.volunteer(id) == db.volunteer(other_id)
+  claim if db.offer(id) is some(a) and db.offer(other_id) is some(b) and a.date == b.date {
+    not (is_on_shift(a, hour) and is_on_shift(b, hour))
+      and not (is_on_offer(a, hour) and is_on_offer(b, hour))
+  }
+}
+
+spec fn is_on_shift(offer: SavedOffer, hour: Int) -> Bool {
+  any shift in offer.shifts { shift.span.from <= hour < shift.span.to }
+}
+
+spec fn is_on_offer(offer: SavedOffer, hour: Int) -> Bool {
+  not offer.is_withdrawn and offer.terms.window.from <= hour < offer.terms.window.to
+}

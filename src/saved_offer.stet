@@ -22,6 +22,13 @@ pub spec fn SavedOffer.fills(self, slot: Slot) -> Bool {
 
 // Whether this has every hour that `other` has, on the same day and at the same job.
 pub fn SavedOffer.has_shifts_of(self, other: SavedOffer) -> Bool {
+  // Most of the rules rest on this, so here it is again hour by hour.
+  claim if result {
+    every slot: Slot {
+      if other.fills(slot) { @fills(slot) }
+    }
+  }
+
   other.shifts.all(shift => @date == other.date and @shifts.any(own => own.covers(shift)))
 }
 
