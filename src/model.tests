@@ -1,0 +1,163 @@
+// NOTES.md's rules for one day, written an hour at a time and without the app's helpers.
+// saturday.tests plays the same calls here and on the server. Each method that's named for a call
+// returns whether the call is allowed, and changes nothing if it isn't.
+import ../share/hours { Span }
+import ../share/terms { Shift, Terms }
+
+pub data ModelOffer {
+  id: Text,
+  volunteer: Int,
+  terms: Terms,
+  job_at: Map<Int, Text> = Map(),  // by hour
+  request: Shift? = none,
+  declined: List<Int> = [],
+  is_withdrawn: Bool = false,
+}
+
+pub data Model {
+  now: Int,
+  open: Span,
+  needs: Map<(Text, Int), Int> = Map(),  // by job and hour
+  offers: List<ModelOffer> = [],
+}
+
+pub fn hours_of(span: Span) -> List<Int> { List.filled_by(span.to - span.from, it => span.from + it) }
+
+fn is_in(hour: Int, span: Span) -> Bool { span.from <= hour < span.to }
+
+fn fits(job_at: Map<Int, Text>, terms: Terms) -> Bool {
+  job_at.size <= terms.most_hours
+    and job_at.all((hour, job_id) => is_in(hour, terms.window) and not terms.ruled_out.has(job_id))
+}
+
+pub fn Model.open_places(self, job_id: Str, hour: Int) -> Int {
+  working = @offers.count(offer => offer.job_at.get(hour) == job_id)
+  if hour < @now { 0 } else { max(0, (@needs.get((Text(job_id), hour)) else 0) - working) }
+}
+
+// Whether the shift is needed, and the volunteer has no other job then.
+fn Model.could_work(self, volunteer: Int, shift: Shift) -> Bool {
+  hours_of(shift.span).all(hour => {
+    @open_places(shift.job_id, hour) > 0
+      and not @offers.any(offer => offer.volunteer == volunteer and offer.job_at.has(hour))
+  })
+}
+
+fn Model.is_in_another_offer(self, offer: ModelOffer, hour: Int) -> Bool {
+  @offers.any(other => {
+    other.volunteer == offer.volunteer
+      and other.id != offer.id
+      and not other.is_withdrawn
+      and is_in(hour, other.terms.window)
+  })
+}
+
+fn Model.may_offer(self, offer: ModelOffer) -> Bool {
+  offered = hours_of(offer.terms.window)
+  not offer.is_withdrawn
+    and fits(offer.job_at, offer.terms)
+    and offered.any(hour => hour >= @now)
+    and offered.all(hour => is_in(hour, @open) and not @is_in_another_offer(offer, hour))
+}
+
+fn Model.may_ask(self, offer: ModelOffer, extra: Shift) -> Bool {
+  (asked, window) = (hours_of(extra.span), offer.terms.window)
+  declined = @offers.filter(it => it.volunteer == offer.volunteer).flat_map(it => copy it.declined)
+  is_at_hand = if offer.job_at.size == 0 {
+    window.from <= extra.span.to and extra.span.from <= window.to
+  } else {
+    offer.job_at.has(extra.span.from - 1) or offer.job_at.has(extra.span.to)
+  }
+
+  is_at_hand
+    and asked.size <= 2
+    and not offer.is_withdrawn
+    and not offer.terms.ruled_out.has(extra.job_id)
+    and @could_work(offer.volunteer, extra)
+    and not asked.any(hour => declined.has(hour) or @is_in_another_offer(offer, hour))
+}
+
+pub fn Model.open_request(self, offer: ModelOffer) -> Shift? {
+  if offer.request is some(extra) and @may_ask(offer, extra) { extra } else { none }
+}
+
+// ## The calls
+
+pub fn Model.make(edit self, offer: ModelOffer) -> Bool {
+  if not @may_offer(offer) { return false }
+  @offers.push(offer)
+  true
+}
+
+pub fn Model.change(edit self, at: Int, terms: Terms) -> Bool {
+  if not @may_offer(ModelOffer { ..@offers[at], terms }) { return false }
+  @offers[at].terms = terms
+  true
+}
+
+pub fn Model.withdraw(edit self, at: Int) -> Bool {
+  now = @now
+  edit offer = @offers[at]
+  if not offer.is_withdrawn { offer.job_at.retain((hour, _) => hour < now) }
+  offer.is_withdrawn = true
+  offer.declined.clear()
+  true
+}
+
+pub fn Model.confirm(edit self, at: Int, seen: Terms, shift: Shift) -> Bool {
+  var offer = copy @offers[at]
+  for hour in hours_of(shift.span) { offer.job_at[hour] = shift.job_id }
+  is_as_seen = offer.terms == seen and not offer.is_withdrawn
+  if not (is_as_seen and fits(offer.job_at, seen) and @could_work(offer.volunteer, shift)) {
+    return false
+  }
+
+  @offers[at] = offer
+  true
+}
+
+pub fn Model.cancel(edit self, at: Int, shift: Shift) -> Bool {
+  @offers[at].job_at.retain((hour, _) => not is_in(hour, shift.span))
+  true
+}
+
+pub fn Model.ask(edit self, at: Int, extra: Shift) -> Bool {
+  if @open_request(@offers[at]) is not none or not @may_ask(@offers[at], extra) { return false }
+  @offers[at].request = extra
+  true
+}
+
+pub fn Model.answer(edit self, at: Int, extra: Shift, is_yes: Bool) -> Bool {
+  if @open_request(@offers[at]) != extra { return false }
+  edit offer = @offers[at]
+  offer.request = none
+  if not is_yes {
+    offer.declined += hours_of(extra.span)
+    return true
+  }
+
+  for hour in hours_of(extra.span) { offer.job_at[hour] = extra.job_id }
+  was = offer.terms.window
+  offer.terms.window = Span { from: min(was.from, extra.span.from), to: max(was.to, extra.span.to) }
+  offer.terms.most_hours = max(Int(offer.terms.most_hours), Int(offer.job_at.size))
+  true
+}
+
+pub fn Model.set_need(edit self, shift: Shift, people: Int) -> Bool {
+  if not hours_of(shift.span).all(hour => is_in(hour, @open)) { return false }
+  for hour in hours_of(shift.span) { @needs[(copy shift.job_id, hour)] = people }
+  true
+}
+
+pub fn Model.change_hours(edit self, open: Span) -> Bool {
+  if not @offers.all(offer => offer.job_at.all((hour, _) => is_in(hour, open))) { return false }
+  @open = open
+  @needs.retain((key, _) => is_in(key.1, open))
+  true
+}
+
+pub fn Model.remove_job(edit self, job_id: Str) -> Bool {
+  if @offers.any(offer => offer.job_at.any((_, it) => it == job_id)) { return false }
+  @needs.retain((key, _) => key.0 != job_id)
+  true
+}

@@ -1,0 +1,271 @@
+// Plays a drawn Saturday on the server and on model.tests. They have to allow and refuse the same
+// calls, and show the same offers, shifts, requests and open places after each.
+import calls { CallError, Edit, Seen }
+import server/scenarios { TestClient, kill, move_clock, start }
+import ../share/booth { JobDetails }
+import ../share/hours { Span }
+import ../share/terms { Shift, Terms, any_hours, shift }
+import ./account { joined }
+import ./club { TestBooth, open_booth, saturday, skip_to_saturday }
+import ./days
+import ./jobs
+import ./main { play }
+import ./model { Model, ModelOffer, hours_of }
+import ./offers
+import ./requests { Ask, Question }
+import ./shifts { Proposal }
+
+type Call =
+  | make
+  | change
+  | withdraw
+  | withdraw_for
+  | assign
+  | cancel
+  | confirm_all
+  | open_screen
+  | confirm_old_screen
+  | ask
+  | ask_suggested
+  | say_yes
+  | say_no
+  | set_need
+  | change_hours
+  | replace_till
+  | wait_an_hour
+  | correct_time_zone
+  | restart
+
+type Few = Int where 0 <= it <= 2
+type Several = Int where 0 <= it <= 5
+
+// Each call uses the fields that it needs. `which` picks a member, an offer or a suggestion.
+data Step { call: Call, which: Several, start: Several, more: Few, count: Few, is_grill: Bool }
+
+// The booth opens at 8 and closes at 14, so some of these run past the end.
+fn Step.span(self) -> Span { Span { from: 8 + @start, to: 9 + @start + @more } }
+
+data Saturday {
+  booth: TestBooth,
+  members: List<TestClient>,
+  model: Model,
+  old_screen: List<Proposal> = [],
+  is_clock_set_back: Bool = false,
+}
+
+test "the server allows just what a plain model does" (steps: [Step; 40]) with scenarios {
+  set_time_limit(120s)
+  play(() => {
+    var day = begin()
+    for step in steps {
+      day.take_step(step)
+      day.compare()
+    }
+  })
+}
+
+// It's 8 am, each job needs one person all day, and Ann has two offers an hour apart.
+fn begin() -> Saturday {
+  model = Model { now: 8, open: Span { from: 8, to: 14 } }
+  var day = Saturday { booth: open_booth(), members: [joined("Ann"), joined("Bo")], model }
+  skip_to_saturday(8)
+  day.set_need(shift(day.booth.grill, 8, 14), 1)
+  day.set_need(shift(day.booth.till, 8, 14), 1)
+  day.make(0, any_hours(2, 8, 10))
+  day.make(0, any_hours(1, 11, 13))
+  day.make(1, any_hours(2, 9, 13))
+  day
+}
+
+// Expects the call to succeed if it's allowed, and otherwise to get a mutation's own refusal, and
+// not the 500 of a broken rule.
+fn agrees<T: Owned>(is_allowed: Bool, send: fn() -> T fails CallError) {
+  _ = send() catch e {
+    expect not is_allowed and e.kind is :invalid | :not_found
+    return
+  }
+
+  expect is_allowed
+}
+
+fn Saturday.take_step(edit self, step: Step) {
+  at = step.which % @model.offers.size
+  offer = copy @model.offers[at]
+  (organizer, member) = (copy @booth.organizer, copy @members[offer.volunteer])
+  chosen = Shift {
+    job_id: if step.is_grill { @booth.grill } else { @booth.till },
+    span: step.span(),
+  }
+
+  terms = Terms {
+    window: step.span(),
+    most_hours: min(1 + step.count, 1 + step.more),
+    ruled_out: if step.is_grill { [] } else { [@booth.grill] },
+  }
+
+  match step.call {
+    :make => @make(step.which % 2, terms)
+    :change => agrees(@model.change(at, terms), () => {
+      member.send(Server.offers.change(offer.id, Edit.of(offer.terms, terms)))
+    })
+    :withdraw => if @shown(offer) is some(seen) {
+      agrees(@model.withdraw(at), () => member.send(Server.offers.withdraw(Seen.of(seen))))
+    }
+    :withdraw_for => if @shown(offer) is some(seen) {
+      agrees(@model.withdraw(at), () => organizer.send(Server.offers.withdraw_for(Seen.of(seen))))
+    }
+    :assign => agrees(@model.confirm(at, offer.terms, chosen), () => {
+      organizer.send(Server.shifts.assign(offer.id, Seen.of(offer.terms), chosen))
+    })
+    :cancel => if @shown(offer) is some(seen) and seen.shifts.first() is some(first) {
+      agrees(@model.cancel(at, first), () => organizer.send(Server.shifts.cancel(offer.id, first)))
+    }
+    :confirm_all => @confirm_all()
+    :open_screen => @old_screen = @booth.proposals()
+    :confirm_old_screen => {
+      old_screen = copy @old_screen
+      agrees(@confirm_in_model(old_screen), () => {
+        organizer.send(Server.shifts.confirm(saturday, Seen.of(old_screen)))
+      })
+    }
+    :ask => agrees(@model.ask(at, chosen), () => {
+      asking = Ask { offer_id: offer.id, terms: offer.terms, proposed: [], extra: chosen }
+      organizer.send(Server.requests.ask(Seen.of(asking)))
+    })
+    :ask_suggested => @ask_suggested(step.which)
+    :say_yes | :say_no => @answer(step.which, step.call is :say_yes)
+    :set_need => @set_need(chosen, step.count)
+    :change_hours => @change_hours(Span { from: 8 + step.count, to: 15 - step.more })
+    :replace_till => @replace_till()
+    :wait_an_hour => if @model.now < 12 {
+      move_clock(1h)
+      @model.now += 1
+    }
+    :correct_time_zone => {
+      @is_clock_set_back = not @is_clock_set_back
+      @booth.set_time_zone(if @is_clock_set_back { "America/Denver" } else { "America/Chicago" })
+      @model.now += if @is_clock_set_back { -1 } else { 1 }
+    }
+    :restart => {
+      kill()
+      start([])
+    }
+  }
+}
+
+fn Saturday.make(edit self, volunteer: Int, terms: Terms) {
+  id = @members[volunteer].send(Server.offers.make(saturday, terms)) catch e {
+    expect e.kind is :invalid
+    ""
+  }
+
+  expect @model.make(ModelOffer { id, volunteer, terms }) == (id != "")
+}
+
+// Whatever the app proposes, it has to let the organizer confirm.
+fn Saturday.confirm_all(edit self) {
+  proposals = @booth.proposals()
+  expect @confirm_in_model(proposals)
+  @booth.confirm(proposals)
+}
+
+fn Saturday.confirm_in_model(edit self, proposals: [Proposal]) -> Bool {
+  var model = copy @model
+  for it in proposals {
+    if not model.confirm(@position_of(it.offer_id), it.terms, it.shift) { return false }
+  }
+
+  @model = model
+  true
+}
+
+// Whatever the app suggests, it has to let the organizer ask for.
+fn Saturday.ask_suggested(edit self, which: Int) {
+  day_plan = @booth.day_plan()
+  suggestions = day_plan.gaps.flat_map(gap => copy gap.suggestions)
+  if suggestions.is_empty() { return }
+  (offer_id, extra) =
+    (suggestions[which % suggestions.size].offer_id, suggestions[which % suggestions.size].extra)
+  planned = day_plan.offers.first_where(it => it.id == offer_id) else never
+  proposals = planned.proposed.map(it => Proposal { offer_id, terms: planned.terms, shift: it })
+  expect @confirm_in_model(proposals)
+  expect @model.ask(@position_of(offer_id), extra)
+
+  asking = Ask { offer_id, terms: planned.terms, proposed: planned.proposed, extra }
+  @booth.organizer.send(Server.requests.ask(Seen.of(asking)))
+}
+
+// The request may be one that's no longer shown, as it would be on an old screen.
+fn Saturday.answer(edit self, which: Int, is_yes: Bool) {
+  asked = @model.offers.filter(it => it.request is not none)
+  if asked.is_empty() { return }
+  offer = asked[which % asked.size]
+  question = Question { offer_id: offer.id, extra: offer.request else never }
+  is_allowed = @model.answer(@position_of(offer.id), question.extra, is_yes)
+  agrees(is_allowed, () => @members[offer.volunteer].send(Server.requests.answer(question, is_yes)))
+}
+
+fn Saturday.set_need(edit self, needed: Shift, people: Int) {
+  is_allowed = @model.set_need(needed, people)
+  agrees(is_allowed, () => @booth.need(needed.job_id, needed.span.from, needed.span.to, people))
+}
+
+fn Saturday.change_hours(edit self, open: Span) {
+  changing = Server.days.change_hours(saturday, Edit.of(@model.open, open))
+  is_allowed = @model.change_hours(open)
+  agrees(is_allowed, () => @booth.organizer.send(changing))
+}
+
+// Old screens and open requests still name the job that was removed.
+fn Saturday.replace_till(edit self) {
+  organizer = copy @booth.organizer
+  till = copy organizer.send(Server.jobs.list())[1]
+  is_allowed = @model.remove_job(till.id)
+  agrees(is_allowed, () => organizer.send(Server.jobs.remove(Seen.of(till))))
+  if not is_allowed { return }
+
+  @booth.till = organizer.send(Server.jobs.add(JobDetails { name: "Till", duties: "" }))
+  @set_need(Shift { job_id: @booth.till, span: @model.open }, 1)
+}
+
+fn Saturday.position_of(self, offer_id: Str) -> Int {
+  @model.offers.find_where(it => it.id == offer_id) else never
+}
+
+fn Saturday.shown(self, offer: ModelOffer) -> offers.OwnOffer? {
+  @members[offer.volunteer].send(Server.offers.mine()).first_where(it => it.id == offer.id)
+}
+
+fn Saturday.compare(self) {
+  for volunteer, member in @members {
+    theirs = @model.offers.filter(it => it.volunteer == volunteer)
+    listed = theirs.filter(it => not it.is_withdrawn or it.job_at.size > 0)
+    shown = member.send(Server.offers.mine()).sorted_by(it => @position_of(it.id))
+    expect shown.map(it => (copy it.id, copy it.terms, it.is_withdrawn, hour_by_hour(it.shifts)))
+      == listed.map(
+        it => (
+          copy it.id,
+          copy it.terms,
+          it.is_withdrawn,
+          it.job_at.map((hour, job_id) => (hour, copy job_id)).sorted(),
+        )
+      )
+
+    questions = theirs.filter_map(it => some(Question {
+      offer_id: it.id,
+      extra: try @model.open_request(it),
+    }))
+
+    expect member.send(Server.requests.mine()) == questions
+  }
+
+  open_places = @booth.day().open_places
+  for job_id in [copy @booth.grill, copy @booth.till] {
+    expect List.filled_by(24, hour => open_places.at(job_id, hour))
+      == List.filled_by(24, hour => @model.open_places(job_id, hour))
+  }
+}
+
+fn hour_by_hour(worked: [Shift]) -> List<(Int, Text)> {
+  worked.flat_map(it => hours_of(it.span).map(hour => (hour, copy it.job_id)))
+}
