@@ -4,7 +4,7 @@ import server/scenarios { TestClient, anonymous }
 import server/two_worlds
 import ../share/terms { Terms, any_hours, shift }
 import ./account { joined, signed_in }
-import ./club { change_offer, first_offer, offer, open_booth, saturday, withdraw_offer }
+import ./club { TestBooth, change_offer, first_offer, offer, open_booth, saturday, withdraw_offer }
 import ./jobs
 import ./main { play }
 import ./offers
@@ -56,9 +56,52 @@ test "a member can't tell what another has offered" with scenarios {
       () => ann.post_call(Server.offers.make(saturday, any_hours(3, 9, 14, [booth.grill]))),
     )
     offer(bo, any_hours(2, 8, 10))
+    change_offer(bo, any_hours(2, 9, 11))
+    answer_requests(booth, bo)
+    guess_at_request(bo, Question {
+      offer_id: first_offer(ann).id,
+      extra: shift(booth.grill, 10, 11),
+    })
+
     change_offer(bo, any_hours(2, 8, 14))
     withdraw_offer(bo)
   })
+}
+
+test "a member can't tell whether another has been asked to stay" with scenarios {
+  set_time_limit(5m)
+  two_worlds.run(play, worlds => {
+    (booth, ann, bo) = (open_booth(), joined("ann"), joined("bo"))
+    booth.need(booth.grill, 8, 14, 1)
+    offer(ann, any_hours(2, 12, 14))
+    (anns, extra) = (first_offer(ann), shift(booth.grill, 11, 12))
+    asking = Ask { offer_id: anns.id, terms: anns.terms, proposed: [], extra }
+    _ = worlds.secretly(
+      owner: ann,
+      outsiders: [bo, anonymous()],
+      () => booth.organizer.post_call(Server.requests.ask(Seen.of(asking))),
+    )
+    offer(bo, any_hours(2, 8, 10))
+    change_offer(bo, any_hours(2, 9, 11))
+    guess_at_request(bo, Question { offer_id: anns.id, extra })
+    answer_requests(booth, bo)
+    withdraw_offer(bo)
+  })
+}
+
+// The member, who has offered 9 to 11, says no to the hour before and yes to the hour after.
+fn answer_requests(booth: TestBooth, member: TestClient) {
+  offered = first_offer(member)
+  for (extra, is_yes) in [(shift(booth.grill, 8, 9), false), (shift(booth.grill, 11, 12), true)] {
+    asking = Ask { offer_id: offered.id, terms: offered.terms, proposed: [], extra }
+    booth.organizer.send(Server.requests.ask(Seen.of(asking)))
+    member.send(Server.requests.answer(Question { offer_id: offered.id, extra }, is_yes))
+  }
+}
+
+// The member answers for someone else's offer. Its refusal has to be the same in both worlds.
+fn guess_at_request(member: TestClient, question: Question) {
+  expect member.post_call(Server.requests.answer(question, true)).status() == 404
 }
 
 // List what a lower role may use after `except`, so that a route that's added later is refused too.
@@ -77,7 +120,7 @@ fn set_up_users(name: Str) -> Customer {
   volunteer(user, name, admin)
   Customer {
     people: [user],
-    staff: [copy admin, copy clerk],  // They may see every user's data.
+    staff: [copy admin, copy clerk, copy leaver],  // They may see every user's data.
     staff_only: [
       "/_calls/people/*",
       "/_calls/plan/*",

@@ -21,7 +21,9 @@ pub data Model {
   offers: List<ModelOffer> = [],
 }
 
-pub fn hours_of(span: Span) -> List<Int> { List.filled_by(span.to - span.from, it => span.from + it) }
+pub fn hours_of(span: Span) -> List<Int> {
+  List.filled_by(span.to - span.from, it => span.from + it)
+}
 
 fn is_in(hour: Int, span: Span) -> Bool { span.from <= hour < span.to }
 

@@ -1,12 +1,17 @@
+import calls { Seen }
 import test_tabs { open_tab }
 import server/scenarios { TestClient, anonymous, checkpoint }
-import ../share/terms { any_hours }
+import ../share/terms { any_hours, shift }
 import ./account { mailed_code, signed_in }
-import ./club { offer, open_booth }
+import ./club { first_offer, offer, open_booth, saturday }
 import ./main { play }
 import ./people
+import ./requests { Ask, Question }
 import ./reset
 import ./roles { Role }
+import ./shifts { Proposal }
+import ./plan
+import ./roster
 
 // Returns someone whom the admin has invited, and their account's id.
 pub fn invited(name: Str, role: Role = :member) -> (TestClient, Text) {
@@ -69,5 +74,53 @@ test "someone who is disabled gives up their shifts, and isn't proposed again" w
     booth.confirm_all()
     booth.organizer.send(Server.people.set_disabled(ann_id, true))
     expect booth.day().open_places.total() == 3 and booth.proposals().is_empty()
+  })
+}
+
+type Departure = stays | demoted | disabled
+
+// The access test finds no member's id that works for its leaver, so this gives them some. An
+// organizer who stays sends each call too, which shows that it would have worked.
+test "an organizer who has left can't use a member's ids from their old screen" with scenarios {
+  play(() => {
+    (booth, (olga, olga_id), (ann, ann_id)) =
+      (open_booth(), invited("olga", :organizer), invited("ann"))
+    booth.need(booth.grill, 8, 14, 1)
+    offer(ann, any_hours(3, 9, 12))
+    booth.assign(ann, shift(booth.grill, 9, 10))
+    anns = first_offer(ann)
+    (offer_id, terms) = (copy anns.id, copy anns.terms)
+    (earlier, later) = (shift(booth.grill, 8, 9), shift(booth.grill, 10, 11))
+    olga.send(Server.requests.ask(Seen.of(Ask { offer_id, terms, proposed: [], extra: earlier })))
+    proposal = Proposal { offer_id, terms, shift: later }
+    asking = Ask { offer_id, terms, proposed: [], extra: later }
+
+    // In this order, each one works after the last.
+    old_screen = [
+      olga.new_call(Server.plan.for_day(saturday)),
+      olga.new_call(Server.roster.list()),
+      olga.new_call(Server.requests.take_back(Question { offer_id, extra: earlier })),
+      olga.new_call(Server.requests.ask(Seen.of(asking))),
+      olga.new_call(Server.shifts.cancel(offer_id, anns.shifts[0])),
+      olga.new_call(Server.shifts.confirm(saturday, Seen.of([proposal]))),
+      olga.new_call(Server.shifts.cancel(offer_id, later)),
+      olga.new_call(Server.shifts.assign(offer_id, Seen.of(terms), anns.shifts[0])),
+      olga.new_call(Server.offers.withdraw_for(Seen.of(anns))),
+      olga.new_call(Server.people.set_disabled(ann_id, true)),
+    ]
+
+    (departure, status) =
+      each((Departure.stays, 200), (Departure.demoted, 403), (Departure.disabled, 401))
+    match departure {
+      :stays => {}
+      :demoted => booth.organizer.send(Server.people.set_role(olga_id, :member))
+      :disabled => booth.organizer.send(Server.people.set_disabled(olga_id, true))
+    }
+
+    expect old_screen.map(call => Int(call.send().status())) == List.filled(10, status)
+    if departure is not :stays {
+      expect first_offer(ann) == anns
+        and ann.send(Server.requests.mine()).map(it => copy it.extra) == [earlier]
+    }
   })
 }
