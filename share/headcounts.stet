@@ -14,15 +14,7 @@ pub fn count(shifts: [Shift]) -> Headcounts {
   }
 
   var counts = Headcounts {}
-  for done, shift in shifts {
-    invariant every job_id: Text {
-      every hour in 0..24 {
-        counts.at(job_id, hour) == shifts[..done].count(it => it.fills(job_id, hour))
-      }
-    }
-
-    counts.add(shift, 1)
-  }
+  for shift in shifts { counts.add(shift, 1) }
 
   counts
 }

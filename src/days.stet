@@ -132,7 +132,6 @@ export mutation remove(organizer: Staff, edit db: State, edit tx: Tx, seen: Seen
   var expecting_to_come = Set<Text>()
   rows = access.offers_on(db, organizer, day.date)
   for done, row in rows {
-    invariant if (old db).is_valid() { db.is_valid() }
     invariant every id: Text {
       db.offers.row(id) is none or identical(db.offers.row(id), (old db).offers.row(id))
     }

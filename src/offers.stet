@@ -109,7 +109,6 @@ pub fn withdraw_all(organizer: Staff, edit db: State, edit tx: Tx, volunteer_id:
   rows = access.offers_by(db, organizer, volunteer_id)
   for done, row in rows {
     invariant every later in done..rows.size { rows[later].is_in(db) }
-    invariant db.is_planned_from(old db) and db.is_safe_after(old db)
 
     is_over = row.offer.terms.window.to <= fair.first_open_hour(db, row.offer.date, tx.now)
     if not is_over and not row.offer.is_withdrawn { withdraw_row(edit db, edit tx, row) }

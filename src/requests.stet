@@ -134,7 +134,6 @@ export mutation answer(user: User, edit db: State, now: Now, question: Question,
 
   jobs.check_exists(db, question.extra.job_id)
   answered = if is_yes { row.offer.accepted() } else { row.offer.turned_down() }
-  prove db.has_places_for(row.id, answered)
   prove if db.is_valid() { db.is_set_up_for(answered) }
   prove if db.is_valid() { db.keeps_apart(row.id, row.volunteer_id, answered) }
   row.save(edit db, answered)

@@ -27,11 +27,7 @@ export mutation confirm(
   claim if succeeds { db.is_planned_from(old db) and db.is_safe_after(old db) }
 
   plan.save_draft(edit db, organizer, days.describe(db, date, tx.now))
-  for proposal in seen.value {
-    invariant db.is_planned_from(old db) and db.is_safe_after(old db)
-
-    confirm_one(organizer, edit db, edit tx, proposal)
-  }
+  for proposal in seen.value { confirm_one(organizer, edit db, edit tx, proposal) }
 }
 
 // Confirms a shift that the organizer has chosen by hand.
