@@ -5,6 +5,7 @@
 - **May a volunteer withdraw after a shift is confirmed?** We say yes, since they won't come either way. The hours still to come open up again, and the organizers are told.
 - **Does saying yes to staying longer need a second confirmation?** We say no. The organizer asked for just those hours, so a yes extends the offer and confirms them.
 - **Who may join?** Anyone who has the address and confirms their email. A member sees nothing about anyone else. To make it invitation only, change share/joining.stet.
+- **May an offer begin in an hour that's over?** We say yes, as long as it has an hour still to come. Otherwise a form that's sent a minute late would be refused, and so would any change to an offer that's under way. Nobody is given the hours that are over.
 
 ## Rules that always hold
 Who may see and do what:
@@ -17,23 +18,25 @@ The rules:
 - Every shift is one unbroken stretch within what its volunteer offered: on that day, between those times, and never at a job that they ruled out.
 - Nobody is given more hours than they offered.
 - Nobody has two jobs at once.
-- A new or changed offer never moves a confirmed shift.
+- One person's offers can't overlap, unless one has been withdrawn.
+- A new or changed offer never moves a confirmed shift to another day, hour or job.
 - Only the volunteer can make, change or extend their offer.
 - Only an organizer can confirm a shift, or ask for the hours that a volunteer's yes confirms.
 - A withdrawn offer stays withdrawn, and can't be confirmed, even from an old screen.
 - Nobody is confirmed for a job that already has all the people it needs.
+- Every offer is for a day when the booth is open. A job can't be removed, nor a day shortened, from under a confirmed shift.
 - Only an organizer can change the booth, its days, its jobs or what they need.
 
 ## Other rules
 - Everything is planned in whole hours, by the clock at the fair. No shift runs past midnight.
-- An hour that's over can't be offered, proposed, confirmed or asked for.
-- One person's offers can't overlap.
+- An hour that's over can't be proposed, confirmed or asked for, and an offer needs at least one that isn't.
+- A withdrawn offer keeps the hours that were worked. Nobody is proposed or asked for those again, even if correcting the time zone brings them back.
 - A member sees a shift only once it's confirmed. They can't narrow an offer so that it no longer fits.
 - Confirming one proposal leaves the others alone, unless changing them covers more hours. Confirming several saves all of them or none.
-- A suggestion adds at most two hours, next to the person's shifts, or next to their offer if they have none. It's never for a job that they ruled out or for hours that they said no to.
+- A suggestion adds at most two hours, next to the person's shifts, or next to their offer if they have none. It's never for a job that they ruled out or for hours that they said no to, under any offer of theirs that still stands.
 - Asking someone for extra hours also confirms their proposed shifts. An offer has one open request at a time, which is hidden while its hours are covered or over.
 - Lowering a need cancels nobody. The plan shows them as spare.
 - Members get an email when a shift is confirmed or canceled, and when they're asked to stay. Organizers get one when confirmed hours are withdrawn.
-- A job can't be removed, nor a day shortened, from under a confirmed shift. Removing a day deletes its offers and shifts, and emails whoever still expected to come.
+- Removing a day deletes its offers and shifts, and emails whoever still expected to come.
 - An offer allows any job that it doesn't rule out, including one that's added later.
 - Disabling an account withdraws its offers that aren't over.

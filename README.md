@@ -9,17 +9,28 @@ Open http://127.0.0.1:8081, sign in with those, and go to Setup. Members create 
 NOTES.md has the rules. To read the code, start with share/terms.stet, src/state.stet and src/planner.stet. The screens are in site/src/.
 
 ## How sure we are
-**Proved for every mutation,** and checked again on every save:
-- Only an organizer can change the setup, ask for extra hours or confirm a shift. A member's yes adds just the hours that were asked for.
+**Proved for every mutation,** including any that's added later, and checked again on every save:
+- Only the volunteer can make, change or extend an offer.
+- A new or changed offer never moves a confirmed shift to another day, hour or job.
+- Nobody has two jobs at once from two offers, and one person's offers never overlap unless one is withdrawn. Two jobs from one offer are stopped by the check below.
+- A withdrawn offer never comes back or gains an hour, even in the change that withdraws it.
+- A job never gains people in an hour beyond the number that it needs.
+- Every offer is for one of the booth's days, and every confirmed shift is within that day's hours and at one of its jobs.
+- Only an organizer can change the setup, ask for extra hours or confirm a shift. A member's yes confirms just the hours that were asked for.
 - A member can't touch anyone else's offer, and can only drop a shift by withdrawing their own.
-- A withdrawn offer never gains an hour or comes back.
 
-**Checked on every save,** which is refused if it would break one, but not proved:
-- Every confirmed shift is within the times, the jobs and the number of hours that were offered. What's proved is that this check lets no other shift through.
-- Nobody has two jobs at once, and nobody is confirmed for a job that's full.
-- A new or changed offer never moves a confirmed shift, and only the volunteer can make, change or extend one.
+Those proofs are about what's saved, and not about what a screen or an email says. They trust Stet's store, and its word for who is signed in. They don't show that an allowed call succeeds. The server won't start on saved offers that clash, overlap or don't fit the setup.
 
-**Only tested:** that allowed calls succeed, the proposals, the gaps and suggestions, the fair's clock, the mail, every screen, and that members can't see each other's offers. The compiler does check that only src/access.stet and the rules can look inside one. The planner is a search, and may miss the best plan. In the tests it covers at least 97% of days that can only just be covered, with up to 60 offers.
+**Proved of the suggestions:** each is for at most two of its gap's hours, and not for a job that the offer rules out, or for hours that the person is working or has said no to. Gathering those hours from the saved offers is only tested.
+
+**Checked on every save,** which is refused if it would break it: every confirmed shift is within the times, the jobs and the number of hours that were offered, and doesn't overlap another from the same offer. What's proved is that this check lets no other shift through.
+
+**Only tested:**
+- That the right calls succeed and the rest are refused, including those for hours that are over or from an old screen. Drawn sequences of calls for one day are played against a plain model of NOTES.md, in src/saturday.tests.
+- The proposals, on drawn days that include people with several offers. The planner is a search, and may miss the best plan. In the tests it covers at least 97% of days that can only just be covered, with up to 60 offers.
+- That the gaps are exact and the best suggestions come first, on drawn days against a plain model.
+- That members can't see each other's offers or requests, and that an organizer who has left can't use their old screen. The compiler does check that only src/access.stet and the rules can look inside an offer. The leak tests don't reach setting a password, and the one for email addresses leaves out most calls about offers and shifts.
+- The fair's clock, the mail and every screen.
 
 Run `stet prove --thorough` and `stet test --thorough --scripts` to check all of that.
 
