@@ -78,6 +78,23 @@ test "a late yes changes nothing" {
   })
 }
 
+test "a yes to two hours in all doesn't count once it would make four" {
+  play(() => {
+    (booth, ann) = one_hour_short()
+    booth.assign(ann, shift(booth.grill, 10, 11))
+    anns = first_offer(ann)
+    extra = shift(booth.grill, 11, 12)
+    asking = Ask { offer_id: anns.id, terms: anns.terms, proposed: [], extra }
+    booth.organizer.send(Server.requests.ask(Seen.of(asking)))
+    old_screen = copy ann.send(Server.requests.mine())[0]
+
+    booth.assign(ann, shift(booth.grill, 8, 10))
+    reply = ann.post_call(Server.requests.answer(old_screen, true))
+    expect first_offer(ann).terms == any_hours(3, 8, 11)
+    expect reply.status() == 409
+  })
+}
+
 test "of two people who say yes to the same hour at once, one gets it" {
   play(() => {
     ((booth, ann), bo) = (one_hour_short(), joined("Bo"))
