@@ -60,6 +60,7 @@ test "a member can't tell what another has offered" with scenarios {
     answer_requests(booth, bo)
     guess_at_request(bo, Question {
       offer_id: first_offer(ann).id,
+      shifts: [],
       extra: shift(booth.grill, 10, 11),
     })
 
@@ -83,7 +84,7 @@ test "a member can't tell whether another has been asked to stay" with scenarios
     )
     offer(bo, any_hours(2, 8, 10))
     change_offer(bo, any_hours(2, 9, 11))
-    guess_at_request(bo, Question { offer_id: anns.id, extra })
+    guess_at_request(bo, Question { offer_id: anns.id, shifts: [], extra })
     answer_requests(booth, bo)
     withdraw_offer(bo)
   })
@@ -95,13 +96,17 @@ fn answer_requests(booth: TestBooth, member: TestClient) {
   for (extra, is_yes) in [(shift(booth.grill, 8, 9), false), (shift(booth.grill, 11, 12), true)] {
     asking = Ask { offer_id: offered.id, terms: offered.terms, proposed: [], extra }
     booth.organizer.send(Server.requests.ask(Seen.of(asking)))
-    member.send(Server.requests.answer(Question { offer_id: offered.id, extra }, is_yes))
+    answer_request(member, is_yes)
   }
+}
+
+fn answer_request(member: TestClient, is_yes: Bool) {
+  member.send(Server.requests.answer(Seen.of(member.send(Server.requests.mine())[0]), is_yes))
 }
 
 // The member answers for someone else's offer. Its refusal has to be the same in both worlds.
 fn guess_at_request(member: TestClient, question: Question) {
-  expect member.post_call(Server.requests.answer(question, true)).status() == 404
+  expect member.post_call(Server.requests.answer(Seen.of(question), true)).status() == 404
 }
 
 // List what a lower role may use after `except`, so that a route that's added later is refused too.
@@ -151,7 +156,7 @@ fn volunteer(member: TestClient, name: Str, admin: TestClient) {
   _ = admin.send(Server.plan.for_day(saturday))
   earlier = Ask { offer_id, terms, proposed: [], extra: shift(grill, 9, 10) }
   admin.send(Server.requests.ask(Seen.of(earlier)))
-  member.send(Server.requests.answer(Question { offer_id, extra: earlier.extra }, false))
+  answer_request(member, false)
   admin.send(Server.requests.ask(Seen.of(Ask { ..earlier, extra: shift(grill, 11, 12) })))
 }
 

@@ -6,7 +6,7 @@ import ./account { mailed_code, signed_in }
 import ./club { first_offer, offer, open_booth, saturday }
 import ./main { play }
 import ./people
-import ./requests { Ask, Question }
+import ./requests { Ask }
 import ./reset
 import ./roles { Role }
 import ./shifts { Proposal }
@@ -99,7 +99,7 @@ test "an organizer who has left can't use a member's ids from their old screen" 
     old_screen = [
       olga.new_call(Server.plan.for_day(saturday)),
       olga.new_call(Server.roster.list()),
-      olga.new_call(Server.requests.take_back(Question { offer_id, extra: earlier })),
+      olga.new_call(Server.requests.take_back(offer_id, earlier)),
       olga.new_call(Server.requests.ask(Seen.of(asking))),
       olga.new_call(Server.shifts.cancel(offer_id, anns.shifts[0])),
       olga.new_call(Server.shifts.confirm(saturday, Seen.of([proposal]))),

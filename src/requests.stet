@@ -1,7 +1,7 @@
 // An organizer asks someone to work a little longer, and only that person can say yes.
 import calls { Seen }
 import server/backend { Now, Staff, Tx, User }
-import ../share/terms { Shift, Terms }
+import ../share/terms { Shift, Terms, total_hours, with_shift }
 import ./access { OfferRow }
 import ./account
 import ./assignment { Assignment }
@@ -17,7 +17,12 @@ import ./state { State }
 // The extra hours build on the `proposed` shifts, so asking for them confirms those.
 pub data Ask { offer_id: Text, terms: Terms, proposed: List<Shift>, extra: Shift }
 
-pub data Question { key offer_id: Text, extra: Shift }
+// All that the volunteer's answer depends on. The `extra` hours would be on top of the `shifts`.
+pub data Question { key offer_id: Text, shifts: List<Shift>, extra: Shift }
+
+fn question_for(row: OfferRow, extra: Shift) -> Question {
+  Question { offer_id: row.id, shifts: row.offer.shifts, extra }
+}
 
 // `others` has to include the rest of this volunteer's offers for that day.
 pub fn candidate(row: OfferRow, others: [OfferRow], proposed: List<Shift> = []) -> Candidate {
@@ -105,9 +110,9 @@ export mutation ask(organizer: Staff, edit db: State, edit tx: Tx, seen: Seen<As
   )
 }
 
-export mutation take_back(organizer: Staff, edit db: State, question: Question) {
-  row = access.any_offer(db, organizer, question.offer_id)
-  if row.offer.request != question.extra {
+export mutation take_back(organizer: Staff, edit db: State, offer_id: Text, extra: Shift) {
+  row = access.any_offer(db, organizer, offer_id)
+  if row.offer.request != extra {
     fail calls.invalid("That request has already been answered or taken back.")
   }
 
@@ -118,14 +123,20 @@ export query mine(user: User, db: State, now: Now) -> List<Question> {
   own = access.own_offers(db, user)
   own.filter(row => row.offer.request is not none).filter_map(row => {
     extra = try open_request(row, own, days.describe(db, row.offer.date, now))
-    some(Question { offer_id: row.id, extra })
+    some(question_for(row, extra))
   })
 }
 
 // The question comes back with the answer, so that a yes never counts for different hours.
-export mutation answer(user: User, edit db: State, now: Now, question: Question, is_yes: Bool) {
+export mutation answer(user: User, edit db: State, now: Now, seen: Seen<Question>, is_yes: Bool) {
   claim if succeeds { db.is_safe_after(old db) }
+  claim if succeeds {
+    (old db).offer(seen.value.offer_id) is some(was)
+      and db.offer(seen.value.offer_id) is some(answered)
+      and seen.value.is_answered_by(was, answered, is_yes)
+  }
 
+  question = seen.value
   row = access.own_offer(db, user, question.offer_id)
   day = days.describe(db, row.offer.date, now)
   if open_request(row, access.own_offers(db, user), day) != question.extra {
@@ -137,4 +148,17 @@ export mutation answer(user: User, edit db: State, now: Now, question: Question,
   prove if db.is_valid() { db.is_set_up_for(answered) }
   prove if db.is_valid() { db.keeps_apart(row.id, row.volunteer_id, answered) }
   row.save(edit db, answered)
+}
+
+// A yes gives the volunteer just the hours that they were shown, and extends their offer no
+// further than those need. A no changes neither.
+spec fn Question.is_answered_by(self, was: SavedOffer, now: SavedOffer, is_yes: Bool) -> Bool {
+  if not is_yes { return now.terms == was.terms and now.shifts == was.shifts }
+  (window, extra) = (was.terms.window, @extra.span)
+  now.shifts == with_shift(@shifts, @extra)
+    and now.terms.most_hours <= max(was.terms.most_hours, total_hours(@shifts) + extra.length())
+    and now.terms.ruled_out == was.terms.ruled_out
+    and every hour in 0..24 {
+      now.terms.window.has(hour) == (window.has(hour) or extra.has(hour))
+    }
 }

@@ -29,7 +29,7 @@ fn ask_for(booth: TestBooth, member: TestClient, extra: Shift) -> Question {
     extra,
   })))
 
-  Question { offer_id, extra }
+  Question { offer_id, shifts: first_offer(member).shifts, extra }
 }
 
 test "asking extends nothing, and only the volunteer's yes does" {
@@ -40,11 +40,12 @@ test "asking extends nothing, and only the volunteer's yes does" {
     expect was_told("Ann", since, "Could you help with Grill from 11 am to noon")
     expect ann.send(Server.requests.mine()) == [copy question]
     for other in [joined("Bo"), copy booth.organizer] {
-      expect other.send(Server.requests.answer(question, true)) fails e and e.kind is :not_found
+      expect other.send(Server.requests.answer(Seen.of(question), true)) fails e
+        and e.kind is :not_found
     }
 
     expect first_offer(ann).terms == any_hours(3, 8, 11)
-    ann.send(Server.requests.answer(question, true))
+    ann.send(Server.requests.answer(Seen.of(question), true))
     expect first_offer(ann).terms == any_hours(4, 8, 12)
     expect first_offer(ann).shifts == [shift(booth.grill, 8, 12)]
       and booth.day_plan().gaps.is_empty()
@@ -54,7 +55,9 @@ test "asking extends nothing, and only the volunteer's yes does" {
 test "someone who says no keeps their shift, and isn't asked for those hours again" {
   play(() => {
     (booth, ann) = one_hour_short()
-    ann.send(Server.requests.answer(ask_for(booth, ann, shift(booth.grill, 11, 12)), false))
+    ann.send(
+      Server.requests.answer(Seen.of(ask_for(booth, ann, shift(booth.grill, 11, 12))), false)
+    )
     expect first_offer(ann).shifts == [shift(booth.grill, 8, 11)]
     expect booth.day_plan().gaps[0].suggestions.is_empty()
     expect ask_for(booth, ann, shift(booth.grill, 11, 12)) fails e
@@ -67,13 +70,13 @@ test "a late yes changes nothing" {
     (booth, ann) = one_hour_short()
     question = ask_for(booth, ann, shift(booth.grill, 11, 12))
     match each(1, 2, 3) {
-      1 => booth.organizer.send(Server.requests.take_back(question))
+      1 => booth.organizer.send(Server.requests.take_back(question.offer_id, question.extra))
       2 => withdraw_offer(ann)
       else => skip_to_saturday(12)
     }
 
     expect ann.send(Server.requests.mine()).is_empty()
-    expect ann.send(Server.requests.answer(question, true)) fails e
+    expect ann.send(Server.requests.answer(Seen.of(question), true)) fails e
       and e.message.contains("no longer being asked")
   })
 }
@@ -89,7 +92,7 @@ test "a yes to two hours in all doesn't count once it would make four" {
     old_screen = copy ann.send(Server.requests.mine())[0]
 
     booth.assign(ann, shift(booth.grill, 8, 10))
-    reply = ann.post_call(Server.requests.answer(old_screen, true))
+    reply = ann.post_call(Server.requests.answer(Seen.of(old_screen), true))
     expect first_offer(ann).terms == any_hours(3, 8, 11)
     expect reply.status() == 409
   })
@@ -101,7 +104,7 @@ test "of two people who say yes to the same hour at once, one gets it" {
     offer(bo, any_hours(2, 12, 14))
     answers = [ann, bo].map(
       member => member.new_call(
-        Server.requests.answer(ask_for(booth, member, shift(booth.grill, 11, 12)), true)
+        Server.requests.answer(Seen.of(ask_for(booth, member, shift(booth.grill, 11, 12))), true)
       )
     )
     replies = simulate(only: [], () => tasks.map_index(2, index => answers[index].send()))
@@ -148,7 +151,7 @@ test "a no holds for the same person's other offer too" {
     (booth, ann) = one_hour_short()
     (terms, extra) = (any_hours(2, 12, 14), shift(booth.grill, 11, 12))
     offer_id = ann.send(Server.offers.make(saturday, terms))
-    ann.send(Server.requests.answer(ask_for(booth, ann, extra), false))
+    ann.send(Server.requests.answer(Seen.of(ask_for(booth, ann, extra)), false))
     expect booth.day_plan().gaps[0].suggestions.is_empty()
 
     asking = Ask { offer_id, terms, proposed: [], extra }

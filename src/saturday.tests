@@ -200,9 +200,11 @@ fn Saturday.answer(edit self, which: Int, is_yes: Bool) {
   asked = @model.offers.filter(it => it.request is not none)
   if asked.is_empty() { return }
   offer = asked[which % asked.size]
-  question = Question { offer_id: offer.id, extra: offer.request else never }
+  (member, extra) = (copy @members[offer.volunteer], copy (offer.request else never))
+  shown = member.send(Server.requests.mine()).first_where(it => it.offer_id == offer.id)
+  question = Question { offer_id: offer.id, shifts: shown?.shifts else [], extra }
   is_allowed = @model.answer(@position_of(offer.id), question.extra, is_yes)
-  agrees(is_allowed, () => @members[offer.volunteer].send(Server.requests.answer(question, is_yes)))
+  agrees(is_allowed, () => member.send(Server.requests.answer(Seen.of(question), is_yes)))
 }
 
 fn Saturday.set_need(edit self, needed: Shift, people: Int) {
@@ -242,21 +244,13 @@ fn Saturday.compare(self) {
     listed = theirs.filter(it => not it.is_withdrawn or it.job_at.size > 0)
     shown = member.send(Server.offers.mine()).sorted_by(it => @position_of(it.id))
     expect shown.map(it => (copy it.id, copy it.terms, it.is_withdrawn, hour_by_hour(it.shifts)))
-      == listed.map(
-        it => (
-          copy it.id,
-          copy it.terms,
-          it.is_withdrawn,
-          it.job_at.map((hour, job_id) => (hour, copy job_id)).sorted(),
-        )
-      )
+      == listed.map(it => (copy it.id, copy it.terms, it.is_withdrawn, hours_worked(it)))
 
-    questions = theirs.filter_map(it => some(Question {
-      offer_id: it.id,
-      extra: try @model.open_request(it),
-    }))
-
-    expect member.send(Server.requests.mine()) == questions
+    questions =
+      theirs.filter_map(it => some((copy it.id, hours_worked(it), try @model.open_request(it))))
+    expect member.send(Server.requests.mine())
+        .map(it => (copy it.offer_id, hour_by_hour(it.shifts).sorted(), copy it.extra))
+      == questions
   }
 
   open_places = @booth.day().open_places
@@ -268,4 +262,8 @@ fn Saturday.compare(self) {
 
 fn hour_by_hour(worked: [Shift]) -> List<(Int, Text)> {
   worked.flat_map(it => hours_of(it.span).map(hour => (hour, copy it.job_id)))
+}
+
+fn hours_worked(offer: ModelOffer) -> List<(Int, Text)> {
+  offer.job_at.map((hour, job_id) => (hour, copy job_id)).sorted()
 }

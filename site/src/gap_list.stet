@@ -6,7 +6,7 @@ import ../../share/terms { Shift, total_hours }
 import ../../share/wording
 import ../../src/gaps { Gap }
 import ../../src/plan { DayPlan, PlannedOffer }
-import ../../src/requests { Ask, Question }
+import ../../src/requests { Ask }
 import ./parts { JobBadge }
 
 pub view GapList(day_plan: DayPlan) {
@@ -87,7 +87,7 @@ pub view OpenRequests(day_plan: DayPlan) {
           <button
             class="ghost small"
             aria-label="Take back the request to {offer.name}"
-            on.click={await Server.requests.take_back(Question { offer_id: offer.id, extra })}
+            on.click={await Server.requests.take_back(offer.id, extra)}
           >
             "Take back"
           </button>

@@ -34,7 +34,7 @@ view HomeScreen() at "/" in Shell {
   for question in @questions {
     offer = @mine.first_where(it => it.id == question.offer_id) else continue
     job = @all_jobs.first_where(it => it.id == question.extra.job_id) else continue
-    <QuestionCard question={question} offer={offer} job={job}/>
+    <QuestionCard question={question} date={offer.date} job={job}/>
   }
   <div class="columns">
     if not @mine.is_empty() {

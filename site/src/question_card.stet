@@ -1,18 +1,19 @@
 // An organizer's request to work a little longer, as the volunteer sees it.
+import calls { Seen }
+import time
 import widgets/toasts
 import ../../share/booth { Job }
 import ../../share/terms { total_hours }
 import ../../share/wording
-import ../../src/offers { OwnOffer }
 import ../../src/requests { Question }
 
-pub view QuestionCard(question: Question, offer: OwnOffer, job: Job) {
+pub view QuestionCard(question: Question, date: time.Date, job: Job) {
   live span = question.extra.span
 
   action answer(is_yes: Bool) {
     skip if running
 
-    await Server.requests.answer(question, is_yes)
+    await Server.requests.answer(Seen.of(question), is_yes)
     toasts.show(
       if is_yes {
         "Thank you! Those hours are confirmed."
@@ -24,9 +25,9 @@ pub view QuestionCard(question: Question, offer: OwnOffer, job: Job) {
 
   <div class="question">
     <hgroup>
-      <h2>"Could you {wording.extension(offer.shifts, @span)} on {wording.day(offer.date)}?"</h2>
+      <h2>"Could you {wording.extension(question.shifts, @span)} on {wording.day(date)}?"</h2>
       <p>
-        "{job.name} is short from {wording.span(@span)}. That would make it {wording.hour_count(total_hours(offer.shifts) + @span.length())}."
+        "{job.name} is short from {wording.span(@span)}. That would make it {wording.hour_count(total_hours(question.shifts) + @span.length())}."
       </p>
     </hgroup>
     <div class="row">
