@@ -35,6 +35,7 @@ The rules:
 - Confirming one proposal leaves the others alone, unless changing them covers more hours. Confirming several saves all of them or none.
 - A suggestion adds at most two hours, next to the person's shifts, or next to their offer if they have none. It's never for a job that they ruled out or for hours that they said no to, under any offer of theirs that still stands.
 - Asking someone for extra hours also confirms their proposed shifts. An offer has one open request at a time, which is hidden while its hours are covered or over.
+- An answer is refused if the volunteer's shifts have changed since their screen showed the request. They can answer again.
 - Lowering a need cancels nobody. The plan shows them as spare.
 - Members get an email when a shift is confirmed or canceled, and when they're asked to stay. Organizers get one when confirmed hours are withdrawn.
 - Removing a day deletes its offers and shifts, and emails whoever still expected to come.

@@ -143,6 +143,7 @@ export mutation answer(user: User, edit db: State, now: Now, seen: Seen<Question
     fail calls.invalid("Thank you, but you're no longer being asked for those hours.")
   }
 
+  seen.check_unchanged(question_for(row, question.extra))
   jobs.check_exists(db, question.extra.job_id)
   answered = if is_yes { row.offer.accepted() } else { row.offer.turned_down() }
   prove if db.is_valid() { db.is_set_up_for(answered) }

@@ -92,9 +92,9 @@ test "a yes to two hours in all doesn't count once it would make four" {
     old_screen = copy ann.send(Server.requests.mine())[0]
 
     booth.assign(ann, shift(booth.grill, 8, 10))
-    reply = ann.post_call(Server.requests.answer(Seen.of(old_screen), true))
+    expect ann.send(Server.requests.answer(Seen.of(old_screen), true)) fails e
+      and e.code == "changed_elsewhere"
     expect first_offer(ann).terms == any_hours(3, 8, 11)
-    expect reply.status() == 409
   })
 }
 
@@ -135,6 +135,21 @@ test "an organizer asks from a gap's card, and the member answers on their own s
     expect phone.texts(css(".ticket strong"))[0] == hours and phone.count(css(".question")) == 0
     expect becomes_true(15s, () => office.count(css(".waiting")) == 0)
     expect office.count(css(".gap")) == gaps_left
+  })
+}
+
+test "a yes is stopped once if the question has just changed on the screen" with test_tabs {
+  play(() => {
+    (booth, ann) = one_hour_short()
+    _ = ask_for(booth, ann, shift(booth.grill, 11, 12))
+    phone = ann.open_tab("/")
+    booth.organizer.send(Server.shifts.cancel(first_offer(ann).id, shift(booth.grill, 8, 11)))
+    expect becomes_true(15s, () => phone.has_text(css(".question"), "That would make it 1 hour."))
+
+    phone.click("Yes, I can")
+    expect first_offer(ann).shifts.is_empty()
+    phone.click("Yes, I can")
+    expect first_offer(ann).shifts == [shift(booth.grill, 11, 12)]
   })
 }
 

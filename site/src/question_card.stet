@@ -1,5 +1,5 @@
 // An organizer's request to work a little longer, as the volunteer sees it.
-import calls { Seen }
+import calls
 import time
 import widgets/toasts
 import ../../share/booth { Job }
@@ -8,12 +8,13 @@ import ../../share/wording
 import ../../src/requests { Question }
 
 pub view QuestionCard(question: Question, date: time.Date, job: Job) {
+  live decision = calls.deciding_on(question)
   live span = question.extra.span
 
   action answer(is_yes: Bool) {
     skip if running
 
-    await Server.requests.answer(Seen.of(question), is_yes)
+    await Server.requests.answer(@decision.seen, is_yes)
     toasts.show(
       if is_yes {
         "Thank you! Those hours are confirmed."
