@@ -95,6 +95,19 @@ test "withdrawing gives up the hours to come, and never a shift that wasn't seen
   })
 }
 
+test "canceling a shift that's under way doesn't put its worked hours on offer again" {
+  play(() => {
+    (booth, ann) = (open_booth(), joined("Ann"))
+    booth.need(booth.till, 8, 14, 1)
+    offer(ann, any_hours(3, 8, 14))
+    booth.assign(ann, shift(booth.till, 8, 11))
+    skip_to_saturday(10)
+    booth.organizer.send(Server.shifts.cancel(first_offer(ann).id, shift(booth.till, 8, 11)))
+    expect booth.proposals().map(it => copy it.shift) == [shift(booth.till, 10, 11)]
+    expect first_offer(ann).shifts == [shift(booth.till, 8, 10)]
+  })
+}
+
 test "two organizers race to fill the last place, and only one of them does" {
   play(() => {
     (booth, (olga, _), ann, bo) =
