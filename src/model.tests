@@ -118,8 +118,11 @@ pub fn Model.confirm(edit self, at: Int, seen: Terms, shift: Shift) -> Bool {
   true
 }
 
+// An hour that's over only leaves the record if the organizer removes a shift that has ended.
 pub fn Model.cancel(edit self, at: Int, shift: Shift) -> Bool {
-  @offers[at].job_at.retain((hour, _) => not is_in(hour, shift.span))
+  has_ended = hours_of(shift.span).all(hour => hour < @now)
+  dropped = hours_of(shift.span).filter(hour => has_ended or hour >= @now)
+  @offers[at].job_at.retain((hour, _) => not dropped.has(hour))
   true
 }
 
