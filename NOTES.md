@@ -31,6 +31,7 @@ The rules:
 - Everything is planned in whole hours, by the clock at the fair. No shift runs past midnight.
 - An hour that's over can't be proposed, confirmed or asked for, and an offer needs at least one that isn't.
 - A withdrawn offer keeps the hours that were worked. Nobody is proposed or asked for those again, even if correcting the time zone brings them back.
+- Canceling a shift that's under way keeps its hours that are over, and they still count toward the offer. Once a shift is over, an organizer can remove it with "Didn't come".
 - A member sees a shift only once it's confirmed. They can't narrow an offer so that it no longer fits.
 - Confirming one proposal leaves the others alone, unless changing them covers more hours. Confirming several saves all of them or none.
 - A suggestion adds at most two hours, next to the person's shifts, or next to their offer if they have none. It's never for a job that they ruled out or for hours that they said no to, under any offer of theirs that still stands.

@@ -1,6 +1,6 @@
 // What a volunteer offers, and which shifts fit inside it.
 import ./booth { Note }
-import ./hours { Span }
+import ./hours { Span, span_between }
 
 pub type HourCount = Int where 1 <= it <= 24, "Choose from 1 to 24 hours."
 
@@ -54,6 +54,16 @@ pub fn Terms.extended_for(self, shifts: [Shift], extra: Shift) -> Terms {
 
 pub fn Shift.covers(self, other: Shift) -> Bool {
   @job_id == other.job_id and @span.contains(other.span)
+}
+
+// Returns the part that's before this hour, if there is one.
+pub fn Shift.before(self, hour: Int) -> Shift? {
+  Shift { ..self, span: try span_between(@span.from, min(@span.to, hour)) }
+}
+
+// Returns the part from this hour on, if there is one.
+pub fn Shift.left_at(self, hour: Int) -> Shift? {
+  Shift { ..self, span: try span_between(max(@span.from, hour), @span.to) }
 }
 
 pub spec fn Shift.fills(self, job_id: Str, hour: Int) -> Bool {

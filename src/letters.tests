@@ -1,7 +1,7 @@
 import server/scenarios { checkpoint }
 import ../share/terms { any_hours, shift }
 import ./account { joined }
-import ./club { first_offer, offer, open_booth, was_told, withdraw_offer }
+import ./club { first_offer, offer, open_booth, skip_to_saturday, was_told, withdraw_offer }
 import ./main { play }
 import ./shifts
 
@@ -24,5 +24,23 @@ test "a member hears of a confirmed or canceled shift, and organizers of a dropp
     booth.confirm_all()
     withdraw_offer(ann)
     expect was_told("admin", since, "Ann has withdrawn from Till from 8 am to 11 am")
+  })
+}
+
+test "a letter about a shift that's under way names just the hours that are given up"
+    with scenarios {
+  play(() => {
+    (booth, ann, since) = (open_booth(), joined("Ann"), checkpoint())
+    booth.need(booth.till, 8, 11, 1)
+    offer(ann, any_hours(3, 8, 14))
+    booth.confirm_all()
+    skip_to_saturday(9)
+    if each(true, false) {
+      booth.organizer.send(Server.shifts.cancel(first_offer(ann).id, shift(booth.till, 8, 11)))
+      expect was_told("Ann", since, "You're no longer down for Till from 9 am to 11 am")
+    } else {
+      withdraw_offer(ann)
+      expect was_told("admin", since, "Ann has withdrawn from Till from 9 am to 11 am")
+    }
   })
 }

@@ -124,7 +124,7 @@ fn withdraw_row(edit db: State, edit tx: Tx, row: OfferRow) {
 
   first_open_hour = fair.first_open_hour(db, row.offer.date, tx.now)
   given_up = row.offer.shifts
-    .filter(shift => shift.span.to > first_open_hour)
+    .filter_map(shift => shift.left_at(first_open_hour))
     .map(shift => letters.describe(db, row.offer.date, shift))
   if not given_up.is_empty() {
     name = account.name_of(db, row.volunteer_id)

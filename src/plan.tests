@@ -98,6 +98,23 @@ test "an organizer chooses a shift by hand, cancels it, and withdraws the offer"
   })
 }
 
+test "an organizer cancels the rest of a shift, and then says that its volunteer never came"
+    with test_tabs {
+  play(() => {
+    (booth, ann) = (open_booth(), joined("Ann"))
+    booth.need(booth.grill, 9, 12, 1)
+    offer(ann, any_hours(3, 8, 14))
+    booth.confirm_all()
+    skip_to_saturday(10)
+    tab = booth.organizer.open_tab("/plan")
+    tab.click("Ann")
+    tab.click("Cancel shift, 9 am to noon")
+    expect first_offer(ann).shifts == [shift(booth.grill, 9, 10)]
+    tab.click("Didn't come, 9 am to 10 am")
+    expect first_offer(ann).shifts.is_empty()
+  })
+}
+
 test "the plan opens on the next day that isn't over, or else the last" {
   play(() => {
     booth = open_booth()

@@ -1,6 +1,6 @@
 // An offer as it's saved, with the shifts that have been confirmed from it.
 import time
-import ../share/hours { Span, span_between }
+import ../share/hours { Span }
 import ../share/terms { Shift, Terms, any_fills, are_within, with_shift }
 
 // The `where` is what keeps every shift within its offer. A row that breaks it can't be built.
@@ -91,13 +91,25 @@ pub fn SavedOffer.withdrawn(self, first_open_hour: Int) -> SavedOffer {
   claim result.is_withdrawn and @has_shifts_of(result)
   claim result.date == @date and identical(result.terms, @terms)
   claim every shift in result.shifts { shift.span.to <= first_open_hour }
+  claim result.keeps_hours_of(self, first_open_hour)
 
-  worked = @shifts.filter_map(shift => {
-    span = try span_between(shift.span.from, min(shift.span.to, first_open_hour))
-    some(Shift { ..shift, span })
-  })
-
+  worked = @shifts.filter_map(shift => shift.before(first_open_hour))
   SavedOffer { date: @date, terms: @terms, shifts: worked, is_withdrawn: true }
+}
+
+// Takes a shift away from this hour on.
+pub fn SavedOffer.cut_short(self, shift: Shift, hour: Int) -> SavedOffer {
+  claim identical(result, SavedOffer { ..self, shifts: result.shifts })
+  claim @has_shifts_of(result) and result.keeps_hours_of(self, hour)
+
+  shifts = @shifts.filter_map(it => if it == shift { it.before(hour) } else { some(copy it) })
+  SavedOffer { ..self, shifts }
+}
+
+spec fn SavedOffer.keeps_hours_of(self, was: SavedOffer, until: Int) -> Bool {
+  every slot: Slot {
+    if was.fills(slot) and slot.hour < until { @fills(slot) }
+  }
 }
 
 // A yes to the request extends the offer, and confirms the extra hours.

@@ -7,10 +7,10 @@ import ../share/wording
 import ./access { OfferRow }
 import ./account
 import ./days { Day }
+import ./fair
 import ./jobs
 import ./letters
 import ./plan
-import ./saved_offer { SavedOffer }
 import ./state { State }
 
 // A shift that the app or an organizer proposes, with the terms that it was cut from.
@@ -101,7 +101,8 @@ pub fn check_needed(db: State, day: Day, shift: Shift) {
   }
 }
 
-// The offer stands, so its hours may be proposed again.
+// The offer stands, so the canceled hours may be proposed again. Those that have been worked still
+// count toward it, unless the whole shift is over, which is how to say that someone didn't come.
 export mutation cancel(
   organizer: Staff,
   edit db: State,
@@ -116,7 +117,8 @@ export mutation cancel(
     fail calls.invalid("That shift has already been changed or canceled.")
   }
 
-  row.save(edit db, SavedOffer { ..row.offer, shifts: row.offer.shifts.filter(it => it != shift) })
-  what = letters.describe(db, row.offer.date, shift)
+  canceled = shift.left_at(fair.first_open_hour(db, row.offer.date, tx.now)) else shift
+  row.save(edit db, row.offer.cut_short(shift, canceled.span.from))
+  what = letters.describe(db, row.offer.date, canceled)
   letters.tell(edit tx, row.volunteer_id, "You're no longer down for {what}.")
 }

@@ -54,6 +54,12 @@ pub view OfferDialog(day_plan: DayPlan, offer: PlannedOffer, on.close) {
 }
 
 view ConfirmedShift(day_plan: DayPlan, offer: PlannedOffer, shift: Shift) {
+  live label = if shift.span.to <= day_plan.day.first_open_hour {
+    "Didn't come"
+  } else {
+    "Cancel shift"
+  }
+
   job = day_plan.jobs.first_where(it => it.id == shift.job_id) else return
 
   <li>
@@ -61,10 +67,10 @@ view ConfirmedShift(day_plan: DayPlan, offer: PlannedOffer, shift: Shift) {
     <p>{wording.span(shift.span)}</p>
     <button
       class="small"
-      aria-label="Cancel shift, {wording.span(shift.span)}"
+      aria-label="{@label}, {wording.span(shift.span)}"
       on.click={await Server.shifts.cancel(offer.id, shift)}
     >
-      "Cancel shift"
+      {@label}
     </button>
   </li>
 }
