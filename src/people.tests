@@ -3,7 +3,7 @@ import test_tabs { open_tab }
 import server/scenarios { TestClient, anonymous, checkpoint }
 import ../share/terms { any_hours, shift }
 import ./account { mailed_code, signed_in }
-import ./club { first_offer, offer, open_booth, saturday }
+import ./club { first_offer, offer, open_booth, saturday, skip_to_saturday }
 import ./main { play }
 import ./people
 import ./requests { Ask }
@@ -74,6 +74,20 @@ test "someone who is disabled gives up their shifts, and isn't proposed again" w
     booth.confirm_all()
     booth.organizer.send(Server.people.set_disabled(ann_id, true))
     expect booth.day().open_places.total() == 3 and booth.proposals().is_empty()
+  })
+}
+
+test "someone who is disabled just after their shift isn't suggested for the next hour"
+    with scenarios {
+  play(() => {
+    (booth, (ann, ann_id)) = (open_booth(), invited("ann"))
+    booth.need(booth.grill, 8, 11, 1)
+    offer(ann, any_hours(2, 8, 10))
+    booth.confirm_all()
+    skip_to_saturday(10)
+    booth.organizer.send(Server.people.set_disabled(ann_id, true))
+    expect booth.day_plan().gaps[0].suggestions.is_empty()
+    expect booth.organizer.send(Server.roster.list()).map(entry => entry.hours) == [2]
   })
 }
 
