@@ -6,6 +6,12 @@ pub spec fn State.offer(self, id: Str) -> SavedOffer? { opened(try @offers.row(i
 
 pub spec fn State.volunteer(self, id: Str) -> Text? { (try @offers.row(id)).owner }
 
+pub spec fn State.has_no_standing_offer(self, volunteer_id: Str) -> Bool {
+  every id: Text {
+    if @volunteer(id) == volunteer_id { @offer(id)?.is_withdrawn == true }
+  }
+}
+
 // Whether these are the same offers as `before`, with only an organizer's changes.
 pub spec fn State.is_planned_from(self, before: State) -> Bool {
   every id: Text {

@@ -105,6 +105,7 @@ export mutation withdraw_for(organizer: Staff, edit db: State, edit tx: Tx, seen
 // For someone who has left the club. The offers that are already over stay as they were.
 pub fn withdraw_all(organizer: Staff, edit db: State, edit tx: Tx, volunteer_id: Str) {
   claim if succeeds { db.is_planned_from(old db) and db.is_safe_after(old db) }
+  claim if succeeds { db.has_no_standing_offer(volunteer_id) }
 
   rows = access.offers_by(db, organizer, volunteer_id)
   for done, row in rows {

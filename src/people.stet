@@ -88,6 +88,9 @@ export mutation set_disabled(
   id: Text,
   is_disabled: Bool,
 ) {
+  // Only a standing offer is proposed, suggested, asked about or confirmed.
+  claim if succeeds and is_disabled { db.has_no_standing_offer(id) }
+
   if is_disabled {
     members.disable(edit tx, id, members.as_staff(staff), database)
     offers.withdraw_all(staff, edit db, edit tx, id)
