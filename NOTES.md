@@ -41,4 +41,4 @@ The rules:
 - Members get an email when a shift is confirmed or canceled, and when they're asked to stay. Organizers get one when confirmed hours are withdrawn.
 - Removing a day deletes its offers and shifts, and emails whoever still expected to come.
 - An offer allows any job that it doesn't rule out, including one that's added later.
-- Disabling an account withdraws its offers that aren't over.
+- Disabling an account withdraws all of its offers. The hours that were worked stay on the roster.

@@ -102,7 +102,8 @@ export mutation withdraw_for(organizer: Staff, edit db: State, edit tx: Tx, seen
   letters.tell(edit tx, row.volunteer_id, "An organizer has withdrawn your offer for {day}.")
 }
 
-// For someone who has left the club. The offers that are already over stay as they were.
+// For someone who has left the club. Even an offer that's over has to go, since they could still be
+// asked to stay on after it.
 pub fn withdraw_all(organizer: Staff, edit db: State, edit tx: Tx, volunteer_id: Str) {
   claim if succeeds { db.is_planned_from(old db) and db.is_safe_after(old db) }
   claim if succeeds { db.has_no_standing_offer(volunteer_id) }
@@ -110,9 +111,9 @@ pub fn withdraw_all(organizer: Staff, edit db: State, edit tx: Tx, volunteer_id:
   rows = access.offers_by(db, organizer, volunteer_id)
   for done, row in rows {
     invariant every later in done..rows.size { rows[later].is_in(db) }
+    invariant every earlier in 0..done { db.offer(rows[earlier].id)?.is_withdrawn == true }
 
-    is_over = row.offer.terms.window.to <= fair.first_open_hour(db, row.offer.date, tx.now)
-    if not is_over and not row.offer.is_withdrawn { withdraw_row(edit db, edit tx, row) }
+    if not row.offer.is_withdrawn { withdraw_row(edit db, edit tx, row) }
   }
 }
 
