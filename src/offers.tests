@@ -1,5 +1,5 @@
 import test_tabs { css }
-import server/scenarios { becomes_true, kill, start, wait }
+import server/scenarios { becomes_true, kill, start, stored_rows, wait }
 import ../share/terms { any_hours, shift }
 import ./account { joined }
 import ./club {
@@ -74,6 +74,29 @@ test "an offer is saved once, even if it's sent again after the server is killed
     start([])
     offer(same_call, any_hours(3, 8, 14))
     expect ann.send(Server.offers.mine()).map(it => it.date) == [saturday]
+  })
+}
+
+test "offering and withdrawing again and again doesn't fill the store, or lose what counts" {
+  play(() => {
+    (booth, ann) = (open_booth(), joined("Ann"))
+    booth.need(booth.till, 8, 9, 1)
+    offer(ann, any_hours(1, 8, 9))
+    booth.confirm_all()
+    skip_to_saturday(9)
+    withdraw_offer(ann)
+    offer(ann, any_hours(1, 9, 10))
+    worked_and_standing = ann.send(Server.offers.mine())
+
+    for _ in 0..30 {
+      offer(ann, any_hours(1, 13, 14))
+      ann.send(Server.offers.withdraw(Seen.of(ann.send(Server.offers.mine())[2])))
+    }
+
+    expect ann.send(Server.offers.mine()) == worked_and_standing
+
+    // Those two, the one that has just been withdrawn, and the ten before it.
+    expect stored_rows("offers").size == 13
   })
 }
 
