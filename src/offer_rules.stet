@@ -57,6 +57,11 @@ fn State.has_no_overlap(self, id: Str, row: Private<SavedOffer>?) -> Bool {
   not @other_offers(id, stored.owner).any(other => opened(stored).overlaps(other))
 }
 
+fn State.has_few_spent_offers(self, id: Str, row: Private<SavedOffer>?) -> Bool {
+  stored = row else return true
+  @other_offers(id, stored.owner).count(other => other.is_spent()) <= most_spent_offers
+}
+
 // Returns a volunteer's offers, apart from the one with this id.
 fn State.other_offers(self, id: Str, volunteer_id: Str) -> List<SavedOffer> {
   claim every other_id: Text {

@@ -20,6 +20,9 @@ pub spec fn SavedOffer.fills(self, slot: Slot) -> Bool {
   @date == slot.date and any_fills(@shifts, slot.job_id, slot.hour)
 }
 
+// Whether it was withdrawn before any of it was worked, so that no screen shows it.
+pub fn SavedOffer.is_spent(self) -> Bool { @is_withdrawn and @shifts.is_empty() }
+
 // Whether this has every hour that `other` has, on the same day and at the same job.
 pub fn SavedOffer.has_shifts_of(self, other: SavedOffer) -> Bool {
   // Most of the rules rest on this, so here it is again hour by hour.

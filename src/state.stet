@@ -20,6 +20,9 @@ import ./saved_offer { SavedOffer, Slot }
 pub type UserName = Text
   where not it.is_blank() and it.char_count() <= 100, "Enter a name of up to 100 characters."
 
+// A few are kept, so that an organizer on an old screen is told whose offer was withdrawn.
+pub const most_spent_offers = 10
+
 pub data SavedJob { name: JobName, duties: Note = "", hue: Hue = 1 }
 
 pub data SavedDay { open: Span, needs: Headcounts }
@@ -135,6 +138,13 @@ pub State is saved_state.Stored {
 
     is_needed = offers.all_changes(before.offers, (_, was, now) => after.needs_new_hours(was, now))
     tx.guard_rule("nobody is confirmed for a job that's full", is_needed)
+
+    // A day only has room for so many of one person's other offers, so this limits all their rows.
+    is_tidy = offers.all_changes(before.offers, (id, was, now) => {
+      was is not none or after.has_few_spent_offers(id, now)
+    })
+
+    tx.guard_rule("nobody can pile up withdrawn offers", is_tidy)
 
     // This proves that no mutation overfills a job, or breaks one of the invariants below.
     if not tx.skips_proof {

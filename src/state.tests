@@ -127,6 +127,17 @@ test "an offer can't gain a shift in the change that withdraws it" {
   expect broken_by("bo", before: before, db => put(edit db, "bo", confirmed)) == rule
 }
 
+test "nobody can add an offer while they have more than ten that came to nothing" {
+  (count, rule) = each((10, none), (11, some("nobody can pile up withdrawn offers")))
+  var before = sample_state()
+  for id in 0..count {
+    before.offers.put("{id}", Private("di", offer_with([]).withdrawn(0)))
+  }
+
+  expect broken_by("di", before: before, db => put(edit db, "di", offer_with([]))) == rule
+  expect broken_by("ed", before: before, db => put(edit db, "ed", offer_with([]))) is none
+}
+
 test "nobody is confirmed for a job that's full" {
   expect broken_by("olga", db => put(edit db, "bo", offer_with([shift("grill", 10, 12)]))) is none
   expect broken_by("olga", db => put(edit db, "bo", offer_with([shift("grill", 9, 12)])))
