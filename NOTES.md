@@ -31,6 +31,7 @@ The rules:
 - Everything is planned in whole hours, by the clock at the fair. No shift runs past midnight.
 - An hour that's over can't be proposed, confirmed or asked for, and an offer needs at least one that isn't.
 - A withdrawn offer keeps the hours that were worked. Nobody is proposed or asked for those again, even if correcting the time zone brings them back.
+- Making an offer deletes all but the newest ten of that member's withdrawn offers that had no hours worked. An old screen is then told that the offer is no longer there.
 - Canceling a shift that's under way keeps its hours that are over, and they still count toward the offer. Once a shift is over, an organizer can remove it with "Didn't come".
 - A member sees a shift only once it's confirmed. They can't narrow an offer so that it no longer fits.
 - Confirming one proposal leaves the others alone, unless changing them covers more hours. Confirming several saves all of them or none.

@@ -50,6 +50,7 @@ pub fn own_offer(db: State, user: User, id: Str) -> OfferRow {
   fail calls.not_found(no_such_offer)
 }
 
+// Returns the oldest first.
 pub fn own_offers(db: State, user: User) -> List<OfferRow> {
   claim if succeeds {
     every row in result { row.is_in(db) and row.volunteer_id == user.id }

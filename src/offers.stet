@@ -35,8 +35,8 @@ fn shown(row: OfferRow) -> OwnOffer {
 // A withdrawn offer is only listed if some of it had been worked.
 export query mine(user: User, db: State) -> List<OwnOffer> {
   access.own_offers(db, user)
+    .filter(row => not row.offer.is_spent())
     .map(row => shown(row))
-    .filter(offer => not offer.is_withdrawn or not offer.shifts.is_empty())
     .sorted_by(offer => (offer.date, offer.terms.window.from))
 }
 
@@ -53,8 +53,27 @@ export mutation make(
   offer = SavedOffer { date, terms: tidied(db, terms) }
   check_times(db, user, id, offer, tx.now)
   db.offers.insert(id, Private(user.id, offer))
+  prove if (old db).is_valid() { db.is_valid() }
+  forget_spent_offers(edit db, user)
   proof state.crews_gain_nobody(old db, db)
   id
+}
+
+// Removes all but the newest few.
+fn forget_spent_offers(edit db: State, user: User) {
+  claim identical(db, State { ..old db, offers: db.offers })
+  claim if (old db).is_valid() { db.is_valid() }
+  claim every id: Text {
+    identical(db.offers.row(id), (old db).offers.row(id))
+      or (db.offers.row(id) is none
+        and (old db).volunteer(id) == user.id
+        and (old db).offer(id)?.is_spent() == true)
+  }
+
+  spent = access.own_offers(db, user).filter(row => row.offer.is_spent())
+  for index, row in spent {
+    if spent.size - index > state.most_spent_offers { db.offers.remove(row.id) }
+  }
 }
 
 export mutation change(

@@ -39,7 +39,7 @@ fn describe(db: State, organizer: Staff, day: Day) -> DayPlan {
   (rows, planned) = (access.offers_on(db, organizer, day.date), assignments(db, organizer, day))
   var offers = List<PlannedOffer>(), candidates = List<Candidate>()
   for row in rows {
-    if row.offer.is_withdrawn and row.offer.shifts.is_empty() { continue }
+    if row.offer.is_spent() { continue }
     offer = PlannedOffer {
       id: row.id,
       name: account.name_of(db, row.volunteer_id),
