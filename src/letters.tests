@@ -1,4 +1,4 @@
-import server/scenarios { checkpoint }
+import server/scenarios { checkpoint, set_peer, wait }
 import ../share/terms { any_hours, shift }
 import ./account { joined }
 import ./club { first_offer, offer, open_booth, skip_to_saturday, was_told, withdraw_offer }
@@ -42,5 +42,26 @@ test "a letter about a shift that's under way names just the hours that are give
       withdraw_offer(ann)
       expect was_told("admin", since, "Ann has withdrawn from Till from 9 am to 11 am")
     }
+  })
+}
+
+test "someone who is confirmed again isn't then told that they're no longer down" with scenarios {
+  play(() => {
+    (booth, ann, since) = (open_booth(), joined("Ann"), checkpoint())
+    booth.need(booth.till, 8, 11, 1)
+    offer(ann, any_hours(3, 8, 11))
+    booth.confirm_all()
+    expect was_told("Ann", since, "You're confirmed")
+
+    set_peer("smtp", :down)
+    booth.organizer.send(Server.shifts.cancel(first_offer(ann).id, shift(booth.till, 8, 11)))
+    wait(30m)
+    set_peer("smtp", :ok)
+    booth.confirm_all()
+    wait(30m)
+    last = copy (since.outgoing_calls("MAIL Ann@example.com").last() else never)
+    lines = last.body.lines().filter(line => line.starts_with("You're"))
+    expect lines.last()
+      == "You're confirmed for Till from 8 am to 11 am on Saturday, March 6. Thank you!"
   })
 }
