@@ -1,4 +1,4 @@
-import server/scenarios { checkpoint, set_peer, wait }
+import server/scenarios { PeerResponse, checkpoint, set_peer, wait }
 import ../share/terms { any_hours, shift }
 import ./account { joined }
 import ./club { first_offer, offer, open_booth, skip_to_saturday, was_told, withdraw_offer }
@@ -63,5 +63,54 @@ test "someone who is confirmed again isn't then told that they're no longer down
     lines = last.body.lines().filter(line => line.starts_with("You're"))
     expect lines.last()
       == "You're confirmed for Till from 8 am to 11 am on Saturday, March 6. Thank you!"
+  })
+}
+
+type Relay = up | slow | down
+type Minutes = Int where 0 <= it <= 15
+
+// How the relay is doing when a piece of news is saved, and how long it is until the next.
+data Spell { relay: Relay, minutes: Minutes }
+
+test "all of a member's news arrives, and never after something newer" (spells: [Spell; 6])
+    with scenarios {
+  set_time_limit(120s)
+  play(() => {
+    (booth, ann, since) = (open_booth(), joined("Ann"), checkpoint())
+    booth.need(booth.till, 8, 14, 1)
+    offer(ann, any_hours(1, 8, 14))
+    var news = List<Text>()
+    for index, spell in spells {
+      response: PeerResponse = match spell.relay {
+        :up => :ok
+        :slow => :slow(20s)
+        :down => :down
+      }
+
+      set_peer("smtp", response, optional: true)
+      worked = shift(booth.till, 8 + index / 2, 9 + index / 2)
+      if index % 2 == 0 {
+        booth.assign(ann, worked)
+        news.push("confirmed for Till from {wording.span(worked.span)}")
+      } else {
+        booth.organizer.send(Server.shifts.cancel(first_offer(ann).id, worked))
+        news.push("no longer down for Till from {wording.span(worked.span)}")
+      }
+
+      wait(1m * spell.minutes)
+    }
+
+    set_peer("smtp", :ok, optional: true)
+    wait(30m)
+
+    // A letter may repeat earlier news, as long as it doesn't end there.
+    var read = List<Int>(), endings = List<Int>()
+    for letter in since.outgoing_calls("MAIL Ann@example.com") {
+      told = letter.body.lines().filter_map(line => news.find_where(it => line.contains(it)))
+      read += told.filter(it => not read.has(it)).map(it => Int(it))
+      endings.push(told.last() else panic("every letter has news"))
+    }
+
+    expect read == [0, 1, 2, 3, 4, 5] and endings == endings.sorted()
   })
 }
