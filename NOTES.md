@@ -39,7 +39,8 @@ The rules:
 - Asking someone for extra hours also confirms their proposed shifts. An offer has one open request at a time, which is hidden while its hours are covered or over.
 - An answer is refused if the volunteer's shifts have changed since their screen showed the request. They can answer again.
 - Lowering a need cancels nobody. The plan shows them as spare.
-- Members get an email when a shift is confirmed or canceled, and when they're asked to stay. Organizers get one when confirmed hours are withdrawn.
+- Members get an email when an organizer confirms or cancels a shift, asks them to stay or withdraws their offer. Their own yes sends none. Organizers get one when confirmed hours are withdrawn.
+- Someone's news reaches them in order. If their last email hasn't gone yet, the next begins with its news, so they may read that twice.
 - Removing a day deletes its offers and shifts, and emails whoever still expected to come.
 - An offer allows any job that it doesn't rule out, including one that's added later.
 - Disabling an account withdraws all of its offers. The hours that were worked stay on the roster.

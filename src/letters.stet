@@ -24,8 +24,17 @@ Letters is jobs.Queue {
   Value = Letter
 }
 
+// Each letter is retried by itself, so an old one could arrive after one that says the opposite.
+// So a letter takes the place of any that's still waiting, and begins with its news.
 pub fn tell(edit tx: Tx, user_id: Str, text: Str) {
-  Letters {}.add(edit tx, user_id, Letter { user_id, text })
+  var news = List<Text>()
+  while Letters {}.first_for(tx, user_id) is some(waiting) {
+    news.push(waiting.value.text)
+    Letters {}.cancel(edit tx, waiting)
+  }
+
+  news.push(text)
+  Letters {}.add(edit tx, user_id, Letter { user_id, text: news.join("\n\n") })
 }
 
 pub fn tell_organizers(edit tx: Tx, text: Str) {
@@ -42,7 +51,15 @@ pub fn describe(db: State, date: time.Date, shift: Shift) -> Text {
 pub fn send_all() {
   mailer = mail_settings.mailer() catch _ { return }
   site_url = mail_settings.site_url() catch _ { return }
-  Letters {}.run_calls(database, :one_peer, letter => send(mailer, site_url, letter))
+
+  // A letter that has been replaced may already be on its way, so the next one waits for it.
+  options = jobs.Options { max_concurrent_per_owner: 1 }
+  Letters {}.run_calls(
+    database,
+    :one_peer,
+    letter => send(mailer, site_url, letter),
+    options: options,
+  )
 }
 
 fn send(mailer: Mailer, site_url: Href, letter: jobs.Job<Letter>) {

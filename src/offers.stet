@@ -144,6 +144,7 @@ fn withdraw_row(edit db: State, edit tx: Tx, row: OfferRow) {
   claim if row.is_in(old db) { db.is_safe_after(old db) }
 
   first_open_hour = fair.first_open_hour(db, row.offer.date, tx.now)
+  row.save(edit db, row.offer.withdrawn(first_open_hour))
   given_up = row.offer.shifts
     .filter_map(shift => shift.left_at(first_open_hour))
     .map(shift => letters.describe(db, row.offer.date, shift))
@@ -151,8 +152,6 @@ fn withdraw_row(edit db: State, edit tx: Tx, row: OfferRow) {
     name = account.name_of(db, row.volunteer_id)
     letters.tell_organizers(edit tx, "{name} has withdrawn from {given_up.join(" and ")}.")
   }
-
-  row.save(edit db, row.offer.withdrawn(first_open_hour))
 }
 
 // Drops the hours that the window has no room for, and any job that has been removed since the form
