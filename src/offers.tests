@@ -155,3 +155,17 @@ test "a member sees their own shifts as they're confirmed, and what's left to fi
     expect tab.count(css(".pancake")) == 8 and tab.is_visible("8 hours still to fill")
   })
 }
+
+test "a member with only a keyboard can find out which jobs are short" with test_tabs {
+  play(() => {
+    booth = open_booth()
+    booth.need(booth.grill, 9, 10, 2)
+    booth.need(booth.till, 9, 10, 1)
+    tab = joined("Ann").open_tab("/")
+    tab.press_in("Offer hours on Saturday, March 6", "tab")
+    expect becomes_true(2s, () => tab.is_visible("2 for Grill, 1 for Till"))
+
+    // Nor is there any other tip on their screen that only a pointer can reach.
+    expect tab.count(css("[data-tip]:not(a):not(button):not([tabindex='0'])")) == 0
+  })
+}
