@@ -31,20 +31,28 @@ test "each route keeps users apart" with scenarios {
 test "only an organizer can tell what a member's email address is" with scenarios {
   set_time_limit(5m)
   two_worlds.run(play, worlds => {
-    (admin, (bo, _)) = (signed_in("admin"), invited("bo"))
+    (booth, (bo, _)) = (open_booth(), invited("bo"))
+    admin = copy booth.organizer
+    booth.need(booth.grill, 8, 14, 1)
     _ = worlds.secretly_either(
       owner: admin,
       outsiders: [bo, anonymous()],
       () => admin.post_call(Server.people.invite("Ann", "ann@example.com", :member)),
       () => admin.post_call(Server.people.invite("Ann", "amy@example.com", :member)),
     )
+    offer(bo, any_hours(2, 8, 10))
+    change_offer(bo, any_hours(2, 9, 11))
+    answer_requests(booth, bo)
+    withdraw_offer(bo)
+    offer(bo, any_hours(2, 12, 14))
+    plan_for(booth, bo)
   })
 }
 
 test "a member can't tell what another has offered" with scenarios {
   set_time_limit(5m)
   two_worlds.run(play, worlds => {
-    (booth, ann, bo) = (open_booth(), joined("ann"), joined("bo"))
+    (booth, ann, bo) = (open_booth(), joined("ann"), invited("bo").0)
     booth.need(booth.grill, 8, 14, 1)
     _ = worlds.secretly_either(
       owner: ann,
@@ -72,7 +80,7 @@ test "a member can't tell what another has offered" with scenarios {
 test "a member can't tell whether another has been asked to stay" with scenarios {
   set_time_limit(5m)
   two_worlds.run(play, worlds => {
-    (booth, ann, bo) = (open_booth(), joined("ann"), joined("bo"))
+    (booth, ann, bo) = (open_booth(), joined("ann"), invited("bo").0)
     booth.need(booth.grill, 8, 14, 1)
     offer(ann, any_hours(2, 12, 14))
     (anns, extra) = (first_offer(ann), shift(booth.grill, 11, 12))
@@ -98,6 +106,18 @@ fn answer_requests(booth: TestBooth, member: TestClient) {
     booth.organizer.send(Server.requests.ask(Seen.of(asking)))
     answer_request(member, is_yes)
   }
+}
+
+// The organizer makes every call about the member's offer, which is from noon to 2 pm.
+fn plan_for(booth: TestBooth, member: TestClient) {
+  (offered, extra) = (first_offer(member), shift(booth.grill, 11, 12))
+  asking = Ask { offer_id: offered.id, terms: offered.terms, proposed: [], extra }
+  booth.organizer.send(Server.requests.ask(Seen.of(asking)))
+  booth.organizer.send(Server.requests.take_back(offered.id, extra))
+  booth.assign(member, shift(booth.grill, 12, 13))
+  booth.organizer.send(Server.shifts.cancel(offered.id, shift(booth.grill, 12, 13)))
+  booth.confirm_all()
+  booth.organizer.send(Server.offers.withdraw_for(Seen.of(first_offer(member))))
 }
 
 fn answer_request(member: TestClient, is_yes: Bool) {
