@@ -65,6 +65,26 @@ test "someone who says no keeps their shift, and isn't asked for those hours aga
   })
 }
 
+test "a suggestion can be asked, even if its proposal would bring back a hidden request" {
+  play(() => {
+    (booth, ann) = (open_booth(), joined("Ann"))
+    booth.need(booth.till, 9, 10, 1)
+    booth.need(booth.grill, 10, 12, 1)
+    offer(ann, any_hours(2, 9, 11))
+    _ = ask_for(booth, ann, shift(booth.grill, 11, 12))
+    booth.organizer.send(Server.shifts.cancel(first_offer(ann).id, shift(booth.grill, 10, 11)))
+    expect ann.send(Server.requests.mine()).is_empty()
+
+    booth.need(booth.till, 8, 9, 1)
+    suggested = copy booth.day_plan().gaps[0].suggestions[0].extra
+    expect suggested == shift(booth.till, 8, 9)
+    question = ask_for(booth, ann, suggested)
+    expect ann.send(Server.requests.mine()) == [copy question]
+    expect ask_for(booth, ann, shift(booth.grill, 11, 12)) fails e
+      and e.message == "Ann hasn't answered the last request yet."
+  })
+}
+
 test "a late yes changes nothing" {
   play(() => {
     (booth, ann) = one_hour_short()
