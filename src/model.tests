@@ -126,8 +126,16 @@ pub fn Model.cancel(edit self, at: Int, shift: Shift) -> Bool {
   true
 }
 
-pub fn Model.ask(edit self, at: Int, extra: Shift) -> Bool {
-  if @open_request(@offers[at]) is not none or not @may_ask(@offers[at], extra) { return false }
+// Only a request that the organizer could see stands in the way.
+pub fn Model.ask(edit self, at: Int, extra: Shift, proposed: [Shift] = []) -> Bool {
+  if @open_request(@offers[at]) is not none { return false }
+  var asked = copy self
+  for shift in proposed {
+    if not asked.confirm(at, @offers[at].terms, shift) { return false }
+  }
+
+  if not asked.may_ask(asked.offers[at], extra) { return false }
+  @offers = asked.offers
   @offers[at].request = extra
   true
 }

@@ -187,9 +187,7 @@ fn Saturday.ask_suggested(edit self, which: Int) {
   (offer_id, extra) =
     (suggestions[which % suggestions.size].offer_id, suggestions[which % suggestions.size].extra)
   planned = day_plan.offers.first_where(it => it.id == offer_id) else never
-  proposals = planned.proposed.map(it => Proposal { offer_id, terms: planned.terms, shift: it })
-  expect @confirm_in_model(proposals)
-  expect @model.ask(@position_of(offer_id), extra)
+  expect @model.ask(@position_of(offer_id), extra, proposed: planned.proposed)
 
   asking = Ask { offer_id, terms: planned.terms, proposed: planned.proposed, extra }
   @booth.organizer.send(Server.requests.ask(Seen.of(asking)))
