@@ -36,7 +36,7 @@ The rules:
 - A member sees a shift only once it's confirmed. They can't narrow an offer so that it no longer fits.
 - Confirming one proposal leaves the others alone, unless changing them covers more hours. Confirming several saves all of them or none.
 - A suggestion adds at most two hours, next to the person's shifts, or next to their offer if they have none. It's never for a job that they ruled out or for hours that they said no to, under any offer of theirs that still stands.
-- Asking someone for extra hours also confirms their proposed shifts. An offer has one open request at a time, which is hidden while its hours are covered or over.
+- Asking someone for extra hours also confirms their proposed shifts. An offer has one open request at a time. It's hidden while its hours are covered or over, or couldn't be suggested, and a new request replaces a hidden one.
 - An answer is refused if the volunteer's shifts have changed since their screen showed the request. They can answer again.
 - Lowering a need cancels nobody. The plan shows them as spare.
 - Members get an email when an organizer confirms or cancels a shift, asks them to stay or withdraws their offer. Their own yes sends none. Organizers get one when confirmed hours are withdrawn.

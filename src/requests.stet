@@ -82,22 +82,25 @@ export mutation ask(organizer: Staff, edit db: State, edit tx: Tx, seen: Seen<As
   claim if succeeds { db.is_planned_from(old db) and db.is_safe_after(old db) }
 
   Ask { offer_id, terms, proposed, extra } = seen.value
-  date = shifts.offer_as_seen(db, organizer, offer_id, terms).offer.date
-  plan.save_draft(edit db, organizer, days.describe(db, date, tx.now))
+  shown = shifts.offer_as_seen(db, organizer, offer_id, terms)
+  (date, name) = (shown.offer.date, account.name_of(db, shown.volunteer_id))
+
+  // This comes first, since confirming the proposals can bring back a request that's hidden.
+  day = days.describe(db, date, tx.now)
+  if open_request(shown, access.offers_on(db, organizer, date), day) is not none {
+    fail calls.invalid("{name} hasn't answered the last request yet.")
+  }
+
+  plan.save_draft(edit db, organizer, day)
   for shift in proposed {
     invariant db.is_planned_from(old db) and db.is_safe_after(old db)
 
     shifts.confirm_one(organizer, edit db, edit tx, Proposal { offer_id, terms: copy terms, shift })
   }
 
-  (row, day) = (access.any_offer(db, organizer, offer_id), days.describe(db, date, tx.now))
-  (name, others) = (account.name_of(db, row.volunteer_id), access.offers_on(db, organizer, date))
-  shifts.check_needed(db, day, extra)
-  if open_request(row, others, day) is not none {
-    fail calls.invalid("{name} hasn't answered the last request yet.")
-  }
-
-  if not candidate(row, others).could_take(extra) {
+  row = access.any_offer(db, organizer, offer_id)
+  shifts.check_needed(db, days.describe(db, date, tx.now), extra)
+  if not candidate(row, access.offers_on(db, organizer, date)).could_take(extra) {
     fail calls.invalid("Those hours don't suit {name}.")
   }
 
