@@ -1,6 +1,9 @@
 # Notes
 
 ## Open questions
+- **Should "never at the grill" outlast the job being removed and added again?** Today it doesn't. An offer allows any job that it doesn't rule out, so that volunteer can then be proposed and confirmed for the new Grill, and only the organizer is warned. Renaming another job to Grill does the same. We could instead have an offer allow only the jobs that it was shown, but then nobody could be given a new job until they'd changed their offer.
+- **Does a job that's ruled out in one offer go for that person's others?** We say no, since they may avoid the grill only in the heat of the afternoon. So they can be asked to grill next to their other offer.
+- **May an organizer remove a shift that's over?** We say yes, for someone who didn't come. It can't be put back, and its hours no longer count toward the offer, so a mistake can give someone more hours than they offered. We could instead keep it on record, marked as missed.
 - **May one offer become more than one shift?** We say yes. "Any three hours" may be two at the grill and then one washing up. The app only proposes such shifts back to back.
 - **May a volunteer withdraw after a shift is confirmed?** We say yes, since they won't come either way. The hours still to come open up again, and the organizers are told.
 - **Does saying yes to staying longer need a second confirmation?** We say no. The organizer asked for just those hours, so a yes extends the offer and confirms them.
@@ -35,12 +38,11 @@ The rules:
 - Canceling a shift that's under way keeps its hours that are over, and they still count toward the offer. Once a shift is over, an organizer can remove it with "Didn't come".
 - A member sees a shift only once it's confirmed. They can't narrow an offer so that it no longer fits.
 - Confirming one proposal leaves the others alone, unless changing them covers more hours. Confirming several saves all of them or none.
-- A suggestion adds at most two hours, next to the person's shifts, or next to their offer if they have none. It's never for a job that they ruled out or for hours that they said no to, under any offer of theirs that still stands.
+- A suggestion adds at most two hours, next to one offer's shifts, or next to the offer if it has none. It's never for a job that this offer rules out. Nor is it for hours that the person said no to under any offer of theirs that still stands.
 - Asking someone for extra hours also confirms their proposed shifts. An offer has one open request at a time. It's hidden while its hours are covered or over, or couldn't be suggested, and a new request replaces a hidden one.
 - An answer is refused if the volunteer's shifts have changed since their screen showed the request. They can answer again.
-- Lowering a need cancels nobody. The plan shows them as spare.
+- Lowering a need cancels nobody. The plan shows them as spare. Shortening a day clears the needs of the hours that are cut.
 - Members get an email when an organizer confirms or cancels a shift, asks them to stay or withdraws their offer. Their own yes sends none. Organizers get one when confirmed hours are withdrawn.
 - Someone's news reaches them in order. If their last email hasn't gone yet, the next begins with its news, so they may read that twice.
 - Removing a day deletes its offers and shifts, and emails whoever still expected to come.
-- An offer allows any job that it doesn't rule out, including one that's added later.
 - Disabling an account withdraws all of its offers. The hours that were worked stay on the roster.

@@ -21,16 +21,22 @@ NOTES.md has the rules. To read the code, start with share/terms.stet, src/state
 
 Those proofs are about what's saved, and not about what a screen or an email says. They trust Stet's store, and its word for who is signed in. They don't show that an allowed call succeeds. The server won't start on saved offers that clash, overlap or don't fit the setup.
 
+**Proved of single calls:**
+- A yes leaves the volunteer with just the shifts that their question showed and the extra hours, and extends their offer no further than those need. A no changes neither. Putting the question into words is only tested.
+- Withdrawing or canceling from a given hour keeps every hour before it. Choosing that hour is only tested.
+- Disabling someone leaves them no standing offer.
+
 **Proved of the suggestions:** each is for at most two of its gap's hours, and not for a job that the offer rules out, or for hours that the person is working or has said no to. Gathering those hours from the saved offers is only tested.
 
-**Checked on every save,** which is refused if it would break it: every confirmed shift is within the times, the jobs and the number of hours that were offered, and doesn't overlap another from the same offer. What's proved is that this check lets no other shift through.
+**Checked on every save,** which is refused if it would break it: every confirmed shift is within the times, the jobs and the number of hours that were offered, and doesn't overlap another from the same offer. What's proved is that this check lets no other shift through. Another check keeps a member from piling up withdrawn offers.
 
 **Only tested:**
 - That the right calls succeed and the rest are refused, including those for hours that are over or from an old screen. Drawn sequences of calls for one day are played against a plain model of NOTES.md, in src/saturday.tests.
 - The proposals, on drawn days that include people with several offers. The planner is a search, and may miss the best plan. In the tests it covers at least 97% of days that can only just be covered, with up to 60 offers.
 - That the gaps are exact and the best suggestions come first, on drawn days against a plain model.
-- That members can't see each other's offers or requests, and that an organizer who has left can't use their old screen. The compiler does check that only src/access.stet and the rules can look inside an offer. The leak tests don't reach setting a password, and the one for email addresses leaves out most calls about offers and shifts.
-- The fair's clock, the mail and every screen.
+- That members can't see each other's offers or requests, and that an organizer who has left can't use their old screen. The compiler does check that only src/access.stet and the rules can look inside an offer. The leak tests try every query and mutation, but don't compare the mail.
+- That each person's news arrives in order, against a mail relay that's slow or down. That a letter waits for one that's already on its way was only tried by hand.
+- The fair's clock, the rest of the mail and every screen.
 
 Run `stet prove --thorough` and `stet test --thorough --scripts` to check all of that.
 
