@@ -48,6 +48,18 @@ export mutation make(
   terms: Terms,
 ) -> Text {
   claim if succeeds { db.is_safe_after(old db) }
+  claim if succeeds {
+    (old db).offers.row(result) is none
+      and db.volunteer(result) == user.id
+      and db.offer(result) is some(made)
+      and made.shifts.is_empty()
+      and made.request is none
+      and not made.is_withdrawn
+  }
+
+  claim if succeeds {
+    every id: Text { id == result or is_kept_unless_spent(old db, db, user, id) }
+  }
 
   id = tx.new_id()
   offer = SavedOffer { date, terms: tidied(db, terms) }
@@ -63,17 +75,19 @@ export mutation make(
 fn forget_spent_offers(edit db: State, user: User) {
   claim identical(db, State { ..old db, offers: db.offers })
   claim if (old db).is_valid() { db.is_valid() }
-  claim every id: Text {
-    identical(db.offers.row(id), (old db).offers.row(id))
-      or (db.offers.row(id) is none
-        and (old db).volunteer(id) == user.id
-        and (old db).offer(id)?.is_spent() == true)
-  }
+  claim every id: Text { is_kept_unless_spent(old db, db, user, id) }
 
   spent = access.own_offers(db, user).filter(row => row.offer.is_spent())
   for index, row in spent {
     if spent.size - index > state.most_spent_offers { db.offers.remove(row.id) }
   }
+}
+
+spec fn is_kept_unless_spent(before: State, after: State, user: User, id: Str) -> Bool {
+  identical(after.offers.row(id), before.offers.row(id))
+    or (after.offers.row(id) is none
+      and before.volunteer(id) == user.id
+      and before.offer(id)?.is_spent() == true)
 }
 
 export mutation change(

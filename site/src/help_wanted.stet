@@ -46,7 +46,10 @@ view HourStack(day: Day, all_jobs: [Job], hour: Int) {
   live people = @wanted.sum(job => day.open_places.at(job.id, hour))
   live detail = @wanted.map(job => "{day.open_places.at(job.id, hour)} for {job.name}").join(", ")
 
-  <li tabindex={if @people > 0 { "0" }} data-tip={if @people > 0 { markup.attribute_text(@detail) }}>
+  <li
+    tabindex={if @people > 0 { "0" }}
+    data-tip={if @people > 0 { markup.attribute_text(@detail) }}
+  >
     <b>
       {if @people > 0 { "{@people}" } else { "✓" }}
     </b>
