@@ -2,7 +2,7 @@
 import calls { Edit, Seen }
 import time
 import server/scenarios { Checkpoint, TestClient, becomes_true, move_clock }
-import ../share/booth { Booth, JobDetails }
+import ../share/booth { Booth, Job, JobDetails }
 import ../share/hours { Span }
 import ../share/terms { Shift, Terms }
 import ./account { signed_in }
@@ -39,6 +39,21 @@ pub fn TestBooth.set_time_zone(self, time_zone: Str) {
   was = @organizer.send(Server.fair.details()) else never
   _ = @organizer.send(Server.fair.describe(Edit.of(some(was), some(Booth { ..was, time_zone }))))
 }
+
+pub fn TestBooth.all_jobs(self) -> List<Job> { @organizer.send(Server.jobs.list()) }
+
+pub fn TestBooth.add_job(self, name: Str) -> Text {
+  @organizer.send(Server.jobs.add(JobDetails { name, duties: "" }))
+}
+
+pub fn TestBooth.remove_job(self, id: Str) { @organizer.send(Server.jobs.remove(Seen.of(@job(id)))) }
+
+pub fn TestBooth.rename_job(self, id: Str, name: Str) {
+  was = JobDetails { name: @job(id).name, duties: @job(id).duties }
+  _ = @organizer.send(Server.jobs.change(id, Edit.of(was, JobDetails { ..was, name })))
+}
+
+fn TestBooth.job(self, id: Str) -> Job { @all_jobs().first_where(it => it.id == id) else never }
 
 pub fn TestBooth.need(self, job_id: Str, from: Int, to: Int, people: Int) {
   @organizer.send(Server.days.set_need(saturday, job_id, Span { from, to }, people))

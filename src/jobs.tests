@@ -1,7 +1,8 @@
 import test_tabs { css }
-import server/scenarios { anonymous }
+import server/scenarios { anonymous, becomes_true, kill, start }
+import ../share/terms { any_hours, shift }
 import ./account { joined, signed_in }
-import ./club { open_booth, saturday }
+import ./club { change_offer, first_offer, offer, open_booth, saturday, withdraw_offer }
 import ./main { play }
 import ./fair
 
@@ -56,5 +57,101 @@ test "an organizer describes a new booth, and adds, edits and removes jobs"
     tab.click("Remove Grill")
     tab.click("Remove")
     expect tab.texts(css(".jobs .badge")) == ["Syrup"]
+  })
+}
+
+// ## Jobs that were ruled out
+
+test "a job that's removed and added again is still ruled out, until its volunteer unticks it"
+    with scenarios, test_tabs {
+  play(() => {
+    (booth, bo) = (open_booth(), joined("Bo"))
+    booth.need(booth.grill, 8, 14, 1)
+    offer(bo, any_hours(3, 8, 14, [booth.grill]))
+    booth.remove_job(booth.grill)
+    kill()
+    start([])
+    grill = booth.add_job(" grill")
+    expect booth.all_jobs().map(job => Text(job.name)) == ["Till", " grill"]
+    expect booth.day().needs.total() == 0
+
+    booth.need(grill, 8, 11, 1)
+    expect booth.proposals().is_empty()
+    expect booth.day_plan().gaps.map(gap => gap.suggestions.size) == [0]
+    expect booth.assign(bo, shift(grill, 8, 11)) fails e
+      and e.message.starts_with("That goes beyond what Bo offered.")
+
+    tab = bo.open_tab("/")
+    tab.click("Change Saturday, 8 am to 2 pm")
+    expect tab.is_checked("grill")
+    tab.click("grill")
+    tab.click("Save")
+    expect booth.proposals().map(it => copy it.shift) == [shift(grill, 8, 11)]
+  })
+}
+
+test "a job stays ruled out by offers that are changed or sent while it's gone"
+    with scenarios, test_tabs {
+  play(() => {
+    (booth, bo) = (open_booth(), joined("Bo"))
+    offer(bo, any_hours(3, 8, 14, [booth.grill]))
+    cys = joined("Cy").open_tab("/")
+    cys.click("Offer hours on Saturday, March 6")
+    cys.click("Grill")
+    booth.remove_job(booth.grill)
+
+    bos = bo.open_tab("/")
+    bos.click("Change Saturday, 8 am to 2 pm")
+    bos.type("To work up to", "2 hours")
+    expect not bos.screen().contains("Grill")
+    bos.click("Save")
+    expect bos.texts(css(".offers p")) == ["Any 2 hours between 8 am and 2 pm"]
+    cys.click("Send offer")
+    expect cys.texts(css(".offers p")) == ["Any 3 hours between 8 am and 2 pm"]
+
+    booth.need(booth.add_job("Grill"), 8, 11, 2)
+    expect booth.proposals().is_empty()
+    for (tab, hours) in [(bos, 2), (cys, 3)] {
+      offered = "Any {hours} hours between 8 am and 2 pm, but never Grill"
+      expect becomes_true(15s, () => tab.texts(css(".offers p")) == [offered])
+    }
+  })
+}
+
+test "a job can't be renamed to a removed one that's ruled out, but a new name is open to everyone"
+    with scenarios {
+  play(() => {
+    (booth, bo) = (open_booth(), joined("Bo"))
+    offer(bo, any_hours(3, 8, 14, [booth.grill]))
+    booth.remove_job(booth.grill)
+    expect booth.rename_job(booth.till, "GRILL") fails e
+      and e.message
+        == "Someone has ruled out a removed job with that name. Add that job again instead."
+    expect booth.all_jobs().map(job => Text(job.name)) == ["Till"]
+
+    griddle = booth.add_job("Griddle")
+    booth.need(griddle, 8, 11, 1)
+    expect booth.proposals().map(it => copy it.shift) == [shift(griddle, 8, 11)]
+
+    withdraw_offer(bo)
+    booth.rename_job(booth.till, "GRILL")
+    expect booth.all_jobs().map(job => Text(job.name)) == ["GRILL", "Griddle"]
+  })
+}
+
+test "an old form rules out whichever job has taken the name that it showed" with scenarios {
+  play(() => {
+    (booth, cy) = (open_booth(), joined("Cy"))
+    booth.remove_job(booth.grill)
+    booth.rename_job(booth.till, "Grill")
+    is_removed_again = each(false, true)
+    if is_removed_again { booth.remove_job(booth.till) }
+    offer(cy, any_hours(3, 8, 14, [booth.grill]))
+    grill = if is_removed_again { booth.add_job("Grill") } else { booth.till }
+    booth.need(grill, 8, 11, 1)
+    expect booth.proposals().is_empty()
+
+    change_offer(cy, any_hours(3, 8, 14))
+    expect booth.proposals().map(it => copy it.shift) == [shift(grill, 8, 11)]
   })
 }
