@@ -1,7 +1,6 @@
 # Notes
 
 ## Open questions
-- **Should "never at the grill" outlast the job being removed and added again?** Today it doesn't. An offer allows any job that it doesn't rule out, so that volunteer can then be proposed and confirmed for the new Grill, and only the organizer is warned. Renaming another job to Grill does the same. We could instead have an offer allow only the jobs that it was shown, but then nobody could be given a new job until they'd changed their offer.
 - **Does a job that's ruled out in one offer go for that person's others?** We say no, since they may avoid the grill only in the heat of the afternoon. So they can be asked to grill next to their other offer.
 - **May an organizer remove a shift that's over?** We say yes, for someone who didn't come. It can't be put back, and its hours no longer count toward the offer, so a mistake can give someone more hours than they offered. We could instead keep it on record, marked as missed.
 - **May one offer become more than one shift?** We say yes. "Any three hours" may be two at the grill and then one washing up. The app only proposes such shifts back to back.
@@ -19,6 +18,7 @@ Who may see and do what:
 
 The rules:
 - Every shift is one unbroken stretch within what its volunteer offered: on that day, between those times, and never at a job that they ruled out.
+- Nobody is proposed, suggested, asked or confirmed for a job that their offer ruled out, even if it was removed and added again.
 - Nobody is given more hours than they offered.
 - Nobody has two jobs at once.
 - One person's offers can't overlap, unless one has been withdrawn.
@@ -41,6 +41,9 @@ The rules:
 - A suggestion adds at most two hours, next to one offer's shifts, or next to the offer if it has none. It's never for a job that this offer rules out. Nor is it for hours that the person said no to under any offer of theirs that still stands.
 - Asking someone for extra hours also confirms their proposed shifts. An offer has one open request at a time. It's hidden while its hours are covered or over, or couldn't be suggested, and a new request replaces a hidden one.
 - An answer is refused if the volunteer's shifts have changed since their screen showed the request. They can answer again.
+- A removed job shows nowhere, and can't be unticked. One that's added with its name is ruled out by every offer that ruled it out, even one that was changed or sent while it was gone. Names compare as they do for duplicates, so " grill" is Grill.
+- A job that's added again goes last in the list, without its needs or its requests. An old screen that showed it can be used again.
+- A job can't be renamed to a removed job's name while an offer that isn't withdrawn rules out the removed one. If it has been, an old form that rules out the removed job rules out the renamed one.
 - Lowering a need cancels nobody. The plan shows them as spare. Shortening a day clears the needs of the hours that are cut.
 - Members get an email when an organizer confirms or cancels a shift, asks them to stay or withdraws their offer. Their own yes sends none. Organizers get one when confirmed hours are withdrawn.
 - Someone's news reaches them in order. If their last email hasn't gone yet, the next begins with its news, so they may read that twice.

@@ -6,6 +6,8 @@ Plans the volunteers' hours at a service club's pancake booth. Organizers say ho
 
 Open http://127.0.0.1:8081, sign in with those, and go to Setup. Members create their own accounts or are invited under People, and `stet run` prints the mail that it would send them. Admins give out roles, and can demote or disable each other. This needs Node 22.15 or later, and some tests need Chromium.
 
+A job stays ruled out if it's renamed, or removed and added again under the same name. But a job with a new name is open to everyone, so to turn Grill into Griddle, rename it. Jobs that were removed before the app began to remember them stay forgotten.
+
 NOTES.md has the rules. To read the code, start with share/terms.stet, src/state.stet and src/planner.stet. The screens are in site/src/.
 
 ## How sure we are
@@ -32,6 +34,7 @@ Those proofs are about what's saved, and not about what a screen or an email say
 
 **Only tested:**
 - That the right calls succeed and the rest are refused, including those for hours that are over or from an old screen. Drawn sequences of calls for one day are played against a plain model of NOTES.md, in src/saturday.tests.
+- That a job stays ruled out when it's removed and added again, or another takes its name. The proofs and the check above only compare ids. Drawn changes to the jobs are played against a plain list of names, in src/ruled_out.tests.
 - The proposals, on drawn days that include people with several offers. The planner is a search, and may miss the best plan. In the tests it covers at least 97% of days that can only just be covered, with up to 60 offers.
 - That the gaps are exact and the best suggestions come first, on drawn days against a plain model.
 - That members can't see each other's offers or requests, and that an organizer who has left can't use their old screen. The compiler does check that only src/access.stet and the rules can look inside an offer. The leak tests try every query and mutation, but don't compare the mail.

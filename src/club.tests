@@ -46,7 +46,9 @@ pub fn TestBooth.add_job(self, name: Str) -> Text {
   @organizer.send(Server.jobs.add(JobDetails { name, duties: "" }))
 }
 
-pub fn TestBooth.remove_job(self, id: Str) { @organizer.send(Server.jobs.remove(Seen.of(@job(id)))) }
+pub fn TestBooth.remove_job(self, id: Str) {
+  @organizer.send(Server.jobs.remove(Seen.of(@job(id))))
+}
 
 pub fn TestBooth.rename_job(self, id: Str, name: Str) {
   was = JobDetails { name: @job(id).name, duties: @job(id).duties }

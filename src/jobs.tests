@@ -55,6 +55,7 @@ test "an organizer describes a new booth, and adds, edits and removes jobs"
     expect tab.texts(css(".jobs .badge")) == ["Grill", "Syrup"]
 
     tab.click("Remove Grill")
+    expect tab.has_text(css("dialog"), "under the same name, it stays ruled out")
     tab.click("Remove")
     expect tab.texts(css(".jobs .badge")) == ["Syrup"]
   })
@@ -115,6 +116,21 @@ test "a job stays ruled out by offers that are changed or sent while it's gone"
       offered = "Any {hours} hours between 8 am and 2 pm, but never Grill"
       expect becomes_true(15s, () => tab.texts(css(".offers p")) == [offered])
     }
+  })
+}
+
+test "a form that was opened while the job was gone doesn't untick it" with scenarios, test_tabs {
+  play(() => {
+    (booth, bo) = (open_booth(), joined("Bo"))
+    offer(bo, any_hours(3, 8, 14, [booth.grill]))
+    booth.remove_job(booth.grill)
+    tab = bo.open_tab("/")
+    tab.click("Change Saturday, 8 am to 2 pm")
+    tab.click("Till")
+    _ = booth.add_job("Grill")
+    tab.click("Save")
+    expect tab.texts(css(".offers p"))
+      == ["Any 3 hours between 8 am and 2 pm, but never Till or Grill"]
   })
 }
 

@@ -172,5 +172,9 @@ pub fn Model.change_hours(edit self, open: Span) -> Bool {
 pub fn Model.remove_job(edit self, job_id: Str) -> Bool {
   if @offers.any(offer => offer.job_at.any((_, it) => it == job_id)) { return false }
   @needs.retain((key, _) => key.0 != job_id)
+  for edit offer in @offers {
+    if offer.request?.job_id == job_id { offer.request = none }
+  }
+
   true
 }

@@ -9,6 +9,7 @@ import ./access { OfferRow }
 import ./account
 import ./days
 import ./fair
+import ./jobs
 import ./letters
 import ./saved_offer { SavedOffer }
 import ./state { State }
@@ -104,7 +105,10 @@ export mutation change(
     fail calls.invalid("That offer has been withdrawn. Make a new one instead.")
   }
 
-  terms = tidied(db, change.over(row.offer.terms))
+  // A removed job has no box on the form, so it can't have been unticked.
+  var typed = change.over(row.offer.terms)
+  typed.ruled_out += row.offer.terms.ruled_out.filter(job_id => not db.jobs.has(job_id))
+  terms = tidied(db, typed)
   if not terms.allows(row.offer.shifts) {
     fail calls.invalid(
       "Your confirmed shifts wouldn't fit in that. If you can't work them, withdraw this offer and make a new one."
@@ -168,14 +172,9 @@ fn withdraw_row(edit db: State, edit tx: Tx, row: OfferRow) {
   }
 }
 
-// Drops the hours that the window has no room for, and any job that has been removed since the form
-// was opened.
+// Drops the hours that the window has no room for, and any id that stands for no job.
 fn tidied(db: State, terms: Terms) -> Terms {
-  Terms {
-    ..terms,
-    most_hours: terms.hours(),
-    ruled_out: db.jobs.all().keys().filter(id => terms.ruled_out.has(id)),
-  }
+  Terms { ..terms, most_hours: terms.hours(), ruled_out: jobs.current_ids(db, terms.ruled_out) }
 }
 
 fn check_times(db: State, user: User, id: Str, offer: SavedOffer, now: Moment) {

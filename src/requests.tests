@@ -65,6 +65,19 @@ test "someone who says no keeps their shift, and isn't asked for those hours aga
   })
 }
 
+test "a request doesn't come back with a job that was removed" {
+  play(() => {
+    (booth, ann) = (open_booth(), joined("Ann"))
+    booth.need(booth.grill, 11, 12, 1)
+    offer(ann, any_hours(3, 8, 11))
+    question = ask_for(booth, ann, shift(booth.grill, 11, 12))
+    booth.remove_job(booth.grill)
+    booth.need(booth.add_job("Grill"), 11, 12, 1)
+    expect ann.send(Server.requests.mine()).is_empty()
+    expect ann.send(Server.requests.answer(Seen.of(question), true)) fails e and e.kind is :invalid
+  })
+}
+
 test "a suggestion can be asked, even if its proposal would bring back a hidden request" {
   play(() => {
     (booth, ann) = (open_booth(), joined("Ann"))

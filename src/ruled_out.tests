@@ -8,7 +8,6 @@ import ./account { joined }
 import ./club { TestBooth, change_offer, first_offer, offer, open_booth, withdraw_offer }
 import ./main { play }
 import ./requests { Ask }
-import ./shifts
 
 table Name | usual: Str | sloppy: Str {
   grill    | "Grill"    | " grill"

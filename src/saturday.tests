@@ -216,7 +216,7 @@ fn Saturday.change_hours(edit self, open: Span) {
   agrees(is_allowed, () => @booth.organizer.send(changing))
 }
 
-// Old screens and open requests still name the job that was removed.
+// Old screens still name the job, and may be used once it's back.
 fn Saturday.replace_till(edit self) {
   organizer = copy @booth.organizer
   till = copy organizer.send(Server.jobs.list())[1]

@@ -23,7 +23,8 @@ pub type UserName = Text
 // A few are kept, so that an organizer on an old screen is told whose offer was withdrawn.
 pub const most_spent_offers = 10
 
-pub data SavedJob { name: JobName, duties: Note = "", hue: Hue = 1 }
+// Jobs are listed by `position`, and then by id.
+pub data SavedJob { name: JobName, duties: Note = "", hue: Hue = 1, position: Int = 0 }
 
 pub data SavedDay { open: Span, needs: Headcounts }
 
@@ -45,6 +46,10 @@ pub type State {
   pub days: store.Table<time.Date, SavedDay> = store.Table(),
   pub drafts: store.Table<time.Date, SavedDraft> = store.Table(),
   pub jobs: store.Table<Text, SavedJob> = store.Table(),  // by id
+
+  // The ids of the removed jobs that had each name, by its `name_key`. Offers rule out the last,
+  // and it's used again if that name is added. There are others only if a job was renamed to it.
+  pub removed_jobs: store.Table<Text, List<Text>> = store.Table(),
 
   // By id. Each is owned by its volunteer.
   pub offers: store.Table<Text, Private<SavedOffer>, store.InMemory, OfferIndexes> = store.Table(),
@@ -73,7 +78,7 @@ pub State is saved_state.Stored {
   // This runs after every change, whichever mutation, job or sign-up made it. If a rule is broken,
   // nothing is saved. Those with a `proved require` are also proved of every mutation.
   fn rules(before: State, after: State, edit tx: saved_state.Tx) {
-    State { booth, names, days, jobs, offers, drafts: _ } = after
+    State { booth, names, days, jobs, removed_jobs, offers, drafts: _ } = after
     is_organizer = tx.role >= Role.organizer.rank()
 
     only_own_name = names.all_changes(before.names, (member_id, _, _) => member_id == tx.user_id)
@@ -84,6 +89,7 @@ pub State is saved_state.Stored {
     same_setup = booth == before.booth
       and days.all_changes(before.days, (_, _, _) => false)
       and jobs.all_changes(before.jobs, (_, _, _) => false)
+      and removed_jobs.all_changes(before.removed_jobs, (_, _, _) => false)
     kept_setup = tx.keeps_rule("only an organizer can set up the booth", same_setup or is_organizer)
     proved require kept_setup
 
@@ -178,6 +184,7 @@ pub State is saved_state.Stored {
     // a proof can follow.
     is_starting = before.offers.size() == 0
     checks.guard_rule("the saved offers are valid", not is_starting or after.has_valid_offers())
+    prove if is_starting and checks.have_passed() { after.is_valid() }
     proved require if before.is_valid() and checks.have_passed() { after.is_valid() }
   }
 }

@@ -43,6 +43,7 @@ test "only an organizer can set up the booth" {
   booth = Booth { name: "Ann's", directions: "", time_zone: "UTC" }
   expect broken_by("olga", db => db.jobs.put("grill", grill)) is none
   expect broken_by("ann", db => db.jobs.put("grill", grill)) is not none
+  expect broken_by("ann", db => db.removed_jobs.put("sink", ["sink"])) is not none
   expect broken_by("ann", db => db.days.remove(saturday)) is not none
   expect broken_by("ann", db => { db.booth = booth }) is not none
 }

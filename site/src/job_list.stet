@@ -60,7 +60,7 @@ view JobRow(job: Job) {
       class="ghost small"
       aria-label="Remove {job.name}"
       on.click={
-        detail = "Its numbers will be removed from every day too. If you add it again, nobody will have ruled it out."
+        detail = "Its numbers will be removed from every day too. If you add it again under the same name, it stays ruled out for anyone who said never to it."
         if await dialog.confirm(
           "Remove {job.name}?",
           detail: detail,
