@@ -11,6 +11,7 @@ import ./fair
 import ./jobs
 import ./offers { OwnOffer }
 import ./plan { DayPlan }
+import ./roster
 import ./shifts { Proposal }
 
 pub const saturday = time.Date { year: 2027, month: 3, day: 6 }
@@ -66,6 +67,8 @@ pub fn TestBooth.day(self) -> Day { @organizer.send(Server.days.list())[0] }
 pub fn TestBooth.day_plan(self) -> DayPlan {
   @organizer.send(Server.plan.for_day(saturday)) else never
 }
+
+pub fn TestBooth.roster_hours(self) -> Int { @organizer.send(Server.roster.list()).sum(it => it.hours) }
 
 pub fn TestBooth.proposals(self) -> List<Proposal> {
   @day_plan().offers

@@ -1,9 +1,11 @@
 import tasks
-import server/scenarios
+import test_tabs { css }
+import server/scenarios { TestClient, checkpoint, move_clock, wait }
 import ../share/terms { any_hours, shift }
 import ./account { joined }
 import ./club {
-  change_offer, first_offer, offer, open_booth, saturday, skip_to_saturday, withdraw_offer,
+  TestBooth, change_offer, first_offer, offer, open_booth, saturday, skip_to_saturday, was_told,
+  withdraw_offer,
 }
 import ./main { play }
 import ./offers
@@ -105,6 +107,61 @@ test "canceling a shift that's under way doesn't put its worked hours on offer a
     booth.organizer.send(Server.shifts.cancel(first_offer(ann).id, shift(booth.till, 8, 11)))
     expect booth.proposals().map(it => copy it.shift) == [shift(booth.till, 10, 11)]
     expect first_offer(ann).shifts == [shift(booth.till, 8, 10)]
+  })
+}
+
+// Ann offers any three hours, and is confirmed at the grill from 8 to 11. It's now this many
+// minutes after 10, and her mail so far has come.
+fn ann_at_the_grill(minutes: Int) -> (TestBooth, TestClient) {
+  (booth, ann, since) = (open_booth(), joined("Ann"), checkpoint())
+  booth.need(booth.grill, 8, 14, 1)
+  offer(ann, any_hours(3, 8, 14))
+  booth.assign(ann, shift(booth.grill, 8, 11))
+  expect was_told("Ann", since, "You're confirmed")
+  skip_to_saturday(10)
+  move_clock(1m * minutes)
+  (booth, ann)
+}
+
+test "saying that someone didn't come asks first, and backing out changes nothing" with test_tabs {
+  play(() => {
+    (booth, _) = ann_at_the_grill(65)
+    (tab, since) = (booth.organizer.open_tab("/plan"), checkpoint())
+    tab.click("Ann")
+    tab.click("Didn't come, 8 am to 11 am")
+    expect booth.roster_hours() == 3
+    expect tab.is_visible("Ann didn't come to Grill from 8 am to 11 am?")
+    expect tab.is_visible(
+      "This can't be undone. Those hours leave the roster, and go back on offer."
+    )
+    if each(true, false) { tab.click("Cancel") } else { tab.press("escape") }
+    wait(30s)
+    expect booth.roster_hours() == 3 and booth.proposals().is_empty()
+    expect since.outgoing_calls("MAIL").is_empty()
+
+    tab.click("Didn't come, 8 am to 11 am")
+    tab.click("Remove the shift")
+    expect booth.roster_hours() == 0
+    expect booth.proposals().map(it => copy it.shift) == [shift(booth.grill, 11, 14)]
+    expect was_told("Ann", since, "You're no longer down for Grill from 8 am to 11 am")
+  })
+}
+
+test "a cancel that arrives once the shift is over is refused" with test_tabs {
+  play(() => {
+    (booth, ann) = ann_at_the_grill(55)
+    (tab, since) = (booth.organizer.open_tab("/plan"), checkpoint())
+    tab.click("Ann")
+    is_late = each(false, true)
+    tab.set_network(:late_request(2s))
+    tab.click("Cancel shift, 8 am to 11 am")
+    if is_late { move_clock(10m) }
+    wait(30s)
+    expect first_offer(ann).shifts == [shift(booth.grill, 8, if is_late { 11 } else { 10 })]
+    if is_late {
+      expect tab.has_text(css("body"), "That shift is over, so it can't be canceled.")
+      expect booth.roster_hours() == 3 and since.outgoing_calls("MAIL").is_empty()
+    }
   })
 }
 
