@@ -118,12 +118,10 @@ pub fn Model.confirm(edit self, at: Int, seen: Terms, shift: Shift) -> Bool {
   true
 }
 
-// An hour that's over only leaves the record if the organizer removes a shift that has ended.
 pub fn Model.cancel(edit self, at: Int, shift: Shift) -> Bool {
-  has_ended = hours_of(shift.span).all(hour => hour < @now)
-  dropped = hours_of(shift.span).filter(hour => has_ended or hour >= @now)
+  dropped = hours_of(shift.span).filter(hour => hour >= @now)
   @offers[at].job_at.retain((hour, _) => not dropped.has(hour))
-  true
+  not dropped.is_empty()
 }
 
 // Only a request that the organizer could see stands in the way.

@@ -22,6 +22,17 @@ pub spec fn State.is_planned_from(self, before: State) -> Bool {
   }
 }
 
+// Whether everyone still has each confirmed hour that's over, by the fair's clock.
+pub spec fn State.keeps_worked_hours(self, before: State, now: Moment) -> Bool {
+  every id: Text {
+    every slot: Slot {
+      if before.fills(id, slot) and slot.hour < fair.first_open_hour(before, slot.date, now) {
+        @fills(id, slot)
+      }
+    }
+  }
+}
+
 // Whether a change from `before` has kept the rows valid, and has overfilled no job.
 pub spec fn State.is_safe_after(self, before: State) -> Bool {
   @overfills_nothing(before) and if before.is_valid() { @is_valid() }

@@ -160,6 +160,7 @@ fn withdraw_row(edit db: State, edit tx: Tx, row: OfferRow) {
   claim db.offer(row.id) is some(now) and now.is_withdrawn and now.is_planned_from(row.offer)
   claim identical(db, State { ..old db, offers: db.offers })
   claim if row.is_in(old db) { db.is_safe_after(old db) }
+  claim if row.is_in(old db) { db.keeps_worked_hours(old db, old tx.now) }
 
   first_open_hour = fair.first_open_hour(db, row.offer.date, tx.now)
   row.save(edit db, row.offer.withdrawn(first_open_hour))

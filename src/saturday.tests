@@ -13,6 +13,7 @@ import ./main { play }
 import ./model { Model, ModelOffer, hours_of }
 import ./offers
 import ./requests { Ask, Question }
+import ./roster
 import ./shifts { Proposal }
 
 type Call =
@@ -58,8 +59,13 @@ test "the server allows just what a plain model does" (steps: [Step; 40]) with s
   play(() => {
     var day = begin()
     for step in steps {
+      worked = day.roster().filter(it => it.hour < day.model.now)
       day.take_step(step)
       day.compare()
+
+      // Whatever the model allows, an hour that was worked stays on the roster.
+      left = day.roster()
+      expect worked.all(it => left.has(it))
     }
   })
 }
@@ -256,6 +262,14 @@ fn Saturday.compare(self) {
     expect List.filled_by(24, hour => open_places.at(job_id, hour))
       == List.filled_by(24, hour => @model.open_places(job_id, hour))
   }
+}
+
+data RosterHour { name: Text, job_id: Text, hour: Int }
+
+fn Saturday.roster(self) -> List<RosterHour> {
+  @booth.organizer.send(Server.roster.list()).flat_map(entry => {
+    hours_of(entry.span).map(hour => RosterHour { name: entry.name, job_id: entry.job.id, hour })
+  })
 }
 
 fn hour_by_hour(worked: [Shift]) -> List<(Int, Text)> {

@@ -111,6 +111,7 @@ export mutation cancel(
   shift: Shift,
 ) {
   claim if succeeds { db.is_planned_from(old db) and db.is_safe_after(old db) }
+  claim if succeeds { db.keeps_worked_hours(old db, old tx.now) }
 
   row = access.any_offer(db, organizer, offer_id)
   if not row.offer.shifts.has(shift) {

@@ -13,6 +13,7 @@ import ../share/booth { Booth, Hue, JobName, Note }
 import ../share/headcounts { Headcounts }
 import ../share/hours { Span }
 import ../share/terms { Shift, with_shift }
+import ./fair
 import ./roles { Role }
 import ./saved_offer { SavedOffer, Slot }
 
