@@ -2,7 +2,6 @@
 
 ## Open questions
 - **Does a job that's ruled out in one offer go for that person's others?** We say no, since they may avoid the grill only in the heat of the afternoon. So they can be asked to grill next to their other offer.
-- **May an organizer remove a shift that's over?** We say yes, for someone who didn't come. It can't be put back, and its hours no longer count toward the offer, so a mistake can give someone more hours than they offered. We could instead keep it on record, marked as missed.
 - **May one offer become more than one shift?** We say yes. "Any three hours" may be two at the grill and then one washing up. The app only proposes such shifts back to back.
 - **May a volunteer withdraw after a shift is confirmed?** We say yes, since they won't come either way. The hours still to come open up again, and the organizers are told.
 - **Does saying yes to staying longer need a second confirmation?** We say no. The organizer asked for just those hours, so a yes extends the offer and confirms them.
@@ -20,6 +19,7 @@ The rules:
 - Every shift is one unbroken stretch within what its volunteer offered: on that day, between those times, and never at a job that they ruled out.
 - Nobody is proposed, suggested, asked or confirmed for a job that their offer ruled out, even if it was removed and added again.
 - Nobody is given more hours than they offered.
+- Hours that were worked leave a day's roster only when an organizer says that the person didn't come, or removes the day.
 - Nobody has two jobs at once.
 - One person's offers can't overlap, unless one has been withdrawn.
 - A new or changed offer never moves a confirmed shift to another day, hour or job.
@@ -31,11 +31,12 @@ The rules:
 - Only an organizer can change the booth, its days, its jobs or what they need.
 
 ## Other rules
-- Everything is planned in whole hours, by the clock at the fair. No shift runs past midnight.
+- Everything is planned in whole hours, by the clock at the fair, so correcting the time zone changes which hours count as worked. No shift runs past midnight.
 - An hour that's over can't be proposed, confirmed or asked for, and an offer needs at least one that isn't.
 - A withdrawn offer keeps the hours that were worked. Nobody is proposed or asked for those again, even if correcting the time zone brings them back.
 - Making an offer deletes all but the newest ten of that member's withdrawn offers that had no hours worked. An old screen is then told that the offer is no longer there.
-- Canceling a shift that's under way keeps its hours that are over, and they still count toward the offer. Once a shift is over, an organizer can remove it with "Didn't come".
+- Canceling a shift that's under way keeps its hours that are over, and they still count toward the offer. A cancel that arrives once the whole shift is over is refused.
+- Once a shift is over, an organizer can remove it with "Didn't come". That asks first, and can't be undone. Its hours go back on offer, unless the offer has been withdrawn, and the question says which.
 - A member sees a shift only once it's confirmed. They can't narrow an offer so that it no longer fits.
 - Confirming one proposal leaves the others alone, unless changing them covers more hours. Confirming several saves all of them or none.
 - A suggestion adds at most two hours, next to one offer's shifts, or next to the offer if it has none. It's never for a job that this offer rules out. Nor is it for hours that the person said no to under any offer of theirs that still stands.

@@ -25,7 +25,7 @@ Those proofs are about what's saved, and not about what a screen or an email say
 
 **Proved of single calls:**
 - A yes leaves the volunteer with just the shifts that their question showed and the extra hours, and extends their offer no further than those need. A no changes neither. Putting the question into words is only tested.
-- Withdrawing or canceling from a given hour keeps every hour before it. Choosing that hour is only tested.
+- Withdrawing an offer or canceling a shift keeps every confirmed hour that's over by the fair's clock. Reading that clock is only tested, and so is that no other call takes a worked hour off the roster, apart from "Didn't come" and removing the day.
 - Disabling someone leaves them no standing offer.
 
 **Proved of the suggestions:** each is for at most two of its gap's hours, and not for a job that the offer rules out, or for hours that the person is working or has said no to. Gathering those hours from the saved offers is only tested.

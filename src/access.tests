@@ -4,7 +4,10 @@ import server/scenarios { TestClient, anonymous }
 import server/two_worlds
 import ../share/terms { Terms, any_hours, shift }
 import ./account { joined, signed_in }
-import ./club { TestBooth, change_offer, first_offer, offer, open_booth, saturday, withdraw_offer }
+import ./club {
+  TestBooth, change_offer, first_offer, offer, open_booth, saturday, skip_to_saturday,
+  withdraw_offer,
+}
 import ./jobs
 import ./main { play }
 import ./offers
@@ -117,6 +120,8 @@ fn plan_for(booth: TestBooth, member: TestClient) {
   booth.assign(member, shift(booth.grill, 12, 13))
   booth.organizer.send(Server.shifts.cancel(offered.id, shift(booth.grill, 12, 13)))
   booth.confirm_all()
+  skip_to_saturday(14)
+  booth.organizer.send(Server.shifts.remove_missed(offered.id, shift(booth.grill, 12, 14)))
   booth.organizer.send(Server.offers.withdraw_for(Seen.of(first_offer(member))))
 }
 

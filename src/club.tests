@@ -68,7 +68,9 @@ pub fn TestBooth.day_plan(self) -> DayPlan {
   @organizer.send(Server.plan.for_day(saturday)) else never
 }
 
-pub fn TestBooth.roster_hours(self) -> Int { @organizer.send(Server.roster.list()).sum(it => it.hours) }
+pub fn TestBooth.roster_hours(self) -> Int {
+  @organizer.send(Server.roster.list()).sum(it => it.hours)
+}
 
 pub fn TestBooth.proposals(self) -> List<Proposal> {
   @day_plan().offers

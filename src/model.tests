@@ -124,6 +124,12 @@ pub fn Model.cancel(edit self, at: Int, shift: Shift) -> Bool {
   not dropped.is_empty()
 }
 
+pub fn Model.remove_missed(edit self, at: Int, shift: Shift) -> Bool {
+  if hours_of(shift.span).any(hour => hour >= @now) { return false }
+  @offers[at].job_at.retain((hour, _) => not is_in(hour, shift.span))
+  true
+}
+
 // Only a request that the organizer could see stands in the way.
 pub fn Model.ask(edit self, at: Int, extra: Shift, proposed: [Shift] = []) -> Bool {
   if @open_request(@offers[at]) is not none { return false }

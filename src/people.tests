@@ -100,11 +100,15 @@ test "an organizer who has left can't use a member's ids from their old screen" 
     (booth, (olga, olga_id), (ann, ann_id)) =
       (open_booth(), invited("olga", :organizer), invited("ann"))
     booth.need(booth.grill, 8, 14, 1)
-    offer(ann, any_hours(3, 9, 12))
-    booth.assign(ann, shift(booth.grill, 9, 10))
+    (bo, missed) = (invited("bo").0, shift(booth.grill, 8, 9))
+    offer(bo, any_hours(1, 8, 9))
+    booth.assign(bo, missed)
+    skip_to_saturday(9)
+    offer(ann, any_hours(3, 10, 13))
+    booth.assign(ann, shift(booth.grill, 10, 11))
     anns = first_offer(ann)
     (offer_id, terms) = (copy anns.id, copy anns.terms)
-    (earlier, later) = (shift(booth.grill, 8, 9), shift(booth.grill, 10, 11))
+    (earlier, later) = (shift(booth.grill, 9, 10), shift(booth.grill, 11, 12))
     olga.send(Server.requests.ask(Seen.of(Ask { offer_id, terms, proposed: [], extra: earlier })))
     proposal = Proposal { offer_id, terms, shift: later }
     asking = Ask { offer_id, terms, proposed: [], extra: later }
@@ -119,6 +123,7 @@ test "an organizer who has left can't use a member's ids from their old screen" 
       olga.new_call(Server.shifts.confirm(saturday, Seen.of([proposal]))),
       olga.new_call(Server.shifts.cancel(offer_id, later)),
       olga.new_call(Server.shifts.assign(offer_id, Seen.of(terms), anns.shifts[0])),
+      olga.new_call(Server.shifts.remove_missed(first_offer(bo).id, missed)),
       olga.new_call(Server.offers.withdraw_for(Seen.of(anns))),
       olga.new_call(Server.people.set_disabled(ann_id, true)),
     ]
@@ -131,8 +136,9 @@ test "an organizer who has left can't use a member's ids from their old screen" 
       :disabled => booth.organizer.send(Server.people.set_disabled(olga_id, true))
     }
 
-    expect old_screen.map(call => Int(call.send().status())) == List.filled(10, status)
+    expect old_screen.map(call => Int(call.send().status())) == List.filled(11, status)
     if departure is not :stays {
+      expect first_offer(bo).shifts == [missed]
       expect first_offer(ann) == anns
         and ann.send(Server.requests.mine()).map(it => copy it.extra) == [earlier]
     }

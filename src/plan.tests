@@ -111,6 +111,7 @@ test "an organizer cancels the rest of a shift, and then says that its volunteer
     tab.click("Cancel shift, 9 am to noon")
     expect first_offer(ann).shifts == [shift(booth.grill, 9, 10)]
     tab.click("Didn't come, 9 am to 10 am")
+    tab.click("Remove the shift")
     expect first_offer(ann).shifts.is_empty()
   })
 }

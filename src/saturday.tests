@@ -23,6 +23,7 @@ type Call =
   | withdraw_for
   | assign
   | cancel
+  | remove_missed
   | confirm_all
   | open_screen
   | confirm_old_screen
@@ -63,9 +64,9 @@ test "the server allows just what a plain model does" (steps: [Step; 40]) with s
       day.take_step(step)
       day.compare()
 
-      // Whatever the model allows, an hour that was worked stays on the roster.
+      // Whatever the model allows, only "Didn't come" takes a worked hour off the roster.
       left = day.roster()
-      expect worked.all(it => left.has(it))
+      expect step.call is :remove_missed or worked.all(it => left.has(it))
     }
   })
 }
@@ -125,6 +126,12 @@ fn Saturday.take_step(edit self, step: Step) {
     })
     :cancel => if @shown(offer) is some(seen) and seen.shifts.first() is some(first) {
       agrees(@model.cancel(at, first), () => organizer.send(Server.shifts.cancel(offer.id, first)))
+    }
+    :remove_missed => if @shown(offer) is some(seen) and seen.shifts.first() is some(first) {
+      agrees(
+        @model.remove_missed(at, first),
+        () => organizer.send(Server.shifts.remove_missed(offer.id, first)),
+      )
     }
     :confirm_all => @confirm_all()
     :open_screen => @old_screen = @booth.proposals()

@@ -102,7 +102,7 @@ pub fn check_needed(db: State, day: Day, shift: Shift) {
 }
 
 // The offer stands, so the canceled hours may be proposed again. Those that have been worked still
-// count toward it, unless the whole shift is over, which is how to say that someone didn't come.
+// count toward it.
 export mutation cancel(
   organizer: Staff,
   edit db: State,
@@ -113,13 +113,42 @@ export mutation cancel(
   claim if succeeds { db.is_planned_from(old db) and db.is_safe_after(old db) }
   claim if succeeds { db.keeps_worked_hours(old db, old tx.now) }
 
+  row = offer_with_shift(db, organizer, offer_id, shift)
+  canceled = shift.left_at(fair.first_open_hour(db, row.offer.date, tx.now))
+    else fail calls.invalid("That shift is over, so it can't be canceled.")
+  row.save(edit db, row.offer.cut_short(shift, canceled.span.from))
+  tell_dropped(db, edit tx, row, canceled)
+}
+
+// For someone who didn't come. The shift leaves the roster, and no longer counts toward the offer.
+export mutation remove_missed(
+  organizer: Staff,
+  edit db: State,
+  edit tx: Tx,
+  offer_id: Text,
+  shift: Shift,
+) {
+  claim if succeeds { db.is_planned_from(old db) and db.is_safe_after(old db) }
+
+  row = offer_with_shift(db, organizer, offer_id, shift)
+  if shift.span.to > fair.first_open_hour(db, row.offer.date, tx.now) {
+    fail calls.invalid("That shift isn't over yet.")
+  }
+
+  row.save(edit db, row.offer.cut_short(shift, shift.span.from))
+  tell_dropped(db, edit tx, row, shift)
+}
+
+fn offer_with_shift(db: State, organizer: Staff, offer_id: Str, shift: Shift) -> OfferRow {
   row = access.any_offer(db, organizer, offer_id)
   if not row.offer.shifts.has(shift) {
     fail calls.invalid("That shift has already been changed or canceled.")
   }
 
-  canceled = shift.left_at(fair.first_open_hour(db, row.offer.date, tx.now)) else shift
-  row.save(edit db, row.offer.cut_short(shift, canceled.span.from))
-  what = letters.describe(db, row.offer.date, canceled)
+  row
+}
+
+fn tell_dropped(db: State, edit tx: Tx, row: OfferRow, dropped: Shift) {
+  what = letters.describe(db, row.offer.date, dropped)
   letters.tell(edit tx, row.volunteer_id, "You're no longer down for {what}.")
 }

@@ -147,6 +147,39 @@ test "saying that someone didn't come asks first, and backing out changes nothin
   })
 }
 
+test "accepting removes no more than the question named" with test_tabs {
+  play(() => {
+    (booth, ann) = (open_booth(), joined("Ann"))
+    booth.need(booth.grill, 8, 14, 1)
+    offer(ann, any_hours(3, 8, 14))
+    booth.assign(ann, shift(booth.grill, 8, 10))
+    skip_to_saturday(10)
+    tab = booth.organizer.open_tab("/plan")
+    tab.click("Ann")
+    tab.click("Didn't come, 8 am to 10 am")
+    booth.assign(ann, shift(booth.grill, 10, 11))
+    move_clock(1h)
+    wait(15s)
+    expect tab.texts(css("dialog li p")) == ["8 am to 11 am"]
+    tab.click("Remove the shift")
+    expect tab.has_text(css("body"), "That shift has already been changed or canceled.")
+    expect booth.roster_hours() == 3
+  })
+}
+
+test "the question doesn't say that a withdrawn offer's hours go back on offer" with test_tabs {
+  play(() => {
+    (booth, ann) = ann_at_the_grill(65)
+    withdraw_offer(ann)
+    tab = booth.organizer.open_tab("/plan")
+    tab.click("Ann")
+    tab.click("Didn't come, 8 am to 11 am")
+    expect tab.has_text(css("body"), "Those hours leave the roster, and the offer stays withdrawn.")
+    tab.click("Remove the shift")
+    expect booth.roster_hours() == 0 and booth.proposals().is_empty()
+  })
+}
+
 test "a cancel that arrives once the shift is over is refused" with test_tabs {
   play(() => {
     (booth, ann) = ann_at_the_grill(55)

@@ -54,24 +54,50 @@ pub view OfferDialog(day_plan: DayPlan, offer: PlannedOffer, on.close) {
 }
 
 view ConfirmedShift(day_plan: DayPlan, offer: PlannedOffer, shift: Shift) {
-  live label = if shift.span.to <= day_plan.day.first_open_hour {
-    "Didn't come"
-  } else {
-    "Cancel shift"
+  live when = wording.span(shift.span)
+
+  // It takes the shift that the question names, since the one that's drawn may change meanwhile.
+  action remove_missed(missed: Shift, job_name: Text) {
+    skip if running
+
+    detail = if offer.is_withdrawn {
+      "This can't be undone. Those hours leave the roster, and the offer stays withdrawn."
+    } else {
+      "This can't be undone. Those hours leave the roster, and go back on offer."
+    }
+
+    if await dialog.confirm(
+      "{offer.name} didn't come to {job_name} from {wording.span(missed.span)}?",
+      detail: detail,
+      accept: "Remove the shift",
+      is_destructive: true,
+    ) {
+      await Server.shifts.remove_missed(offer.id, missed)
+    }
   }
 
   job = day_plan.jobs.first_where(it => it.id == shift.job_id) else return
 
   <li>
     <JobBadge job={job}/>
-    <p>{wording.span(shift.span)}</p>
-    <button
-      class="small"
-      aria-label="{@label}, {wording.span(shift.span)}"
-      on.click={await Server.shifts.cancel(offer.id, shift)}
-    >
-      {@label}
-    </button>
+    <p>{@when}</p>
+    if shift.span.to <= day_plan.day.first_open_hour {
+      <button
+        class="small"
+        aria-label="Didn't come, {@when}"
+        on.click={remove_missed(shift, job.name)}
+      >
+        "Didn't come"
+      </button>
+    } else {
+      <button
+        class="small"
+        aria-label="Cancel shift, {@when}"
+        on.click={await Server.shifts.cancel(offer.id, shift)}
+      >
+        "Cancel shift"
+      </button>
+    }
   </li>
 }
 
