@@ -27,6 +27,7 @@ The rules:
 - Only an organizer can confirm a shift, or ask for the hours that a volunteer's yes confirms.
 - A withdrawn offer stays withdrawn, and can't be confirmed, even from an old screen.
 - Nobody is confirmed for a job that already has all the people it needs.
+- No email tells a member about anyone else, and a disabled account gets no news.
 - Every offer is for a day when the booth is open. A job can't be removed, nor a day shortened, from under a confirmed shift.
 - Only an organizer can change the booth, its days, its jobs or what they need.
 

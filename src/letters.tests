@@ -1,8 +1,9 @@
-import server/scenarios { PeerResponse, checkpoint, set_peer, wait }
+import server/scenarios { Checkpoint, PeerResponse, checkpoint, day, move_clock, set_peer, wait }
 import ../share/terms { any_hours, shift }
 import ./account { joined }
 import ./club { first_offer, offer, open_booth, skip_to_saturday, was_told, withdraw_offer }
 import ./main { play }
+import ./people { invited }
 import ./shifts
 
 test "a member hears of a confirmed or canceled shift, and organizers of a dropped one"
@@ -63,6 +64,38 @@ test "someone who is confirmed again isn't then told that they're no longer down
     lines = last.body.lines().filter(line => line.starts_with("You're"))
     expect lines.last()
       == "You're confirmed for Till from 8 am to 11 am on Saturday, March 6. Thank you!"
+  })
+}
+
+// Returns who got each email, and its news.
+fn news_since(since: Checkpoint) -> List<(Text, Text)> {
+  ["admin", "Ann", "Bo", "olga"].flat_map(name => {
+    since.outgoing_calls("MAIL {name}@example.com")
+      .map(letter => { (Text(name), Text(letter.body.cut_text("\n\nThe latest").0)) })
+  })
+}
+
+test "only the organizers hear that someone has withdrawn, and not one who is disabled"
+    with scenarios {
+  play(() => {
+    (booth, ann, _, (_, olga_id)) =
+      (open_booth(), joined("Ann"), joined("Bo"), invited("olga", :organizer))
+    booth.need(booth.till, 8, 11, 1)
+    offer(ann, any_hours(3, 8, 14))
+    booth.confirm_all()
+    wait(20s)
+    is_olga_disabled = each(false, true)
+    if is_olga_disabled {
+      booth.organizer.send(Server.people.set_disabled(olga_id, true))
+    }
+
+    move_clock(day * 4 + 9h)  // to noon on Friday
+    since = checkpoint()
+    withdraw_offer(ann)
+    wait(1m)
+    news = "Ann has withdrawn from Till from 8 am to 11 am on Saturday, March 6."
+    told: List<Text> = if is_olga_disabled { ["admin"] } else { ["admin", "olga"] }
+    expect news_since(since) == told.map(name => (copy name, Text(news)))
   })
 }
 
