@@ -4,7 +4,7 @@ Plans the volunteers' hours at a service club's pancake booth. Organizers say ho
 
     ADMIN_EMAIL=you@example.com ADMIN_PASSWORD=a-long-password stet run --watch
 
-Open http://127.0.0.1:8081, sign in with those, and go to Setup. Members create their own accounts or are invited under People, and `stet run` prints the mail that it would send them. Admins give out roles, and can demote or disable each other. This needs Node 22.15 or later, and some tests need Chromium.
+Open http://127.0.0.1:8081, sign in with those, and go to Setup. Members create their own accounts or are invited under People, and `stet run` prints the mail that it would send them. Admins give out roles, and can demote or disable each other. This needs Node 22.15 or later, and some tests need Chromium or Python 3.
 
 A job stays ruled out if it's renamed, or removed and added again under the same name. But a job with a new name is open to everyone, so to turn Grill into Griddle, rename it. Jobs that were removed before the app began to remember them stay forgotten.
 
@@ -38,7 +38,7 @@ Those proofs are about what's saved, and not about what a screen or an email say
 - The proposals, on drawn days that include people with several offers. The planner is a search, and may miss the best plan. In the tests it covers at least 97% of days that can only just be covered, with up to 60 offers.
 - That the gaps are exact and the best suggestions come first, on drawn days against a plain model.
 - That members can't see each other's offers or requests, and that an organizer who has left can't use their old screen. The compiler does check that only src/access.stet and the rules can look inside an offer. The leak tests try every query and mutation, but don't compare the mail.
-- That each person's news arrives in order, against a mail relay that's slow or down. That a letter waits for one that's already on its way was only tried by hand.
+- That each person's news arrives in order, against a mail relay that's slow or down. test/mail_order.py uses a real relay, to show that a letter waits for one that's already on its way.
 - The fair's clock, the rest of the mail and every screen.
 
 Run `stet prove --thorough` and `stet test --thorough --scripts` to check all of that.
