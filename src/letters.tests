@@ -99,6 +99,25 @@ test "only the organizers hear that someone has withdrawn, and not one who is di
   })
 }
 
+test "someone who is demoted while their mail is waiting gets only their own news" with scenarios {
+  play(() => {
+    (booth, ann, (olga, olga_id)) = (open_booth(), joined("Ann"), invited("olga", :organizer))
+    booth.need(booth.till, 8, 11, 2)
+    offer(ann, any_hours(3, 8, 14))
+    offer(olga, any_hours(3, 8, 14))
+    set_peer("smtp", :down)
+    booth.confirm_all()
+    withdraw_offer(ann)
+    booth.organizer.send(Server.people.set_role(olga_id, :member))
+
+    since = checkpoint()
+    set_peer("smtp", :ok)
+    wait(30m)
+    expect news_since(since).filter(it => it.0 == "olga").map(it => copy it.1)
+      == ["You're confirmed for Till from 8 am to 11 am on Saturday, March 6. Thank you!"]
+  })
+}
+
 type Relay = up | slow | down
 type Minutes = Int where 0 <= it <= 15
 
