@@ -118,6 +118,48 @@ test "someone who is demoted while their mail is waiting gets only their own new
   })
 }
 
+type Event = relay_flips | role_flips | account_flips | ann_withdraws
+
+test "news of someone else only reaches a person who is still an organizer" (events: [Event; 10])
+    with scenarios {
+  set_time_limit(120s)
+  play(() => {
+    (booth, ann, (_, olga_id)) = (open_booth(), joined("Ann"), invited("olga", :organizer))
+    booth.need(booth.till, 8, 11, 1)
+    var is_down = false, is_organizer = true, is_disabled = false
+    for event in events {
+      since = checkpoint()
+      match event {
+        :relay_flips => {
+          is_down = not is_down
+          set_peer("smtp", if is_down { :down } else { :ok }, optional: true)
+        }
+        :role_flips => {
+          is_organizer = not is_organizer
+          booth.organizer.send(
+            Server.people.set_role(olga_id, if is_organizer { :organizer } else { :member })
+          )
+        }
+        :account_flips => {
+          is_disabled = not is_disabled
+          booth.organizer.send(Server.people.set_disabled(olga_id, is_disabled))
+        }
+        :ann_withdraws => {
+          offer(ann, any_hours(3, 8, 14))
+          booth.confirm_all()
+          withdraw_offer(ann)
+        }
+      }
+
+      wait(if is_down { 1s } else { 30s })
+      is_told = not since.outgoing_calls("MAIL olga@example.com").is_empty()
+      may_be_told = is_organizer and not is_disabled
+      expect may_be_told or not is_told
+      if event is :ann_withdraws and not is_down { expect is_told == may_be_told }
+    }
+  })
+}
+
 type Relay = up | slow | down
 type Minutes = Int where 0 <= it <= 15
 
