@@ -48,6 +48,6 @@ The rules:
 - A job can't be renamed to a removed job's name while an offer that isn't withdrawn rules out the removed one. If it has been, an old form that rules out the removed job rules out the renamed one.
 - Lowering a need cancels nobody. The plan shows them as spare. Shortening a day clears the needs of the hours that are cut.
 - Members get an email when an organizer confirms or cancels a shift, asks them to stay or withdraws their offer. Their own yes sends none. Organizers get one when confirmed hours are withdrawn.
-- Someone's news reaches them in order. If their last email hasn't gone yet, the next begins with its news, so they may read that twice.
+- Someone's news reaches them in order. If their last email hasn't gone yet, the next begins with its news, so they may read that twice. An organizer who is made a member meanwhile gets only the news that's about themselves, unless the relay already has the email.
 - Removing a day deletes its offers and shifts, and emails whoever still expected to come.
 - Disabling an account withdraws all of its offers. The hours that were worked stay on the roster.

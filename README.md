@@ -38,6 +38,7 @@ Those proofs are about what's saved, and not about what a screen or an email say
 - The proposals, on drawn days that include people with several offers. The planner is a search, and may miss the best plan. In the tests it covers at least 97% of days that can only just be covered, with up to 60 offers.
 - That the gaps are exact and the best suggestions come first, on drawn days against a plain model.
 - That members can't see each other's offers or requests, and that an organizer who has left can't use their old screen. The compiler does check that only src/access.stet and the rules can look inside an offer. The leak tests try every query and mutation, but don't compare the mail.
+- That only organizers are told about other people, and that a disabled account gets no news, even if a role or an account changes while a letter is waiting.
 - That each person's news arrives in order, against a mail relay that's slow or down. test/mail_order.py uses a real relay, to show that a letter waits for one that's already on its way.
 - The fair's clock, the rest of the mail and every screen.
 

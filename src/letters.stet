@@ -13,7 +13,8 @@ import ./mail_settings { Mailer }
 import ./roles { Role }
 import ./state { database, State }
 
-data Letter { user_id: Text, text: Text }
+// `own_news` has the parts of `text` that are about nobody else.
+data Letter { user_id: Text, text: Text, own_news: List<Text> = [] }
 
 Letter is Json { is_saved = true }
 
@@ -24,22 +25,42 @@ Letters is jobs.Queue {
   Value = Letter
 }
 
-// Each letter is retried by itself, so an old one could arrive after one that says the opposite.
-// So a letter takes the place of any that's still waiting, and begins with its news.
 pub fn tell(edit tx: Tx, user_id: Str, text: Str) {
-  var news = List<Text>()
-  while Letters {}.first_for(tx, user_id) is some(waiting) {
-    news.push(waiting.value.text)
-    Letters {}.cancel(edit tx, waiting)
-  }
-
-  news.push(text)
-  Letters {}.add(edit tx, user_id, Letter { user_id, text: news.join("\n\n") })
+  queue(edit tx, Letter { user_id, text, own_news: [text] })
 }
 
 pub fn tell_organizers(edit tx: Tx, text: Str) {
   organizers = tx.members.list().items.filter(member => member.role >= Role.organizer.rank())
-  for organizer in organizers { tell(edit tx, organizer.id, text) }
+  for organizer in organizers { queue(edit tx, Letter { user_id: organizer.id, text }) }
+}
+
+// For someone who is no longer an organizer, and may still have a letter waiting.
+pub fn drop_news_of_others(edit tx: Tx, user_id: Str) {
+  own_news = take_waiting(edit tx, user_id).flat_map(it => copy it.own_news)
+  if not own_news.is_empty() {
+    queue(edit tx, Letter { user_id, text: own_news.join("\n\n"), own_news })
+  }
+}
+
+// Each letter is retried by itself, so an old one could arrive after one that says the opposite.
+// So a letter takes the place of any that's still waiting, and begins with its news.
+fn queue(edit tx: Tx, letter: Letter) {
+  merged = take_waiting(edit tx, letter.user_id) + [letter]
+  Letters {}.add(edit tx, letter.user_id, Letter {
+    user_id: letter.user_id,
+    text: merged.map(it => copy it.text).join("\n\n"),
+    own_news: merged.flat_map(it => copy it.own_news),
+  })
+}
+
+fn take_waiting(edit tx: Tx, user_id: Str) -> List<Letter> {
+  var taken = List<Letter>()
+  while Letters {}.first_for(tx, user_id) is some(waiting) {
+    taken.push(waiting.value)
+    Letters {}.cancel(edit tx, waiting)
+  }
+
+  taken
 }
 
 pub fn describe(db: State, date: time.Date, shift: Shift) -> Text {

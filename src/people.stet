@@ -10,6 +10,7 @@ import server/password_reset
 import ./account
 import ./account { UserName }
 import ./account_mail
+import ./letters
 import ./offers
 import ./roles
 import ./roles { Role }
@@ -64,7 +65,7 @@ Invitation is backend.Change {
   fn save(self, staff: Staff, edit db: State, edit tx: Tx) {
     if @role is not :member { roles.check_at_least(staff.role, :admin) }
     member = password_reset.invite(edit tx, @email, members.as_staff(staff), database)
-    members.set_role(edit tx, member.id, @role.rank(), members.as_staff(staff), database)
+    give_role(staff, edit tx, member.id, @role)
     db.names.put(member.id, @name)
   }
 }
@@ -77,7 +78,12 @@ export mutation withdraw(staff: Staff, edit db: State, edit tx: Tx, id: Text) {
 
 export mutation set_role(staff: Staff, edit _db: State, edit tx: Tx, id: Text, role: Role) {
   roles.check_at_least(staff.role, :admin)
+  give_role(staff, edit tx, id, role)
+}
+
+fn give_role(staff: Staff, edit tx: Tx, id: Str, role: Role) {
   members.set_role(edit tx, id, role.rank(), members.as_staff(staff), database)
+  if role.rank() < Role.organizer.rank() { letters.drop_news_of_others(edit tx, id) }
 }
 
 // For someone who has left. They're signed out and can't sign in, and their offers are withdrawn.
