@@ -1,17 +1,12 @@
 # Notes
 
 ## Open questions
-- **Does a job that's ruled out in one offer go for that person's others?** We say no, since they may avoid the grill only in the heat of the afternoon. So they can be asked to grill next to their other offer.
-- **May one offer become more than one shift?** We say yes. "Any three hours" may be two at the grill and then one washing up. The app only proposes such shifts back to back.
-- **May a volunteer withdraw after a shift is confirmed?** We say yes, since they won't come either way. The hours still to come open up again, and the organizers are told.
-- **Does saying yes to staying longer need a second confirmation?** We say no. The organizer asked for just those hours, so a yes extends the offer and confirms them.
-- **Who may join?** Anyone who has the address and confirms their email. A member sees nothing about anyone else. To make it invitation only, change share/joining.stet.
-- **May an offer begin in an hour that's over?** We say yes, as long as it has an hour still to come. Otherwise a form that's sent a minute late would be refused, and so would any change to an offer that's under way. Nobody is given the hours that are over.
+- **Should an hour stay worked if the time zone is then corrected to before it?** We say no, since by the right clock it hadn't happened yet. It stays on the roster, but a cancel or a withdrawal can then remove it. We could instead keep every hour that has ever been over.
 
 ## Rules that always hold
 Who may see and do what:
-- A visitor can only join, sign in or reset a password.
-- A member sees the days, the jobs and how many people are still needed, and their own offers and shifts. They make, change and withdraw their own offers, and answer requests to stay longer.
+- A visitor can only join, sign in or reset a password. Anyone who has the address and confirms their email may join.
+- A member sees the days, the jobs and how many people are still needed, and their own offers and shifts. They make, change and withdraw their own offers, and answer requests to stay longer. They see nothing about anyone else.
 - An organizer can do that too. They also set up the booth, see every offer and shift, confirm and cancel shifts, ask people to stay longer, withdraw an offer for someone, and invite or disable members.
 - An admin is an organizer who also gives out roles.
 
@@ -32,8 +27,11 @@ The rules:
 - Only an organizer can change the booth, its days, its jobs or what they need.
 
 ## Other rules
-- Everything is planned in whole hours, by the clock at the fair, so correcting the time zone changes which hours count as worked. No shift runs past midnight.
-- An hour that's over can't be proposed, confirmed or asked for, and an offer needs at least one that isn't.
+- Everything is planned in whole hours, by the clock at the fair. No shift runs past midnight.
+- An hour that's over can't be proposed, confirmed or asked for, and an offer needs at least one that isn't. It may begin in one that is.
+- One offer may become several shifts, such as two hours at the grill and then one washing up. The app only proposes those back to back.
+- A job that's ruled out in one offer isn't ruled out in that person's others.
+- A volunteer may withdraw after a shift is confirmed. The hours still to come open up again.
 - A withdrawn offer keeps the hours that were worked. Nobody is proposed or asked for those again, even if correcting the time zone brings them back.
 - Making an offer deletes all but the newest ten of that member's withdrawn offers that had no hours worked. An old screen is then told that the offer is no longer there.
 - Canceling a shift that's under way keeps its hours that are over, and they still count toward the offer. A cancel that arrives once the whole shift is over is refused.
@@ -42,6 +40,7 @@ The rules:
 - Confirming one proposal leaves the others alone, unless changing them covers more hours. Confirming several saves all of them or none.
 - A suggestion adds at most two hours, next to one offer's shifts, or next to the offer if it has none. It's never for a job that this offer rules out. Nor is it for hours that the person said no to under any offer of theirs that still stands.
 - Asking someone for extra hours also confirms their proposed shifts. An offer has one open request at a time. It's hidden while its hours are covered or over, or couldn't be suggested, and a new request replaces a hidden one.
+- A yes to staying longer extends the offer and confirms those hours, with no second confirmation.
 - An answer is refused if the volunteer's shifts have changed since their screen showed the request. They can answer again.
 - A removed job shows nowhere, and can't be unticked. One that's added with its name is ruled out by every offer that ruled it out, even one that was changed or sent while it was gone. Names compare as they do for duplicates, so " grill" is Grill.
 - A job that's added again goes last in the list, without its needs or its requests. An old screen that showed it can be used again.
