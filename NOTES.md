@@ -1,13 +1,13 @@
 # Notes
 
 ## Open questions
-- **Should an hour stay worked if the time zone is then corrected to before it?** We say no, since by the right clock it hadn't happened yet. It stays on the roster, but a cancel or a withdrawal can then remove it. We could instead keep every hour that has ever been over.
+- **Should one move reach across two of a person's offers?** We say no, since the ticket speaks of one shift and one offer. If Ann offered 8 to 10 and 10 to 12 separately, a gap from 9 to 11 suggests her once, for 9 to 10, and for 10 to 11 after that move. We could instead move both hours at one press.
 
 ## Rules that always hold
 Who may see and do what:
 - A visitor can only join, sign in or reset a password. Anyone who has the address and confirms their email may join.
-- A member sees the days, the jobs and how many people are still needed, and their own offers and shifts. They make, change and withdraw their own offers, and answer requests to stay longer. They see nothing about anyone else.
-- An organizer can do that too. They also set up the booth, see every offer and shift, confirm and cancel shifts, ask people to stay longer, withdraw an offer for someone, and invite or disable members.
+- A member sees the days, the jobs, their minimums and how many people are still needed, and their own offers and shifts. They make, change and withdraw their own offers, and answer requests to stay longer. They see nothing about anyone else.
+- An organizer can do that too. They also set up the booth, see every offer and shift, confirm and cancel shifts, move people between jobs, ask people to stay longer, withdraw an offer for someone, and invite or disable members.
 - An admin is an organizer who also gives out roles.
 
 The rules:
@@ -22,6 +22,9 @@ The rules:
 - Only an organizer can confirm a shift, or ask for the hours that a volunteer's yes confirms.
 - A withdrawn offer stays withdrawn, and can't be confirmed, even from an old screen.
 - Nobody is confirmed for a job that already has all the people it needs.
+- Nobody is proposed for a job that has its minimum without them, in an hour when the plan leaves another job that their offer allows below its minimum.
+- A move never takes a job below its minimum of confirmed people, and never changes when anyone works, even from an old screen.
+- Only an organizer sets a minimum or moves someone, and a move is never to a job that was ruled out, or under a withdrawn offer.
 - No email tells a member about anyone else, and a disabled account gets no news.
 - Every offer is for a day when the booth is open. A job can't be removed, nor a day shortened, from under a confirmed shift.
 - Only an organizer can change the booth, its days, its jobs or what they need.
@@ -29,6 +32,7 @@ The rules:
 ## Other rules
 - Everything is planned in whole hours, by the clock at the fair. No shift runs past midnight.
 - An hour that's over can't be proposed, confirmed or asked for, and an offer needs at least one that isn't. It may begin in one that is.
+- If the time zone is corrected to before an hour that was worked, that hour is no longer over. It stays on the roster, but a cancel, a withdrawal or a move can then change it.
 - One offer may become several shifts, such as two hours at the grill and then one washing up. The app only proposes those back to back.
 - A job that's ruled out in one offer isn't ruled out in that person's others.
 - A volunteer may withdraw after a shift is confirmed. The hours still to come open up again.
@@ -37,13 +41,23 @@ The rules:
 - Canceling a shift that's under way keeps its hours that are over, and they still count toward the offer. A cancel that arrives once the whole shift is over is refused.
 - Once a shift is over, an organizer can remove it with "Didn't come". That asks first, and can't be undone. Its hours go back on offer, unless the offer has been withdrawn, and the question says which.
 - A member sees a shift only once it's confirmed. They can't narrow an offer so that it no longer fits.
-- Confirming one proposal leaves the others alone, unless changing them covers more hours. Confirming several saves all of them or none.
-- A suggestion adds at most two hours, next to one offer's shifts, or next to the offer if it has none. It's never for a job that this offer rules out. Nor is it for hours that the person said no to under any offer of theirs that still stands.
+- Each job has a minimum, "Can't run with fewer than", from 0 to 99 people. It starts at 0, also for a job that's added again, and applies to every day. In an hour that needs fewer people, that need is the minimum. Hours that are over are never below it.
+- Changing a minimum moves no confirmed shift, and a minimum never blocks confirming, canceling or withdrawing.
+- Proposals first fill as many places up to the minimums as they can, counting confirmed people. Then they cover the most hours, and then make the fewest shifts. Planning 300 offers takes under a second.
+- Confirming one proposal leaves the others alone, unless changing them fills more places up to the minimums, or as many and more hours. So does a move. Confirming several saves all of them or none.
+- Once any job has a minimum, the plan totals the hours of work missing from the minimums, counting confirmed and proposed people. Its chart sets those hours apart by more than color.
+- A gap ends where the number of people missing changes, or the number missing from the minimum. Gaps below the minimum come first, earliest first, and say "Can't run" and that number. If there's one, the gaps are listed even on a day with no offers.
+- "Where help is needed" marks the hours in which confirmed people don't meet a minimum, and names those jobs.
+- A gap below the minimum suggests up to three people to move, ahead of those who could stay longer. Someone can be moved for hours in which they're confirmed for one other job, if it still has its minimum of confirmed people without them. Their offer has to stand, and allow the gap's job.
+- Each person is suggested for their longest such stretch within the gap, the earliest on a tie. The longest is listed first, and then they go by name, whatever its case or accents.
+- A move takes effect at once, without asking the volunteer. The rest of the shift stays, and so do their offer and any request to stay longer. They get one email that names both jobs, the hours and the day.
+- A move is refused whole, with the reason, if they can no longer be moved from that job for all those hours, their offer has changed, one of the hours is over, or confirmed people now meet the gap's minimum in one.
+- A suggestion to stay longer adds at most two hours, next to one offer's shifts, or next to the offer if it has none. It's never for a job that this offer rules out. Nor is it for hours that the person said no to under any offer of theirs that still stands.
 - Asking someone for extra hours also confirms their proposed shifts. An offer has one open request at a time. It's hidden while its hours are covered or over, or couldn't be suggested, and a new request replaces a hidden one.
 - A yes to staying longer extends the offer and confirms those hours, with no second confirmation.
 - An answer is refused if the volunteer's shifts have changed since their screen showed the request. They can answer again.
 - A removed job shows nowhere, and can't be unticked. One that's added with its name is ruled out by every offer that ruled it out, even one that was changed or sent while it was gone. Names compare as they do for duplicates, so " grill" is Grill.
-- A job that's added again goes last in the list, without its needs or its requests. An old screen that showed it can be used again.
+- A job that's added again goes last in the list, without its needs, its minimum or its requests. An old screen that showed it can be used again.
 - A job can't be renamed to a removed job's name while an offer that isn't withdrawn rules out the removed one. If it has been, an old form that rules out the removed job rules out the renamed one.
 - Lowering a need cancels nobody. The plan shows them as spare. Shortening a day clears the needs of the hours that are cut.
 - Members get an email when an organizer confirms or cancels a shift, asks them to stay or withdraws their offer. Their own yes sends none. Organizers get one when confirmed hours are withdrawn.
