@@ -52,8 +52,13 @@ pub fn TestBooth.remove_job(self, id: Str) {
 }
 
 pub fn TestBooth.rename_job(self, id: Str, name: Str) {
-  was = JobDetails { name: @job(id).name, duties: @job(id).duties }
+  was = @job(id).details()
   _ = @organizer.send(Server.jobs.change(id, Edit.of(was, JobDetails { ..was, name })))
+}
+
+pub fn TestBooth.set_minimum(self, id: Str, minimum: Int) {
+  was = @job(id).details()
+  _ = @organizer.send(Server.jobs.change(id, Edit.of(was, JobDetails { ..was, minimum })))
 }
 
 fn TestBooth.job(self, id: Str) -> Job { @all_jobs().first_where(it => it.id == id) else never }

@@ -15,7 +15,7 @@ pub fn all(db: State) -> List<Job> {
 }
 
 fn shown(id: Str, saved: SavedJob) -> Job {
-  Job { id, name: saved.name, duties: saved.duties, hue: saved.hue }
+  Job { id, name: saved.name, duties: saved.duties, hue: saved.hue, minimum: saved.minimum }
 }
 
 pub fn find(db: State, id: Str) -> Job {
@@ -61,6 +61,7 @@ export mutation add(_: Staff, edit db: State, edit tx: Tx, details: JobDetails) 
     duties: details.duties,
     hue: least_used_hue(db),
     position,
+    minimum: details.minimum,
   })
 
   id
@@ -73,7 +74,7 @@ export mutation change(
   change: Edit<JobDetails>,
 ) -> JobDetails {
   job = find(db, id)
-  details = change.over(JobDetails { name: job.name, duties: job.duties })
+  details = change.over(job.details())
   name_key = unicode.name_key(details.name)
   if named(db, name_key) is some(other) and other.id != id {
     fail calls.invalid(name_is_taken, field: "name")
@@ -86,7 +87,10 @@ export mutation change(
     )
   }
 
-  _ = db.jobs.update(id, saved => { (saved.name, saved.duties) = (details.name, details.duties) })
+  _ = db.jobs.update(id, saved => {
+    (saved.name, saved.duties, saved.minimum) = (details.name, details.duties, details.minimum)
+  })
+
   details
 }
 

@@ -2,7 +2,7 @@ import test_tabs { css }
 import server/scenarios { anonymous, becomes_true, kill, start }
 import ../share/terms { any_hours, shift }
 import ./account { joined, signed_in }
-import ./club { change_offer, first_offer, offer, open_booth, saturday, withdraw_offer }
+import ./club { TestBooth, change_offer, first_offer, offer, open_booth, saturday, withdraw_offer }
 import ./main { play }
 import ./fair
 
@@ -58,6 +58,64 @@ test "an organizer describes a new booth, and adds, edits and removes jobs"
     expect tab.has_text(css("dialog"), "under the same name, it stays ruled out")
     tab.click("Remove")
     expect tab.texts(css(".jobs .badge")) == ["Syrup"]
+  })
+}
+
+// ## Minimums
+
+fn minimums(booth: TestBooth) -> List<Int> { booth.all_jobs().map(job => Int(job.minimum)) }
+
+test "an organizer gives a job a minimum of up to 99" with scenarios, test_tabs {
+  play(() => {
+    booth = open_booth()
+    tab = booth.organizer.open_tab("/setup")
+    tab.click("Edit Till")
+    expect tab.value("Can't run with fewer than") == "0"
+    tab.type("Can't run with fewer than", "100")
+    tab.click("Save")
+    expect tab.has_text(css("dialog"), "Enter a number of people from 0 to 99.")
+    tab.type("Can't run with fewer than", "99")
+    tab.click("Save")
+    expect minimums(booth) == [0, 99]
+
+    tab.click("Add a job")
+    tab.type("Job", "Syrup")
+    tab.type("Can't run with fewer than", "1")
+    tab.click("Add")
+    expect tab.texts(css(".minimum"))
+      == ["Can't run with fewer than 99 people", "Can't run with fewer than 1 person"]
+  })
+}
+
+test "the server refuses a minimum that's out of range, or that a member sends" with scenarios {
+  play(() => {
+    (booth, ann) = (open_booth(), joined("Ann"))
+    (sender, minimum, status, saved) = each(
+      (copy booth.organizer, 99, 200, 99),
+      (copy booth.organizer, 100, 400, 0),
+      (copy booth.organizer, -1, 400, 0),
+      (ann, 1, 403, 0),
+    )
+
+    was = `{"name": "Till", "duties": "", "minimum": 0}`
+    now = was.replace("0", "{minimum}")
+    body = "\{\"id\": \"{booth.till}\", \"change\": \{\"was\": {was}, \"now\": {now}}}"
+    expect sender.post("/_calls/jobs/change", body).status() == status
+    expect minimums(booth) == [0, saved]
+  })
+}
+
+test "a minimum outlasts a new name and a restart, but not the job's removal" with scenarios {
+  play(() => {
+    booth = open_booth()
+    booth.set_minimum(booth.till, 1)
+    booth.rename_job(booth.till, "Cashier")
+    kill()
+    start([])
+    expect minimums(booth) == [0, 1]
+    booth.remove_job(booth.till)
+    _ = booth.add_job("Cashier")
+    expect minimums(booth) == [0, 0]
   })
 }
 

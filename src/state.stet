@@ -10,7 +10,7 @@ import server/private_rows { Private }
 import server/saved_state
 import server/store
 import ../share/booth { Booth, Hue, JobName, Note }
-import ../share/headcounts { Headcounts }
+import ../share/headcounts { Headcount, Headcounts }
 import ../share/hours { Span }
 import ../share/terms { Shift, with_shift }
 import ./fair
@@ -25,7 +25,13 @@ pub type UserName = Text
 pub const most_spent_offers = 10
 
 // Jobs are listed by `position`, and then by id.
-pub data SavedJob { name: JobName, duties: Note = "", hue: Hue = 1, position: Int = 0 }
+pub data SavedJob {
+  name: JobName,
+  duties: Note = "",
+  hue: Hue = 1,
+  position: Int = 0,
+  minimum: Headcount = 0,
+}
 
 pub data SavedDay { open: Span, needs: Headcounts }
 

@@ -39,7 +39,7 @@ test "only an organizer can set someone else's name" {
 }
 
 test "only an organizer can set up the booth" {
-  grill = SavedJob { name: "Griddle" }
+  grill = each(SavedJob { name: "Griddle" }, SavedJob { name: "Grill", minimum: 1 })
   booth = Booth { name: "Ann's", directions: "", time_zone: "UTC" }
   expect broken_by("olga", db => db.jobs.put("grill", grill)) is none
   expect broken_by("ann", db => db.jobs.put("grill", grill)) is not none

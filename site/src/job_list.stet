@@ -52,7 +52,13 @@ view JobRow(job: Job) {
   var is_editing = false
 
   <li>
-    <div><JobBadge job={job}/><small>{job.duties}</small></div>
+    <div>
+      <JobBadge job={job}/>
+      <small>{job.duties}</small>
+      if job.minimum > 0 {
+        <small class="minimum">"Can't run with fewer than {job.minimum.with_noun("person", "people")}"</small>
+      }
+    </div>
     <button class="ghost small" aria-label="Edit {job.name}" on.click={@is_editing = true}>
       "Edit"
     </button>
@@ -88,13 +94,14 @@ view NewJobDialog(on.close) {
       <h2>"New job"</h2>
       <Field label="Job" name="name" required/>
       <Field label="What it involves" name="duties"/>
+      <Field label="Can't run with fewer than" name="minimum" inputmode="numeric" value="0" required/>
       <DialogButtons accept="Add" on.cancel={on.close()}/>
     </form>
   </dialog.Dialog>
 }
 
 view JobEditor(job: Job, on.close) {
-  var draft = Draft.of(JobDetails { name: job.name, duties: job.duties })
+  var draft = Draft.of(job.details())
 
   <dialog.Dialog aria-label="Edit the job" on.close={on.close()}>
     <form
@@ -108,6 +115,7 @@ view JobEditor(job: Job, on.close) {
       <h2>"Edit the job"</h2>
       <Field label="Job" value={edit @draft.name} required/>
       <Field label="What it involves" value={edit @draft.duties}/>
+      <Field label="Can't run with fewer than" inputmode="numeric" value={edit @draft.minimum} required/>
       <DialogButtons accept="Save" on.cancel={on.close()}/>
     </form>
   </dialog.Dialog>
