@@ -77,6 +77,11 @@ pub fn Headcounts.between(self, from: Int, to: Int) -> Headcounts {
   @map((_, hour, people) => if from <= hour < to { people } else { 0 })
 }
 
+// Returns the counts, with none above its job's limit. A job that isn't listed has a limit of 0.
+pub fn Headcounts.capped(self, limits: Map<Text, Headcount>) -> Headcounts {
+  @map((job_id, _, people) => min(people, limits.get(job_id) else 0))
+}
+
 fn Headcounts.map(self, change: fn(Str, Int, Int) -> Int) -> Headcounts {
   claim every job_id: Text {
     every hour in 0..24 {

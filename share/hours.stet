@@ -29,6 +29,18 @@ pub fn Span.stretched_over(self, other: Span) -> Span {
   Span { from: min(@from, other.from), to: max(@to, other.to) }
 }
 
+// Returns each unbroken stretch of its hours that pass the test, the earliest first.
+pub fn Span.stretches(self, passes: fn(Int) -> Bool) -> List<Span> {
+  var found = List<Span>(), from = Int(@from)
+  for hour in @from..=@to {
+    if hour < @to and passes(hour) { continue }
+    if span_between(from, hour) is some(stretch) { found.push(stretch) }
+    from = hour + 1
+  }
+
+  found
+}
+
 // The rules are written with `contains` and `overlaps`, so this says what they mean hour by hour.
 pub proof fn spans_compare_by_their_hours(a: Span, b: Span) {
   claim a.contains(b) == every hour in 0..24 {

@@ -64,6 +64,17 @@ fieldset > .row { --gap: 0.5rem 1.5rem }
 .need.none { background: none; color: var(--muted-foreground); font-weight: 400 }
 table .badge { margin-inline: 0 }
 
+.alarm {
+  display: inline-block;
+  align-self: center;
+  width: 13px;
+  border-radius: 2px;
+  background: var(--destructive);
+  color: var(--background);
+  font: 800 11px / 13px var(--font-sans);
+  text-align: center;
+}
+
 .plan { gap: 1.75rem }
 
 /* The plan's charts. timeline.stet says how they're put together. */

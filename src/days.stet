@@ -17,8 +17,10 @@ pub data Day {
   key date: time.Date,
   open: Span,
   needs: Headcounts,
-  first_open_hour: Hour,    // The hours before this are over.
-  open_places: Headcounts,  // Those in the hours to come that nobody is confirmed for.
+  first_open_hour: Hour,     // The hours before this are over.
+  open_places: Headcounts,   // Those in the hours to come that nobody is confirmed for.
+  minimums: Headcounts,      // Each job's minimum, or its need in an hour that needs fewer.
+  vital_places: Headcounts,  // The open places that a job can't run without.
 }
 
 // Whether the booth is open for the whole shift, and has a place for it that's still to come.
@@ -49,8 +51,11 @@ pub fn describe(db: State, date: time.Date, now: Moment) -> Day {
 
   SavedDay { open, needs } = find(db, date)
   first_open_hour = fair.first_open_hour(db, date, now)
-  open_places = needs.left_after(access.confirmed_shifts(db, date)).between(first_open_hour, 24)
-  Day { date, open, needs, first_open_hour, open_places }
+  confirmed = access.confirmed_shifts(db, date)
+  open_places = needs.left_after(confirmed).between(first_open_hour, 24)
+  minimums = needs.capped(Map.of(jobs.all(db), job => (copy job.id, job.minimum)))
+  vital_places = minimums.left_after(confirmed).between(first_open_hour, 24)
+  Day { date, open, needs, first_open_hour, open_places, minimums, vital_places }
 }
 
 pub fn check_open(day: SavedDay, span: Span) {

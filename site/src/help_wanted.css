@@ -1,5 +1,5 @@
 ol { display: flex; gap: 0.35rem; margin: 0; padding: 0; list-style: none; overflow-x: auto }
-li { display: flex; flex: 1; flex-direction: column; justify-content: end; max-width: 4rem; text-align: center }
+li { position: relative; display: flex; flex: 1; flex-direction: column; justify-content: end; max-width: 4rem; text-align: center }
 b { margin-bottom: 2px; font-size: 0.85rem }
 
 .pancake { height: 8px; margin-inline: 10%; border-top: 3px solid #d9933a; border-radius: 5px; background: #f6cf86 }
@@ -8,3 +8,6 @@ b { margin-bottom: 2px; font-size: 0.85rem }
 
 /* The line above each hour is its plate. */
 small { padding-top: 0.2rem; border-top: 3px solid #8fb8d8; border-radius: 2px; color: var(--muted-foreground) }
+
+.vital { color: var(--destructive) }
+li.vital small { border-color: currentColor; color: inherit; font-weight: 600 }

@@ -4,6 +4,7 @@ import ../../share/booth { Job }
 import ../../share/wording
 import ../../src/days { Day }
 import ./offer_forms { NewOfferDialog }
+import ./parts { Alarm }
 
 // A taller stack wouldn't fit, and the number above it says the rest.
 const tallest_stack = 12
@@ -35,6 +36,15 @@ pub view HelpWanted(day: Day, all_jobs: [Job]) {
         <HourStack day={day} all_jobs={all_jobs} hour={hour}/>
       }
     </ol>
+    for job in all_jobs {
+      stretches = day.open.stretches(hour => day.vital_places.at(job.id, hour) > 0)
+      if not stretches.is_empty() {
+        <p class="vital">
+          <Alarm/>
+          " {job.name} can't run from {stretches.map(it => wording.span(it)).join(" or ")} without more help."
+        </p>
+      }
+    }
   </article>
   if @is_offering {
     <NewOfferDialog day={day} all_jobs={all_jobs} on.close={@is_offering = false}/>
@@ -45,11 +55,17 @@ view HourStack(day: Day, all_jobs: [Job], hour: Int) {
   live wanted = all_jobs.filter(job => day.open_places.at(job.id, hour) > 0)
   live people = @wanted.sum(job => day.open_places.at(job.id, hour))
   live detail = @wanted.map(job => "{day.open_places.at(job.id, hour)} for {job.name}").join(", ")
+  live stopped = all_jobs.filter(job => day.vital_places.at(job.id, hour) > 0)
 
   <li
+    class.vital={not @stopped.is_empty()}
     tabindex={if @people > 0 { "0" }}
     data-tip={if @people > 0 { markup.attribute_text(@detail) }}
   >
+    if not @stopped.is_empty() {
+      <Alarm/>
+      <span class="sr-only">"{@stopped.map(job => Text(job.name)).join(" and ")} can't run. "</span>
+    }
     <b>
       {if @people > 0 { "{@people}" } else { "✓" }}
     </b>

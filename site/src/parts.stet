@@ -4,6 +4,9 @@ import ../../share/wording
 
 pub view JobBadge(job: Job) { <span class="badge hue-{job.hue}">{job.name}</span> }
 
+// Marks a place that a job can't run without. The words beside it have to say so too.
+pub view Alarm() { <i class="alarm" aria-hidden="true">"!"</i> }
+
 pub view DialogButtons(accept: Str, on.cancel) {
   <footer>
     <button type="button" on.click={on.cancel()}>"Cancel"</button>

@@ -1,0 +1,71 @@
+// Scenes in which a job can't run with fewer than its minimum.
+import test_tabs { css }
+import server/scenarios { TestClient, becomes_true }
+import ../share/terms { any_hours, shift }
+import ./account { joined }
+import ./club { TestBooth, offer, open_booth, skip_to_saturday, sunday }
+import ./days
+import ./main { play }
+
+with scenarios
+
+// The grill's minimum is 2. It needs three people at 8, two at 9 and one at 10, and has two, one
+// and one.
+fn thinning_grill() -> TestBooth {
+  booth = open_booth()
+  booth.set_minimum(booth.grill, 2)
+  for (hour, people) in [(8, 3), (9, 2), (10, 1)] {
+    booth.need(booth.grill, hour, hour + 1, people)
+  }
+
+  offer(joined("Ann"), any_hours(3, 8, 11))
+  offer(joined("Bo"), any_hours(1, 8, 9))
+  booth.confirm_all()
+  booth
+}
+
+test "a member sees just the hours in which a job can't run, and no names" with test_tabs {
+  play(() => {
+    (_, cy) = (thinning_grill(), joined("Cy"))
+    tab = cy.open_tab("/")
+    expect tab.texts(css("li.vital small")) == ["9a"] and tab.count(css("li .alarm")) == 1
+    expect tab.texts(css("p.vital")) == ["! Grill can't run from 9 am to 10 am without more help."]
+    expect not tab.screen().words().list().any(word => word == "Ann" or word == "Bo")
+  })
+}
+
+test "an hour is marked until someone is confirmed for it, or it's over" with test_tabs {
+  play(() => {
+    (booth, ann) = (open_booth(), joined("Ann"))
+    booth.need(booth.grill, 8, 9, 1)
+    booth.need(booth.till, 8, 14, 2)
+    offer(ann, any_hours(2, 10, 12))
+    tab = ann.open_tab("/")
+    expect tab.count(css(".vital")) == 0
+
+    booth.set_minimum(booth.grill, 5)
+    booth.set_minimum(booth.till, 1)
+    expect becomes_true(15s, () => tab.count(css("li.vital")) == 6)
+    booth.confirm_all()
+    tab.reload()
+    expect tab.texts(css("p.vital")) == [
+      "! Grill can't run from 8 am to 9 am without more help.",
+      "! Till can't run from 8 am to 10 am or noon to 2 pm without more help.",
+    ]
+
+    skip_to_saturday(10)
+    left = "! Till can't run from noon to 2 pm without more help."
+    expect becomes_true(15s, () => tab.texts(css("p.vital")) == [left])
+    expect tab.texts(css("li.vital small")) == ["12p", "1p"]
+  })
+}
+
+test "a minimum applies to every day" {
+  play(() => {
+    booth = open_booth()
+    booth.need(booth.till, 8, 11, 3)
+    booth.organizer.send(Server.days.add(sunday, booth.day().open, booth.day().date))
+    booth.set_minimum(booth.till, 2)
+    expect booth.organizer.send(Server.days.list()).map(day => day.vital_places.total()) == [6, 6]
+  })
+}
