@@ -46,6 +46,13 @@ pub fn Headcounts.add(edit self, shift: Shift, people: Int) {
 // The sum over every job and hour, which is a number of hours of work.
 pub fn Headcounts.total(self) -> Int { @by_job.values().sum(hourly => hourly.sum()) }
 
+// The same sum, but a count that's below 0 doesn't make up for the others.
+pub fn Headcounts.total_above_zero(self) -> Int {
+  var total = 0
+  for _, hourly in @by_job { total += hourly.sum(people => max(0, people)) }
+  total
+}
+
 // Whether there's a place in every hour of the shift.
 pub fn Headcounts.has_room_for(self, shift: Shift) -> Bool {
   claim result == every hour in shift.span.from..shift.span.to { @at(shift.job_id, hour) > 0 }

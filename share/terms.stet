@@ -66,6 +66,11 @@ pub fn Shift.left_at(self, hour: Int) -> Shift? {
   Shift { ..self, span: try span_between(max(@span.from, hour), @span.to) }
 }
 
+// Returns the parts that are before and after the span.
+pub fn Shift.around(self, span: Span) -> List<Shift> {
+  [@before(span.from), @left_at(span.to)].filter_map(part => part)
+}
+
 pub spec fn Shift.fills(self, job_id: Str, hour: Int) -> Bool {
   @job_id == job_id and @span.has(hour)
 }
@@ -120,6 +125,11 @@ pub fn with_shift(shifts: [Shift], added: Shift) -> List<Shift> {
 
   others.push(joined)
   others
+}
+
+// Gives some of one person's hours to another job. The rest stay as they are.
+pub fn reassigned(shifts: [Shift], to: Shift) -> List<Shift> {
+  with_shift(shifts.flat_map(shift => shift.around(to.span)), to)
 }
 
 // Whether each of a shift's hours is in `added` or in one of the `shifts`, at the same job.

@@ -1,13 +1,77 @@
 // Scenes in which a job can't run with fewer than its minimum.
 import test_tabs { css }
-import server/scenarios { TestClient, becomes_true }
-import ../share/terms { any_hours, shift }
+import server/scenarios { TestClient, becomes_true, kill, start }
+import ../share/terms { Shift, any_hours, shift }
 import ./account { joined }
-import ./club { TestBooth, offer, open_booth, skip_to_saturday, sunday }
+import ./club { TestBooth, first_offer, offer, open_booth, skip_to_saturday, sunday }
 import ./days
 import ./main { play }
 
 with scenarios
+
+// ## Proposals
+
+// From 8 to 11 the grill needs two people and the till one, and both minimums are 1. Ann and Bo
+// offer those hours, but Bo won't work the till.
+pub fn two_for_three_places() -> (TestBooth, TestClient, TestClient) {
+  (booth, ann, bo) = (open_booth(), joined("Ann"), joined("Bo"))
+  booth.need(booth.grill, 8, 11, 2)
+  booth.need(booth.till, 8, 11, 1)
+  booth.set_minimum(booth.grill, 1)
+  booth.set_minimum(booth.till, 1)
+  offer(ann, any_hours(3, 8, 11))
+  offer(bo, any_hours(3, 8, 11, [booth.till]))
+  (booth, ann, bo)
+}
+
+// Returns the oldest offer's first.
+fn proposed(booth: TestBooth) -> List<Shift> { booth.proposals().map(it => copy it.shift) }
+
+test "the till gets someone before the grill gets a second, until the minimums change" {
+  play(() => {
+    (booth, _, _) = two_for_three_places()
+    expect proposed(booth) == [shift(booth.till, 8, 11), shift(booth.grill, 8, 11)]
+
+    booth.set_minimum(booth.grill, 2)
+    booth.set_minimum(booth.till, 0)
+    kill()
+    start([])
+    expect proposed(booth) == [shift(booth.grill, 8, 11), shift(booth.grill, 8, 11)]
+  })
+}
+
+test "a minimum changes what's proposed, but not what can be confirmed" {
+  play(() => {
+    (booth, ann) = (open_booth(), joined("Ann"))
+    booth.need(booth.grill, 8, 11, 1)
+    booth.need(booth.till, 13, 14, 1)
+    offer(ann, any_hours(3, 8, 14))
+    expect proposed(booth) == [shift(booth.grill, 8, 11)]
+    booth.set_minimum(booth.till, 1)
+    expect proposed(booth) == [shift(booth.till, 13, 14)]
+
+    booth.assign(ann, shift(booth.grill, 8, 11))
+    booth.set_minimum(booth.till, 2)
+    expect first_offer(ann).shifts == [shift(booth.grill, 8, 11)] and proposed(booth).is_empty()
+  })
+}
+
+test "two people are spread over the day, and confirming either leaves the other" {
+  play(() => {
+    booth = open_booth()
+    booth.need(booth.grill, 8, 14, 2)
+    booth.set_minimum(booth.grill, 1)
+    for name in ["Ann", "Bo"] { offer(joined(name), any_hours(3, 8, 14)) }
+    expect proposed(booth).sorted_by(it => it.span.from)
+      == [shift(booth.grill, 8, 11), shift(booth.grill, 11, 14)]
+
+    (proposals, first) = (booth.proposals(), each(0, 1))
+    booth.confirm([proposals[first]])
+    expect booth.proposals() == [proposals[1 - first]]
+  })
+}
+
+// ## What people see
 
 // The grill's minimum is 2. It needs three people at 8, two at 9 and one at 10, and has two, one
 // and one.

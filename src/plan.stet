@@ -76,5 +76,5 @@ fn assignments(db: State, organizer: Staff, day: Day) -> List<Assignment> {
   standing = rows
     .filter(row => not row.offer.is_withdrawn)
     .map(row => requests.candidate(row, rows, draft.proposed.get(row.id) else []).offer)
-  planner.propose(day.open_places, standing)
+  planner.propose(day.open_places, day.vital_places, standing)
 }

@@ -6,33 +6,70 @@
 import random
 import ../share/headcounts { Headcounts }
 import ../share/hours { Span }
-import ../share/terms { Shift, total_hours, with_shift }
+import ../share/terms { Shift, reassigned, total_hours, with_shift }
 import ./assignment { Assignment, trips }
 
 const rounds_per_offer = 150
 const most_rounds = 12_000
 
-// `places` has the places that are still open, after the proposals so far.
-type Search { places: Headcounts, offers: List<Assignment>, dice: random.Rng }
+// `places` has the places that are still open, after the proposals so far, and `vital` has those of
+// them that a job can't run without. That's below 0 where a job could spare someone who is
+// proposed.
+type Search { places: Headcounts, vital: Headcounts, offers: List<Assignment>, dice: random.Rng }
 
-// Fills as many of the open `places` as it can, and returns the offers in the same order. Any
-// proposals that they come with are kept if they still fit, unless changing them covers more.
-pub fn propose(places: Headcounts, offers: [Assignment]) -> List<Assignment> {
-  var search = Search { places, offers, dice: random.new(1) }
+// Fills as many of the `vital` places as it can, and then of all the open `places`, which include
+// those. Returns the offers in the same order. Any proposals that they come with are kept if they
+// still fit, unless changing them fills more.
+pub fn propose(places: Headcounts, vital: Headcounts, offers: [Assignment]) -> List<Assignment> {
+  var search = Search { places, vital, offers, dice: random.new(1) }
   everyone = List.filled_by(offers.size, index => index)
   for index in everyone { search.keep_if_fitting(index) }
   has_earlier_plan = search.offers.any(offer => not offer.proposed.is_empty())
+  has_to_change = has_misplaced(search.offers, vital)
 
   // Those who have the least choice of hours go first.
-  for index in everyone.sorted_by(it => offers[it].terms.window.length()) { search.fill(index) }
+  search.fill(everyone.sorted_by(it => offers[it].terms.window.length()))
+  search.settle(everyone, vital)
 
-  (first_try, (first_hours, _)) = (copy search.offers, search.worth(everyone))
+  (first_try, first) = (copy search.offers, search.worth(everyone))
   for _ in 0..min(offers.size * rounds_per_offer, most_rounds) { search.rework_a_few() }
-  if has_earlier_plan and search.worth(everyone).0 == first_hours {
-    first_try
-  } else {
-    search.offers
+  search.settle(everyone, vital)
+
+  // Fewer shifts are no reason to change an earlier plan, unless it has to change anyway.
+  last = search.worth(everyone)
+  is_better = (last.0, last.1) > (first.0, first.1) or (has_to_change and last > first)
+  if has_earlier_plan and not is_better { first_try } else { search.offers }
+}
+
+// Goes on until nobody is spare at one job while another that they could do can't run.
+fn Search.settle(edit self, everyone: [Int], vital: Headcounts) {
+  while has_misplaced(@offers, vital) { @fill(everyone) }
+}
+
+fn has_misplaced(offers: [Assignment], vital: Headcounts) -> Bool {
+  var left = copy vital
+  for offer in offers {
+    for shift in offer.proposed { left.add(shift, -1) }
   }
+
+  offers.any(offer => find_switch(offer, left) is not none)
+}
+
+// Returns one proposed hour that its job could spare, and the same hour at a job that can't run.
+fn find_switch(offer: Assignment, vital: Headcounts) -> (Shift, Shift)? {
+  for shift in offer.proposed {
+    for hour in shift.span.from..shift.span.to {
+      if vital.at(shift.job_id, hour) >= 0 { continue }
+      for job_id, hourly in vital.by_job {
+        if hourly[hour] > 0 and not offer.terms.ruled_out.has(job_id) {
+          span = Span { from: hour, to: hour + 1 }
+          return (Shift { ..shift, span }, Shift { job_id, span })
+        }
+      }
+    }
+  }
+
+  none
 }
 
 fn Search.keep_if_fitting(edit self, index: Int) {
@@ -46,9 +83,10 @@ fn Search.keep_if_fitting(edit self, index: Int) {
   if still_fits { @give(index, left) }
 }
 
-// More hours covered is better, and after that, fewer and so longer shifts.
-fn Search.worth(self, group: [Int]) -> (Int, Int) {
+// Fewer vital places left is better, then more hours covered, and then fewer and so longer shifts.
+fn Search.worth(self, group: [Int]) -> (Int, Int, Int) {
   (
+    -@vital.total_above_zero(),
     group.sum(index => total_hours(@offers[index].proposed)),
     -group.sum(index => Int(@offers[index].proposed.size)),
   )
@@ -63,7 +101,7 @@ fn Search.rework_a_few(edit self) {
 
   worth_before = @worth(group)
   earlier = group.map(index => @release(index))
-  for index in group { @fill(index) }
+  @fill(group)
   if @worth(group) >= worth_before { return }
 
   for index in group { _ = @release(index) }
@@ -72,19 +110,54 @@ fn Search.rework_a_few(edit self) {
 
 fn Search.give(edit self, index: Int, shifts: [Shift]) {
   for shift in shifts {
-    @places.add(shift, -1)
+    @add_places(shift, -1)
     @offers[index].proposed = with_shift(@offers[index].proposed, shift)
   }
 }
 
 fn Search.release(edit self, index: Int) -> List<Shift> {
   released = replace(edit @offers[index].proposed, [])
-  for shift in released { @places.add(shift, 1) }
+  for shift in released { @add_places(shift, 1) }
   released
 }
 
-fn Search.fill(edit self, index: Int) {
-  while pick_shift(@offers[index], @places, edit @dice) is some(shift) { @give(index, [shift]) }
+fn Search.add_places(edit self, shift: Shift, people: Int) {
+  @places.add(shift, people)
+  @vital.add(shift, people)
+}
+
+// The whole group has a turn at the vital places before any of it takes the others.
+fn Search.fill(edit self, group: [Int]) {
+  if @vital.total_above_zero() > 0 {
+    for index in group {
+      while pick_shift(@offers[index], @vital, edit @dice) is some(shift) { @give(index, [shift]) }
+    }
+  }
+
+  loop {
+    for index in group {
+      while pick_shift(@offers[index], @places, edit @dice) is some(shift) { @give(index, [shift]) }
+    }
+
+    // A switch leaves a place that someone else may be able to fill.
+    if not @switch_jobs(group) { return }
+  }
+}
+
+// Returns whether anyone was switched to a job that couldn't run. Their hours stay the same.
+fn Search.switch_jobs(edit self, group: [Int]) -> Bool {
+  if @vital.total_above_zero() == 0 { return false }
+  var has_switched = false
+  for index in group {
+    while find_switch(@offers[index], @vital) is some((spare, needed)) {
+      @add_places(spare, 1)
+      @add_places(needed, -1)
+      @offers[index].proposed = reassigned(@offers[index].proposed, needed)
+      has_switched = true
+    }
+  }
+
+  has_switched
 }
 
 // Returns a shift that the offer and the places have room for, if there is one. It's usually the
@@ -98,7 +171,7 @@ fn pick_shift(offer: Assignment, places: Headcounts, edit dice: random.Rng) -> S
     if offer.terms.ruled_out.has(job_id) { continue }
     for from in window.from..window.to {
       for to in from + 1..=min(window.to, from + spare_hours) {
-        if hourly[to - 1] == 0 { break }
+        if hourly[to - 1] <= 0 { break }
         span = Span { from, to }
         score = span.length() * 100 + dice.below(150)
         if score > best_score and offer.could_add(span) {

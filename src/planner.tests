@@ -9,8 +9,9 @@ fn offered(terms: Terms, confirmed: List<Shift> = [], proposed: List<Shift> = []
   Assignment { offer_id: "", terms, confirmed, proposed }
 }
 
-fn proposals(places: [Shift], offers: [Assignment]) -> List<List<Shift>> {
-  propose(headcounts.count(places), offers).map(it => it.proposed.sorted_by(one => one.span.from))
+fn proposals(places: [Shift], offers: [Assignment], vital: [Shift] = []) -> List<List<Shift>> {
+  propose(headcounts.count(places), headcounts.count(vital), offers)
+    .map(it => it.proposed.sorted_by(one => one.span.from))
 }
 
 test "a loose offer is trimmed to the hours that are needed" {
@@ -50,6 +51,29 @@ test "hours that are taken by another offer aren't proposed, even if they were b
   expect proposals([shift("till", 8, 12)], [busy_ann]) == [[shift("till", 10, 12)]]
 }
 
+// ## Minimums
+
+test "one hour that a job can't run without comes before three that it can" {
+  ann = offered(any_hours(3, 8, 14), proposed: each([], [shift("grill", 8, 11)]))
+  till = shift("till", 13, 14)
+  expect proposals([shift("grill", 8, 11), till], [ann], vital: [till]) == [[till]]
+}
+
+test "someone works through a quiet stretch to reach two vital hours" {
+  vital = [shift("till", 8, 9), shift("till", 11, 12)]
+  expect proposals(vital + [shift("grill", 6, 14)], [offered(any_hours(4, 6, 14))], vital: vital)
+    == [[shift("till", 8, 9), shift("grill", 9, 11), shift("till", 11, 12)]]
+}
+
+test "an earlier plan that has to change for a minimum gets the fewest shifts" {
+  earlier = [
+    offered(any_hours(6, 8, 14), proposed: [shift("grill", 8, 14)]),
+    offered(any_hours(2, 10, 12), proposed: [shift("grill", 10, 12)]),
+  ]
+  (grill, till) = (shift("grill", 8, 14), shift("till", 10, 12))
+  expect proposals([grill, grill, till], earlier, vital: [grill, till]) == [[grill], [till]]
+}
+
 // ## Any day at all
 
 type TestJob = grill | till | sink
@@ -81,10 +105,12 @@ pub fn jobs_at(shifts: [Shift], hour: Int) -> List<Text> {
 
 test "every plan keeps the rules, hour by hour, and wastes nobody" (
   places: List<Stretch>,
+  vital_places: List<Stretch>,
   wishes: [Wish; 5],
 ) {
-  (open, offers) = (places.map(it => it.as_shift()), wishes.map(it => it.as_assignment()))
-  plan = propose(headcounts.count(open), offers)
+  vital = if each(false, true) { vital_places.map(it => it.as_shift()) } else { [] }
+  (open, offers) = (places.map(it => it.as_shift()) + vital, wishes.map(it => it.as_assignment()))
+  plan = propose(headcounts.count(open), headcounts.count(vital), offers)
   expect plan.map(it => copy it.confirmed) == offers.map(it => copy it.confirmed)
 
   all_proposed = plan.flat_map(it => copy it.proposed)
@@ -106,9 +132,42 @@ test "every plan keeps the rules, hour by hour, and wastes nobody" (
           worked[hour] == 0 and (worked.sum() == 0 or worked[hour - 1] + worked[hour + 1] > 0)
         expect left >= 0
         expect not (left > 0 and is_offered and is_at_hand and worked.sum() < most_hours)
+
+        if is_offered
+            and people_at(all_proposed, job.name, hour) < people_at(vital, job.name, hour) {
+          for own_job in jobs_at(planned.proposed, hour) {
+            expect people_at(all_proposed, own_job, hour) <= people_at(vital, own_job, hour)
+          }
+        }
       }
     }
   }
+}
+
+pub fn people_at(shifts: [Shift], job_id: Str, hour: Int) -> Int {
+  jobs_at(shifts, hour).count(it => it == job_id)
+}
+
+test "confirming one proposal leaves the rest, unless that fills more vital places or hours" (
+  places: [Stretch; 3],
+  vital_places: [Stretch; 3],
+  wishes: [Wish; 5],
+  which: Small,
+) {
+  vital = headcounts.count(vital_places.map(it => it.as_shift()))
+  open = headcounts.count((places[..] + vital_places[..]).map(it => it.as_shift()))
+  var kept = propose(open, vital, wishes.map(it => it.as_assignment()))
+  chosen = kept[which % 5].proposed.pop() else return
+  kept[which % 5].confirmed = with_shift(kept[which % 5].confirmed, chosen)
+
+  still_vital = vital.left_after([chosen])
+  next = propose(open.left_after([chosen]), still_vital, kept)
+  [was, now] = [copy kept, copy next].map(plan => {
+    proposed = plan.flat_map(it => copy it.proposed)
+    (-still_vital.left_after(proposed).total(), total_hours(proposed))
+  }) else never
+
+  expect next == kept or now > was
 }
 
 // One person's two offers, which meet at `noon` or leave an hour between them. They have also
@@ -148,7 +207,7 @@ test "nobody with several offers is proposed two jobs at once" (
 
   // The grill is always short, so that every offer is wanted.
   open = places.map(it => it.as_shift()) + [shift("grill", 8, 19), shift("grill", 8, 19)]
-  plan = propose(headcounts.count(open), offers)
+  plan = propose(headcounts.count(open), Headcounts {}, offers)
   for name in ["ann", "bo"] {
     theirs = rows.filter(row => row.volunteer_id == name).flat_map(row => copy row.offer.shifts)
       + plan.filter(it => it.offer_id.starts_with(name)).flat_map(it => copy it.proposed)
@@ -156,11 +215,11 @@ test "nobody with several offers is proposed two jobs at once" (
   }
 }
 
-// Each offer is made by loosening one of the shifts, so a plan with no gaps exists, but only just.
-test "a busy day with no hour to spare is at least 97% covered" {
-  set_time_limit(120s)
-  var dice = random.new(each(1, 2, 3)), shifts = List<Shift>(), offers = List<Assignment>()
-  for _ in 0..each(15, 60) {
+// Each offer is made by loosening one of the shifts, so a plan that fills them exists, but only
+// just.
+fn tight_day(seed: u64, size: Int) -> (List<Shift>, List<Assignment>) {
+  var dice = random.new(seed), shifts = List<Shift>(), offers = List<Assignment>()
+  for _ in 0..size {
     (job, length, from) = (dice.below(5), 2 + dice.below(3), 6 + dice.below(10))
     shifts.push(shift("{job}", from, from + length))
     disliked = (job + 1 + dice.below(4)) % 5
@@ -169,6 +228,20 @@ test "a busy day with no hour to spare is at least 97% covered" {
     ])))
   }
 
+  (shifts, offers)
+}
+
+test "a busy day with no hour to spare is at least 97% covered" {
+  set_time_limit(120s)
+  (shifts, offers) = tight_day(each(1, 2, 3), each(15, 60))
   covered = proposals(shifts, offers).sum(it => total_hours(it))
   expect covered * 100 >= total_hours(shifts) * 97
+}
+
+test "a day with only just enough people for its minimums gets at least 97% of those" {
+  set_time_limit(120s)
+  (vital, offers) = tight_day(each(1, 2, 3), each(15, 60))
+  others = List.filled_by(10, it => shift("{it % 5}", 2, 23))
+  proposed = proposals(vital + others, offers, vital: vital).flat_map(it => copy it)
+  expect headcounts.count(vital).left_after(proposed).total() * 100 <= total_hours(vital) * 3
 }
