@@ -26,6 +26,8 @@ pub fn span(hours: Span) -> Text { "{hour(hours.from)} to {hour(hours.to)}" }
 
 pub fn hour_count(count: Int) -> Text { count.with_noun("hour", "hours") }
 
+pub fn cant_run(people_short: Int) -> Text { "Can't run: {people_short} below the minimum" }
+
 pub fn weekday(date: time.Date) -> Text { weekdays[time.days_between(date.monday(), date)] }
 
 pub fn day(date: time.Date) -> Text {

@@ -73,6 +73,11 @@ pub fn TestBooth.day_plan(self) -> DayPlan {
   @organizer.send(Server.plan.for_day(saturday)) else never
 }
 
+// The hours of work that the plan leaves missing from the minimums.
+pub fn TestBooth.vital_hours(self) -> Int {
+  @day_plan().gaps.sum(gap => gap.vital * gap.span.length())
+}
+
 pub fn TestBooth.roster_hours(self) -> Int {
   @organizer.send(Server.roster.list()).sum(it => it.hours)
 }

@@ -9,8 +9,9 @@ const most_suggestions = 3
 
 pub data Suggestion { offer_id: Text, extra: Shift }
 
-// A stretch in which one job is short of the same number of people.
-pub data Gap { job_id: Text, span: Span, people: Int, suggestions: List<Suggestion> }
+// A stretch in which one job is short of the same number of people. It can't run without `vital` of
+// them.
+pub data Gap { job_id: Text, span: Span, people: Int, vital: Int, suggestions: List<Suggestion> }
 
 // `off_limits` has the hours that they've said no to, and those of their other offers.
 pub data Candidate { offer: Assignment, off_limits: List<Span> = [] }
@@ -47,8 +48,9 @@ spec fn Suggestion.suits(self, job_id: Str, gap: Span, candidates: [Candidate]) 
   }
 }
 
-// Returns the earliest gap first.
-pub fn find(missing: Headcounts, candidates: [Candidate]) -> List<Gap> {
+// `vital` has the `missing` places that a job can't run without. Gaps that have some come first,
+// and then the earliest.
+pub fn find(missing: Headcounts, vital: Headcounts, candidates: [Candidate]) -> List<Gap> {
   claim every gap in result {
     every it in gap.suggestions { it.suits(gap.job_id, gap.span, candidates) }
   }
@@ -57,13 +59,15 @@ pub fn find(missing: Headcounts, candidates: [Candidate]) -> List<Gap> {
   for job_id, hourly in missing.by_job {
     var from = 0
     for to in 1..=24 {
-      if to < 24 and hourly[to] == hourly[from] { continue }
+      below = vital.at(job_id, from)
+      if to < 24 and hourly[to] == hourly[from] and vital.at(job_id, to) == below { continue }
       if hourly[from] > 0 {
         span = Span { from, to }
         gaps.push(Gap {
           job_id,
           span,
           people: hourly[from],
+          vital: below,
           suggestions: suggest(job_id, span, candidates),
         })
       }
@@ -72,7 +76,7 @@ pub fn find(missing: Headcounts, candidates: [Candidate]) -> List<Gap> {
     }
   }
 
-  gaps.sorted_by(gap => gap.span.from)
+  gaps.sorted_by(gap => (gap.vital == 0, gap.span.from))
 }
 
 // Whoever could cover the most comes first, and then whoever is working the least.

@@ -1,6 +1,6 @@
 import ../share/headcounts
 import ../share/terms { any_hours, shift }
-import ./planner { Stretch, Wish, jobs_at }
+import ./planner { Stretch, Wish, jobs_at, people_at }
 
 fn at_till(name: Str, from: Int, to: Int, ruled_out: List<Text> = []) -> Candidate {
   terms = any_hours(to - from, from, to, ruled_out)
@@ -8,14 +8,26 @@ fn at_till(name: Str, from: Int, to: Int, ruled_out: List<Text> = []) -> Candida
 }
 
 fn suggested(gap: Shift, candidates: [Candidate]) -> List<Text> {
-  find(headcounts.count([gap]), candidates)[0].suggestions
+  find(headcounts.count([gap]), Headcounts {}, candidates)[0].suggestions
     .map(it => "{it.offer_id} {it.extra.span.from}-{it.extra.span.to}")
 }
 
 test "a gap ends where the number of people missing changes" {
   missing = headcounts.count([shift("grill", 20, 24), shift("grill", 21, 22), shift("till", 0, 2)])
-  expect find(missing, []).map(gap => "{gap.job_id} {gap.span.from}-{gap.span.to}: {gap.people}")
+  expect find(missing, Headcounts {}, [])
+      .map(gap => "{gap.job_id} {gap.span.from}-{gap.span.to}: {gap.people}")
     == ["till 0-2: 1", "grill 20-21: 1", "grill 21-22: 2", "grill 22-24: 1"]
+}
+
+test "a gap also ends where the number below the minimum changes, and those below come first" {
+  missing = headcounts.count([shift("grill", 8, 14), shift("grill", 8, 14), shift("till", 9, 12)])
+  vital = headcounts.count([shift("grill", 11, 13), shift("grill", 12, 13), shift("till", 10, 12)])
+  expect find(missing, vital, [])
+      .map(gap => "{gap.job_id} {gap.span.from}-{gap.span.to}: {gap.vital}")
+    == [
+      "till 10-12: 1", "grill 11-12: 1", "grill 12-13: 2", "grill 8-11: 0", "till 9-10: 0",
+      "grill 13-14: 0",
+    ]
 }
 
 test "people are asked to stay on or come early, for two hours at most, least busy first" {
@@ -97,21 +109,28 @@ fn best_suggestions(gap: Gap, candidates: [Candidate]) -> List<Suggestion> {
 }
 
 test "the gaps are exactly the missing places, in order, and each is as long as it can be" (
-  stretches: List<Stretch>,
+  stretches: List<(Stretch, Bool)>,
   hours_later: HoursLater,
 ) {
-  missing = stretches
-    .map(it => it.as_shift())
-    .map(it => shift(it.job_id, it.span.from + hours_later, it.span.to + hours_later))
-  found = find(headcounts.count(missing), [])
-  expect found.map(gap => gap.span.from) == found.map(gap => gap.span.from).sorted()
+  has_minimums = each(false, true)
+  var missing = List<Shift>(), vital = List<Shift>()
+  for (stretch, is_vital) in stretches {
+    Shift { job_id, span } = stretch.as_shift()
+    place = shift(job_id, span.from + hours_later, span.to + hours_later)
+    missing.push(place)
+    if has_minimums and is_vital { vital.push(place) }
+  }
+
+  found = find(headcounts.count(missing), headcounts.count(vital), [])
+  order = found.map(gap => gap.span.from + if gap.vital > 0 { 0 } else { 100 })
+  expect order == order.sorted()
   for job_id in ["grill", "till", "sink"] {
     for hour in 0..24 {
-      people = jobs_at(missing, hour).count(it => it == job_id)
+      short = (people_at(missing, job_id, hour), people_at(vital, job_id, hour))
       here = found.filter(gap => gap.job_id == job_id and gap.span.from <= hour < gap.span.to)
-      expect here.map(gap => gap.people) == if people == 0 { [] } else { [people] }
+      expect here.map(gap => (gap.people, gap.vital)) == if short.0 == 0 { [] } else { [short] }
       if here.first() is some(gap) and gap.span.from == hour {
-        expect jobs_at(missing, hour - 1).count(it => it == job_id) != people
+        expect (people_at(missing, job_id, hour - 1), people_at(vital, job_id, hour - 1)) != short
       }
     }
   }
@@ -122,7 +141,7 @@ test "each gap has the best three suggestions that the rules allow" (
   helpers: [Helper; 6],
 ) {
   candidates = List.filled_by(6, it => helpers[it].as_candidate("{it}"))
-  for gap in find(headcounts.count(stretches.map(it => it.as_shift())), candidates) {
+  for gap in find(headcounts.count(stretches.map(it => it.as_shift())), Headcounts {}, candidates) {
     expect gap.suggestions == best_suggestions(gap, candidates)
   }
 }

@@ -27,16 +27,20 @@ pub fn two_for_three_places() -> (TestBooth, TestClient, TestClient) {
 // Returns the oldest offer's first.
 fn proposed(booth: TestBooth) -> List<Shift> { booth.proposals().map(it => copy it.shift) }
 
-test "the till gets someone before the grill gets a second, until the minimums change" {
+test "the till gets someone before the grill gets a second, until the minimums change"
+    with test_tabs {
   play(() => {
     (booth, _, _) = two_for_three_places()
     expect proposed(booth) == [shift(booth.till, 8, 11), shift(booth.grill, 8, 11)]
+    expect booth.organizer.open_tab("/plan").texts(css(".minimums dd")) == ["0"]
 
     booth.set_minimum(booth.grill, 2)
     booth.set_minimum(booth.till, 0)
     kill()
     start([])
     expect proposed(booth) == [shift(booth.grill, 8, 11), shift(booth.grill, 8, 11)]
+    tab = booth.organizer.open_tab("/plan")
+    expect tab.texts(css(".gap .badge")) == ["Till"] and not tab.screen().contains("Can't run")
   })
 }
 
@@ -51,6 +55,7 @@ test "a minimum changes what's proposed, but not what can be confirmed" {
     expect proposed(booth) == [shift(booth.till, 13, 14)]
 
     booth.assign(ann, shift(booth.grill, 8, 11))
+    expect booth.vital_hours() == 1
     booth.set_minimum(booth.till, 2)
     expect first_offer(ann).shifts == [shift(booth.grill, 8, 11)] and proposed(booth).is_empty()
   })
@@ -68,6 +73,9 @@ test "two people are spread over the day, and confirming either leaves the other
     (proposals, first) = (booth.proposals(), each(0, 1))
     booth.confirm([proposals[first]])
     expect booth.proposals() == [proposals[1 - first]]
+    expect booth.day_plan().gaps
+        .map(gap => (Shift { job_id: gap.job_id, span: gap.span }, gap.people, gap.vital))
+      == [(shift(booth.grill, 8, 14), 1, 0)]
   })
 }
 
@@ -86,6 +94,36 @@ fn thinning_grill() -> TestBooth {
   offer(joined("Bo"), any_hours(1, 8, 9))
   booth.confirm_all()
   booth
+}
+
+test "the plan totals, charts and lists first the hours that are below a minimum" with test_tabs {
+  play(() => {
+    booth = thinning_grill()
+    tab = booth.organizer.open_tab("/plan")
+    expect tab.texts(css(".stats dd")) == ["6", "4", "0", "2", "1"]
+    expect tab.count(css(".cell.short")) == 2 and tab.count(css(".cell .missing")) == 1
+    expect tab.texts(css(".cell.vital")) == ["!"]
+    expect tab.attribute(css(".cell.vital"), "aria-label")
+      == "Grill at 9 am needs 2: 1 confirmed, 0 proposed. Can't run: 1 below the minimum"
+    expect tab.texts(css(".gap h3")) == ["9 am to 10 am", "8 am to 9 am"]
+    expect tab.texts(css(".gap:first-child .vital")) == ["! Can't run: 1 below the minimum"]
+    expect tab.count(css(".gap .vital")) == 1
+
+    skip_to_saturday(10)
+    expect becomes_true(15s, () => tab.texts(css(".minimums dd")) == ["0"])
+    expect tab.count(css(".vital")) == 0
+  })
+}
+
+test "a gap says that its job can't run even if nobody has offered" with test_tabs {
+  play(() => {
+    booth = open_booth()
+    booth.need(booth.till, 8, 11, 3)
+    booth.set_minimum(booth.till, 2)
+    tab = booth.organizer.open_tab("/plan")
+    expect tab.texts(css(".minimums dd")) == ["6"]
+    expect tab.texts(css(".gap .danger")) == ["3 short", "! Can't run: 2 below the minimum"]
+  })
 }
 
 test "a member sees just the hours in which a job can't run, and no names" with test_tabs {

@@ -57,8 +57,9 @@ fn describe(db: State, organizer: Staff, day: Day) -> DayPlan {
     offers.push(offer)
   }
 
-  missing = day.open_places.left_after(planned.flat_map(it => copy it.proposed))
-  DayPlan { day, jobs: jobs.all(db), offers, gaps: gaps.find(missing, candidates) }
+  proposed = planned.flat_map(it => copy it.proposed)
+  (missing, vital) = (day.open_places.left_after(proposed), day.vital_places.left_after(proposed))
+  DayPlan { day, jobs: jobs.all(db), offers, gaps: gaps.find(missing, vital, candidates) }
 }
 
 // The planner starts from what this saves, so that confirming one proposal doesn't shuffle the

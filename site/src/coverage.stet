@@ -4,7 +4,7 @@ import ../../share/booth { Job }
 import ../../share/headcounts { Headcounts }
 import ../../share/wording
 import ../../src/plan { DayPlan }
-import ./parts { JobBadge }
+import ./parts { Alarm, JobBadge }
 import ./timeline { Timeline }
 
 pub data Coverage {
@@ -12,6 +12,7 @@ pub data Coverage {
   confirmed: Headcounts,
   proposed: Headcounts,
   missing: Headcounts,
+  vital: Headcounts,  // The missing places that a job can't run without.
 }
 
 pub fn Coverage.new(day_plan: DayPlan) -> Coverage {
@@ -21,10 +22,11 @@ pub fn Coverage.new(day_plan: DayPlan) -> Coverage {
     confirmed: headcounts.count(day_plan.offers.flat_map(offer => copy offer.confirmed)),
     proposed: headcounts.count(proposed),
     missing: day_plan.day.open_places.left_after(proposed),
+    vital: day_plan.day.vital_places.left_after(proposed),
   }
 }
 
-pub view Totals(covered: Coverage) {
+pub view Totals(covered: Coverage, has_minimums: Bool) {
   <dl class="stats">
     <div><dt>"Hours needed"</dt><dd>"{covered.needs.total()}"</dd></div>
     <div>
@@ -36,6 +38,11 @@ pub view Totals(covered: Coverage) {
     <div>
       <dt><i class="place missing"></i>"Still open"</dt><dd>"{covered.missing.total()}"</dd>
     </div>
+    if has_minimums {
+      <div class="minimums">
+        <dt><Alarm/>" Missing from minimums"</dt><dd>"{covered.vital.total()}"</dd>
+      </div>
+    }
   </dl>
 }
 
@@ -71,11 +78,14 @@ view Cell(covered: Coverage, job: Job, hour: Int, is_over: Bool) {
   live confirmed = covered.confirmed.at(job.id, hour)
   live proposed = covered.proposed.at(job.id, hour)
   live missing = covered.missing.at(job.id, hour)
-  live summary = "{job.name} at {wording.hour(hour)} needs {@needed}: {@confirmed} confirmed, {@proposed} proposed"
+  live vital = covered.vital.at(job.id, hour)
+  live warning = if @vital > 0 { ". {wording.cant_run(@vital)}" } else { "" }
+  live summary = "{job.name} at {wording.hour(hour)} needs {@needed}: {@confirmed} confirmed, {@proposed} proposed{@warning}"
 
   <div
     class="cell"
     class.short={@missing > 0}
+    class.vital={@vital > 0}
     class.over={is_over}
     role="img"
     aria-label={@summary}
@@ -83,7 +93,8 @@ view Cell(covered: Coverage, job: Job, hour: Int, is_over: Bool) {
   >
     for dot in 0..min(@confirmed, @needed) key dot { <i class="place confirmed"></i> }
     for dot in 0..@proposed key dot { <i class="place proposed"></i> }
-    for dot in 0..@missing key dot { <i class="place missing"></i> }
+    for dot in 0..@vital key dot { <Alarm/> }
+    for dot in 0..@missing - @vital key dot { <i class="place missing"></i> }
     if @confirmed > @needed { <small>"{@confirmed - @needed} spare"</small> }
   </div>
 }

@@ -7,7 +7,7 @@ import ../../share/wording
 import ../../src/gaps { Gap }
 import ../../src/plan { DayPlan, PlannedOffer }
 import ../../src/requests { Ask }
-import ./parts { JobBadge }
+import ./parts { Alarm, JobBadge }
 
 pub view GapList(day_plan: DayPlan) {
   <section class="stack">
@@ -33,6 +33,7 @@ view GapCard(gap: Gap, job: Job, offers: [PlannedOffer]) {
       <h3>{wording.span(gap.span)}</h3>
       <span class="danger end">"{gap.people} short"</span>
     </div>
+    if gap.vital > 0 { <p class="vital danger"><Alarm/>" {wording.cant_run(gap.vital)}"</p> }
     <ul class="list">
       for suggestion in gap.suggestions key suggestion.offer_id {
         offer = offers.first_where(it => it.id == suggestion.offer_id) else continue
