@@ -10,10 +10,11 @@ import ./club {
 }
 import ./jobs
 import ./main { play }
-import ./offers
+import ./moves { Move }
+import ./offers { OwnOffer }
 import ./people { invited }
 import ./requests { Ask, Question }
-import ./shifts
+import ./shifts { Proposal }
 import ./plan
 
 // This fails if a user can see or change what's another's, or use what's only for staff. It finds
@@ -120,9 +121,21 @@ fn plan_for(booth: TestBooth, member: TestClient) {
   booth.assign(member, shift(booth.grill, 12, 13))
   booth.organizer.send(Server.shifts.cancel(offered.id, shift(booth.grill, 12, 13)))
   booth.confirm_all()
+  move_to_till(booth, offered, 12, 14)
   skip_to_saturday(14)
-  booth.organizer.send(Server.shifts.remove_missed(offered.id, shift(booth.grill, 12, 14)))
+  booth.organizer.send(Server.shifts.remove_missed(offered.id, shift(booth.till, 12, 14)))
   booth.organizer.send(Server.offers.withdraw_for(Seen.of(first_offer(member))))
+}
+
+fn move_to_till(booth: TestBooth, offered: OwnOffer, from: Int, to: Int) {
+  booth.need(booth.till, from, to, 1)
+  booth.set_minimum(booth.till, 1)
+  booth.organizer.send(Server.moves.make(Seen.of(Move {
+    offer_id: offered.id,
+    terms: offered.terms,
+    from_job_id: booth.grill,
+    to: shift(booth.till, from, to),
+  })))
 }
 
 fn answer_request(member: TestClient, is_yes: Bool) {
@@ -158,6 +171,7 @@ fn set_up_users(name: Str) -> Customer {
       "/_calls/offers/withdraw_for",
       "/_calls/requests/* except /_calls/requests/mine /_calls/requests/answer",
       "/_calls/shifts/*",
+      "/_calls/moves/*",
       "/_calls/fair/* except /_calls/fair/details",
       "/_calls/jobs/* except /_calls/jobs/list",
       "/_calls/days/* except /_calls/days/list",
@@ -178,6 +192,11 @@ fn volunteer(member: TestClient, name: Str, admin: TestClient) {
 
   (offer_id, grill) = (copy first_offer(member).id, copy admin.send(Server.jobs.list())[0].id)
   admin.send(Server.shifts.assign(offer_id, Seen.of(terms), shift(grill, 10, 11)))
+  admin.send(Server.shifts.cancel(offer_id, shift(grill, 10, 11)))
+  proposal = Proposal { offer_id, terms, shift: shift(grill, 10, 11) }
+  admin.send(Server.shifts.confirm(saturday, Seen.of([proposal])))
+  to = shift(admin.send(Server.jobs.list())[1].id, 10, 11)
+  admin.send(Server.moves.make(Seen.of(Move { offer_id, terms, from_job_id: grill, to })))
   _ = admin.send(Server.plan.for_day(saturday))
   earlier = Ask { offer_id, terms, proposed: [], extra: shift(grill, 9, 10) }
   admin.send(Server.requests.ask(Seen.of(earlier)))
@@ -190,6 +209,8 @@ fn play_at_booth(scene: fn()) {
     {
       booth = open_booth()
       booth.need(booth.grill, 8, 14, 9)
+      booth.need(booth.till, 8, 14, 9)
+      booth.set_minimum(booth.till, 9)
     } catch _ {
       panic("the booth couldn't be set up")
     }

@@ -32,6 +32,11 @@ pub fn Day.has_place_for(self, shift: Shift) -> Bool {
   @open.contains(shift.span) and @open_places.has_room_for(shift)
 }
 
+// Whether a job would still have its minimum with one fewer of the people who are `working`.
+pub fn Day.can_spare(self, working: Headcounts, job_id: Str, hour: Int) -> Bool {
+  working.at(job_id, hour) > @minimums.at(job_id, hour)
+}
+
 pub fn find(db: State, date: time.Date) -> SavedDay {
   db.days.get(date) else fail calls.not_found("The booth isn't open on {wording.day(date)}.")
 }

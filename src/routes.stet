@@ -7,6 +7,7 @@ import ./days
 import ./fair
 import ./jobs
 import ./letters
+import ./moves
 import ./offers
 import ./people
 import ./plan
@@ -29,6 +30,7 @@ pub fn add(edit router: backend.Router) {
   days.add_routes(edit router)
   fair.add_routes(edit router)
   jobs.add_routes(edit router)
+  moves.add_routes(edit router)
   offers.add_routes(edit router)
   people.add_routes(edit router)
   plan.add_routes(edit router)

@@ -1,7 +1,7 @@
 // An offer as it's saved, with the shifts that have been confirmed from it.
 import time
 import ../share/hours { Span }
-import ../share/terms { Shift, Terms, any_fills, are_within, with_shift }
+import ../share/terms { Shift, Terms, any_fills, are_within, reassigned, with_shift }
 
 // The `where` is what keeps every shift within its offer. A row that breaks it can't be built.
 pub data SavedOffer {
@@ -87,6 +87,12 @@ pub spec fn SavedOffer.adds_only(self, was: SavedOffer, added: Shift) -> Bool {
         was.clashes_with(other) or other.is_working_during(was.date, added.span)
       }
     }
+}
+
+// Gives some confirmed hours to another job, unless that job is ruled out.
+pub fn SavedOffer.moved_to(self, shift: Shift) -> SavedOffer? {
+  shifts = reassigned(@shifts, shift)
+  if @terms.allows(shifts) { SavedOffer { ..self, shifts } } else { none }
 }
 
 // The hours that have been worked stay on record, and the rest are given up.

@@ -35,7 +35,7 @@ pub data SavedJob {
 
 pub data SavedDay { open: Span, needs: Headcounts }
 
-// What the planner was proposing when an organizer last confirmed something, by offer id.
+// What the planner was proposing when an organizer last confirmed or moved someone, by offer id.
 pub data SavedDraft { proposed: Map<Text, List<Shift>> = Map() }
 
 pub data OfferIndexes { volunteer: store.Index<Text>, date: store.Index<time.Date> }

@@ -1,0 +1,59 @@
+// An organizer moves someone from a job that can spare them to one that can't run. Their hours stay
+// the same, so they aren't asked.
+import calls { Seen }
+import server/backend { Staff, Tx }
+import ../share/headcounts
+import ../share/terms { Shift, Terms }
+import ../share/wording
+import ./access
+import ./account
+import ./days { Day }
+import ./jobs
+import ./letters
+import ./plan
+import ./shifts
+import ./state { State }
+
+// `to` has the new job and the hours, and `terms` has the offer as the organizer saw it.
+pub data Move { offer_id: Text, terms: Terms, from_job_id: Text, to: Shift }
+
+export mutation make(organizer: Staff, edit db: State, edit tx: Tx, seen: Seen<Move>) {
+  Move { offer_id, terms, from_job_id, to } = seen.value
+  from = Shift { job_id: from_job_id, span: to.span }
+  row = shifts.offer_as_seen(db, organizer, offer_id, terms)
+  (name, old_job) = (account.name_of(db, row.volunteer_id), jobs.find(db, from_job_id))
+  if not row.offer.shifts.any(shift => shift.covers(from)) {
+    fail calls.invalid(
+      "{name} is no longer down for {old_job.name} for all of {wording.span(to.span)}."
+    )
+  }
+
+  day = days.describe(db, row.offer.date, tx.now)
+  check_minimums(db, day, from, to)
+  moved = row.offer.moved_to(to) else fail calls.invalid("{name} has ruled that job out.")
+  plan.save_draft(edit db, organizer, day)
+  row.save(edit db, moved)
+  what = letters.describe(db, day.date, to)
+  letters.tell(
+    edit tx,
+    row.volunteer_id,
+    "You've been moved from {old_job.name} to {what}. Your hours are the same.",
+  )
+}
+
+// Only confirmed people count here, since a proposal may never be confirmed.
+fn check_minimums(db: State, day: Day, from: Shift, to: Shift) {
+  (old_job, new_job) = (jobs.find(db, from.job_id), jobs.find(db, to.job_id))
+  if to.span.from < day.first_open_hour {
+    fail calls.invalid("Some of those hours are already over.")
+  }
+
+  if not day.vital_places.has_room_for(to) {
+    fail calls.invalid("{new_job.name} already has its minimum for some of those hours.")
+  }
+
+  working = headcounts.count(access.confirmed_shifts(db, day.date))
+  if not from.span.hours().all(hour => day.can_spare(working, from.job_id, hour)) {
+    fail calls.invalid("That would take {old_job.name} below its minimum.")
+  }
+}

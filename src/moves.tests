@@ -1,0 +1,164 @@
+import tasks
+import test_tabs { css }
+import server/scenarios { TestClient, checkpoint, wait }
+import ../share/terms { any_hours, shift }
+import ./account { joined }
+import ./club {
+  TestBooth, change_offer, first_offer, offer, open_booth, skip_to_saturday, withdraw_offer,
+}
+import ./letters { news_since }
+import ./main { play }
+import ./minimums { two_for_three_places }
+import ./people { invited }
+import ./requests { Ask }
+import ./roster
+
+with scenarios
+
+// Ann and Bo are at the grill from 8 to noon, which needs both and can run with one. The till can't
+// run without its `cashiers` from 9 to 11, and Cy has withdrawn from it. The mail so far has come.
+fn cashier_drops_out(cashiers: Int = 1) -> (TestBooth, TestClient, TestClient) {
+  (booth, ann, bo, cy) = (open_booth(), joined("Ann"), joined("Bo"), joined("Cy"))
+  booth.need(booth.grill, 8, 12, 2)
+  booth.need(booth.till, 9, 11, cashiers)
+  booth.set_minimum(booth.grill, 1)
+  booth.set_minimum(booth.till, cashiers)
+  for cook in [bo, ann] {
+    offer(cook, any_hours(4, 8, 12))
+    booth.assign(cook, shift(booth.grill, 8, 12))
+  }
+
+  offer(cy, any_hours(2, 9, 11))
+  booth.assign(cy, shift(booth.till, 9, 11))
+  withdraw_offer(cy)
+  wait(30s)
+  (booth, ann, bo)
+}
+
+fn to_till(booth: TestBooth, cook: TestClient, from: Int, to: Int) -> Seen<Move> {
+  offered = first_offer(cook)
+  Seen.of(Move {
+    offer_id: offered.id,
+    terms: offered.terms,
+    from_job_id: booth.grill,
+    to: shift(booth.till, from, to),
+  })
+}
+
+fn roster_of(booth: TestBooth, name: Str) -> List<Text> {
+  booth.organizer.send(Server.roster.list())
+    .filter(entry => entry.name == name)
+    .map(entry => "{entry.job.name} {entry.span.from}-{entry.span.to}")
+}
+
+test "a move keeps the rest of the shift and the offer, and sends one email" with test_tabs {
+  play(() => {
+    (booth, ann, bo) = cashier_drops_out()
+    since = checkpoint()
+    booth.organizer.send(Server.moves.make(to_till(booth, ann, 9, 11)))
+    expect ann.open_tab("/").texts(css(".ticket strong"))
+      == ["8 am to 9 am", "Grill", "9 am to 11 am", "Till", "11 am to noon", "Grill"]
+    expect roster_of(booth, "Ann") == ["Grill 8-9", "Till 9-11", "Grill 11-12"]
+    expect roster_of(booth, "Bo") == ["Grill 8-12"]
+    expect first_offer(ann).terms == any_hours(4, 8, 12) and booth.vital_hours() == 0
+
+    wait(30s)
+    news = "You've been moved from Grill to Till from 9 am to 11 am on Saturday, March 6. Your hours are the same."
+    expect news_since(since) == [("Ann", news)]
+  })
+}
+
+test "a move from an old screen is refused whole, and says why" {
+  play(() => {
+    (booth, ann, bo) = cashier_drops_out()
+    moving = Server.moves.make(to_till(booth, ann, 9, 11))
+    reason = match each(0..8) {
+      0 => {
+        change_offer(ann, any_hours(4, 8, 13))
+        "Ann has just changed their offer. Have another look, and try again."
+      }
+      1 => {
+        withdraw_offer(ann)
+        "Ann's offer has been withdrawn, so nothing was saved."
+      }
+      2 => {
+        booth.organizer.send(Server.moves.make(to_till(booth, ann, 10, 11)))
+        "Ann is no longer down for Grill for all of 9 am to 11 am."
+      }
+      3 => {
+        skip_to_saturday(10)
+        "Some of those hours are already over."
+      }
+      4 => {
+        // The till still has an open place then, but can run without it.
+        booth.need(booth.till, 9, 11, 2)
+        di = joined("Di")
+        offer(di, any_hours(1, 10, 11))
+        booth.assign(di, shift(booth.till, 10, 11))
+        "Till already has its minimum for some of those hours."
+      }
+      5 => {
+        // Bo is then proposed for the grill again, which doesn't count.
+        booth.organizer.send(Server.shifts.cancel(first_offer(bo).id, shift(booth.grill, 8, 12)))
+        change_offer(bo, any_hours(4, 8, 12, [booth.till]))
+        "That would take Grill below its minimum."
+      }
+      6 => {
+        booth.need(booth.grill, 9, 10, 1)
+        booth.set_minimum(booth.grill, 2)
+        "That would take Grill below its minimum."
+      }
+      else => {
+        booth.remove_job(booth.till)
+        "That job has been removed."
+      }
+    }
+
+    wait(30s)
+    (shifts_before, since) = (roster_of(booth, "Ann"), checkpoint())
+    expect booth.organizer.send(moving) fails e and e.message == reason
+    wait(30s)
+    expect roster_of(booth, "Ann") == shifts_before and news_since(since).is_empty()
+  })
+}
+
+test "only an organizer can move someone, and never to a job that they ruled out" {
+  play(() => {
+    (booth, ann, bo) = two_for_three_places()
+    for cook in [ann, bo] { booth.assign(cook, shift(booth.grill, 8, 11)) }
+    expect booth.organizer.send(Server.moves.make(to_till(booth, bo, 8, 11))) fails e
+      and e.message == "Bo has ruled that job out."
+
+    moving = Server.moves.make(to_till(booth, ann, 8, 11))
+    expect each(ann, bo).send(moving) fails e and e.kind is :forbidden
+    booth.organizer.send(moving)
+    expect roster_of(booth, "Ann") == ["Till 8-11"]
+  })
+}
+
+test "a move leaves a request to stay longer open" {
+  play(() => {
+    (booth, ann, _) = cashier_drops_out()
+    booth.need(booth.grill, 12, 13, 1)
+    (anns, extra) = (first_offer(ann), shift(booth.grill, 12, 13))
+    asking = Ask { offer_id: anns.id, terms: anns.terms, proposed: [], extra }
+    booth.organizer.send(Server.requests.ask(Seen.of(asking)))
+    booth.organizer.send(Server.moves.make(to_till(booth, ann, 9, 11)))
+    ann.send(Server.requests.answer(Seen.of(ann.send(Server.requests.mine())[0]), true))
+    expect roster_of(booth, "Ann") == ["Grill 8-9", "Till 9-11", "Grill 11-13"]
+  })
+}
+
+test "two organizers race to move the last two cooks, and only one of them does" {
+  play(() => {
+    (booth, ann, bo) = cashier_drops_out(cashiers: 2)
+    racing = [
+      booth.organizer.new_call(Server.moves.make(to_till(booth, ann, 9, 11))),
+      invited("olga", :organizer).0.new_call(Server.moves.make(to_till(booth, bo, 9, 11))),
+    ]
+
+    replies = simulate(only: [], () => tasks.map_index(2, index => racing[index].send()))
+    expect replies.map(reply => Int(reply.status())).sorted() == [200, 400]
+    expect booth.vital_hours() == 2 and booth.roster_hours() == 8
+  })
+}
