@@ -3,6 +3,7 @@ import ../share/headcounts { Headcounts }
 import ../share/hours { Span }
 import ../share/terms { Shift, total_hours }
 import ./assignment { Assignment }
+import ./moves { Move }
 
 const most_extra_hours = 2
 const most_suggestions = 3
@@ -11,7 +12,14 @@ pub data Suggestion { offer_id: Text, extra: Shift }
 
 // A stretch in which one job is short of the same number of people. It can't run without `vital` of
 // them.
-pub data Gap { job_id: Text, span: Span, people: Int, vital: Int, suggestions: List<Suggestion> }
+pub data Gap {
+  job_id: Text,
+  span: Span,
+  people: Int,
+  vital: Int,
+  moves: List<Move> = [],
+  suggestions: List<Suggestion>,
+}
 
 // `off_limits` has the hours that they've said no to, and those of their other offers.
 pub data Candidate { offer: Assignment, off_limits: List<Span> = [] }

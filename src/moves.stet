@@ -1,11 +1,12 @@
 // An organizer moves someone from a job that can spare them to one that can't run. Their hours stay
 // the same, so they aren't asked.
 import calls { Seen }
+import extra/text_order
 import server/backend { Staff, Tx }
-import ../share/headcounts
+import ../share/headcounts { Headcounts }
 import ../share/terms { Shift, Terms }
 import ../share/wording
-import ./access
+import ./access { OfferRow }
 import ./account
 import ./days { Day }
 import ./jobs
@@ -16,6 +17,49 @@ import ./state { State }
 
 // `to` has the new job and the hours, and `terms` has the offer as the organizer saw it.
 pub data Move { offer_id: Text, terms: Terms, from_job_id: Text, to: Shift }
+
+const most_moves = 3
+
+// Returns each person's longest move within the gap, the longest first and then by name. `rows` has
+// the day's offers, and `working` counts their shifts.
+pub fn suggest(
+  db: State,
+  day: Day,
+  rows: [OfferRow],
+  working: Headcounts,
+  gap: Shift,
+) -> List<Move> {
+  var longest = Map<Text, Move>()  // by volunteer
+  for row in rows {
+    for move in possible_moves(day, row, working, gap) {
+      if longest.get(row.volunteer_id) is some(other) and other.rank() <= move.rank() { continue }
+      longest[row.volunteer_id] = move
+    }
+  }
+
+  var found = longest.map(
+    (volunteer_id, move) => (text_order.sort_key(account.name_of(db, volunteer_id)), copy move)
+  )
+  found.sort_by(((name, move)) => (-move.to.span.length(), copy name))
+  found[..min(found.size, most_moves)].map(((_, move)) => copy move)
+}
+
+fn Move.rank(self) -> (Int, Int) { (-@to.span.length(), @to.span.from) }
+
+fn possible_moves(day: Day, row: OfferRow, working: Headcounts, gap: Shift) -> List<Move> {
+  terms = row.offer.terms
+  if row.offer.is_withdrawn or terms.ruled_out.has(gap.job_id) { return [] }
+  row.offer.shifts.filter(shift => shift.job_id != gap.job_id).flat_map(shift => {
+    shift.span
+      .stretches(hour => gap.span.has(hour) and day.can_spare(working, shift.job_id, hour))
+      .map(span => Move {
+        offer_id: row.id,
+        terms,
+        from_job_id: shift.job_id,
+        to: Shift { ..gap, span },
+      })
+  })
+}
 
 export mutation make(organizer: Staff, edit db: State, edit tx: Tx, seen: Seen<Move>) {
   Move { offer_id, terms, from_job_id, to } = seen.value

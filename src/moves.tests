@@ -1,6 +1,6 @@
 import tasks
 import test_tabs { css }
-import server/scenarios { TestClient, checkpoint, wait }
+import server/scenarios { TestClient, checkpoint, move_clock, wait }
 import ../share/terms { any_hours, shift }
 import ./account { joined }
 import ./club {
@@ -51,11 +51,25 @@ fn roster_of(booth: TestBooth, name: Str) -> List<Text> {
     .map(entry => "{entry.job.name} {entry.span.from}-{entry.span.to}")
 }
 
+fn suggested(booth: TestBooth) -> List<Text> {
+  day_plan = booth.day_plan()
+  day_plan.gaps.flat_map(gap => copy gap.moves).map(move => {
+    offered = day_plan.offers.first_where(it => it.id == move.offer_id) else never
+    "{offered.name} {move.to.span.from}-{move.to.span.to}"
+  })
+}
+
 test "a move keeps the rest of the shift and the offer, and sends one email" with test_tabs {
   play(() => {
     (booth, ann, bo) = cashier_drops_out()
-    since = checkpoint()
-    booth.organizer.send(Server.moves.make(to_till(booth, ann, 9, 11)))
+    (tab, since) = (booth.organizer.open_tab("/plan"), checkpoint())
+    expect tab.texts(css(".gap li p")) == ["Ann could move from Grill", "Bo could move from Grill"]
+    expect tab.texts(css(".gap li small")) == ["9 am to 11 am", "9 am to 11 am"]
+    tab.click("Move Ann: Till, 9 am to 11 am")
+    expect tab.is_visible("Ann has been moved to Till.")
+    expect tab.texts(css(".gap .badge")) == ["Grill"]
+      and tab.texts(css(".gap h3")) == ["9 am to 11 am"]
+    expect tab.count(css(".move")) == 0 and tab.texts(css(".minimums dd")) == ["0"]
     expect ann.open_tab("/").texts(css(".ticket strong"))
       == ["8 am to 9 am", "Grill", "9 am to 11 am", "Till", "11 am to noon", "Grill"]
     expect roster_of(booth, "Ann") == ["Grill 8-9", "Till 9-11", "Grill 11-12"]
@@ -125,7 +139,11 @@ test "a move from an old screen is refused whole, and says why" {
 test "only an organizer can move someone, and never to a job that they ruled out" {
   play(() => {
     (booth, ann, bo) = two_for_three_places()
-    for cook in [ann, bo] { booth.assign(cook, shift(booth.grill, 8, 11)) }
+    booth.assign(ann, shift(booth.grill, 8, 11))
+    expect booth.proposals().map(it => copy it.shift) == [shift(booth.grill, 8, 11)]
+    expect booth.vital_hours() == 3 and suggested(booth).is_empty()
+    booth.confirm_all()
+    expect suggested(booth) == ["Ann 8-11"]
     expect booth.organizer.send(Server.moves.make(to_till(booth, bo, 8, 11))) fails e
       and e.message == "Bo has ruled that job out."
 
@@ -143,6 +161,7 @@ test "a move leaves a request to stay longer open" {
     (anns, extra) = (first_offer(ann), shift(booth.grill, 12, 13))
     asking = Ask { offer_id: anns.id, terms: anns.terms, proposed: [], extra }
     booth.organizer.send(Server.requests.ask(Seen.of(asking)))
+    expect suggested(booth) == ["Ann 9-11", "Bo 9-11"]
     booth.organizer.send(Server.moves.make(to_till(booth, ann, 9, 11)))
     ann.send(Server.requests.answer(Seen.of(ann.send(Server.requests.mine())[0]), true))
     expect roster_of(booth, "Ann") == ["Grill 8-9", "Till 9-11", "Grill 11-13"]
@@ -160,5 +179,89 @@ test "two organizers race to move the last two cooks, and only one of them does"
     replies = simulate(only: [], () => tasks.map_index(2, index => racing[index].send()))
     expect replies.map(reply => Int(reply.status())).sorted() == [200, 400]
     expect booth.vital_hours() == 2 and booth.roster_hours() == 8
+  })
+}
+
+test "two screens suggest both cooks, and the second move is refused" with test_tabs {
+  play(() => {
+    (booth, _, _) = cashier_drops_out(cashiers: 2)
+    (first, second) =
+      (booth.organizer.open_tab("/plan"), invited("olga", :organizer).0.open_tab("/plan"))
+    since = checkpoint()
+    for tab in [first, second] {
+      expect tab.texts(css(".minimums dd")) == ["4"] and tab.texts(css(".move b")) == ["Ann", "Bo"]
+    }
+
+    second.set_network(:late_request(5s))
+    second.click("Move Bo: Till, 9 am to 11 am")
+    first.click("Move Ann: Till, 9 am to 11 am")
+    wait(30s)
+    expect second.has_text(css("body"), "That would take Grill below its minimum.")
+    expect roster_of(booth, "Bo") == ["Grill 8-12"]
+    expect news_since(since).map(it => copy it.0) == ["Ann"]
+    expect first.texts(css(".minimums dd")) == ["2"] and suggested(booth).is_empty()
+  })
+}
+
+test "a move that arrives once its first hour is over is refused" with test_tabs {
+  play(() => {
+    (booth, ann, _) = cashier_drops_out()
+    skip_to_saturday(9)
+    move_clock(55m)
+    tab = booth.organizer.open_tab("/plan")
+    tab.set_network(:late_request(2s))
+    tab.click("Move Ann: Till, 9 am to 11 am")
+    move_clock(10m)
+    wait(30s)
+    expect tab.has_text(css("body"), "Some of those hours are already over.")
+    expect roster_of(booth, "Ann") == ["Grill 8-12"]
+    expect booth.vital_hours() == 1 and suggested(booth) == ["Ann 10-11", "Bo 10-11"]
+
+    moving = Server.moves.make(Seen.of(booth.day_plan().gaps[0].moves[0]))
+    withdraw_offer(ann)
+    expect booth.organizer.send(moving) fails e
+      and e.message.starts_with("Ann's offer has been withdrawn")
+    expect roster_of(booth, "Ann") == ["Grill 8-10"] and suggested(booth).is_empty()
+  })
+}
+
+test "three moves are listed, the longest first and then by name, ahead of those who could stay"
+    with test_tabs {
+  play(() => {
+    booth = open_booth()
+    booth.need(booth.grill, 8, 14, 9)
+    booth.need(booth.till, 9, 13, 1)
+    for (name, from, to) in [
+      ("Di", 11, 14), ("Zoe", 8, 12), ("Cy", 9, 11), ("bo", 10, 12), ("Al", 8, 10),
+    ] {
+      cook = joined(name)
+      offer(cook, any_hours(to - from, from, to))
+      booth.assign(cook, shift(booth.grill, from, to))
+    }
+
+    expect suggested(booth).is_empty()
+    booth.set_minimum(booth.till, 1)
+    expect suggested(booth) == ["Zoe 9-12", "bo 10-12", "Cy 9-11"]
+    expect booth.organizer.open_tab("/plan").texts(css(".gap:first-child button"))
+      == ["Move", "Move", "Move", "Ask", "Ask", "Ask"]
+  })
+}
+
+test "someone is suggested once, for the earliest of their longest stretches" {
+  play(() => {
+    (booth, ann) = (open_booth(), joined("Ann"))
+    booth.need(booth.grill, 8, 14, 1)
+    for (from, to) in [(11, 14), (8, 11)] { offer(ann, any_hours(3, from, to)) }
+    booth.confirm_all()
+    booth.need(booth.till, 8, 14, 1)
+    booth.set_minimum(booth.till, 1)
+    expect suggested(booth) == ["Ann 8-11"]
+
+    // The grill can now only spare her in the hours when it needs nobody.
+    booth.set_minimum(booth.grill, 1)
+    for (from, to) in [(8, 9), (10, 11), (12, 14)] { booth.need(booth.grill, from, to, 0) }
+    expect suggested(booth) == ["Ann 12-14"]
+    booth.need(booth.grill, 13, 14, 1)
+    expect suggested(booth) == ["Ann 8-9"]
   })
 }

@@ -2,6 +2,7 @@
 import time
 import server/backend { Now, Staff }
 import ../share/booth { Job }
+import ../share/headcounts
 import ../share/terms { Shift, Terms }
 import ./access
 import ./account
@@ -10,6 +11,7 @@ import ./days { Day }
 import ./fair
 import ./gaps { Candidate, Gap }
 import ./jobs
+import ./moves
 import ./planner
 import ./requests
 import ./state { SavedDraft, State }
@@ -59,7 +61,14 @@ fn describe(db: State, organizer: Staff, day: Day) -> DayPlan {
 
   proposed = planned.flat_map(it => copy it.proposed)
   (missing, vital) = (day.open_places.left_after(proposed), day.vital_places.left_after(proposed))
-  DayPlan { day, jobs: jobs.all(db), offers, gaps: gaps.find(missing, vital, candidates) }
+  working = headcounts.count(access.confirmed_shifts(db, day.date))
+  var found = gaps.find(missing, vital, candidates)
+  for edit gap in found {
+    if gap.vital == 0 { continue }
+    gap.moves = moves.suggest(db, day, rows, working, Shift { job_id: gap.job_id, span: gap.span })
+  }
+
+  DayPlan { day, jobs: jobs.all(db), offers, gaps: found }
 }
 
 // The planner starts from what this saves, so that confirming one proposal doesn't shuffle the

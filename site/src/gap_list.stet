@@ -5,6 +5,7 @@ import ../../share/booth { Job }
 import ../../share/terms { Shift, total_hours }
 import ../../share/wording
 import ../../src/gaps { Gap }
+import ../../src/moves { Move }
 import ../../src/plan { DayPlan, PlannedOffer }
 import ../../src/requests { Ask }
 import ./parts { Alarm, JobBadge }
@@ -15,18 +16,21 @@ pub view GapList(day_plan: DayPlan) {
       <h2>"Gaps to close"</h2>
       <p>
         "These people could help by working a little longer. They decide, and a yes confirms the hours."
+        if day_plan.gaps.any(gap => not gap.moves.is_empty()) {
+          " A move keeps someone's hours, so it takes effect at once."
+        }
       </p>
     </hgroup>
     <div class="gaps">
       for gap in day_plan.gaps key "{gap.job_id} {gap.span.from}" {
         job = day_plan.jobs.first_where(it => it.id == gap.job_id) else continue
-        <GapCard gap={gap} job={job} offers={day_plan.offers}/>
+        <GapCard gap={gap} job={job} day_plan={day_plan}/>
       }
     </div>
   </section>
 }
 
-view GapCard(gap: Gap, job: Job, offers: [PlannedOffer]) {
+view GapCard(gap: Gap, job: Job, day_plan: DayPlan) {
   <div class="card gap">
     <div class="row">
       <JobBadge job={job}/>
@@ -35,15 +39,42 @@ view GapCard(gap: Gap, job: Job, offers: [PlannedOffer]) {
     </div>
     if gap.vital > 0 { <p class="vital danger"><Alarm/>" {wording.cant_run(gap.vital)}"</p> }
     <ul class="list">
+      for move in gap.moves key move.offer_id {
+        offer = day_plan.offers.first_where(it => it.id == move.offer_id) else continue
+        old_job = day_plan.jobs.first_where(it => it.id == move.from_job_id) else continue
+        <MoveRow move={move} name={offer.name} old_job={old_job} job={job}/>
+      }
       for suggestion in gap.suggestions key suggestion.offer_id {
-        offer = offers.first_where(it => it.id == suggestion.offer_id) else continue
+        offer = day_plan.offers.first_where(it => it.id == suggestion.offer_id) else continue
         <SuggestionRow offer={offer} extra={suggestion.extra} job={job}/>
       }
-      if gap.suggestions.is_empty() {
+      if gap.moves.is_empty() and gap.suggestions.is_empty() {
         <li class="muted">"There's nobody else to ask. A new offer could fill it."</li>
       }
     </ul>
   </div>
+}
+
+view MoveRow(move: Move, name: Text, old_job: Job, job: Job) {
+  live decision = calls.deciding_on(move)
+  live when = wording.span(move.to.span)
+
+  <li class="move">
+    <div>
+      <p><b>{name}</b>" could move from {old_job.name}"</p>
+      <small>{@when}</small>
+    </div>
+    <button
+      class="small"
+      aria-label="Move {name}: {job.name}, {@when}"
+      on.click={
+        await Server.moves.make(@decision.seen)
+        toasts.show("{name} has been moved to {job.name}.", kind: :success)
+      }
+    >
+      "Move"
+    </button>
+  </li>
 }
 
 view SuggestionRow(offer: PlannedOffer, extra: Shift, job: Job) {
