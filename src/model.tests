@@ -18,6 +18,7 @@ pub data Model {
   now: Int,
   open: Span,
   needs: Map<(Text, Int), Int> = Map(),  // by job and hour
+  minimums: Map<Text, Int> = Map(),  // by job
   offers: List<ModelOffer> = [],
 }
 
@@ -35,6 +36,26 @@ fn fits(job_at: Map<Int, Text>, terms: Terms) -> Bool {
 pub fn Model.open_places(self, job_id: Str, hour: Int) -> Int {
   working = @offers.count(offer => offer.job_at.get(hour) == job_id)
   if hour < @now { 0 } else { max(0, (@needs.get((Text(job_id), hour)) else 0) - working) }
+}
+
+// How many more confirmed people the job has than its minimum. It's below 0 if it can't run.
+pub fn Model.above_minimum(self, job_id: Str, hour: Int) -> Int {
+  minimum = min(@minimums.get(job_id) else 0, @needs.get((Text(job_id), hour)) else 0)
+  @offers.count(offer => offer.job_at.get(hour) == job_id) - minimum
+}
+
+pub fn Model.vital_places(self, job_id: Str, hour: Int) -> Int {
+  if hour < @now { 0 } else { max(0, -@above_minimum(job_id, hour)) }
+}
+
+pub fn Model.may_move(self, offer: ModelOffer, from_job_id: Str, to: Shift) -> Bool {
+  not offer.is_withdrawn
+    and not offer.terms.ruled_out.has(to.job_id)
+    and hours_of(to.span).all(hour => {
+      offer.job_at.get(hour) == from_job_id
+        and @above_minimum(from_job_id, hour) >= 1
+        and @vital_places(to.job_id, hour) > 0
+    })
 }
 
 // Whether the shift is needed, and the volunteer has no other job then.
@@ -130,6 +151,12 @@ pub fn Model.remove_missed(edit self, at: Int, shift: Shift) -> Bool {
   true
 }
 
+pub fn Model.move(edit self, at: Int, seen: Terms, from_job_id: Str, to: Shift) -> Bool {
+  if @offers[at].terms != seen or not @may_move(@offers[at], from_job_id, to) { return false }
+  for hour in hours_of(to.span) { @offers[at].job_at[hour] = to.job_id }
+  true
+}
+
 // Only a request that the organizer could see stands in the way.
 pub fn Model.ask(edit self, at: Int, extra: Shift, proposed: [Shift] = []) -> Bool {
   if @open_request(@offers[at]) is not none { return false }
@@ -176,6 +203,7 @@ pub fn Model.change_hours(edit self, open: Span) -> Bool {
 pub fn Model.remove_job(edit self, job_id: Str) -> Bool {
   if @offers.any(offer => offer.job_at.any((_, it) => it == job_id)) { return false }
   @needs.retain((key, _) => key.0 != job_id)
+  @minimums.retain((id, _) => id != job_id)
   for edit offer in @offers {
     if offer.request?.job_id == job_id { offer.request = none }
   }

@@ -1,5 +1,5 @@
 // Plays a drawn Saturday on the server and on model.tests. They have to allow and refuse the same
-// calls, and show the same offers, shifts, requests and open places after each.
+// calls, and show the same offers, shifts, requests, open places and moves after each.
 import calls { CallError, Edit, Seen }
 import server/scenarios { TestClient, kill, move_clock, start }
 import ../share/booth { JobDetails }
@@ -7,11 +7,13 @@ import ../share/hours { Span }
 import ../share/terms { Shift, Terms, any_hours, shift }
 import ./account { joined }
 import ./club { TestBooth, open_booth, saturday, skip_to_saturday }
-import ./days
+import ./days { Day }
 import ./jobs
 import ./main { play }
 import ./model { Model, ModelOffer, hours_of }
+import ./moves { Move }
 import ./offers
+import ./plan { DayPlan }
 import ./requests { Ask, Question }
 import ./roster
 import ./shifts { Proposal }
@@ -31,6 +33,10 @@ type Call =
   | ask_suggested
   | say_yes
   | say_no
+  | move
+  | move_suggested
+  | move_old_screen
+  | set_minimum
   | set_need
   | change_hours
   | replace_till
@@ -52,6 +58,7 @@ data Saturday {
   members: List<TestClient>,
   model: Model,
   old_screen: List<Proposal> = [],
+  old_moves: List<Move> = [],
   is_clock_set_back: Bool = false,
 }
 
@@ -59,16 +66,32 @@ test "the server allows just what a plain model does" (steps: [Step; 40]) with s
   set_time_limit(120s)
   play(() => {
     var day = begin()
-    for step in steps {
-      worked = day.roster().filter(it => it.hour < day.model.now)
-      day.take_step(step)
-      day.compare()
+    day.take_steps(steps)
+  })
+}
 
-      // Whatever the model allows, only "Didn't come" takes a worked hour off the roster.
-      left = day.roster()
-      expect step.call is :remove_missed or worked.all(it => left.has(it))
+// Here every other call is a move, since few days of the test above have anyone to move.
+test "a short-handed day goes as it does in the model" (steps: [(Step, Few); 12]) with scenarios {
+  set_time_limit(120s)
+  play(() => {
+    var day = begin_short_handed()
+    for (step, kind) in steps {
+      moving: [Call] = [:move, :move_suggested, :move_old_screen]
+      day.take_steps([step, Step { ..step, call: moving[kind] }])
     }
   })
+}
+
+fn Saturday.take_steps(edit self, steps: [Step]) {
+  for step in steps {
+    worked = @roster().filter(it => it.hour < @model.now)
+    @take_step(step)
+    @compare()
+
+    // Whatever the model allows, only "Didn't come" takes a worked hour off the roster.
+    left = @roster()
+    expect step.call is :remove_missed or worked.all(it => left.has(it))
+  }
 }
 
 // It's 8 am, each job needs one person all day, and Ann has two offers an hour apart.
@@ -81,6 +104,26 @@ fn begin() -> Saturday {
   day.make(0, any_hours(2, 8, 10))
   day.make(0, any_hours(1, 11, 13))
   day.make(1, any_hours(2, 9, 13))
+  day
+}
+
+// The grill has three places and can run with one. Ann, Bo and Cy are at it, and nobody is at the
+// till, which can't run without two. Di is still to be confirmed.
+fn begin_short_handed() -> Saturday {
+  var day = begin()
+  (grill, till) = (copy day.booth.grill, copy day.booth.till)
+  day.members += [joined("Cy"), joined("Di")]
+  day.make(2, any_hours(6, 8, 14))
+  day.make(3, any_hours(2, 8, 14))
+  day.set_need(shift(grill, 8, 14), 3)
+  for at, (from, to) in [(8, 10), (11, 12), (9, 11), (8, 14)] {
+    day.assign(at, shift(grill, from, to))
+  }
+
+  day.set_need(shift(till, 8, 14), 2)
+  day.set_minimum(grill, 1)
+  day.set_minimum(till, 2)
+  day.old_moves = day.suggested_moves()
   day
 }
 
@@ -121,9 +164,7 @@ fn Saturday.take_step(edit self, step: Step) {
     :withdraw_for => if @shown(offer) is some(seen) {
       agrees(@model.withdraw(at), () => organizer.send(Server.offers.withdraw_for(Seen.of(seen))))
     }
-    :assign => agrees(@model.confirm(at, offer.terms, chosen), () => {
-      organizer.send(Server.shifts.assign(offer.id, Seen.of(offer.terms), chosen))
-    })
+    :assign => @assign(at, chosen)
     :cancel => if @shown(offer) is some(seen) and seen.shifts.first() is some(first) {
       agrees(@model.cancel(at, first), () => organizer.send(Server.shifts.cancel(offer.id, first)))
     }
@@ -134,7 +175,7 @@ fn Saturday.take_step(edit self, step: Step) {
       )
     }
     :confirm_all => @confirm_all()
-    :open_screen => @old_screen = @booth.proposals()
+    :open_screen => (@old_screen, @old_moves) = (@booth.proposals(), @suggested_moves())
     :confirm_old_screen => {
       old_screen = copy @old_screen
       agrees(@confirm_in_model(old_screen), () => {
@@ -147,6 +188,13 @@ fn Saturday.take_step(edit self, step: Step) {
     })
     :ask_suggested => @ask_suggested(step.which)
     :say_yes | :say_no => @answer(step.which, step.call is :say_yes)
+    :move => {
+      from_job_id = if step.is_grill { @booth.till } else { @booth.grill }
+      @move_one_of([Move { offer_id: offer.id, terms: offer.terms, from_job_id, to: chosen }], 0)
+    }
+    :move_suggested => @move_one_of(@suggested_moves(), step.which)
+    :move_old_screen => @move_one_of(copy @old_moves, step.which)
+    :set_minimum => @set_minimum(chosen.job_id, step.count)
     :set_need => @set_need(chosen, step.count)
     :change_hours => @change_hours(Span { from: 8 + step.count, to: 15 - step.more })
     :replace_till => @replace_till()
@@ -173,6 +221,13 @@ fn Saturday.make(edit self, volunteer: Int, terms: Terms) {
   }
 
   expect @model.make(ModelOffer { id, volunteer, terms }) == (id != "")
+}
+
+fn Saturday.assign(edit self, at: Int, chosen: Shift) {
+  offer = copy @model.offers[at]
+  assigning = Server.shifts.assign(offer.id, Seen.of(offer.terms), chosen)
+  is_allowed = @model.confirm(at, offer.terms, chosen)
+  agrees(is_allowed, () => @booth.organizer.send(assigning))
 }
 
 // Whatever the app proposes, it has to let the organizer confirm.
@@ -216,6 +271,22 @@ fn Saturday.answer(edit self, which: Int, is_yes: Bool) {
   question = Question { offer_id: offer.id, shifts: shown?.shifts else [], extra }
   is_allowed = @model.answer(@position_of(offer.id), question.extra, is_yes)
   agrees(is_allowed, () => member.send(Server.requests.answer(Seen.of(question), is_yes)))
+}
+
+fn Saturday.suggested_moves(self) -> List<Move> {
+  @booth.day_plan().gaps.flat_map(gap => copy gap.moves)
+}
+
+fn Saturday.move_one_of(edit self, choices: [Move], which: Int) {
+  if choices.is_empty() { return }
+  move = choices[which % choices.size]
+  is_allowed = @model.move(@position_of(move.offer_id), move.terms, move.from_job_id, move.to)
+  agrees(is_allowed, () => @booth.organizer.send(Server.moves.make(Seen.of(move))))
+}
+
+fn Saturday.set_minimum(edit self, job_id: Str, minimum: Int) {
+  @model.minimums[job_id] = minimum
+  @booth.set_minimum(job_id, minimum)
 }
 
 fn Saturday.set_need(edit self, needed: Shift, people: Int) {
@@ -264,11 +335,62 @@ fn Saturday.compare(self) {
       == questions
   }
 
-  open_places = @booth.day().open_places
+  Day { open_places, vital_places, .. } = @booth.day()
   for job_id in [copy @booth.grill, copy @booth.till] {
     expect List.filled_by(24, hour => open_places.at(job_id, hour))
       == List.filled_by(24, hour => @model.open_places(job_id, hour))
+    expect List.filled_by(24, hour => vital_places.at(job_id, hour))
+      == List.filled_by(24, hour => @model.vital_places(job_id, hour))
   }
+
+  if @model.minimums.size > 0 { @check_plan(@booth.day_plan()) }
+}
+
+fn Saturday.check_plan(self, day_plan: DayPlan) {
+  var planned = copy @model
+  for offer in day_plan.offers {
+    for it in offer.proposed {
+      expect planned.confirm(@position_of(offer.id), offer.terms, it)
+    }
+  }
+
+  // Nobody is proposed where they're spare, while a job that they could do can't run.
+  for offer in day_plan.offers {
+    for (hour, job_id) in hour_by_hour(offer.proposed) {
+      could_do = day_plan.jobs.filter(job => not offer.terms.ruled_out.has(job.id))
+      expect planned.above_minimum(job_id, hour) <= 0
+        or could_do.all(job => planned.vital_places(job.id, hour) == 0)
+    }
+  }
+
+  for gap in day_plan.gaps {
+    expect hours_of(gap.span).all(hour => planned.vital_places(gap.job_id, hour) == gap.vital)
+    expect gap.moves == if gap.vital > 0 { @best_moves(gap.job_id, gap.span) } else { [] }
+  }
+}
+
+// Lists every move that's allowed, best first, and keeps the first for each of three people. The
+// members are in the order of their names.
+fn Saturday.best_moves(self, job_id: Str, gap: Span) -> List<Move> {
+  var ranked = List<((Int, Int, Int), Move)>()
+  for offer in @model.offers {
+    for from in gap.from..gap.to {
+      from_job_id = offer.job_at.get(from) else continue
+      for until in from + 1..=gap.to {
+        to = shift(job_id, from, until)
+        if not @model.may_move(offer, from_job_id, to) { continue }
+        move = Move { offer_id: offer.id, terms: offer.terms, from_job_id, to }
+        ranked.push(((from - until, offer.volunteer, from), move))
+      }
+    }
+  }
+
+  var best = List<Move>(), listed = Set<Int>()
+  for ((_, volunteer, _), move) in ranked.sorted_by(it => it.0) {
+    if best.size < 3 and listed.add(volunteer) { best.push(move) }
+  }
+
+  best
 }
 
 data RosterHour { name: Text, job_id: Text, hour: Int }
