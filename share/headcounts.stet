@@ -43,6 +43,17 @@ pub fn Headcounts.add(edit self, shift: Shift, people: Int) {
   for hour in shift.span.from..shift.span.to { hourly[hour] += people }
 }
 
+pub fn Headcounts.subtract(edit self, shifts: [Shift]) {
+  claim every job_id: Text {
+    every hour in 0..24 {
+      @at(job_id, hour)
+        == (old self).at(job_id, hour) - shifts.count(shift => shift.fills(job_id, hour))
+    }
+  }
+
+  for shift in shifts { @add(shift, -1) }
+}
+
 // The sum over every job and hour, which is a number of hours of work.
 pub fn Headcounts.total(self) -> Int { @by_job.values().sum(hourly => hourly.sum()) }
 
@@ -84,9 +95,15 @@ pub fn Headcounts.between(self, from: Int, to: Int) -> Headcounts {
   @map((_, hour, people) => if from <= hour < to { people } else { 0 })
 }
 
-// Returns the counts, with none above its job's limit. A job that isn't listed has a limit of 0.
-pub fn Headcounts.capped(self, limits: Map<Text, Headcount>) -> Headcounts {
-  @map((job_id, _, people) => min(people, limits.get(job_id) else 0))
+// Returns the counts, with none above its job's limit.
+pub fn Headcounts.capped(self, limit: fn(Str) -> Headcount) -> Headcounts {
+  claim every job_id: Text {
+    every hour in 0..24 {
+      result.at(job_id, hour) == min(@at(job_id, hour), limit(job_id))
+    }
+  }
+
+  @map((job_id, _, people) => min(people, limit(job_id)))
 }
 
 fn Headcounts.map(self, change: fn(Str, Int, Int) -> Int) -> Headcounts {

@@ -68,6 +68,14 @@ pub fn Shift.left_at(self, hour: Int) -> Shift? {
 
 // Returns the parts that are before and after the span.
 pub fn Shift.around(self, span: Span) -> List<Shift> {
+  claim every job_id: Text {
+    every hour in 0..24 {
+      any_fills(result, job_id, hour) == (@fills(job_id, hour) and not span.has(hour))
+    }
+  }
+
+  claim every part in result { @covers(part) }
+
   [@before(span.from), @left_at(span.to)].filter_map(part => part)
 }
 
@@ -87,6 +95,15 @@ pub fn are_apart(shifts: [Shift]) -> Bool {
   }
 
   true
+}
+
+pub proof fn apart_shifts_fill_once(shifts: [Shift]) {
+  require are_apart(shifts)
+  claim every job_id: Text {
+    every hour in 0..24 { shifts.count(shift => shift.fills(job_id, hour)) <= 1 }
+  }
+
+  if shifts.size > 0 { apart_shifts_fill_once(shifts[..shifts.size - 1]) }
 }
 
 // Adds a shift to one person's. If it continues another at the same job, the two become one.
@@ -129,7 +146,34 @@ pub fn with_shift(shifts: [Shift], added: Shift) -> List<Shift> {
 
 // Gives some of one person's hours to another job. The rest stay as they are.
 pub fn reassigned(shifts: [Shift], to: Shift) -> List<Shift> {
-  with_shift(shifts.flat_map(shift => shift.around(to.span)), to)
+  claim every job_id: Text {
+    every hour in 0..24 {
+      any_fills(result, job_id, hour)
+        == if to.span.has(hour) { job_id == to.job_id } else { any_fills(shifts, job_id, hour) }
+    }
+  }
+
+  claim result.any(kept => kept.covers(to))
+  claim every kept in result {
+    kept.job_id == to.job_id or shifts.any(own => own.job_id == kept.job_id)
+  }
+
+  claim every span: Span {
+    if are_within(shifts, span) and span.contains(to.span) { are_within(result, span) }
+  }
+
+  claim every span: Span {
+    if avoids(shifts, span) and not to.span.overlaps(span) { avoids(result, span) }
+  }
+
+  rest = shifts.flat_map(shift => shift.around(to.span))
+  prove every job_id: Text {
+    every hour in 0..24 {
+      any_fills(rest, job_id, hour) == (any_fills(shifts, job_id, hour) and not to.span.has(hour))
+    }
+  }
+
+  with_shift(rest, to)
 }
 
 // Whether each of a shift's hours is in `added` or in one of the `shifts`, at the same job.

@@ -77,7 +77,7 @@ pub fn confirmed_shifts(db: State, date: time.Date) -> List<Shift> {
 
   claim every slot: Slot {
     if slot.date == date {
-      result.count(shift => shift.fills(slot.job_id, slot.hour)) >= db.crew(slot).size
+      result.count(shift => shift.fills(slot.job_id, slot.hour)) == db.crew(slot).size
     }
   }
 
@@ -85,22 +85,27 @@ pub fn confirmed_shifts(db: State, date: time.Date) -> List<Shift> {
   var shifts = List<Shift>()
   for done, id in ids {
     invariant every earlier in ids[..done] {
-      db.offer(earlier) is some(offer) and every shift in offer.shifts { shifts.has(shift) }
+      db.offer(earlier) is some(theirs) and every shift in theirs.shifts { shifts.has(shift) }
     }
 
     invariant every slot: Slot {
-      shifts.count(shift => shift.fills(slot.job_id, slot.hour))
-        >= ids[..done].count(it => db.fills(it, slot))
+      if slot.date == date {
+        shifts.count(shift => shift.fills(slot.job_id, slot.hour))
+          == ids[..done].count(it => db.fills(it, slot))
+      }
     }
 
     stored = db.offers.get(id) else never
-    shifts.extend((stored.read(private_rows.read_as(stored.owner)) else never).shifts)
+    offer = stored.read(private_rows.read_as(stored.owner)) else never
+    proof terms.apart_shifts_fill_once(offer.shifts)
+    shifts.extend(offer.shifts)
   }
 
   prove every slot: Slot {
-    if slot.date == date { db.crew(slot).size <= ids.count(it => db.fills(it, slot)) }
+    if slot.date == date { db.crew(slot).size == ids.count(it => db.fills(it, slot)) }
   } by {
     state.crew_is_no_larger(db, slot, ids.filter(it => db.fills(it, slot)))
+    pigeonhole(ids.filter(it => db.fills(it, slot)), it => it, db.crew(slot))
   }
 
   shifts
@@ -159,8 +164,10 @@ pub fn offers_by(db: State, organizer: Staff, volunteer_id: Str) -> List<OfferRo
 
 fn ids_on(db: State, date: time.Date) -> List<Text> {
   claim every id: Text {
-    if db.offer(id) is some(offer) and offer.date == date { result.has(id) }
+    result.has(id) == (db.offer(id) is some(offer) and offer.date == date)
   }
+
+  claim result.all_distinct(id => id)
 
   db.offers.all_with_key(it => it.date, date).keys()
 }

@@ -20,6 +20,17 @@ pub spec fn State.need(self, slot: Slot) -> Int {
   if @days.row(slot.date) is some(day) { day.needs.at(slot.job_id, slot.hour) } else { 0 }
 }
 
+pub spec fn State.minimum(self, slot: Slot) -> Int {
+  min(@need(slot), @jobs.row(slot.job_id)?.minimum else 0)
+}
+
+// Whether each slot that has lost people since `before` still has its minimum.
+pub spec fn State.keeps_minimums(self, before: State) -> Bool {
+  every slot: Slot {
+    @crew(slot).size >= min(before.crew(slot).size, before.minimum(slot))
+  }
+}
+
 // Whether each slot that has gained people since `before` needs all that it has.
 pub spec fn State.overfills_nothing(self, before: State) -> Bool {
   every slot: Slot { @crew(slot).size <= max(before.crew(slot).size, @need(slot)) }
@@ -57,6 +68,17 @@ pub proof fn crews_gain_only(id: Text, before: State, after: State) {
       crew_is_no_larger(after, slot, before.crew(slot))
     }
   }
+}
+
+pub proof fn crews_lose_only(id: Text, before: State, after: State) {
+  require after.offers.differs_only_at(before.offers, id)
+  claim every slot: Slot {
+    before.crew(slot).size
+      <= after.crew(slot).size
+        + if before.fills(id, slot) and not after.fills(id, slot) { 1 } else { 0 }
+  }
+
+  crews_gain_only(id, after, before)
 }
 
 pub proof fn crews_gain_nobody(before: State, after: State) {

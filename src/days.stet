@@ -54,11 +54,27 @@ pub fn describe(db: State, date: time.Date, now: Moment) -> Day {
     }
   }
 
+  claim if succeeds {
+    every slot: Slot {
+      if slot.date == date {
+        result.minimums.at(slot.job_id, slot.hour) == db.minimum(slot)
+      }
+    }
+  }
+
+  claim if succeeds {
+    every slot: Slot {
+      if slot.date == date and result.vital_places.at(slot.job_id, slot.hour) > 0 {
+        db.crew(slot).size < db.minimum(slot) and slot.hour >= fair.first_open_hour(db, date, now)
+      }
+    }
+  }
+
   SavedDay { open, needs } = find(db, date)
   first_open_hour = fair.first_open_hour(db, date, now)
   confirmed = access.confirmed_shifts(db, date)
   open_places = needs.left_after(confirmed).between(first_open_hour, 24)
-  minimums = needs.capped(Map.of(jobs.all(db), job => (copy job.id, job.minimum)))
+  minimums = needs.capped(job_id => db.jobs.get(job_id)?.minimum else 0)
   vital_places = minimums.left_after(confirmed).between(first_open_hour, 24)
   Day { date, open, needs, first_open_hour, open_places, minimums, vital_places }
 }

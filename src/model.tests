@@ -18,7 +18,7 @@ pub data Model {
   now: Int,
   open: Span,
   needs: Map<(Text, Int), Int> = Map(),  // by job and hour
-  minimums: Map<Text, Int> = Map(),  // by job
+  minimums: Map<Text, Int> = Map(),      // by job
   offers: List<ModelOffer> = [],
 }
 

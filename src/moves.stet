@@ -9,9 +9,11 @@ import ../share/wording
 import ./access { OfferRow }
 import ./account
 import ./days { Day }
+import ./fair
 import ./jobs
 import ./letters
 import ./plan
+import ./saved_offer { Slot }
 import ./shifts
 import ./state { State }
 
@@ -62,6 +64,19 @@ fn possible_moves(day: Day, row: OfferRow, working: Headcounts, gap: Shift) -> L
 }
 
 export mutation make(organizer: Staff, edit db: State, edit tx: Tx, seen: Seen<Move>) {
+  claim if succeeds { db.is_planned_from(old db) and db.is_safe_after(old db) }
+  claim if succeeds {
+    (old db).offer(seen.value.offer_id) is some(was)
+      and db.offer(seen.value.offer_id) is some(now)
+      and now.is_moved_from(was, seen.value.to)
+      and not was.is_withdrawn
+      and not was.terms.ruled_out.has(seen.value.to.job_id)
+  }
+
+  claim if succeeds { db.keeps_minimums(old db) }
+  claim if succeeds { db.has_same_hours(old db) }
+  claim if succeeds { db.keeps_worked_hours(old db, old tx.now) }
+
   Move { offer_id, terms, from_job_id, to } = seen.value
   from = Shift { job_id: from_job_id, span: to.span }
   row = shifts.offer_as_seen(db, organizer, offer_id, terms)
@@ -74,9 +89,15 @@ export mutation make(organizer: Staff, edit db: State, edit tx: Tx, seen: Seen<M
 
   day = days.describe(db, row.offer.date, tx.now)
   check_minimums(db, day, from, to)
+  prove to.span.from >= fair.first_open_hour(db, day.date, tx.now)
   moved = row.offer.moved_to(to) else fail calls.invalid("{name} has ruled that job out.")
+  proof saved_offer.move_keeps_hours(row.offer, moved, to)
   plan.save_draft(edit db, organizer, day)
+  prove db.has_places_for(row.id, moved)
+  prove if db.is_valid() { db.is_set_up_for(moved) }
+  prove if db.is_valid() { db.keeps_apart(row.id, row.volunteer_id, moved) }
   row.save(edit db, moved)
+  proof state.crews_lose_only(offer_id, old db, db)
   what = letters.describe(db, day.date, to)
   letters.tell(
     edit tx,
@@ -87,6 +108,18 @@ export mutation make(organizer: Staff, edit db: State, edit tx: Tx, seen: Seen<M
 
 // Only confirmed people count here, since a proposal may never be confirmed.
 fn check_minimums(db: State, day: Day, from: Shift, to: Shift) {
+  claim if succeeds {
+    db.jobs.row(to.job_id) is not none and day.vital_places.has_room_for(to)
+  }
+
+  claim if succeeds {
+    every slot: Slot {
+      if slot.date == day.date and from.fills(slot.job_id, slot.hour) {
+        db.crew(slot).size > day.minimums.at(slot.job_id, slot.hour)
+      }
+    }
+  }
+
   (old_job, new_job) = (jobs.find(db, from.job_id), jobs.find(db, to.job_id))
   if to.span.from < day.first_open_hour {
     fail calls.invalid("Some of those hours are already over.")

@@ -33,6 +33,16 @@ pub spec fn State.keeps_worked_hours(self, before: State, now: Moment) -> Bool {
   }
 }
 
+// Whether each offer is worked in just the hours that it was, at whichever job.
+pub spec fn State.has_same_hours(self, before: State) -> Bool {
+  every id: Text {
+    match (before.offer(id), @offer(id)) {
+      (some(was), some(now)) => now.has_same_hours(was)
+      (was, now) => was is none and now is none
+    }
+  }
+}
+
 // Whether a change from `before` has kept the rows valid, and has overfilled no job.
 pub spec fn State.is_safe_after(self, before: State) -> Bool {
   @overfills_nothing(before) and if before.is_valid() { @is_valid() }

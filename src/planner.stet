@@ -21,6 +21,8 @@ type Search { places: Headcounts, vital: Headcounts, offers: List<Assignment>, d
 // those. Returns the offers in the same order. Any proposals that they come with are kept if they
 // still fit, unless changing them fills more.
 pub fn propose(places: Headcounts, vital: Headcounts, offers: [Assignment]) -> List<Assignment> {
+  claim puts_minimums_first(result, vital)
+
   var search = Search { places, vital, offers, dice: random.new(1) }
   everyone = List.filled_by(offers.size, index => index)
   for index in everyone { search.keep_if_fitting(index) }
@@ -41,15 +43,45 @@ pub fn propose(places: Headcounts, vital: Headcounts, offers: [Assignment]) -> L
   if has_earlier_plan and not is_better { first_try } else { search.offers }
 }
 
+// Whether nobody is proposed for a job that has its minimum without them, in an hour when another
+// that their offer allows is left below its own.
+spec fn puts_minimums_first(offers: [Assignment], vital: Headcounts) -> Bool {
+  every offer in offers {
+    every shift in offer.proposed {
+      every hour in shift.span.from..shift.span.to {
+        proposed_for(offers, shift.job_id, hour) <= vital.at(shift.job_id, hour)
+          or every job_id: Text {
+            offer.terms.ruled_out.has(job_id)
+              or proposed_for(offers, job_id, hour) >= vital.at(job_id, hour)
+          }
+      }
+    }
+  }
+}
+
+spec fn proposed_for(offers: [Assignment], job_id: Str, hour: Int) -> Int {
+  offers.sum(offer => offer.proposed.count(shift => shift.fills(job_id, hour)))
+}
+
 // Goes on until nobody is spare at one job while another that they could do can't run.
 fn Search.settle(edit self, everyone: [Int], vital: Headcounts) {
+  claim puts_minimums_first(@offers, vital)
+
   while has_misplaced(@offers, vital) { @fill(everyone) }
 }
 
 fn has_misplaced(offers: [Assignment], vital: Headcounts) -> Bool {
+  claim result or puts_minimums_first(offers, vital)
+
   var left = copy vital
-  for offer in offers {
-    for shift in offer.proposed { left.add(shift, -1) }
+  for done, offer in offers {
+    invariant every job_id: Text {
+      every hour in 0..24 {
+        left.at(job_id, hour) == vital.at(job_id, hour) - proposed_for(offers[..done], job_id, hour)
+      }
+    }
+
+    left.subtract(offer.proposed)
   }
 
   offers.any(offer => find_switch(offer, left) is not none)
@@ -57,6 +89,16 @@ fn has_misplaced(offers: [Assignment], vital: Headcounts) -> Bool {
 
 // Returns one proposed hour that its job could spare, and the same hour at a job that can't run.
 fn find_switch(offer: Assignment, vital: Headcounts) -> (Shift, Shift)? {
+  claim if result is none {
+    every shift in offer.proposed {
+      every hour in shift.span.from..shift.span.to {
+        vital.at(shift.job_id, hour) >= 0 or every job_id: Text {
+          offer.terms.ruled_out.has(job_id) or vital.at(job_id, hour) <= 0
+        }
+      }
+    }
+  }
+
   for shift in offer.proposed {
     for hour in shift.span.from..shift.span.to {
       if vital.at(shift.job_id, hour) >= 0 { continue }

@@ -91,8 +91,66 @@ pub spec fn SavedOffer.adds_only(self, was: SavedOffer, added: Shift) -> Bool {
 
 // Gives some confirmed hours to another job, unless that job is ruled out.
 pub fn SavedOffer.moved_to(self, shift: Shift) -> SavedOffer? {
+  claim if result is some(now) { identical(now, SavedOffer { ..self, shifts: now.shifts }) }
+  claim if result is some(now) { now.is_moved_from(self, shift) }
+  claim if result is not none { not @terms.ruled_out.has(shift.job_id) }
+  claim if result is some(now) and @shifts.any(own => own.span.contains(shift.span)) {
+    now.stays_within(self, shift.job_id)
+  }
+
+  claim if result is some(now) { now.keeps_hours_of(self, shift.span.from) }
+
   shifts = reassigned(@shifts, shift)
   if @terms.allows(shifts) { SavedOffer { ..self, shifts } } else { none }
+}
+
+// Whether this has the hours of `to` at its job, and every other hour as `was` has it.
+pub spec fn SavedOffer.is_moved_from(self, was: SavedOffer, to: Shift) -> Bool {
+  every job_id: Text {
+    every hour in 0..24 {
+      any_fills(@shifts, job_id, hour)
+        == if to.span.has(hour) { job_id == to.job_id } else { any_fills(was.shifts, job_id, hour) }
+    }
+  }
+}
+
+// Whether someone would work just the same hours under both, at whichever job.
+pub spec fn SavedOffer.has_same_hours(self, was: SavedOffer) -> Bool {
+  @date == was.date and every hour in 0..24 {
+    @shifts.any(shift => shift.span.has(hour)) == was.shifts.any(shift => shift.span.has(hour))
+  }
+}
+
+pub proof fn move_keeps_hours(was: SavedOffer, now: SavedOffer, to: Shift) {
+  require now.date == was.date and now.is_moved_from(was, to)
+  require was.shifts.any(shift => shift.span.contains(to.span))
+  claim now.has_same_hours(was)
+
+  prove every shift in was.shifts {
+    every hour in shift.span.from..shift.span.to {
+      any_fills(now.shifts, if to.span.has(hour) { to.job_id } else { shift.job_id }, hour)
+    }
+  }
+
+  prove every shift in now.shifts {
+    every hour in shift.span.from..shift.span.to {
+      to.span.has(hour) or any_fills(was.shifts, shift.job_id, hour)
+    }
+  }
+}
+
+// Whether this reaches no hour and clashes with nothing that `was` doesn't, and has one new job at
+// most.
+pub spec fn SavedOffer.stays_within(self, was: SavedOffer, new_job_id: Str) -> Bool {
+  every shift in @shifts {
+    shift.job_id == new_job_id or was.shifts.any(own => own.job_id == shift.job_id)
+  }
+    and every span: Span {
+      if are_within(was.shifts, span) { are_within(@shifts, span) }
+    }
+    and every other: SavedOffer {
+      if @clashes_with(other) { was.clashes_with(other) }
+    }
 }
 
 // The hours that have been worked stay on record, and the rest are given up.

@@ -37,7 +37,9 @@ view GapCard(gap: Gap, job: Job, day_plan: DayPlan) {
       <h3>{wording.span(gap.span)}</h3>
       <span class="danger end">"{gap.people} short"</span>
     </div>
-    if gap.vital > 0 { <p class="vital danger"><Alarm/>" {wording.cant_run(gap.vital)}"</p> }
+    if gap.vital > 0 {
+      <p class="vital danger"><Alarm/>" {wording.cant_run(gap.vital)}"</p>
+    }
     <ul class="list">
       for move in gap.moves key move.offer_id {
         offer = day_plan.offers.first_where(it => it.id == move.offer_id) else continue

@@ -56,7 +56,9 @@ view JobRow(job: Job) {
       <JobBadge job={job}/>
       <small>{job.duties}</small>
       if job.minimum > 0 {
-        <small class="minimum">"Can't run with fewer than {job.minimum.with_noun("person", "people")}"</small>
+        <small class="minimum">
+          "Can't run with fewer than {job.minimum.with_noun("person", "people")}"
+        </small>
       }
     </div>
     <button class="ghost small" aria-label="Edit {job.name}" on.click={@is_editing = true}>
@@ -94,7 +96,13 @@ view NewJobDialog(on.close) {
       <h2>"New job"</h2>
       <Field label="Job" name="name" required/>
       <Field label="What it involves" name="duties"/>
-      <Field label="Can't run with fewer than" name="minimum" inputmode="numeric" value="0" required/>
+      <Field
+        label="Can't run with fewer than"
+        name="minimum"
+        inputmode="numeric"
+        value="0"
+        required
+      />
       <DialogButtons accept="Add" on.cancel={on.close()}/>
     </form>
   </dialog.Dialog>
@@ -115,7 +123,12 @@ view JobEditor(job: Job, on.close) {
       <h2>"Edit the job"</h2>
       <Field label="Job" value={edit @draft.name} required/>
       <Field label="What it involves" value={edit @draft.duties}/>
-      <Field label="Can't run with fewer than" inputmode="numeric" value={edit @draft.minimum} required/>
+      <Field
+        label="Can't run with fewer than"
+        inputmode="numeric"
+        value={edit @draft.minimum}
+        required
+      />
       <DialogButtons accept="Save" on.cancel={on.close()}/>
     </form>
   </dialog.Dialog>
