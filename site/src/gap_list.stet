@@ -15,10 +15,12 @@ pub view GapList(day_plan: DayPlan) {
     <hgroup>
       <h2>"Gaps to close"</h2>
       <p>
-        "These people could help by working a little longer. They decide, and a yes confirms the hours."
         if day_plan.gaps.any(gap => not gap.moves.is_empty()) {
-          " A move keeps someone's hours, so it takes effect at once."
+          "A move takes effect at once, since the hours stay the same. Others"
+        } else {
+          "These people"
         }
+        " could help by working a little longer. They decide, and a yes confirms the hours."
       </p>
     </hgroup>
     <div class="gaps">

@@ -11,3 +11,4 @@ small { padding-top: 0.2rem; border-top: 3px solid #8fb8d8; border-radius: 2px; 
 
 .vital { color: var(--destructive) }
 li.vital small { border-color: currentColor; color: inherit; font-weight: 600 }
+p.vital { margin-block: 0.25rem }

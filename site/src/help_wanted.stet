@@ -36,19 +36,22 @@ pub view HelpWanted(day: Day, all_jobs: [Job]) {
         <HourStack day={day} all_jobs={all_jobs} hour={hour}/>
       }
     </ol>
-    for job in all_jobs {
-      stretches = day.open.stretches(hour => day.vital_places.at(job.id, hour) > 0)
-      if not stretches.is_empty() {
-        <p class="vital">
-          <Alarm/>
-          " {job.name} can't run from {stretches.map(it => wording.span(it)).join(" or ")} without more help."
-        </p>
-      }
-    }
+    if day.vital_places.total() > 0 { <StoppedJobs day={day} all_jobs={all_jobs}/> }
   </article>
   if @is_offering {
     <NewOfferDialog day={day} all_jobs={all_jobs} on.close={@is_offering = false}/>
   }
+}
+
+view StoppedJobs(day: Day, all_jobs: [Job]) {
+  <div>
+    for job in all_jobs {
+      stretches = day.open.stretches(hour => day.vital_places.at(job.id, hour) > 0)
+      if stretches.is_empty() { continue }
+      when = stretches.map(it => wording.span(it)).join(" or ")
+      <p class="vital"><Alarm/>" {job.name} can't run from {when} without more help."</p>
+    }
+  </div>
 }
 
 view HourStack(day: Day, all_jobs: [Job], hour: Int) {
