@@ -168,6 +168,20 @@ test "a move leaves a request to stay longer open" {
   })
 }
 
+test "a move leaves the proposals alone if changing them fills no more" {
+  play(() => {
+    (booth, ann, _) = cashier_drops_out()
+    booth.need(booth.grill, 12, 14, 2)
+    for name in ["Di", "Ed", "Flo", "Gus"] {
+      offer(joined(name), any_hours(1, 8, 14, [booth.till]))
+    }
+
+    proposals = booth.proposals()
+    booth.organizer.send(Server.moves.make(to_till(booth, ann, 9, 11)))
+    expect booth.proposals() == proposals and proposals.size == 4
+  })
+}
+
 test "two organizers race to move the last two cooks, and only one of them does" {
   play(() => {
     (booth, ann, bo) = cashier_drops_out(cashiers: 2)
