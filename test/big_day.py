@@ -1,0 +1,71 @@
+#!/usr/bin/env python3
+# Planning 300 offers has to take under a second, which only the built server can show.
+import random
+import time
+
+from booth_server import SATURDAY, Client, inbox, running_server, wait_for
+
+JOBS, OPEN = 8, {"from": 6, "to": 22}
+dice, date, admin = random.Random(1), str(SATURDAY), Client()
+
+
+def timed(export, **arguments):
+    started = time.monotonic()
+    answer = admin.call(export, **arguments)
+    seconds = time.monotonic() - started
+    print(f"{export}: {seconds:.2f} s")
+    return answer, seconds
+
+
+def plan():
+    # The best of three, since other scripts run beside this one.
+    tries = [timed("plan/for_day", chosen=date) for _ in range(3)]
+    day_plan, seconds = min(tries, key=lambda it: it[1])
+    assert len(day_plan["offers"]) == 300 and seconds < 1, seconds
+    return day_plan
+
+
+def missing(day_plan):
+    return sum(gap["vital"] * (gap["span"]["to"] - gap["span"]["from"]) for gap in day_plan["gaps"])
+
+
+def set_up():
+    admin.call("account/sign_in", email="admin@example.com", password="a-password")
+    booth = {"name": "Lions Pancakes", "directions": "", "time_zone": "UTC"}
+    admin.call("fair/describe", change={"now": booth})
+    admin.call("days/add", date=date, open=OPEN)
+    jobs = []
+    for number in range(JOBS):
+        details = {"name": f"Job {number}", "duties": "", "minimum": 4 + number}
+        jobs.append(admin.call("jobs/add", details=details))
+        for hour in range(OPEN["from"], OPEN["to"]):
+            span, people = {"from": hour, "to": hour + 1}, dice.randint(5, 25)
+            admin.call("days/set_need", date=date, job_id=jobs[-1], span=span, people=people)
+
+    for number in range(300):
+        member = Client()
+        joining = {"name": f"Member {number}", "email": f"{number}@example.com", "password": "a-password"}
+        member.call("account/join", **joining)
+        wait_for("a code", lambda: inbox)
+        member.call("account/join", **joining, code=inbox.pop().splitlines()[0])
+        window = {"from": dice.randint(6, 13), "to": dice.randint(15, 22)}
+        terms = {"window": window, "most_hours": dice.randint(2, 8), "ruled_out": [dice.choice(jobs)]}
+        member.call("offers/make", date=date, terms=terms)
+    return jobs
+
+
+with running_server():
+    jobs = set_up()
+    proposals = [
+        {"offer_id": offer["id"], "terms": offer["terms"], "shift": shift}
+        for offer in plan()["offers"]
+        for shift in offer["proposed"]
+    ]
+    timed("shifts/confirm", date=date, seen=proposals)
+
+    was = {"name": "Job 0", "duties": "", "minimum": 4}
+    admin.call("jobs/change", id=jobs[0], change={"was": was, "now": {**was, "minimum": 99}})
+    before = plan()
+    move = next(move for gap in before["gaps"] for move in gap["moves"])
+    timed("moves/make", seen=move)
+    assert missing(plan()) == missing(before) - (move["to"]["span"]["to"] - move["to"]["span"]["from"])
