@@ -2,6 +2,8 @@
 
 Plans the volunteers' hours at a service club's pancake booth. Organizers say how many people each job needs, hour by hour. Members make loose offers, such as any three hours on Saturday, but never at the grill. The app cuts those into proposed shifts, charts the gaps, and suggests who could close each one by staying a little longer.
 
+Under Setup, a job can be given a minimum, "Can't run with fewer than". The planner fills those places first, and the plan marks the hours in which a job can't run. For those it also suggests moving someone from a job that can spare them.
+
     ADMIN_EMAIL=you@example.com ADMIN_PASSWORD=a-long-password stet run --watch
 
 Open http://127.0.0.1:8081, sign in with those, and go to Setup. Members create their own accounts or are invited under People, and `stet run` prints the mail that it would send them. Admins give out roles, and can demote or disable each other. This needs Node 22.15 or later, and some tests need Chromium or Python 3.
@@ -18,7 +20,7 @@ NOTES.md has the rules. To read the code, start with share/terms.stet, src/state
 - A withdrawn offer never comes back or gains an hour, even in the change that withdraws it.
 - A job never gains people in an hour beyond the number that it needs.
 - Every offer is for one of the booth's days, and every confirmed shift is within that day's hours and at one of its jobs.
-- Only an organizer can change the setup, ask for extra hours or confirm a shift. A member's yes confirms just the hours that were asked for.
+- Only an organizer can change the setup, which includes the minimums, or ask for extra hours, or confirm someone for a job, which includes moving them. A member's yes confirms just the hours that were asked for.
 - A member can't touch anyone else's offer, and can only drop a shift by withdrawing their own.
 
 Those proofs are about what's saved, and not about what a screen or an email says. They trust Stet's store, and its word for who is signed in. They don't show that an allowed call succeeds. The server won't start on saved offers that clash, overlap or don't fit the setup.
@@ -26,17 +28,21 @@ Those proofs are about what's saved, and not about what a screen or an email say
 **Proved of single calls:**
 - A yes leaves the volunteer with just the shifts that their question showed and the extra hours, and extends their offer no further than those need. A no changes neither. Putting the question into words is only tested.
 - Withdrawing an offer or canceling a shift keeps every confirmed hour that's over by the fair's clock. Reading that clock is only tested, and so is that no other call takes a worked hour off the roster, apart from "Didn't come" and removing the day.
+- A move gives the hours that it names to the new job, and changes no other hour and no other offer. It never changes when anyone works, takes a job below its minimum of confirmed people, or touches an hour that's over. It's never to a job that the offer rules out, or under a withdrawn offer. Its other refusals and its email are only tested.
 - Disabling someone leaves them no standing offer.
 
-**Proved of the suggestions:** each is for at most two of its gap's hours, and not for a job that the offer rules out, or for hours that the person is working or has said no to. Gathering those hours from the saved offers is only tested.
+**Proved of the proposals:** nobody is proposed for a job that has its minimum without them, in an hour when another job that their offer allows is left below its own. The planner reworks its plan until that's so. That it finishes is only tested, and so is that it's given the right offers and every place that's below a minimum.
+
+**Proved of the suggestions to stay longer:** each is for at most two of its gap's hours, and not for a job that the offer rules out, or for hours that the person is working or has said no to. Gathering those hours from the saved offers is only tested.
 
 **Checked on every save,** which is refused if it would break it: every confirmed shift is within the times, the jobs and the number of hours that were offered, and doesn't overlap another from the same offer. What's proved is that this check lets no other shift through. Another check keeps a member from piling up withdrawn offers.
 
 **Only tested:**
 - That the right calls succeed and the rest are refused, including those for hours that are over or from an old screen. Drawn sequences of calls for one day are played against a plain model of NOTES.md, in src/saturday.tests.
 - That a job stays ruled out when it's removed and added again, or another takes its name. The proofs and the check above only compare ids. Drawn changes to the jobs are played against a plain list of names, in src/ruled_out.tests.
-- The proposals, on drawn days that include people with several offers. The planner is a search, and may miss the best plan. In the tests it covers at least 97% of days that can only just be covered, with up to 60 offers.
-- That the gaps are exact and the best suggestions come first, on drawn days against a plain model.
+- The proposals, on drawn days that include people with several offers. The planner is a search, and may miss the best plan. In the tests it covers at least 97% of days that can only just be covered, with up to 60 offers, and fills as much of the minimums when there are only just enough people for those.
+- That planning 300 offers takes under a second. test/big_day.py times the built server on a 16-hour day with 8 jobs, which takes about a tenth of that. It can take several seconds if all 300 offer 24 hours, and the needs swing between 0 and 99 every hour.
+- That the gaps are exact and the best suggestions and moves come first, on drawn days against a plain model.
 - That members can't see each other's offers or requests, and that an organizer who has left can't use their old screen. The compiler does check that only src/access.stet and the rules can look inside an offer. The leak tests try every query and mutation, but don't compare the mail.
 - That only organizers are told about other people, and that a disabled account gets no news, even if a role or an account changes while a letter is waiting.
 - That each person's news arrives in order, against a mail relay that's slow or down. test/mail_order.py uses a real relay, to show that a letter waits for one that's already on its way.
