@@ -73,7 +73,10 @@ export mutation make(organizer: Staff, edit db: State, edit tx: Tx, seen: Seen<M
       and not was.terms.ruled_out.has(seen.value.to.job_id)
   }
 
-  claim if succeeds { db.offers.differs_only_at(old db.offers, seen.value.offer_id) }
+  claim if succeeds {
+    db.offers.differs_only_at(old db.offers, seen.value.offer_id)
+  }
+
   claim if succeeds { db.keeps_minimums(old db) }
   claim if succeeds { db.has_same_hours(old db) }
   claim if succeeds { db.keeps_worked_hours(old db, old tx.now) }
