@@ -67,7 +67,10 @@ export mutation make(
   check_times(db, user, id, offer, tx.now)
   db.offers.insert(id, Private(user.id, offer))
   prove if (old db).is_valid() { db.is_valid() }
+  spec with_offer = db
   forget_spent_offers(edit db, user)
+  prove is_kept_unless_spent(with_offer, db, user, id)
+  prove identical(db.offers.row(id), with_offer.offers.row(id))
   proof state.crews_gain_nobody(old db, db)
   id
 }
