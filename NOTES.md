@@ -1,7 +1,7 @@
 # Notes
 
 ## Open questions
-- **Should one move reach across two of a person's offers?** We say no, since the ticket speaks of one shift and one offer. If Ann offered 8 to 10 and 10 to 12 separately, a gap from 9 to 11 suggests her once, for 9 to 10, and for 10 to 11 after that move. We could instead move both hours at one press.
+- **Should "Change hours" cut hours that have already been worked?** We say no, since those only leave the roster by "Didn't come" or with their day. So at 10:05, a day on which Ann has worked since 8 can end at 10, but can't be made to start at 9. We could instead list those hours in the question, and take them off the roster too.
 
 ## Rules that always hold
 Who may see and do what:
@@ -26,13 +26,15 @@ The rules:
 - A move never takes a job below its minimum of confirmed people, and never changes when anyone works, even from an old screen.
 - Only an organizer sets a minimum or moves someone, and a move is never to a job that was ruled out, or under a withdrawn offer.
 - No email tells a member about anyone else, and a disabled account gets no news.
-- Every offer is for a day when the booth is open. A job can't be removed, nor a day shortened, from under a confirmed shift.
+- Every offer is for a day when the booth is open. A job can't be removed from under a confirmed shift.
+- Once a day's new hours are saved, no confirmed shift lies outside them, and every confirmed hour inside them is as it was.
+- Nobody loses an hour to a change of hours unless the organizer's question listed it.
 - Only an organizer can change the booth, its days, its jobs or what they need.
 
 ## Other rules
 - Everything is planned in whole hours, by the clock at the fair. No shift runs past midnight.
 - An hour that's over can't be proposed, confirmed or asked for, and an offer needs at least one that isn't. It may begin in one that is.
-- If the time zone is corrected to before an hour that was worked, that hour is no longer over. It stays on the roster, but a cancel, a withdrawal or a move can then change it.
+- If the time zone is corrected to before an hour that was worked, that hour is no longer over. It stays on the roster, but a cancel, a withdrawal, a move or a change of hours can then change it.
 - One offer may become several shifts, such as two hours at the grill and then one washing up. The app only proposes those back to back.
 - A job that's ruled out in one offer isn't ruled out in that person's others.
 - A volunteer may withdraw after a shift is confirmed. The hours still to come open up again.
@@ -50,6 +52,7 @@ The rules:
 - "Where help is needed" marks the hours in which confirmed people don't meet a minimum, and names those jobs.
 - A gap below the minimum suggests up to three people to move, ahead of those who could stay longer. Someone can be moved for hours in which they're confirmed for one other job, if it still has its minimum of confirmed people without them. Their offer has to stand, and allow the gap's job.
 - Each person is suggested for their longest such stretch within the gap, the earliest on a tie. The longest is listed first, and then they go by name, whatever its case or accents.
+- A move never reaches across two of a person's offers. If Ann offered 8 to 10 and 10 to 12 separately, a gap from 9 to 11 suggests her for 9 to 10, and for 10 to 11 after that move.
 - A move takes effect at once, without asking the volunteer. The rest of the shift stays, and so do their offer and any request to stay longer. They get one email that names both jobs, the hours and the day.
 - A move is refused whole, with the reason, if they can no longer be moved from that job for all those hours, their offer has changed, one of the hours is over, or confirmed people now meet the gap's minimum in one.
 - A suggestion to stay longer adds at most two hours, next to one offer's shifts, or next to the offer if it has none. It's never for a job that this offer rules out. Nor is it for hours that the person said no to under any offer of theirs that still stands.
@@ -59,7 +62,14 @@ The rules:
 - A removed job shows nowhere, and can't be unticked. One that's added with its name is ruled out by every offer that ruled it out, even one that was changed or sent while it was gone. Names compare as they do for duplicates, so " grill" is Grill.
 - A job that's added again goes last in the list, without its needs, its minimum or its requests. An old screen that showed it can be used again.
 - A job can't be renamed to a removed job's name while an offer that isn't withdrawn rules out the removed one. If it has been, an old form that rules out the removed job rules out the renamed one.
-- Lowering a need cancels nobody. The plan shows them as spare. Shortening a day clears the needs of the hours that are cut.
+- Lowering a need cancels nobody. The plan shows them as spare.
+- "Change hours" asks first if the new hours leave out any confirmed hours, and otherwise saves at once. The question lists each stretch that a shift would lose, with its person and job, the earliest first and then by name, whatever its case or accents.
+- "Cut shifts and save" trims each shift to the new hours, at either end or both, and drops one that's wholly outside them. Backing out changes nothing.
+- If that list has changed since it was shown, even by becoming shorter or empty, nothing is saved and the new list is shown.
+- New hours that leave out a confirmed hour that's over are refused whole, with the reason and no question. The hour that's under way can be cut, as it can be canceled.
+- Everyone who loses hours gets one email, however many offers they have, with the day, its new hours, and the jobs and hours that they lost. Nobody else gets one.
+- Shortening a day clears the needs of the hours that are cut, and changes no offer, so lost hours may be proposed again within the new day. Lengthening it brings back no shift and no need.
+- Setup gives a day's date and its hours a line each, even on a phone.
 - Members get an email when an organizer confirms or cancels a shift, asks them to stay or withdraws their offer. Their own yes sends none. Organizers get one when confirmed hours are withdrawn.
 - Someone's news reaches them in order. If their last email hasn't gone yet, the next begins with its news, so they may read that twice. An organizer who is made a member meanwhile gets only the news that's about themselves, unless the relay already has the email.
 - Removing a day deletes its offers and shifts, and emails whoever still expected to come.
