@@ -115,3 +115,24 @@ test "no change to the setup drops a confirmed shift without a word" with test_t
     expect ann.send(Server.offers.mine()).is_empty()
   })
 }
+
+test "on a phone, a day's date and its hours have a line each" with test_tabs {
+  play(() => {
+    organizer = open_booth().organizer
+    longest = time.Date { year: 2027, month: 9, day: 29 }
+    organizer.send(Server.days.add(longest, Span { from: 0, to: 22 }, none))
+    tab = organizer.open_tab("/setup")
+    tab.resize(390, 800)
+    expect tab.texts(css(".days a")) == ["Saturday, March 6", "Wednesday, September 29"]
+    expect tab.texts(css(".days small")) == ["8 am to 2 pm", "midnight to 10 pm"]
+
+    // Two lines of either would be at least 30 pixels high.
+    times = tab.bounding_boxes(css(".days small"))
+    for row, date in tab.bounding_boxes(css(".days a")) {
+      expect date.height < 30.0 and times[row].height < 30.0
+      expect times[row].y >= date.y + date.height
+    }
+
+    expect not tab.overflows_horizontally(css(".days"))
+  })
+}
