@@ -2,6 +2,7 @@ import calls { Seen }
 import server/access_test { Customer }
 import server/scenarios { TestClient, anonymous }
 import server/two_worlds
+import ../share/hours { Span }
 import ../share/terms { Terms, any_hours, shift }
 import ./account { joined, signed_in }
 import ./club {
@@ -16,6 +17,7 @@ import ./people { invited }
 import ./requests { Ask, Question }
 import ./shifts { Proposal }
 import ./plan
+import ./days
 
 // This fails if a user can see or change what's another's, or use what's only for staff. It finds
 // each export by itself. What the app is meant to share is listed here.
@@ -47,6 +49,8 @@ test "only an organizer can tell what a member's email address is" with scenario
     offer(bo, any_hours(2, 8, 10))
     change_offer(bo, any_hours(2, 9, 11))
     answer_requests(booth, bo)
+    asking = Server.days.cuts_for(saturday, Span { from: 8, to: 9 })
+    expect [bo, anonymous()].map(it => Int(it.post_call(asking).status())) == [403, 401]
     withdraw_offer(bo)
     offer(bo, any_hours(2, 12, 14))
     plan_for(booth, bo)

@@ -7,6 +7,7 @@ import ../share/hours { Hour, Span }
 import ../share/terms { Shift }
 import ../share/wording
 import ./access
+import ./cuts { Cut }
 import ./fair
 import ./jobs
 import ./letters
@@ -114,6 +115,11 @@ export mutation add(
 
   needs = if like is some(other) { find(db, other).needs } else { Headcounts {} }
   db.days.insert(date, SavedDay { open, needs: needs.between(open.from, open.to) })
+}
+
+// What would be lost if the day had these hours.
+export query cuts_for(organizer: Staff, db: State, now: Now, date: time.Date, open: Span) -> List<Cut> {
+  cuts.find(db, organizer, date, open, now)
 }
 
 export mutation change_hours(
