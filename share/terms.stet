@@ -66,6 +66,9 @@ pub fn Shift.left_at(self, hour: Int) -> Shift? {
   Shift { ..self, span: try span_between(max(@span.from, hour), @span.to) }
 }
 
+// Returns the part that's within the span, if there is one.
+pub fn Shift.within(self, span: Span) -> Shift? { (try @left_at(span.from)).before(span.to) }
+
 // Returns the parts that are before and after the span.
 pub fn Shift.around(self, span: Span) -> List<Shift> {
   claim every job_id: Text {

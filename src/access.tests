@@ -1,4 +1,4 @@
-import calls { Seen }
+import calls { Edit, Seen }
 import server/access_test { Customer }
 import server/scenarios { TestClient, anonymous }
 import server/two_worlds
@@ -49,8 +49,7 @@ test "only an organizer can tell what a member's email address is" with scenario
     offer(bo, any_hours(2, 8, 10))
     change_offer(bo, any_hours(2, 9, 11))
     answer_requests(booth, bo)
-    asking = Server.days.cuts_for(saturday, Span { from: 8, to: 9 })
-    expect [bo, anonymous()].map(it => Int(it.post_call(asking).status())) == [403, 401]
+    try_to_close_early(booth, bo)
     withdraw_offer(bo)
     offer(bo, any_hours(2, 12, 14))
     plan_for(booth, bo)
@@ -129,6 +128,18 @@ fn plan_for(booth: TestBooth, member: TestClient) {
   skip_to_saturday(14)
   booth.organizer.send(Server.shifts.remove_missed(offered.id, shift(booth.till, 12, 14)))
   booth.organizer.send(Server.offers.withdraw_for(Seen.of(first_offer(member))))
+}
+
+// The member and a visitor try to cut the member's shift, which is from 11 to noon.
+fn try_to_close_early(booth: TestBooth, member: TestClient) {
+  open = Span { from: 8, to: 11 }
+  asking = Server.days.cuts_for(saturday, open)
+  shown = Seen.of(booth.organizer.send(asking))
+  changing = Server.days.change_hours(saturday, shown, Edit.of(booth.day().open, open))
+  for (outsider, status) in [(copy member, 403), (anonymous(), 401)] {
+    expect outsider.post_call(asking).status() == status
+    expect outsider.post_call(changing).status() == status
+  }
 }
 
 fn move_to_till(booth: TestBooth, offered: OwnOffer, from: Int, to: Int) {

@@ -1,8 +1,8 @@
-// What a day's new hours would cut from its confirmed shifts.
+// Cuts a day's confirmed shifts to its new hours, and says who loses what.
 import calls
 import time
 import extra/text_order
-import server/backend { Staff }
+import server/backend { Staff, Tx }
 import ../share/hours { Span }
 import ../share/terms { Shift }
 import ../share/wording
@@ -10,6 +10,7 @@ import ./access
 import ./account
 import ./fair
 import ./jobs
+import ./letters
 import ./state { State }
 
 // One stretch that someone would lose, as the organizer's question lists it.
@@ -40,4 +41,26 @@ pub fn find(db: State, organizer: Staff, date: time.Date, open: Span, now: Momen
   }
 
   found
+}
+
+pub fn trim_shifts(organizer: Staff, edit db: State, date: time.Date, open: Span) {
+  for row in access.offers_on(db, organizer, date) {
+    if not row.offer.shifts.all(shift => open.contains(shift.span)) {
+      row.save(edit db, row.offer.trimmed_to(open))
+    }
+  }
+}
+
+// Each person gets one letter, however many stretches or offers they lose hours from.
+pub fn tell_volunteers(edit tx: Tx, date: time.Date, open: Span, made: [Cut]) {
+  var stretches = Map<Text, List<Text>>()  // by volunteer
+  for cut in made {
+    stretches.get_or_insert(cut.volunteer_id, [])
+      .push("{cut.job_name} from {wording.span(cut.lost.span)}")
+  }
+
+  news = "The booth's hours on {wording.day(date)} are now {wording.span(open)}."
+  for volunteer_id, lost in stretches {
+    letters.tell(edit tx, volunteer_id, "{news} You're no longer down for {lost.join(" or ")}.")
+  }
 }

@@ -1,9 +1,18 @@
-import server/scenarios { TestClient, move_clock, wait }
+import calls { Edit, Seen }
+import tasks
+import server/scenarios { TestClient, checkpoint, kill, move_clock, start, wait }
 import ../share/terms { any_hours, shift }
 import ./account { joined }
-import ./club { TestBooth, offer, open_booth, saturday, skip_to_saturday }
+import ./club {
+  TestBooth, first_offer, offer, open_booth, saturday, skip_to_saturday, sunday, withdraw_offer,
+}
 import ./days
+import ./letters { news_since }
 import ./main { play }
+import ./people { invited }
+import ./roster
+import ./offers
+import ./shifts
 
 with scenarios
 
@@ -41,6 +50,25 @@ fn listed(found: [Cut]) -> List<Text> {
   found.map(cut => "{cut.name} {cut.job_name} {cut.lost.span.from}-{cut.lost.span.to}")
 }
 
+fn accept(booth: TestBooth, from: Int, to: Int, shown: List<Cut>) {
+  change = Edit.of(booth.day().open, Span { from, to })
+  _ = booth.organizer.send(Server.days.change_hours(saturday, Seen.of(shown), change))
+}
+
+fn cut_to(booth: TestBooth, from: Int, to: Int) {
+  accept(booth, from, to, question(booth, from, to))
+}
+
+fn roster_lines(booth: TestBooth) -> List<Text> {
+  booth.organizer.send(Server.roster.list())
+    .map(entry => "{entry.name} {entry.job.name} {entry.span.from}-{entry.span.to}")
+    .sorted()
+}
+
+fn cut_letter(hours: Str, lost: Str) -> Text {
+  "The booth's hours on Saturday, March 6 are now {hours}. You're no longer down for {lost}."
+}
+
 test "the question lists each lost stretch, the earliest first and then by name" {
   play(() => {
     (booth, _, _, _) = staffed_booth()
@@ -66,5 +94,145 @@ test "the hour that's under way can be cut, but not one that's over" {
       each((9, 14, "8 am to 9 am"), (8, 9, "9 am to 10 am"), (12, 14, "8 am to 10 am"))
     expect question(booth, from, to) fails e
       and e.message == "Ann was down for Grill from {worked}, and hours that are over can't be cut."
+  })
+}
+
+test "closing early trims one shift and drops another, and tells just those two" {
+  play(() => {
+    (booth, ann, bo, cy) = staffed_booth()
+    since = checkpoint()
+    cut_to(booth, 8, 12)
+    wait(30s)
+    if each(false, true) {
+      kill()
+      start([])
+      wait(30s)
+    }
+
+    expect roster_lines(booth) == ["Ann Grill 8-12", "Cy Till 8-11"] and booth.roster_hours() == 7
+    expect booth.day().open == Span { from: 8, to: 12 } and booth.day().needs.total() == 12
+    expect news_since(since) == [
+      ("Ann", cut_letter("8 am to noon", "Grill from noon to 2 pm")),
+      ("Bo", cut_letter("8 am to noon", "Till from noon to 2 pm")),
+    ]
+
+    offered = [ann, bo, cy].map(member => first_offer(member))
+    expect offered.map(it => copy it.terms)
+      == [any_hours(6, 8, 14), any_hours(2, 12, 14), any_hours(3, 8, 11)]
+    expect not offered.any(it => it.is_withdrawn)
+  })
+}
+
+test "a shift can lose both ends, and one email names them" {
+  play(() => {
+    (booth, _, _, _) = staffed_booth()
+    since = checkpoint()
+    cut_to(booth, 9, 13)
+    wait(30s)
+    expect roster_lines(booth) == ["Ann Grill 9-13", "Bo Till 12-13", "Cy Till 9-11"]
+    expect news_since(since) == [
+      ("Ann", cut_letter("9 am to 1 pm", "Grill from 8 am to 9 am or Grill from 1 pm to 2 pm")),
+      ("Bo", cut_letter("9 am to 1 pm", "Till from 1 pm to 2 pm")),
+      ("Cy", cut_letter("9 am to 1 pm", "Till from 8 am to 9 am")),
+    ]
+  })
+}
+
+test "someone with several offers gets one email, and keeps their shift on another day" {
+  play(() => {
+    (booth, ann) = (empty_booth(), joined("Ann"))
+    booth.organizer.send(Server.days.add(sunday, Span { from: 8, to: 14 }, saturday))
+    for (date, job_id, from, to) in [
+      (saturday, copy booth.till, 12, 14),
+      (saturday, copy booth.grill, 8, 10),
+      (sunday, copy booth.grill, 8, 14),
+    ] {
+      terms = any_hours(to - from, from, to)
+      id = ann.send(Server.offers.make(date, terms))
+      booth.organizer.send(Server.shifts.assign(id, Seen.of(terms), shift(job_id, from, to)))
+    }
+
+    wait(30s)
+    since = checkpoint()
+    cut_to(booth, 9, 12)
+    wait(30s)
+    expect roster_lines(booth) == ["Ann Grill 8-14", "Ann Grill 9-10"]
+    expect news_since(since)
+      == [("Ann", cut_letter("9 am to noon", "Grill from 8 am to 9 am or Till from noon to 2 pm"))]
+  })
+}
+
+test "a day that's under way can close early" {
+  play(() => {
+    (booth, _, _, _) = staffed_booth()
+    skip_to_saturday(10)
+    move_clock(5m)
+    expect listed(question(booth, 8, 11)) == ["Ann Grill 11-14", "Bo Till 12-14"]
+    cut_to(booth, 8, 11)
+    expect roster_lines(booth) == ["Ann Grill 8-11", "Cy Till 8-11"] and booth.roster_hours() == 6
+  })
+}
+
+test "an accept that arrives once a listed hour is over saves nothing" {
+  play(() => {
+    (booth, _, _, _) = staffed_booth()
+    skip_to_saturday(12)
+    (shown, since) = (question(booth, 8, 12), checkpoint())
+    move_clock(1h)
+    expect accept(booth, 8, 12, shown) fails e
+      and e.message.starts_with("Ann was down for Grill from noon to 1 pm, and hours that are over")
+    wait(30s)
+    expect booth.day().open.to == 14 and booth.roster_hours() == 11 and news_since(since).is_empty()
+  })
+}
+
+test "lost hours are proposed again, and lengthening the day brings back no shift" {
+  play(() => {
+    (booth, di) = (empty_booth(), joined("Di"))
+    offer(di, any_hours(3, 8, 14, [booth.till]))
+    booth.assign(di, shift(booth.grill, 11, 14))
+    cut_to(booth, 8, 12)
+    expect roster_lines(booth) == ["Di Grill 11-12"]
+    expect booth.proposals().map(it => copy it.shift) == [shift(booth.grill, 9, 11)]
+
+    wait(30s)
+    since = checkpoint()
+    accept(booth, 8, 14, [])
+    wait(30s)
+    expect roster_lines(booth) == ["Di Grill 11-12"] and news_since(since).is_empty()
+    expect booth.day().open.to == 14 and booth.day().needs.between(12, 24).total() == 0
+  })
+}
+
+test "only an organizer can see the question or change the hours" {
+  play(() => {
+    (booth, ann, _, _) = staffed_booth()
+    (shown, open) = (Seen.of(question(booth, 8, 12)), Span { from: 8, to: 12 })
+    expect ann.send(Server.days.cuts_for(saturday, open)) fails e and e.kind is :forbidden
+    expect ann.send(
+      Server.days.change_hours(saturday, shown, Edit.of(booth.day().open, open))
+    ) fails e and e.kind is :forbidden
+    expect booth.day().open.to == 14 and booth.roster_hours() == 11
+  })
+}
+
+test "a cut races a confirmation outside the new hours, and only one of them is saved" {
+  play(() => {
+    ((booth, _, _, _), di, (olga, _)) = (staffed_booth(), joined("Di"), invited("olga", :organizer))
+    offer(di, any_hours(1, 13, 14))
+    (offered, change) = (first_offer(di), Edit.of(booth.day().open, Span { from: 8, to: 12 }))
+    racing = [
+      booth.organizer.new_call(
+        Server.days.change_hours(saturday, Seen.of(question(booth, 8, 12)), change)
+      ),
+      olga.new_call(
+        Server.shifts.assign(offered.id, Seen.of(offered.terms), shift(booth.grill, 13, 14))
+      ),
+    ]
+
+    replies = simulate(only: [], () => tasks.map_index(2, index => racing[index].send()))
+    outcome =
+      (replies.map(reply => Int(reply.status())), Int(booth.day().open.to), booth.roster_hours())
+    expect outcome == ([200, 400], 12, 7) or outcome == ([400, 200], 14, 12)
   })
 }

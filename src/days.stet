@@ -118,25 +118,37 @@ export mutation add(
 }
 
 // What would be lost if the day had these hours.
-export query cuts_for(organizer: Staff, db: State, now: Now, date: time.Date, open: Span) -> List<Cut> {
+export query cuts_for(
+  organizer: Staff,
+  db: State,
+  now: Now,
+  date: time.Date,
+  open: Span,
+) -> List<Cut> {
   cuts.find(db, organizer, date, open, now)
 }
 
+// `seen` has the cuts that the organizer has agreed to, which are none until they've been asked.
 export mutation change_hours(
-  _: Staff,
+  organizer: Staff,
   edit db: State,
+  edit tx: Tx,
   date: time.Date,
+  seen: Seen<List<Cut>>,
   change: Edit<Span>,
 ) -> Span {
   claim if succeeds { db.is_safe_after(old db) }
 
   day = find(db, date)
   open = change.over(day.open)
-  if not access.confirmed_shifts(db, date).all(shift => open.contains(shift.span)) {
-    fail calls.invalid("Someone is confirmed outside those hours. Cancel their shift first.")
+  if cuts.find(db, organizer, date, open, tx.now) != seen.value {
+    fail calls.invalid("Nothing was saved. Have another look at the hours that would be lost.")
+      .with_code("other_cuts")
   }
 
+  cuts.trim_shifts(organizer, edit db, date, open)
   db.days.put(date, SavedDay { open, needs: day.needs.between(open.from, open.to) })
+  cuts.tell_volunteers(edit tx, date, open, seen.value)
   open
 }
 

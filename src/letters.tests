@@ -69,7 +69,7 @@ test "someone who is confirmed again isn't then told that they're no longer down
 
 // Returns who got each email, and its news.
 pub fn news_since(since: Checkpoint) -> List<(Text, Text)> {
-  ["admin", "Ann", "Bo", "olga"].flat_map(name => {
+  ["admin", "Ann", "Bo", "Cy", "Di", "olga"].flat_map(name => {
     since.outgoing_calls("MAIL {name}@example.com")
       .map(letter => { (Text(name), Text(letter.body.cut_text("\n\nThe latest").0)) })
   })

@@ -104,6 +104,23 @@ pub fn Model.open_request(self, offer: ModelOffer) -> Shift? {
   if offer.request is some(extra) and @may_ask(offer, extra) { extra } else { none }
 }
 
+pub data LostHour { hour: Int, volunteer: Int, job_id: Text, begins_stretch: Bool }
+
+pub LostHour is Ordered
+
+// The confirmed hours that these opening hours leave out, in order.
+pub fn Model.lost_hours(self, open: Span) -> List<LostHour> {
+  @offers
+    .flat_map(offer => offer.job_at.map((hour, job_id) => LostHour {
+      hour,
+      volunteer: offer.volunteer,
+      job_id,
+      begins_stretch: is_in(hour - 1, open) or offer.job_at.get(hour - 1) != job_id,
+    }))
+    .filter(it => not is_in(it.hour, open))
+    .sorted()
+}
+
 // ## The calls
 
 pub fn Model.make(edit self, offer: ModelOffer) -> Bool {
@@ -193,8 +210,10 @@ pub fn Model.set_need(edit self, shift: Shift, people: Int) -> Bool {
   true
 }
 
-pub fn Model.change_hours(edit self, open: Span) -> Bool {
-  if not @offers.all(offer => offer.job_at.all((hour, _) => is_in(hour, open))) { return false }
+pub fn Model.change_hours(edit self, open: Span, listed: [LostHour]) -> Bool {
+  lost = @lost_hours(open)
+  if lost != listed or lost.any(it => it.hour < @now) { return false }
+  for edit offer in @offers { offer.job_at.retain((hour, _) => is_in(hour, open)) }
   @open = open
   @needs.retain((key, _) => is_in(key.1, open))
   true

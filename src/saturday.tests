@@ -7,10 +7,11 @@ import ../share/hours { Span }
 import ../share/terms { Shift, Terms, any_hours, shift }
 import ./account { joined }
 import ./club { TestBooth, open_booth, saturday, skip_to_saturday }
+import ./cuts { Cut }
 import ./days { Day }
 import ./jobs
 import ./main { play }
-import ./model { Model, ModelOffer, hours_of }
+import ./model { LostHour, Model, ModelOffer, hours_of }
 import ./moves { Move }
 import ./offers
 import ./plan { DayPlan }
@@ -39,6 +40,8 @@ type Call =
   | set_minimum
   | set_need
   | change_hours
+  | change_hours_unasked
+  | accept_old_question
   | replace_till
   | wait_an_hour
   | correct_time_zone
@@ -53,12 +56,16 @@ data Step { call: Call, which: Several, start: Several, more: Few, count: Few, i
 // The booth opens at 8 and closes at 14, so some of these run past the end.
 fn Step.span(self) -> Span { Span { from: 8 + @start, to: 9 + @start + @more } }
 
+// The new hours start from 8 to 10, and end from 11 to 15.
+fn Step.open(self) -> Span { Span { from: 8 + @count, to: 15 - @more - @start / 2 } }
+
 data Saturday {
   booth: TestBooth,
   members: List<TestClient>,
   model: Model,
   old_screen: List<Proposal> = [],
   old_moves: List<Move> = [],
+  old_question: (Span, List<Cut>)? = none,
   is_clock_set_back: Bool = false,
 }
 
@@ -78,6 +85,19 @@ test "a short-handed day goes as it does in the model" (steps: [(Step, Few); 12]
     for (step, kind) in steps {
       moving: [Call] = [:move, :move_suggested, :move_old_screen]
       day.take_steps([step, Step { ..step, call: moving[kind] }])
+    }
+  })
+}
+
+// Here every other call changes the hours, on a day that begins with shifts to cut.
+test "a day whose hours keep changing goes as it does in the model" (steps: [(Step, Few); 8])
+    with scenarios {
+  set_time_limit(120s)
+  play(() => {
+    var day = begin_short_handed()
+    for (step, kind) in steps {
+      changing: [Call] = [:open_screen, :accept_old_question, :change_hours]
+      day.take_steps([Step { ..step, call: changing[kind] }, step])
     }
   })
 }
@@ -175,7 +195,10 @@ fn Saturday.take_step(edit self, step: Step) {
       )
     }
     :confirm_all => @confirm_all()
-    :open_screen => (@old_screen, @old_moves) = (@booth.proposals(), @suggested_moves())
+    :open_screen => {
+      (@old_screen, @old_moves) = (@booth.proposals(), @suggested_moves())
+      @old_question = (step.open(), @question(step.open()))
+    }
     :confirm_old_screen => {
       old_screen = copy @old_screen
       agrees(@confirm_in_model(old_screen), () => {
@@ -196,7 +219,11 @@ fn Saturday.take_step(edit self, step: Step) {
     :move_old_screen => @move_one_of(copy @old_moves, step.which)
     :set_minimum => @set_minimum(chosen.job_id, step.count)
     :set_need => @set_need(chosen, step.count)
-    :change_hours => @change_hours(Span { from: 8 + step.count, to: 15 - step.more })
+    :change_hours => @change_hours(step.open(), @question(step.open()))
+    :change_hours_unasked => @change_hours(step.open(), [])
+    :accept_old_question => if copy @old_question is some((open, listed)) {
+      @change_hours(open, listed)
+    }
     :replace_till => @replace_till()
     :wait_an_hour => if @model.now < 12 {
       move_clock(1h)
@@ -294,9 +321,22 @@ fn Saturday.set_need(edit self, needed: Shift, people: Int) {
   agrees(is_allowed, () => @booth.need(needed.job_id, needed.span.from, needed.span.to, people))
 }
 
-fn Saturday.change_hours(edit self, open: Span) {
-  changing = Server.days.change_hours(saturday, Edit.of(@model.open, open))
-  is_allowed = @model.change_hours(open)
+// Returns no cuts if the hours are refused.
+fn Saturday.question(self, open: Span) -> List<Cut> {
+  lost = @model.lost_hours(open)
+  is_allowed = lost.all(it => it.hour >= @model.now)
+  listed = @booth.organizer.send(Server.days.cuts_for(saturday, open)) catch e {
+    expect not is_allowed and e.kind is :invalid
+    return []
+  }
+
+  expect is_allowed and hours_lost(listed) == lost
+  listed
+}
+
+fn Saturday.change_hours(edit self, open: Span, listed: List<Cut>) {
+  changing = Server.days.change_hours(saturday, Seen.of(listed), Edit.of(@model.open, open))
+  is_allowed = @model.change_hours(open, hours_lost(listed))
   agrees(is_allowed, () => @booth.organizer.send(changing))
 }
 
@@ -403,6 +443,20 @@ fn Saturday.roster(self) -> List<RosterHour> {
 
 fn hour_by_hour(worked: [Shift]) -> List<(Int, Text)> {
   worked.flat_map(it => hours_of(it.span).map(hour => (hour, copy it.job_id)))
+}
+
+fn hours_lost(listed: [Cut]) -> List<LostHour> {
+  listed
+    .flat_map(cut => {
+      volunteer = ["Ann", "Bo", "Cy", "Di"].find(cut.name) else never
+      hours_of(cut.lost.span).map(hour => LostHour {
+        hour,
+        volunteer,
+        job_id: cut.lost.job_id,
+        begins_stretch: hour == cut.lost.span.from,
+      })
+    })
+    .sorted()
 }
 
 fn hours_worked(offer: ModelOffer) -> List<(Int, Text)> {

@@ -173,6 +173,11 @@ pub fn SavedOffer.cut_short(self, shift: Shift, hour: Int) -> SavedOffer {
   SavedOffer { ..self, shifts }
 }
 
+// Takes away the confirmed hours that are outside these.
+pub fn SavedOffer.trimmed_to(self, open: Span) -> SavedOffer {
+  SavedOffer { ..self, shifts: @shifts.filter_map(shift => shift.within(open)) }
+}
+
 spec fn SavedOffer.keeps_hours_of(self, was: SavedOffer, until: Int) -> Bool {
   every slot: Slot {
     if was.fills(slot) and slot.hour < until { @fills(slot) }

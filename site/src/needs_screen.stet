@@ -119,7 +119,7 @@ view HoursEditor(day: Day, on.close) {
       edits={edit @draft}
       key={day.date}
       on.submit={
-        await Server.days.change_hours(day.date, form)
+        await Server.days.change_hours(day.date, calls.Seen.of([]), form)
         on.close()
       }
     >
