@@ -65,7 +65,7 @@ The rules:
 - Lowering a need cancels nobody. The plan shows them as spare.
 - "Change hours" asks first if the new hours leave out any confirmed hours, and otherwise saves at once. The question lists each stretch that a shift would lose, with its person and job, the earliest first and then by name, whatever its case or accents.
 - "Cut shifts and save" trims each shift to the new hours, at either end or both, and drops one that's wholly outside them. Backing out changes nothing.
-- If that list has changed since it was shown, even by becoming shorter or empty, nothing is saved and the new list is shown.
+- If that list has changed since it was shown, even by becoming shorter or empty, nothing is saved and the new list is shown. If someone else has changed the day's hours, the question goes, and the form shows their change.
 - New hours that leave out a confirmed hour that's over are refused whole, with the reason and no question. The hour that's under way can be cut, as it can be canceled.
 - Everyone who loses hours gets one email, however many offers they have, with the day, its new hours, and the jobs and hours that they lost. Nobody else gets one.
 - Shortening a day clears the needs of the hours that are cut, and changes no offer, so lost hours may be proposed again within the new day. Lengthening it brings back no shift and no need.

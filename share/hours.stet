@@ -6,6 +6,9 @@ pub type Hour = Int where 0 <= it <= 24
 // One unbroken stretch of time. It ends as the hour `to` begins.
 pub data Span { from: Hour, to: Hour } where from < to, "The end has to be after the start."
 
+// The code of the refusal that new hours get if they'd cut other shifts than were agreed to.
+pub const other_cuts = "other_cuts"
+
 // Returns none if the hours are out of order, or aren't in one day.
 pub fn span_between(from: Int, to: Int) -> Span? {
   if 0 <= from < to <= 24 { Span { from, to } } else { none }

@@ -1,5 +1,6 @@
 import calls { Edit, Seen }
 import tasks
+import test_tabs { BrowserTab, css }
 import server/scenarios { TestClient, checkpoint, kill, move_clock, start, wait }
 import ../share/terms { any_hours, shift }
 import ./account { joined }
@@ -234,5 +235,146 @@ test "a cut races a confirmation outside the new hours, and only one of them is 
     outcome =
       (replies.map(reply => Int(reply.status())), Int(booth.day().open.to), booth.roster_hours())
     expect outcome == ([200, 400], 12, 7) or outcome == ([400, 200], 14, 12)
+  })
+}
+
+// ## The page
+
+fn save_hours(booth: TestBooth, starts: Str, ends: Str) -> BrowserTab {
+  tab = booth.organizer.open_tab("/setup/{saturday}")
+  tab.click("Change hours")
+  tab.type("Work starts", starts)
+  tab.type("Work ends", ends)
+  tab.click("Save")
+  tab
+}
+
+const ann_at_noon = "Ann Grill noon to 2 pm"
+const bo_at_noon = "Bo Till noon to 2 pm"
+
+test "backing out of the question changes nothing" with test_tabs {
+  play(() => {
+    (booth, _, _, _) = staffed_booth()
+    (since, tab) = (checkpoint(), save_hours(booth, "8 am", "noon"))
+    expect tab.is_visible("Change the hours to 8 am to noon?")
+      and tab.count(css("dialog .alert")) == 0
+    expect tab.texts(css(".cuts li")) == [ann_at_noon, bo_at_noon]
+
+    // A second Enter mustn't accept a list that hasn't been read.
+    tab.press("enter")
+    if each(true, false) {
+      tab.click("Go back")
+      expect tab.value("Work ends") == "12"
+      tab.click("Cancel")
+    } else {
+      tab.press("escape")
+    }
+
+    wait(30s)
+    expect tab.count(css("dialog[open]")) == 0
+      and tab.is_visible("18 hours of help, from 8 am to 2 pm")
+    expect booth.day().open.to == 14 and booth.roster_hours() == 11 and news_since(since).is_empty()
+  })
+}
+
+test "an accept cuts the shifts once, even if its reply is lost" with test_tabs {
+  play(() => {
+    (booth, ann, _, _) = staffed_booth()
+    (since, tab) = (checkpoint(), save_hours(booth, "9 am", "1 pm"))
+    expect tab.texts(css(".cuts li")) == [
+      "Ann Grill 8 am to 9 am",
+      "Cy Till 8 am to 9 am",
+      "Ann Grill 1 pm to 2 pm",
+      "Bo Till 1 pm to 2 pm",
+    ]
+
+    tab.set_network(each(:ok, :lost_reply(1)))
+    tab.click("Cut shifts and save")
+    wait(30s)
+    expect tab.count(css("dialog[open]")) == 0
+      and tab.is_visible("12 hours of help, from 9 am to 1 pm")
+    expect ann.open_tab("/").texts(css(".ticket strong")) == ["9 am to 1 pm", "Grill"]
+    expect news_since(since).map(it => copy it.0) == ["Ann", "Bo", "Cy"]
+  })
+}
+
+test "a shift that's confirmed meanwhile stops the accept only if it would be cut" with test_tabs {
+  play(() => {
+    ((booth, _, _, _), (olga, _)) = (staffed_booth(), invited("olga", :organizer))
+    (tab, from) = (save_hours(booth, "8 am", "noon"), each(13, 8))
+    _ = confirmed(TestBooth { ..booth, organizer: olga }, "Di", booth.grill, from, from + 1)
+    since = checkpoint()
+    tab.click("Cut shifts and save")
+    wait(30s)
+    if from == 13 {
+      expect tab.is_visible("The list has changed, so nothing was saved.")
+      expect tab.is_focused(css("dialog[open] h2"))
+      expect tab.texts(css(".cuts li")) == [ann_at_noon, bo_at_noon, "Di Grill 1 pm to 2 pm"]
+      expect booth.day().open.to == 14
+        and booth.roster_hours() == 12
+        and news_since(since).is_empty()
+      tab.click("Cut shifts and save")
+      wait(30s)
+    }
+
+    expect tab.count(css("dialog[open]")) == 0 and booth.day().open.to == 12
+    expect (booth.roster_hours(), news_since(since).size)
+      == if from == 13 { (7, 3) } else { (8, 2) }
+  })
+}
+
+test "a list that has shrunk is shown again, and with nothing to cut there's no question"
+    with test_tabs {
+  play(() => {
+    (booth, ann, bo, _) = staffed_booth()
+    tab = save_hours(booth, "8 am", "noon")
+    withdraw_offer(bo)
+    tab.click("Cut shifts and save")
+    expect tab.texts(css(".cuts li")) == [ann_at_noon]
+    booth.organizer.send(Server.shifts.cancel(first_offer(ann).id, shift(booth.grill, 8, 14)))
+    tab.click("Cut shifts and save")
+    expect tab.is_visible("Nobody would lose any confirmed hours now.")
+      and booth.day().open.to == 14
+
+    wait(30s)
+    since = checkpoint()
+    if each(true, false) {
+      tab.click("Save")
+    } else {
+      expect save_hours(booth, "8 am", "noon").count(css("dialog[open]")) == 0
+    }
+
+    wait(30s)
+    expect booth.day().open.to == 12 and booth.roster_hours() == 3 and news_since(since).is_empty()
+  })
+}
+
+test "another organizer's new hours take the question away" with test_tabs {
+  play(() => {
+    ((booth, _, _, _), (olga, _)) = (staffed_booth(), invited("olga", :organizer))
+    tab = save_hours(booth, "8 am", "noon")
+    if each(true, false) {
+      tab.set_network(:late_request(5s))
+      tab.click("Cut shifts and save")
+    }
+
+    cut_to(TestBooth { ..booth, organizer: olga }, 7, 14)
+    wait(30s)
+    expect tab.count(css(".cuts")) == 0
+      and (tab.value("Work starts"), tab.value("Work ends")) == ("7", "12")
+    expect booth.day().open == Span { from: 7, to: 14 } and booth.roster_hours() == 11
+  })
+}
+
+test "hours that would cut what's been worked get a reason, and no question" with test_tabs {
+  play(() => {
+    (booth, _, _, _) = staffed_booth()
+    skip_to_saturday(10)
+    tab = save_hours(booth, "9 am", "noon")
+    expect tab.has_text(
+      css("dialog[open]"),
+      "Ann was down for Grill from 8 am to 9 am, and hours that are over can't be cut.",
+    )
+    expect tab.count(css(".cuts")) == 0 and booth.roster_hours() == 11
   })
 }

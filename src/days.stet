@@ -3,7 +3,7 @@ import calls { Edit, Seen }
 import time
 import server/backend { Now, Staff, Tx, User }
 import ../share/headcounts { Headcount, Headcounts }
-import ../share/hours { Hour, Span }
+import ../share/hours { Hour, Span, other_cuts }
 import ../share/terms { Shift }
 import ../share/wording
 import ./access
@@ -143,7 +143,7 @@ export mutation change_hours(
   open = change.over(day.open)
   if cuts.find(db, organizer, date, open, tx.now) != seen.value {
     fail calls.invalid("Nothing was saved. Have another look at the hours that would be lost.")
-      .with_code("other_cuts")
+      .with_code(other_cuts)
   }
 
   cuts.trim_shifts(organizer, edit db, date, open)

@@ -1,17 +1,16 @@
 // Where an organizer says how many people each job needs, hour by hour.
 import calls
-import editing { Draft }
 import time
 import extra/data_table
-import widgets/dialog
 import ../../share/booth { Job }
 import ../../share/headcounts { Headcount }
 import ../../share/hours { Span }
 import ../../share/wording
 import ../../src/days { Day }
 import ../../src/jobs
+import ./hours_editor { HoursEditor }
 import ./layout { Field, Shell }
-import ./parts { DialogButtons, HourSelect, JobBadge, JobSelect }
+import ./parts { HourSelect, JobBadge, JobSelect }
 
 view NeedsScreen(date: time.Date) at "/setup/{date}" in Shell {
   live day = await Server.days.one(date)
@@ -109,26 +108,4 @@ fn read_headcount(typed: Str) -> Headcount {
   }
 
   fail calls.invalid("Enter a number of people from 0 to 99.")
-}
-
-view HoursEditor(day: Day, on.close) {
-  var draft = Draft.of(day.open)
-
-  <dialog.Dialog aria-label="Hours of work" on.close={on.close()}>
-    <form
-      edits={edit @draft}
-      key={day.date}
-      on.submit={
-        await Server.days.change_hours(day.date, calls.Seen.of([]), form)
-        on.close()
-      }
-    >
-      <h2>"Hours of work"</h2>
-      <div class="field-row">
-        <HourSelect label="Work starts" first={0} last={23} value={edit @draft.from}/>
-        <HourSelect label="Work ends" first={1} last={24} value={edit @draft.to}/>
-      </div>
-      <DialogButtons accept="Save" on.cancel={on.close()}/>
-    </form>
-  </dialog.Dialog>
 }
