@@ -69,3 +69,15 @@ with running_server():
     move = next(move for gap in before["gaps"] for move in gap["moves"])
     timed("moves/make", seen=move)
     assert missing(plan()) == missing(before) - (move["to"]["span"]["to"] - move["to"]["span"]["from"])
+
+    # Nearly every shift is cut, and what's left is just what lay within the new hours.
+    short = {"from": 13, "to": 14}
+    roster = admin.call("roster/list")
+    cuts, _ = timed("days/cuts_for", date=date, open=short)
+    timed("days/change_hours", date=date, seen=cuts, change={"was": OPEN, "now": short})
+    kept = sorted((it["name"], it["job"]["id"]) for it in roster if it["span"]["from"] <= 13 < it["span"]["to"])
+    left = admin.call("roster/list")
+    assert sorted((it["name"], it["job"]["id"]) for it in left) == kept
+    assert all(it["span"] == short for it in left)
+    lost = sum(cut["lost"]["span"]["to"] - cut["lost"]["span"]["from"] for cut in cuts)
+    assert lost == sum(it["hours"] for it in roster) - len(left)
