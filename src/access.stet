@@ -127,6 +127,11 @@ pub fn any_offer(db: State, organizer: Staff, id: Str) -> OfferRow {
 // Returns the oldest first.
 pub fn offers_on(db: State, organizer: Staff, date: time.Date) -> List<OfferRow> {
   claim if succeeds {
+    result.all_distinct(row => row.id)
+      and every row in result { row.is_in(db) and row.offer.date == date }
+  }
+
+  claim if succeeds {
     every id: Text {
       if db.offer(id)?.date == date {
         any row in result { row.id == id }

@@ -137,7 +137,23 @@ export mutation change_hours(
   seen: Seen<List<Cut>>,
   change: Edit<Span>,
 ) -> Span {
-  claim if succeeds { db.is_safe_after(old db) }
+  claim if succeeds { db.is_planned_from(old db) and db.is_safe_after(old db) }
+  claim if succeeds {
+    db.days.row(date)?.open == result and db.is_trimmed_from(old db, date, result)
+  }
+
+  claim if succeeds { db.keeps_worked_hours(old db, old tx.now) }
+
+  // Nobody loses an hour, on any day, that the organizer wasn't shown.
+  claim if succeeds {
+    every id: Text {
+      every slot: Slot {
+        if (old db).fills(id, slot) and not db.fills(id, slot) {
+          slot.date == date and any cut in seen.value { cut.lists(old db, id, slot) }
+        }
+      }
+    }
+  }
 
   day = find(db, date)
   open = change.over(day.open)

@@ -33,6 +33,17 @@ pub spec fn State.keeps_worked_hours(self, before: State, now: Moment) -> Bool {
   }
 }
 
+// Whether everyone has just the confirmed hours that they had, less those of that day that are
+// outside `open`.
+pub spec fn State.is_trimmed_from(self, before: State, date: time.Date, open: Span) -> Bool {
+  every id: Text {
+    every slot: Slot {
+      @fills(id, slot)
+        == (before.fills(id, slot) and (slot.date != date or open.from <= slot.hour < open.to))
+    }
+  }
+}
+
 // Whether each offer is worked in just the hours that it was, at whichever job.
 pub spec fn State.has_same_hours(self, before: State) -> Bool {
   every id: Text {

@@ -175,7 +175,16 @@ pub fn SavedOffer.cut_short(self, shift: Shift, hour: Int) -> SavedOffer {
 
 // Takes away the confirmed hours that are outside these.
 pub fn SavedOffer.trimmed_to(self, open: Span) -> SavedOffer {
+  claim identical(result, SavedOffer { ..self, shifts: result.shifts })
+  claim @has_shifts_of(result) and result.is_trimmed_from(self, open)
+
   SavedOffer { ..self, shifts: @shifts.filter_map(shift => shift.within(open)) }
+}
+
+// Whether this has just those of the confirmed hours of `was` that are within `open`.
+pub spec fn SavedOffer.is_trimmed_from(self, was: SavedOffer, open: Span) -> Bool {
+  are_within(@shifts, open)
+    and every slot: Slot { @fills(slot) == (was.fills(slot) and open.has(slot.hour)) }
 }
 
 spec fn SavedOffer.keeps_hours_of(self, was: SavedOffer, until: Int) -> Bool {
