@@ -4,6 +4,8 @@ Plans the volunteers' hours at a service club's pancake booth. Organizers say ho
 
 Under Setup, a job can be given a minimum, "Can't run with fewer than". The planner fills those places first, and the plan marks the hours in which a job can't run. For those it also suggests moving someone from a job that can spare them.
 
+To close early or open late, open the day under Setup and press "Change hours". It lists the confirmed hours that would be lost, and on a yes it cuts those shifts and emails their volunteers. Hours that are already over can't be cut.
+
     ADMIN_EMAIL=you@example.com ADMIN_PASSWORD=a-long-password stet run --watch
 
 Open http://127.0.0.1:8081, sign in with those, and go to Setup. Members create their own accounts or are invited under People, and `stet run` prints the mail that it would send them. Admins give out roles, and can demote or disable each other. This needs Node 22.15 or later, and some tests need Chromium or Python 3.
@@ -27,8 +29,9 @@ Those proofs are about what's saved, and not about what a screen or an email say
 
 **Proved of single calls:**
 - A yes leaves the volunteer with just the shifts that their question showed and the extra hours, and extends their offer no further than those need. A no changes neither. Putting the question into words is only tested.
-- Withdrawing an offer or canceling a shift keeps every confirmed hour that's over by the fair's clock. Reading that clock is only tested, and so is that no other call takes a worked hour off the roster, apart from "Didn't come" and removing the day.
+- Withdrawing an offer, canceling a shift or changing a day's hours keeps every confirmed hour that's over by the fair's clock. Reading that clock is only tested, and so is that no other call takes a worked hour off the roster, apart from "Didn't come" and removing the day.
 - A move gives the hours that it names to the new job, and changes no other hour and no other offer. It never changes when anyone works, takes a job below its minimum of confirmed people, or touches an hour that's over. It's never to a job that the offer rules out, or under a withdrawn offer. Its other refusals and its email are only tested.
+- Once a day's new hours are saved, its confirmed hours are just those that it had within them, with the same people at the same jobs. Other days' shifts and the terms of every offer are unchanged. Each hour that's lost was in the list that came with the organizer's yes, for that person and job. That the page shows that list, with the right names and in order, is only tested. So are its emails, and that a list with extra hours in it is refused too.
 - Disabling someone leaves them no standing offer.
 
 **Proved of the proposals:** nobody is proposed for a job that has its minimum without them, in an hour when another job that their offer allows is left below its own. The planner reworks its plan until that's so. That it finishes is only tested, and so is that it's given the right offers and every place that's below a minimum.
@@ -52,6 +55,7 @@ Run `stet prove --thorough` and `stet test --thorough --scripts` to check all of
 
 ## Stet's parts that we left out
 - The plan's charts are drawn by hand, since there's no part for charts, and a data table's cells can't hold a bar that spans several hours.
+- The question about cutting shifts is a step in the hours dialog, and not `dialog.confirm`, which only takes plain text. It's a list and not a data table, since its order is fixed and a filter could hide a cut.
 - The needs table is a data table, but not its `grid`, which edits a row type's fields. Here each day has its own hours.
 - Offers use selects and checkboxes, and not `range_slider` or `MultiSelect`, so that the times are in words and all of the few jobs are in view.
 
