@@ -15,28 +15,30 @@ A job stays ruled out if it's renamed, or removed and added again under the same
 NOTES.md has the rules. To read the code, start with share/terms.stet, src/state.stet and src/planner.stet. The screens are in site/src/.
 
 ## How sure we are
+No proof here covers what a screen or an email says, or shows that an allowed call succeeds. The proofs trust Stet's store, and its word for who is signed in and what their role is. That only an admin gives out roles is only tested. REVIEWS.md lists the known bugs.
+
 **Proved for every mutation,** including any that's added later, and checked again on every save:
 - Only the volunteer can make, change or extend an offer.
 - A new or changed offer never moves a confirmed shift to another day, hour or job.
-- Nobody has two jobs at once from two offers, and one person's offers never overlap unless one is withdrawn. Two jobs from one offer are stopped by the check below.
+- Nobody has two jobs at once from two offers, and one person's offers never overlap unless one is withdrawn. For two jobs from one offer, see "Checked on every save".
 - A withdrawn offer never comes back or gains an hour, even in the change that withdraws it.
 - A job never gains people in an hour beyond the number that it needs.
 - Every offer is for one of the booth's days, and every confirmed shift is within that day's hours and at one of its jobs.
-- Only an organizer can change the setup, which includes the minimums, or ask for extra hours, or confirm someone for a job, which includes moving them. A member's yes confirms just the hours that were asked for.
+- Only an organizer can change the setup or the minimums, ask for extra hours, or confirm or move someone. The one exception is a member's yes, which confirms just the hours that were asked for.
 - A member can't touch anyone else's offer, and can only drop a shift by withdrawing their own.
 
-Those proofs are about what's saved, and not about what a screen or an email says. They trust Stet's store, and its word for who is signed in. They don't show that an allowed call succeeds. The server won't start on saved offers that clash, overlap or don't fit the setup.
+The server also won't start on saved offers that clash, overlap or don't fit the setup.
 
 **Proved of single calls:**
-- A yes leaves the volunteer with just the shifts that their question showed and the extra hours, and extends their offer no further than those need. A no changes neither. Putting the question into words is only tested.
-- Withdrawing an offer, canceling a shift or changing a day's hours keeps every confirmed hour that's over by the fair's clock. Reading that clock is only tested, and so is that no other call takes a worked hour off the roster, apart from "Didn't come" and removing the day.
-- A move gives the hours that it names to the new job, and changes no other hour and no other offer. It never changes when anyone works, takes a job below its minimum of confirmed people, or touches an hour that's over. It's never to a job that the offer rules out, or under a withdrawn offer. Its other refusals and its email are only tested.
-- Once a day's new hours are saved, its confirmed hours are just those that it had within them, with the same people at the same jobs. Other days' shifts and the terms of every offer are unchanged. Each hour that's lost was in the list that came with the organizer's yes, for that person and job. That the page shows that list, with the right names and in order, is only tested. So are its emails, and that a list with extra hours in it is refused too.
+- A yes to staying longer leaves that offer with just the shifts that it had when the question was shown, plus the extra hours. It extends the offer no further than those need, and a no changes neither. This covers only that one offer: the question doesn't count shifts from the person's other offers, or notice if they've changed.
+- Canceling a shift or changing a day's hours keeps every confirmed hour that's over by the fair's clock. So does the step that withdraws an offer, though the calls that use it are only tested. An hour that's under way isn't over, and nor is one that a corrected time zone brings back. Reading the clock is only tested, and so is that only "Didn't come" and removing the day take away an hour that's over.
+- A move gives the hours that it names to the new job, and changes no other hour and no other offer. It never changes when anyone works, takes a job below its minimum of confirmed people, or touches an hour that's over. It's never to a job that the offer rules out, or under a withdrawn offer. Its other refusals are only tested.
+- Changing a day's hours removes every confirmed hour outside the new ones, and changes no other confirmed hour and nothing that anyone offered. Each hour that's lost was in the list that the organizer accepted, for that person and job. It's only tested that the hours saved are those that the organizer chose, and that a list is refused if it has since become shorter.
 - Disabling someone leaves them no standing offer.
 
-**Proved of the proposals:** nobody is proposed for a job that has its minimum without them, in an hour when another job that their offer allows is left below its own. The planner reworks its plan until that's so. That it finishes is only tested, and so is that it's given the right offers and every place that's below a minimum.
+**Proved of the proposals:** nobody is proposed for a job that has its minimum without them, in an hour when another job that their offer allows is left below its own. The planner reworks its plan until that's so. A plan that proposed nobody would meet that too, so it's only tested that the minimums get filled and that proposals fit their offers. The same goes for the planner finishing, and being given the right offers and minimums.
 
-**Proved of the suggestions to stay longer:** each is for at most two of its gap's hours, and not for a job that the offer rules out, or for hours that the person is working or has said no to. Gathering those hours from the saved offers is only tested.
+**Proved of the suggestions to stay longer:** each is for at most two of its gap's hours, and not for a job that the offer rules out, or for hours that the person is working or has said no to. A no is forgotten once its offer is withdrawn. Gathering those hours from the saved offers is only tested.
 
 **Checked on every save,** which is refused if it would break it: every confirmed shift is within the times, the jobs and the number of hours that were offered, and doesn't overlap another from the same offer. What's proved is that this check lets no other shift through. Another check keeps a member from piling up withdrawn offers.
 
