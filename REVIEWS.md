@@ -37,3 +37,38 @@ Each of these was seen, and may be what you want.
 - **An invitation as an organizer starts their mail before it's accepted.** So a mistyped address gets "Ann has withdrawn from Grill…" until the invitation is deleted.
 - **News is dropped if the mail relay is down for days.** After 5 hours and a restart, Ann got the email about her cut shift. After 80 hours she never did.
 - **The heaviest day takes over the second that NOTES.md promises,** as README.md warns. With 300 offers of 24 hours and needs that swing between 0 and 99, planning took 1.3 s, and confirming all 7,200 shifts 2.9 s.
+
+## 2027-01-09, a second review, of 7eb34c3
+Three more bugs were found. None loses data or lets anyone change what isn't theirs. The code hasn't changed since the review above, so its four are still open.
+
+**Tried, on the built server and in Chromium:** forms that are open while someone else changes the jobs, the hours or the offers; typing across the needs table, fast and offline; joining, invitations, signing out and being disabled with a screen open; two admins demoting each other at once; phone screens with long names and a 24-hour day; sorting and printing a roster of 300 shifts; a relay that defers or refuses 8 of 12 recipients; ten kills while six members were saving; a data file cut short; two servers on one folder; and an upgrade from 65140c2 with a letter waiting.
+
+We also played about 18,000 random calls over 540 days, with minimums, several offers each and hours passing. Every proposal, request and move that was taken from the plan was accepted, the gaps added up, and no confirm or move changed the other proposals without filling more.
+
+### Bugs, worst first
+The booth is open on Saturday from 8 am to 2 pm, and Grill and Till each need one all day.
+
+**1. "Confirm this shift" can confirm a job that the organizer didn't choose.**
+- Input: Bo offers any 3 hours from 8 to 2, and is proposed for Till. On the plan, the organizer presses his name. The form says Till, so they leave that, and choose 11 am to 1 pm. Cy then offers all day, but never Grill. A few seconds later, the organizer presses "Confirm this shift".
+- Right: Bo gets Till from 11 to 1, which was still open, or else the press is stopped. The "Confirm" button beside his name is stopped after the same offer from Cy, with "this has changed since you opened it".
+- Seen: the Job box changed to Grill by itself, with no message. Bo was confirmed for Grill from 11 to 1, and was emailed that.
+- If the organizer touches none of the boxes, all three change. "Till, 9 am to noon" became "Grill, 8 am to 11 am", and a press a tenth of a second later confirmed that.
+
+**2. Someone who still has a shift is emailed that their offer for the day is withdrawn.**
+- Input: Ann offers 8 to 10, and separately 12 to 2, and is confirmed for Grill in both. An organizer opens the second offer, and withdraws it.
+- Right: her email says which offer went, since she's still expected at 8. The organizers' email does: "Ann has withdrawn from Grill from noon to 2 pm".
+- Seen: all that she's told is "An organizer has withdrawn your offer for Saturday, January 16." That reads as if she needn't come, but the roster still has her from 8 to 10.
+
+**3. A long job name is cut off, or makes a shift's hours hard to read.**
+- Input: add the jobs "Pancake griddle north" and "Serving and coffee urns", which are within the 24 characters allowed. Confirm Ann for the second from 8 to noon.
+- Right: the name and the hours can be read.
+- Seen: on a phone that's 390 pixels wide, her offer's dialog puts the hours on five lines, as "8", "am", "to", "noo" and "n". At 1,280 pixels, the needs table cuts the first name off at "Pancake griddle nor", though half of the table is empty.
+
+### For the owner to decide
+Each of these was seen, and may be what you want. Only Grill needs anyone here.
+- **A disabled admin can get back in by an invitation that they sent earlier.** An admin invited a second address as an admin, and was then disabled. That link still worked, and gave an admin's account. So check People for invitations when an admin leaves.
+- **"Didn't come" can take away hours that were worked.** Ann is confirmed from 8 to 10, and says yes to staying until noon, which makes one shift. If she goes home at 10 after all, the only choice after noon is to remove all four hours, for good.
+- **A hidden request comes back without telling the volunteer.** Ann is emailed a request for 12 to 2. Bo is confirmed for those hours, so she has nothing to answer when she signs in. When Bo withdraws, she gets no email, but the plan shows her under "Waiting for an answer" and says "There's nobody else to ask."
+- **Hours that someone said no to can still be proposed.** Ann offers any 3 hours from 8 to 2, is confirmed from 8 to 11, and says no to 11 to 1. Once the day is changed to start at 10, she's proposed for just those hours.
+- **A gap doesn't mention someone who offered its hours, if they'd have a break first.** Ann offers all of 8 to 2 and is confirmed from 8 to 10. Bo offers and has 10 to 12. The gap from 12 to 2 only suggests that Bo stay longer than he offered.
+- **"Where to report" loses its line breaks.** Three lines reach the members as "Gate 2 Ask for Pat 555 0100".
