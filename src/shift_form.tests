@@ -1,11 +1,16 @@
 // The form in which an organizer chooses someone's shift by hand.
+import calls { CallError, Edit, Seen }
 import test_tabs { BrowserTab, css }
 import server/scenarios { TestClient, checkpoint, wait }
-import ../share/terms { any_hours, shift }
+import ../share/hours { Span }
+import ../share/terms { Shift, any_hours, shift }
 import ./account { joined }
-import ./club { TestBooth, change_offer, first_offer, offer, open_booth }
+import ./club { TestBooth, change_offer, first_offer, offer, open_booth, saturday }
+import ./days
 import ./letters { news_since }
 import ./main { play }
+import ./model { hours_of }
+import ./shifts
 
 with scenarios
 
@@ -71,4 +76,106 @@ test "a choice that's no longer possible is refused, and isn't swapped for anoth
     expect boxes(tab) == left and first_offer(bo).shifts.is_empty()
     expect not news_since(since).any(it => it.0 == "Bo")
   })
+}
+
+// ## Whatever happens while it's open
+
+type Meanwhile =
+  | cy_offers
+  | cy_is_confirmed
+  | bo_changes_his_offer
+  | bo_is_confirmed
+  | bo_is_canceled
+  | need_changes
+  | day_changes
+  | till_goes_or_returns
+
+type Move = nothing | choose_job | choose_from | choose_until | press
+type Offset = Int where 0 <= it <= 5
+
+// Someone else does something, and then the organizer makes a move.
+data Turn {
+  meanwhile: Meanwhile,
+  start: Offset,
+  more: Offset,
+  is_grill: Bool,
+  move: Move,
+  pick: u8,
+}
+
+test "the boxes only change by hand or after a confirm, and a press confirms just what they say" (
+  turns: [Turn; 8],
+) with test_tabs {
+  set_time_limit(120s)
+  play(() => {
+    ((booth, bo, tab), cy) = (open_bos_form(), joined("Cy"))
+    offer(cy, any_hours(1, 8, 9))
+    var left: List<Text>? = boxes(tab)
+    for turn in turns {
+      _ = happen(turn, booth, bo, cy) catch e { expect e.kind is :invalid | :not_found }
+      wait(5s)
+
+      // The form is away while Bo has all the hours that he offered.
+      if not tab.is_visible("Confirm this shift") { continue }
+      shown = boxes(tab)
+      expect left is none or left == shown
+      match turn.move {
+        :nothing => {}
+        :choose_job => choose(tab, "Job", 1, turn.pick)
+        :choose_from => choose(tab, "From", 2, turn.pick)
+        :choose_until => choose(tab, "Until", 3, turn.pick)
+        :press => {
+          had = hours_at_jobs(first_offer(bo).shifts)
+          tab.click("Confirm this shift")
+          has = hours_at_jobs(first_offer(bo).shifts)
+          if has == had {
+            expect tab.count(css("dialog .form-error, dialog .field-error")) > 0
+            expect boxes(tab) == shown
+          } else {
+            chosen = shift(shown[0], shown[1].to_int() else never, shown[2].to_int() else never)
+            expect has == (had + hours_at_jobs([chosen])).sorted()
+          }
+        }
+      }
+
+      left = if tab.is_visible("Confirm this shift") { boxes(tab) } else { none }
+    }
+  })
+}
+
+fn happen(turn: Turn, booth: TestBooth, bo: TestClient, cy: TestClient) fails CallError {
+  span = Span { from: 8 + turn.start, to: min(14, 9 + turn.start + turn.more) }
+  job_id = if turn.is_grill { booth.grill } else { booth.till }
+  terms = any_hours(1 + turn.more, span.from, span.to, [job_id])
+  match turn.meanwhile {
+    :cy_offers => change_offer(cy, terms)
+    :cy_is_confirmed =>
+      booth.confirm(booth.proposals().filter(it => it.offer_id == first_offer(cy).id))
+    :bo_changes_his_offer => change_offer(bo, terms)
+    :bo_is_confirmed =>
+      booth.confirm(booth.proposals().filter(it => it.offer_id == first_offer(bo).id))
+    :bo_is_canceled => for it in first_offer(bo).shifts {
+      booth.organizer.send(Server.shifts.cancel(first_offer(bo).id, it))
+    }
+    :need_changes => booth.need(job_id, span.from, span.to, turn.more % 2)
+    :day_changes => {
+      listed = booth.organizer.send(Server.days.cuts_for(saturday, span))
+      change = Edit.of(booth.day().open, span)
+      _ = booth.organizer.send(Server.days.change_hours(saturday, Seen.of(listed), change))
+    }
+    :till_goes_or_returns => if booth.all_jobs().size == 2 {
+      booth.remove_job(booth.till)
+    } else {
+      _ = booth.add_job("Till")
+    }
+  }
+}
+
+fn choose(tab: BrowserTab, label: Str, position: Int, pick: Int) {
+  options = tab.texts(css("dialog form label:nth-of-type({position}) option"))
+  if not options.is_empty() { tab.type(label, options[pick % options.size]) }
+}
+
+fn hours_at_jobs(worked: [Shift]) -> List<(Int, Text)> {
+  worked.flat_map(it => hours_of(it.span).map(hour => (hour, copy it.job_id))).sorted()
 }
