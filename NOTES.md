@@ -20,6 +20,7 @@ The rules:
 - A new or changed offer never moves a confirmed shift to another day, hour or job.
 - Only the volunteer can make, change or extend their offer.
 - Only an organizer can confirm a shift, or ask for the hours that a volunteer's yes confirms.
+- An organizer's press never confirms a job or an hour that they didn't choose or accept.
 - A withdrawn offer stays withdrawn, and can't be confirmed, even from an old screen.
 - Nobody is confirmed for a job that already has all the people it needs.
 - Nobody is proposed for a job that has its minimum without them, in an hour when the plan leaves another job that their offer allows below its minimum.
@@ -42,6 +43,7 @@ The rules:
 - Making an offer deletes all but the newest ten of that member's withdrawn offers that had no hours worked. An old screen is then told that the offer is no longer there.
 - Canceling a shift that's under way keeps its hours that are over, and they still count toward the offer. A cancel that arrives once the whole shift is over is refused.
 - Once a shift is over, an organizer can remove it with "Didn't come". That asks first, and can't be undone. Its hours go back on offer, unless the offer has been withdrawn, and the question says which.
+- The form for "Confirm this shift" opens with the offer's first proposal, or else its first allowed job and all its hours. Its boxes then change only by hand or after a confirm, even if their job is ruled out or removed, or their hours are no longer offered. A press confirms just what they say, or is refused with the reason. The form is away while the offer has no hours or no job left.
 - A member sees a shift only once it's confirmed. They can't narrow an offer so that it no longer fits.
 - Each job has a minimum, "Can't run with fewer than", from 0 to 99 people. It starts at 0, also for a job that's added again, and applies to every day. In an hour that needs fewer people, that need is the minimum. Hours that are over are never below it.
 - Changing a minimum moves no confirmed shift, and a minimum never blocks confirming, canceling or withdrawing.
@@ -59,7 +61,7 @@ The rules:
 - Asking someone for extra hours also confirms their proposed shifts. An offer has one open request at a time. It's hidden while its hours are covered or over, or couldn't be suggested, and a new request replaces a hidden one.
 - A yes to staying longer extends the offer and confirms those hours, with no second confirmation.
 - An answer is refused if the volunteer's shifts have changed since their screen showed the request. They can answer again.
-- A removed job shows nowhere, and can't be unticked. One that's added with its name is ruled out by every offer that ruled it out, even one that was changed or sent while it was gone. Names compare as they do for duplicates, so " grill" is Grill.
+- A removed job shows nowhere but in an open shift form that holds it, and can't be unticked. One that's added with its name is ruled out by every offer that ruled it out, even one that was changed or sent while it was gone. Names compare as they do for duplicates, so " grill" is Grill.
 - A job that's added again goes last in the list, without its needs, its minimum or its requests. An old screen that showed it can be used again.
 - A job can't be renamed to a removed job's name while an offer that isn't withdrawn rules out the removed one. If it has been, an old form that rules out the removed job rules out the renamed one.
 - Lowering a need cancels nobody. The plan shows them as spare.

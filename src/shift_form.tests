@@ -78,6 +78,42 @@ test "a choice that's no longer possible is refused, and isn't swapped for anoth
   })
 }
 
+test "after a confirm the boxes go on to the next proposal, which a double click doesn't confirm"
+    with test_tabs {
+  play(() => {
+    (booth, bo) = (open_booth(), joined("Bo"))
+    booth.need(booth.grill, 8, 10, 1)
+    booth.need(booth.till, 10, 11, 1)
+    offer(bo, any_hours(3, 8, 14))
+    tab = booth.organizer.open_tab("/plan")
+    tab.click("Bo")
+    tab.type("Until", "9 am")
+    tab.type("Until", "10 am")
+    expect boxes(tab) == [booth.grill, "8", "10"]
+    tab.double_click("Confirm this shift")
+    expect first_offer(bo).shifts == [shift(booth.grill, 8, 10)]
+    expect boxes(tab) == [booth.till, "10", "11"]
+
+    // The form goes once he has all his hours, and starts afresh when he has some to spare.
+    tab.click("Confirm this shift")
+    expect not tab.is_visible("Confirm this shift")
+    tab.click("Cancel shift, 8 am to 10 am")
+    expect boxes(tab) == [booth.grill, "8", "10"]
+  })
+}
+
+test "the boxes keep a job that's removed, and hours that are no longer offered" with test_tabs {
+  play(() => {
+    (booth, bo, tab) = open_bos_form()
+    tab.type("From", "8 am")
+    tab.type("Until", "2 pm")
+    booth.remove_job(booth.till)
+    change_offer(bo, any_hours(2, 10, 12))
+    wait(5s)
+    expect boxes(tab) == [booth.till, "8", "14"]
+  })
+}
+
 // ## Whatever happens while it's open
 
 type Meanwhile =
@@ -115,8 +151,12 @@ test "the boxes only change by hand or after a confirm, and a press confirms jus
       _ = happen(turn, booth, bo, cy) catch e { expect e.kind is :invalid | :not_found }
       wait(5s)
 
-      // The form is away while Bo has all the hours that he offered.
-      if not tab.is_visible("Confirm this shift") { continue }
+      // The form is away while Bo has no hours or no job left to give.
+      bos = first_offer(bo)
+      is_open = hours_at_jobs(bos.shifts).size < bos.terms.most_hours
+        and booth.all_jobs().any(job => not bos.terms.ruled_out.has(job.id))
+      expect tab.is_visible("Confirm this shift") == is_open
+      if not is_open { continue }
       shown = boxes(tab)
       expect left is none or left == shown
       match turn.move {

@@ -1,12 +1,13 @@
 // One offer, where an organizer can choose its shifts by hand, cancel them or withdraw it.
 import calls
 import widgets/dialog
-import ../../share/terms { Shift, total_hours }
+import ../../share/terms { Shift }
 import ../../share/wording
 import ../../src/offers { OwnOffer }
 import ../../src/plan { DayPlan, PlannedOffer }
 import ../../src/shifts
-import ./parts { HourSelect, JobBadge, JobSelect }
+import ./parts { JobBadge }
+import ./shift_form { ShiftForm }
 
 pub view OfferDialog(day_plan: DayPlan, offer: PlannedOffer, on.close) {
   live decision = calls.deciding_on(OwnOffer {
@@ -40,9 +41,7 @@ pub view OfferDialog(day_plan: DayPlan, offer: PlannedOffer, on.close) {
           <ConfirmedShift day_plan={day_plan} offer={offer} shift={shift}/>
         }
       </ul>
-      if not offer.is_withdrawn and total_hours(offer.confirmed) < offer.terms.hours() {
-        <ShiftForm day_plan={day_plan} offer={offer}/>
-      }
+      <ShiftForm all_jobs={day_plan.jobs} offer={offer}/>
       <div class="row">
         if not offer.is_withdrawn {
           <button class="ghost danger" on.click={withdraw()}>"Withdraw offer"</button>
@@ -99,32 +98,4 @@ view ConfirmedShift(day_plan: DayPlan, offer: PlannedOffer, shift: Shift) {
       </button>
     }
   </li>
-}
-
-view ShiftForm(day_plan: DayPlan, offer: PlannedOffer) {
-  live window = offer.terms.window
-  live choices = day_plan.jobs.filter(job => not offer.terms.ruled_out.has(job.id))
-  live usual = offer.proposed.first()
-    else Shift { job_id: @choices.first()?.id else "", span: @window }
-
-  live decision = calls.deciding_on(offer.terms)
-
-  <form class="field-row" on.submit={await Server.shifts.assign(offer.id, @decision.seen, form)}>
-    <JobSelect choices={@choices} name="job_id" value={@usual.job_id}/>
-    <HourSelect
-      label="From"
-      first={@window.from}
-      last={@window.to - 1}
-      name="span.from"
-      value="{@usual.span.from}"
-    />
-    <HourSelect
-      label="Until"
-      first={@window.from + 1}
-      last={@window.to}
-      name="span.to"
-      value="{@usual.span.to}"
-    />
-    <button class="primary">"Confirm this shift"</button>
-  </form>
 }
