@@ -1,12 +1,14 @@
 import tasks
 import test_tabs { css }
-import server/scenarios { TestClient, becomes_true, checkpoint }
+import server/scenarios { TestClient, becomes_true, checkpoint, wait }
 import ../share/terms { any_hours, shift }
 import ./account { joined }
 import ./club {
-  TestBooth, first_offer, offer, open_booth, saturday, skip_to_saturday, was_told, withdraw_offer,
+  TestBooth, first_offer, offer, open_booth, saturday, skip_to_saturday, sunday, was_told,
+  withdraw_offer,
 }
 import ./main { play }
+import ./days
 import ./offers
 
 with scenarios
@@ -240,5 +242,91 @@ test "nobody is asked for hours that a withdrawn offer of theirs still has" {
     expect booth.organizer.send(Server.requests.ask(Seen.of(asking))) fails e
       and e.message == "Those hours don't suit Ann."
     expect booth.day_plan().gaps[0].suggestions.is_empty()
+  })
+}
+
+// ## Someone with two offers
+
+// The grill needs one all day. Ann is confirmed for 8 to 10, and proposed for 12 to 2 from another
+// offer, which she made first.
+fn ann_with_two_offers() -> (TestBooth, TestClient) {
+  (booth, ann) = (open_booth(), joined("Ann"))
+  booth.need(booth.grill, 8, 14, 1)
+  offer(ann, any_hours(2, 12, 14))
+  offer(ann, any_hours(2, 8, 10))
+  booth.assign(ann, shift(booth.grill, 8, 10))
+  (booth, ann)
+}
+
+test "a gap lists someone with two offers once, and both screens total their whole day"
+    with test_tabs {
+  play(() => {
+    (booth, ann) = ann_with_two_offers()
+    booth.confirm_all()
+    office = booth.organizer.open_tab("/plan")
+    expect office.texts(css(".gap li div > *")) == ["Ann could stay until noon", "6 hours in all"]
+    office.click("Ask Ann: Grill, 10 am to noon")
+    expect office.texts(css(".gap li"))
+      == ["There's nobody else to ask. A new offer could fill it."]
+
+    phone = ann.open_tab("/")
+    expect phone.texts(css(".question hgroup > *")) == [
+      "Could you stay until noon on Saturday, March 6?",
+      "Grill is short from 10 am to noon. That would make it 6 hours.",
+    ]
+    phone.click("Yes, I can")
+    expect booth.roster_hours() == 6 and first_offer(ann).terms == any_hours(4, 8, 12)
+  })
+}
+
+test "an answer is refused once a shift from another offer has changed, but only on that day"
+    with test_tabs {
+  play(() => {
+    (booth, ann) = ann_with_two_offers()
+    office = booth.organizer.open_tab("/plan")
+    expect office.texts(css(".gap li div > *")) == ["Ann could stay until noon", "6 hours in all"]
+    office.click("Ask Ann: Grill, 10 am to noon")
+    phone = ann.open_tab("/")
+    expect booth.roster_hours() == 2
+      and phone.has_text(css(".question"), "That would make it 4 hours.")
+
+    // Her press is on its way when the other shift is confirmed.
+    booth.organizer.send(Server.days.add(sunday, booth.day().open, saturday))
+    terms = any_hours(1, 8, 9)
+    sundays = ann.send(Server.offers.make(sunday, terms))
+    phone.set_network(:late_request(2s))
+    (button, is_sunday) = (each("Yes, I can", "Sorry, I can't"), each(false, true))
+    phone.click(button)
+    if is_sunday {
+      booth.organizer.send(Server.shifts.assign(sundays, Seen.of(terms), shift(booth.grill, 8, 9)))
+    } else {
+      booth.confirm_all()
+    }
+
+    wait(15s)
+    if not is_sunday {
+      expect booth.roster_hours() == 4
+        and phone.has_text(css(".question"), "That would make it 6 hours.")
+      phone.click(button)
+    }
+
+    expect phone.count(css(".question")) == 0
+    expect first_offer(ann).shifts
+      == [shift(booth.grill, 8, if button == "Yes, I can" { 12 } else { 10 })]
+  })
+}
+
+test "a question counts the hours that were worked under a withdrawn offer" with test_tabs {
+  play(() => {
+    (booth, ann) = ann_with_two_offers()
+    skip_to_saturday(9)
+    withdraw_offer(ann)
+    office = booth.organizer.open_tab("/plan")
+    expect office.texts(css(".gap li div > *")) == ["Ann could start at 10 am", "5 hours in all"]
+    office.click("Confirm and ask Ann: Grill, 10 am to noon")
+    phone = ann.open_tab("/")
+    expect phone.has_text(css(".question"), "That would make it 5 hours.")
+    phone.click("Yes, I can")
+    expect booth.roster_hours() == 5
   })
 }
