@@ -77,6 +77,7 @@ test "a member can't tell what another has offered" with scenarios {
       offer_id: first_offer(ann).id,
       shifts: [],
       extra: shift(booth.grill, 10, 11),
+      hours_in_all: 1,
     })
 
     change_offer(bo, any_hours(2, 8, 14))
@@ -99,7 +100,7 @@ test "a member can't tell whether another has been asked to stay" with scenarios
     )
     offer(bo, any_hours(2, 8, 10))
     change_offer(bo, any_hours(2, 9, 11))
-    guess_at_request(bo, Question { offer_id: anns.id, shifts: [], extra })
+    guess_at_request(bo, Question { offer_id: anns.id, shifts: [], extra, hours_in_all: 1 })
     answer_requests(booth, bo)
     withdraw_offer(bo)
   })

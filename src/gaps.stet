@@ -8,7 +8,7 @@ import ./moves { Move }
 const most_extra_hours = 2
 const most_suggestions = 3
 
-pub data Suggestion { offer_id: Text, extra: Shift }
+pub data Suggestion { volunteer_id: Text, offer_id: Text, extra: Shift }
 
 // A stretch in which one job is short of the same number of people. It can't run without `vital` of
 // them.
@@ -22,7 +22,7 @@ pub data Gap {
 }
 
 // `off_limits` has the hours that they've said no to, and those of their other offers.
-pub data Candidate { offer: Assignment, off_limits: List<Span> = [] }
+pub data Candidate { volunteer_id: Text, offer: Assignment, off_limits: List<Span> = [] }
 
 // Whether it's reasonable to ask them for these hours.
 pub fn Candidate.could_take(self, extra: Shift) -> Bool {
@@ -52,7 +52,9 @@ pub proof fn requests_do_no_harm(candidate: Candidate, extra: Shift, hour: Int) 
 // Whether it's for some of the gap's hours, and goes to someone who could take it.
 spec fn Suggestion.suits(self, job_id: Str, gap: Span, candidates: [Candidate]) -> Bool {
   @extra.job_id == job_id and gap.contains(@extra.span) and any candidate in candidates {
-    candidate.offer.offer_id == @offer_id and candidate.could_take(@extra)
+    candidate.volunteer_id == @volunteer_id
+      and candidate.offer.offer_id == @offer_id
+      and candidate.could_take(@extra)
   }
 }
 
@@ -62,6 +64,8 @@ pub fn find(missing: Headcounts, vital: Headcounts, candidates: [Candidate]) -> 
   claim every gap in result {
     every it in gap.suggestions { it.suits(gap.job_id, gap.span, candidates) }
   }
+
+  claim every gap in result { gap.suggestions.all_distinct(it => it.volunteer_id) }
 
   var gaps = List<Gap>()
   for job_id, hourly in missing.by_job {
@@ -90,11 +94,16 @@ pub fn find(missing: Headcounts, vital: Headcounts, candidates: [Candidate]) -> 
 // Whoever could cover the most comes first, and then whoever is working the least.
 fn suggest(job_id: Str, gap: Span, candidates: [Candidate]) -> List<Suggestion> {
   claim every it in result { it.suits(job_id, gap, candidates) }
+  claim result.all_distinct(it => it.volunteer_id)
 
   var found = List<Suggestion>()
   for candidate in candidates.sorted_by(it => total_hours(it.offer.shifts())) {
     extra = longest_extra(job_id, gap, candidate) else continue
-    found.push(Suggestion { offer_id: candidate.offer.offer_id, extra })
+    found.push(Suggestion {
+      volunteer_id: candidate.volunteer_id,
+      offer_id: candidate.offer.offer_id,
+      extra,
+    })
   }
 
   found.sort_by(it => -it.extra.span.length())

@@ -4,7 +4,10 @@ import ./planner { Stretch, Wish, jobs_at, people_at }
 
 fn at_till(name: Str, from: Int, to: Int, ruled_out: List<Text> = []) -> Candidate {
   terms = any_hours(to - from, from, to, ruled_out)
-  Candidate { offer: Assignment { offer_id: name, terms, confirmed: [shift("till", from, to)] } }
+  Candidate {
+    volunteer_id: name,
+    offer: Assignment { offer_id: name, terms, confirmed: [shift("till", from, to)] },
+  }
 }
 
 fn suggested(gap: Shift, candidates: [Candidate]) -> List<Text> {
@@ -47,7 +50,11 @@ test "nobody is suggested who is busy then, has gone home, ruled the job out or 
 }
 
 test "a backup is suggested for the hours next to their offer" {
-  backup = Candidate { offer: Assignment { offer_id: "ann", terms: any_hours(2, 8, 10) } }
+  backup = Candidate {
+    volunteer_id: "ann",
+    offer: Assignment { offer_id: "ann", terms: any_hours(2, 8, 10) },
+  }
+
   expect suggested(shift("grill", 10, 11), [copy backup]) == ["ann 10-11"]
   expect suggested(shift("grill", 11, 12), [backup]).is_empty()
 }
@@ -57,15 +64,25 @@ test "a backup is suggested for the hours next to their offer" {
 // Stretches lie between 8 and 19, so this lets them reach both ends of the day.
 type HoursLater = Int where -8 <= it <= 5
 
+// There are fewer of them than offers, so some have several.
+type Volunteer = ann | bo | cy | di | ed
+
 // `other_hours` are those that they've said no to, or else are working from another offer.
-data Helper { wish: Wish, has_proposal: Bool, other_hours: Stretch?, said_no: Bool }
+data Helper {
+  volunteer: Volunteer,
+  wish: Wish,
+  has_proposal: Bool,
+  other_hours: Stretch?,
+  said_no: Bool,
+}
 
 fn Helper.as_candidate(self, name: Str) -> Candidate {
   var offer = Assignment { ..@wish.as_assignment(), offer_id: name }
   if not (@has_proposal and offer.terms.allows(offer.shifts())) { offer.proposed.clear() }
   spans: List<Span> = if @other_hours is some(stretch) { [stretch.as_shift().span] } else { [] }
-  if @said_no { return Candidate { offer, off_limits: spans } }
-  Candidate { offer: Assignment { ..offer, busy: spans } }
+  volunteer_id = Text(@volunteer.name)
+  if @said_no { return Candidate { volunteer_id, offer, off_limits: spans } }
+  Candidate { volunteer_id, offer: Assignment { ..offer, busy: spans } }
 }
 
 // NOTES.md's rule for a suggestion, an hour at a time.
@@ -83,29 +100,41 @@ fn may_be_asked(candidate: Candidate, job_id: Str, from: Int, to: Int) -> Bool {
     and if shifts.is_empty() { is_by_their_offer } else { is_at_the_booth }
 }
 
-// Lists everything that anyone could be asked for, best first, and keeps the first for each of
-// three people.
+// Lists everything that anyone could be asked for, keeps each person's best, and then the best
+// three of those.
 fn best_suggestions(gap: Gap, candidates: [Candidate]) -> List<Suggestion> {
-  var ranked = List<((Int, Int), Suggestion)>()
-  for candidate in candidates {
-    hours_worked = candidate.offer.shifts().sum(it => it.span.to - it.span.from)
+  var options = List<(Int, Shift)>()  // with the candidate's position
+  for at, candidate in candidates {
     for from in gap.span.from..gap.span.to {
       for to in from + 1..=min(from + 2, gap.span.to) {
-        if not may_be_asked(candidate, gap.job_id, from, to) { continue }
-        extra = shift(gap.job_id, from, to)
-        ranked.push(
-          ((from - to, hours_worked), Suggestion { offer_id: candidate.offer.offer_id, extra })
-        )
+        if may_be_asked(candidate, gap.job_id, from, to) {
+          options.push((at, shift(gap.job_id, from, to)))
+        }
       }
     }
   }
 
-  var best = List<Suggestion>()
-  for (_, next) in ranked.sorted_by(it => it.0) {
-    if best.size < 3 and not best.any(it => it.offer_id == next.offer_id) { best.push(next) }
+  // These offers are drawn apart, so two of one person's can even start together.
+  options.sort_by(((at, _)) => (hours_worked(candidates[at]), at))
+  options.sort_by(((at, extra)) => {
+    (extra.span.from - extra.span.to, extra.span.from, candidates[at].offer.terms.window.from)
+  })
+
+  var listed = Set<Text>(), best = List<(Int, Shift)>()
+  for (at, extra) in options {
+    if listed.add(candidates[at].volunteer_id) { best.push((at, extra)) }
   }
 
-  best
+  best.sort_by(((at, extra)) => (extra.span.from - extra.span.to, hours_worked(candidates[at]), at))
+  best[..min(3, best.size)].map(((at, extra)) => Suggestion {
+    volunteer_id: candidates[at].volunteer_id,
+    offer_id: candidates[at].offer.offer_id,
+    extra,
+  })
+}
+
+fn hours_worked(candidate: Candidate) -> Int {
+  candidate.offer.shifts().sum(it => it.span.to - it.span.from)
 }
 
 test "the gaps are exactly the missing places, in order, and each is as long as it can be" (

@@ -104,6 +104,14 @@ pub fn Model.open_request(self, offer: ModelOffer) -> Shift? {
   if offer.request is some(extra) and @may_ask(offer, extra) { extra } else { none }
 }
 
+// Each hour that someone is confirmed for under any offer, with its job.
+pub fn Model.day_of(self, volunteer: Int) -> List<(Int, Text)> {
+  @offers
+    .filter(offer => offer.volunteer == volunteer)
+    .flat_map(offer => offer.job_at.map((hour, job_id) => (hour, copy job_id)))
+    .sorted()
+}
+
 pub data LostHour { hour: Int, volunteer: Int, job_id: Text, begins_stretch: Bool }
 
 pub LostHour is Ordered
@@ -188,8 +196,14 @@ pub fn Model.ask(edit self, at: Int, extra: Shift, proposed: [Shift] = []) -> Bo
   true
 }
 
-pub fn Model.answer(edit self, at: Int, extra: Shift, is_yes: Bool) -> Bool {
-  if @open_request(@offers[at]) != extra { return false }
+// `shown` is how things stood when the volunteer's screen showed the request.
+pub fn Model.answer(edit self, at: Int, shown: Model, is_yes: Bool) -> Bool {
+  (volunteer, extra) =
+    (@offers[at].volunteer, shown.open_request(shown.offers[at]) else return false)
+  if @open_request(@offers[at]) != extra or @day_of(volunteer) != shown.day_of(volunteer) {
+    return false
+  }
+
   edit offer = @offers[at]
   offer.request = none
   if not is_yes {

@@ -12,6 +12,20 @@ pub spec fn State.has_no_standing_offer(self, volunteer_id: Str) -> Bool {
   }
 }
 
+// How many hours someone is confirmed for that day, under any offer.
+pub spec fn State.hours_of_work(self, volunteer_id: Str, date: time.Date) -> Int {
+  range_list(0, 24).count(hour => @is_at_work(volunteer_id, date, hour))
+}
+
+pub spec fn State.is_at_work(self, volunteer_id: Str, date: time.Date, hour: Int) -> Bool {
+  any id: Text {
+    @volunteer(id) == volunteer_id
+      and @offer(id) is some(offer)
+      and offer.date == date
+      and is_on_shift(offer, hour)
+  }
+}
+
 // Whether these are the same offers as `before`, with only an organizer's changes.
 pub spec fn State.is_planned_from(self, before: State) -> Bool {
   every id: Text {

@@ -3,7 +3,7 @@ import time
 import server/backend { Now, Staff }
 import ../share/booth { Job }
 import ../share/headcounts
-import ../share/terms { Shift, Terms }
+import ../share/terms { Shift, Terms, total_hours }
 import ./access
 import ./account
 import ./assignment { Assignment }
@@ -22,6 +22,7 @@ pub data PlannedOffer {
   terms: Terms,
   confirmed: List<Shift>,
   proposed: List<Shift>,
+  hours_that_day: Int,  // The volunteer's, both confirmed and proposed.
   request: Shift?,
   is_withdrawn: Bool,
 }
@@ -42,12 +43,14 @@ fn describe(db: State, organizer: Staff, day: Day) -> DayPlan {
   var offers = List<PlannedOffer>(), candidates = List<Candidate>()
   for row in rows {
     if row.offer.is_spent() { continue }
+    own_proposed = planned.first_where(it => it.offer_id == row.id)?.proposed else []
     offer = PlannedOffer {
       id: row.id,
       name: account.name_of(db, row.volunteer_id),
       terms: row.offer.terms,
       confirmed: row.offer.shifts.sorted_by(shift => shift.span.from),
-      proposed: planned.first_where(it => it.offer_id == row.id)?.proposed else [],
+      proposed: own_proposed,
+      hours_that_day: total_hours(row.offer.shifts + own_proposed),
       request: requests.open_request(row, rows, day),
       is_withdrawn: row.offer.is_withdrawn,
     }

@@ -18,15 +18,16 @@ import ./state { State }
 pub data Ask { offer_id: Text, terms: Terms, proposed: List<Shift>, extra: Shift }
 
 // All that the volunteer's answer depends on. The `extra` hours would be on top of the `shifts`.
-pub data Question { key offer_id: Text, shifts: List<Shift>, extra: Shift }
+pub data Question { key offer_id: Text, shifts: List<Shift>, extra: Shift, hours_in_all: Int }
 
 fn question_for(row: OfferRow, extra: Shift) -> Question {
-  Question { offer_id: row.id, shifts: row.offer.shifts, extra }
+  hours_in_all = total_hours(row.offer.shifts) + extra.span.length()
+  Question { offer_id: row.id, shifts: row.offer.shifts, extra, hours_in_all }
 }
 
 // `others` has to include the rest of this volunteer's offers for that day.
 pub fn candidate(row: OfferRow, others: [OfferRow], proposed: List<Shift> = []) -> Candidate {
-  claim identical(result.offer.terms, row.offer.terms)
+  claim result.volunteer_id == row.volunteer_id and identical(result.offer.terms, row.offer.terms)
   claim every other in others {
     if other.volunteer_id == row.volunteer_id
         and other.id != row.id
@@ -45,6 +46,7 @@ pub fn candidate(row: OfferRow, others: [OfferRow], proposed: List<Shift> = []) 
     theirs.filter(it => not it.offer.is_withdrawn).map(it => it.offer.terms.window)
 
   Candidate {
+    volunteer_id: row.volunteer_id,
     offer: Assignment {
       offer_id: row.id,
       terms: row.offer.terms,
@@ -137,6 +139,12 @@ export mutation answer(user: User, edit db: State, now: Now, seen: Seen<Question
     (old db).offer(seen.value.offer_id) is some(was)
       and db.offer(seen.value.offer_id) is some(answered)
       and seen.value.is_answered_by(was, answered, is_yes)
+  }
+
+  // After a yes, the volunteer has just the total for that day that their question gave.
+  claim if succeeds and is_yes {
+    db.offer(seen.value.offer_id) is some(answered)
+      and db.hours_of_work(user.id, answered.date) == seen.value.hours_in_all
   }
 
   question = seen.value

@@ -31,7 +31,8 @@ fn ask_for(booth: TestBooth, member: TestClient, extra: Shift) -> Question {
     extra,
   })))
 
-  Question { offer_id, shifts: first_offer(member).shifts, extra }
+  worked = copy first_offer(member).shifts
+  Question { offer_id, shifts: worked, extra, hours_in_all: total_hours(worked + [extra]) }
 }
 
 test "asking extends nothing, and only the volunteer's yes does" {

@@ -102,6 +102,22 @@ test "a day whose hours keep changing goes as it does in the model" (steps: [(St
   })
 }
 
+// Here someone is asked each time, and a call comes between their question and their answer. Ann
+// begins with a shift from her second offer.
+test "late answers go as they do in the model" (steps: [(Step, Few); 6]) with scenarios {
+  set_time_limit(120s)
+  play(() => {
+    var day = begin()
+    day.assign(1, shift(day.booth.grill, 12, 13))
+    for (step, kind) in steps {
+      late: [Call] = [step.call, :confirm_all, :cancel]
+      day.take_steps([Step { ..step, call: :ask_suggested }])
+      day.answer(step.start, step.count > 0, meanwhile: [Step { ..step, call: late[kind] }])
+      day.compare()
+    }
+  })
+}
+
 fn Saturday.take_steps(edit self, steps: [Step]) {
   for step in steps {
     worked = @roster().filter(it => it.hour < @model.now)
@@ -288,16 +304,28 @@ fn Saturday.ask_suggested(edit self, which: Int) {
   @booth.organizer.send(Server.requests.ask(Seen.of(asking)))
 }
 
-// The request may be one that's no longer shown, as it would be on an old screen.
-fn Saturday.answer(edit self, which: Int, is_yes: Bool) {
+// The request may be one that's no longer shown, as it would be on an old screen. The calls
+// `meanwhile` are made after the member has read it.
+fn Saturday.answer(edit self, which: Int, is_yes: Bool, meanwhile: List<Step> = []) {
   asked = @model.offers.filter(it => it.request is not none)
   if asked.is_empty() { return }
   offer = asked[which % asked.size]
   (member, extra) = (copy @members[offer.volunteer], copy (offer.request else never))
-  shown = member.send(Server.requests.mine()).first_where(it => it.offer_id == offer.id)
-  question = Question { offer_id: offer.id, shifts: shown?.shifts else [], extra }
-  is_allowed = @model.answer(@position_of(offer.id), question.extra, is_yes)
-  agrees(is_allowed, () => member.send(Server.requests.answer(Seen.of(question), is_yes)))
+  question = member.send(Server.requests.mine()).first_where(it => it.offer_id == offer.id)
+    else Question { offer_id: offer.id, shifts: [], extra, hours_in_all: 0 }
+  shown = copy @model
+  @take_steps(meanwhile)
+
+  is_allowed = @model.answer(@position_of(offer.id), shown, is_yes)
+  member.send(Server.requests.answer(Seen.of(question), is_yes)) catch e {
+    expect not is_allowed and (e.kind is :invalid | :not_found or e.code == "changed_elsewhere")
+    return
+  }
+
+  expect is_allowed
+  if is_yes {
+    expect @model.day_of(offer.volunteer).size == question.hours_in_all
+  }
 }
 
 fn Saturday.suggested_moves(self) -> List<Move> {
@@ -383,7 +411,7 @@ fn Saturday.compare(self) {
       == List.filled_by(24, hour => @model.vital_places(job_id, hour))
   }
 
-  if @model.minimums.size > 0 { @check_plan(@booth.day_plan()) }
+  @check_plan(@booth.day_plan())
 }
 
 fn Saturday.check_plan(self, day_plan: DayPlan) {
@@ -392,6 +420,11 @@ fn Saturday.check_plan(self, day_plan: DayPlan) {
     for it in offer.proposed {
       expect planned.confirm(@position_of(offer.id), offer.terms, it)
     }
+  }
+
+  for offer in day_plan.offers {
+    expect offer.hours_that_day
+      == planned.day_of(@model.offers[@position_of(offer.id)].volunteer).size
   }
 
   // Nobody is proposed where they're spare, while a job that they could do can't run.
@@ -405,6 +438,8 @@ fn Saturday.check_plan(self, day_plan: DayPlan) {
 
   for gap in day_plan.gaps {
     expect hours_of(gap.span).all(hour => planned.vital_places(gap.job_id, hour) == gap.vital)
+    suggested = gap.suggestions.map(it => @model.offers[@position_of(it.offer_id)].volunteer)
+    expect Set.of(suggested).size == suggested.size
     expect gap.moves == if gap.vital > 0 { @best_moves(gap.job_id, gap.span) } else { [] }
   }
 }

@@ -2,7 +2,7 @@
 import calls
 import widgets/toasts
 import ../../share/booth { Job }
-import ../../share/terms { Shift, total_hours }
+import ../../share/terms { Shift }
 import ../../share/wording
 import ../../src/gaps { Gap }
 import ../../src/moves { Move }
@@ -95,7 +95,7 @@ view SuggestionRow(offer: PlannedOffer, extra: Shift, job: Job) {
   <li>
     <div>
       <p><b>{offer.name}</b>" could {wording.extension(@planned, extra.span)}"</p>
-      <small>"{wording.hour_count(total_hours(@planned) + extra.span.length())} in all"</small>
+      <small>"{wording.hour_count(offer.hours_that_day + extra.span.length())} in all"</small>
     </div>
     <button
       class="small"

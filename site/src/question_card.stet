@@ -3,7 +3,6 @@ import calls
 import time
 import widgets/toasts
 import ../../share/booth { Job }
-import ../../share/terms { total_hours }
 import ../../share/wording
 import ../../src/requests { Question }
 
@@ -28,7 +27,7 @@ pub view QuestionCard(question: Question, date: time.Date, job: Job) {
     <hgroup>
       <h2>"Could you {wording.extension(question.shifts, @span)} on {wording.day(date)}?"</h2>
       <p>
-        "{job.name} is short from {wording.span(@span)}. That would make it {wording.hour_count(total_hours(question.shifts) + @span.length())}."
+        "{job.name} is short from {wording.span(@span)}. That would make it {wording.hour_count(question.hours_in_all)}."
       </p>
     </hgroup>
     <div class="row">
