@@ -21,6 +21,7 @@ The rules:
 - Only the volunteer can make, change or extend their offer.
 - Only an organizer can confirm a shift, or ask for the hours that a volunteer's yes confirms.
 - An organizer's press never confirms a job or an hour that they didn't choose or accept.
+- After a yes, the volunteer has exactly the total for that day that their question gave.
 - A withdrawn offer stays withdrawn, and can't be confirmed, even from an old screen.
 - Nobody is confirmed for a job that already has all the people it needs.
 - Nobody is proposed for a job that has its minimum without them, in an hour when the plan leaves another job that their offer allows below its minimum.
@@ -57,10 +58,12 @@ The rules:
 - A move never reaches across two of a person's offers. If Ann offered 8 to 10 and 10 to 12 separately, a gap from 9 to 11 suggests her for 9 to 10, and for 10 to 11 after that move.
 - A move takes effect at once, without asking the volunteer. The rest of the shift stays, and so do their offer and any request to stay longer. They get one email that names both jobs, the hours and the day.
 - A move is refused whole, with the reason, if they can no longer be moved from that job for all those hours, their offer has changed, one of the hours is over, or confirmed people now meet the gap's minimum in one.
-- A suggestion to stay longer adds at most two hours, next to one offer's shifts, or next to the offer if it has none. It's never for a job that this offer rules out. Nor is it for hours that the person said no to under any offer of theirs that still stands.
-- Asking someone for extra hours also confirms their proposed shifts. An offer has one open request at a time. It's hidden while its hours are covered or over, or couldn't be suggested, and a new request replaces a hidden one.
+- A suggestion to stay longer adds at most two hours, next to one offer's shifts, or next to the offer if it has none. It's never for a job that this offer rules out. Nor is it for hours that the person said no to under any offer of theirs that still stands, or are waiting to answer for.
+- A gap suggests each person once for extra hours: the most that they could add, the earliest on a tie, and then under the offer that starts earlier. It lists up to three people, by the most hours added and then the fewest under that offer.
+- A volunteer's question totals the extra hours and all of their confirmed hours that day, under any offer, including those already worked. The organizer's card counts their proposed hours too.
+- Asking someone for extra hours also confirms that offer's proposed shifts, and no other's. An offer has one open request at a time. It's hidden while its hours are covered or over, or couldn't be suggested, and a new request replaces a hidden one.
 - A yes to staying longer extends the offer and confirms those hours, with no second confirmation.
-- An answer is refused if the volunteer's shifts have changed since their screen showed the request. They can answer again.
+- An answer is refused if any of the volunteer's shifts that day has changed since their screen showed the request. They can answer again. Other days don't count.
 - A removed job shows nowhere but in an open shift form that holds it, and can't be unticked. One that's added with its name is ruled out by every offer that ruled it out, even one that was changed or sent while it was gone. Names compare as they do for duplicates, so " grill" is Grill.
 - A job that's added again goes last in the list, without its needs, its minimum or its requests. An old screen that showed it can be used again.
 - A job can't be renamed to a removed job's name while an offer that isn't withdrawn rules out the removed one. If it has been, an old form that rules out the removed job rules out the renamed one.

@@ -88,6 +88,18 @@ pub spec fn Shift.fills(self, job_id: Str, hour: Int) -> Bool {
 
 pub fn total_hours(shifts: [Shift]) -> Int { shifts.sum(shift => shift.span.length()) }
 
+// How many of the day's hours are in any of the shifts.
+pub fn hours_covered(shifts: [Shift]) -> Int {
+  claim result == range_list(0, 24).count(hour => any_has(shifts, hour))
+
+  var covered = 0
+  for hour in 0..24 {
+    if shifts.any(shift => shift.span.has(hour)) { covered += 1 }
+  }
+
+  covered
+}
+
 pub fn are_apart(shifts: [Shift]) -> Bool {
   claim result == every i in 0..shifts.size {
     every j in 0..i { not shifts[i].span.overlaps(shifts[j].span) }
@@ -193,6 +205,10 @@ pub spec fn avoids(shifts: [Shift], span: Span) -> Bool {
 
 pub spec fn are_within(shifts: [Shift], span: Span) -> Bool {
   every shift in shifts { span.contains(shift.span) }
+}
+
+pub spec fn any_has(shifts: [Shift], hour: Int) -> Bool {
+  any shift in shifts { shift.span.has(hour) }
 }
 
 pub spec fn any_fills(shifts: [Shift], job_id: Str, hour: Int) -> Bool {

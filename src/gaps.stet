@@ -21,7 +21,8 @@ pub data Gap {
   suggestions: List<Suggestion>,
 }
 
-// `off_limits` has the hours that they've said no to, and those of their other offers.
+// `off_limits` has the hours that they've said no to or have yet to answer for, and those of their
+// other offers.
 pub data Candidate { volunteer_id: Text, offer: Assignment, off_limits: List<Span> = [] }
 
 // Whether it's reasonable to ask them for these hours.
@@ -91,19 +92,26 @@ pub fn find(missing: Headcounts, vital: Headcounts, candidates: [Candidate]) -> 
   gaps.sorted_by(gap => (gap.vital == 0, gap.span.from))
 }
 
-// Whoever could cover the most comes first, and then whoever is working the least.
+// Suggests each person once. Whoever could cover the most comes first, and then whoever is working
+// the least under that offer.
 fn suggest(job_id: Str, gap: Span, candidates: [Candidate]) -> List<Suggestion> {
   claim every it in result { it.suits(job_id, gap, candidates) }
   claim result.all_distinct(it => it.volunteer_id)
 
-  var found = List<Suggestion>()
+  var found = List<Suggestion>(), best_ranks = Map<Text, (Int, Int, Int)>()  // by volunteer
   for candidate in candidates.sorted_by(it => total_hours(it.offer.shifts())) {
+    Candidate { volunteer_id, offer, .. } = candidate
     extra = longest_extra(job_id, gap, candidate) else continue
-    found.push(Suggestion {
-      volunteer_id: candidate.volunteer_id,
-      offer_id: candidate.offer.offer_id,
-      extra,
-    })
+
+    // Of one person's offers, the most hours win, then the earliest, and then the earlier offer.
+    rank = (-extra.span.length(), Int(extra.span.from), Int(offer.terms.window.from))
+    if best_ranks.get(volunteer_id) is some(best) {
+      if best <= rank { continue }
+      found.retain(it => it.volunteer_id != volunteer_id)
+    }
+
+    best_ranks[volunteer_id] = rank
+    found.push(Suggestion { volunteer_id, offer_id: offer.offer_id, extra })
   }
 
   found.sort_by(it => -it.extra.span.length())

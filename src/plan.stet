@@ -4,7 +4,7 @@ import server/backend { Now, Staff }
 import ../share/booth { Job }
 import ../share/headcounts
 import ../share/terms { Shift, Terms, total_hours }
-import ./access
+import ./access { OfferRow }
 import ./account
 import ./assignment { Assignment }
 import ./days { Day }
@@ -43,20 +43,23 @@ fn describe(db: State, organizer: Staff, day: Day) -> DayPlan {
   var offers = List<PlannedOffer>(), candidates = List<Candidate>()
   for row in rows {
     if row.offer.is_spent() { continue }
-    own_proposed = planned.first_where(it => it.offer_id == row.id)?.proposed else []
+    theirs = rows.filter(it => it.volunteer_id == row.volunteer_id)
     offer = PlannedOffer {
       id: row.id,
       name: account.name_of(db, row.volunteer_id),
       terms: row.offer.terms,
       confirmed: row.offer.shifts.sorted_by(shift => shift.span.from),
-      proposed: own_proposed,
-      hours_that_day: total_hours(row.offer.shifts + own_proposed),
+      proposed: proposed_for(row, planned),
+      hours_that_day: theirs.sum(it => total_hours(it.offer.shifts + proposed_for(it, planned))),
       request: requests.open_request(row, rows, day),
       is_withdrawn: row.offer.is_withdrawn,
     }
 
     if offer.request is none and not offer.is_withdrawn {
-      candidates.push(requests.candidate(row, rows, offer.proposed))
+      // Otherwise asking someone would only bring up their other offer, for the same hours.
+      var candidate = requests.candidate(row, rows, offer.proposed)
+      candidate.off_limits += theirs.filter_map(it => requests.open_request(it, theirs, day)?.span)
+      candidates.push(candidate)
     }
 
     offers.push(offer)
@@ -72,6 +75,10 @@ fn describe(db: State, organizer: Staff, day: Day) -> DayPlan {
   }
 
   DayPlan { day, jobs: jobs.all(db), offers, gaps: found }
+}
+
+fn proposed_for(row: OfferRow, planned: [Assignment]) -> List<Shift> {
+  planned.first_where(it => it.offer_id == row.id)?.proposed else []
 }
 
 // The planner starts from what this saves, so that confirming one proposal doesn't shuffle the

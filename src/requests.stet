@@ -1,7 +1,7 @@
 // An organizer asks someone to work a little longer, and only that person can say yes.
 import calls { Seen }
 import server/backend { Now, Staff, Tx, User }
-import ../share/terms { Shift, Terms, total_hours, with_shift }
+import ../share/terms { Shift, Terms, any_has, hours_covered, total_hours, with_shift }
 import ./access { OfferRow }
 import ./account
 import ./assignment { Assignment }
@@ -17,12 +17,31 @@ import ./state { State }
 // The extra hours build on the `proposed` shifts, so asking for them confirms those.
 pub data Ask { offer_id: Text, terms: Terms, proposed: List<Shift>, extra: Shift }
 
-// All that the volunteer's answer depends on. The `extra` hours would be on top of the `shifts`.
-pub data Question { key offer_id: Text, shifts: List<Shift>, extra: Shift, hours_in_all: Int }
+// All that the volunteer's answer depends on. The `extra` hours would be on top of this offer's
+// `shifts`, and of the `other_shifts` that they have that day.
+pub data Question {
+  key offer_id: Text,
+  shifts: List<Shift>,
+  other_shifts: List<Shift> = [],
+  extra: Shift,
+  hours_in_all: Int,
+}
 
-fn question_for(row: OfferRow, extra: Shift) -> Question {
-  hours_in_all = total_hours(row.offer.shifts) + extra.span.length()
-  Question { offer_id: row.id, shifts: row.offer.shifts, extra, hours_in_all }
+// `own` has all of this volunteer's offers.
+fn question_for(row: OfferRow, own: [OfferRow], extra: Shift) -> Question {
+  claim result.shifts == row.offer.shifts
+  claim result.hours_in_all == range_list(0, 24).count(hour => would_work(row, own, extra, hour))
+
+  other_shifts = own
+    .filter(it => it.id != row.id and it.offer.date == row.offer.date)
+    .flat_map(it => copy it.offer.shifts)
+  Question {
+    offer_id: row.id,
+    shifts: row.offer.shifts,
+    other_shifts,
+    extra,
+    hours_in_all: hours_covered(row.offer.shifts + other_shifts + [extra]),
+  }
 }
 
 // `others` has to include the rest of this volunteer's offers for that day.
@@ -128,7 +147,7 @@ export query mine(user: User, db: State, now: Now) -> List<Question> {
   own = access.own_offers(db, user)
   own.filter(row => row.offer.request is not none).filter_map(row => {
     extra = try open_request(row, own, days.describe(db, row.offer.date, now))
-    some(question_for(row, extra))
+    some(question_for(row, own, extra))
   })
 }
 
@@ -149,17 +168,48 @@ export mutation answer(user: User, edit db: State, now: Now, seen: Seen<Question
 
   question = seen.value
   row = access.own_offer(db, user, question.offer_id)
-  day = days.describe(db, row.offer.date, now)
-  if open_request(row, access.own_offers(db, user), day) != question.extra {
+  (own, day) = (access.own_offers(db, user), days.describe(db, row.offer.date, now))
+  if open_request(row, own, day) != question.extra {
     fail calls.invalid("Thank you, but you're no longer being asked for those hours.")
   }
 
-  seen.check_unchanged(question_for(row, question.extra))
+  seen.check_unchanged(question_for(row, own, question.extra))
   jobs.check_exists(db, question.extra.job_id)
   answered = if is_yes { row.offer.accepted() } else { row.offer.turned_down() }
   prove if db.is_valid() { db.is_set_up_for(answered) }
   prove if db.is_valid() { db.keeps_apart(row.id, row.volunteer_id, answered) }
   row.save(edit db, answered)
+  proof if is_yes { yes_adds_up(old db, db, row, own, question.extra) }
+}
+
+// Whether a yes to `extra` would have the volunteer working in this hour of the offer's day.
+spec fn would_work(row: OfferRow, own: [OfferRow], extra: Shift, hour: Int) -> Bool {
+  extra.span.has(hour) or any_has(row.offer.shifts, hour) or any it in own {
+    it.id != row.id and it.offer.date == row.offer.date and any_has(it.offer.shifts, hour)
+  }
+}
+
+proof fn yes_adds_up(before: State, after: State, row: OfferRow, own: [OfferRow], extra: Shift) {
+  require every it in own { it.is_in(before) and it.volunteer_id == row.volunteer_id }
+  require every id: Text {
+    if before.volunteer(id) == row.volunteer_id {
+      any it in own { it.id == id }
+    }
+  }
+
+  require after.offers.differs_only_at(before.offers, row.id)
+  require after.volunteer(row.id) == row.volunteer_id
+  require after.offer(row.id) is some(now) and now.date == row.offer.date and every hour in 0..24 {
+    any_has(now.shifts, hour) == (any_has(row.offer.shifts, hour) or extra.span.has(hour))
+  }
+
+  claim after.hours_of_work(row.volunteer_id, row.offer.date)
+    == range_list(0, 24).count(hour => would_work(row, own, extra, hour))
+
+  prove every it in own { it.id == row.id or it.is_in(after) }
+  prove every hour in 0..24 {
+    after.is_at_work(row.volunteer_id, row.offer.date, hour) == would_work(row, own, extra, hour)
+  }
 }
 
 // A yes gives the volunteer just the hours that they were shown, and extends their offer no

@@ -1,7 +1,7 @@
 // An offer as it's saved, with the shifts that have been confirmed from it.
 import time
 import ../share/hours { Span }
-import ../share/terms { Shift, Terms, any_fills, are_within, reassigned, with_shift }
+import ../share/terms { Shift, Terms, any_fills, any_has, are_within, reassigned, with_shift }
 
 // The `where` is what keeps every shift within its offer. A row that breaks it can't be built.
 pub data SavedOffer {
@@ -201,6 +201,12 @@ pub fn SavedOffer.accepted(self) -> SavedOffer {
   claim if @request is some(extra) { result.adds_only(self, extra) }
   claim if @request is some(extra) {
     result.terms.window == @terms.window.stretched_over(extra.span)
+  }
+
+  claim if @request is some(extra) {
+    every hour in 0..24 {
+      any_has(result.shifts, hour) == (any_has(@shifts, hour) or extra.span.has(hour))
+    }
   }
 
   extra = @request else return self

@@ -48,7 +48,7 @@ view GapCard(gap: Gap, job: Job, day_plan: DayPlan) {
         old_job = day_plan.jobs.first_where(it => it.id == move.from_job_id) else continue
         <MoveRow move={move} name={offer.name} old_job={old_job} job={job}/>
       }
-      for suggestion in gap.suggestions key suggestion.offer_id {
+      for suggestion in gap.suggestions key suggestion.volunteer_id {
         offer = day_plan.offers.first_where(it => it.id == suggestion.offer_id) else continue
         <SuggestionRow offer={offer} extra={suggestion.extra} job={job}/>
       }
