@@ -1,8 +1,10 @@
+import calls { Seen }
 import server/scenarios { Checkpoint, PeerResponse, checkpoint, day, move_clock, set_peer, wait }
 import ../share/terms { any_hours, shift }
 import ./account { joined }
 import ./club { first_offer, offer, open_booth, skip_to_saturday, was_told, withdraw_offer }
 import ./main { play }
+import ./offers
 import ./people { invited }
 import ./shifts
 
@@ -72,6 +74,34 @@ pub fn news_since(since: Checkpoint) -> List<(Text, Text)> {
   ["admin", "Ann", "Bo", "Cy", "Di", "olga"].flat_map(name => {
     since.outgoing_calls("MAIL {name}@example.com")
       .map(letter => { (Text(name), Text(letter.body.cut_text("\n\nThe latest").0)) })
+  })
+}
+
+test "someone whose offer is withdrawn for them is told which, and what they're still expected for"
+    with scenarios {
+  play(() => {
+    (booth, ann) = (open_booth(), joined("Ann"))
+    booth.need(booth.grill, 8, 14, 1)
+    (has_other_offer, is_past_ten) = each((true, false), (true, true), (false, false))
+    if has_other_offer { offer(ann, any_hours(2, 8, 10)) }
+    offer(ann, any_hours(2, 12, 14))
+    booth.confirm_all()
+    wait(30s)
+    if is_past_ten {
+      skip_to_saturday(10)
+      move_clock(5m)
+    }
+
+    (since, second) = (checkpoint(), copy (ann.send(Server.offers.mine()).last() else never))
+    booth.organizer.send(Server.offers.withdraw_for(Seen.of(second)))
+    wait(30s)
+    var news = "An organizer has withdrawn your offer for noon to 2 pm on Saturday, March 6."
+    news += " You're no longer down for Grill from noon to 2 pm."
+    if has_other_offer and not is_past_ten {
+      news += " You're still expected for Grill from 8 am to 10 am."
+    }
+
+    expect news_since(since).filter(it => it.0 == "Ann").map(it => copy it.1) == [news]
   })
 }
 
