@@ -1,9 +1,14 @@
 import calls { Seen }
 import server/scenarios { Checkpoint, PeerResponse, checkpoint, day, move_clock, set_peer, wait }
+import ../share/hours { Span }
 import ../share/terms { any_hours, shift }
 import ./account { joined }
-import ./club { first_offer, offer, open_booth, skip_to_saturday, was_told, withdraw_offer }
+import ./club {
+  first_offer, offer, open_booth, saturday, skip_to_saturday, sunday, was_told, withdraw_offer,
+}
 import ./main { play }
+import ./days
+import ./model { hours_of }
 import ./offers
 import ./people { invited }
 import ./shifts
@@ -103,6 +108,71 @@ test "someone whose offer is withdrawn for them is told which, and what they're 
 
     expect news_since(since).filter(it => it.0 == "Ann").map(it => copy it.1) == [news]
   })
+}
+
+type Duty = free | grill | till
+type Clock = Int where 7 <= it <= 14
+type OneOfThree = Int where 0 <= it <= 2
+
+// Ann makes three offers of two hours each, and `duties` has her job for each hour from 8.
+test "that email gives just the hours that she loses, and just those that she keeps that day" (
+  duties: [Duty; 6],
+  which: OneOfThree,
+  now: Clock,
+) with scenarios {
+  set_time_limit(120s)
+  play(() => {
+    (booth, ann, bo) = (open_booth(), joined("Ann"), joined("Bo"))
+    booth.need(booth.grill, 8, 14, 2)
+    booth.need(booth.till, 8, 14, 1)
+    booth.organizer.send(Server.days.add(sunday, booth.day().open, saturday))
+    _ = ann.send(Server.offers.make(sunday, any_hours(6, 8, 14)))
+    booth.assign(ann, shift(booth.till, 8, 14))
+    offer(bo, any_hours(6, 8, 14))
+    booth.assign(bo, shift(booth.grill, 8, 14))
+    for from in [12, 8, 10] {
+      terms = any_hours(2, from, from + 2)
+      id = ann.send(Server.offers.make(saturday, terms))
+      for hour in [from + 1, from] {
+        if duties[hour - 8] is :free { continue }
+        worked =
+          shift(if duties[hour - 8] is :grill { booth.grill } else { booth.till }, hour, hour + 1)
+        booth.organizer.send(Server.shifts.assign(id, Seen.of(terms), worked))
+      }
+    }
+
+    wait(30s)
+    skip_to_saturday(now)
+    (since, gone) = (checkpoint(), copy ann.send(Server.offers.mine())[which])
+    booth.organizer.send(Server.offers.withdraw_for(Seen.of(gone)))
+    wait(30s)
+    [(_, news)] = news_since(since).filter(it => it.0 != "admin") else panic("one email was due")
+    expect news.contains("{wording.span(gone.terms.window)} on Saturday, March 6")
+
+    to_come = [8, 9, 10, 11, 12, 13]
+      .map(hour => (hour, duties[hour - 8]))
+      .filter(it => it.0 >= now and it.1 != :free)
+    (lost, kept) = news.cut_text("still expected")
+    expect duties_in(lost) == to_come.filter(it => (it.0 - 8) / 2 == which)
+    expect duties_in(kept else "") == to_come.filter(it => (it.0 - 8) / 2 != which)
+    expect (kept is none) == duties_in(kept else "").is_empty()
+  })
+}
+
+// Reads back each hour that some news gives a job for, in the order that it gives them.
+fn duties_in(news: Str) -> List<(Int, Duty)> {
+  var found = List<(Int, Span, Duty)>()
+  for (name, duty) in [("Grill", Duty.grill), ("Till", Duty.till)] {
+    for from in 8..14 {
+      for to in from + 1..=14 {
+        span = Span { from, to }
+        at = news.find_bytes("{name} from {wording.span(span)}") else continue
+        found.push((at, span, duty))
+      }
+    }
+  }
+
+  found.sorted_by(it => it.0).flat_map(it => hours_of(it.1).map(hour => (hour, it.2)))
 }
 
 test "only the organizers hear that someone has withdrawn, and not one who is disabled"
