@@ -76,6 +76,7 @@ The rules:
 - Shortening a day clears the needs of the hours that are cut, and changes no offer, so lost hours may be proposed again within the new day. Lengthening it brings back no shift and no need.
 - Setup gives a day's date and its hours a line each, even on a phone.
 - Members get an email when an organizer confirms or cancels a shift, asks them to stay or withdraws their offer. Their own yes sends none. Organizers get one when confirmed hours are withdrawn.
+- When an organizer withdraws an offer, its email gives the offer's day and hours, and the jobs and hours that are lost. If the volunteer has other confirmed hours to come that day, it says that they're still expected for those. Neither list has an hour that's over.
 - Someone's news reaches them in order. If their last email hasn't gone yet, the next begins with its news, so they may read that twice. An organizer who is made a member meanwhile gets only the news that's about themselves, unless the relay already has the email.
 - Removing a day deletes its offers and shifts, and emails whoever still expected to come.
 - Disabling an account withdraws all of its offers. The hours that were worked stay on the roster.

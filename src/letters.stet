@@ -64,8 +64,12 @@ fn take_waiting(edit tx: Tx, user_id: Str) -> List<Letter> {
 }
 
 pub fn describe(db: State, date: time.Date, shift: Shift) -> Text {
+  "{job_and_hours(db, shift)} on {wording.day(date)}"
+}
+
+pub fn job_and_hours(db: State, shift: Shift) -> Text {
   job = db.jobs.get(shift.job_id) else panic("a job isn't removed while it has shifts")
-  "{job.name} from {wording.span(shift.span)} on {wording.day(date)}"
+  "{job.name} from {wording.span(shift.span)}"
 }
 
 // Sends the letters until the server stops. account_mail.stet logs what's wrong with the settings.

@@ -137,9 +137,31 @@ export mutation withdraw_for(organizer: Staff, edit db: State, edit tx: Tx, seen
   row = access.any_offer(db, organizer, seen.value.id)
   if row.offer.is_withdrawn { return }
   seen.check_unchanged(shown(row))
+  news = withdrawal_news(db, row, access.offers_by(db, organizer, row.volunteer_id), tx.now)
   withdraw_row(edit db, edit tx, row)
-  day = wording.day(row.offer.date)
-  letters.tell(edit tx, row.volunteer_id, "An organizer has withdrawn your offer for {day}.")
+  letters.tell(edit tx, row.volunteer_id, news)
+}
+
+// `theirs` has all of this volunteer's offers, since another may still bring them in that day.
+fn withdrawal_news(db: State, row: OfferRow, theirs: [OfferRow], now: Moment) -> Text {
+  SavedOffer { date, terms, shifts, .. } = row.offer
+  others = theirs.filter(it => it.id != row.id and it.offer.date == date)
+  first_open_hour = fair.first_open_hour(db, date, now)
+  lost = shifts_to_come(db, shifts, first_open_hour)
+  kept = shifts_to_come(db, others.flat_map(it => copy it.offer.shifts), first_open_hour)
+
+  var news =
+    "An organizer has withdrawn your offer for {wording.span(terms.window)} on {wording.day(date)}."
+  if not lost.is_empty() { news += " You're no longer down for {lost.join(" or ")}." }
+  if not kept.is_empty() { news += " You're still expected for {kept.join(" and ")}." }
+  news
+}
+
+fn shifts_to_come(db: State, shifts: [Shift], first_open_hour: Int) -> List<Text> {
+  shifts
+    .filter_map(shift => shift.left_at(first_open_hour))
+    .sorted_by(shift => shift.span.from)
+    .map(shift => letters.job_and_hours(db, shift))
 }
 
 // For someone who has left the club. Even an offer that's over has to go, since they could still be
