@@ -1,9 +1,13 @@
-import test_tabs { css }
-import server/scenarios { becomes_true }
-import ../share/terms { any_hours }
+import calls { Seen }
+import test_tabs { BrowserTab, css }
+import server/scenarios { TestClient, becomes_true, wait }
+import ../share/terms { Shift, any_hours, shift }
 import ./account { joined }
-import ./club { offer, open_booth }
+import ./club { TestBooth, offer, open_booth, saturday }
+import ./days
 import ./main { play }
+import ./offers
+import ./shifts
 
 test "the roster has the confirmed shifts in order, and adds up those that are shown"
     with scenarios, test_tabs {
@@ -21,5 +25,68 @@ test "the roster has the confirmed shifts in order, and adds up those that are s
     expect tab.is_visible("2 shifts, 5 hours")
     tab.type(css("input[type=search]"), "Ann")
     expect becomes_true(5s, () => tab.is_visible("1 shift, 3 hours"))
+  })
+}
+
+const thursday = time.Date { year: 2027, month: 3, day: 4 }
+
+// It's open on Thursday too, and each job needs several people in every hour.
+fn two_day_booth() -> TestBooth {
+  booth = open_booth()
+  for job_id in [copy booth.grill, copy booth.till] { booth.need(job_id, 8, 14, 9) }
+  booth.organizer.send(Server.days.add(thursday, booth.day().open, saturday))
+  booth
+}
+
+fn put_down(booth: TestBooth, member: TestClient, date: time.Date, worked: Shift) {
+  terms = any_hours(worked.span.length(), worked.span.from, worked.span.to)
+  id = member.send(Server.offers.make(date, terms))
+  booth.organizer.send(Server.shifts.assign(id, Seen.of(terms), worked))
+}
+
+fn open_roster() -> BrowserTab {
+  (booth, ann, bo) = (two_day_booth(), joined("Ann"), joined("Bo"))
+  put_down(booth, bo, saturday, shift(booth.grill, 12, 14))
+  put_down(booth, ann, saturday, shift(booth.grill, 8, 12))
+  put_down(booth, ann, thursday, shift(booth.grill, 10, 11))
+  booth.organizer.open_tab("/roster")
+}
+
+fn search(tab: BrowserTab, words: Str) {
+  tab.type(css("input[type=search]"), words)
+  wait(2s)
+}
+
+fn column(tab: BrowserTab, position: Int) -> List<Text> {
+  tab.texts(css("tbody td:nth-child({position})")).filter(text => not text.is_blank())
+}
+
+test "a search finds a day or a time, and the total and the printout have just those rows"
+    with scenarios, test_tabs {
+  play(() => {
+    tab = open_roster()
+    for (words, total) in [
+      ("Saturday", "2 shifts, 6 hours"), ("noon", "2 shifts, 6 hours"),
+      ("Ann Saturday", "1 shift, 4 hours"), ("8 am", "1 shift, 4 hours"),
+      ("March", "3 shifts, 7 hours"), ("Grill", "3 shifts, 7 hours"),
+      ("thursday", "1 shift, 1 hour"),
+    ] {
+      search(tab, words)
+      expect tab.texts(css("hgroup p")) == [total]
+    }
+
+    tab.set_printing(true)
+    expect tab.texts(css("tbody tr")) == ["Ann Thursday, March 4 10 am to 11 am Grill 1"]
+    expect tab.is_visible("1 shift, 1 hour")
+  })
+}
+
+test "Day and Time sort by the calendar and the clock" with scenarios, test_tabs {
+  play(() => {
+    tab = open_roster()
+    tab.click(css("th button", text: "Time"))
+    expect column(tab, 3) == ["8 am to noon", "10 am to 11 am", "noon to 2 pm"]
+    tab.click(css("th button", text: "Day"))
+    expect column(tab, 2) == ["Thursday, March 4", "Saturday, March 6", "Saturday, March 6"]
   })
 }
