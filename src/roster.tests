@@ -90,3 +90,20 @@ test "Day and Time sort by the calendar and the clock" with scenarios, test_tabs
     expect column(tab, 2) == ["Thursday, March 4", "Saturday, March 6", "Saturday, March 6"]
   })
 }
+
+// This takes its words from the screen, so it also covers any column that's added later. The
+// numbers are there because a row's date and hours are kept as numbers that it doesn't show.
+test "any word finds just the rows that show it, whatever its case" with scenarios, test_tabs {
+  set_time_limit(120s)
+  play(() => {
+    tab = open_roster()
+    rows = tab.texts(css("tbody tr"))
+    var words = Set.of(rows.join(" ").split(' ').list().map(word => Text(word.upper_ascii())))
+    for number in [0, 3, 7, 12, 14, 2027] { words.add("{number}") }
+    for word in words {
+      search(tab, word)
+      showing = rows.filter(row => row.upper_ascii().contains(word))
+      expect tab.texts(css("tbody tr")).filter(row => rows.has(row)) == showing
+    }
+  })
+}
