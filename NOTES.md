@@ -74,6 +74,7 @@ The rules:
 - New hours that leave out a confirmed hour that's over are refused whole, with the reason and no question. The hour that's under way can be cut, as it can be canceled.
 - Everyone who loses hours gets one email, however many offers they have, with the day, its new hours, and the jobs and hours that they lost. Nobody else gets one.
 - Shortening a day clears the needs of the hours that are cut, and changes no offer, so lost hours may be proposed again within the new day. Lengthening it brings back no shift and no need.
+- The roster's search finds the rows that show every word typed, in any column and whatever its case, even as part of a longer word. The total and the printout have just those rows. Day and Time sort by the calendar and the clock.
 - Setup gives a day's date and its hours a line each, even on a phone.
 - Members get an email when an organizer confirms or cancels a shift, asks them to stay or withdraws their offer. Their own yes sends none. Organizers get one when confirmed hours are withdrawn.
 - When an organizer withdraws an offer, its email gives the offer's day and hours, and the jobs and hours that are lost. If the volunteer has other confirmed hours to come that day, it says that they're still expected for those. Neither list has an hour that's over.

@@ -4,12 +4,23 @@ import time
 import server/backend { Staff }
 import ../share/booth { Job }
 import ../share/hours { Span }
+import ../share/wording
 import ./access
 import ./account
 import ./jobs
 import ./state { State }
 
-pub data Entry { id: Text, date: time.Date, span: Span, job: Job, name: Text, hours: Int }
+// `day` and `time` are the words that the roster shows and searches. It sorts by `date` and `span`.
+pub data Entry {
+  id: Text,
+  date: time.Date,
+  day: Text,
+  span: Span,
+  time: Text,
+  job: Job,
+  name: Text,
+  hours: Int,
+}
 
 pub Entry is fields.Fields
 
@@ -18,7 +29,9 @@ export query list(organizer: Staff, db: State) -> List<Entry> {
   entries = rows.flat_map(row => row.offer.shifts.map(shift => Entry {
     id: "{row.id} {shift.span.from}",
     date: row.offer.date,
+    day: wording.day(row.offer.date),
     span: shift.span,
+    time: wording.span(shift.span),
     job: jobs.find(db, shift.job_id),
     name: account.name_of(db, row.volunteer_id),
     hours: shift.span.length(),

@@ -10,8 +10,8 @@ view RosterScreen() at "/roster" in Shell {
   live entries = await Server.roster.list()
   live columns = [
     data_table.column("name", "Volunteer", filter: true),
-    data_table.column("date", "Day"),
-    data_table.column("span.from", "Time"),
+    data_table.column("date", "Day", searchable: false, also_shows: ["day"]),
+    data_table.column("span.from", "Time", searchable: false, also_shows: ["time"]),
     data_table.column("job.name", "Job", filter: true),
     data_table.column("hours", "Hours"),
   ]
@@ -31,8 +31,8 @@ view RosterScreen() at "/roster" in Shell {
   <DataTable table={@table} label="Confirmed shifts" empty="No shifts have been confirmed yet.">
     view cell(entry, field) {
       match field {
-        "date" => "{wording.day(entry.date)}"
-        "span.from" => "{wording.span(entry.span)}"
+        "date" => "{entry.day}"
+        "span.from" => "{entry.time}"
         "job.name" => <JobBadge job={entry.job}/>
         else => "{@table.cell_text(entry, field)}"
       }
