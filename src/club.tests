@@ -67,6 +67,15 @@ pub fn TestBooth.need(self, job_id: Str, from: Int, to: Int, people: Int) {
   @organizer.send(Server.days.set_need(saturday, job_id, Span { from, to }, people))
 }
 
+// Accepts whatever that cuts.
+pub fn TestBooth.change_hours(self, from: Int, to: Int) {
+  open = Span { from, to }
+  listed = @organizer.send(Server.days.cuts_for(saturday, open))
+  _ = @organizer.send(
+    Server.days.change_hours(saturday, Seen.of(listed), Edit.of(@day().open, open))
+  )
+}
+
 pub fn TestBooth.day(self) -> Day { @organizer.send(Server.days.list())[0] }
 
 pub fn TestBooth.day_plan(self) -> DayPlan {

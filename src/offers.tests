@@ -39,6 +39,20 @@ test "an offer has to be for hours that the booth is open, and that aren't over"
   })
 }
 
+test "once a day is shortened, an offer keeps its hours but can't gain any outside the day" {
+  play(() => {
+    (booth, bo, cy) = (open_booth(), joined("Bo"), joined("Cy"))
+    offer(bo, any_hours(1, 12, 13))
+    booth.change_hours(8, 12)
+    change_offer(bo, Terms { ..any_hours(1, 12, 13), note: "Bad knee" })
+    change_offer(bo, any_hours(3, 10, 13))
+    refusal = "The booth is only open from 8 am to noon that day."
+    expect change_offer(bo, any_hours(4, 10, 14)) fails e and e.message == refusal
+    expect offer(cy, any_hours(3, 10, 13)) fails e and e.message == refusal
+    expect first_offer(bo).terms == any_hours(3, 10, 13)
+  })
+}
+
 test "one person's offers may touch, but not overlap" {
   play(() => {
     (_, ann) = (open_booth(), joined("Ann"))
@@ -132,6 +146,27 @@ test "a member corrects a mistake in their offer, and later withdraws it" with t
     tab.click("Withdraw Saturday, noon to 2 pm")
     tab.click("Withdraw it")
     expect tab.count(css(".offers li")) == 0
+  })
+}
+
+test "a member adds a note to an offer that runs past closing, and is only proposed until then"
+    with test_tabs {
+  play(() => {
+    (booth, ann) = (open_booth(), joined("Ann"))
+    booth.need(booth.grill, 8, 14, 1)
+    offer(ann, any_hours(6, 8, 14))
+    booth.change_hours(8, 12)
+    tab = ann.open_tab("/")
+    tab.click("Change Saturday, 8 am to 2 pm")
+    tab.type("Anything the organizers should know?", "Bad knee")
+    tab.click("Till")
+    tab.click("Save")
+    expect first_offer(ann).terms == Terms { ..any_hours(6, 8, 14, [booth.till]), note: "Bad knee" }
+    expect booth.proposals().map(it => copy it.shift) == [shift(booth.grill, 8, 12)]
+
+    booth.change_hours(8, 14)
+    booth.need(booth.grill, 12, 14, 1)
+    expect booth.proposals().map(it => copy it.shift) == [shift(booth.grill, 8, 14)]
   })
 }
 

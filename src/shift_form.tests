@@ -1,12 +1,11 @@
 // The form in which an organizer chooses someone's shift by hand.
-import calls { CallError, Edit, Seen }
+import calls { CallError }
 import test_tabs { BrowserTab, css }
 import server/scenarios { TestClient, checkpoint, wait }
 import ../share/hours { Span }
 import ../share/terms { Shift, any_hours, shift }
 import ./account { joined }
-import ./club { TestBooth, change_offer, first_offer, offer, open_booth, saturday }
-import ./days
+import ./club { TestBooth, change_offer, first_offer, offer, open_booth }
 import ./letters { news_since }
 import ./main { play }
 import ./model { hours_of }
@@ -198,11 +197,7 @@ fn happen(turn: Turn, booth: TestBooth, bo: TestClient, cy: TestClient) fails Ca
       booth.organizer.send(Server.shifts.cancel(first_offer(bo).id, it))
     }
     :need_changes => booth.need(job_id, span.from, span.to, turn.more % 2)
-    :day_changes => {
-      listed = booth.organizer.send(Server.days.cuts_for(saturday, span))
-      change = Edit.of(booth.day().open, span)
-      _ = booth.organizer.send(Server.days.change_hours(saturday, Seen.of(listed), change))
-    }
+    :day_changes => booth.change_hours(span.from, span.to)
     :till_goes_or_returns => if booth.all_jobs().size == 2 {
       booth.remove_job(booth.till)
     } else {
