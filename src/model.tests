@@ -75,12 +75,14 @@ fn Model.is_in_another_offer(self, offer: ModelOffer, hour: Int) -> Bool {
   })
 }
 
-fn Model.may_offer(self, offer: ModelOffer) -> Bool {
+// `had` has the hours that it offered before a change.
+fn Model.may_offer(self, offer: ModelOffer, had: List<Int> = []) -> Bool {
   offered = hours_of(offer.terms.window)
   not offer.is_withdrawn
     and fits(offer.job_at, offer.terms)
     and offered.any(hour => hour >= @now)
-    and offered.all(hour => is_in(hour, @open) and not @is_in_another_offer(offer, hour))
+    and offered.all(hour => is_in(hour, @open) or had.has(hour))
+    and not offered.any(hour => @is_in_another_offer(offer, hour))
 }
 
 fn Model.may_ask(self, offer: ModelOffer, extra: Shift) -> Bool {
@@ -138,7 +140,8 @@ pub fn Model.make(edit self, offer: ModelOffer) -> Bool {
 }
 
 pub fn Model.change(edit self, at: Int, terms: Terms) -> Bool {
-  if not @may_offer(ModelOffer { ..@offers[at], terms }) { return false }
+  had = hours_of(@offers[at].terms.window)
+  if not @may_offer(ModelOffer { ..@offers[at], terms }, had: had) { return false }
   @offers[at].terms = terms
   true
 }

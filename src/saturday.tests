@@ -102,6 +102,22 @@ test "a day whose hours keep changing goes as it does in the model" (steps: [(St
   })
 }
 
+// Here the day's hours change and then an offer does, so many run past one end of the day.
+test "offers are changed on a shortened day as they are in the model" (steps: [(Step, Step); 5])
+    with scenarios {
+  set_time_limit(120s)
+  play(() => {
+    var day = begin_short_handed()
+    for (first, second) in steps {
+      day.take_steps([
+        Step { ..first, call: :change_hours },
+        Step { ..second, call: :change },
+        first,
+      ])
+    }
+  })
+}
+
 // Here someone is asked each time, and a call comes between their question and their answer. Ann
 // begins with a shift from her second offer.
 test "late answers go as they do in the model" (steps: [(Step, Few); 6]) with scenarios {
@@ -421,6 +437,12 @@ fn Saturday.check_plan(self, day_plan: DayPlan) {
       expect planned.confirm(@position_of(offer.id), offer.terms, it)
     }
   }
+
+  // Whatever an offer says, nobody is wanted while the booth is closed.
+  wanted = day_plan.offers.flat_map(it => it.confirmed + it.proposed)
+    + day_plan.offers.filter_map(it => copy it.request)
+    + day_plan.gaps.flat_map(gap => gap.suggestions.map(it => copy it.extra))
+  expect hour_by_hour(wanted).all(it => @model.open.from <= it.0 < @model.open.to)
 
   for offer in day_plan.offers {
     expect offer.hours_that_day
