@@ -28,6 +28,7 @@ The rules:
 - A move never takes a job below its minimum of confirmed people, and never changes when anyone works, even from an old screen.
 - Only an organizer sets a minimum or moves someone, and a move is never to a job that was ruled out, or under a withdrawn offer.
 - No email tells a member about anyone else, and a disabled account gets no news.
+- Nobody is proposed, asked or confirmed for hours when the booth is closed, whatever their offer says.
 - Every offer is for a day when the booth is open. A job can't be removed from under a confirmed shift.
 - Once a day's new hours are saved, no confirmed shift lies outside them, and every confirmed hour inside them is as it was.
 - Nobody loses an hour to a change of hours unless the organizer's question listed it.
@@ -37,6 +38,7 @@ The rules:
 - Everything is planned in whole hours, by the clock at the fair. No shift runs past midnight.
 - An hour that's over can't be proposed, confirmed or asked for, and an offer needs at least one that isn't. It may begin in one that is.
 - If the time zone is corrected to before an hour that was worked, that hour is no longer over. It stays on the roster, but a cancel, a withdrawal, a move or a change of hours can then change it.
+- A changed offer may keep any hours that it had, even if the day no longer has them. Any that it gains must be within the day, as must a new offer.
 - One offer may become several shifts, such as two hours at the grill and then one washing up. The app only proposes those back to back.
 - A job that's ruled out in one offer isn't ruled out in that person's others.
 - A volunteer may withdraw after a shift is confirmed. The hours still to come open up again.

@@ -80,8 +80,12 @@ pub fn describe(db: State, date: time.Date, now: Moment) -> Day {
   Day { date, open, needs, first_open_hour, open_places, minimums, vital_places }
 }
 
-pub fn check_open(day: SavedDay, span: Span) {
-  if not day.open.contains(span) {
+// The hours in `kept` may be outside the day.
+pub fn check_open(day: SavedDay, span: Span, kept: Span? = none) {
+  claim succeeds
+    == every hour in span.from..span.to { day.open.has(hour) or kept?.has(hour) == true }
+
+  if not span.hours().all(hour => day.open.has(hour) or kept?.has(hour) == true) {
     fail calls.invalid("The booth is only open from {wording.span(day.open)} that day.")
   }
 }

@@ -95,6 +95,14 @@ pub spec fn State.is_set_up_for(self, offer: SavedOffer) -> Bool {
   }
 }
 
+// Whether the booth is open in each hour that's on offer, apart from those that it already `had`.
+pub spec fn State.is_open_for_new_hours(self, offer: SavedOffer, had: Span?) -> Bool {
+  @days.row(offer.date) is some(day)
+    and every hour in offer.terms.window.from..offer.terms.window.to {
+      day.open.from <= hour < day.open.to or (had is some(kept) and kept.from <= hour < kept.to)
+    }
+}
+
 pub spec fn State.keeps_apart(self, id: Str, volunteer_id: Str, offer: SavedOffer) -> Bool {
   every other_id: Text {
     if other_id != id and @volunteer(other_id) == volunteer_id and @offer(other_id) is some(other) {

@@ -3,6 +3,7 @@ import calls { Edit, Seen }
 import time
 import server/backend { Now, Staff, Tx, User }
 import server/private_rows { Private }
+import ../share/hours { Span }
 import ../share/terms { Shift, Terms }
 import ../share/wording
 import ./access { OfferRow }
@@ -56,6 +57,7 @@ export mutation make(
       and made.shifts.is_empty()
       and made.request is none
       and not made.is_withdrawn
+      and (old db).is_open_for_new_hours(made, none)
   }
 
   claim if succeeds {
@@ -102,6 +104,11 @@ export mutation change(
   change: Edit<Terms>,
 ) -> Terms {
   claim if succeeds { db.is_safe_after(old db) }
+  claim if succeeds {
+    (old db).offer(id) is some(was)
+      and db.offer(id) is some(changed)
+      and db.is_open_for_new_hours(changed, was.terms.window)
+  }
 
   row = access.own_offer(db, user, id)
   if row.offer.is_withdrawn {
@@ -119,7 +126,7 @@ export mutation change(
   }
 
   changed = SavedOffer { ..row.offer, terms }
-  check_times(db, user, id, changed, now)
+  check_times(db, user, id, changed, now, had: row.offer.terms.window)
   row.save(edit db, changed)
   terms
 }
@@ -203,8 +210,9 @@ fn tidied(db: State, terms: Terms) -> Terms {
   Terms { ..terms, most_hours: terms.hours(), ruled_out: jobs.current_ids(db, terms.ruled_out) }
 }
 
-fn check_times(db: State, user: User, id: Str, offer: SavedOffer, now: Moment) {
-  claim if succeeds { db.days.row(offer.date) is not none }
+// A changed offer may keep the hours that it `had`, even if the day has since been shortened.
+fn check_times(db: State, user: User, id: Str, offer: SavedOffer, now: Moment, had: Span? = none) {
+  claim if succeeds { db.is_open_for_new_hours(offer, had) }
   claim if succeeds {
     every other_id: Text {
       if other_id != id
@@ -216,7 +224,7 @@ fn check_times(db: State, user: User, id: Str, offer: SavedOffer, now: Moment) {
   }
 
   window = offer.terms.window
-  days.check_open(days.find(db, offer.date), window)
+  days.check_open(days.find(db, offer.date), window, kept: had)
   if window.to <= fair.first_open_hour(db, offer.date, now) {
     fail calls.invalid("Those hours are already over.")
   }

@@ -101,6 +101,12 @@ pub fn open_request(row: OfferRow, others: [OfferRow], day: Day) -> Shift? {
 
 export mutation ask(organizer: Staff, edit db: State, edit tx: Tx, seen: Seen<Ask>) {
   claim if succeeds { db.is_planned_from(old db) and db.is_safe_after(old db) }
+  claim if succeeds {
+    db.offer(seen.value.offer_id) is some(asked)
+      and asked.request == seen.value.extra
+      and db.days.row(asked.date) is some(day)
+      and day.open.contains(seen.value.extra.span)
+  }
 
   Ask { offer_id, terms, proposed, extra } = seen.value
   shown = shifts.offer_as_seen(db, organizer, offer_id, terms)
