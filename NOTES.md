@@ -46,7 +46,7 @@ The rules:
 - Making an offer deletes all but the newest ten of that member's withdrawn offers that had no hours worked. An old screen is then told that the offer is no longer there.
 - Canceling a shift that's under way keeps its hours that are over, and they still count toward the offer. A cancel that arrives once the whole shift is over is refused.
 - Once a shift is over, an organizer can remove it with "Didn't come". That asks first, and can't be undone. Its hours go back on offer, unless the offer has been withdrawn, and the question says which.
-- The form for "Confirm this shift" opens with the offer's first proposal, or else its first allowed job and all its hours. Its boxes then change only by hand or after a confirm, even if their job is ruled out or removed, or their hours are no longer offered. A press confirms just what they say, or is refused with the reason. The form is away while the offer has no hours or no job left.
+- The form for "Confirm this shift" opens with the offer's first proposal, or else its first allowed job and all its hours. Its boxes then change only by hand or after a confirm, even if their job is ruled out or removed, or their hours are no longer offered. A press confirms just what they say, or is refused with the reason. The form is away while the offer has no hours left, and doesn't open if every job is ruled out.
 - A member sees a shift only once it's confirmed. They can't narrow an offer so that it no longer fits.
 - Each job has a minimum, "Can't run with fewer than", from 0 to 99 people. It starts at 0, also for a job that's added again, and applies to every day. In an hour that needs fewer people, that need is the minimum. Hours that are over are never below it.
 - Changing a minimum moves no confirmed shift, and a minimum never blocks confirming, canceling or withdrawing.

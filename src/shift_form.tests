@@ -64,7 +64,7 @@ test "a choice that's no longer possible is refused, and isn't swapped for anoth
     wait(5s)
     tab.click("Confirm this shift")
     if is_ruled_out {
-      expect tab.has_text(css("dialog"), "changed since you opened it")
+      expect tab.has_text(css("dialog"), "Bo has changed their offer.")
       tab.click("Confirm this shift")
       expect tab.has_text(css("dialog"), "That goes beyond what Bo offered.")
     } else {
@@ -107,7 +107,7 @@ test "the boxes keep a job that's removed, and hours that are no longer offered"
     tab.type("From", "8 am")
     tab.type("Until", "2 pm")
     booth.remove_job(booth.till)
-    change_offer(bo, any_hours(2, 10, 12))
+    change_offer(bo, any_hours(2, 10, 12, [booth.grill]))
     wait(5s)
     expect boxes(tab) == [booth.till, "8", "14"]
   })
@@ -150,10 +150,10 @@ test "the boxes only change by hand or after a confirm, and a press confirms jus
       _ = happen(turn, booth, bo, cy) catch e { expect e.kind is :invalid | :not_found }
       wait(5s)
 
-      // The form is away while Bo has no hours or no job left to give.
+      // The form is away while Bo has no hours left, and doesn't open with no job to choose.
       bos = first_offer(bo)
       is_open = hours_at_jobs(bos.shifts).size < bos.terms.most_hours
-        and booth.all_jobs().any(job => not bos.terms.ruled_out.has(job.id))
+        and (left is not none or booth.all_jobs().any(job => not bos.terms.ruled_out.has(job.id)))
       expect tab.is_visible("Confirm this shift") == is_open
       if not is_open { continue }
       shown = boxes(tab)

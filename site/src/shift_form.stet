@@ -10,9 +10,8 @@ import ./parts { HourSelect, JobSelect }
 // This has the whole job, so that its box can still name one that has been removed.
 data Boxes { job: Job, from: Int, to: Int }
 
-// Returns none if there's nothing left to confirm.
+// Returns none if they've ruled out every job.
 fn suggest(all_jobs: [Job], offer: PlannedOffer) -> Boxes? {
-  if offer.is_withdrawn or total_hours(offer.confirmed) >= offer.terms.hours() { return none }
   proposal = offer.proposed.first()
   span = proposal?.span else offer.terms.window
   job = all_jobs.first_where(it => it.id == proposal?.job_id)
@@ -21,31 +20,35 @@ fn suggest(all_jobs: [Job], offer: PlannedOffer) -> Boxes? {
 }
 
 pub view ShiftForm(all_jobs: [Job], offer: PlannedOffer) {
+  live has_hours_left =
+    not offer.is_withdrawn and total_hours(offer.confirmed) < offer.terms.hours()
   live suggested = suggest(all_jobs, offer)
   live decision = calls.deciding_on(offer.terms)
   var boxes: Boxes? = none
 
   // This takes the suggestion once, when the form opens, and again after each confirm.
   task hold_boxes {
-    run while @boxes is none and @suggested is not none
+    run while @boxes is none and @has_hours_left and @suggested is not none
 
     @boxes = @suggested
   }
 
-  if @suggested is some(usual) {
+  if @has_hours_left and (if @boxes is none { @suggested } else { @boxes }) is some(held) {
     <form
       class="field-row"
       on.submit={
-        await Server.shifts.assign(offer.id, @decision.seen, form)
+        await Server.shifts.assign(offer.id, @decision.seen, form) catch e {
+          // The usual words would suggest that the boxes have changed.
+          if e.code != "changed_elsewhere" { fail e }
+          fail calls.invalid(
+            "{offer.name} has changed their offer. Have another look, and try again."
+          )
+        }
+
         @boxes = none
       }
     >
-      <ShiftFields
-        all_jobs={all_jobs}
-        terms={offer.terms}
-        held={@boxes else usual}
-        on.choose={@boxes = value}
-      />
+      <ShiftFields all_jobs={all_jobs} terms={offer.terms} held={held} on.choose={@boxes = value}/>
       <button class="primary">"Confirm this shift"</button>
     </form>
   }
