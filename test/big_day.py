@@ -7,11 +7,12 @@ from booth_server import SATURDAY, Client, inbox, running_server, wait_for
 
 JOBS, OPEN = 8, {"from": 6, "to": 22}
 dice, date, admin = random.Random(1), str(SATURDAY), Client()
+members = {}  # by the id of their offer
 
 
-def timed(export, **arguments):
+def timed(export, caller=admin, **arguments):
     started = time.monotonic()
-    answer = admin.call(export, **arguments)
+    answer = caller.call(export, **arguments)
     seconds = time.monotonic() - started
     print(f"{export}: {seconds:.2f} s")
     return answer, seconds
@@ -50,7 +51,7 @@ def set_up():
         member.call("account/join", **joining, code=inbox.pop().splitlines()[0])
         window = {"from": dice.randint(6, 13), "to": dice.randint(15, 22)}
         terms = {"window": window, "most_hours": dice.randint(2, 8), "ruled_out": [dice.choice(jobs)]}
-        member.call("offers/make", date=date, terms=terms)
+        members[member.call("offers/make", date=date, terms=terms)] = member
     return jobs
 
 
@@ -70,6 +71,18 @@ with running_server():
     timed("moves/make", seen=move)
     assert missing(plan()) == missing(before) - (move["to"]["span"]["to"] - move["to"]["span"]["from"])
 
+    # A yes gives the total that both screens showed.
+    day_plan = plan()
+    suggestion = next(it for gap in day_plan["gaps"] for it in gap["suggestions"])
+    offer = next(it for it in day_plan["offers"] if it["id"] == suggestion["offer_id"])
+    member, extra = members[offer["id"]], suggestion["extra"]
+    asking = {"offer_id": offer["id"], "terms": offer["terms"], "proposed": offer["proposed"], "extra": extra}
+    timed("requests/ask", seen=asking)
+    [question], _ = timed("requests/mine", member)
+    timed("requests/answer", member, seen=question, is_yes=True)
+    total = sum(it["hours"] for it in timed("roster/list")[0] if it["name"] == offer["name"])
+    assert total == question["hours_in_all"] == offer["hours_that_day"] + extra["span"]["to"] - extra["span"]["from"]
+
     # Nearly every shift is cut, and what's left is just what lay within the new hours.
     short = {"from": 13, "to": 14}
     roster = admin.call("roster/list")
@@ -81,3 +94,11 @@ with running_server():
     assert all(it["span"] == short for it in left)
     lost = sum(cut["lost"]["span"]["to"] - cut["lost"]["span"]["from"] for cut in cuts)
     assert lost == sum(it["hours"] for it in roster) - len(left)
+
+    # Every offer now runs past the day's end, and can still be changed or withdrawn.
+    offer = plan()["offers"][-1]
+    change = {"was": offer["terms"], "now": {**offer["terms"], "note": "Bad knee"}}
+    member = members[offer["id"]]
+    timed("offers/change", member, id=offer["id"], change=change)
+    timed("offers/withdraw_for", seen=member.call("offers/mine")[0])
+    assert member.call("offers/mine") == []
