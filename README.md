@@ -8,7 +8,7 @@ To close early or open late, open the day under Setup and press "Change hours". 
 
     ADMIN_EMAIL=you@example.com ADMIN_PASSWORD=a-long-password stet run --watch
 
-Open http://127.0.0.1:8081, sign in with those, and go to Setup. Members create their own accounts or are invited under People, and `stet run` prints the mail that it would send them. Admins give out roles, and can demote or disable each other. This needs Node 22.15 or later, and some tests need Chromium or Python 3.
+Open http://127.0.0.1:8081, sign in with those, and go to Setup. Members create their own accounts or are invited under People, and `stet run` prints the mail that it would send them. Admins give out roles, and can demote or disable each other. When an admin leaves, check People for open invitations and delete any that you don't expect, since those that they sent still work. This needs Node 22.15 or later, and some tests need Chromium or Python 3.
 
 A job stays ruled out if it's renamed, or removed and added again under the same name. But a job with a new name is open to everyone, so to turn Grill into Griddle, rename it. Jobs that were removed before the app began to remember them stay forgotten.
 
@@ -30,15 +30,16 @@ No proof here covers what a screen or an email says, or shows that an allowed ca
 The server also won't start on saved offers that clash, overlap or don't fit the setup.
 
 **Proved of single calls:**
-- A yes to staying longer leaves that offer with just the shifts that it had when the question was shown, plus the extra hours. It extends the offer no further than those need, and a no changes neither. This covers only that one offer: the question doesn't count shifts from the person's other offers, or notice if they've changed.
+- A yes to staying longer leaves that offer with just the shifts that it had when the question was shown, plus the extra hours. It extends the offer no further than those need, and a no changes neither. After a yes, the volunteer's confirmed hours that day, under all of their offers, come to just the total in their question. It's only tested that an answer is refused if a shift from another offer has changed, and that the total on the organizer's card is right.
+- A new offer is within its day's hours, and so is every hour that a changed one gains. A request to stay longer is within them when it's made. It's only tested that a changed offer may keep the hours that it had.
 - Canceling a shift or changing a day's hours keeps every confirmed hour that's over by the fair's clock. So does the step that withdraws an offer, though the calls that use it are only tested. An hour that's under way isn't over, and nor is one that a corrected time zone brings back. Reading the clock is only tested, and so is that only "Didn't come" and removing the day take away an hour that's over.
 - A move gives the hours that it names to the new job, and changes no other hour and no other offer. It never changes when anyone works, takes a job below its minimum of confirmed people, or touches an hour that's over. It's never to a job that the offer rules out, or under a withdrawn offer. Its other refusals are only tested.
 - Changing a day's hours removes every confirmed hour outside the new ones, and changes no other confirmed hour and nothing that anyone offered. Each hour that's lost was in the list that the organizer accepted, for that person and job. It's only tested that the hours saved are those that the organizer chose, and that a list is refused if it has since become shorter.
 - Disabling someone leaves them no standing offer.
 
-**Proved of the proposals:** nobody is proposed for a job that has its minimum without them, in an hour when another job that their offer allows is left below its own. The planner reworks its plan until that's so. A plan that proposed nobody would meet that too, so it's only tested that the minimums get filled and that proposals fit their offers. The same goes for the planner finishing, and being given the right offers and minimums.
+**Proved of the proposals:** nobody is proposed for a job that has its minimum without them, in an hour when another job that their offer allows is left below its own. The planner reworks its plan until that's so. A plan that proposed nobody would meet that too, so it's only tested that the minimums get filled and that proposals fit their offers and the day's hours. The same goes for the planner finishing, and being given the right offers and minimums.
 
-**Proved of the suggestions to stay longer:** each is for at most two of its gap's hours, and not for a job that the offer rules out, or for hours that the person is working or has said no to. A no is forgotten once its offer is withdrawn. Gathering those hours from the saved offers is only tested.
+**Proved of the suggestions to stay longer:** a gap lists nobody twice. Each is for at most two of its gap's hours, and not for a job that the offer rules out, or for hours that the person is working or has said no to. A no is forgotten once its offer is withdrawn. Gathering those hours from the saved offers is only tested.
 
 **Checked on every save,** which is refused if it would break it: every confirmed shift is within the times, the jobs and the number of hours that were offered, and doesn't overlap another from the same offer. What's proved is that this check lets no other shift through. Another check keeps a member from piling up withdrawn offers.
 
@@ -48,6 +49,7 @@ The server also won't start on saved offers that clash, overlap or don't fit the
 - The proposals, on drawn days that include people with several offers. The planner is a search, and may miss the best plan. In the tests it covers at least 97% of days that can only just be covered, with up to 60 offers, and fills as much of the minimums when there are only just enough people for those.
 - That planning 300 offers takes under a second. test/big_day.py times the built server on a 16-hour day with 8 jobs, which takes about a tenth of that. It can take several seconds if all 300 offer 24 hours, and the needs swing between 0 and 99 every hour.
 - That the gaps are exact and the best suggestions and moves come first, on drawn days against a plain model.
+- That an organizer's press confirms just what they chose. src/shift_form.tests keeps the form for "Confirm this shift" open while drawn changes are made to the offers, the jobs and the day.
 - That members can't see each other's offers or requests, and that an organizer who has left can't use their old screen. The compiler does check that only src/access.stet and the rules can look inside an offer. The leak tests try every query and mutation, but don't compare the mail.
 - That only organizers are told about other people, and that a disabled account gets no news, even if a role or an account changes while a letter is waiting.
 - That each person's news arrives in order, against a mail relay that's slow or down. test/mail_order.py uses a real relay, to show that a letter waits for one that's already on its way.

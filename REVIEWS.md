@@ -1,4 +1,5 @@
 # Reviews
+**Still open:** bugs 3 and 4 of the first review, and bug 3 of the second. The others have been fixed. Of the behaviors that were put to the owner, a shortened day no longer stops an offer from being changed, and the rest were accepted.
 
 ## 2027-01-09, of d19f679
 Four bugs were found. None loses a confirmed shift or lets anyone change what isn't theirs.
