@@ -31,7 +31,7 @@ The rules:
 - Nobody is proposed, asked or confirmed for hours when the booth is closed, whatever their offer says.
 - Every offer is for a day when the booth is open. A job can't be removed from under a confirmed shift.
 - Once a day's new hours are saved, no confirmed shift lies outside them, and every confirmed hour inside them is as it was.
-- New hours never cut an hour that has been worked.
+- New hours never cut a worked hour, which is a confirmed one that's over by the fair's clock.
 - Nobody loses an hour to a change of hours unless the organizer's question listed it.
 - Only an organizer can change the booth, its days, its jobs or what they need.
 
