@@ -15,7 +15,7 @@ A job stays ruled out if it's renamed, or removed and added again under the same
 NOTES.md has the rules. To read the code, start with share/terms.stet, src/state.stet and src/planner.stet. The screens are in site/src/.
 
 ## How sure we are
-No proof here covers what a screen or an email says, or shows that an allowed call succeeds. The proofs trust Stet's store, and its word for who is signed in and what their role is. That only an admin gives out roles is only tested. REVIEWS.md lists the known bugs.
+No proof here covers what a screen or an email says, or shows that an allowed call succeeds. The proofs trust Stet's store, and its word for who is signed in and what their role is. That only an admin gives out roles is only tested.
 
 **Proved for every mutation,** including any that's added later, and checked again on every save:
 - Only the volunteer can make, change or extend an offer.
@@ -56,6 +56,20 @@ The server also won't start on saved offers that clash, overlap or don't fit the
 - The fair's clock, the rest of the mail and every screen.
 
 Run `stet prove --thorough` and `stet test --thorough --scripts` to check all of that.
+
+## Known limits
+Three bugs are still open:
+- On a slow connection, a need that's changed and then changed straight back keeps the first change. Once the box shows the wrong number, type the right one again.
+- Removing a day just after it closed early can email those who worked it that the booth won't open.
+- A long job name is cut off in the needs table, and squeezes a shift's hours on a phone.
+
+These are known, and have been left as they are:
+- The planner is a search, so it may miss the best plan, even on a day with only three offers.
+- Planning 300 offers should take under a second. It can take several if all 300 offer 24 hours, and the needs swing between 0 and 99 every hour.
+- A gap doesn't suggest someone who would have a break before it, even if they offered its hours. An organizer can still press their name and confirm them by hand.
+- "Didn't come" can't remove part of a shift, and a yes to staying longer at the same job makes one shift of the old hours and the new.
+- News is dropped if the mail relay is down for days.
+- "Where to report" is shown without its line breaks.
 
 ## Stet's parts that we left out
 - The plan's charts are drawn by hand, since there's no part for charts, and a data table's cells can't hold a bar that spans several hours.
