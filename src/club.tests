@@ -4,8 +4,9 @@ import time
 import server/scenarios { Checkpoint, TestClient, becomes_true, move_clock }
 import ../share/booth { Booth, Job, JobDetails }
 import ../share/hours { Span }
-import ../share/terms { Shift, Terms }
+import ../share/terms { Shift, Terms, any_hours }
 import ./account { signed_in }
+import ./cuts { Cut }
 import ./days { Day }
 import ./fair
 import ./jobs
@@ -67,13 +68,18 @@ pub fn TestBooth.need(self, job_id: Str, from: Int, to: Int, people: Int) {
   @organizer.send(Server.days.set_need(saturday, job_id, Span { from, to }, people))
 }
 
+pub fn TestBooth.cuts_for(self, from: Int, to: Int) -> List<Cut> {
+  @organizer.send(Server.days.cuts_for(saturday, Span { from, to }))
+}
+
+pub fn TestBooth.accept_cuts(self, from: Int, to: Int, shown: List<Cut>) {
+  change = Edit.of(@day().open, Span { from, to })
+  _ = @organizer.send(Server.days.change_hours(saturday, Seen.of(shown), change))
+}
+
 // Accepts whatever that cuts.
 pub fn TestBooth.change_hours(self, from: Int, to: Int) {
-  open = Span { from, to }
-  listed = @organizer.send(Server.days.cuts_for(saturday, open))
-  _ = @organizer.send(
-    Server.days.change_hours(saturday, Seen.of(listed), Edit.of(@day().open, open))
-  )
+  @accept_cuts(from, to, @cuts_for(from, to))
 }
 
 pub fn TestBooth.day(self) -> Day { @organizer.send(Server.days.list())[0] }
@@ -91,10 +97,22 @@ pub fn TestBooth.roster_hours(self) -> Int {
   @organizer.send(Server.roster.list()).sum(it => it.hours)
 }
 
+// Returns lines such as "Ann Grill 8-12", by name and then by time. With a `name`, it leaves out
+// everyone else.
+pub fn TestBooth.roster_lines(self, name: Str? = none) -> List<Text> {
+  @organizer.send(Server.roster.list())
+    .filter(entry => name is none or name == entry.name)
+    .sorted_by(entry => copy entry.name)
+    .map(entry => "{entry.name} {entry.job.name} {entry.span.from}-{entry.span.to}")
+}
+
 pub fn TestBooth.proposals(self) -> List<Proposal> {
   @day_plan().offers
     .flat_map(it => it.proposed.map(shift => Proposal { offer_id: it.id, terms: it.terms, shift }))
 }
+
+// Returns the oldest offer's first.
+pub fn TestBooth.proposed_shifts(self) -> List<Shift> { @proposals().map(it => copy it.shift) }
 
 pub fn TestBooth.confirm(self, proposals: List<Proposal>) {
   @organizer.send(Server.shifts.confirm(saturday, Seen.of(proposals)))
@@ -105,6 +123,13 @@ pub fn TestBooth.confirm_all(self) { @confirm(@proposals()) }
 pub fn TestBooth.assign(self, member: TestClient, shift: Shift) {
   offered = first_offer(member)
   @organizer.send(Server.shifts.assign(offered.id, Seen.of(offered.terms), shift))
+}
+
+// The member offers just this shift's hours, and is confirmed for it.
+pub fn TestBooth.put_down(self, member: TestClient, worked: Shift, date: time.Date = saturday) {
+  terms = any_hours(worked.span.length(), worked.span.from, worked.span.to)
+  id = member.send(Server.offers.make(date, terms))
+  @organizer.send(Server.shifts.assign(id, Seen.of(terms), worked))
 }
 
 pub fn offer(member: TestClient, offered: Terms) {
@@ -128,4 +153,11 @@ pub fn skip_to_saturday(hour: Int) { move_clock(1h * (5 * 24 + hour - 3)) }
 pub fn was_told(name: Str, since: Checkpoint, words: Str) -> Bool {
   to_them: Text = "MAIL {name}@example.com"
   becomes_true(20s, () => since.outgoing_calls(to_them).any(mail => mail.body.contains(words)))
+}
+
+// Returns each hour of the shifts with its job, in the shifts' order.
+pub fn hour_by_hour(worked: [Shift]) -> List<(Int, Text)> {
+  worked.flat_map(it => {
+    List.filled_by(it.span.to - it.span.from, offset => (it.span.from + offset, copy it.job_id))
+  })
 }

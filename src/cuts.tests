@@ -11,8 +11,6 @@ import ./days
 import ./letters { news_since }
 import ./main { play }
 import ./people { invited }
-import ./roster
-import ./offers
 import ./shifts
 
 with scenarios
@@ -25,45 +23,19 @@ fn empty_booth() -> TestBooth {
   booth
 }
 
-// Someone joins, offers just this shift's hours and is confirmed for it. Their email has come.
-fn confirmed(booth: TestBooth, name: Str, job_id: Str, from: Int, to: Int) -> TestClient {
-  member = joined(name)
-  offer(member, any_hours(to - from, from, to))
-  booth.assign(member, shift(job_id, from, to))
-  wait(30s)
-  member
-}
-
-// Returns the booth, Ann, Bo and Cy. Ann offers last, so that no list is in order by chance.
+// Returns the booth, Ann, Bo and Cy. Ann offers last, so that no list is in order by chance. Their
+// mail so far has come.
 fn staffed_booth() -> (TestBooth, TestClient, TestClient, TestClient) {
-  booth = empty_booth()
-  cy = confirmed(booth, "Cy", booth.till, 8, 11)
-  bo = confirmed(booth, "Bo", booth.till, 12, 14)
-  ann = confirmed(booth, "Ann", booth.grill, 8, 14)
+  (booth, cy, bo, ann) = (empty_booth(), joined("Cy"), joined("Bo"), joined("Ann"))
+  booth.put_down(cy, shift(booth.till, 8, 11))
+  booth.put_down(bo, shift(booth.till, 12, 14))
+  booth.put_down(ann, shift(booth.grill, 8, 14))
+  wait(30s)
   (booth, ann, bo, cy)
-}
-
-fn question(booth: TestBooth, from: Int, to: Int) -> List<Cut> {
-  booth.organizer.send(Server.days.cuts_for(saturday, Span { from, to }))
 }
 
 fn listed(found: [Cut]) -> List<Text> {
   found.map(cut => "{cut.name} {cut.job_name} {cut.lost.span.from}-{cut.lost.span.to}")
-}
-
-fn accept(booth: TestBooth, from: Int, to: Int, shown: List<Cut>) {
-  change = Edit.of(booth.day().open, Span { from, to })
-  _ = booth.organizer.send(Server.days.change_hours(saturday, Seen.of(shown), change))
-}
-
-fn cut_to(booth: TestBooth, from: Int, to: Int) {
-  accept(booth, from, to, question(booth, from, to))
-}
-
-fn roster_lines(booth: TestBooth) -> List<Text> {
-  booth.organizer.send(Server.roster.list())
-    .map(entry => "{entry.name} {entry.job.name} {entry.span.from}-{entry.span.to}")
-    .sorted()
 }
 
 fn cut_letter(hours: Str, lost: Str) -> Text {
@@ -73,15 +45,14 @@ fn cut_letter(hours: Str, lost: Str) -> Text {
 test "the question lists each lost stretch, the earliest first and then by name" {
   play(() => {
     (booth, _, _, _) = staffed_booth()
-    expect listed(question(booth, 8, 12)) == ["Ann Grill 12-14", "Bo Till 12-14"]
-    expect listed(question(booth, 9, 13))
+    expect listed(booth.cuts_for(8, 12)) == ["Ann Grill 12-14", "Bo Till 12-14"]
+    expect listed(booth.cuts_for(9, 13))
       == ["Ann Grill 8-9", "Cy Till 8-9", "Ann Grill 13-14", "Bo Till 13-14"]
-    expect listed(question(booth, 15, 18)) == ["Ann Grill 8-14", "Cy Till 8-11", "Bo Till 12-14"]
-    expect question(booth, 8, 14).is_empty() and question(booth, 0, 24).is_empty()
+    expect listed(booth.cuts_for(15, 18)) == ["Ann Grill 8-14", "Cy Till 8-11", "Bo Till 12-14"]
+    expect booth.cuts_for(8, 14).is_empty() and booth.cuts_for(0, 24).is_empty()
 
-    _ = confirmed(booth, "ábel", booth.grill, 13, 14)
-    expect listed(question(booth, 8, 13))
-      == ["ábel Grill 13-14", "Ann Grill 13-14", "Bo Till 13-14"]
+    booth.put_down(joined("ábel"), shift(booth.grill, 13, 14))
+    expect listed(booth.cuts_for(8, 13)) == ["ábel Grill 13-14", "Ann Grill 13-14", "Bo Till 13-14"]
   })
 }
 
@@ -90,10 +61,10 @@ test "the hour that's under way can be cut, but not one that's over" {
     (booth, _, _, _) = staffed_booth()
     skip_to_saturday(10)
     move_clock(5m)
-    expect listed(question(booth, 8, 10)) == ["Ann Grill 10-14", "Cy Till 10-11", "Bo Till 12-14"]
+    expect listed(booth.cuts_for(8, 10)) == ["Ann Grill 10-14", "Cy Till 10-11", "Bo Till 12-14"]
     (from, to, worked) =
       each((9, 14, "8 am to 9 am"), (8, 9, "9 am to 10 am"), (12, 14, "8 am to 10 am"))
-    expect question(booth, from, to) fails e
+    expect booth.cuts_for(from, to) fails e
       and e.message == "Ann was down for Grill from {worked}, and hours that are over can't be cut."
   })
 }
@@ -102,7 +73,7 @@ test "closing early trims one shift and drops another, and tells just those two"
   play(() => {
     (booth, ann, bo, cy) = staffed_booth()
     since = checkpoint()
-    cut_to(booth, 8, 12)
+    booth.change_hours(8, 12)
     wait(30s)
     if each(false, true) {
       kill()
@@ -110,7 +81,7 @@ test "closing early trims one shift and drops another, and tells just those two"
       wait(30s)
     }
 
-    expect roster_lines(booth) == ["Ann Grill 8-12", "Cy Till 8-11"] and booth.roster_hours() == 7
+    expect booth.roster_lines() == ["Ann Grill 8-12", "Cy Till 8-11"] and booth.roster_hours() == 7
     expect booth.day().open == Span { from: 8, to: 12 } and booth.day().needs.total() == 12
     expect news_since(since) == [
       ("Ann", cut_letter("8 am to noon", "Grill from noon to 2 pm")),
@@ -128,9 +99,9 @@ test "a shift can lose both ends, and one email names them" {
   play(() => {
     (booth, _, _, _) = staffed_booth()
     since = checkpoint()
-    cut_to(booth, 9, 13)
+    booth.change_hours(9, 13)
     wait(30s)
-    expect roster_lines(booth) == ["Ann Grill 9-13", "Bo Till 12-13", "Cy Till 9-11"]
+    expect booth.roster_lines() == ["Ann Grill 9-13", "Bo Till 12-13", "Cy Till 9-11"]
     expect news_since(since) == [
       ("Ann", cut_letter("9 am to 1 pm", "Grill from 8 am to 9 am or Grill from 1 pm to 2 pm")),
       ("Bo", cut_letter("9 am to 1 pm", "Till from 1 pm to 2 pm")),
@@ -143,21 +114,15 @@ test "someone with several offers gets one email, and keeps their shift on anoth
   play(() => {
     (booth, ann) = (empty_booth(), joined("Ann"))
     booth.organizer.send(Server.days.add(sunday, Span { from: 8, to: 14 }, saturday))
-    for (date, job_id, from, to) in [
-      (saturday, copy booth.till, 12, 14),
-      (saturday, copy booth.grill, 8, 10),
-      (sunday, copy booth.grill, 8, 14),
-    ] {
-      terms = any_hours(to - from, from, to)
-      id = ann.send(Server.offers.make(date, terms))
-      booth.organizer.send(Server.shifts.assign(id, Seen.of(terms), shift(job_id, from, to)))
-    }
+    booth.put_down(ann, shift(booth.till, 12, 14))
+    booth.put_down(ann, shift(booth.grill, 8, 10))
+    booth.put_down(ann, shift(booth.grill, 8, 14), date: sunday)
 
     wait(30s)
     since = checkpoint()
-    cut_to(booth, 9, 12)
+    booth.change_hours(9, 12)
     wait(30s)
-    expect roster_lines(booth) == ["Ann Grill 8-14", "Ann Grill 9-10"]
+    expect booth.roster_lines() == ["Ann Grill 9-10", "Ann Grill 8-14"]
     expect news_since(since)
       == [("Ann", cut_letter("9 am to noon", "Grill from 8 am to 9 am or Till from noon to 2 pm"))]
   })
@@ -168,9 +133,9 @@ test "a day that's under way can close early" {
     (booth, _, _, _) = staffed_booth()
     skip_to_saturday(10)
     move_clock(5m)
-    expect listed(question(booth, 8, 11)) == ["Ann Grill 11-14", "Bo Till 12-14"]
-    cut_to(booth, 8, 11)
-    expect roster_lines(booth) == ["Ann Grill 8-11", "Cy Till 8-11"] and booth.roster_hours() == 6
+    expect listed(booth.cuts_for(8, 11)) == ["Ann Grill 11-14", "Bo Till 12-14"]
+    booth.change_hours(8, 11)
+    expect booth.roster_lines() == ["Ann Grill 8-11", "Cy Till 8-11"] and booth.roster_hours() == 6
   })
 }
 
@@ -178,9 +143,9 @@ test "an accept that arrives once a listed hour is over saves nothing" {
   play(() => {
     (booth, _, _, _) = staffed_booth()
     skip_to_saturday(12)
-    (shown, since) = (question(booth, 8, 12), checkpoint())
+    (shown, since) = (booth.cuts_for(8, 12), checkpoint())
     move_clock(1h)
-    expect accept(booth, 8, 12, shown) fails e
+    expect booth.accept_cuts(8, 12, shown) fails e
       and e.message.starts_with("Ann was down for Grill from noon to 1 pm, and hours that are over")
     wait(30s)
     expect booth.day().open.to == 14 and booth.roster_hours() == 11 and news_since(since).is_empty()
@@ -192,15 +157,15 @@ test "lost hours are proposed again, and lengthening the day brings back no shif
     (booth, di) = (empty_booth(), joined("Di"))
     offer(di, any_hours(3, 8, 14, [booth.till]))
     booth.assign(di, shift(booth.grill, 11, 14))
-    cut_to(booth, 8, 12)
-    expect roster_lines(booth) == ["Di Grill 11-12"]
-    expect booth.proposals().map(it => copy it.shift) == [shift(booth.grill, 9, 11)]
+    booth.change_hours(8, 12)
+    expect booth.roster_lines() == ["Di Grill 11-12"]
+    expect booth.proposed_shifts() == [shift(booth.grill, 9, 11)]
 
     wait(30s)
     since = checkpoint()
-    accept(booth, 8, 14, [])
+    booth.accept_cuts(8, 14, [])
     wait(30s)
-    expect roster_lines(booth) == ["Di Grill 11-12"] and news_since(since).is_empty()
+    expect booth.roster_lines() == ["Di Grill 11-12"] and news_since(since).is_empty()
     expect booth.day().open.to == 14 and booth.day().needs.between(12, 24).total() == 0
   })
 }
@@ -208,7 +173,7 @@ test "lost hours are proposed again, and lengthening the day brings back no shif
 test "only an organizer can see the question or change the hours" {
   play(() => {
     (booth, ann, _, _) = staffed_booth()
-    (shown, open) = (Seen.of(question(booth, 8, 12)), Span { from: 8, to: 12 })
+    (shown, open) = (Seen.of(booth.cuts_for(8, 12)), Span { from: 8, to: 12 })
     expect ann.send(Server.days.cuts_for(saturday, open)) fails e and e.kind is :forbidden
     expect ann.send(
       Server.days.change_hours(saturday, shown, Edit.of(booth.day().open, open))
@@ -224,7 +189,7 @@ test "a cut races a confirmation outside the new hours, and only one of them is 
     (offered, change) = (first_offer(di), Edit.of(booth.day().open, Span { from: 8, to: 12 }))
     racing = [
       booth.organizer.new_call(
-        Server.days.change_hours(saturday, Seen.of(question(booth, 8, 12)), change)
+        Server.days.change_hours(saturday, Seen.of(booth.cuts_for(8, 12)), change)
       ),
       olga.new_call(
         Server.shifts.assign(offered.id, Seen.of(offered.terms), shift(booth.grill, 13, 14))
@@ -302,7 +267,11 @@ test "a shift that's confirmed meanwhile stops the accept only if it would be cu
   play(() => {
     ((booth, _, _, _), (olga, _)) = (staffed_booth(), invited("olga", :organizer))
     (tab, from) = (save_hours(booth, "8 am", "noon"), each(13, 8))
-    _ = confirmed(TestBooth { ..booth, organizer: olga }, "Di", booth.grill, from, from + 1)
+    TestBooth { ..booth, organizer: olga }.put_down(
+      joined("Di"),
+      shift(booth.grill, from, from + 1),
+    )
+    wait(30s)
     since = checkpoint()
     tab.click("Cut shifts and save")
     wait(30s)
@@ -358,7 +327,7 @@ test "another organizer's new hours take the question away" with test_tabs {
       tab.click("Cut shifts and save")
     }
 
-    cut_to(TestBooth { ..booth, organizer: olga }, 7, 14)
+    TestBooth { ..booth, organizer: olga }.change_hours(7, 14)
     wait(30s)
     expect tab.count(css(".cuts")) == 0
       and (tab.value("Work starts"), tab.value("Work ends")) == ("7", "12")

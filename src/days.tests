@@ -22,8 +22,7 @@ test "nobody is needed while the booth is closed" {
   play(() => {
     booth = open_booth()
     booth.need(booth.grill, 8, 12, 2)
-    later = Edit.of(booth.day().open, Span { from: 9, to: 14 })
-    _ = booth.organizer.send(Server.days.change_hours(saturday, Seen.of([]), later))
+    booth.accept_cuts(9, 14, [])
     expect booth.day().needs.total() == 6
     expect booth.need(booth.grill, 8, 10, 1) fails e
       and e.message == "The booth is only open from 9 am to 2 pm that day."
@@ -100,10 +99,8 @@ test "no change to the setup drops a confirmed shift without a word" with test_t
     old_screen = booth.day()
     booth.confirm_all()
 
-    later = Edit.of(booth.day().open, Span { from: 9, to: 14 })
-    expect booth.organizer.send(Server.days.change_hours(saturday, Seen.of([]), later)) fails e
-      and e.code == "other_cuts"
-    expect booth.organizer.send(Server.jobs.remove(Seen.of(booth.day_plan().jobs[0]))) fails e
+    expect booth.accept_cuts(9, 14, []) fails e and e.code == "other_cuts"
+    expect booth.remove_job(booth.grill) fails e
       and e.message.starts_with("That job has confirmed shifts.")
     expect booth.organizer.send(Server.days.remove(Seen.of(old_screen))) fails e
       and e.code == "changed_elsewhere"

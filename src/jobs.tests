@@ -16,8 +16,7 @@ test "a new booth has no jobs, and only members can ask" with scenarios {
 test "two jobs can't share a name, however it's typed" with scenarios {
   play(() => {
     booth = open_booth()
-    expect booth.organizer.send(Server.jobs.add(JobDetails { name: " grill", duties: "" })) fails e
-      and e.message == "There's already a job with that name."
+    expect booth.add_job(" grill") fails e and e.message == "There's already a job with that name."
   })
 }
 
@@ -26,12 +25,12 @@ test "a removed job takes its needs with it, and frees its color" with scenarios
     booth = open_booth()
     booth.need(booth.grill, 8, 10, 2)
     booth.need(booth.till, 8, 9, 1)
-    booth.organizer.send(Server.jobs.remove(Seen.of(booth.organizer.send(Server.jobs.list())[0])))
+    booth.remove_job(booth.grill)
     expect booth.day().needs.total() == 1
     expect booth.need(booth.grill, 8, 10, 2) fails e and e.message == "That job has been removed."
 
-    _ = booth.organizer.send(Server.jobs.add(JobDetails { name: "Batter", duties: "" }))
-    expect booth.organizer.send(Server.jobs.list()).map(job => Int(job.hue)) == [2, 1]
+    _ = booth.add_job("Batter")
+    expect booth.all_jobs().map(job => Int(job.hue)) == [2, 1]
   })
 }
 
@@ -145,7 +144,7 @@ test "a job that's removed and added again is still ruled out, until its volunte
     expect tab.is_checked("grill")
     tab.click("grill")
     tab.click("Save")
-    expect booth.proposals().map(it => copy it.shift) == [shift(grill, 8, 11)]
+    expect booth.proposed_shifts() == [shift(grill, 8, 11)]
   })
 }
 
@@ -205,7 +204,7 @@ test "a job can't be renamed to a removed one that's ruled out, but a new name i
 
     griddle = booth.add_job("Griddle")
     booth.need(griddle, 8, 11, 1)
-    expect booth.proposals().map(it => copy it.shift) == [shift(griddle, 8, 11)]
+    expect booth.proposed_shifts() == [shift(griddle, 8, 11)]
 
     withdraw_offer(bo)
     booth.rename_job(booth.till, "GRILL")
@@ -226,6 +225,6 @@ test "an old form rules out whichever job has taken the name that it showed" wit
     expect booth.proposals().is_empty()
 
     change_offer(cy, any_hours(3, 8, 14))
-    expect booth.proposals().map(it => copy it.shift) == [shift(grill, 8, 11)]
+    expect booth.proposed_shifts() == [shift(grill, 8, 11)]
   })
 }

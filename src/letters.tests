@@ -126,10 +126,8 @@ test "that email gives just the hours that she loses, and just those that she ke
     booth.need(booth.grill, 8, 14, 2)
     booth.need(booth.till, 8, 14, 1)
     booth.organizer.send(Server.days.add(sunday, booth.day().open, saturday))
-    _ = ann.send(Server.offers.make(sunday, any_hours(6, 8, 14)))
-    booth.assign(ann, shift(booth.till, 8, 14))
-    offer(bo, any_hours(6, 8, 14))
-    booth.assign(bo, shift(booth.grill, 8, 14))
+    booth.put_down(ann, shift(booth.till, 8, 14), date: sunday)
+    booth.put_down(bo, shift(booth.grill, 8, 14))
     for from in [12, 8, 10] {
       terms = any_hours(2, from, from + 2)
       id = ann.send(Server.offers.make(saturday, terms))

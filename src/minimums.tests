@@ -24,21 +24,18 @@ pub fn two_for_three_places() -> (TestBooth, TestClient, TestClient) {
   (booth, ann, bo)
 }
 
-// Returns the oldest offer's first.
-fn proposed(booth: TestBooth) -> List<Shift> { booth.proposals().map(it => copy it.shift) }
-
 test "the till gets someone before the grill gets a second, until the minimums change"
     with test_tabs {
   play(() => {
     (booth, _, _) = two_for_three_places()
-    expect proposed(booth) == [shift(booth.till, 8, 11), shift(booth.grill, 8, 11)]
+    expect booth.proposed_shifts() == [shift(booth.till, 8, 11), shift(booth.grill, 8, 11)]
     expect booth.organizer.open_tab("/plan").texts(css(".minimums dd")) == ["0"]
 
     booth.set_minimum(booth.grill, 2)
     booth.set_minimum(booth.till, 0)
     kill()
     start([])
-    expect proposed(booth) == [shift(booth.grill, 8, 11), shift(booth.grill, 8, 11)]
+    expect booth.proposed_shifts() == [shift(booth.grill, 8, 11), shift(booth.grill, 8, 11)]
     tab = booth.organizer.open_tab("/plan")
     expect tab.texts(css(".gap .badge")) == ["Till"] and not tab.screen().contains("Can't run")
   })
@@ -50,14 +47,15 @@ test "a minimum changes what's proposed, but not what can be confirmed" {
     booth.need(booth.grill, 8, 11, 1)
     booth.need(booth.till, 13, 14, 1)
     offer(ann, any_hours(3, 8, 14))
-    expect proposed(booth) == [shift(booth.grill, 8, 11)]
+    expect booth.proposed_shifts() == [shift(booth.grill, 8, 11)]
     booth.set_minimum(booth.till, 1)
-    expect proposed(booth) == [shift(booth.till, 13, 14)]
+    expect booth.proposed_shifts() == [shift(booth.till, 13, 14)]
 
     booth.assign(ann, shift(booth.grill, 8, 11))
     expect booth.vital_hours() == 1
     booth.set_minimum(booth.till, 2)
-    expect first_offer(ann).shifts == [shift(booth.grill, 8, 11)] and proposed(booth).is_empty()
+    expect first_offer(ann).shifts == [shift(booth.grill, 8, 11)]
+      and booth.proposed_shifts().is_empty()
   })
 }
 
@@ -67,7 +65,7 @@ test "two people are spread over the day, and confirming either leaves the other
     booth.need(booth.grill, 8, 14, 2)
     booth.set_minimum(booth.grill, 1)
     for name in ["Ann", "Bo"] { offer(joined(name), any_hours(3, 8, 14)) }
-    expect proposed(booth).sorted_by(it => it.span.from)
+    expect booth.proposed_shifts().sorted_by(it => it.span.from)
       == [shift(booth.grill, 8, 11), shift(booth.grill, 11, 14)]
 
     (proposals, first) = (booth.proposals(), each(0, 1))

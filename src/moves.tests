@@ -11,7 +11,6 @@ import ./main { play }
 import ./minimums { two_for_three_places }
 import ./people { invited }
 import ./requests { Ask }
-import ./roster
 
 with scenarios
 
@@ -23,13 +22,8 @@ fn cashier_drops_out(cashiers: Int = 1) -> (TestBooth, TestClient, TestClient) {
   booth.need(booth.till, 9, 11, cashiers)
   booth.set_minimum(booth.grill, 1)
   booth.set_minimum(booth.till, cashiers)
-  for cook in [bo, ann] {
-    offer(cook, any_hours(4, 8, 12))
-    booth.assign(cook, shift(booth.grill, 8, 12))
-  }
-
-  offer(cy, any_hours(2, 9, 11))
-  booth.assign(cy, shift(booth.till, 9, 11))
+  for cook in [bo, ann] { booth.put_down(cook, shift(booth.grill, 8, 12)) }
+  booth.put_down(cy, shift(booth.till, 9, 11))
   withdraw_offer(cy)
   wait(30s)
   (booth, ann, bo)
@@ -43,12 +37,6 @@ fn to_till(booth: TestBooth, cook: TestClient, from: Int, to: Int) -> Seen<Move>
     from_job_id: booth.grill,
     to: shift(booth.till, from, to),
   })
-}
-
-fn roster_of(booth: TestBooth, name: Str) -> List<Text> {
-  booth.organizer.send(Server.roster.list())
-    .filter(entry => entry.name == name)
-    .map(entry => "{entry.job.name} {entry.span.from}-{entry.span.to}")
 }
 
 fn suggested(booth: TestBooth) -> List<Text> {
@@ -72,8 +60,8 @@ test "a move keeps the rest of the shift and the offer, and sends one email" wit
     expect tab.count(css(".move")) == 0 and tab.texts(css(".minimums dd")) == ["0"]
     expect ann.open_tab("/").texts(css(".ticket strong"))
       == ["8 am to 9 am", "Grill", "9 am to 11 am", "Till", "11 am to noon", "Grill"]
-    expect roster_of(booth, "Ann") == ["Grill 8-9", "Till 9-11", "Grill 11-12"]
-    expect roster_of(booth, "Bo") == ["Grill 8-12"]
+    expect booth.roster_lines(name: "Ann") == ["Ann Grill 8-9", "Ann Till 9-11", "Ann Grill 11-12"]
+    expect booth.roster_lines(name: "Bo") == ["Bo Grill 8-12"]
     expect first_offer(ann).terms == any_hours(4, 8, 12) and booth.vital_hours() == 0
 
     wait(30s)
@@ -106,9 +94,7 @@ test "a move from an old screen is refused whole, and says why" {
       4 => {
         // The till still has an open place then, but can run without it.
         booth.need(booth.till, 9, 11, 2)
-        di = joined("Di")
-        offer(di, any_hours(1, 10, 11))
-        booth.assign(di, shift(booth.till, 10, 11))
+        booth.put_down(joined("Di"), shift(booth.till, 10, 11))
         "Till already has its minimum for some of those hours."
       }
       5 => {
@@ -129,10 +115,10 @@ test "a move from an old screen is refused whole, and says why" {
     }
 
     wait(30s)
-    (shifts_before, since) = (roster_of(booth, "Ann"), checkpoint())
+    (shifts_before, since) = (booth.roster_lines(name: "Ann"), checkpoint())
     expect booth.organizer.send(moving) fails e and e.message == reason
     wait(30s)
-    expect roster_of(booth, "Ann") == shifts_before and news_since(since).is_empty()
+    expect booth.roster_lines(name: "Ann") == shifts_before and news_since(since).is_empty()
   })
 }
 
@@ -140,7 +126,7 @@ test "only an organizer can move someone, and never to a job that they ruled out
   play(() => {
     (booth, ann, bo) = two_for_three_places()
     booth.assign(ann, shift(booth.grill, 8, 11))
-    expect booth.proposals().map(it => copy it.shift) == [shift(booth.grill, 8, 11)]
+    expect booth.proposed_shifts() == [shift(booth.grill, 8, 11)]
     expect booth.vital_hours() == 3 and suggested(booth).is_empty()
     booth.confirm_all()
     expect suggested(booth) == ["Ann 8-11"]
@@ -150,7 +136,7 @@ test "only an organizer can move someone, and never to a job that they ruled out
     moving = Server.moves.make(to_till(booth, ann, 8, 11))
     expect each(ann, bo).send(moving) fails e and e.kind is :forbidden
     booth.organizer.send(moving)
-    expect roster_of(booth, "Ann") == ["Till 8-11"]
+    expect booth.roster_lines(name: "Ann") == ["Ann Till 8-11"]
   })
 }
 
@@ -164,7 +150,7 @@ test "a move leaves a request to stay longer open" {
     expect suggested(booth) == ["Ann 9-11", "Bo 9-11"]
     booth.organizer.send(Server.moves.make(to_till(booth, ann, 9, 11)))
     ann.send(Server.requests.answer(Seen.of(ann.send(Server.requests.mine())[0]), true))
-    expect roster_of(booth, "Ann") == ["Grill 8-9", "Till 9-11", "Grill 11-13"]
+    expect booth.roster_lines(name: "Ann") == ["Ann Grill 8-9", "Ann Till 9-11", "Ann Grill 11-13"]
   })
 }
 
@@ -211,7 +197,7 @@ test "two screens suggest both cooks, and the second move is refused" with test_
     first.click("Move Ann: Till, 9 am to 11 am")
     wait(30s)
     expect second.has_text(css("body"), "That would take Grill below its minimum.")
-    expect roster_of(booth, "Bo") == ["Grill 8-12"]
+    expect booth.roster_lines(name: "Bo") == ["Bo Grill 8-12"]
     expect news_since(since).map(it => copy it.0) == ["Ann"]
     expect first.texts(css(".minimums dd")) == ["2"] and suggested(booth).is_empty()
   })
@@ -228,14 +214,14 @@ test "a move that arrives once its first hour is over is refused" with test_tabs
     move_clock(10m)
     wait(30s)
     expect tab.has_text(css("body"), "Some of those hours are already over.")
-    expect roster_of(booth, "Ann") == ["Grill 8-12"]
+    expect booth.roster_lines(name: "Ann") == ["Ann Grill 8-12"]
     expect booth.vital_hours() == 1 and suggested(booth) == ["Ann 10-11", "Bo 10-11"]
 
     moving = Server.moves.make(Seen.of(booth.day_plan().gaps[0].moves[0]))
     withdraw_offer(ann)
     expect booth.organizer.send(moving) fails e
       and e.message.starts_with("Ann's offer has been withdrawn")
-    expect roster_of(booth, "Ann") == ["Grill 8-10"] and suggested(booth).is_empty()
+    expect booth.roster_lines(name: "Ann") == ["Ann Grill 8-10"] and suggested(booth).is_empty()
   })
 }
 
@@ -248,9 +234,7 @@ test "three moves are listed, the longest first and then by name, ahead of those
     for (name, from, to) in [
       ("Di", 11, 14), ("Zoe", 8, 12), ("Cy", 9, 11), ("bo", 10, 12), ("Al", 8, 10),
     ] {
-      cook = joined(name)
-      offer(cook, any_hours(to - from, from, to))
-      booth.assign(cook, shift(booth.grill, from, to))
+      booth.put_down(joined(name), shift(booth.grill, from, to))
     }
 
     expect suggested(booth).is_empty()

@@ -162,11 +162,11 @@ test "a member adds a note to an offer that runs past closing, and is only propo
     tab.click("Till")
     tab.click("Save")
     expect first_offer(ann).terms == Terms { ..any_hours(6, 8, 14, [booth.till]), note: "Bad knee" }
-    expect booth.proposals().map(it => copy it.shift) == [shift(booth.grill, 8, 12)]
+    expect booth.proposed_shifts() == [shift(booth.grill, 8, 12)]
 
     booth.change_hours(8, 14)
     booth.need(booth.grill, 12, 14, 1)
-    expect booth.proposals().map(it => copy it.shift) == [shift(booth.grill, 8, 14)]
+    expect booth.proposed_shifts() == [shift(booth.grill, 8, 14)]
   })
 }
 

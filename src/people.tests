@@ -101,8 +101,7 @@ test "an organizer who has left can't use a member's ids from their old screen" 
       (open_booth(), invited("olga", :organizer), invited("ann"))
     booth.need(booth.grill, 8, 14, 1)
     (bo, missed) = (invited("bo").0, shift(booth.grill, 8, 9))
-    offer(bo, any_hours(1, 8, 9))
-    booth.assign(bo, missed)
+    booth.put_down(bo, missed)
     skip_to_saturday(9)
     offer(ann, any_hours(3, 10, 13))
     booth.assign(ann, shift(booth.grill, 10, 11))

@@ -229,7 +229,7 @@ test "nobody is proposed for hours that a withdrawn offer of theirs still has" {
     (booth, ann) = hours_worked_twice()
     booth.need(booth.grill, 10, 11, 1)
     offer(ann, any_hours(3, 8, 11))
-    expect booth.proposals().map(it => copy it.shift) == [shift(booth.grill, 10, 11)]
+    expect booth.proposed_shifts() == [shift(booth.grill, 10, 11)]
     booth.confirm_all()
   })
 }
@@ -254,8 +254,7 @@ fn ann_with_two_offers() -> (TestBooth, TestClient) {
   (booth, ann) = (open_booth(), joined("Ann"))
   booth.need(booth.grill, 8, 14, 1)
   offer(ann, any_hours(2, 12, 14))
-  offer(ann, any_hours(2, 8, 10))
-  booth.assign(ann, shift(booth.grill, 8, 10))
+  booth.put_down(ann, shift(booth.grill, 8, 10))
   (booth, ann)
 }
 

@@ -6,8 +6,6 @@ import ./account { joined }
 import ./club { TestBooth, offer, open_booth, saturday }
 import ./days
 import ./main { play }
-import ./offers
-import ./shifts
 
 test "the roster has the confirmed shifts in order, and adds up those that are shown"
     with scenarios, test_tabs {
@@ -38,17 +36,11 @@ fn two_day_booth() -> TestBooth {
   booth
 }
 
-fn put_down(booth: TestBooth, member: TestClient, date: time.Date, worked: Shift) {
-  terms = any_hours(worked.span.length(), worked.span.from, worked.span.to)
-  id = member.send(Server.offers.make(date, terms))
-  booth.organizer.send(Server.shifts.assign(id, Seen.of(terms), worked))
-}
-
 fn open_roster() -> BrowserTab {
   (booth, ann, bo) = (two_day_booth(), joined("Ann"), joined("Bo"))
-  put_down(booth, bo, saturday, shift(booth.grill, 12, 14))
-  put_down(booth, ann, saturday, shift(booth.grill, 8, 12))
-  put_down(booth, ann, thursday, shift(booth.grill, 10, 11))
+  booth.put_down(bo, shift(booth.grill, 12, 14))
+  booth.put_down(ann, shift(booth.grill, 8, 12))
+  booth.put_down(ann, shift(booth.grill, 10, 11), date: thursday)
   booth.organizer.open_tab("/roster")
 }
 

@@ -2,14 +2,12 @@
 // calls, and show the same offers, shifts, requests, open places and moves after each.
 import calls { CallError, Edit, Seen }
 import server/scenarios { TestClient, kill, move_clock, start }
-import ../share/booth { JobDetails }
 import ../share/hours { Span }
 import ../share/terms { Shift, Terms, any_hours, shift }
 import ./account { joined }
-import ./club { TestBooth, open_booth, saturday, skip_to_saturday }
+import ./club { TestBooth, hour_by_hour, open_booth, saturday, skip_to_saturday }
 import ./cuts { Cut }
 import ./days { Day }
-import ./jobs
 import ./main { play }
 import ./model { LostHour, Model, ModelOffer, hours_of }
 import ./moves { Move }
@@ -369,7 +367,7 @@ fn Saturday.set_need(edit self, needed: Shift, people: Int) {
 fn Saturday.question(self, open: Span) -> List<Cut> {
   lost = @model.lost_hours(open)
   is_allowed = lost.all(it => it.hour >= @model.now)
-  listed = @booth.organizer.send(Server.days.cuts_for(saturday, open)) catch e {
+  listed = @booth.cuts_for(open.from, open.to) catch e {
     expect not is_allowed and e.kind is :invalid
     return []
   }
@@ -386,13 +384,11 @@ fn Saturday.change_hours(edit self, open: Span, listed: List<Cut>) {
 
 // Old screens still name the job, and may be used once it's back.
 fn Saturday.replace_till(edit self) {
-  organizer = copy @booth.organizer
-  till = copy organizer.send(Server.jobs.list())[1]
-  is_allowed = @model.remove_job(till.id)
-  agrees(is_allowed, () => organizer.send(Server.jobs.remove(Seen.of(till))))
+  is_allowed = @model.remove_job(@booth.till)
+  agrees(is_allowed, () => @booth.remove_job(@booth.till))
   if not is_allowed { return }
 
-  @booth.till = organizer.send(Server.jobs.add(JobDetails { name: "Till", duties: "" }))
+  @booth.till = @booth.add_job("Till")
   @set_need(Shift { job_id: @booth.till, span: @model.open }, 1)
 }
 
@@ -496,10 +492,6 @@ fn Saturday.roster(self) -> List<RosterHour> {
   @booth.organizer.send(Server.roster.list()).flat_map(entry => {
     hours_of(entry.span).map(hour => RosterHour { name: entry.name, job_id: entry.job.id, hour })
   })
-}
-
-fn hour_by_hour(worked: [Shift]) -> List<(Int, Text)> {
-  worked.flat_map(it => hours_of(it.span).map(hour => (hour, copy it.job_id)))
 }
 
 fn hours_lost(listed: [Cut]) -> List<LostHour> {

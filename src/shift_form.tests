@@ -5,10 +5,9 @@ import server/scenarios { TestClient, checkpoint, wait }
 import ../share/hours { Span }
 import ../share/terms { Shift, any_hours, shift }
 import ./account { joined }
-import ./club { TestBooth, change_offer, first_offer, offer, open_booth }
+import ./club { TestBooth, change_offer, first_offer, hour_by_hour, offer, open_booth }
 import ./letters { news_since }
 import ./main { play }
-import ./model { hours_of }
 import ./shifts
 
 with scenarios
@@ -152,7 +151,7 @@ test "the boxes only change by hand or after a confirm, and a press confirms jus
 
       // The form is away while Bo has no hours left, and doesn't open with no job to choose.
       bos = first_offer(bo)
-      is_open = hours_at_jobs(bos.shifts).size < bos.terms.most_hours
+      is_open = hour_by_hour(bos.shifts).size < bos.terms.most_hours
         and (left is not none or booth.all_jobs().any(job => not bos.terms.ruled_out.has(job.id)))
       expect tab.is_visible("Confirm this shift") == is_open
       if not is_open { continue }
@@ -164,15 +163,15 @@ test "the boxes only change by hand or after a confirm, and a press confirms jus
         :choose_from => choose(tab, "From", 2, turn.pick)
         :choose_until => choose(tab, "Until", 3, turn.pick)
         :press => {
-          had = hours_at_jobs(first_offer(bo).shifts)
+          had = hour_by_hour(first_offer(bo).shifts).sorted()
           tab.click("Confirm this shift")
-          has = hours_at_jobs(first_offer(bo).shifts)
+          has = hour_by_hour(first_offer(bo).shifts).sorted()
           if has == had {
             expect tab.count(css("dialog .form-error, dialog .field-error")) > 0
             expect boxes(tab) == shown
           } else {
             chosen = shift(shown[0], shown[1].to_int() else never, shown[2].to_int() else never)
-            expect has == (had + hours_at_jobs([chosen])).sorted()
+            expect has == (had + hour_by_hour([chosen])).sorted()
           }
         }
       }
@@ -209,8 +208,4 @@ fn happen(turn: Turn, booth: TestBooth, bo: TestClient, cy: TestClient) fails Ca
 fn choose(tab: BrowserTab, label: Str, position: Int, pick: Int) {
   options = tab.texts(css("dialog form label:nth-of-type({position}) option"))
   if not options.is_empty() { tab.type(label, options[pick % options.size]) }
-}
-
-fn hours_at_jobs(worked: [Shift]) -> List<(Int, Text)> {
-  worked.flat_map(it => hours_of(it.span).map(hour => (hour, copy it.job_id))).sorted()
 }

@@ -76,7 +76,7 @@ test "a shift that's chosen by hand has to keep the rules too" {
     skip_to_saturday(10)
     expect booth.assign(ann, shift(booth.till, 9, 10)) fails e
       and e.message == "Some of those hours are already over."
-    expect booth.proposals().map(it => copy it.shift) == [shift(booth.till, 11, 12)]
+    expect booth.proposed_shifts() == [shift(booth.till, 11, 12)]
   })
 }
 
@@ -105,7 +105,7 @@ test "canceling a shift that's under way doesn't put its worked hours on offer a
     booth.assign(ann, shift(booth.till, 8, 11))
     skip_to_saturday(10)
     booth.organizer.send(Server.shifts.cancel(first_offer(ann).id, shift(booth.till, 8, 11)))
-    expect booth.proposals().map(it => copy it.shift) == [shift(booth.till, 10, 11)]
+    expect booth.proposed_shifts() == [shift(booth.till, 10, 11)]
     expect first_offer(ann).shifts == [shift(booth.till, 8, 10)]
   })
 }
@@ -142,7 +142,7 @@ test "saying that someone didn't come asks first, and backing out changes nothin
     tab.click("Didn't come, 8 am to 11 am")
     tab.click("Remove the shift")
     expect booth.roster_hours() == 0
-    expect booth.proposals().map(it => copy it.shift) == [shift(booth.grill, 11, 14)]
+    expect booth.proposed_shifts() == [shift(booth.grill, 11, 14)]
     expect was_told("Ann", since, "You're no longer down for Grill from 8 am to 11 am")
   })
 }
