@@ -6,15 +6,15 @@ import ../share/hours { Span }
 import ../share/terms { Terms, any_hours, shift }
 import ./account { joined, signed_in }
 import ./club {
-  TestBooth, change_offer, first_offer, offer, open_booth, saturday, skip_to_saturday,
-  withdraw_offer,
+  TestBooth, asking, change_offer, first_offer, offer, open_booth, questions, saturday, send_answer,
+  skip_to_saturday, withdraw_offer,
 }
 import ./jobs
 import ./main { play }
 import ./moves { Move }
 import ./offers { OwnOffer }
 import ./people { invited }
-import ./requests { Ask, Question }
+import ./requests { Question }
 import ./shifts { Proposal }
 import ./plan
 import ./days
@@ -92,11 +92,10 @@ test "a member can't tell whether another has been asked to stay" with scenarios
     booth.need(booth.grill, 8, 14, 1)
     offer(ann, any_hours(2, 12, 14))
     (anns, extra) = (first_offer(ann), shift(booth.grill, 11, 12))
-    asking = Ask { offer_id: anns.id, terms: anns.terms, proposed: [], extra }
     _ = worlds.secretly(
       owner: ann,
       outsiders: [bo, anonymous()],
-      () => booth.organizer.post_call(Server.requests.ask(Seen.of(asking))),
+      () => booth.organizer.post_call(asking(anns.id, anns.terms, extra)),
     )
     offer(bo, any_hours(2, 8, 10))
     change_offer(bo, any_hours(2, 9, 11))
@@ -110,17 +109,15 @@ test "a member can't tell whether another has been asked to stay" with scenarios
 fn answer_requests(booth: TestBooth, member: TestClient) {
   offered = first_offer(member)
   for (extra, is_yes) in [(shift(booth.grill, 8, 9), false), (shift(booth.grill, 11, 12), true)] {
-    asking = Ask { offer_id: offered.id, terms: offered.terms, proposed: [], extra }
-    booth.organizer.send(Server.requests.ask(Seen.of(asking)))
-    answer_request(member, is_yes)
+    booth.organizer.send(asking(offered.id, offered.terms, extra))
+    send_answer(member, questions(member)[0], is_yes)
   }
 }
 
 // The organizer makes every call about the member's offer, which is from noon to 2 pm.
 fn plan_for(booth: TestBooth, member: TestClient) {
   (offered, extra) = (first_offer(member), shift(booth.grill, 11, 12))
-  asking = Ask { offer_id: offered.id, terms: offered.terms, proposed: [], extra }
-  booth.organizer.send(Server.requests.ask(Seen.of(asking)))
+  booth.organizer.send(asking(offered.id, offered.terms, extra))
   booth.organizer.send(Server.requests.take_back(offered.id, extra))
   booth.assign(member, shift(booth.grill, 12, 13))
   booth.organizer.send(Server.shifts.cancel(offered.id, shift(booth.grill, 12, 13)))
@@ -134,11 +131,11 @@ fn plan_for(booth: TestBooth, member: TestClient) {
 // The member and a visitor try to cut the member's shift, which is from 11 to noon.
 fn try_to_close_early(booth: TestBooth, member: TestClient) {
   open = Span { from: 8, to: 11 }
-  asking = Server.days.cuts_for(saturday, open)
-  shown = Seen.of(booth.organizer.send(asking))
+  listing = Server.days.cuts_for(saturday, open)
+  shown = Seen.of(booth.organizer.send(listing))
   changing = Server.days.change_hours(saturday, shown, Edit.of(booth.day().open, open))
   for (outsider, status) in [(copy member, 403), (anonymous(), 401)] {
-    expect outsider.post_call(asking).status() == status
+    expect outsider.post_call(listing).status() == status
     expect outsider.post_call(changing).status() == status
   }
 }
@@ -152,10 +149,6 @@ fn move_to_till(booth: TestBooth, offered: OwnOffer, from: Int, to: Int) {
     from_job_id: booth.grill,
     to: shift(booth.till, from, to),
   })))
-}
-
-fn answer_request(member: TestClient, is_yes: Bool) {
-  member.send(Server.requests.answer(Seen.of(member.send(Server.requests.mine())[0]), is_yes))
 }
 
 // The member answers for someone else's offer. Its refusal has to be the same in both worlds.
@@ -214,10 +207,9 @@ fn volunteer(member: TestClient, name: Str, admin: TestClient) {
   to = shift(admin.send(Server.jobs.list())[1].id, 10, 11)
   admin.send(Server.moves.make(Seen.of(Move { offer_id, terms, from_job_id: grill, to })))
   _ = admin.send(Server.plan.for_day(saturday))
-  earlier = Ask { offer_id, terms, proposed: [], extra: shift(grill, 9, 10) }
-  admin.send(Server.requests.ask(Seen.of(earlier)))
-  answer_request(member, false)
-  admin.send(Server.requests.ask(Seen.of(Ask { ..earlier, extra: shift(grill, 11, 12) })))
+  admin.send(asking(offer_id, terms, shift(grill, 9, 10)))
+  send_answer(member, questions(member)[0], false)
+  admin.send(asking(offer_id, terms, shift(grill, 11, 12)))
 }
 
 fn play_at_booth(scene: fn()) {

@@ -1,5 +1,5 @@
 // What the scenes share. A scene starts on Monday, March 1, 2027, at 3 am in Chicago.
-import calls { Edit, Seen }
+import calls { Edit, ExportCall, Seen }
 import time
 import server/scenarios { Checkpoint, TestClient, becomes_true, move_clock }
 import ../share/booth { Booth, Job, JobDetails }
@@ -12,6 +12,7 @@ import ./fair
 import ./jobs
 import ./offers { OwnOffer }
 import ./plan { DayPlan }
+import ./requests { Ask, Question }
 import ./roster
 import ./shifts { Proposal }
 
@@ -145,6 +146,30 @@ pub fn change_offer(member: TestClient, offered: Terms) {
 
 pub fn withdraw_offer(member: TestClient) {
   member.send(Server.offers.withdraw(Seen.of(first_offer(member))))
+}
+
+// The call that asks for extra hours, and confirms the `proposed` shifts that they build on.
+pub fn asking(offer_id: Str, seen: Terms, extra: Shift, proposed: [Shift] = []) -> ExportCall<()> {
+  Server.requests.ask(Seen.of(Ask { offer_id, terms: seen, proposed, extra }))
+}
+
+// Asks under the member's first offer, and confirms none of its proposals.
+pub fn TestBooth.ask(self, member: TestClient, extra: Shift) {
+  offered = first_offer(member)
+  @organizer.send(asking(offered.id, offered.terms, extra))
+}
+
+// Asks as a gap's card does, which confirms that offer's proposals too.
+pub fn TestBooth.confirm_and_ask(self, member: TestClient, extra: Shift) {
+  id = copy first_offer(member).id
+  planned = copy (@day_plan().offers.first_where(it => it.id == id) else never)
+  @organizer.send(asking(id, planned.terms, extra, proposed: planned.proposed))
+}
+
+pub fn questions(member: TestClient) -> List<Question> { member.send(Server.requests.mine()) }
+
+pub fn send_answer(member: TestClient, shown: Question, is_yes: Bool) {
+  member.send(Server.requests.answer(Seen.of(shown), is_yes))
 }
 
 // Moves a scene that has just started to a moment after this hour on Saturday.

@@ -4,13 +4,13 @@ import server/scenarios { TestClient, checkpoint, move_clock, wait }
 import ../share/terms { any_hours, shift }
 import ./account { joined }
 import ./club {
-  TestBooth, change_offer, first_offer, offer, open_booth, skip_to_saturday, withdraw_offer,
+  TestBooth, change_offer, first_offer, offer, open_booth, questions, send_answer, skip_to_saturday,
+  withdraw_offer,
 }
 import ./letters { news_since }
 import ./main { play }
 import ./minimums { two_for_three_places }
 import ./people { invited }
-import ./requests { Ask }
 
 with scenarios
 
@@ -144,12 +144,10 @@ test "a move leaves a request to stay longer open" {
   play(() => {
     (booth, ann, _) = cashier_drops_out()
     booth.need(booth.grill, 12, 13, 1)
-    (anns, extra) = (first_offer(ann), shift(booth.grill, 12, 13))
-    asking = Ask { offer_id: anns.id, terms: anns.terms, proposed: [], extra }
-    booth.organizer.send(Server.requests.ask(Seen.of(asking)))
+    booth.ask(ann, shift(booth.grill, 12, 13))
     expect suggested(booth) == ["Ann 9-11", "Bo 9-11"]
     booth.organizer.send(Server.moves.make(to_till(booth, ann, 9, 11)))
-    ann.send(Server.requests.answer(Seen.of(ann.send(Server.requests.mine())[0]), true))
+    send_answer(ann, questions(ann)[0], true)
     expect booth.roster_lines(name: "Ann") == ["Ann Grill 8-9", "Ann Till 9-11", "Ann Grill 11-13"]
   })
 }

@@ -3,10 +3,10 @@ import test_tabs { open_tab }
 import server/scenarios { TestClient, anonymous, checkpoint }
 import ../share/terms { any_hours, shift }
 import ./account { mailed_code, signed_in }
-import ./club { first_offer, offer, open_booth, saturday, skip_to_saturday }
+import ./club { asking, first_offer, offer, open_booth, questions, saturday, skip_to_saturday }
 import ./main { play }
 import ./people
-import ./requests { Ask }
+import ./requests
 import ./reset
 import ./roles { Role }
 import ./shifts { Proposal }
@@ -108,16 +108,15 @@ test "an organizer who has left can't use a member's ids from their old screen" 
     anns = first_offer(ann)
     (offer_id, terms) = (copy anns.id, copy anns.terms)
     (earlier, later) = (shift(booth.grill, 9, 10), shift(booth.grill, 11, 12))
-    olga.send(Server.requests.ask(Seen.of(Ask { offer_id, terms, proposed: [], extra: earlier })))
+    olga.send(asking(offer_id, terms, earlier))
     proposal = Proposal { offer_id, terms, shift: later }
-    asking = Ask { offer_id, terms, proposed: [], extra: later }
 
     // In this order, each one works after the last.
     old_screen = [
       olga.new_call(Server.plan.for_day(saturday)),
       olga.new_call(Server.roster.list()),
       olga.new_call(Server.requests.take_back(offer_id, earlier)),
-      olga.new_call(Server.requests.ask(Seen.of(asking))),
+      olga.new_call(asking(offer_id, terms, later)),
       olga.new_call(Server.shifts.cancel(offer_id, anns.shifts[0])),
       olga.new_call(Server.shifts.confirm(saturday, Seen.of([proposal]))),
       olga.new_call(Server.shifts.cancel(offer_id, later)),
@@ -138,8 +137,7 @@ test "an organizer who has left can't use a member's ids from their old screen" 
     expect old_screen.map(call => Int(call.send().status())) == List.filled(11, status)
     if departure is not :stays {
       expect first_offer(bo).shifts == [missed]
-      expect first_offer(ann) == anns
-        and ann.send(Server.requests.mine()).map(it => copy it.extra) == [earlier]
+      expect first_offer(ann) == anns and questions(ann).map(it => copy it.extra) == [earlier]
     }
   })
 }

@@ -4,8 +4,8 @@ import server/scenarios { TestClient, becomes_true, checkpoint, wait }
 import ../share/terms { any_hours, shift }
 import ./account { joined }
 import ./club {
-  TestBooth, first_offer, offer, open_booth, saturday, skip_to_saturday, sunday, was_told,
-  withdraw_offer,
+  TestBooth, asking, first_offer, offer, open_booth, questions, saturday, send_answer,
+  skip_to_saturday, sunday, was_told, withdraw_offer,
 }
 import ./main { play }
 import ./days
@@ -21,34 +21,22 @@ fn one_hour_short() -> (TestBooth, TestClient) {
   (booth, ann)
 }
 
-fn ask_for(booth: TestBooth, member: TestClient, extra: Shift) -> Question {
-  offer_id = copy first_offer(member).id
-  planned = copy (booth.day_plan().offers.first_where(it => it.id == offer_id) else never)
-  booth.organizer.send(Server.requests.ask(Seen.of(Ask {
-    offer_id,
-    terms: planned.terms,
-    proposed: planned.proposed,
-    extra,
-  })))
-
-  worked = copy first_offer(member).shifts
-  Question { offer_id, shifts: worked, extra, hours_in_all: total_hours(worked + [extra]) }
-}
-
 test "asking extends nothing, and only the volunteer's yes does" {
   play(() => {
     (booth, ann) = one_hour_short()
     since = checkpoint()
-    question = ask_for(booth, ann, shift(booth.grill, 11, 12))
+    extra = shift(booth.grill, 11, 12)
+    booth.confirm_and_ask(ann, extra)
     expect was_told("Ann", since, "Could you help with Grill from 11 am to noon")
-    expect ann.send(Server.requests.mine()) == [copy question]
+    (offer_id, worked) = (copy first_offer(ann).id, shift(booth.grill, 8, 11))
+    question = Question { offer_id, shifts: [worked], extra, hours_in_all: 4 }
+    expect questions(ann) == [copy question]
     for other in [joined("Bo"), copy booth.organizer] {
-      expect other.send(Server.requests.answer(Seen.of(question), true)) fails e
-        and e.kind is :not_found
+      expect send_answer(other, question, true) fails e and e.kind is :not_found
     }
 
     expect first_offer(ann).terms == any_hours(3, 8, 11)
-    ann.send(Server.requests.answer(Seen.of(question), true))
+    send_answer(ann, question, true)
     expect first_offer(ann).terms == any_hours(4, 8, 12)
     expect first_offer(ann).shifts == [shift(booth.grill, 8, 12)]
       and booth.day_plan().gaps.is_empty()
@@ -58,12 +46,11 @@ test "asking extends nothing, and only the volunteer's yes does" {
 test "someone who says no keeps their shift, and isn't asked for those hours again" {
   play(() => {
     (booth, ann) = one_hour_short()
-    ann.send(
-      Server.requests.answer(Seen.of(ask_for(booth, ann, shift(booth.grill, 11, 12))), false)
-    )
+    booth.confirm_and_ask(ann, shift(booth.grill, 11, 12))
+    send_answer(ann, questions(ann)[0], false)
     expect first_offer(ann).shifts == [shift(booth.grill, 8, 11)]
     expect booth.day_plan().gaps[0].suggestions.is_empty()
-    expect ask_for(booth, ann, shift(booth.grill, 11, 12)) fails e
+    expect booth.confirm_and_ask(ann, shift(booth.grill, 11, 12)) fails e
       and e.message == "Those hours don't suit Ann."
   })
 }
@@ -73,11 +60,12 @@ test "a request doesn't come back with a job that was removed" {
     (booth, ann) = (open_booth(), joined("Ann"))
     booth.need(booth.grill, 11, 12, 1)
     offer(ann, any_hours(3, 8, 11))
-    question = ask_for(booth, ann, shift(booth.grill, 11, 12))
+    booth.confirm_and_ask(ann, shift(booth.grill, 11, 12))
+    question = copy questions(ann)[0]
     booth.remove_job(booth.grill)
     booth.need(booth.add_job("Grill"), 11, 12, 1)
-    expect ann.send(Server.requests.mine()).is_empty()
-    expect ann.send(Server.requests.answer(Seen.of(question), true)) fails e and e.kind is :invalid
+    expect questions(ann).is_empty()
+    expect send_answer(ann, question, true) fails e and e.kind is :invalid
   })
 }
 
@@ -87,16 +75,23 @@ test "a suggestion can be asked, even if its proposal would bring back a hidden 
     booth.need(booth.till, 9, 10, 1)
     booth.need(booth.grill, 10, 12, 1)
     offer(ann, any_hours(2, 9, 11))
-    _ = ask_for(booth, ann, shift(booth.grill, 11, 12))
+    booth.confirm_and_ask(ann, shift(booth.grill, 11, 12))
     booth.organizer.send(Server.shifts.cancel(first_offer(ann).id, shift(booth.grill, 10, 11)))
-    expect ann.send(Server.requests.mine()).is_empty()
+    expect questions(ann).is_empty()
 
     booth.need(booth.till, 8, 9, 1)
     suggested = copy booth.day_plan().gaps[0].suggestions[0].extra
     expect suggested == shift(booth.till, 8, 9)
-    question = ask_for(booth, ann, suggested)
-    expect ann.send(Server.requests.mine()) == [copy question]
-    expect ask_for(booth, ann, shift(booth.grill, 11, 12)) fails e
+    booth.confirm_and_ask(ann, suggested)
+    expect questions(ann) == [
+      Question {
+        offer_id: first_offer(ann).id,
+        shifts: [shift(booth.till, 9, 10), shift(booth.grill, 10, 11)],
+        extra: suggested,
+        hours_in_all: 3,
+      },
+    ]
+    expect booth.confirm_and_ask(ann, shift(booth.grill, 11, 12)) fails e
       and e.message == "Ann hasn't answered the last request yet."
   })
 }
@@ -104,16 +99,16 @@ test "a suggestion can be asked, even if its proposal would bring back a hidden 
 test "a late yes changes nothing" {
   play(() => {
     (booth, ann) = one_hour_short()
-    question = ask_for(booth, ann, shift(booth.grill, 11, 12))
+    booth.confirm_and_ask(ann, shift(booth.grill, 11, 12))
+    question = copy questions(ann)[0]
     match each(1, 2, 3) {
       1 => booth.organizer.send(Server.requests.take_back(question.offer_id, question.extra))
       2 => withdraw_offer(ann)
       else => skip_to_saturday(12)
     }
 
-    expect ann.send(Server.requests.mine()).is_empty()
-    expect ann.send(Server.requests.answer(Seen.of(question), true)) fails e
-      and e.message.contains("no longer being asked")
+    expect questions(ann).is_empty()
+    expect send_answer(ann, question, true) fails e and e.message.contains("no longer being asked")
   })
 }
 
@@ -121,15 +116,11 @@ test "a yes to two hours in all doesn't count once it would make four" {
   play(() => {
     (booth, ann) = one_hour_short()
     booth.assign(ann, shift(booth.grill, 10, 11))
-    anns = first_offer(ann)
-    extra = shift(booth.grill, 11, 12)
-    asking = Ask { offer_id: anns.id, terms: anns.terms, proposed: [], extra }
-    booth.organizer.send(Server.requests.ask(Seen.of(asking)))
-    old_screen = copy ann.send(Server.requests.mine())[0]
+    booth.ask(ann, shift(booth.grill, 11, 12))
+    old_screen = copy questions(ann)[0]
 
     booth.assign(ann, shift(booth.grill, 8, 10))
-    expect ann.send(Server.requests.answer(Seen.of(old_screen), true)) fails e
-      and e.code == "changed_elsewhere"
+    expect send_answer(ann, old_screen, true) fails e and e.code == "changed_elsewhere"
     expect first_offer(ann).terms == any_hours(3, 8, 11)
   })
 }
@@ -138,11 +129,11 @@ test "of two people who say yes to the same hour at once, one gets it" {
   play(() => {
     ((booth, ann), bo) = (one_hour_short(), joined("Bo"))
     offer(bo, any_hours(2, 12, 14))
-    answers = [ann, bo].map(
-      member => member.new_call(
-        Server.requests.answer(Seen.of(ask_for(booth, member, shift(booth.grill, 11, 12))), true)
-      )
-    )
+    answers = [ann, bo].map(member => {
+      booth.confirm_and_ask(member, shift(booth.grill, 11, 12))
+      member.new_call(Server.requests.answer(Seen.of(questions(member)[0]), true))
+    })
+
     replies = simulate(only: [], () => tasks.map_index(2, index => answers[index].send()))
     expect replies.map(reply => Int(reply.status())).sorted() == [200, 400]
   })
@@ -177,7 +168,7 @@ test "an organizer asks from a gap's card, and the member answers on their own s
 test "a yes is stopped once if the question has just changed on the screen" with test_tabs {
   play(() => {
     (booth, ann) = one_hour_short()
-    _ = ask_for(booth, ann, shift(booth.grill, 11, 12))
+    booth.confirm_and_ask(ann, shift(booth.grill, 11, 12))
     phone = ann.open_tab("/")
     booth.organizer.send(Server.shifts.cancel(first_offer(ann).id, shift(booth.grill, 8, 11)))
     expect becomes_true(15s, () => phone.has_text(css(".question"), "That would make it 1 hour."))
@@ -202,11 +193,11 @@ test "a no holds for the same person's other offer too" {
     (booth, ann) = one_hour_short()
     (terms, extra) = (any_hours(2, 12, 14), shift(booth.grill, 11, 12))
     offer_id = ann.send(Server.offers.make(saturday, terms))
-    ann.send(Server.requests.answer(Seen.of(ask_for(booth, ann, extra)), false))
+    booth.confirm_and_ask(ann, extra)
+    send_answer(ann, questions(ann)[0], false)
     expect booth.day_plan().gaps[0].suggestions.is_empty()
 
-    asking = Ask { offer_id, terms, proposed: [], extra }
-    expect booth.organizer.send(Server.requests.ask(Seen.of(asking))) fails e
+    expect booth.organizer.send(asking(offer_id, terms, extra)) fails e
       and e.message == "Those hours don't suit Ann."
   })
 }
@@ -239,8 +230,7 @@ test "nobody is asked for hours that a withdrawn offer of theirs still has" {
     (booth, ann) = hours_worked_twice()
     terms = any_hours(2, 10, 12)
     offer_id = ann.send(Server.offers.make(saturday, terms))
-    asking = Ask { offer_id, terms, proposed: [], extra: shift(booth.grill, 9, 10) }
-    expect booth.organizer.send(Server.requests.ask(Seen.of(asking))) fails e
+    expect booth.organizer.send(asking(offer_id, terms, shift(booth.grill, 9, 10))) fails e
       and e.message == "Those hours don't suit Ann."
     expect booth.day_plan().gaps[0].suggestions.is_empty()
   })

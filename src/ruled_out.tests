@@ -1,13 +1,11 @@
 // A volunteer rules out a job by its name, and the app's claims only know ids. So this adds,
 // removes and renames jobs in a drawn order, beside a plain list of the names that each person said
 // never to.
-import calls { Seen }
 import server/scenarios { TestClient, kill, start }
 import ../share/terms { Shift, any_hours, shift }
 import ./account { joined }
 import ./club { TestBooth, change_offer, first_offer, offer, open_booth, withdraw_offer }
 import ./main { play }
-import ./requests { Ask }
 
 table Name | usual: Str | sloppy: Str {
   grill    | "Grill"    | " grill"
@@ -121,15 +119,7 @@ fn Club.check(self, volunteer: Volunteer) {
     if never_at.has(name) {
       expect not (proposed + suggested).any(it => it.job_id == id)
       expect @booth.assign(volunteer.client, shift(id, 8, 9)) fails e and e.kind is :invalid
-      asking = Ask {
-        offer_id: offered.id,
-        terms: offered.terms,
-        proposed: [],
-        extra: shift(id, 9, 10),
-      }
-
-      expect @booth.organizer.send(Server.requests.ask(Seen.of(asking))) fails e
-        and e.kind is :invalid
+      expect @booth.ask(volunteer.client, shift(id, 9, 10)) fails e and e.kind is :invalid
     } else {
       expect suggested.any(it => it.job_id == id)
     }

@@ -5,7 +5,9 @@ import server/scenarios { TestClient, kill, move_clock, start }
 import ../share/hours { Span }
 import ../share/terms { Shift, Terms, any_hours, shift }
 import ./account { joined }
-import ./club { TestBooth, hour_by_hour, open_booth, saturday, skip_to_saturday }
+import ./club {
+  TestBooth, asking, hour_by_hour, open_booth, questions, saturday, send_answer, skip_to_saturday,
+}
 import ./cuts { Cut }
 import ./days { Day }
 import ./main { play }
@@ -13,7 +15,7 @@ import ./model { LostHour, Model, ModelOffer, hours_of }
 import ./moves { Move }
 import ./offers
 import ./plan { DayPlan }
-import ./requests { Ask, Question }
+import ./requests { Question }
 import ./roster
 import ./shifts { Proposal }
 
@@ -236,8 +238,7 @@ fn Saturday.take_step(edit self, step: Step) {
       })
     }
     :ask => agrees(@model.ask(at, chosen), () => {
-      asking = Ask { offer_id: offer.id, terms: offer.terms, proposed: [], extra: chosen }
-      organizer.send(Server.requests.ask(Seen.of(asking)))
+      organizer.send(asking(offer.id, offer.terms, chosen))
     })
     :ask_suggested => @ask_suggested(step.which)
     :say_yes | :say_no => @answer(step.which, step.call is :say_yes)
@@ -313,9 +314,7 @@ fn Saturday.ask_suggested(edit self, which: Int) {
     (suggestions[which % suggestions.size].offer_id, suggestions[which % suggestions.size].extra)
   planned = day_plan.offers.first_where(it => it.id == offer_id) else never
   expect @model.ask(@position_of(offer_id), extra, proposed: planned.proposed)
-
-  asking = Ask { offer_id, terms: planned.terms, proposed: planned.proposed, extra }
-  @booth.organizer.send(Server.requests.ask(Seen.of(asking)))
+  @booth.organizer.send(asking(offer_id, planned.terms, extra, proposed: planned.proposed))
 }
 
 // The request may be one that's no longer shown, as it would be on an old screen. The calls
@@ -325,13 +324,13 @@ fn Saturday.answer(edit self, which: Int, is_yes: Bool, meanwhile: List<Step> = 
   if asked.is_empty() { return }
   offer = asked[which % asked.size]
   (member, extra) = (copy @members[offer.volunteer], copy (offer.request else never))
-  question = member.send(Server.requests.mine()).first_where(it => it.offer_id == offer.id)
+  question = questions(member).first_where(it => it.offer_id == offer.id)
     else Question { offer_id: offer.id, shifts: [], extra, hours_in_all: 0 }
   shown = copy @model
   @take_steps(meanwhile)
 
   is_allowed = @model.answer(@position_of(offer.id), shown, is_yes)
-  member.send(Server.requests.answer(Seen.of(question), is_yes)) catch e {
+  send_answer(member, question, is_yes) catch e {
     expect not is_allowed and (e.kind is :invalid | :not_found or e.code == "changed_elsewhere")
     return
   }
@@ -408,11 +407,11 @@ fn Saturday.compare(self) {
     expect shown.map(it => (copy it.id, copy it.terms, it.is_withdrawn, hour_by_hour(it.shifts)))
       == listed.map(it => (copy it.id, copy it.terms, it.is_withdrawn, hours_worked(it)))
 
-    questions =
+    asked =
       theirs.filter_map(it => some((copy it.id, hours_worked(it), try @model.open_request(it))))
-    expect member.send(Server.requests.mine())
+    expect questions(member)
         .map(it => (copy it.offer_id, hour_by_hour(it.shifts).sorted(), copy it.extra))
-      == questions
+      == asked
   }
 
   Day { open_places, vital_places, .. } = @booth.day()
