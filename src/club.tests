@@ -5,7 +5,7 @@ import server/scenarios { Checkpoint, TestClient, becomes_true, move_clock }
 import ../share/booth { Booth, Job, JobDetails }
 import ../share/hours { Span }
 import ../share/terms { Shift, Terms, any_hours }
-import ./account { signed_in }
+import ./account { joined, signed_in }
 import ./cuts { Cut }
 import ./days { Day }
 import ./fair
@@ -37,6 +37,21 @@ pub fn open_booth() -> TestBooth {
   organizer.send(Server.days.add(saturday, Span { from: 8, to: 14 }, none))
   TestBooth { organizer, grill, till }
 }
+
+// From 8 to 11 the grill needs two people and the till one, and both minimums are 1. Ann and Bo
+// offer those hours, but Bo won't work the till.
+pub fn two_for_three_places() -> (TestBooth, TestClient, TestClient) {
+  (booth, ann, bo) = (open_booth(), joined("Ann"), joined("Bo"))
+  booth.need(booth.grill, 8, 11, 2)
+  booth.need(booth.till, 8, 11, 1)
+  booth.set_minimum(booth.grill, 1)
+  booth.set_minimum(booth.till, 1)
+  offer(ann, any_hours(3, 8, 11))
+  offer(bo, any_hours(3, 8, 11, [booth.till]))
+  (booth, ann, bo)
+}
+
+// ## The setup
 
 pub fn TestBooth.set_time_zone(self, time_zone: Str) {
   was = @organizer.send(Server.fair.details()) else never
@@ -83,6 +98,8 @@ pub fn TestBooth.change_hours(self, from: Int, to: Int) {
   @accept_cuts(from, to, @cuts_for(from, to))
 }
 
+// ## What an organizer sees
+
 pub fn TestBooth.day(self) -> Day { @organizer.send(Server.days.list())[0] }
 
 pub fn TestBooth.day_plan(self) -> DayPlan {
@@ -114,6 +131,8 @@ pub fn TestBooth.proposals(self) -> List<Proposal> {
 
 // Returns the oldest offer's first.
 pub fn TestBooth.proposed_shifts(self) -> List<Shift> { @proposals().map(it => copy it.shift) }
+
+// ## Offers and shifts
 
 pub fn TestBooth.confirm(self, proposals: List<Proposal>) {
   @organizer.send(Server.shifts.confirm(saturday, Seen.of(proposals)))
@@ -148,6 +167,15 @@ pub fn withdraw_offer(member: TestClient) {
   member.send(Server.offers.withdraw(Seen.of(first_offer(member))))
 }
 
+// Returns each hour of the shifts with its job, in the shifts' order.
+pub fn hour_by_hour(worked: [Shift]) -> List<(Int, Text)> {
+  worked.flat_map(it => {
+    List.filled_by(it.span.to - it.span.from, offset => (it.span.from + offset, copy it.job_id))
+  })
+}
+
+// ## Requests to stay longer
+
 // The call that asks for extra hours, and confirms the `proposed` shifts that they build on.
 pub fn asking(offer_id: Str, seen: Terms, extra: Shift, proposed: [Shift] = []) -> ExportCall<()> {
   Server.requests.ask(Seen.of(Ask { offer_id, terms: seen, proposed, extra }))
@@ -172,17 +200,19 @@ pub fn send_answer(member: TestClient, shown: Question, is_yes: Bool) {
   member.send(Server.requests.answer(Seen.of(shown), is_yes))
 }
 
+// ## The clock and the mail
+
 // Moves a scene that has just started to a moment after this hour on Saturday.
 pub fn skip_to_saturday(hour: Int) { move_clock(1h * (5 * 24 + hour - 3)) }
+
+// Returns who got each email and its news, by name and then in the order that they were sent.
+pub fn news_since(since: Checkpoint) -> List<(Text, Text)> {
+  since.outgoing_calls("MAIL")
+    .map(mail => (Text(mail.header("To").cut('@').0), Text(mail.body.cut_text("\n\nThe latest").0)))
+    .sorted_by(((name, _)) => name.lower_ascii())
+}
 
 pub fn was_told(name: Str, since: Checkpoint, words: Str) -> Bool {
   to_them: Text = "MAIL {name}@example.com"
   becomes_true(20s, () => since.outgoing_calls(to_them).any(mail => mail.body.contains(words)))
-}
-
-// Returns each hour of the shifts with its job, in the shifts' order.
-pub fn hour_by_hour(worked: [Shift]) -> List<(Int, Text)> {
-  worked.flat_map(it => {
-    List.filled_by(it.span.to - it.span.from, offset => (it.span.from + offset, copy it.job_id))
-  })
 }

@@ -5,10 +5,10 @@ import server/scenarios { TestClient, checkpoint, kill, move_clock, start, wait 
 import ../share/terms { any_hours, shift }
 import ./account { joined }
 import ./club {
-  TestBooth, first_offer, offer, open_booth, saturday, skip_to_saturday, sunday, withdraw_offer,
+  TestBooth, first_offer, news_since, offer, open_booth, saturday, skip_to_saturday, sunday,
+  withdraw_offer,
 }
 import ./days
-import ./letters { news_since }
 import ./main { play }
 import ./people { invited }
 import ./shifts

@@ -1,6 +1,6 @@
 import ../share/headcounts
 import ../share/terms { any_hours, shift }
-import ./planner { Stretch, Wish, jobs_at, people_at }
+import ./drawn_days { Stretch, Wish, jobs_at, people_at }
 
 fn at_till(name: Str, from: Int, to: Int, ruled_out: List<Text> = []) -> Candidate {
   terms = any_hours(to - from, from, to, ruled_out)

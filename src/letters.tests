@@ -4,7 +4,8 @@ import ../share/hours { Span }
 import ../share/terms { any_hours, shift }
 import ./account { joined }
 import ./club {
-  first_offer, offer, open_booth, saturday, skip_to_saturday, sunday, was_told, withdraw_offer,
+  first_offer, news_since, offer, open_booth, saturday, skip_to_saturday, sunday, was_told,
+  withdraw_offer,
 }
 import ./main { play }
 import ./days
@@ -71,14 +72,6 @@ test "someone who is confirmed again isn't then told that they're no longer down
     lines = last.body.lines().filter(line => line.starts_with("You're"))
     expect lines.last()
       == "You're confirmed for Till from 8 am to 11 am on Saturday, March 6. Thank you!"
-  })
-}
-
-// Returns who got each email, and its news.
-pub fn news_since(since: Checkpoint) -> List<(Text, Text)> {
-  ["admin", "Ann", "Bo", "Cy", "Di", "olga"].flat_map(name => {
-    since.outgoing_calls("MAIL {name}@example.com")
-      .map(letter => { (Text(name), Text(letter.body.cut_text("\n\nThe latest").0)) })
   })
 }
 

@@ -3,26 +3,15 @@ import test_tabs { css }
 import server/scenarios { TestClient, becomes_true, kill, start }
 import ../share/terms { Shift, any_hours, shift }
 import ./account { joined }
-import ./club { TestBooth, first_offer, offer, open_booth, skip_to_saturday, sunday }
+import ./club {
+  TestBooth, first_offer, offer, open_booth, skip_to_saturday, sunday, two_for_three_places,
+}
 import ./days
 import ./main { play }
 
 with scenarios
 
 // ## Proposals
-
-// From 8 to 11 the grill needs two people and the till one, and both minimums are 1. Ann and Bo
-// offer those hours, but Bo won't work the till.
-pub fn two_for_three_places() -> (TestBooth, TestClient, TestClient) {
-  (booth, ann, bo) = (open_booth(), joined("Ann"), joined("Bo"))
-  booth.need(booth.grill, 8, 11, 2)
-  booth.need(booth.till, 8, 11, 1)
-  booth.set_minimum(booth.grill, 1)
-  booth.set_minimum(booth.till, 1)
-  offer(ann, any_hours(3, 8, 11))
-  offer(bo, any_hours(3, 8, 11, [booth.till]))
-  (booth, ann, bo)
-}
 
 test "the till gets someone before the grill gets a second, until the minimums change"
     with test_tabs {

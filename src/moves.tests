@@ -4,12 +4,10 @@ import server/scenarios { TestClient, checkpoint, move_clock, wait }
 import ../share/terms { any_hours, shift }
 import ./account { joined }
 import ./club {
-  TestBooth, change_offer, first_offer, offer, open_booth, questions, send_answer, skip_to_saturday,
-  withdraw_offer,
+  TestBooth, change_offer, first_offer, news_since, offer, open_booth, questions, send_answer,
+  skip_to_saturday, two_for_three_places, withdraw_offer,
 }
-import ./letters { news_since }
 import ./main { play }
-import ./minimums { two_for_three_places }
 import ./people { invited }
 
 with scenarios

@@ -2,6 +2,7 @@ import ../share/headcounts
 import ../share/terms { Terms, any_hours, shift }
 import ./access { OfferRow }
 import ./club { saturday }
+import ./drawn_days { Small, Stretch, TestJob, Wish, jobs_at, people_at }
 import ./requests
 import ./saved_offer { SavedOffer }
 
@@ -76,33 +77,6 @@ test "an earlier plan that has to change for a minimum gets the fewest shifts" {
 
 // ## Any day at all
 
-type TestJob = grill | till | sink
-type Small = Int where 0 <= it <= 5
-
-pub data Stretch { job: TestJob, start: Small, more: Small }
-
-pub data Wish {
-  stretch: Stretch,
-  more_hours: Small,
-  is_picky: Bool,
-  confirmed: Stretch,
-  proposed: Stretch,
-}
-
-pub fn Stretch.as_shift(self) -> Shift { shift(@job.name, 8 + @start, 9 + @start + @more) }
-
-// The earlier proposal needn't fit, since the offer or the needs may have changed.
-pub fn Wish.as_assignment(self) -> Assignment {
-  Shift { job_id, span } = @stretch.as_shift()
-  terms = any_hours(1 + @more_hours, span.from, span.to, if @is_picky { [job_id] } else { [] })
-  confirmed: List<Shift> = [@confirmed.as_shift()]
-  offered(terms, if terms.allows(confirmed) { confirmed } else { [] }, [@proposed.as_shift()])
-}
-
-pub fn jobs_at(shifts: [Shift], hour: Int) -> List<Text> {
-  shifts.filter(it => it.span.from <= hour and hour < it.span.to).map(it => copy it.job_id)
-}
-
 test "every plan keeps the rules, hour by hour, and wastes nobody" (
   places: List<Stretch>,
   vital_places: List<Stretch>,
@@ -142,10 +116,6 @@ test "every plan keeps the rules, hour by hour, and wastes nobody" (
       }
     }
   }
-}
-
-pub fn people_at(shifts: [Shift], job_id: Str, hour: Int) -> Int {
-  jobs_at(shifts, hour).count(it => it == job_id)
 }
 
 test "confirming one proposal leaves the rest, unless that fills more vital places or hours" (

@@ -5,8 +5,7 @@ import server/scenarios { TestClient, checkpoint, wait }
 import ../share/hours { Span }
 import ../share/terms { Shift, any_hours, shift }
 import ./account { joined }
-import ./club { TestBooth, change_offer, first_offer, hour_by_hour, offer, open_booth }
-import ./letters { news_since }
+import ./club { TestBooth, change_offer, first_offer, hour_by_hour, news_since, offer, open_booth }
 import ./main { play }
 import ./shifts
 
