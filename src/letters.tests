@@ -103,6 +103,35 @@ test "someone whose offer is withdrawn for them is told which, and what they're 
   })
 }
 
+test "a withdrawal during a shift names each job that's lost, and each that's kept" with scenarios {
+  play(() => {
+    (booth, ann) = (open_booth(), joined("Ann"))
+    booth.need(booth.grill, 8, 14, 1)
+    booth.need(booth.till, 8, 14, 1)
+    for (from, switch, to) in [(8, 10, 11), (11, 12, 14)] {
+      terms = any_hours(to - from, from, to)
+      id = ann.send(Server.offers.make(saturday, terms))
+      for worked in [shift(booth.grill, from, switch), shift(booth.till, switch, to)] {
+        booth.organizer.send(Server.shifts.assign(id, Seen.of(terms), worked))
+      }
+    }
+
+    wait(30s)
+    skip_to_saturday(9)
+    move_clock(5m)
+    since = checkpoint()
+    booth.organizer.send(Server.offers.withdraw_for(Seen.of(first_offer(ann))))
+    wait(30s)
+    expect booth.roster_hours() == 4
+    for_organizers = "Ann has withdrawn from Grill from 9 am to 10 am on Saturday, March 6"
+      + " and Till from 10 am to 11 am on Saturday, March 6."
+    for_ann = "An organizer has withdrawn your offer for 8 am to 11 am on Saturday, March 6."
+      + " You're no longer down for Grill from 9 am to 10 am or Till from 10 am to 11 am."
+      + " You're still expected for Grill from 11 am to noon and Till from noon to 2 pm."
+    expect news_since(since) == [("admin", for_organizers), ("Ann", for_ann)]
+  })
+}
+
 type Duty = free | grill | till
 type Clock = Int where 7 <= it <= 14
 type OneOfThree = Int where 0 <= it <= 2

@@ -138,6 +138,24 @@ test "only an organizer can move someone, and never to a job that they ruled out
   })
 }
 
+test "an organizer who is made a member can't use the move or the cut that they were shown" {
+  play(() => {
+    (booth, (olga, olga_id)) = (open_booth(), invited("olga", :organizer))
+    booth.need(booth.grill, 8, 14, 1)
+    booth.put_down(joined("Ann"), shift(booth.grill, 8, 14))
+    booth.need(booth.till, 9, 11, 1)
+    booth.set_minimum(booth.till, 1)
+    olgas = TestBooth { ..booth, organizer: olga }
+    (move, listed) = (copy olgas.day_plan().gaps[0].moves[0], olgas.cuts_for(8, 12))
+    expect move.to == shift(booth.till, 9, 11) and listed.size == 1
+
+    booth.organizer.send(Server.people.set_role(olga_id, :member))
+    expect olga.send(Server.moves.make(Seen.of(move))) fails e and e.kind is :forbidden
+    expect olgas.accept_cuts(8, 12, listed) fails e and e.kind is :forbidden
+    expect booth.roster_lines() == ["Ann Grill 8-14"]
+  })
+}
+
 test "a move leaves a request to stay longer open" {
   play(() => {
     (booth, ann, _) = cashier_drops_out()
@@ -257,5 +275,23 @@ test "someone is suggested once, for the earliest of their longest stretches" {
     expect suggested(booth) == ["Ann 12-14"]
     booth.need(booth.grill, 13, 14, 1)
     expect suggested(booth) == ["Ann 8-9"]
+  })
+}
+
+test "a move never reaches across two offers" {
+  play(() => {
+    (booth, ann) = (open_booth(), joined("Ann"))
+    booth.need(booth.grill, 8, 12, 1)
+    booth.put_down(ann, shift(booth.grill, 8, 10))
+    booth.put_down(ann, shift(booth.grill, 10, 12))
+    booth.need(booth.till, 9, 11, 1)
+    booth.set_minimum(booth.till, 1)
+    for hours in ["Ann 9-10", "Ann 10-11"] {
+      expect suggested(booth) == [hours]
+      booth.organizer.send(Server.moves.make(Seen.of(booth.day_plan().gaps[0].moves[0])))
+    }
+
+    expect booth.roster_lines()
+      == ["Ann Grill 8-9", "Ann Till 9-10", "Ann Till 10-11", "Ann Grill 11-12"]
   })
 }

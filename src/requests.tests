@@ -4,7 +4,7 @@ import server/scenarios { TestClient, becomes_true, checkpoint, wait }
 import ../share/terms { any_hours, shift }
 import ./account { joined }
 import ./club {
-  TestBooth, asking, first_offer, offer, open_booth, questions, saturday, send_answer,
+  TestBooth, asking, first_offer, news_since, offer, open_booth, questions, saturday, send_answer,
   skip_to_saturday, sunday, was_told, withdraw_offer,
 }
 import ./main { play }
@@ -236,13 +236,79 @@ test "nobody is asked for hours that a withdrawn offer of theirs still has" {
   })
 }
 
+// The grill needs one all day, and Ann has joined.
+fn grill_all_day() -> (TestBooth, TestClient) {
+  (booth, ann) = (open_booth(), joined("Ann"))
+  booth.need(booth.grill, 8, 14, 1)
+  (booth, ann)
+}
+
+test "a request is hidden while its hours are covered, and comes back with no email"
+    with test_tabs {
+  play(() => {
+    ((booth, ann), bo) = (grill_all_day(), joined("Bo"))
+    booth.put_down(ann, shift(booth.grill, 8, 12))
+    booth.ask(ann, shift(booth.grill, 12, 14))
+    booth.put_down(bo, shift(booth.grill, 12, 14))
+    expect questions(ann).is_empty()
+
+    wait(30s)
+    since = checkpoint()
+    withdraw_offer(bo)
+    wait(30s)
+    expect questions(ann).map(it => copy it.extra) == [shift(booth.grill, 12, 14)]
+    expect news_since(since).map(it => copy it.0) == ["admin"]
+    expect booth.organizer.open_tab("/plan").texts(css(".waiting p"))
+      == ["Ann was asked to stay until 2 pm"]
+  })
+}
+
+test "a no doesn't stop hours within the offer from being proposed" {
+  play(() => {
+    (booth, ann) = grill_all_day()
+    offer(ann, any_hours(3, 8, 14))
+    booth.assign(ann, shift(booth.grill, 8, 11))
+    booth.ask(ann, shift(booth.grill, 11, 13))
+    send_answer(ann, questions(ann)[0], false)
+    booth.change_hours(10, 14)
+    expect booth.proposed_shifts() == [shift(booth.grill, 11, 13)]
+  })
+}
+
+test "someone who would have a break first isn't suggested, but can be confirmed by hand"
+    with test_tabs {
+  play(() => {
+    (booth, ann) = grill_all_day()
+    offer(ann, any_hours(6, 8, 14))
+    booth.assign(ann, shift(booth.grill, 8, 10))
+    booth.put_down(joined("Bo"), shift(booth.grill, 10, 12))
+    office = booth.organizer.open_tab("/plan")
+    expect office.texts(css(".gap h3")) == ["noon to 2 pm"]
+    expect office.texts(css(".gap li p")) == ["Bo could stay until 2 pm"]
+    booth.assign(ann, shift(booth.grill, 12, 14))
+    expect booth.roster_hours() == 6
+  })
+}
+
+test "a yes makes one shift of the old hours and the new" with test_tabs {
+  play(() => {
+    (booth, ann) = grill_all_day()
+    booth.put_down(ann, shift(booth.grill, 8, 10))
+    booth.ask(ann, shift(booth.grill, 10, 12))
+    send_answer(ann, questions(ann)[0], true)
+    skip_to_saturday(12)
+    office = booth.organizer.open_tab("/plan")
+    office.click("Ann")
+    expect office.texts(css("dialog li > *")) == ["Grill", "8 am to noon", "Didn't come"]
+  })
+}
+
 // ## Someone with two offers
 
 // The grill needs one all day. Ann is confirmed for 8 to 10, and proposed for 12 to 2 from another
 // offer, which she made first.
 fn ann_with_two_offers() -> (TestBooth, TestClient) {
-  (booth, ann) = (open_booth(), joined("Ann"))
-  booth.need(booth.grill, 8, 14, 1)
+  (booth, ann) = grill_all_day()
   offer(ann, any_hours(2, 12, 14))
   booth.put_down(ann, shift(booth.grill, 8, 10))
   (booth, ann)
@@ -266,6 +332,37 @@ test "a gap lists someone with two offers once, and both screens total their who
     ]
     phone.click("Yes, I can")
     expect booth.roster_hours() == 6 and first_offer(ann).terms == any_hours(4, 8, 12)
+  })
+}
+
+test "a gap orders people by their hours under that offer, and not by their whole day"
+    with test_tabs {
+  play(() => {
+    (booth, ann) = grill_all_day()
+    booth.need(booth.till, 8, 10, 1)
+    booth.put_down(joined("Bo"), shift(booth.till, 8, 10))
+    booth.put_down(ann, shift(booth.grill, 9, 10))
+    booth.put_down(ann, shift(booth.grill, 11, 14))
+    office = booth.organizer.open_tab("/plan")
+    expect office.texts(css(".gap h3")) == ["8 am to 9 am", "10 am to 11 am"]
+    expect office.texts(css(".gap:last-child li div > *")) == [
+      "Ann could stay until 11 am",
+      "5 hours in all",
+      "Bo could stay until 11 am",
+      "3 hours in all",
+    ]
+  })
+}
+
+test "hours that someone has yet to answer for aren't suggested, but asking isn't refused" {
+  play(() => {
+    (booth, ann) = ann_with_two_offers()
+    (later, extra) = (copy ann.send(Server.offers.mine())[1], shift(booth.grill, 10, 12))
+    booth.confirm_all()
+    booth.ask(ann, extra)
+    expect booth.day_plan().gaps[0].suggestions.is_empty()
+    booth.organizer.send(asking(later.id, later.terms, extra))
+    expect questions(ann).size == 2
   })
 }
 
