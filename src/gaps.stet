@@ -21,8 +21,8 @@ pub data Gap {
   suggestions: List<Suggestion>,
 }
 
-// `off_limits` has the hours that they've said no to or have yet to answer for, and those of their
-// other offers.
+// Someone who might stay longer under one offer, though never in the hours that are `off_limits`.
+// volunteer_day.stet says which those are.
 pub data Candidate { volunteer_id: Text, offer: Assignment, off_limits: List<Span> = [] }
 
 // Whether it's reasonable to ask them for these hours.

@@ -14,6 +14,7 @@ import ./jobs
 import ./letters
 import ./saved_offer { SavedOffer }
 import ./state { State }
+import ./volunteer_day { VolunteerDay }
 
 pub data OwnOffer {
   key id: Text,
@@ -144,18 +145,16 @@ export mutation withdraw_for(organizer: Staff, edit db: State, edit tx: Tx, seen
   row = access.any_offer(db, organizer, seen.value.id)
   if row.offer.is_withdrawn { return }
   seen.check_unchanged(shown(row))
-  news = withdrawal_news(db, row, access.offers_by(db, organizer, row.volunteer_id), tx.now)
+  news = withdrawal_news(db, volunteer_day.find(db, organizer, row), tx.now)
   withdraw_row(edit db, edit tx, row)
   letters.tell(edit tx, row.volunteer_id, news)
 }
 
-// `theirs` has all of this volunteer's offers, since another may still bring them in that day.
-fn withdrawal_news(db: State, row: OfferRow, theirs: [OfferRow], now: Moment) -> Text {
-  SavedOffer { date, terms, shifts, .. } = row.offer
-  others = theirs.filter(it => it.id != row.id and it.offer.date == date)
+fn withdrawal_news(db: State, their_day: VolunteerDay, now: Moment) -> Text {
+  SavedOffer { date, terms, shifts, .. } = their_day.row.offer
   first_open_hour = fair.first_open_hour(db, date, now)
   lost = shifts_to_come(db, shifts, first_open_hour)
-  kept = shifts_to_come(db, others.flat_map(it => copy it.offer.shifts), first_open_hour)
+  kept = shifts_to_come(db, their_day.other_shifts(), first_open_hour)
 
   var news =
     "An organizer has withdrawn your offer for {wording.span(terms.window)} on {wording.day(date)}."

@@ -13,8 +13,8 @@ import ./gaps { Candidate, Gap }
 import ./jobs
 import ./moves
 import ./planner
-import ./requests
 import ./state { SavedDraft, State }
+import ./volunteer_day { VolunteerDay }
 
 pub data PlannedOffer {
   key id: Text,
@@ -39,33 +39,31 @@ export query for_day(organizer: Staff, db: State, now: Now, chosen: time.Date?) 
 }
 
 fn describe(db: State, organizer: Staff, day: Day) -> DayPlan {
-  (rows, planned) = (access.offers_on(db, organizer, day.date), assignments(db, organizer, day))
+  rows = access.offers_on(db, organizer, day.date)
+  draft = propose(db, day, rows)
   var offers = List<PlannedOffer>(), candidates = List<Candidate>()
   for row in rows {
     if row.offer.is_spent() { continue }
-    theirs = rows.filter(it => it.volunteer_id == row.volunteer_id)
+    their_day = VolunteerDay(row, rows)
     offer = PlannedOffer {
       id: row.id,
       name: account.name_of(db, row.volunteer_id),
       terms: row.offer.terms,
       confirmed: row.offer.shifts.sorted_by(shift => shift.span.from),
-      proposed: proposed_for(row, planned),
-      hours_that_day: theirs.sum(it => total_hours(it.offer.shifts + proposed_for(it, planned))),
-      request: requests.open_request(row, rows, day),
+      proposed: draft.proposed_under(row.id),
+      hours_that_day: their_day.planned_hours(draft),
+      request: their_day.open_request(day),
       is_withdrawn: row.offer.is_withdrawn,
     }
 
-    if offer.request is none and not offer.is_withdrawn {
-      // Otherwise asking someone would only bring up their other offer, for the same hours.
-      var candidate = requests.candidate(row, rows, offer.proposed)
-      candidate.off_limits += theirs.filter_map(it => requests.open_request(it, theirs, day)?.span)
+    if their_day.candidate_for_gaps(day, offer.proposed) is some(candidate) {
       candidates.push(candidate)
     }
 
     offers.push(offer)
   }
 
-  proposed = planned.flat_map(it => copy it.proposed)
+  proposed = offers.flat_map(it => copy it.proposed)
   (missing, vital) = (day.open_places.left_after(proposed), day.vital_places.left_after(proposed))
   working = headcounts.count(access.confirmed_shifts(db, day.date))
   var found = gaps.find(missing, vital, candidates)
@@ -77,24 +75,20 @@ fn describe(db: State, organizer: Staff, day: Day) -> DayPlan {
   DayPlan { day, jobs: jobs.all(db), offers, gaps: found }
 }
 
-fn proposed_for(row: OfferRow, planned: [Assignment]) -> List<Shift> {
-  planned.first_where(it => it.offer_id == row.id)?.proposed else []
-}
-
 // The planner starts from what this saves, so that confirming one proposal doesn't shuffle the
 // rest.
 pub fn save_draft(edit db: State, organizer: Staff, day: Day) {
   claim identical(db, State { ..old db, drafts: db.drafts })
 
-  proposed = Map.of(assignments(db, organizer, day), it => (copy it.offer_id, copy it.proposed))
-  db.drafts.put(day.date, SavedDraft { proposed })
+  db.drafts.put(day.date, propose(db, day, access.offers_on(db, organizer, day.date)))
 }
 
-fn assignments(db: State, organizer: Staff, day: Day) -> List<Assignment> {
-  draft = db.drafts.get(day.date) else SavedDraft {}
-  rows = access.offers_on(db, organizer, day.date)
+// `rows` has the day's offers.
+fn propose(db: State, day: Day, rows: [OfferRow]) -> SavedDraft {
+  earlier = db.drafts.get(day.date) else SavedDraft {}
   standing = rows
     .filter(row => not row.offer.is_withdrawn)
-    .map(row => requests.candidate(row, rows, draft.proposed.get(row.id) else []).offer)
-  planner.propose(day.open_places, day.vital_places, standing)
+    .map(row => VolunteerDay(row, rows).assignment(earlier.proposed_under(row.id)))
+  planned = planner.propose(day.open_places, day.vital_places, standing)
+  SavedDraft { proposed: Map.of(planned, it => (copy it.offer_id, copy it.proposed)) }
 }

@@ -3,8 +3,8 @@ import ../share/terms { Terms, any_hours, shift }
 import ./access { OfferRow }
 import ./club { saturday }
 import ./drawn_days { Small, Stretch, TestJob, Wish, jobs_at, people_at }
-import ./requests
 import ./saved_offer { SavedOffer }
+import ./volunteer_day { VolunteerDay }
 
 fn offered(terms: Terms, confirmed: List<Shift> = [], proposed: List<Shift> = []) -> Assignment {
   Assignment { offer_id: "", terms, confirmed, proposed }
@@ -173,7 +173,7 @@ test "nobody with several offers is proposed two jobs at once" (
   rows = ann.as_rows("ann") + bo.as_rows("bo")
   earlier = [ann.early, ann.late, bo.early, bo.late].map(wish => wish.proposed.as_shift())
   standing = rows.filter(row => not row.offer.is_withdrawn)
-  offers = List.filled_by(4, it => requests.candidate(standing[it], rows, [earlier[it]]).offer)
+  offers = List.filled_by(4, it => VolunteerDay(standing[it], rows).assignment([earlier[it]]))
 
   // The grill is always short, so that every offer is wanted.
   open = places.map(it => it.as_shift()) + [shift("grill", 8, 19), shift("grill", 8, 19)]

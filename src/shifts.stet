@@ -12,6 +12,7 @@ import ./jobs
 import ./letters
 import ./plan
 import ./state { State }
+import ./volunteer_day
 
 // A shift that the app or an organizer proposes, with the terms that it was cut from.
 pub data Proposal { offer_id: Text, terms: Terms, shift: Shift }
@@ -53,8 +54,7 @@ pub fn confirm_one(organizer: Staff, edit db: State, edit tx: Tx, proposal: Prop
 
   row = offer_as_seen(db, organizer, proposal.offer_id, proposal.terms)
   (name, shift) = (account.name_of(db, row.volunteer_id), copy proposal.shift)
-  their_offers = access.offers_by(db, organizer, row.volunteer_id)
-  if their_offers.any(it => it.offer.is_working_during(row.offer.date, shift.span)) {
+  if volunteer_day.find(db, organizer, row).is_working_during(shift.span) {
     fail calls.invalid("{name} already has a shift then.")
   }
 

@@ -38,6 +38,10 @@ pub data SavedDay { open: Span, needs: Headcounts }
 // What the planner was proposing when an organizer last confirmed or moved someone, by offer id.
 pub data SavedDraft { proposed: Map<Text, List<Shift>> = Map() }
 
+pub fn SavedDraft.proposed_under(self, offer_id: Str) -> List<Shift> {
+  @proposed.get(offer_id) else []
+}
+
 pub data OfferIndexes { volunteer: store.Index<Text>, date: store.Index<time.Date> }
 
 pub OfferIndexes is store.Indexes<Text, Private<SavedOffer>> {
