@@ -4,9 +4,9 @@ import ../share/hours { Span }
 import ../share/terms { Shift, total_hours }
 import ./assignment { Assignment }
 import ./moves { Move }
+import ./shortlist
 
 const most_extra_hours = 2
-const most_suggestions = 3
 
 pub data Suggestion { volunteer_id: Text, offer_id: Text, extra: Shift }
 
@@ -92,32 +92,38 @@ pub fn find(missing: Headcounts, vital: Headcounts, candidates: [Candidate]) -> 
   gaps.sorted_by(gap => (gap.vital == 0, gap.span.from))
 }
 
-// Suggests each person once. Whoever could cover the most comes first, and then whoever is working
-// the least under that offer.
+// The most that the candidate at `position` could add to a gap.
+data Option { suggestion: Suggestion, position: Int, offer_starts: Int, hours_planned: Int }
+
+// Suggests each person once, for the most hours, then the earliest, and then under the offer that's
+// earlier in the day. Whoever could cover the most comes first, and then whoever is working the
+// least under that offer.
 fn suggest(job_id: Str, gap: Span, candidates: [Candidate]) -> List<Suggestion> {
   claim every it in result { it.suits(job_id, gap, candidates) }
   claim result.all_distinct(it => it.volunteer_id)
 
-  var found = List<Suggestion>(), best_ranks = Map<Text, (Int, Int, Int)>()  // by volunteer
-  for candidate in candidates.sorted_by(it => total_hours(it.offer.shifts())) {
+  var options = List<Option>()
+  for position, candidate in candidates {
     Candidate { volunteer_id, offer, .. } = candidate
     extra = longest_extra(job_id, gap, candidate) else continue
-
-    // Of one person's offers, the most hours win, then the earliest, and then the earlier offer.
-    rank = (-extra.span.length(), Int(extra.span.from), Int(offer.terms.window.from))
-    if best_ranks.get(volunteer_id) is some(best) {
-      if best <= rank { continue }
-      found.retain(it => it.volunteer_id != volunteer_id)
-    }
-
-    best_ranks[volunteer_id] = rank
-    found.push(Suggestion { volunteer_id, offer_id: offer.offer_id, extra })
+    options.push(Option {
+      suggestion: Suggestion { volunteer_id, offer_id: offer.offer_id, extra },
+      position,
+      offer_starts: offer.terms.window.from,
+      hours_planned: total_hours(offer.shifts()),
+    })
   }
 
-  found.sort_by(it => -it.extra.span.length())
-  if found.size > most_suggestions { found.truncate(most_suggestions) }
-  found
+  listed = shortlist.pick(
+    options,
+    it => copy it.suggestion.volunteer_id,
+    it => (-it.hours_added(), it.suggestion.extra.span.from, it.offer_starts, it.hours_planned),
+    it => (-it.hours_added(), it.hours_planned, it.position),
+  )
+  listed.map(it => copy it.suggestion)
 }
+
+fn Option.hours_added(self) -> Int { @suggestion.extra.span.length() }
 
 fn longest_extra(job_id: Str, gap: Span, candidate: Candidate) -> Shift? {
   claim if result is some(extra) {

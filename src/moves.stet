@@ -15,15 +15,17 @@ import ./letters
 import ./plan
 import ./saved_offer { Slot }
 import ./shifts
+import ./shortlist
 import ./state { State }
 
 // `to` has the new job and the hours, and `terms` has the offer as the organizer saw it.
 pub data Move { offer_id: Text, terms: Terms, from_job_id: Text, to: Shift }
 
-const most_moves = 3
+data Option { move: Move, volunteer_id: Text }
 
-// Returns each person's longest move within the gap, the longest first and then by name. `rows` has
-// the day's offers, and `working` counts their shifts.
+// Suggests each person once, for their longest move within the gap, and then the earliest. The
+// longest comes first, and then they go by name. `rows` has the day's offers, and `working` counts
+// their shifts.
 pub fn suggest(
   db: State,
   day: Day,
@@ -31,22 +33,19 @@ pub fn suggest(
   working: Headcounts,
   gap: Shift,
 ) -> List<Move> {
-  var longest = Map<Text, Move>()  // by volunteer
-  for row in rows {
-    for move in possible_moves(day, row, working, gap) {
-      if longest.get(row.volunteer_id) is some(other) and other.rank() <= move.rank() { continue }
-      longest[row.volunteer_id] = move
-    }
-  }
+  options = rows.flat_map(row => {
+    possible_moves(day, row, working, gap)
+      .map(move => Option { move, volunteer_id: row.volunteer_id })
+  })
 
-  var found = longest.map(
-    (volunteer_id, move) => (text_order.sort_key(account.name_of(db, volunteer_id)), copy move)
+  listed = shortlist.pick(
+    options,
+    it => copy it.volunteer_id,
+    it => (-it.move.to.span.length(), it.move.to.span.from),
+    it => (-it.move.to.span.length(), text_order.sort_key(account.name_of(db, it.volunteer_id))),
   )
-  found.sort_by(((name, move)) => (-move.to.span.length(), copy name))
-  found[..min(found.size, most_moves)].map(((_, move)) => copy move)
+  listed.map(it => copy it.move)
 }
-
-fn Move.rank(self) -> (Int, Int) { (-@to.span.length(), @to.span.from) }
 
 fn possible_moves(day: Day, row: OfferRow, working: Headcounts, gap: Shift) -> List<Move> {
   terms = row.offer.terms
