@@ -17,7 +17,7 @@ pub data Gap {
   span: Span,
   people: Int,
   vital: Int,
-  moves: List<Move> = [],
+  moves: List<Move>,
   suggestions: List<Suggestion>,
 }
 
@@ -60,8 +60,13 @@ spec fn Suggestion.suits(self, job_id: Str, gap: Span, candidates: [Candidate]) 
 }
 
 // `vital` has the `missing` places that a job can't run without. Gaps that have some come first,
-// and then the earliest.
-pub fn find(missing: Headcounts, vital: Headcounts, candidates: [Candidate]) -> List<Gap> {
+// and then the earliest. Only those are worth moving someone for, so only they get `moves_into`.
+pub fn find(
+  missing: Headcounts,
+  vital: Headcounts,
+  candidates: [Candidate],
+  moves_into: fn(Shift) -> List<Move>,
+) -> List<Gap> {
   claim every gap in result {
     every it in gap.suggestions { it.suits(gap.job_id, gap.span, candidates) }
   }
@@ -81,6 +86,7 @@ pub fn find(missing: Headcounts, vital: Headcounts, candidates: [Candidate]) -> 
           span,
           people: hourly[from],
           vital: below,
+          moves: if below > 0 { moves_into(Shift { job_id, span }) } else { [] },
           suggestions: suggest(job_id, span, candidates),
         })
       }

@@ -10,22 +10,26 @@ fn at_till(name: Str, from: Int, to: Int, ruled_out: List<Text> = []) -> Candida
   }
 }
 
+// Moves need saved offers, so moves.tests and saturday.tests try those.
+fn gaps_in(missing: [Shift], vital: [Shift] = [], candidates: [Candidate] = []) -> List<Gap> {
+  find(headcounts.count(missing), headcounts.count(vital), candidates, _ => [])
+}
+
 fn suggested(gap: Shift, candidates: [Candidate]) -> List<Text> {
-  find(headcounts.count([gap]), Headcounts {}, candidates)[0].suggestions
+  gaps_in([gap], candidates: candidates)[0].suggestions
     .map(it => "{it.offer_id} {it.extra.span.from}-{it.extra.span.to}")
 }
 
 test "a gap ends where the number of people missing changes" {
-  missing = headcounts.count([shift("grill", 20, 24), shift("grill", 21, 22), shift("till", 0, 2)])
-  expect find(missing, Headcounts {}, [])
-      .map(gap => "{gap.job_id} {gap.span.from}-{gap.span.to}: {gap.people}")
+  missing = [shift("grill", 20, 24), shift("grill", 21, 22), shift("till", 0, 2)]
+  expect gaps_in(missing).map(gap => "{gap.job_id} {gap.span.from}-{gap.span.to}: {gap.people}")
     == ["till 0-2: 1", "grill 20-21: 1", "grill 21-22: 2", "grill 22-24: 1"]
 }
 
 test "a gap also ends where the number below the minimum changes, and those below come first" {
-  missing = headcounts.count([shift("grill", 8, 14), shift("grill", 8, 14), shift("till", 9, 12)])
-  vital = headcounts.count([shift("grill", 11, 13), shift("grill", 12, 13), shift("till", 10, 12)])
-  expect find(missing, vital, [])
+  missing = [shift("grill", 8, 14), shift("grill", 8, 14), shift("till", 9, 12)]
+  vital = [shift("grill", 11, 13), shift("grill", 12, 13), shift("till", 10, 12)]
+  expect gaps_in(missing, vital: vital)
       .map(gap => "{gap.job_id} {gap.span.from}-{gap.span.to}: {gap.vital}")
     == [
       "till 10-12: 1", "grill 11-12: 1", "grill 12-13: 2", "grill 8-11: 0", "till 9-10: 0",
@@ -150,7 +154,7 @@ test "the gaps are exactly the missing places, in order, and each is as long as 
     if has_minimums and is_vital { vital.push(place) }
   }
 
-  found = find(headcounts.count(missing), headcounts.count(vital), [])
+  found = gaps_in(missing, vital: vital)
   order = found.map(gap => gap.span.from + if gap.vital > 0 { 0 } else { 100 })
   expect order == order.sorted()
   for job_id in ["grill", "till", "sink"] {
@@ -170,7 +174,7 @@ test "each gap has the best three suggestions that the rules allow" (
   helpers: [Helper; 6],
 ) {
   candidates = List.filled_by(6, it => helpers[it].as_candidate("{it}"))
-  for gap in find(headcounts.count(stretches.map(it => it.as_shift())), Headcounts {}, candidates) {
+  for gap in gaps_in(stretches.map(it => it.as_shift()), candidates: candidates) {
     expect gap.suggestions == best_suggestions(gap, candidates)
   }
 }

@@ -2,7 +2,7 @@ import test_tabs { css }
 import server/scenarios { anonymous, becomes_true, kill, start }
 import ../share/terms { any_hours, shift }
 import ./account { joined, signed_in }
-import ./club { TestBooth, change_offer, first_offer, offer, open_booth, saturday, withdraw_offer }
+import ./club { TestBooth, change_offer, offer, open_booth, withdraw_offer }
 import ./main { play }
 import ./fair
 

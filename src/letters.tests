@@ -1,5 +1,5 @@
 import calls { Seen }
-import server/scenarios { Checkpoint, PeerResponse, checkpoint, day, move_clock, set_peer, wait }
+import server/scenarios { PeerResponse, checkpoint, day, move_clock, set_peer, wait }
 import ../share/hours { Span }
 import ../share/terms { any_hours, shift }
 import ./account { joined }

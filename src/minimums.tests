@@ -1,6 +1,6 @@
 // Scenes in which a job can't run with fewer than its minimum.
 import test_tabs { css }
-import server/scenarios { TestClient, becomes_true, kill, start }
+import server/scenarios { becomes_true, kill, start }
 import ../share/terms { Shift, any_hours, shift }
 import ./account { joined }
 import ./club {

@@ -3,13 +3,12 @@ import time
 import server/backend { Now, Staff }
 import ../share/booth { Job }
 import ../share/headcounts
-import ../share/terms { Shift, Terms, total_hours }
+import ../share/terms { Shift, Terms }
 import ./access { OfferRow }
 import ./account
-import ./assignment { Assignment }
 import ./days { Day }
 import ./fair
-import ./gaps { Candidate, Gap }
+import ./gaps { Gap }
 import ./jobs
 import ./moves
 import ./planner
@@ -35,44 +34,55 @@ export query for_day(organizer: Staff, db: State, now: Now, chosen: time.Date?) 
   dates = db.days.all().keys()
   next = dates.first_where(it => fair.first_open_hour(db, it, now) < 24)
   date = chosen else next else try dates.last()
-  describe(db, organizer, days.describe(db, date, now))
+  plan_day(db, organizer, days.describe(db, date, now))
 }
 
-fn describe(db: State, organizer: Staff, day: Day) -> DayPlan {
-  rows = access.offers_on(db, organizer, day.date)
-  draft = propose(db, day, rows)
-  var offers = List<PlannedOffer>(), candidates = List<Candidate>()
-  for row in rows {
-    if row.offer.is_spent() { continue }
-    their_day = VolunteerDay(row, rows)
-    offer = PlannedOffer {
-      id: row.id,
-      name: account.name_of(db, row.volunteer_id),
-      terms: row.offer.terms,
-      confirmed: row.offer.shifts.sorted_by(shift => shift.span.from),
-      proposed: draft.proposed_under(row.id),
-      hours_that_day: their_day.planned_hours(draft),
-      request: their_day.open_request(day),
-      is_withdrawn: row.offer.is_withdrawn,
-    }
-
-    if their_day.candidate_for_gaps(day, offer.proposed) is some(candidate) {
-      candidates.push(candidate)
-    }
-
-    offers.push(offer)
+fn plan_day(db: State, organizer: Staff, day: Day) -> DayPlan {
+  their_days = volunteer_day.all_on(db, organizer, day.date)
+  draft = propose(db, day, their_days)
+  DayPlan {
+    day,
+    jobs: jobs.all(db),
+    offers: their_days.map(it => planned_offer(db, day, it, draft)),
+    gaps: gaps_left(db, day, their_days, draft),
   }
+}
 
-  proposed = offers.flat_map(it => copy it.proposed)
-  (missing, vital) = (day.open_places.left_after(proposed), day.vital_places.left_after(proposed))
-  working = headcounts.count(access.confirmed_shifts(db, day.date))
-  var found = gaps.find(missing, vital, candidates)
-  for edit gap in found {
-    if gap.vital == 0 { continue }
-    gap.moves = moves.suggest(db, day, rows, working, Shift { job_id: gap.job_id, span: gap.span })
+fn propose(db: State, day: Day, their_days: [VolunteerDay]) -> SavedDraft {
+  earlier = db.drafts.get(day.date) else SavedDraft {}
+  standing = their_days.filter_map(it => {
+    if it.row.offer.is_withdrawn { none } else { it.assignment(earlier.proposed_under(it.row.id)) }
+  })
+
+  planned = planner.propose(day.open_places, day.vital_places, standing)
+  SavedDraft { proposed: Map.of(planned, it => (copy it.offer_id, copy it.proposed)) }
+}
+
+fn planned_offer(db: State, day: Day, their_day: VolunteerDay, draft: SavedDraft) -> PlannedOffer {
+  OfferRow { id, volunteer_id, offer } = their_day.row
+  PlannedOffer {
+    id,
+    name: account.name_of(db, volunteer_id),
+    terms: offer.terms,
+    confirmed: offer.shifts.sorted_by(shift => shift.span.from),
+    proposed: draft.proposed_under(id),
+    hours_that_day: their_day.planned_hours(draft),
+    request: their_day.open_request(day),
+    is_withdrawn: offer.is_withdrawn,
   }
+}
 
-  DayPlan { day, jobs: jobs.all(db), offers, gaps: found }
+// What would still be missing if every proposal were confirmed, and who could help with it.
+fn gaps_left(db: State, day: Day, their_days: [VolunteerDay], draft: SavedDraft) -> List<Gap> {
+  proposed = their_days.flat_map(it => draft.proposed_under(it.row.id))
+  rows = their_days.map(it => copy it.row)
+  working = headcounts.count(rows.flat_map(row => copy row.offer.shifts))
+  gaps.find(
+    day.open_places.left_after(proposed),
+    day.vital_places.left_after(proposed),
+    their_days.filter_map(it => it.candidate_for_gaps(day, draft.proposed_under(it.row.id))),
+    gap => moves.suggest(db, day, rows, working, gap),
+  )
 }
 
 // The planner starts from what this saves, so that confirming one proposal doesn't shuffle the
@@ -80,15 +90,5 @@ fn describe(db: State, organizer: Staff, day: Day) -> DayPlan {
 pub fn save_draft(edit db: State, organizer: Staff, day: Day) {
   claim identical(db, State { ..old db, drafts: db.drafts })
 
-  db.drafts.put(day.date, propose(db, day, access.offers_on(db, organizer, day.date)))
-}
-
-// `rows` has the day's offers.
-fn propose(db: State, day: Day, rows: [OfferRow]) -> SavedDraft {
-  earlier = db.drafts.get(day.date) else SavedDraft {}
-  standing = rows
-    .filter(row => not row.offer.is_withdrawn)
-    .map(row => VolunteerDay(row, rows).assignment(earlier.proposed_under(row.id)))
-  planned = planner.propose(day.open_places, day.vital_places, standing)
-  SavedDraft { proposed: Map.of(planned, it => (copy it.offer_id, copy it.proposed)) }
+  db.drafts.put(day.date, propose(db, day, volunteer_day.all_on(db, organizer, day.date)))
 }

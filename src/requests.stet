@@ -4,9 +4,7 @@ import server/backend { Now, Staff, Tx, User }
 import ../share/terms { Shift, Terms, any_has, hours_covered, total_hours, with_shift }
 import ./access
 import ./account
-import ./assignment { Assignment }
 import ./days
-import ./gaps { Candidate }
 import ./jobs
 import ./letters
 import ./plan

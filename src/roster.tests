@@ -1,7 +1,6 @@
-import calls { Seen }
 import test_tabs { BrowserTab, css }
-import server/scenarios { TestClient, becomes_true, wait }
-import ../share/terms { Shift, any_hours, shift }
+import server/scenarios { becomes_true, wait }
+import ../share/terms { any_hours, shift }
 import ./account { joined }
 import ./club { TestBooth, offer, open_booth, saturday }
 import ./days

@@ -2,7 +2,7 @@
 // removes and renames jobs in a drawn order, beside a plain list of the names that each person said
 // never to.
 import server/scenarios { TestClient, kill, start }
-import ../share/terms { Shift, any_hours, shift }
+import ../share/terms { any_hours, shift }
 import ./account { joined }
 import ./club { TestBooth, change_offer, first_offer, offer, open_booth, withdraw_offer }
 import ./main { play }

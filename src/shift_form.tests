@@ -3,7 +3,7 @@ import calls { CallError }
 import test_tabs { BrowserTab, css }
 import server/scenarios { TestClient, checkpoint, wait }
 import ../share/hours { Span }
-import ../share/terms { Shift, any_hours, shift }
+import ../share/terms { any_hours, shift }
 import ./account { joined }
 import ./club { TestBooth, change_offer, first_offer, hour_by_hour, news_since, offer, open_booth }
 import ./main { play }

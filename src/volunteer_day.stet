@@ -4,6 +4,7 @@
 // - Another offer's hours are only kept for it while it stands.
 // - A no counts under every offer, until the one that it was said under is withdrawn.
 // - An open request only keeps its hours from being suggested. They can still be asked for.
+import time
 import server/backend { Staff }
 import ../share/hours { Span }
 import ../share/terms { Shift, total_hours }
@@ -42,6 +43,12 @@ pub fn VolunteerDay.new(row: OfferRow, rows: [OfferRow]) -> VolunteerDay {
 
 pub fn find(db: State, organizer: Staff, row: OfferRow) -> VolunteerDay {
   VolunteerDay(row, access.offers_by(db, organizer, row.volunteer_id))
+}
+
+// Returns one for each of the day's offers that isn't spent, the oldest first.
+pub fn all_on(db: State, organizer: Staff, date: time.Date) -> List<VolunteerDay> {
+  rows = access.offers_on(db, organizer, date)
+  rows.filter(row => not row.offer.is_spent()).map(row => VolunteerDay(row, rows))
 }
 
 // Whether `others` has just the rest of the volunteer's saved offers for that day.

@@ -2,6 +2,7 @@
 import markup
 import ../../share/booth { Job }
 import ../../share/headcounts { Headcounts }
+import ../../share/terms { Shift }
 import ../../share/wording
 import ../../src/plan { DayPlan }
 import ./parts { Alarm, JobBadge }
@@ -15,14 +16,21 @@ pub data Coverage {
   vital: Headcounts,  // The missing places that a job can't run without.
 }
 
+// What's missing is read from the gaps, so the chart and the gaps' cards always agree.
 pub fn Coverage.new(day_plan: DayPlan) -> Coverage {
-  proposed = day_plan.offers.flat_map(offer => copy offer.proposed)
+  var missing = Headcounts {}, vital = Headcounts {}
+  for gap in day_plan.gaps {
+    stretch = Shift { job_id: gap.job_id, span: gap.span }
+    missing.set(stretch, gap.people)
+    vital.set(stretch, gap.vital)
+  }
+
   Coverage {
     needs: day_plan.day.needs,
     confirmed: headcounts.count(day_plan.offers.flat_map(offer => copy offer.confirmed)),
-    proposed: headcounts.count(proposed),
-    missing: day_plan.day.open_places.left_after(proposed),
-    vital: day_plan.day.vital_places.left_after(proposed),
+    proposed: headcounts.count(day_plan.offers.flat_map(offer => copy offer.proposed)),
+    missing,
+    vital,
   }
 }
 
