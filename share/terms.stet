@@ -86,6 +86,11 @@ pub spec fn Shift.fills(self, job_id: Str, hour: Int) -> Bool {
   @job_id == job_id and @span.has(hour)
 }
 
+// Returns what's left of the shifts from this hour on.
+pub fn still_to_come(shifts: [Shift], hour: Int) -> List<Shift> {
+  shifts.filter_map(shift => shift.left_at(hour))
+}
+
 pub fn total_hours(shifts: [Shift]) -> Int { shifts.sum(shift => shift.span.length()) }
 
 // How many of the day's hours are in any of the shifts.

@@ -11,6 +11,7 @@ import ./account
 import ./fair
 import ./jobs
 import ./letters
+import ./news
 import ./saved_offer { Slot }
 import ./state { State }
 
@@ -120,15 +121,9 @@ fn trim_row(edit db: State, row: OfferRow, open: Span) {
 }
 
 // Each person gets one letter, however many stretches or offers they lose hours from.
-pub fn tell_volunteers(edit tx: Tx, date: time.Date, open: Span, made: [Cut]) {
-  var stretches = Map<Text, List<Text>>()  // by volunteer
-  for cut in made {
-    stretches.get_or_insert(cut.volunteer_id, [])
-      .push("{cut.job_name} from {wording.span(cut.lost.span)}")
-  }
-
-  news = "The booth's hours on {wording.day(date)} are now {wording.span(open)}."
-  for volunteer_id, lost in stretches {
-    letters.tell(edit tx, volunteer_id, "{news} You're no longer down for {lost.join(" or ")}.")
+pub fn tell_volunteers(db: State, edit tx: Tx, date: time.Date, open: Span, made: [Cut]) {
+  for volunteer_id, theirs in made.group_by(cut => copy cut.volunteer_id) {
+    lost = theirs.map(cut => copy cut.lost)
+    letters.tell(edit tx, volunteer_id, news.day_cut(db, date, open, lost))
   }
 }

@@ -11,6 +11,7 @@ import ./cuts { Cut }
 import ./fair
 import ./jobs
 import ./letters
+import ./news
 import ./saved_offer { Slot }
 import ./state { SavedDay, State }
 
@@ -168,7 +169,7 @@ export mutation change_hours(
 
   cuts.trim_shifts(organizer, edit db, date, open)
   db.days.put(date, SavedDay { open, needs: day.needs.between(open.from, open.to) })
-  cuts.tell_volunteers(edit tx, date, open, seen.value)
+  cuts.tell_volunteers(db, edit tx, date, open, seen.value)
   open
 }
 
@@ -210,11 +211,7 @@ export mutation remove(organizer: Staff, edit db: State, edit tx: Tx, seen: Seen
   }
 
   for volunteer_id in expecting_to_come {
-    letters.tell(
-      edit tx,
-      volunteer_id,
-      "The booth won't open on {wording.day(day.date)} after all.",
-    )
+    letters.tell(edit tx, volunteer_id, news.day_removed(day.date))
   }
 
   db.drafts.remove(day.date)

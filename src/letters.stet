@@ -1,17 +1,14 @@
 // Tells people by email about changes that they'd want to hear of. A letter is queued in the change
-// that it's about, so it's sent only if that change is saved.
+// that it's about, so it's sent only if that change is saved. news.stet has the words.
 import error
 import json { Json }
 import smtp
-import time
 import server/backend { Tx }
 import server/jobs
 import server/mail
-import ../share/terms { Shift }
-import ../share/wording
 import ./mail_settings { Mailer }
 import ./roles { Role }
-import ./state { database, State }
+import ./state { database }
 
 // `own_news` has the parts of `text` that are about nobody else.
 data Letter { user_id: Text, text: Text, own_news: List<Text> = [] }
@@ -61,15 +58,6 @@ fn take_waiting(edit tx: Tx, user_id: Str) -> List<Letter> {
   }
 
   taken
-}
-
-pub fn describe(db: State, date: time.Date, shift: Shift) -> Text {
-  "{job_and_hours(db, shift)} on {wording.day(date)}"
-}
-
-pub fn job_and_hours(db: State, shift: Shift) -> Text {
-  job = db.jobs.get(shift.job_id) else panic("a job isn't removed while it has shifts")
-  "{job.name} from {wording.span(shift.span)}"
 }
 
 // Sends the letters until the server stops. account_mail.stet logs what's wrong with the settings.

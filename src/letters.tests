@@ -2,6 +2,7 @@ import calls { Seen }
 import server/scenarios { PeerResponse, checkpoint, day, move_clock, set_peer, wait }
 import ../share/hours { Span }
 import ../share/terms { any_hours, shift }
+import ../share/wording
 import ./account { joined }
 import ./club {
   first_offer, news_since, offer, open_booth, saturday, skip_to_saturday, sunday, was_told,

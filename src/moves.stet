@@ -12,6 +12,7 @@ import ./days { Day }
 import ./fair
 import ./jobs
 import ./letters
+import ./news
 import ./plan
 import ./saved_offer { Slot }
 import ./shifts
@@ -101,12 +102,7 @@ export mutation make(organizer: Staff, edit db: State, edit tx: Tx, seen: Seen<M
   prove if db.is_valid() { db.keeps_apart(row.id, row.volunteer_id, moved) }
   row.save(edit db, moved)
   proof state.crews_lose_only(offer_id, old db, db)
-  what = letters.describe(db, day.date, to)
-  letters.tell(
-    edit tx,
-    row.volunteer_id,
-    "You've been moved from {old_job.name} to {what}. Your hours are the same.",
-  )
+  letters.tell(edit tx, row.volunteer_id, news.moved(db, day.date, old_job.name, to))
 }
 
 // Only confirmed people count here, since a proposal may never be confirmed.

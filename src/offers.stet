@@ -4,7 +4,7 @@ import time
 import server/backend { Now, Staff, Tx, User }
 import server/private_rows { Private }
 import ../share/hours { Span }
-import ../share/terms { Shift, Terms }
+import ../share/terms { Shift, Terms, still_to_come }
 import ../share/wording
 import ./access { OfferRow }
 import ./account
@@ -12,9 +12,10 @@ import ./days
 import ./fair
 import ./jobs
 import ./letters
+import ./news
 import ./saved_offer { SavedOffer }
 import ./state { State }
-import ./volunteer_day { VolunteerDay }
+import ./volunteer_day
 
 pub data OwnOffer {
   key id: Text,
@@ -137,7 +138,7 @@ export mutation withdraw(user: User, edit db: State, edit tx: Tx, seen: Seen<Own
   row = access.own_offer(db, user, seen.value.id)
   if row.offer.is_withdrawn { return }
   seen.check_unchanged(shown(row))
-  withdraw_row(edit db, edit tx, row)
+  _ = withdraw_row(edit db, edit tx, row)
 }
 
 // For someone who has told an organizer that they can't come.
@@ -145,29 +146,10 @@ export mutation withdraw_for(organizer: Staff, edit db: State, edit tx: Tx, seen
   row = access.any_offer(db, organizer, seen.value.id)
   if row.offer.is_withdrawn { return }
   seen.check_unchanged(shown(row))
-  news = withdrawal_news(db, volunteer_day.find(db, organizer, row), tx.now)
-  withdraw_row(edit db, edit tx, row)
-  letters.tell(edit tx, row.volunteer_id, news)
-}
-
-fn withdrawal_news(db: State, their_day: VolunteerDay, now: Moment) -> Text {
-  SavedOffer { date, terms, shifts, .. } = their_day.row.offer
-  first_open_hour = fair.first_open_hour(db, date, now)
-  lost = shifts_to_come(db, shifts, first_open_hour)
-  kept = shifts_to_come(db, their_day.other_shifts(), first_open_hour)
-
-  var news =
-    "An organizer has withdrawn your offer for {wording.span(terms.window)} on {wording.day(date)}."
-  if not lost.is_empty() { news += " You're no longer down for {lost.join(" or ")}." }
-  if not kept.is_empty() { news += " You're still expected for {kept.join(" and ")}." }
-  news
-}
-
-fn shifts_to_come(db: State, shifts: [Shift], first_open_hour: Int) -> List<Text> {
-  shifts
-    .filter_map(shift => shift.left_at(first_open_hour))
-    .sorted_by(shift => shift.span.from)
-    .map(shift => letters.job_and_hours(db, shift))
+  other_shifts = volunteer_day.find(db, organizer, row).other_shifts()
+  kept = still_to_come(other_shifts, fair.first_open_hour(db, row.offer.date, tx.now))
+  lost = withdraw_row(edit db, edit tx, row)
+  letters.tell(edit tx, row.volunteer_id, news.offer_withdrawn(db, row.offer, lost, kept))
 }
 
 // For someone who has left the club. Even an offer that's over has to go, since they could still be
@@ -181,11 +163,12 @@ pub fn withdraw_all(organizer: Staff, edit db: State, edit tx: Tx, volunteer_id:
     invariant every later in done..rows.size { rows[later].is_in(db) }
     invariant every earlier in 0..done { db.offer(rows[earlier].id)?.is_withdrawn == true }
 
-    if not row.offer.is_withdrawn { withdraw_row(edit db, edit tx, row) }
+    if not row.offer.is_withdrawn { _ = withdraw_row(edit db, edit tx, row) }
   }
 }
 
-fn withdraw_row(edit db: State, edit tx: Tx, row: OfferRow) {
+// Returns the confirmed hours that are given up, and tells the organizers of them.
+fn withdraw_row(edit db: State, edit tx: Tx, row: OfferRow) -> List<Shift> {
   claim db.offers.differs_only_at(old db.offers, row.id)
     and db.volunteer(row.id) == row.volunteer_id
   claim db.offer(row.id) is some(now) and now.is_withdrawn and now.is_planned_from(row.offer)
@@ -195,13 +178,13 @@ fn withdraw_row(edit db: State, edit tx: Tx, row: OfferRow) {
 
   first_open_hour = fair.first_open_hour(db, row.offer.date, tx.now)
   row.save(edit db, row.offer.withdrawn(first_open_hour))
-  given_up = row.offer.shifts
-    .filter_map(shift => shift.left_at(first_open_hour))
-    .map(shift => letters.describe(db, row.offer.date, shift))
-  if not given_up.is_empty() {
+  lost = still_to_come(row.offer.shifts, first_open_hour)
+  if not lost.is_empty() {
     name = account.name_of(db, row.volunteer_id)
-    letters.tell_organizers(edit tx, "{name} has withdrawn from {given_up.join(" and ")}.")
+    letters.tell_organizers(edit tx, news.volunteer_withdrew(db, name, row.offer.date, lost))
   }
+
+  lost
 }
 
 // Drops the hours that the window has no room for, and any id that stands for no job.

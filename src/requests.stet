@@ -7,6 +7,7 @@ import ./account
 import ./days
 import ./jobs
 import ./letters
+import ./news
 import ./plan
 import ./saved_offer { SavedOffer }
 import ./shifts { Proposal }
@@ -73,12 +74,7 @@ export mutation ask(organizer: Staff, edit db: State, edit tx: Tx, seen: Seen<As
   }
 
   row.save(edit db, SavedOffer { ..row.offer, request: extra })
-  what = letters.describe(db, date, extra)
-  letters.tell(
-    edit tx,
-    row.volunteer_id,
-    "Could you help with {what}? Please sign in to say yes or no.",
-  )
+  letters.tell(edit tx, row.volunteer_id, news.asked_to_help(db, date, extra))
 }
 
 export mutation take_back(organizer: Staff, edit db: State, offer_id: Text, extra: Shift) {

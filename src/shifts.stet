@@ -10,6 +10,7 @@ import ./days { Day }
 import ./fair
 import ./jobs
 import ./letters
+import ./news
 import ./plan
 import ./state { State }
 import ./volunteer_day
@@ -67,8 +68,7 @@ pub fn confirm_one(organizer: Staff, edit db: State, edit tx: Tx, proposal: Prop
   prove if db.is_valid() { db.is_set_up_for(confirmed) }
   prove if db.is_valid() { db.keeps_apart(row.id, row.volunteer_id, confirmed) }
   row.save(edit db, confirmed)
-  what = letters.describe(db, row.offer.date, shift)
-  letters.tell(edit tx, row.volunteer_id, "You're confirmed for {what}. Thank you!")
+  letters.tell(edit tx, row.volunteer_id, news.confirmed(db, row.offer.date, shift))
 }
 
 // Returns an offer, unless it has been withdrawn or changed since the organizer's screen showed it.
@@ -117,7 +117,7 @@ export mutation cancel(
   canceled = shift.left_at(fair.first_open_hour(db, row.offer.date, tx.now))
     else fail calls.invalid("That shift is over, so it can't be canceled.")
   row.save(edit db, row.offer.cut_short(shift, canceled.span.from))
-  tell_dropped(db, edit tx, row, canceled)
+  letters.tell(edit tx, row.volunteer_id, news.shift_dropped(db, row.offer.date, canceled))
 }
 
 // For someone who didn't come. The shift leaves the roster, and no longer counts toward the offer.
@@ -136,7 +136,7 @@ export mutation remove_missed(
   }
 
   row.save(edit db, row.offer.cut_short(shift, shift.span.from))
-  tell_dropped(db, edit tx, row, shift)
+  letters.tell(edit tx, row.volunteer_id, news.shift_dropped(db, row.offer.date, shift))
 }
 
 fn offer_with_shift(db: State, organizer: Staff, offer_id: Str, shift: Shift) -> OfferRow {
@@ -146,9 +146,4 @@ fn offer_with_shift(db: State, organizer: Staff, offer_id: Str, shift: Shift) ->
   }
 
   row
-}
-
-fn tell_dropped(db: State, edit tx: Tx, row: OfferRow, dropped: Shift) {
-  what = letters.describe(db, row.offer.date, dropped)
-  letters.tell(edit tx, row.volunteer_id, "You're no longer down for {what}.")
 }
