@@ -18,6 +18,7 @@ import ./requests { Question }
 import ./shifts { Proposal }
 import ./plan
 import ./days
+import ./fair
 
 // This fails if a user can see or change what's another's, or use what's only for staff. It finds
 // each export by itself. What the app is meant to share is listed here.
@@ -53,6 +54,8 @@ test "only an organizer can tell what a member's email address is" with scenario
     withdraw_offer(bo)
     offer(bo, any_hours(2, 12, 14))
     plan_for(booth, bo)
+    details = admin.send(Server.fair.details())
+    _ = admin.send(Server.fair.describe(Edit.of(details, details)))
   })
 }
 

@@ -31,7 +31,7 @@ pub fn open_booth() -> TestBooth {
     time_zone: "America/Chicago",
   }
 
-  _ = organizer.send(Server.fair.describe(Edit.of(none, some(details))))
+  _ = organizer.send(Server.fair.save_details(Edit.of(none, some(details))))
   grill = organizer.send(Server.jobs.add(JobDetails { name: "Grill", duties: "Flip pancakes" }))
   till = organizer.send(Server.jobs.add(JobDetails { name: "Till", duties: "" }))
   organizer.send(Server.days.add(saturday, Span { from: 8, to: 14 }, none))
@@ -55,7 +55,9 @@ pub fn two_for_three_places() -> (TestBooth, TestClient, TestClient) {
 
 pub fn TestBooth.set_time_zone(self, time_zone: Str) {
   was = @organizer.send(Server.fair.details()) else never
-  _ = @organizer.send(Server.fair.describe(Edit.of(some(was), some(Booth { ..was, time_zone }))))
+  _ = @organizer.send(
+    Server.fair.save_details(Edit.of(some(was), some(Booth { ..was, time_zone })))
+  )
 }
 
 pub fn TestBooth.all_jobs(self) -> List<Job> { @organizer.send(Server.jobs.list()) }

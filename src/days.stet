@@ -43,7 +43,8 @@ pub fn find(db: State, date: time.Date) -> SavedDay {
   db.days.get(date) else fail calls.not_found("The booth isn't open on {wording.day(date)}.")
 }
 
-pub fn describe(db: State, date: time.Date, now: Moment) -> Day {
+// The saved day, with what follows from the clock and the confirmed shifts.
+pub fn as_of(db: State, date: time.Date, now: Moment) -> Day {
   claim if succeeds {
     result.date == date and db.days.row(date)?.open == result.open
   }
@@ -81,21 +82,19 @@ pub fn describe(db: State, date: time.Date, now: Moment) -> Day {
   Day { date, open, needs, first_open_hour, open_places, minimums, vital_places }
 }
 
-// The hours in `kept` may be outside the day.
-pub fn check_open(day: SavedDay, span: Span, kept: Span? = none) {
-  claim succeeds
-    == every hour in span.from..span.to { day.open.has(hour) or kept?.has(hour) == true }
+pub fn check_open(day: SavedDay, hours: [Int]) {
+  claim succeeds == every hour in hours { day.open.has(hour) }
 
-  if not span.hours().all(hour => day.open.has(hour) or kept?.has(hour) == true) {
+  if not hours.all(hour => day.open.has(hour)) {
     fail calls.invalid("The booth is only open from {wording.span(day.open)} that day.")
   }
 }
 
 export query list(_: User, db: State, now: Now) -> List<Day> {
-  db.days.all().keys().map(date => describe(db, date, now))
+  db.days.all().keys().map(date => as_of(db, date, now))
 }
 
-export query one(_: Staff, db: State, now: Now, date: time.Date) -> Day { describe(db, date, now) }
+export query one(_: Staff, db: State, now: Now, date: time.Date) -> Day { as_of(db, date, now) }
 
 // The new day starts with the needs of the day that it's `like`.
 export mutation add(
@@ -183,7 +182,7 @@ export mutation set_need(
 ) {
   var day = find(db, date)
   jobs.check_exists(db, job_id)
-  check_open(day, span)
+  check_open(day, span.hours())
   day.needs.set(Shift { job_id, span }, people)
   db.days.put(date, day)
 }
@@ -192,7 +191,7 @@ export mutation set_need(
 export mutation remove(organizer: Staff, edit db: State, edit tx: Tx, seen: Seen<Day>) {
   claim if succeeds { db.is_safe_after(old db) }
 
-  day = describe(db, seen.value.date, tx.now)
+  day = as_of(db, seen.value.date, tx.now)
   seen.check_unchanged(day)
   var expecting_to_come = Set<Text>()
   rows = access.offers_on(db, organizer, day.date)

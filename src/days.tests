@@ -44,10 +44,21 @@ test "there are no days until the fair has a real time zone" {
   play(() => {
     organizer = signed_in("admin")
     nowhere = Booth { name: "Pancakes", directions: "", time_zone: "Mars/Olympus" }
-    expect organizer.send(Server.fair.describe(Edit.of(none, some(nowhere)))) fails e
+    expect organizer.send(Server.fair.save_details(Edit.of(none, some(nowhere)))) fails e
       and e.message == "Choose a time zone from the list."
     expect organizer.send(Server.days.add(saturday, Span { from: 8, to: 14 }, none)) fails e
       and e.message == "Save the booth's name and time zone first."
+  })
+}
+
+test "the booth's details can still be saved at their old address, but only by an organizer" {
+  play(() => {
+    (booth, ann) = (open_booth(), joined("Ann"))
+    was = booth.organizer.send(Server.fair.details()) else never
+    saving = Server.fair.describe(Edit.of(some(was), some(Booth { ..was, name: "Waffles" })))
+    expect ann.send(saving) fails e and e.kind is :forbidden
+    _ = booth.organizer.send(saving)
+    expect ann.send(Server.fair.details())?.name == "Waffles"
   })
 }
 

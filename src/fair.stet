@@ -21,12 +21,19 @@ export query details(_: User, db: State) -> Booth? { db.booth }
 export query time_zones(_: Staff) -> List<Text> { tzdata.names() }
 
 // allow(mass-assignment): an organizer may set every field of a Booth.
-export mutation describe(_: Staff, edit db: State, change: Edit<Booth?>) -> Booth? {
-  described = change.over(db.booth) else fail calls.invalid("Name the booth.")
-  if tzdata.load(described.time_zone) is none {
+export mutation save_details(_: Staff, edit db: State, change: Edit<Booth?>) -> Booth? {
+  typed = change.over(db.booth) else fail calls.invalid("Name the booth.")
+  if tzdata.load(typed.time_zone) is none {
     fail calls.invalid("Choose a time zone from the list.", field: "time_zone")
   }
 
-  db.booth = described
-  described
+  db.booth = typed
+  typed
+}
+
+// An export's name is its address, and a page that was opened before `save_details` got its name
+// still calls this one.
+// allow(mass-assignment): as above.
+export mutation describe(organizer: Staff, edit db: State, change: Edit<Booth?>) -> Booth? {
+  save_details(organizer, edit db, change)
 }

@@ -91,7 +91,7 @@ export mutation make(organizer: Staff, edit db: State, edit tx: Tx, seen: Seen<M
     )
   }
 
-  day = days.describe(db, row.offer.date, tx.now)
+  day = days.as_of(db, row.offer.date, tx.now)
   check_minimums(db, day, from, to)
   prove to.span.from >= fair.first_open_hour(db, day.date, tx.now)
   moved = row.offer.moved_to(to) else fail calls.invalid("{name} has ruled that job out.")

@@ -99,7 +99,7 @@ pub spec fn State.is_set_up_for(self, offer: SavedOffer) -> Bool {
 pub spec fn State.is_open_for_new_hours(self, offer: SavedOffer, had: Span?) -> Bool {
   @days.row(offer.date) is some(day)
     and every hour in offer.terms.window.from..offer.terms.window.to {
-      day.open.from <= hour < day.open.to or (had is some(kept) and kept.from <= hour < kept.to)
+      day.open.from <= hour < day.open.to or (had is some(was) and was.from <= hour < was.to)
     }
 }
 

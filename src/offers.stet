@@ -14,7 +14,7 @@ import ./jobs
 import ./letters
 import ./news
 import ./saved_offer { SavedOffer }
-import ./state { State }
+import ./state { SavedDay, State }
 import ./volunteer_day
 
 pub data OwnOffer {
@@ -67,6 +67,8 @@ export mutation make(
   }
 
   id = tx.new_id()
+
+  // allow(slow-guard): the guard goes through the offer's shifts, and a new one has none.
   offer = SavedOffer { date, terms: tidied(db, terms) }
   check_times(db, user, id, offer, tx.now)
   db.offers.insert(id, Private(user.id, offer))
@@ -192,7 +194,7 @@ fn tidied(db: State, terms: Terms) -> Terms {
   Terms { ..terms, most_hours: terms.hours(), ruled_out: jobs.current_ids(db, terms.ruled_out) }
 }
 
-// A changed offer may keep the hours that it `had`, even if the day has since been shortened.
+// `had` has the hours that a changed offer had before.
 fn check_times(db: State, user: User, id: Str, offer: SavedOffer, now: Moment, had: Span? = none) {
   claim if succeeds { db.is_open_for_new_hours(offer, had) }
   claim if succeeds {
@@ -206,7 +208,7 @@ fn check_times(db: State, user: User, id: Str, offer: SavedOffer, now: Moment, h
   }
 
   window = offer.terms.window
-  days.check_open(days.find(db, offer.date), window, kept: had)
+  check_gained_hours(days.find(db, offer.date), window, had)
   if window.to <= fair.first_open_hour(db, offer.date, now) {
     fail calls.invalid("Those hours are already over.")
   }
@@ -218,4 +220,12 @@ fn check_times(db: State, user: User, id: Str, offer: SavedOffer, now: Moment, h
       )
     }
   }
+}
+
+// An offer may keep the hours that it `had`, even if the day has since been shortened.
+fn check_gained_hours(day: SavedDay, window: Span, had: Span?) {
+  claim succeeds
+    == every hour in window.from..window.to { day.open.has(hour) or had?.has(hour) == true }
+
+  days.check_open(day, window.hours().filter(hour => had?.has(hour) != true))
 }

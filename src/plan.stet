@@ -34,7 +34,7 @@ export query for_day(organizer: Staff, db: State, now: Now, chosen: time.Date?) 
   dates = db.days.all().keys()
   next = dates.first_where(it => fair.first_open_hour(db, it, now) < 24)
   date = chosen else next else try dates.last()
-  plan_day(db, organizer, days.describe(db, date, now))
+  plan_day(db, organizer, days.as_of(db, date, now))
 }
 
 fn plan_day(db: State, organizer: Staff, day: Day) -> DayPlan {

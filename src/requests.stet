@@ -55,7 +55,7 @@ export mutation ask(organizer: Staff, edit db: State, edit tx: Tx, seen: Seen<As
   (date, name) = (shown.offer.date, account.name_of(db, shown.volunteer_id))
 
   // This comes first, since confirming the proposals can bring back a request that's hidden.
-  day = days.describe(db, date, tx.now)
+  day = days.as_of(db, date, tx.now)
   if volunteer_day.find(db, organizer, shown).open_request(day) is not none {
     fail calls.invalid("{name} hasn't answered the last request yet.")
   }
@@ -68,7 +68,7 @@ export mutation ask(organizer: Staff, edit db: State, edit tx: Tx, seen: Seen<As
   }
 
   row = access.any_offer(db, organizer, offer_id)
-  shifts.check_needed(db, days.describe(db, date, tx.now), extra)
+  shifts.check_needed(db, days.as_of(db, date, tx.now), extra)
   if not volunteer_day.find(db, organizer, row).may_be_asked(extra) {
     fail calls.invalid("Those hours don't suit {name}.")
   }
@@ -90,7 +90,7 @@ export query mine(user: User, db: State, now: Now) -> List<Question> {
   own = access.own_offers(db, user)
   own.filter(row => row.offer.request is not none).filter_map(row => {
     their_day = VolunteerDay(row, own)
-    extra = try their_day.open_request(days.describe(db, row.offer.date, now))
+    extra = try their_day.open_request(days.as_of(db, row.offer.date, now))
     some(question_for(their_day, extra))
   })
 }
@@ -113,7 +113,7 @@ export mutation answer(user: User, edit db: State, now: Now, seen: Seen<Question
   question = seen.value
   row = access.own_offer(db, user, question.offer_id)
   their_day = VolunteerDay(row, access.own_offers(db, user))
-  if their_day.open_request(days.describe(db, row.offer.date, now)) != question.extra {
+  if their_day.open_request(days.as_of(db, row.offer.date, now)) != question.extra {
     fail calls.invalid("Thank you, but you're no longer being asked for those hours.")
   }
 

@@ -4,6 +4,7 @@ import ../share/hours { Span }
 import ../share/terms { Shift, Terms, any_fills, any_has, are_within, reassigned, with_shift }
 
 // The `where` is what keeps every shift within its offer. A row that breaks it can't be built.
+// It goes through the shifts each time, which costs little since a day has room for only 24.
 pub data SavedOffer {
   date: time.Date,
   terms: Terms,

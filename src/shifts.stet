@@ -28,7 +28,7 @@ export mutation confirm(
 ) {
   claim if succeeds { db.is_planned_from(old db) and db.is_safe_after(old db) }
 
-  plan.save_draft(edit db, organizer, days.describe(db, date, tx.now))
+  plan.save_draft(edit db, organizer, days.as_of(db, date, tx.now))
   for proposal in seen.value { confirm_one(organizer, edit db, edit tx, proposal) }
 }
 
@@ -44,7 +44,7 @@ export mutation assign(
   claim if succeeds { db.is_planned_from(old db) and db.is_safe_after(old db) }
 
   date = access.any_offer(db, organizer, offer_id).offer.date
-  plan.save_draft(edit db, organizer, days.describe(db, date, tx.now))
+  plan.save_draft(edit db, organizer, days.as_of(db, date, tx.now))
   confirm_one(organizer, edit db, edit tx, Proposal { offer_id, terms: seen.value, shift })
 }
 
@@ -63,7 +63,7 @@ pub fn confirm_one(organizer: Staff, edit db: State, edit tx: Tx, proposal: Prop
     "That goes beyond what {name} offered. Only they can extend their offer."
   )
 
-  check_needed(db, days.describe(db, row.offer.date, tx.now), shift)
+  check_needed(db, days.as_of(db, row.offer.date, tx.now), shift)
   prove db.has_places_for(row.id, confirmed)
   prove if db.is_valid() { db.is_set_up_for(confirmed) }
   prove if db.is_valid() { db.keeps_apart(row.id, row.volunteer_id, confirmed) }

@@ -33,7 +33,7 @@ def missing(day_plan):
 def set_up():
     admin.call("account/sign_in", email="admin@example.com", password="a-password")
     booth = {"name": "Lions Pancakes", "directions": "", "time_zone": "UTC"}
-    admin.call("fair/describe", change={"now": booth})
+    admin.call("fair/save_details", change={"now": booth})
     admin.call("days/add", date=date, open=OPEN)
     jobs = []
     for number in range(JOBS):

@@ -20,7 +20,7 @@ def confirm_and_cancel():
     admin, ann = Client(), Client()
     admin.call("account/sign_in", email="admin@example.com", password="a-password")
     booth = {"name": "Lions Pancakes", "directions": "", "time_zone": "UTC"}
-    admin.call("fair/describe", change={"now": booth})
+    admin.call("fair/save_details", change={"now": booth})
     till = admin.call("jobs/add", details={"name": "Till", "duties": ""})
     date, open_hours, morning = str(SATURDAY), {"from": 8, "to": 14}, {"from": 8, "to": 11}
     admin.call("days/add", date=date, open=open_hours)

@@ -10,24 +10,24 @@ import ./parts { DialogButtons, HourSelect }
 
 // This doesn't follow other people's changes, so that a yes is only for a list that was read.
 // Each time that a yes finds a different list, there's another `round`.
-data Question { open: Span, listed: List<Cut>, round: Int }
+data ShownCuts { open: Span, listed: List<Cut>, round: Int }
 
 pub view HoursEditor(day: Day, on.close) {
   var draft = Draft.of(day.open)
-  var question: Question? = none
+  var shown: ShownCuts? = none
 
   // If someone else changes the hours, the fields have to come back to show that.
   task back_to_fields {
     restart on day.open
 
-    @question = none
+    @shown = none
   }
 
   fn ask() {
     (was, open) = (day.open, @draft.value() else return)
     listed = await Server.days.cuts_for(day.date, open)
     if day.open == was {
-      @question = Question { open, listed, round: (@question?.round else 0) + 1 }
+      @shown = ShownCuts { open, listed, round: (@shown?.round else 0) + 1 }
     }
   }
 
@@ -37,7 +37,7 @@ pub view HoursEditor(day: Day, on.close) {
       key={day.date}
       on.submit={
         // allow(unchecked-edit): no refresh changes the question.
-        await Server.days.change_hours(day.date, Seen.of(@question?.listed else []), form) catch e {
+        await Server.days.change_hours(day.date, Seen.of(@shown?.listed else []), form) catch e {
           if e.code != other_cuts { fail e }
           await ask()
           return
@@ -46,8 +46,8 @@ pub view HoursEditor(day: Day, on.close) {
         on.close()
       }
     >
-      if @question is some(question) {
-        <CutQuestion question={question} key={question.round} on.back={@question = none}/>
+      if @shown is some(shown) {
+        <CutQuestion shown={shown} key={shown.round} on.back={@shown = none}/>
       } else {
         <h2>"Hours of work"</h2>
         <div class="field-row">
@@ -60,18 +60,18 @@ pub view HoursEditor(day: Day, on.close) {
   </dialog.Dialog>
 }
 
-view CutQuestion(question: Question, on.back) {
+view CutQuestion(shown: ShownCuts, on.back) {
   // The focus starts here, so that each list is read from its top.
-  <h2 tabindex="-1" autofocus>"Change the hours to {wording.span(question.open)}?"</h2>
-  if question.round > 1 {
+  <h2 tabindex="-1" autofocus>"Change the hours to {wording.span(shown.open)}?"</h2>
+  if shown.round > 1 {
     <p class="alert warning" role="alert">"The list has changed, so nothing was saved."</p>
   }
-  if question.listed.is_empty() {
+  if shown.listed.is_empty() {
     <p>"Nobody would lose any confirmed hours now."</p>
   } else {
     <p>"These confirmed hours would be lost. Everyone who is listed will get an email."</p>
     <ul class="list cuts">
-      for i, cut in question.listed key i {
+      for i, cut in shown.listed key i {
         <li>
           <div>{cut.name}<small>{cut.job_name}</small></div>
           <span>{wording.span(cut.lost.span)}</span>
@@ -81,7 +81,7 @@ view CutQuestion(question: Question, on.back) {
   }
   <footer>
     <button type="button" on.click={on.back()}>"Go back"</button>
-    if question.listed.is_empty() {
+    if shown.listed.is_empty() {
       <button class="primary">"Save"</button>
     } else {
       <button class="danger">"Cut shifts and save"</button>

@@ -41,7 +41,7 @@ view BoothForm(details: Booth?, zones: [Text]) {
     edits={edit @draft}
     key={1}
     on.submit={
-      await Server.fair.describe(form)
+      await Server.fair.save_details(form)
       toasts.show("The booth's details are saved.", kind: :success)
     }
   >
