@@ -109,8 +109,8 @@ pub fn TestBooth.day_plan(self) -> DayPlan {
 }
 
 // The hours of work that the plan leaves missing from the minimums.
-pub fn TestBooth.vital_hours(self) -> Int {
-  @day_plan().gaps.sum(gap => gap.vital * gap.span.length())
+pub fn TestBooth.hours_below_minimum(self) -> Int {
+  @day_plan().gaps.sum(gap => gap.people_below_minimum * gap.span.length())
 }
 
 pub fn TestBooth.roster_hours(self) -> Int {

@@ -1,5 +1,6 @@
 // The days of the fair, and how many people each job needs in each of their hours.
 import calls { Edit, Seen }
+import json { Json }
 import time
 import server/backend { Now, Staff, Tx, User }
 import ../share/headcounts { Headcount, Headcounts }
@@ -19,11 +20,14 @@ pub data Day {
   key date: time.Date,
   open: Span,
   needs: Headcounts,
-  first_open_hour: Hour,     // The hours before this are over.
-  open_places: Headcounts,   // Those in the hours to come that nobody is confirmed for.
-  minimums: Headcounts,      // Each job's minimum, or its need in an hour that needs fewer.
-  vital_places: Headcounts,  // The open places that a job can't run without.
+  first_open_hour: Hour,             // The hours before this are over.
+  open_places: Headcounts,           // Those in the hours to come that nobody is confirmed for.
+  minimums: Headcounts,              // Each job's minimum, or its need in an hour that needs fewer.
+  places_below_minimum: Headcounts,  // The open places that a job can't run without.
 }
+
+// A page that's open over an upgrade still reads the field by its old name.
+pub Day is Json { places_below_minimum as "vital_places" }
 
 // Whether the booth is open for the whole shift, and has a place for it that's still to come.
 pub fn Day.has_place_for(self, shift: Shift) -> Bool {
@@ -67,7 +71,7 @@ pub fn as_of(db: State, date: time.Date, now: Moment) -> Day {
 
   claim if succeeds {
     every slot: Slot {
-      if slot.date == date and result.vital_places.at(slot.job_id, slot.hour) > 0 {
+      if slot.date == date and result.places_below_minimum.at(slot.job_id, slot.hour) > 0 {
         db.crew(slot).size < db.minimum(slot) and slot.hour >= fair.first_open_hour(db, date, now)
       }
     }
@@ -78,8 +82,8 @@ pub fn as_of(db: State, date: time.Date, now: Moment) -> Day {
   confirmed = access.confirmed_shifts(db, date)
   open_places = needs.left_after(confirmed).between(first_open_hour, 24)
   minimums = needs.capped(job_id => db.jobs.get(job_id)?.minimum else 0)
-  vital_places = minimums.left_after(confirmed).between(first_open_hour, 24)
-  Day { date, open, needs, first_open_hour, open_places, minimums, vital_places }
+  places_below_minimum = minimums.left_after(confirmed).between(first_open_hour, 24)
+  Day { date, open, needs, first_open_hour, open_places, minimums, places_below_minimum }
 }
 
 pub fn check_open(day: SavedDay, hours: [Int]) {

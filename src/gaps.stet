@@ -1,4 +1,5 @@
 // Finds the gaps that a plan leaves, and who could help with each by working a little longer.
+import json { Json }
 import ../share/headcounts { Headcounts }
 import ../share/hours { Span }
 import ../share/terms { Shift, total_hours }
@@ -10,16 +11,19 @@ const most_extra_hours = 2
 
 pub data Suggestion { volunteer_id: Text, offer_id: Text, extra: Shift }
 
-// A stretch in which one job is short of the same number of people. It can't run without `vital` of
-// them.
+// A stretch in which one job is short of the same number of `people`. Of those, it can't run
+// without `people_below_minimum`.
 pub data Gap {
   job_id: Text,
   span: Span,
   people: Int,
-  vital: Int,
+  people_below_minimum: Int,
   moves: List<Move>,
   suggestions: List<Suggestion>,
 }
+
+// A page that's open over an upgrade still reads the field by its old name.
+pub Gap is Json { people_below_minimum as "vital" }
 
 // Someone who might stay longer under one offer, though never in the hours that are `off_limits`.
 // volunteer_day.stet says which those are.
@@ -59,11 +63,12 @@ spec fn Suggestion.suits(self, job_id: Str, gap: Span, candidates: [Candidate]) 
   }
 }
 
-// `vital` has the `missing` places that a job can't run without. Gaps that have some come first,
-// and then the earliest. Only those are worth moving someone for, so only they get `moves_into`.
+// `below_minimum` has the `missing` places that a job can't run without. Gaps that have some come
+// first, and then the earliest. Only those are worth moving someone for, so only they get
+// `moves_into`.
 pub fn find(
   missing: Headcounts,
-  vital: Headcounts,
+  below_minimum: Headcounts,
   candidates: [Candidate],
   moves_into: fn(Shift) -> List<Move>,
 ) -> List<Gap> {
@@ -77,15 +82,18 @@ pub fn find(
   for job_id, hourly in missing.by_job {
     var from = 0
     for to in 1..=24 {
-      below = vital.at(job_id, from)
-      if to < 24 and hourly[to] == hourly[from] and vital.at(job_id, to) == below { continue }
+      below = below_minimum.at(job_id, from)
+      if to < 24 and hourly[to] == hourly[from] and below_minimum.at(job_id, to) == below {
+        continue
+      }
+
       if hourly[from] > 0 {
         span = Span { from, to }
         gaps.push(Gap {
           job_id,
           span,
           people: hourly[from],
-          vital: below,
+          people_below_minimum: below,
           moves: if below > 0 { moves_into(Shift { job_id, span }) } else { [] },
           suggestions: suggest(job_id, span, candidates),
         })
@@ -95,7 +103,7 @@ pub fn find(
     }
   }
 
-  gaps.sorted_by(gap => (gap.vital == 0, gap.span.from))
+  gaps.sorted_by(gap => (gap.people_below_minimum == 0, gap.span.from))
 }
 
 // The most that the candidate at `position` could add to a gap.

@@ -11,8 +11,12 @@ fn at_till(name: Str, from: Int, to: Int, ruled_out: List<Text> = []) -> Candida
 }
 
 // Moves need saved offers, so moves.tests and saturday.tests try those.
-fn gaps_in(missing: [Shift], vital: [Shift] = [], candidates: [Candidate] = []) -> List<Gap> {
-  find(headcounts.count(missing), headcounts.count(vital), candidates, _ => [])
+fn gaps_in(
+  missing: [Shift],
+  below_minimum: [Shift] = [],
+  candidates: [Candidate] = [],
+) -> List<Gap> {
+  find(headcounts.count(missing), headcounts.count(below_minimum), candidates, _ => [])
 }
 
 fn suggested(gap: Shift, candidates: [Candidate]) -> List<Text> {
@@ -28,9 +32,9 @@ test "a gap ends where the number of people missing changes" {
 
 test "a gap also ends where the number below the minimum changes, and those below come first" {
   missing = [shift("grill", 8, 14), shift("grill", 8, 14), shift("till", 9, 12)]
-  vital = [shift("grill", 11, 13), shift("grill", 12, 13), shift("till", 10, 12)]
-  expect gaps_in(missing, vital: vital)
-      .map(gap => "{gap.job_id} {gap.span.from}-{gap.span.to}: {gap.vital}")
+  below_minimum = [shift("grill", 11, 13), shift("grill", 12, 13), shift("till", 10, 12)]
+  expect gaps_in(missing, below_minimum: below_minimum)
+      .map(gap => "{gap.job_id} {gap.span.from}-{gap.span.to}: {gap.people_below_minimum}")
     == [
       "till 10-12: 1", "grill 11-12: 1", "grill 12-13: 2", "grill 8-11: 0", "till 9-10: 0",
       "grill 13-14: 0",
@@ -146,24 +150,26 @@ test "the gaps are exactly the missing places, in order, and each is as long as 
   hours_later: HoursLater,
 ) {
   has_minimums = each(false, true)
-  var missing = List<Shift>(), vital = List<Shift>()
-  for (stretch, is_vital) in stretches {
+  var missing = List<Shift>(), below_minimum = List<Shift>()
+  for (stretch, is_below) in stretches {
     Shift { job_id, span } = stretch.as_shift()
     place = shift(job_id, span.from + hours_later, span.to + hours_later)
     missing.push(place)
-    if has_minimums and is_vital { vital.push(place) }
+    if has_minimums and is_below { below_minimum.push(place) }
   }
 
-  found = gaps_in(missing, vital: vital)
-  order = found.map(gap => gap.span.from + if gap.vital > 0 { 0 } else { 100 })
+  found = gaps_in(missing, below_minimum: below_minimum)
+  order = found.map(gap => gap.span.from + if gap.people_below_minimum > 0 { 0 } else { 100 })
   expect order == order.sorted()
   for job_id in ["grill", "till", "sink"] {
     for hour in 0..24 {
-      short = (people_at(missing, job_id, hour), people_at(vital, job_id, hour))
+      short = (people_at(missing, job_id, hour), people_at(below_minimum, job_id, hour))
       here = found.filter(gap => gap.job_id == job_id and gap.span.from <= hour < gap.span.to)
-      expect here.map(gap => (gap.people, gap.vital)) == if short.0 == 0 { [] } else { [short] }
+      expect here.map(gap => (gap.people, gap.people_below_minimum))
+        == if short.0 == 0 { [] } else { [short] }
       if here.first() is some(gap) and gap.span.from == hour {
-        expect (people_at(missing, job_id, hour - 1), people_at(vital, job_id, hour - 1)) != short
+        expect (people_at(missing, job_id, hour - 1), people_at(below_minimum, job_id, hour - 1))
+          != short
       }
     }
   }

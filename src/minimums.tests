@@ -41,7 +41,7 @@ test "a minimum changes what's proposed, but not what can be confirmed" {
     expect booth.proposed_shifts() == [shift(booth.till, 13, 14)]
 
     booth.assign(ann, shift(booth.grill, 8, 11))
-    expect booth.vital_hours() == 1
+    expect booth.hours_below_minimum() == 1
     booth.set_minimum(booth.till, 2)
     expect first_offer(ann).shifts == [shift(booth.grill, 8, 11)]
       and booth.proposed_shifts().is_empty()
@@ -60,9 +60,9 @@ test "two people are spread over the day, and confirming either leaves the other
     (proposals, first) = (booth.proposals(), each(0, 1))
     booth.confirm([proposals[first]])
     expect booth.proposals() == [proposals[1 - first]]
-    expect booth.day_plan().gaps
-        .map(gap => (Shift { job_id: gap.job_id, span: gap.span }, gap.people, gap.vital))
-      == [(shift(booth.grill, 8, 14), 1, 0)]
+    expect booth.day_plan().gaps.map(
+      gap => (Shift { job_id: gap.job_id, span: gap.span }, gap.people, gap.people_below_minimum)
+    ) == [(shift(booth.grill, 8, 14), 1, 0)]
   })
 }
 
@@ -89,16 +89,16 @@ test "the plan totals, charts and lists first the hours that are below a minimum
     tab = booth.organizer.open_tab("/plan")
     expect tab.texts(css(".stats dd")) == ["6", "4", "0", "2", "1"]
     expect tab.count(css(".cell.short")) == 2 and tab.count(css(".cell .missing")) == 1
-    expect tab.texts(css(".cell.vital")) == ["!"]
-    expect tab.attribute(css(".cell.vital"), "aria-label")
+    expect tab.texts(css(".cell.below-minimum")) == ["!"]
+    expect tab.attribute(css(".cell.below-minimum"), "aria-label")
       == "Grill at 9 am needs 2: 1 confirmed, 0 proposed. Can't run: 1 below the minimum"
     expect tab.texts(css(".gap h3")) == ["9 am to 10 am", "8 am to 9 am"]
-    expect tab.texts(css(".gap:first-child .vital")) == ["! Can't run: 1 below the minimum"]
-    expect tab.count(css(".gap .vital")) == 1
+    expect tab.texts(css(".gap:first-child .below-minimum")) == ["! Can't run: 1 below the minimum"]
+    expect tab.count(css(".gap .below-minimum")) == 1
 
     skip_to_saturday(10)
     expect becomes_true(15s, () => tab.texts(css(".minimums dd")) == ["0"])
-    expect tab.count(css(".vital")) == 0
+    expect tab.count(css(".below-minimum")) == 0
   })
 }
 
@@ -117,8 +117,9 @@ test "a member sees just the hours in which a job can't run, and no names" with 
   play(() => {
     (_, cy) = (thinning_grill(), joined("Cy"))
     tab = cy.open_tab("/")
-    expect tab.texts(css("li.vital small")) == ["9a"] and tab.count(css("li .alarm")) == 1
-    expect tab.texts(css("p.vital")) == ["! Grill can't run from 9 am to 10 am without more help."]
+    expect tab.texts(css("li.below-minimum small")) == ["9a"] and tab.count(css("li .alarm")) == 1
+    expect tab.texts(css("p.below-minimum"))
+      == ["! Grill can't run from 9 am to 10 am without more help."]
     expect not tab.screen().words().list().any(word => word == "Ann" or word == "Bo")
   })
 }
@@ -130,22 +131,22 @@ test "an hour is marked until someone is confirmed for it, or it's over" with te
     booth.need(booth.till, 8, 14, 2)
     offer(ann, any_hours(2, 10, 12))
     tab = ann.open_tab("/")
-    expect tab.count(css(".vital")) == 0
+    expect tab.count(css(".below-minimum")) == 0
 
     booth.set_minimum(booth.grill, 5)
     booth.set_minimum(booth.till, 1)
-    expect becomes_true(15s, () => tab.count(css("li.vital")) == 6)
+    expect becomes_true(15s, () => tab.count(css("li.below-minimum")) == 6)
     booth.confirm_all()
     tab.reload()
-    expect tab.texts(css("p.vital")) == [
+    expect tab.texts(css("p.below-minimum")) == [
       "! Grill can't run from 8 am to 9 am without more help.",
       "! Till can't run from 8 am to 10 am or noon to 2 pm without more help.",
     ]
 
     skip_to_saturday(10)
     left = "! Till can't run from noon to 2 pm without more help."
-    expect becomes_true(15s, () => tab.texts(css("p.vital")) == [left])
-    expect tab.texts(css("li.vital small")) == ["12p", "1p"]
+    expect becomes_true(15s, () => tab.texts(css("p.below-minimum")) == [left])
+    expect tab.texts(css("li.below-minimum small")) == ["12p", "1p"]
   })
 }
 
@@ -155,6 +156,7 @@ test "a minimum applies to every day" {
     booth.need(booth.till, 8, 11, 3)
     booth.organizer.send(Server.days.add(sunday, booth.day().open, booth.day().date))
     booth.set_minimum(booth.till, 2)
-    expect booth.organizer.send(Server.days.list()).map(day => day.vital_places.total()) == [6, 6]
+    expect booth.organizer.send(Server.days.list()).map(day => day.places_below_minimum.total())
+      == [6, 6]
   })
 }

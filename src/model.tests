@@ -44,7 +44,7 @@ pub fn Model.above_minimum(self, job_id: Str, hour: Int) -> Int {
   @offers.count(offer => offer.job_at.get(hour) == job_id) - minimum
 }
 
-pub fn Model.vital_places(self, job_id: Str, hour: Int) -> Int {
+pub fn Model.places_below_minimum(self, job_id: Str, hour: Int) -> Int {
   if hour < @now { 0 } else { max(0, -@above_minimum(job_id, hour)) }
 }
 
@@ -54,7 +54,7 @@ pub fn Model.may_move(self, offer: ModelOffer, from_job_id: Str, to: Shift) -> B
     and hours_of(to.span).all(hour => {
       offer.job_at.get(hour) == from_job_id
         and @above_minimum(from_job_id, hour) >= 1
-        and @vital_places(to.job_id, hour) > 0
+        and @places_below_minimum(to.job_id, hour) > 0
     })
 }
 

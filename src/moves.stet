@@ -108,7 +108,7 @@ export mutation make(organizer: Staff, edit db: State, edit tx: Tx, seen: Seen<M
 // Only confirmed people count here, since a proposal may never be confirmed.
 fn check_minimums(db: State, day: Day, from: Shift, to: Shift) {
   claim if succeeds {
-    db.jobs.row(to.job_id) is not none and day.vital_places.has_room_for(to)
+    db.jobs.row(to.job_id) is not none and day.places_below_minimum.has_room_for(to)
   }
 
   claim if succeeds {
@@ -124,7 +124,7 @@ fn check_minimums(db: State, day: Day, from: Shift, to: Shift) {
     fail calls.invalid("Some of those hours are already over.")
   }
 
-  if not day.vital_places.has_room_for(to) {
+  if not day.places_below_minimum.has_room_for(to) {
     fail calls.invalid("{new_job.name} already has its minimum for some of those hours.")
   }
 

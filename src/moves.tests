@@ -60,7 +60,7 @@ test "a move keeps the rest of the shift and the offer, and sends one email" wit
       == ["8 am to 9 am", "Grill", "9 am to 11 am", "Till", "11 am to noon", "Grill"]
     expect booth.roster_lines(name: "Ann") == ["Ann Grill 8-9", "Ann Till 9-11", "Ann Grill 11-12"]
     expect booth.roster_lines(name: "Bo") == ["Bo Grill 8-12"]
-    expect first_offer(ann).terms == any_hours(4, 8, 12) and booth.vital_hours() == 0
+    expect first_offer(ann).terms == any_hours(4, 8, 12) and booth.hours_below_minimum() == 0
 
     wait(30s)
     news = "You've been moved from Grill to Till from 9 am to 11 am on Saturday, March 6. Your hours are the same."
@@ -125,7 +125,7 @@ test "only an organizer can move someone, and never to a job that they ruled out
     (booth, ann, bo) = two_for_three_places()
     booth.assign(ann, shift(booth.grill, 8, 11))
     expect booth.proposed_shifts() == [shift(booth.grill, 8, 11)]
-    expect booth.vital_hours() == 3 and suggested(booth).is_empty()
+    expect booth.hours_below_minimum() == 3 and suggested(booth).is_empty()
     booth.confirm_all()
     expect suggested(booth) == ["Ann 8-11"]
     expect booth.organizer.send(Server.moves.make(to_till(booth, bo, 8, 11))) fails e
@@ -192,7 +192,7 @@ test "two organizers race to move the last two cooks, and only one of them does"
 
     replies = simulate(only: [], () => tasks.map_index(2, index => racing[index].send()))
     expect replies.map(reply => Int(reply.status())).sorted() == [200, 400]
-    expect booth.vital_hours() == 2 and booth.roster_hours() == 8
+    expect booth.hours_below_minimum() == 2 and booth.roster_hours() == 8
   })
 }
 
@@ -229,7 +229,7 @@ test "a move that arrives once its first hour is over is refused" with test_tabs
     wait(30s)
     expect tab.has_text(css("body"), "Some of those hours are already over.")
     expect booth.roster_lines(name: "Ann") == ["Ann Grill 8-12"]
-    expect booth.vital_hours() == 1 and suggested(booth) == ["Ann 10-11", "Bo 10-11"]
+    expect booth.hours_below_minimum() == 1 and suggested(booth) == ["Ann 10-11", "Bo 10-11"]
 
     moving = Server.moves.make(Seen.of(booth.day_plan().gaps[0].moves[0]))
     withdraw_offer(ann)

@@ -54,7 +54,7 @@ fn propose(db: State, day: Day, their_days: [VolunteerDay]) -> SavedDraft {
     if it.row.offer.is_withdrawn { none } else { it.assignment(earlier.proposed_under(it.row.id)) }
   })
 
-  planned = planner.propose(day.open_places, day.vital_places, standing)
+  planned = planner.propose(day.open_places, day.places_below_minimum, standing)
   SavedDraft { proposed: Map.of(planned, it => (copy it.offer_id, copy it.proposed)) }
 }
 
@@ -79,7 +79,7 @@ fn gaps_left(db: State, day: Day, their_days: [VolunteerDay], draft: SavedDraft)
   working = headcounts.count(rows.flat_map(row => copy row.offer.shifts))
   gaps.find(
     day.open_places.left_after(proposed),
-    day.vital_places.left_after(proposed),
+    day.places_below_minimum.left_after(proposed),
     their_days.filter_map(it => it.candidate_for_gaps(day, draft.proposed_under(it.row.id))),
     gap => moves.suggest(db, day, rows, working, gap),
   )

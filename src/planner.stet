@@ -12,30 +12,39 @@ import ./assignment { Assignment, trips }
 const rounds_per_offer = 150
 const most_rounds = 12_000
 
-// `places` has the places that are still open, after the proposals so far, and `vital` has those of
-// them that a job can't run without. That's below 0 where a job could spare someone who is
+// `places` has the places that are still open, after the proposals so far, and `below_minimum` has
+// those of them that a job can't run without. That's below 0 where a job could spare someone who is
 // proposed.
-type Search { places: Headcounts, vital: Headcounts, offers: List<Assignment>, dice: random.Rng }
+type Search {
+  places: Headcounts,
+  below_minimum: Headcounts,
+  offers: List<Assignment>,
+  dice: random.Rng,
+}
 
-// Fills as many of the `vital` places as it can, and then of all the open `places`, which include
-// those. Returns the offers in the same order. Any proposals that they come with are kept if they
-// still fit, unless changing them fills more.
-pub fn propose(places: Headcounts, vital: Headcounts, offers: [Assignment]) -> List<Assignment> {
-  claim puts_minimums_first(result, vital)
+// Fills as many of the places that are `below_minimum` as it can, and then of all the open
+// `places`, which include those. Returns the offers in the same order. Any proposals that they come
+// with are kept if they still fit, unless changing them fills more.
+pub fn propose(
+  places: Headcounts,
+  below_minimum: Headcounts,
+  offers: [Assignment],
+) -> List<Assignment> {
+  claim puts_minimums_first(result, below_minimum)
 
-  var search = Search { places, vital, offers, dice: random.new(1) }
+  var search = Search { places, below_minimum, offers, dice: random.new(1) }
   everyone = List.filled_by(offers.size, index => index)
   for index in everyone { search.keep_if_fitting(index) }
   has_earlier_plan = search.offers.any(offer => not offer.proposed.is_empty())
-  has_to_change = has_misplaced(search.offers, vital)
+  has_to_change = has_misplaced(search.offers, below_minimum)
 
   // Those who have the least choice of hours go first.
   search.fill(everyone.sorted_by(it => offers[it].terms.window.length()))
-  search.settle(everyone, vital)
+  search.settle(everyone, below_minimum)
 
   (first_try, first) = (copy search.offers, search.worth(everyone))
   for _ in 0..min(offers.size * rounds_per_offer, most_rounds) { search.rework_a_few() }
-  search.settle(everyone, vital)
+  search.settle(everyone, below_minimum)
 
   // Fewer shifts are no reason to change an earlier plan, unless it has to change anyway.
   last = search.worth(everyone)
@@ -45,14 +54,14 @@ pub fn propose(places: Headcounts, vital: Headcounts, offers: [Assignment]) -> L
 
 // Whether nobody is proposed for a job that has its minimum without them, in an hour when another
 // that their offer allows is left below its own.
-spec fn puts_minimums_first(offers: [Assignment], vital: Headcounts) -> Bool {
+spec fn puts_minimums_first(offers: [Assignment], below_minimum: Headcounts) -> Bool {
   every offer in offers {
     every shift in offer.proposed {
       every hour in shift.span.from..shift.span.to {
-        proposed_for(offers, shift.job_id, hour) <= vital.at(shift.job_id, hour)
+        proposed_for(offers, shift.job_id, hour) <= below_minimum.at(shift.job_id, hour)
           or every job_id: Text {
             offer.terms.ruled_out.has(job_id)
-              or proposed_for(offers, job_id, hour) >= vital.at(job_id, hour)
+              or proposed_for(offers, job_id, hour) >= below_minimum.at(job_id, hour)
           }
       }
     }
@@ -64,20 +73,21 @@ spec fn proposed_for(offers: [Assignment], job_id: Str, hour: Int) -> Int {
 }
 
 // Goes on until nobody is spare at one job while another that they could do can't run.
-fn Search.settle(edit self, everyone: [Int], vital: Headcounts) {
-  claim puts_minimums_first(@offers, vital)
+fn Search.settle(edit self, everyone: [Int], below_minimum: Headcounts) {
+  claim puts_minimums_first(@offers, below_minimum)
 
-  while has_misplaced(@offers, vital) { @fill(everyone) }
+  while has_misplaced(@offers, below_minimum) { @fill(everyone) }
 }
 
-fn has_misplaced(offers: [Assignment], vital: Headcounts) -> Bool {
-  claim result or puts_minimums_first(offers, vital)
+fn has_misplaced(offers: [Assignment], below_minimum: Headcounts) -> Bool {
+  claim result or puts_minimums_first(offers, below_minimum)
 
-  var left = copy vital
+  var left = copy below_minimum
   for done, offer in offers {
     invariant every job_id: Text {
       every hour in 0..24 {
-        left.at(job_id, hour) == vital.at(job_id, hour) - proposed_for(offers[..done], job_id, hour)
+        left.at(job_id, hour)
+          == below_minimum.at(job_id, hour) - proposed_for(offers[..done], job_id, hour)
       }
     }
 
@@ -88,12 +98,12 @@ fn has_misplaced(offers: [Assignment], vital: Headcounts) -> Bool {
 }
 
 // Returns one proposed hour that its job could spare, and the same hour at a job that can't run.
-fn find_switch(offer: Assignment, vital: Headcounts) -> (Shift, Shift)? {
+fn find_switch(offer: Assignment, below_minimum: Headcounts) -> (Shift, Shift)? {
   claim if result is none {
     every shift in offer.proposed {
       every hour in shift.span.from..shift.span.to {
-        vital.at(shift.job_id, hour) >= 0 or every job_id: Text {
-          offer.terms.ruled_out.has(job_id) or vital.at(job_id, hour) <= 0
+        below_minimum.at(shift.job_id, hour) >= 0 or every job_id: Text {
+          offer.terms.ruled_out.has(job_id) or below_minimum.at(job_id, hour) <= 0
         }
       }
     }
@@ -101,8 +111,8 @@ fn find_switch(offer: Assignment, vital: Headcounts) -> (Shift, Shift)? {
 
   for shift in offer.proposed {
     for hour in shift.span.from..shift.span.to {
-      if vital.at(shift.job_id, hour) >= 0 { continue }
-      for job_id, hourly in vital.by_job {
+      if below_minimum.at(shift.job_id, hour) >= 0 { continue }
+      for job_id, hourly in below_minimum.by_job {
         if hourly[hour] > 0 and not offer.terms.ruled_out.has(job_id) {
           span = Span { from: hour, to: hour + 1 }
           return (Shift { ..shift, span }, Shift { job_id, span })
@@ -125,10 +135,11 @@ fn Search.keep_if_fitting(edit self, index: Int) {
   if still_fits { @give(index, left) }
 }
 
-// Fewer vital places left is better, then more hours covered, and then fewer and so longer shifts.
+// Fewer places below the minimums is better, then more hours covered, and then fewer and so longer
+// shifts.
 fn Search.worth(self, group: [Int]) -> (Int, Int, Int) {
   (
-    -@vital.total_above_zero(),
+    -@below_minimum.total_above_zero(),
     group.sum(index => total_hours(@offers[index].proposed)),
     -group.sum(index => Int(@offers[index].proposed.size)),
   )
@@ -165,14 +176,16 @@ fn Search.release(edit self, index: Int) -> List<Shift> {
 
 fn Search.add_places(edit self, shift: Shift, people: Int) {
   @places.add(shift, people)
-  @vital.add(shift, people)
+  @below_minimum.add(shift, people)
 }
 
-// The whole group has a turn at the vital places before any of it takes the others.
+// The whole group has a turn at the places below the minimums before any of it takes the others.
 fn Search.fill(edit self, group: [Int]) {
-  if @vital.total_above_zero() > 0 {
+  if @below_minimum.total_above_zero() > 0 {
     for index in group {
-      while pick_shift(@offers[index], @vital, edit @dice) is some(shift) { @give(index, [shift]) }
+      while pick_shift(@offers[index], @below_minimum, edit @dice) is some(shift) {
+        @give(index, [shift])
+      }
     }
   }
 
@@ -188,10 +201,10 @@ fn Search.fill(edit self, group: [Int]) {
 
 // Returns whether anyone was switched to a job that couldn't run. Their hours stay the same.
 fn Search.switch_jobs(edit self, group: [Int]) -> Bool {
-  if @vital.total_above_zero() == 0 { return false }
+  if @below_minimum.total_above_zero() == 0 { return false }
   var has_switched = false
   for index in group {
-    while find_switch(@offers[index], @vital) is some((spare, needed)) {
+    while find_switch(@offers[index], @below_minimum) is some((spare, needed)) {
       @add_places(spare, 1)
       @add_places(needed, -1)
       @offers[index].proposed = reassigned(@offers[index].proposed, needed)

@@ -10,8 +10,12 @@ fn offered(terms: Terms, confirmed: List<Shift> = [], proposed: List<Shift> = []
   Assignment { offer_id: "", terms, confirmed, proposed }
 }
 
-fn proposals(places: [Shift], offers: [Assignment], vital: [Shift] = []) -> List<List<Shift>> {
-  propose(headcounts.count(places), headcounts.count(vital), offers)
+fn proposals(
+  places: [Shift],
+  offers: [Assignment],
+  below_minimum: [Shift] = [],
+) -> List<List<Shift>> {
+  propose(headcounts.count(places), headcounts.count(below_minimum), offers)
     .map(it => it.proposed.sorted_by(one => one.span.from))
 }
 
@@ -57,13 +61,16 @@ test "hours that are taken by another offer aren't proposed, even if they were b
 test "one hour that a job can't run without comes before three that it can" {
   ann = offered(any_hours(3, 8, 14), proposed: each([], [shift("grill", 8, 11)]))
   till = shift("till", 13, 14)
-  expect proposals([shift("grill", 8, 11), till], [ann], vital: [till]) == [[till]]
+  expect proposals([shift("grill", 8, 11), till], [ann], below_minimum: [till]) == [[till]]
 }
 
-test "someone works through a quiet stretch to reach two vital hours" {
-  vital = [shift("till", 8, 9), shift("till", 11, 12)]
-  expect proposals(vital + [shift("grill", 6, 14)], [offered(any_hours(4, 6, 14))], vital: vital)
-    == [[shift("till", 8, 9), shift("grill", 9, 11), shift("till", 11, 12)]]
+test "someone works through a quiet stretch to reach two hours below a minimum" {
+  below_minimum = [shift("till", 8, 9), shift("till", 11, 12)]
+  expect proposals(
+    below_minimum + [shift("grill", 6, 14)],
+    [offered(any_hours(4, 6, 14))],
+    below_minimum: below_minimum,
+  ) == [[shift("till", 8, 9), shift("grill", 9, 11), shift("till", 11, 12)]]
 }
 
 test "an earlier plan that has to change for a minimum gets the fewest shifts" {
@@ -72,19 +79,20 @@ test "an earlier plan that has to change for a minimum gets the fewest shifts" {
     offered(any_hours(2, 10, 12), proposed: [shift("grill", 10, 12)]),
   ]
   (grill, till) = (shift("grill", 8, 14), shift("till", 10, 12))
-  expect proposals([grill, grill, till], earlier, vital: [grill, till]) == [[grill], [till]]
+  expect proposals([grill, grill, till], earlier, below_minimum: [grill, till]) == [[grill], [till]]
 }
 
 // ## Any day at all
 
 test "every plan keeps the rules, hour by hour, and wastes nobody" (
   places: List<Stretch>,
-  vital_places: List<Stretch>,
+  minimum_places: List<Stretch>,
   wishes: [Wish; 5],
 ) {
-  vital = if each(false, true) { vital_places.map(it => it.as_shift()) } else { [] }
-  (open, offers) = (places.map(it => it.as_shift()) + vital, wishes.map(it => it.as_assignment()))
-  plan = propose(headcounts.count(open), headcounts.count(vital), offers)
+  below_minimum = if each(false, true) { minimum_places.map(it => it.as_shift()) } else { [] }
+  (open, offers) =
+    (places.map(it => it.as_shift()) + below_minimum, wishes.map(it => it.as_assignment()))
+  plan = propose(headcounts.count(open), headcounts.count(below_minimum), offers)
   expect plan.map(it => copy it.confirmed) == offers.map(it => copy it.confirmed)
 
   all_proposed = plan.flat_map(it => copy it.proposed)
@@ -108,9 +116,9 @@ test "every plan keeps the rules, hour by hour, and wastes nobody" (
         expect not (left > 0 and is_offered and is_at_hand and worked.sum() < most_hours)
 
         if is_offered
-            and people_at(all_proposed, job.name, hour) < people_at(vital, job.name, hour) {
+            and people_at(all_proposed, job.name, hour) < people_at(below_minimum, job.name, hour) {
           for own_job in jobs_at(planned.proposed, hour) {
-            expect people_at(all_proposed, own_job, hour) <= people_at(vital, own_job, hour)
+            expect people_at(all_proposed, own_job, hour) <= people_at(below_minimum, own_job, hour)
           }
         }
       }
@@ -118,23 +126,23 @@ test "every plan keeps the rules, hour by hour, and wastes nobody" (
   }
 }
 
-test "confirming one proposal leaves the rest, unless that fills more vital places or hours" (
+test "confirming one proposal leaves the rest, unless that fills more of the minimums or more hours" (
   places: [Stretch; 3],
-  vital_places: [Stretch; 3],
+  minimum_places: [Stretch; 3],
   wishes: [Wish; 5],
   which: Small,
 ) {
-  vital = headcounts.count(vital_places.map(it => it.as_shift()))
-  open = headcounts.count((places[..] + vital_places[..]).map(it => it.as_shift()))
-  var kept = propose(open, vital, wishes.map(it => it.as_assignment()))
+  below_minimum = headcounts.count(minimum_places.map(it => it.as_shift()))
+  open = headcounts.count((places[..] + minimum_places[..]).map(it => it.as_shift()))
+  var kept = propose(open, below_minimum, wishes.map(it => it.as_assignment()))
   chosen = kept[which % 5].proposed.pop() else return
   kept[which % 5].confirmed = with_shift(kept[which % 5].confirmed, chosen)
 
-  still_vital = vital.left_after([chosen])
-  next = propose(open.left_after([chosen]), still_vital, kept)
+  still_below = below_minimum.left_after([chosen])
+  next = propose(open.left_after([chosen]), still_below, kept)
   [was, now] = [copy kept, copy next].map(plan => {
     proposed = plan.flat_map(it => copy it.proposed)
-    (-still_vital.left_after(proposed).total(), total_hours(proposed))
+    (-still_below.left_after(proposed).total(), total_hours(proposed))
   }) else never
 
   expect next == kept or now > was
@@ -210,8 +218,10 @@ test "a busy day with no hour to spare is at least 97% covered" {
 
 test "a day with only just enough people for its minimums gets at least 97% of those" {
   set_time_limit(120s)
-  (vital, offers) = tight_day(each(1, 2, 3), each(15, 60))
+  (below_minimum, offers) = tight_day(each(1, 2, 3), each(15, 60))
   others = List.filled_by(10, it => shift("{it % 5}", 2, 23))
-  proposed = proposals(vital + others, offers, vital: vital).flat_map(it => copy it)
-  expect headcounts.count(vital).left_after(proposed).total() * 100 <= total_hours(vital) * 3
+  proposed =
+    proposals(below_minimum + others, offers, below_minimum: below_minimum).flat_map(it => copy it)
+  expect headcounts.count(below_minimum).left_after(proposed).total() * 100
+    <= total_hours(below_minimum) * 3
 }

@@ -414,12 +414,12 @@ fn Saturday.compare(self) {
       == asked
   }
 
-  Day { open_places, vital_places, .. } = @booth.day()
+  Day { open_places, places_below_minimum, .. } = @booth.day()
   for job_id in [copy @booth.grill, copy @booth.till] {
     expect List.filled_by(24, hour => open_places.at(job_id, hour))
       == List.filled_by(24, hour => @model.open_places(job_id, hour))
-    expect List.filled_by(24, hour => vital_places.at(job_id, hour))
-      == List.filled_by(24, hour => @model.vital_places(job_id, hour))
+    expect List.filled_by(24, hour => places_below_minimum.at(job_id, hour))
+      == List.filled_by(24, hour => @model.places_below_minimum(job_id, hour))
   }
 
   @check_plan(@booth.day_plan())
@@ -449,15 +449,17 @@ fn Saturday.check_plan(self, day_plan: DayPlan) {
     for (hour, job_id) in hour_by_hour(offer.proposed) {
       could_do = day_plan.jobs.filter(job => not offer.terms.ruled_out.has(job.id))
       expect planned.above_minimum(job_id, hour) <= 0
-        or could_do.all(job => planned.vital_places(job.id, hour) == 0)
+        or could_do.all(job => planned.places_below_minimum(job.id, hour) == 0)
     }
   }
 
   for gap in day_plan.gaps {
-    expect hours_of(gap.span).all(hour => planned.vital_places(gap.job_id, hour) == gap.vital)
+    expect hours_of(gap.span)
+      .all(hour => planned.places_below_minimum(gap.job_id, hour) == gap.people_below_minimum)
     suggested = gap.suggestions.map(it => @model.offers[@position_of(it.offer_id)].volunteer)
     expect Set.of(suggested).size == suggested.size
-    expect gap.moves == if gap.vital > 0 { @best_moves(gap.job_id, gap.span) } else { [] }
+    expect gap.moves
+      == if gap.people_below_minimum > 0 { @best_moves(gap.job_id, gap.span) } else { [] }
   }
 }
 

@@ -13,7 +13,7 @@
 }
 .cell:not(:has(*)) { background: none }
 .cell.short { background: var(--destructive-soft); box-shadow: inset 0 0 0 1.5px var(--destructive) }
-.cell.vital {
+.cell.below-minimum {
   background: repeating-linear-gradient(135deg, color-mix(in srgb, var(--destructive) 35%, transparent) 0 2px, var(--destructive-soft) 2px 7px);
   box-shadow: inset 0 0 0 2.5px var(--destructive);
 }

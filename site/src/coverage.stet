@@ -13,16 +13,16 @@ pub data Coverage {
   confirmed: Headcounts,
   proposed: Headcounts,
   missing: Headcounts,
-  vital: Headcounts,  // The missing places that a job can't run without.
+  below_minimum: Headcounts,  // The missing places that a job can't run without.
 }
 
 // What's missing is read from the gaps, so the chart and the gaps' cards always agree.
 pub fn Coverage.new(day_plan: DayPlan) -> Coverage {
-  var missing = Headcounts {}, vital = Headcounts {}
+  var missing = Headcounts {}, below_minimum = Headcounts {}
   for gap in day_plan.gaps {
     stretch = Shift { job_id: gap.job_id, span: gap.span }
     missing.set(stretch, gap.people)
-    vital.set(stretch, gap.vital)
+    below_minimum.set(stretch, gap.people_below_minimum)
   }
 
   Coverage {
@@ -30,7 +30,7 @@ pub fn Coverage.new(day_plan: DayPlan) -> Coverage {
     confirmed: headcounts.count(day_plan.offers.flat_map(offer => copy offer.confirmed)),
     proposed: headcounts.count(day_plan.offers.flat_map(offer => copy offer.proposed)),
     missing,
-    vital,
+    below_minimum,
   }
 }
 
@@ -48,7 +48,7 @@ pub view Totals(covered: Coverage, has_minimums: Bool) {
     </div>
     if has_minimums {
       <div class="minimums">
-        <dt><Alarm/>" Missing from minimums"</dt><dd>"{covered.vital.total()}"</dd>
+        <dt><Alarm/>" Missing from minimums"</dt><dd>"{covered.below_minimum.total()}"</dd>
       </div>
     }
   </dl>
@@ -86,14 +86,19 @@ view Cell(covered: Coverage, job: Job, hour: Int, is_over: Bool) {
   live confirmed = covered.confirmed.at(job.id, hour)
   live proposed = covered.proposed.at(job.id, hour)
   live missing = covered.missing.at(job.id, hour)
-  live vital = covered.vital.at(job.id, hour)
-  live warning = if @vital > 0 { ". {wording.cant_run(@vital)}" } else { "" }
+  live people_below_minimum = covered.below_minimum.at(job.id, hour)
+  live warning = if @people_below_minimum > 0 {
+    ". {wording.cant_run(@people_below_minimum)}"
+  } else {
+    ""
+  }
+
   live summary = "{job.name} at {wording.hour(hour)} needs {@needed}: {@confirmed} confirmed, {@proposed} proposed{@warning}"
 
   <div
     class="cell"
     class.short={@missing > 0}
-    class.vital={@vital > 0}
+    class.below-minimum={@people_below_minimum > 0}
     class.over={is_over}
     role="img"
     aria-label={@summary}
@@ -101,8 +106,8 @@ view Cell(covered: Coverage, job: Job, hour: Int, is_over: Bool) {
   >
     for dot in 0..min(@confirmed, @needed) key dot { <i class="place confirmed"></i> }
     for dot in 0..@proposed key dot { <i class="place proposed"></i> }
-    for dot in 0..@vital key dot { <Alarm/> }
-    for dot in 0..@missing - @vital key dot { <i class="place missing"></i> }
+    for dot in 0..@people_below_minimum key dot { <Alarm/> }
+    for dot in 0..@missing - @people_below_minimum key dot { <i class="place missing"></i> }
     if @confirmed > @needed { <small>"{@confirmed - @needed} spare"</small> }
   </div>
 }

@@ -2,5 +2,5 @@
 .gap { padding: 1rem 1rem 0.25rem }
 .gap .list { margin-top: 0.25rem }
 .gap button { flex: none }
-.gap:has(.vital) { border-color: var(--destructive) }
-.vital { margin-top: 0.5rem; font-weight: 600 }
+.gap:has(.below-minimum) { border-color: var(--destructive) }
+.below-minimum { margin-top: 0.5rem; font-weight: 600 }

@@ -39,8 +39,8 @@ view GapCard(gap: Gap, job: Job, day_plan: DayPlan) {
       <h3>{wording.span(gap.span)}</h3>
       <span class="danger end">"{gap.people} short"</span>
     </div>
-    if gap.vital > 0 {
-      <p class="vital danger"><Alarm/>" {wording.cant_run(gap.vital)}"</p>
+    if gap.people_below_minimum > 0 {
+      <p class="below-minimum danger"><Alarm/>" {wording.cant_run(gap.people_below_minimum)}"</p>
     }
     <ul class="list">
       for move in gap.moves key move.offer_id {

@@ -9,6 +9,6 @@ b { margin-bottom: 2px; font-size: 0.85rem }
 /* The line above each hour is its plate. */
 small { padding-top: 0.2rem; border-top: 3px solid #8fb8d8; border-radius: 2px; color: var(--muted-foreground) }
 
-.vital { color: var(--destructive) }
-li.vital small { border-color: currentColor; color: inherit; font-weight: 600 }
-p.vital { margin-block: 0.25rem }
+.below-minimum { color: var(--destructive) }
+li.below-minimum small { border-color: currentColor; color: inherit; font-weight: 600 }
+p.below-minimum { margin-block: 0.25rem }

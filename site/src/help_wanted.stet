@@ -36,7 +36,7 @@ pub view HelpWanted(day: Day, all_jobs: [Job]) {
         <HourStack day={day} all_jobs={all_jobs} hour={hour}/>
       }
     </ol>
-    if day.vital_places.total() > 0 { <StoppedJobs day={day} all_jobs={all_jobs}/> }
+    if day.places_below_minimum.total() > 0 { <StoppedJobs day={day} all_jobs={all_jobs}/> }
   </article>
   if @is_offering {
     <NewOfferDialog day={day} all_jobs={all_jobs} on.close={@is_offering = false}/>
@@ -46,10 +46,10 @@ pub view HelpWanted(day: Day, all_jobs: [Job]) {
 view StoppedJobs(day: Day, all_jobs: [Job]) {
   <div>
     for job in all_jobs {
-      stretches = day.open.stretches(hour => day.vital_places.at(job.id, hour) > 0)
+      stretches = day.open.stretches(hour => day.places_below_minimum.at(job.id, hour) > 0)
       if stretches.is_empty() { continue }
       when = stretches.map(it => wording.span(it)).join(" or ")
-      <p class="vital"><Alarm/>" {job.name} can't run from {when} without more help."</p>
+      <p class="below-minimum"><Alarm/>" {job.name} can't run from {when} without more help."</p>
     }
   </div>
 }
@@ -58,10 +58,10 @@ view HourStack(day: Day, all_jobs: [Job], hour: Int) {
   live wanted = all_jobs.filter(job => day.open_places.at(job.id, hour) > 0)
   live people = @wanted.sum(job => day.open_places.at(job.id, hour))
   live detail = @wanted.map(job => "{day.open_places.at(job.id, hour)} for {job.name}").join(", ")
-  live stopped = all_jobs.filter(job => day.vital_places.at(job.id, hour) > 0)
+  live stopped = all_jobs.filter(job => day.places_below_minimum.at(job.id, hour) > 0)
 
   <li
-    class.vital={not @stopped.is_empty()}
+    class.below-minimum={not @stopped.is_empty()}
     tabindex={if @people > 0 { "0" }}
     data-tip={if @people > 0 { markup.attribute_text(@detail) }}
   >

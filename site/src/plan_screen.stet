@@ -63,7 +63,7 @@ view OneDay(day_plan: DayPlan) {
   <Totals covered={@covered} has_minimums={day_plan.jobs.any(job => job.minimum > 0)}/>
   <CoverageChart day_plan={day_plan} covered={@covered}/>
   if day_plan.offers.any(offer => offer.request is not none) { <OpenRequests day_plan={day_plan}/> }
-  if day_plan.gaps.any(gap => gap.vital > 0 or not day_plan.offers.is_empty()) {
+  if day_plan.gaps.any(gap => gap.people_below_minimum > 0 or not day_plan.offers.is_empty()) {
     <GapList day_plan={day_plan}/>
   }
   <VolunteerChart day_plan={day_plan}/>
