@@ -227,5 +227,7 @@ fn check_gained_hours(day: SavedDay, window: Span, had: Span?) {
   claim succeeds
     == every hour in window.from..window.to { day.open.has(hour) or had?.has(hour) == true }
 
-  days.check_open(day, window.hours().filter(hour => had?.has(hour) != true))
+  offered = window.hours()
+  prove every hour in window.from..window.to { offered[hour - window.from] == hour }
+  days.check_open(day, offered.filter(hour => had?.has(hour) != true))
 }
