@@ -1,23 +1,20 @@
 // Plays a drawn Saturday on the server and on model.tests. They have to allow and refuse the same
-// calls, and show the same offers, shifts, requests, open places and moves after each.
-import calls { CallError, Edit, Seen }
-import server/scenarios { TestClient, kill, move_clock, start }
+// calls (saturday_calls.tests), and the server's answers have to be right after each
+// (saturday_checks.tests).
+import calls { Edit, Seen }
+import server/scenarios { kill, move_clock, start }
 import ../share/hours { Span }
 import ../share/terms { Shift, Terms, any_hours, shift }
 import ./account { joined }
-import ./club {
-  TestBooth, asking, hour_by_hour, open_booth, questions, saturday, send_answer, skip_to_saturday,
-}
-import ./cuts { Cut }
-import ./days { Day }
+import ./club { asking, open_booth, saturday, skip_to_saturday }
 import ./main { play }
-import ./model { LostHour, Model, ModelOffer, hours_of }
+import ./model { Model, hours_of }
 import ./moves { Move }
 import ./offers
-import ./plan { DayPlan }
-import ./requests { Question }
 import ./roster
-import ./shifts { Proposal }
+import ./saturday_calls { Saturday, agrees }
+import ./saturday_checks { check_answers }
+import ./shifts
 
 type Call =
   | make
@@ -59,21 +56,11 @@ fn Step.span(self) -> Span { Span { from: 8 + @start, to: 9 + @start + @more } }
 // The new hours start from 8 to 10, and end from 11 to 15.
 fn Step.open(self) -> Span { Span { from: 8 + @count, to: 15 - @more - @start / 2 } }
 
-data Saturday {
-  booth: TestBooth,
-  members: List<TestClient>,
-  model: Model,
-  old_screen: List<Proposal> = [],
-  old_moves: List<Move> = [],
-  old_question: (Span, List<Cut>)? = none,
-  is_clock_set_back: Bool = false,
-}
-
 test "the server allows just what a plain model does" (steps: [Step; 40]) with scenarios {
   set_time_limit(120s)
   play(() => {
     var day = begin()
-    day.take_steps(steps)
+    take_steps(edit day, steps)
   })
 }
 
@@ -84,7 +71,7 @@ test "a short-handed day goes as it does in the model" (steps: [(Step, Few); 12]
     var day = begin_short_handed()
     for (step, kind) in steps {
       moving: [Call] = [:move, :move_suggested, :move_old_screen]
-      day.take_steps([step, Step { ..step, call: moving[kind] }])
+      take_steps(edit day, [step, Step { ..step, call: moving[kind] }])
     }
   })
 }
@@ -97,7 +84,7 @@ test "a day whose hours keep changing goes as it does in the model" (steps: [(St
     var day = begin_short_handed()
     for (step, kind) in steps {
       changing: [Call] = [:open_screen, :accept_old_question, :change_hours]
-      day.take_steps([Step { ..step, call: changing[kind] }, step])
+      take_steps(edit day, [Step { ..step, call: changing[kind] }, step])
     }
   })
 }
@@ -109,7 +96,7 @@ test "offers are changed on a shortened day as they are in the model" (steps: [(
   play(() => {
     var day = begin_short_handed()
     for (first, second) in steps {
-      day.take_steps([
+      take_steps(edit day, [
         Step { ..first, call: :change_hours },
         Step { ..second, call: :change },
         first,
@@ -127,23 +114,35 @@ test "late answers go as they do in the model" (steps: [(Step, Few); 6]) with sc
     day.assign(1, shift(day.booth.grill, 12, 13))
     for (step, kind) in steps {
       late: [Call] = [step.call, :confirm_all, :cancel]
-      day.take_steps([Step { ..step, call: :ask_suggested }])
-      day.answer(step.start, step.count > 0, meanwhile: [Step { ..step, call: late[kind] }])
-      day.compare()
+      take_steps(edit day, [Step { ..step, call: :ask_suggested }])
+      if day.read_request(step.start) is some(request) {
+        take_steps(edit day, [Step { ..step, call: late[kind] }])
+        day.answer(request, step.count > 0)
+      }
+
+      check_answers(day)
     }
   })
 }
 
-fn Saturday.take_steps(edit self, steps: [Step]) {
+fn take_steps(edit day: Saturday, steps: [Step]) {
   for step in steps {
-    worked = @roster().filter(it => it.hour < @model.now)
-    @take_step(step)
-    @compare()
+    worked = roster_by_hour(day).filter(it => it.hour < day.model.now)
+    take_step(edit day, step)
+    check_answers(day)
 
     // Whatever the model allows, only "Didn't come" takes a worked hour off the roster.
-    left = @roster()
+    left = roster_by_hour(day)
     expect step.call is :remove_missed or worked.all(it => left.has(it))
   }
+}
+
+data RosterHour { name: Text, job_id: Text, hour: Int }
+
+fn roster_by_hour(day: Saturday) -> List<RosterHour> {
+  day.booth.organizer.send(Server.roster.list()).flat_map(entry => {
+    hours_of(entry.span).map(hour => RosterHour { name: entry.name, job_id: entry.job.id, hour })
+  })
 }
 
 // It's 8 am, each job needs one person all day, and Ann has two offers an hour apart.
@@ -179,336 +178,94 @@ fn begin_short_handed() -> Saturday {
   day
 }
 
-// Expects the call to succeed if it's allowed, and otherwise to get a mutation's own refusal, and
-// not the 500 of a broken rule.
-fn agrees<T: Owned>(is_allowed: Bool, send: fn() -> T fails CallError) {
-  _ = send() catch e {
-    expect not is_allowed and e.kind is :invalid | :not_found
-    return
-  }
-
-  expect is_allowed
-}
-
-fn Saturday.take_step(edit self, step: Step) {
-  at = step.which % @model.offers.size
-  offer = copy @model.offers[at]
-  (organizer, member) = (copy @booth.organizer, copy @members[offer.volunteer])
+fn take_step(edit day: Saturday, step: Step) {
+  at = step.which % day.model.offers.size
+  offer = copy day.model.offers[at]
+  (organizer, member) = (copy day.booth.organizer, copy day.members[offer.volunteer])
   chosen = Shift {
-    job_id: if step.is_grill { @booth.grill } else { @booth.till },
+    job_id: if step.is_grill { day.booth.grill } else { day.booth.till },
     span: step.span(),
   }
 
   terms = Terms {
     window: step.span(),
     most_hours: min(1 + step.count, 1 + step.more),
-    ruled_out: if step.is_grill { [] } else { [@booth.grill] },
+    ruled_out: if step.is_grill { [] } else { [day.booth.grill] },
   }
 
   match step.call {
-    :make => @make(step.which % 2, terms)
-    :change => agrees(@model.change(at, terms), () => {
+    :make => day.make(step.which % 2, terms)
+    :change => agrees(day.model.change(at, terms), () => {
       member.send(Server.offers.change(offer.id, Edit.of(offer.terms, terms)))
     })
-    :withdraw => if @shown(offer) is some(seen) {
-      agrees(@model.withdraw(at), () => member.send(Server.offers.withdraw(Seen.of(seen))))
+    :withdraw => if day.shown(offer) is some(seen) {
+      agrees(day.model.withdraw(at), () => member.send(Server.offers.withdraw(Seen.of(seen))))
     }
-    :withdraw_for => if @shown(offer) is some(seen) {
-      agrees(@model.withdraw(at), () => organizer.send(Server.offers.withdraw_for(Seen.of(seen))))
-    }
-    :assign => @assign(at, chosen)
-    :cancel => if @shown(offer) is some(seen) and seen.shifts.first() is some(first) {
-      agrees(@model.cancel(at, first), () => organizer.send(Server.shifts.cancel(offer.id, first)))
-    }
-    :remove_missed => if @shown(offer) is some(seen) and seen.shifts.first() is some(first) {
+    :withdraw_for => if day.shown(offer) is some(seen) {
       agrees(
-        @model.remove_missed(at, first),
+        day.model.withdraw(at),
+        () => organizer.send(Server.offers.withdraw_for(Seen.of(seen))),
+      )
+    }
+    :assign => day.assign(at, chosen)
+    :cancel => if day.shown(offer) is some(seen) and seen.shifts.first() is some(first) {
+      agrees(
+        day.model.cancel(at, first),
+        () => organizer.send(Server.shifts.cancel(offer.id, first)),
+      )
+    }
+    :remove_missed => if day.shown(offer) is some(seen) and seen.shifts.first() is some(first) {
+      agrees(
+        day.model.remove_missed(at, first),
         () => organizer.send(Server.shifts.remove_missed(offer.id, first)),
       )
     }
-    :confirm_all => @confirm_all()
+    :confirm_all => day.confirm_all()
     :open_screen => {
-      (@old_screen, @old_moves) = (@booth.proposals(), @suggested_moves())
-      @old_question = (step.open(), @question(step.open()))
+      (day.old_screen, day.old_moves) = (day.booth.proposals(), day.suggested_moves())
+      day.old_question = (step.open(), day.question(step.open()))
     }
     :confirm_old_screen => {
-      old_screen = copy @old_screen
-      agrees(@confirm_in_model(old_screen), () => {
+      old_screen = copy day.old_screen
+      agrees(day.confirm_in_model(old_screen), () => {
         organizer.send(Server.shifts.confirm(saturday, Seen.of(old_screen)))
       })
     }
-    :ask => agrees(@model.ask(at, chosen), () => {
+    :ask => agrees(day.model.ask(at, chosen), () => {
       organizer.send(asking(offer.id, offer.terms, chosen))
     })
-    :ask_suggested => @ask_suggested(step.which)
-    :say_yes | :say_no => @answer(step.which, step.call is :say_yes)
+    :ask_suggested => day.ask_suggested(step.which)
+    :say_yes | :say_no => if day.read_request(step.which) is some(request) {
+      day.answer(request, step.call is :say_yes)
+    }
     :move => {
-      from_job_id = if step.is_grill { @booth.till } else { @booth.grill }
-      @move_one_of([Move { offer_id: offer.id, terms: offer.terms, from_job_id, to: chosen }], 0)
+      from_job_id = if step.is_grill { day.booth.till } else { day.booth.grill }
+      day.move_one_of([Move { offer_id: offer.id, terms: offer.terms, from_job_id, to: chosen }], 0)
     }
-    :move_suggested => @move_one_of(@suggested_moves(), step.which)
-    :move_old_screen => @move_one_of(copy @old_moves, step.which)
-    :set_minimum => @set_minimum(chosen.job_id, step.count)
-    :set_need => @set_need(chosen, step.count)
-    :change_hours => @change_hours(step.open(), @question(step.open()))
-    :change_hours_unasked => @change_hours(step.open(), [])
-    :accept_old_question => if copy @old_question is some((open, listed)) {
-      @change_hours(open, listed)
+    :move_suggested => day.move_one_of(day.suggested_moves(), step.which)
+    :move_old_screen => day.move_one_of(copy day.old_moves, step.which)
+    :set_minimum => day.set_minimum(chosen.job_id, step.count)
+    :set_need => day.set_need(chosen, step.count)
+    :change_hours => day.change_hours(step.open(), day.question(step.open()))
+    :change_hours_unasked => day.change_hours(step.open(), [])
+    :accept_old_question => if copy day.old_question is some((open, listed)) {
+      day.change_hours(open, listed)
     }
-    :replace_till => @replace_till()
-    :wait_an_hour => if @model.now < 12 {
+    :replace_till => day.replace_till()
+    :wait_an_hour => if day.model.now < 12 {
       move_clock(1h)
-      @model.now += 1
+      day.model.now += 1
     }
     :correct_time_zone => {
-      @is_clock_set_back = not @is_clock_set_back
-      @booth.set_time_zone(if @is_clock_set_back { "America/Denver" } else { "America/Chicago" })
-      @model.now += if @is_clock_set_back { -1 } else { 1 }
+      day.is_clock_set_back = not day.is_clock_set_back
+      day.booth.set_time_zone(
+        if day.is_clock_set_back { "America/Denver" } else { "America/Chicago" }
+      )
+      day.model.now += if day.is_clock_set_back { -1 } else { 1 }
     }
     :restart => {
       kill()
       start([])
     }
   }
-}
-
-fn Saturday.make(edit self, volunteer: Int, terms: Terms) {
-  id = @members[volunteer].send(Server.offers.make(saturday, terms)) catch e {
-    expect e.kind is :invalid
-    ""
-  }
-
-  expect @model.make(ModelOffer { id, volunteer, terms }) == (id != "")
-}
-
-fn Saturday.assign(edit self, at: Int, chosen: Shift) {
-  offer = copy @model.offers[at]
-  assigning = Server.shifts.assign(offer.id, Seen.of(offer.terms), chosen)
-  is_allowed = @model.confirm(at, offer.terms, chosen)
-  agrees(is_allowed, () => @booth.organizer.send(assigning))
-}
-
-// Whatever the app proposes, it has to let the organizer confirm.
-fn Saturday.confirm_all(edit self) {
-  proposals = @booth.proposals()
-  expect @confirm_in_model(proposals)
-  @booth.confirm(proposals)
-}
-
-fn Saturday.confirm_in_model(edit self, proposals: [Proposal]) -> Bool {
-  var model = copy @model
-  for it in proposals {
-    if not model.confirm(@position_of(it.offer_id), it.terms, it.shift) { return false }
-  }
-
-  @model = model
-  true
-}
-
-// Whatever the app suggests, it has to let the organizer ask for.
-fn Saturday.ask_suggested(edit self, which: Int) {
-  day_plan = @booth.day_plan()
-  suggestions = day_plan.gaps.flat_map(gap => copy gap.suggestions)
-  if suggestions.is_empty() { return }
-  (offer_id, extra) =
-    (suggestions[which % suggestions.size].offer_id, suggestions[which % suggestions.size].extra)
-  planned = day_plan.offers.first_where(it => it.id == offer_id) else never
-  expect @model.ask(@position_of(offer_id), extra, proposed: planned.proposed)
-  @booth.organizer.send(asking(offer_id, planned.terms, extra, proposed: planned.proposed))
-}
-
-// The request may be one that's no longer shown, as it would be on an old screen. The calls
-// `meanwhile` are made after the member has read it.
-fn Saturday.answer(edit self, which: Int, is_yes: Bool, meanwhile: List<Step> = []) {
-  asked = @model.offers.filter(it => it.request is not none)
-  if asked.is_empty() { return }
-  offer = asked[which % asked.size]
-  (member, extra) = (copy @members[offer.volunteer], copy (offer.request else never))
-  question = questions(member).first_where(it => it.offer_id == offer.id)
-    else Question { offer_id: offer.id, shifts: [], extra, hours_in_all: 0 }
-  shown = copy @model
-  @take_steps(meanwhile)
-
-  is_allowed = @model.answer(@position_of(offer.id), shown, is_yes)
-  send_answer(member, question, is_yes) catch e {
-    expect not is_allowed and (e.kind is :invalid | :not_found or e.code == "changed_elsewhere")
-    return
-  }
-
-  expect is_allowed
-  if is_yes {
-    expect @model.day_of(offer.volunteer).size == question.hours_in_all
-  }
-}
-
-fn Saturday.suggested_moves(self) -> List<Move> {
-  @booth.day_plan().gaps.flat_map(gap => copy gap.moves)
-}
-
-fn Saturday.move_one_of(edit self, choices: [Move], which: Int) {
-  if choices.is_empty() { return }
-  move = choices[which % choices.size]
-  is_allowed = @model.move(@position_of(move.offer_id), move.terms, move.from_job_id, move.to)
-  agrees(is_allowed, () => @booth.organizer.send(Server.moves.make(Seen.of(move))))
-}
-
-fn Saturday.set_minimum(edit self, job_id: Str, minimum: Int) {
-  @model.minimums[job_id] = minimum
-  @booth.set_minimum(job_id, minimum)
-}
-
-fn Saturday.set_need(edit self, needed: Shift, people: Int) {
-  is_allowed = @model.set_need(needed, people)
-  agrees(is_allowed, () => @booth.need(needed.job_id, needed.span.from, needed.span.to, people))
-}
-
-// Returns no cuts if the hours are refused.
-fn Saturday.question(self, open: Span) -> List<Cut> {
-  lost = @model.lost_hours(open)
-  is_allowed = lost.all(it => it.hour >= @model.now)
-  listed = @booth.cuts_for(open.from, open.to) catch e {
-    expect not is_allowed and e.kind is :invalid
-    return []
-  }
-
-  expect is_allowed and hours_lost(listed) == lost
-  listed
-}
-
-fn Saturday.change_hours(edit self, open: Span, listed: List<Cut>) {
-  changing = Server.days.change_hours(saturday, Seen.of(listed), Edit.of(@model.open, open))
-  is_allowed = @model.change_hours(open, hours_lost(listed))
-  agrees(is_allowed, () => @booth.organizer.send(changing))
-}
-
-// Old screens still name the job, and may be used once it's back.
-fn Saturday.replace_till(edit self) {
-  is_allowed = @model.remove_job(@booth.till)
-  agrees(is_allowed, () => @booth.remove_job(@booth.till))
-  if not is_allowed { return }
-
-  @booth.till = @booth.add_job("Till")
-  @set_need(Shift { job_id: @booth.till, span: @model.open }, 1)
-}
-
-fn Saturday.position_of(self, offer_id: Str) -> Int {
-  @model.offers.find_where(it => it.id == offer_id) else never
-}
-
-fn Saturday.shown(self, offer: ModelOffer) -> offers.OwnOffer? {
-  @members[offer.volunteer].send(Server.offers.mine()).first_where(it => it.id == offer.id)
-}
-
-fn Saturday.compare(self) {
-  for volunteer, member in @members {
-    theirs = @model.offers.filter(it => it.volunteer == volunteer)
-    listed = theirs.filter(it => not it.is_withdrawn or it.job_at.size > 0)
-    shown = member.send(Server.offers.mine()).sorted_by(it => @position_of(it.id))
-    expect shown.map(it => (copy it.id, copy it.terms, it.is_withdrawn, hour_by_hour(it.shifts)))
-      == listed.map(it => (copy it.id, copy it.terms, it.is_withdrawn, hours_worked(it)))
-
-    asked =
-      theirs.filter_map(it => some((copy it.id, hours_worked(it), try @model.open_request(it))))
-    expect questions(member)
-        .map(it => (copy it.offer_id, hour_by_hour(it.shifts).sorted(), copy it.extra))
-      == asked
-  }
-
-  Day { open_places, places_below_minimum, .. } = @booth.day()
-  for job_id in [copy @booth.grill, copy @booth.till] {
-    expect List.filled_by(24, hour => open_places.at(job_id, hour))
-      == List.filled_by(24, hour => @model.open_places(job_id, hour))
-    expect List.filled_by(24, hour => places_below_minimum.at(job_id, hour))
-      == List.filled_by(24, hour => @model.places_below_minimum(job_id, hour))
-  }
-
-  @check_plan(@booth.day_plan())
-}
-
-fn Saturday.check_plan(self, day_plan: DayPlan) {
-  var planned = copy @model
-  for offer in day_plan.offers {
-    for it in offer.proposed {
-      expect planned.confirm(@position_of(offer.id), offer.terms, it)
-    }
-  }
-
-  // Whatever an offer says, nobody is wanted while the booth is closed.
-  wanted = day_plan.offers.flat_map(it => it.confirmed + it.proposed)
-    + day_plan.offers.filter_map(it => copy it.request)
-    + day_plan.gaps.flat_map(gap => gap.suggestions.map(it => copy it.extra))
-  expect hour_by_hour(wanted).all(it => @model.open.from <= it.0 < @model.open.to)
-
-  for offer in day_plan.offers {
-    expect offer.hours_that_day
-      == planned.day_of(@model.offers[@position_of(offer.id)].volunteer).size
-  }
-
-  // Nobody is proposed where they're spare, while a job that they could do can't run.
-  for offer in day_plan.offers {
-    for (hour, job_id) in hour_by_hour(offer.proposed) {
-      could_do = day_plan.jobs.filter(job => not offer.terms.ruled_out.has(job.id))
-      expect planned.above_minimum(job_id, hour) <= 0
-        or could_do.all(job => planned.places_below_minimum(job.id, hour) == 0)
-    }
-  }
-
-  for gap in day_plan.gaps {
-    expect hours_of(gap.span)
-      .all(hour => planned.places_below_minimum(gap.job_id, hour) == gap.people_below_minimum)
-    suggested = gap.suggestions.map(it => @model.offers[@position_of(it.offer_id)].volunteer)
-    expect Set.of(suggested).size == suggested.size
-    expect gap.moves
-      == if gap.people_below_minimum > 0 { @best_moves(gap.job_id, gap.span) } else { [] }
-  }
-}
-
-// Lists every move that's allowed, best first, and keeps the first for each of three people. The
-// members are in the order of their names.
-fn Saturday.best_moves(self, job_id: Str, gap: Span) -> List<Move> {
-  var ranked = List<((Int, Int, Int), Move)>()
-  for offer in @model.offers {
-    for from in gap.from..gap.to {
-      from_job_id = offer.job_at.get(from) else continue
-      for until in from + 1..=gap.to {
-        to = shift(job_id, from, until)
-        if not @model.may_move(offer, from_job_id, to) { continue }
-        move = Move { offer_id: offer.id, terms: offer.terms, from_job_id, to }
-        ranked.push(((from - until, offer.volunteer, from), move))
-      }
-    }
-  }
-
-  var best = List<Move>(), listed = Set<Int>()
-  for ((_, volunteer, _), move) in ranked.sorted_by(it => it.0) {
-    if best.size < 3 and listed.add(volunteer) { best.push(move) }
-  }
-
-  best
-}
-
-data RosterHour { name: Text, job_id: Text, hour: Int }
-
-fn Saturday.roster(self) -> List<RosterHour> {
-  @booth.organizer.send(Server.roster.list()).flat_map(entry => {
-    hours_of(entry.span).map(hour => RosterHour { name: entry.name, job_id: entry.job.id, hour })
-  })
-}
-
-fn hours_lost(listed: [Cut]) -> List<LostHour> {
-  listed
-    .flat_map(cut => {
-      volunteer = ["Ann", "Bo", "Cy", "Di"].find(cut.name) else never
-      hours_of(cut.lost.span).map(hour => LostHour {
-        hour,
-        volunteer,
-        job_id: cut.lost.job_id,
-        begins_stretch: hour == cut.lost.span.from,
-      })
-    })
-    .sorted()
-}
-
-fn hours_worked(offer: ModelOffer) -> List<(Int, Text)> {
-  offer.job_at.map((hour, job_id) => (hour, copy job_id)).sorted()
 }
