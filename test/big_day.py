@@ -1,5 +1,6 @@
 #!/usr/bin/env python3
-# Planning 300 offers has to take under a second, which only the built server can show.
+# Takes the built server through a day of 300 offers. Planning it has to take under a second each
+# time. The steps at the end also check the other calls' results at that size, and print their times.
 import random
 import time
 
@@ -26,11 +27,15 @@ def plan():
     return day_plan
 
 
-def missing(day_plan):
-    return sum(gap["vital"] * (gap["span"]["to"] - gap["span"]["from"]) for gap in day_plan["gaps"])
+def length(span):
+    return span["to"] - span["from"]
 
 
-def set_up():
+def hours_below_minimum(day_plan):
+    return sum(gap["vital"] * length(gap["span"]) for gap in day_plan["gaps"])
+
+
+def open_booth():
     admin.call("account/sign_in", email="admin@example.com", password="a-password")
     booth = {"name": "Lions Pancakes", "directions": "", "time_zone": "UTC"}
     admin.call("fair/save_details", change={"now": booth})
@@ -42,7 +47,10 @@ def set_up():
         for hour in range(OPEN["from"], OPEN["to"]):
             span, people = {"from": hour, "to": hour + 1}, dice.randint(5, 25)
             admin.call("days/set_need", date=date, job_id=jobs[-1], span=span, people=people)
+    return jobs
 
+
+def make_offers(jobs):
     for number in range(300):
         member = Client()
         joining = {"name": f"Member {number}", "email": f"{number}@example.com", "password": "a-password"}
@@ -52,11 +60,9 @@ def set_up():
         window = {"from": dice.randint(6, 13), "to": dice.randint(15, 22)}
         terms = {"window": window, "most_hours": dice.randint(2, 8), "ruled_out": [dice.choice(jobs)]}
         members[member.call("offers/make", date=date, terms=terms)] = member
-    return jobs
 
 
-with running_server():
-    jobs = set_up()
+def every_proposal_can_be_confirmed():
     proposals = [
         {"offer_id": offer["id"], "terms": offer["terms"], "shift": shift}
         for offer in plan()["offers"]
@@ -64,14 +70,17 @@ with running_server():
     ]
     timed("shifts/confirm", date=date, seen=proposals)
 
+
+def a_move_fills_its_hours_of_a_minimum(first_job):
     was = {"name": "Job 0", "duties": "", "minimum": 4}
-    admin.call("jobs/change", id=jobs[0], change={"was": was, "now": {**was, "minimum": 99}})
+    admin.call("jobs/change", id=first_job, change={"was": was, "now": {**was, "minimum": 99}})
     before = plan()
     move = next(move for gap in before["gaps"] for move in gap["moves"])
     timed("moves/make", seen=move)
-    assert missing(plan()) == missing(before) - (move["to"]["span"]["to"] - move["to"]["span"]["from"])
+    assert hours_below_minimum(plan()) == hours_below_minimum(before) - length(move["to"]["span"])
 
-    # A yes gives the total that both screens showed.
+
+def a_yes_gives_the_total_that_both_screens_showed():
     day_plan = plan()
     suggestion = next(it for gap in day_plan["gaps"] for it in gap["suggestions"])
     offer = next(it for it in day_plan["offers"] if it["id"] == suggestion["offer_id"])
@@ -81,9 +90,10 @@ with running_server():
     [question], _ = timed("requests/mine", member)
     timed("requests/answer", member, seen=question, is_yes=True)
     total = sum(it["hours"] for it in timed("roster/list")[0] if it["name"] == offer["name"])
-    assert total == question["hours_in_all"] == offer["hours_that_day"] + extra["span"]["to"] - extra["span"]["from"]
+    assert total == question["hours_in_all"] == offer["hours_that_day"] + length(extra["span"])
 
-    # Nearly every shift is cut, and what's left is just what lay within the new hours.
+
+def a_cut_to_one_hour_leaves_just_that_hour():
     short = {"from": 13, "to": 14}
     roster = admin.call("roster/list")
     cuts, _ = timed("days/cuts_for", date=date, open=short)
@@ -92,13 +102,25 @@ with running_server():
     left = admin.call("roster/list")
     assert sorted((it["name"], it["job"]["id"]) for it in left) == kept
     assert all(it["span"] == short for it in left)
-    lost = sum(cut["lost"]["span"]["to"] - cut["lost"]["span"]["from"] for cut in cuts)
+    lost = sum(length(cut["lost"]["span"]) for cut in cuts)
     assert lost == sum(it["hours"] for it in roster) - len(left)
 
-    # Every offer now runs past the day's end, and can still be changed or withdrawn.
+
+def an_offer_past_closing_can_be_changed_and_withdrawn():
     offer = plan()["offers"][-1]
     change = {"was": offer["terms"], "now": {**offer["terms"], "note": "Bad knee"}}
     member = members[offer["id"]]
     timed("offers/change", member, id=offer["id"], change=change)
     timed("offers/withdraw_for", seen=member.call("offers/mine")[0])
     assert member.call("offers/mine") == []
+
+
+# Joining 300 people is the slow part, so each step goes on from the day that the last one left.
+with running_server():
+    jobs = open_booth()
+    make_offers(jobs)
+    every_proposal_can_be_confirmed()
+    a_move_fills_its_hours_of_a_minimum(jobs[0])
+    a_yes_gives_the_total_that_both_screens_showed()
+    a_cut_to_one_hour_leaves_just_that_hour()
+    an_offer_past_closing_can_be_changed_and_withdrawn()
