@@ -1,61 +1,74 @@
 # Pancake Booth
 
-Plans the volunteers' hours at a service club's pancake booth. Organizers say how many people each job needs, hour by hour. Members make loose offers, such as any three hours on Saturday, but never at the grill. The app cuts those into proposed shifts, charts the gaps, and suggests who could close each one by staying a little longer.
+This web app plans the volunteers' hours at a service club's pancake booth. Organizers say how many people each job needs, hour by hour. Members make loose offers, such as any three hours on Saturday, but never at the grill. The app cuts those offers into shifts for an organizer to confirm, charts the gaps that are left, and suggests who could close each one by staying a little longer.
 
-Under Setup, a job can be given a minimum, "Can't run with fewer than". The planner fills those places first, and the plan marks the hours in which a job can't run. For those it also suggests moving someone from a job that can spare them.
+## Planning a day
+This example takes a few minutes, and needs Stet and Node 22.15 or later. Start the server from the project's folder. It saves into a new temporary folder, so you can try anything.
 
-To close early or open late, open the day under Setup and press "Change hours". It lists the confirmed hours that would be lost, and on a yes it cuts those shifts and emails their volunteers. Hours that are already over can't be cut.
+    DATA=$(mktemp -d) ADMIN_EMAIL=you@example.com ADMIN_PASSWORD=a-long-password stet run
 
-    ADMIN_EMAIL=you@example.com ADMIN_PASSWORD=a-long-password stet run --watch
+1. **Set up the booth.** Open http://127.0.0.1:8080, and sign in with that email address and password. Go to Setup, and press "Save details". Next to "Most booths have", press "Grill".
+2. **Add a day.** Press "Add a day", choose tomorrow's date, have work start at 8 am and end at noon, and press "Add". Change "How many" to 1, and press "Fill in these hours". The grill now needs one person for four hours.
+3. **Join as a member.** Open the same address in a private window, and press "Create an account". Enter ann@example.com, the name Ann and the password another-password, and press "Join". The server prints its mail instead of sending it, so copy the code from your terminal, enter it, and press "Join" again.
+4. **Offer some hours.** As Ann, press "Offer hours", change "Until" to 11 am, and press "Send offer".
+5. **Find the gap.** In the first window, go to Plan. Ann is proposed for Grill from 8 am to 11 am, which leaves a gap from 11 am to noon. Its card says "Ann could stay until noon". Press "Confirm and ask".
+6. **Say yes.** Ann's window now asks whether she could stay until noon, and says "That would make it 4 hours." Press "Yes, I can".
+7. **Read the roster.** In the first window, go to Roster. It has Ann at Grill from 8 am to noon, says "1 shift, 4 hours", and is ready to print.
 
-Open http://127.0.0.1:8081, sign in with those, and go to Setup. Members create their own accounts or are invited under People, and `stet run` prints the mail that it would send them. Admins give out roles, and can demote or disable each other. When an admin leaves, check People for open invitations and delete any that you don't expect, since those that they sent still work. This needs Node 22.15 or later, and some tests need Chromium or Python 3.
+Press Ctrl-C in the terminal to stop the server.
 
-A job stays ruled out if it's renamed, or removed and added again under the same name. But a job with a new name is open to everyone, so to turn Grill into Griddle, rename it. Jobs that were removed before the app began to remember them stay forgotten.
+## Other things that an organizer does
+- **Keep a job running.** Under Setup, you can give a job a minimum, "Can't run with fewer than". The planner fills those places first, and the plan marks the hours in which a job can't run. For those it also suggests moving someone from a job that can spare them.
+- **Choose a shift by hand.** On the plan, press a volunteer's name. You can also cancel a shift there, or withdraw the offer.
+- **Close early or open late.** Open the day under Setup, and press "Change hours". It lists the confirmed hours that would be lost, and on a yes it cuts those shifts and emails their volunteers.
+- **Change the jobs.** A job that someone ruled out stays ruled out if it's renamed, or removed and added again under the same name. But a job with a new name is open to everyone, so to turn Grill into Griddle, rename it. Jobs that were removed before the app began to remember them stay forgotten.
+- **Look after the accounts.** Members create their own, or you can invite them under People. Admins give out roles, and can demote or disable each other. When an admin leaves, check People for open invitations and delete any that you don't expect, since those that they sent still work.
 
-NOTES.md has the rules. To read the code, start with share/terms.stet, src/state.stet and src/planner.stet. The screens are in site/src/.
+NOTES.md has the exact rules, and AGENTS.md tells a programmer where things are.
 
-## How sure we are
-No proof here covers what a screen or an email says, or shows that an allowed call succeeds. The proofs trust Stet's store, and its word for who is signed in and what their role is. That only an admin gives out roles is only tested.
+## What is proved
+A proof covers every input. These trust Stet's store, and its word for who is signed in and what their role is. None of them covers what a screen or an email says, or shows that an allowed call succeeds.
 
-**Proved for every mutation,** including any that's added later, and checked again on every save:
+These are proved of every call that saves anything, including any that's added later, and they're checked again on every save:
 - Only the volunteer can make, change or extend an offer.
 - A new or changed offer never moves a confirmed shift to another day, hour or job.
-- Nobody has two jobs at once from two offers, and one person's offers never overlap unless one is withdrawn. For two jobs from one offer, see "Checked on every save".
+- Nobody has two jobs at once from two offers, and one person's offers never overlap unless one is withdrawn.
 - A withdrawn offer never comes back or gains an hour, even in the change that withdraws it.
 - A job never gains people in an hour beyond the number that it needs.
 - Every offer is for one of the booth's days, and every confirmed shift is within that day's hours and at one of its jobs.
 - Only an organizer can change the setup or the minimums, ask for extra hours, or confirm or move someone. The one exception is a member's yes, which confirms just the hours that were asked for.
 - A member can't touch anyone else's offer, and can only drop a shift by withdrawing their own.
 
-The server also won't start on saved offers that clash, overlap or don't fit the setup.
-
-**Proved of single calls:**
-- A yes to staying longer leaves that offer with just the shifts that it had when the question was shown, plus the extra hours. It extends the offer no further than those need, and a no changes neither. After a yes, the volunteer's confirmed hours that day, under all of their offers, come to just the total in their question. It's only tested that an answer is refused if a shift from another offer has changed, and that the total on the organizer's card is right.
-- A new offer is within its day's hours, and so is every hour that a changed one gains. A request to stay longer is within them when it's made. It's only tested that a changed offer may keep the hours that it had.
-- Canceling a shift or changing a day's hours keeps every confirmed hour that's over by the fair's clock. So does the step that withdraws an offer, though the calls that use it are only tested. An hour that's under way isn't over, and nor is one that a corrected time zone brings back. Reading the clock is only tested, and so is that only "Didn't come" and removing the day take away an hour that's over.
-- A move gives the hours that it names to the new job, and changes no other hour and no other offer. It never changes when anyone works, takes a job below its minimum of confirmed people, or touches an hour that's over. It's never to a job that the offer rules out, or under a withdrawn offer. Its other refusals are only tested.
-- Changing a day's hours removes every confirmed hour outside the new ones, and changes no other confirmed hour and nothing that anyone offered. Each hour that's lost was in the list that the organizer accepted, for that person and job. It's only tested that the hours saved are those that the organizer chose, and that a list is refused if it has since become shorter.
+These are proved of single calls and steps:
+- A yes to staying longer leaves that offer with just the shifts that it had when the question was shown, plus the extra hours. It extends the offer no further than those need, and a no changes neither. After a yes, the volunteer's confirmed hours that day, under all of their offers, come to just the total in their question.
+- A new offer is within its day's hours, and so is every hour that a changed one gains. A request to stay longer is within them when it's made.
+- Canceling a shift, changing a day's hours and the step that withdraws an offer each keep every confirmed hour that's over by the fair's clock. An hour that's under way isn't over, and nor is one that a corrected time zone brings back.
+- A move gives the hours that it names to the new job, and changes no other hour and no other offer. It never changes when anyone works, takes a job below its minimum of confirmed people, or touches an hour that's over. It's never to a job that the offer rules out, or under a withdrawn offer.
+- Changing a day's hours removes every confirmed hour outside the new ones, and changes no other confirmed hour and nothing that anyone offered. Each hour that's lost was in the list that the organizer accepted, for that person and job.
 - Disabling someone leaves them no standing offer.
+- The planner proposes nobody for a job that has its minimum without them, in an hour when another job that their offer allows is left below its own. It reworks its plan until that's so.
+- A gap suggests nobody twice for staying longer. Each suggestion is for at most two of the gap's hours, and isn't for a job that the offer rules out, or for hours that the gap was told the person is working or has said no to.
 
-**Proved of the proposals:** nobody is proposed for a job that has its minimum without them, in an hour when another job that their offer allows is left below its own. The planner reworks its plan until that's so. A plan that proposed nobody would meet that too, so it's only tested that the minimums get filled and that proposals fit their offers and the day's hours. The same goes for the planner finishing, and being given the right offers and minimums.
+## What is checked as it runs
+- A save is refused unless every confirmed shift is within the times, the jobs and the number of hours that were offered, and overlaps no other from the same offer. What's proved is that this check lets no other shift through.
+- A save is refused if it would let a member pile up withdrawn offers.
+- The server won't start on saved offers that clash, overlap or don't fit the setup.
 
-**Proved of the suggestions to stay longer:** a gap lists nobody twice. Each is for at most two of its gap's hours, and not for a job that the offer rules out, or for hours that the person is working or has said no to. A no is forgotten once its offer is withdrawn. Gathering those hours from the saved offers is only tested.
+## What is only tested
+- **Calls.** The right calls succeed and the rest are refused, including those for hours that are over or from an old screen. Drawn sequences of calls for one day are played against a plain model of NOTES.md, in src/saturday.tests.
+- **Offers and answers.** A changed offer may keep the hours that it had. An answer is refused if a shift from another offer has changed, and the total on the organizer's card is right.
+- **Worked hours.** The fair's clock is read correctly, the calls that withdraw an offer keep the hours that are over, and only "Didn't come" and removing the day take one away.
+- **A day's hours.** The hours that are saved are those that the organizer chose, and a list of cuts is refused if it has since become shorter.
+- **Jobs that were ruled out.** A job stays ruled out when it's removed and added again, or another takes its name. The proofs and the checks above only compare ids.
+- **Proposals.** The planner is given the right offers and minimums, it finishes, its proposals fit their offers and the day's hours, and the minimums get filled. On drawn days of up to 60 offers that can only just be covered, it covers at least 97% of the hours, and fills as much of the minimums when there are only just enough people for those.
+- **Speed.** Planning 300 offers takes under a second. test/big_day.py times the built server on a 16-hour day with 8 jobs, which takes about a tenth of that.
+- **Gaps.** The gaps are exact, and the best suggestions and moves come first. A gap is told the right hours for what each person is working, has said no to or has yet to answer for.
+- **The shift form.** A press of "Confirm this shift" confirms just what the organizer chose, whatever others change while the form is open.
+- **Access.** Only an admin gives out roles, members can't see each other's offers or requests, and an organizer who has left can't use their old screen. These tests try every call, but don't compare the mail. The compiler does check that only src/access.stet and the rules can look inside a saved offer.
+- **Mail.** Only organizers are told about other people, and a disabled account gets no news, even if a role or an account changes while a letter is waiting. Each person's news arrives in order, even if the relay is slow or down.
+- **Everything else.** That includes the rest of the mail, every screen, and the steps of the example above.
 
-**Checked on every save,** which is refused if it would break it: every confirmed shift is within the times, the jobs and the number of hours that were offered, and doesn't overlap another from the same offer. What's proved is that this check lets no other shift through. Another check keeps a member from piling up withdrawn offers.
-
-**Only tested:**
-- That the right calls succeed and the rest are refused, including those for hours that are over or from an old screen. Drawn sequences of calls for one day are played against a plain model of NOTES.md, in src/saturday.tests.
-- That a job stays ruled out when it's removed and added again, or another takes its name. The proofs and the check above only compare ids. Drawn changes to the jobs are played against a plain list of names, in src/ruled_out.tests.
-- The proposals, on drawn days that include people with several offers. The planner is a search, and may miss the best plan. In the tests it covers at least 97% of days that can only just be covered, with up to 60 offers, and fills as much of the minimums when there are only just enough people for those.
-- That planning 300 offers takes under a second. test/big_day.py times the built server on a 16-hour day with 8 jobs, which takes about a tenth of that. It can take several seconds if all 300 offer 24 hours, and the needs swing between 0 and 99 every hour.
-- That the gaps are exact and the best suggestions and moves come first, on drawn days against a plain model.
-- That an organizer's press confirms just what they chose. src/shift_form.tests keeps the form for "Confirm this shift" open while drawn changes are made to the offers, the jobs and the day.
-- That members can't see each other's offers or requests, and that an organizer who has left can't use their old screen. The compiler does check that only src/access.stet and the rules can look inside an offer. The leak tests try every query and mutation, but don't compare the mail.
-- That only organizers are told about other people, and that a disabled account gets no news, even if a role or an account changes while a letter is waiting.
-- That each person's news arrives in order, against a mail relay that's slow or down. test/mail_order.py uses a real relay, to show that a letter waits for one that's already on its way.
-- The fair's clock, the rest of the mail and every screen.
-
-Run `stet prove --thorough` and `stet test --thorough --scripts` to check all of that.
+To check all of this, run `stet prove --thorough` and then `stet test --thorough --scripts`. Some tests need Chromium or Python 3.
 
 ## Known limits
 Three bugs are still open:
@@ -66,7 +79,7 @@ Three bugs are still open:
 These are known, and have been left as they are:
 - The planner is a search, so it may miss the best plan, even on a day with only three offers.
 - Planning 300 offers should take under a second. It can take several if all 300 offer 24 hours, and the needs swing between 0 and 99 every hour.
-- A gap doesn't suggest someone who would have a break before it, even if they offered its hours. An organizer can still press their name and confirm them by hand.
+- A gap doesn't suggest someone whose shifts under an offer would then have a break in them, even if they offered its hours. An organizer can still press their name and confirm them by hand.
 - "Didn't come" can't remove part of a shift, and a yes to staying longer at the same job makes one shift of the old hours and the new.
 - News is dropped if the mail relay is down for days.
 - "Where to report" is shown without its line breaks.
