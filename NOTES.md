@@ -53,7 +53,7 @@ Planning:
 - Once any job has a minimum, the plan totals the hours missing from the minimums, counting confirmed and proposed people, and its chart sets them apart by more than color. "Where help is needed" counts only confirmed people, and marks those hours and names their jobs.
 
 ### Moves
-- A gap below the minimum suggests up to three people to move, ahead of those who could stay longer. Each is suggested for their longest stretch within the gap at one other job that can spare them, the earliest on a tie, and never across two of their offers. The longest is listed first, and then they go by name, whatever its case or accents.
+- A gap below the minimum suggests up to three people to move, ahead of those who could stay longer. Each is suggested for their longest confirmed stretch within the gap at one other job that can spare them, the earliest on a tie, and never across two of their offers. The longest is listed first, and then they go by name, whatever its case or accents.
 - A move takes effect at once, without asking the volunteer. The rest of the shift stays, and so do their offer and any request to stay longer.
 - A move is refused whole, with the reason, if they can no longer be moved from that job for all those hours, their offer has changed, or confirmed people now meet the gap's minimum in one of the hours.
 

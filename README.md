@@ -29,7 +29,7 @@ NOTES.md has the exact rules, and AGENTS.md tells a programmer where things are.
 ## What is proved
 A proof covers every input. These trust Stet's store, and its word for who is signed in and what their role is. None of them covers what a screen or an email says, or shows that an allowed call succeeds.
 
-These are proved of every call that saves anything, including any that's added later, and they're checked again on every save:
+These are proved of every mutation, which is a call that saves something, including any that's added later. They're checked again on every save.
 - Only the volunteer can make, change or extend an offer.
 - A new or changed offer never moves a confirmed shift to another day, hour or job.
 - Nobody has two jobs at once from two offers, and one person's offers never overlap unless one is withdrawn.
@@ -46,8 +46,8 @@ These are proved of single calls and steps:
 - A move gives the hours that it names to the new job, and changes no other hour and no other offer. It never changes when anyone works, takes a job below its minimum of confirmed people, or touches an hour that's over. It's never to a job that the offer rules out, or under a withdrawn offer.
 - Changing a day's hours removes every confirmed hour outside the new ones, and changes no other confirmed hour and nothing that anyone offered. Each hour that's lost was in the list that the organizer accepted, for that person and job.
 - Disabling someone leaves them no standing offer.
-- The planner proposes nobody for a job that has its minimum without them, in an hour when another job that their offer allows is left below its own. It reworks its plan until that's so.
-- A gap suggests nobody twice for staying longer. Each suggestion is for at most two of the gap's hours, and isn't for a job that the offer rules out, or for hours that the gap was told the person is working or has said no to.
+- The planner proposes nobody for a job that has its minimum without them, in an hour when another job that their offer allows is left below its own. It reworks its plan until that's so. A plan that proposed nobody would meet this too.
+- A gap suggests nobody twice for staying longer. Each suggestion is for at most two of the gap's hours, and isn't for a job that the offer rules out. Given the hours that the person is working or has said no to, it avoids those.
 
 ## What is checked as it runs
 - A save is refused unless every confirmed shift is within the times, the jobs and the number of hours that were offered, and overlaps no other from the same offer. What's proved is that this check lets no other shift through.
@@ -62,7 +62,7 @@ These are proved of single calls and steps:
 - **Jobs that were ruled out.** A job stays ruled out when it's removed and added again, or another takes its name. The proofs and the checks above only compare ids.
 - **Proposals.** The planner is given the right offers and minimums, it finishes, its proposals fit their offers and the day's hours, and the minimums get filled. On drawn days of up to 60 offers that can only just be covered, it covers at least 97% of the hours, and fills as much of the minimums when there are only just enough people for those.
 - **Speed.** Planning 300 offers takes under a second. test/big_day.py times the built server on a 16-hour day with 8 jobs, which takes about a tenth of that.
-- **Gaps.** The gaps are exact, and the best suggestions and moves come first. A gap is told the right hours for what each person is working, has said no to or has yet to answer for.
+- **Gaps.** The gaps are exact, and the best suggestions and moves come first. The hours that each person is working, has said no to or has yet to answer for are gathered correctly from their saved offers.
 - **The shift form.** A press of "Confirm this shift" confirms just what the organizer chose, whatever others change while the form is open.
 - **Access.** Only an admin gives out roles, members can't see each other's offers or requests, and an organizer who has left can't use their old screen. These tests try every call, but don't compare the mail. The compiler does check that only src/access.stet and the rules can look inside a saved offer.
 - **Mail.** Only organizers are told about other people, and a disabled account gets no news, even if a role or an account changes while a letter is waiting. Each person's news arrives in order, even if the relay is slow or down.

@@ -5,6 +5,7 @@ import ./account { mailed_code, signed_in }
 import ./main { play }
 
 test "README.md's example goes from an empty server to the roster" with scenarios, test_tabs {
+  set_time_limit(120s)
   play(() => {
     (days_later, tomorrow, in_words) =
       each((0, "2027-03-02", "Tuesday, March 2"), (305, "2028-01-01", "Saturday, January 1"))

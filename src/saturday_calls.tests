@@ -27,7 +27,8 @@ pub data Saturday {
 // not the 500 of a broken rule. A refusal with `or_code` counts too.
 pub fn agrees<T: Owned>(is_allowed: Bool, or_code: Str? = none, send: fn() -> T fails CallError) {
   _ = send() catch e {
-    expect not is_allowed and (e.kind is :invalid | :not_found or (or_code is some(code) and e.code == code))
+    expect not is_allowed
+      and (e.kind is :invalid | :not_found or (or_code is some(code) and e.code == code))
     return
   }
 
@@ -89,7 +90,13 @@ pub fn Saturday.read_request(self, which: Int) -> ReadRequest? {
   if asked.is_empty() { return none }
   offer = asked[which % asked.size]
   question = questions(@members[offer.volunteer]).first_where(it => it.offer_id == offer.id)
-    else Question { offer_id: offer.id, shifts: [], extra: offer.request else never, hours_in_all: 0 }
+    else Question {
+      offer_id: offer.id,
+      shifts: [],
+      extra: offer.request else never,
+      hours_in_all: 0,
+    }
+
   ReadRequest { question, volunteer: offer.volunteer, model: @model }
 }
 
@@ -100,7 +107,9 @@ pub fn Saturday.answer(edit self, request: ReadRequest, is_yes: Bool) {
     send_answer(@members[volunteer], question, is_yes)
   })
 
-  if is_allowed and is_yes { expect @model.day_of(volunteer).size == question.hours_in_all }
+  if is_allowed and is_yes {
+    expect @model.day_of(volunteer).size == question.hours_in_all
+  }
 }
 
 pub fn Saturday.suggested_moves(self) -> List<Move> {

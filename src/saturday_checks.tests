@@ -30,8 +30,9 @@ pub fn check_answers(day: Saturday) {
 // ## What a member sees
 
 fn offers_are_as_in_the_model(day: Saturday, volunteer: Int) {
-  listed = day.model.offers
-    .filter(it => it.volunteer == volunteer and (not it.is_withdrawn or it.job_at.size > 0))
+  listed = day.model.offers.filter(
+    it => it.volunteer == volunteer and (not it.is_withdrawn or it.job_at.size > 0)
+  )
   shown = day.members[volunteer].send(Server.offers.mine()).sorted_by(it => day.position_of(it.id))
   expect shown.map(it => (copy it.id, copy it.terms, it.is_withdrawn, hour_by_hour(it.shifts)))
     == listed.map(it => (copy it.id, copy it.terms, it.is_withdrawn, hours_worked(it)))

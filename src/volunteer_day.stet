@@ -1,5 +1,5 @@
-// One offer, beside the rest of its volunteer's offers for that day. Whatever needs those others
-// gets them from here, so this is also where to see how each use counts them:
+// One offer, beside the rest of its volunteer's offers for that day. Planning, confirming, asking
+// and withdrawing all get those others from here, and count them like this:
 // - Confirmed shifts always count, even under a withdrawn offer, since those were worked.
 // - Another offer's hours are only kept for it while it stands.
 // - A no counts under every offer, until the one that it was said under is withdrawn.
